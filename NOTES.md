@@ -1,0 +1,44 @@
+# Notes
+
+## Open questions about the spec
+
+1. **What if a bride is measured again after she has confirmed?** "The latest measurements the bride has confirmed" could allow cutting to the older set. We take the safer reading: the gown is on hold until she confirms the newest set.
+2. **What if the cutter changes a size chart or its limits while gowns are on order?** Every uncut gown follows the new chart. If that changes a confirmed gown's size or alterations, it's on hold until its bride confirms again. Other confirmations stand.
+3. **How is the price made up?** The brief doesn't say. It's the style's price, plus either a rate for each centimeter of alteration or a fee for a custom pattern. The cutter sets all three.
+4. **Which size wins a tie?** The one that's let out least, since taking in is safer work. After that, the one that's listed first.
+5. **Which units?** Centimeters to one decimal place, and US dollars. A chart gives the body measurements that each size fits, so no ease is added.
+
+## Rules that must always hold
+
+Who may see and do what:
+
+| Person | Sees | Does |
+|-|-|-|
+| A visitor | The sign-in form | Joins, as a bride |
+| A bride | The styles, and her own orders | Orders a style. On her own order, confirms or questions the measurements and price, moves the wedding date, or cancels |
+| A fitter | Every style, order and account | Enters measurements, moves a wedding date, cancels an order |
+| A cutter | The same, and the cutting queue | Lists, edits and retires styles, marks gowns cut and then ready, moves a wedding date, cancels an order |
+| An admin | Everything | All that a fitter and a cutter do, and gives out roles |
+
+- A suggested size never needs more taking in or letting out, at the bust, waist or hips, than the style allows.
+- Of the sizes that can be altered to fit, the suggested one needs the least alteration in total. A custom pattern is required only when there's no such size.
+- A gown is marked cut only against its latest measurements, and only while its bride's confirmation of them stands.
+- Nobody confirms for a bride, not even an admin. She confirms just the measurements, size and price that she was shown.
+- No bride can see another's order or measurements, or change them.
+- A bride keeps the prices that were listed when she ordered.
+- Once a gown is cut, its measurements, size and price never change, and it can't be canceled or cut again.
+- The cutter's queue has every confirmed, uncut gown and no other, with the soonest wedding first.
+- An order is never deleted, and its history is never rewritten.
+
+## Other rules that a user would notice
+
+- A wedding date is from today (in UTC) to five years ahead when it's entered. An order whose date has since passed is flagged, and can still be worked on.
+- Moving the wedding date doesn't undo a confirmation. It can be moved until the gown is ready.
+- Gowns for the same day are queued in the order that they were ordered.
+- A bride can't order a style again while her order for it is uncut and not canceled.
+- Until her gown is cut, a bride can ask for her measurements to be checked. That withdraws any confirmation, and puts her back on the fitters' list.
+- A retired style can't be ordered, and brides no longer see it in the collection. Orders for it carry on.
+- A measurement is from 40 to 250 cm, which catches most that are typed in inches. A limit on taking in or letting out is from 0 to 30 cm.
+- A chart has 1 to 40 sizes, each with a different name.
+- The charge for alterations is rounded down to the cent.
+- Staff can invite brides, and disable the accounts of those below them, in the order bride, fitter, cutter, admin. Admins can also demote or disable each other.

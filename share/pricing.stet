@@ -26,7 +26,8 @@ pub fn price(prices: Prices, fit: Fit, body: Measurements) -> Price {
   claim if fit is :standard(size) and size.fits == body { result.total == prices.gown }
 
   work: Money = match fit {
-    :standard(size) => (prices.per_cm_altered * sizing.total_alteration(size, body).units).div(10, :down)
+    :standard(size) =>
+      (prices.per_cm_altered * sizing.total_alteration(size, body).units).div(10, :down)
     :custom => prices.custom_pattern
   }
 

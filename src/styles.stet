@@ -1,19 +1,58 @@
 // The gown styles, which the cutter lists and brides choose from.
-import server/backend { User }
+import calls { Edit }
+import unicode
+import server/backend { Tx, User }
 import ../share/style { Design }
 import ./access
-import ./state { State }
+import ./state { State, Style }
 
 pub data ListedStyle { key id: Text, design: Design, is_retired: Bool }
 
+fn ListedStyle.new(id: Str, style: Style) -> ListedStyle {
+  ListedStyle { id, design: style.design, is_retired: style.is_retired }
+}
+
 export query list(user: User, db: State) -> List<ListedStyle> {
   var styles = List<ListedStyle>()
+  for row in db.styles.all() { styles.push(ListedStyle(row.key(), row.value())) }
+
+  styles.retain(style => not style.is_retired or access.is_staff(user))
+  styles.sorted_by(style => (style.is_retired, unicode.name_key(style.design.name)))
+}
+
+// A bride may open a retired style too, since she may have ordered it.
+export query one(_user: User, db: State, id: Text) -> ListedStyle { ListedStyle(id, find(db, id)) }
+
+export mutation add(user: User, edit db: State, edit tx: Tx, design: Design) -> Text {
+  access.check_can_cut(user)
+  id = tx.new_id()
+  check_name_is_free(db, id, design.name)
+  db.styles.insert(id, Style { design })
+  id
+}
+
+export mutation update(user: User, edit db: State, id: Text, change: Edit<Design>) -> Design {
+  access.check_can_cut(user)
+  saved = find(db, id)
+  design = change.over(saved.design)
+  check_name_is_free(db, id, design.name)
+  db.styles.put(id, Style { ..saved, design })
+  design
+}
+
+export mutation set_retired(user: User, edit db: State, id: Text, is_retired: Bool) {
+  access.check_can_cut(user)
+  db.styles.put(id, Style { ..find(db, id), is_retired })
+}
+
+pub fn find(db: State, id: Str) -> Style {
+  db.styles.get(id) else fail calls.not_found("There's no such style.")
+}
+
+fn check_name_is_free(db: State, id: Str, name: Str) {
   for row in db.styles.all() {
-    style = row.value()
-    if not style.is_retired or access.is_staff(user) {
-      styles.push(ListedStyle { id: row.key(), design: style.design, is_retired: style.is_retired })
+    if row.key() != id and unicode.name_key(row.value().design.name) == unicode.name_key(name) {
+      fail calls.invalid("Another style has that name.", field: "name")
     }
   }
-
-  styles
 }

@@ -1,11 +1,80 @@
 import test_tabs
 import server/scenarios { anonymous }
-import ./account { joined }
+import ./account { joined, signed_in }
 import ./main { play }
+import ./people { invited }
+import ./samples { aurelia }
 
 test "a new workroom has no styles, and a visitor can't look" with scenarios, test_tabs {
   play(() => {
     expect joined("ann").open_tab("/").is_visible("No styles are listed yet.")
     expect anonymous().send(Server.styles.list()) fails e and e.kind is :signed_out
+  })
+}
+
+test "neither a bride nor a fitter can list, edit or retire a style" with scenarios {
+  play(() => {
+    id = invited("cutter", :cutter).0.send(Server.styles.add(aurelia()))
+    other = Design { ..aurelia(), name: "Other" }
+    for person in [joined("ann"), invited("fitter", :fitter).0] {
+      expect person.send(Server.styles.add(other)) fails e and e.kind is :forbidden
+      expect person.send(Server.styles.update(id, Edit.of(aurelia(), other))) fails e
+        and e.kind is :forbidden
+      expect person.send(Server.styles.set_retired(id, true)) fails e and e.kind is :forbidden
+    }
+  })
+}
+
+test "styles are listed by name, and only staff see the retired ones" with scenarios {
+  play(() => {
+    (admin, ann) = (signed_in("admin"), joined("ann"))
+    id = admin.send(Server.styles.add(aurelia()))
+    _ = admin.send(Server.styles.add(Design { ..aurelia(), name: "Wren" }))
+    _ = admin.send(Server.styles.add(Design { ..aurelia(), name: "celeste" }))
+    admin.send(Server.styles.set_retired(id, true))
+    expect ann.send(Server.styles.list()).map(it => it.design.name) == ["celeste", "Wren"]
+    expect admin.send(Server.styles.list()).map(it => it.design.name)
+      == ["celeste", "Wren", "Aurelia"]
+  })
+}
+
+test "two styles can't share a name" with scenarios {
+  play(() => {
+    (admin, wren) = (signed_in("admin"), Design { ..aurelia(), name: "Wren" })
+    _ = admin.send(Server.styles.add(aurelia()))
+    expect admin.send(Server.styles.add(Design { ..aurelia(), name: "aurelia " })) fails e
+      and e.message == "Another style has that name."
+
+    id = admin.send(Server.styles.add(wren))
+    expect admin.send(Server.styles.update(id, Edit.of(wren, aurelia()))) fails e
+      and e.message == "Another style has that name."
+  })
+}
+
+test "an edit from an old screen doesn't undo a newer one" with scenarios {
+  play(() => {
+    admin = signed_in("admin")
+    id = admin.send(Server.styles.add(aurelia()))
+    _ = admin.send(Server.styles.update(id, Edit.of(aurelia(), Design { ..aurelia(), name: "A" })))
+    late = Edit.of(aurelia(), Design { ..aurelia(), description: "Lace." })
+    expect admin.send(Server.styles.update(id, late)) fails e and e.message.contains("changed")
+    expect admin.send(Server.styles.one(id)).design.name == "A"
+  })
+}
+
+test "the server refuses a chart that the form would" with scenarios {
+  play(() => {
+    admin = signed_in("admin")
+    valid = admin.new_call(Server.styles.add(aurelia())).body
+    for (good, bad) in [
+      (`"take_in":4.0`, `"take_in":-4.0`),
+      (`"bust":86.0`, `"bust":34.0`),
+      (`"name":"6"`, `"name":"8"`),
+    ] {
+      expect valid.contains(good)
+      expect admin.post("/_calls/styles/add", valid.replace(good, bad)).status() == 400
+    }
+
+    expect admin.post("/_calls/styles/add", valid).status() == 200
   })
 }

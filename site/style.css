@@ -23,3 +23,16 @@ h1, h2, h3 { overflow-wrap: anywhere }
 .sign-in-again > .row { order: -1 }
 .sign-in-again::backdrop { background: var(--background) }
 fieldset[name=code] { display: contents }
+
+/* A large sketch, with its style's details beside it. */
+.showcase { display: grid; gap: 1.5rem 3rem; align-items: start; --sketch-height: 18rem }
+@media (min-width: 50rem) {
+  .showcase { grid-template-columns: 2fr 3fr; --sketch-height: 31rem }
+}
+
+/* Names down one side and their figures down the other, as on a bill. */
+.ledger { display: block; margin: 0 }
+.ledger > div { display: flex; justify-content: space-between; gap: 1rem; padding-block: .55rem }
+.ledger > div + div { border-top: 1px solid var(--border) }
+.ledger dt { color: var(--muted-foreground); font-weight: 400 }
+.ledger dd { margin: 0; font-variant-numeric: tabular-nums; white-space: nowrap }

@@ -1,9 +1,10 @@
-import test_tabs
+import test_tabs { css, role }
 import server/scenarios { anonymous }
 import ./account { joined, signed_in }
 import ./main { play }
 import ./people { invited }
 import ./samples { aurelia }
+import ./workroom { cells }
 
 test "a new workroom has no styles, and a visitor can't look" with scenarios, test_tabs {
   play(() => {
@@ -76,5 +77,25 @@ test "the server refuses a chart that the form would" with scenarios {
     }
 
     expect admin.post("/_calls/styles/add", valid).status() == 200
+  })
+}
+
+// ## Through the page
+
+test "a bride reads a style's prices, chart and limits" with scenarios, test_tabs {
+  play(() => {
+    _ = signed_in("admin").send(Server.styles.add(aurelia()))
+    tab = joined("ann").open_tab("/")
+    expect tab.is_visible("From $1,800.00")
+    tab.click("Aurelia")
+    expect tab.is_visible(role(:img, name: "A-line · Sweetheart · Ivory"))
+    expect tab.texts(css(".ledger dd")) == ["$1,800.00", "$12.50", "$450.00"]
+    expect cells(tab, "#size-chart") == [
+      "6 | 86.0 cm | 66.0 cm | 94.0 cm",
+      "8 | 90.0 cm | 70.0 cm | 98.0 cm",
+      "10 | 94.0 cm | 74.0 cm | 102.0 cm",
+    ]
+    expect cells(tab, "#limits")
+      == ["Bust | 4.0 cm | 1.5 cm", "Waist | 5.0 cm | 2.0 cm", "Hips | 6.0 cm | 3.0 cm"]
   })
 }

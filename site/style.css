@@ -36,3 +36,5 @@ fieldset[name=code] { display: contents }
 .ledger > div + div { border-top: 1px solid var(--border) }
 .ledger dt { color: var(--muted-foreground); font-weight: 400 }
 .ledger dd { margin: 0; font-variant-numeric: tabular-nums; white-space: nowrap }
+
+.thirds { display: grid; grid-template-columns: repeat(auto-fit, minmax(10rem, 1fr)); gap: 1rem }

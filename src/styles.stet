@@ -31,13 +31,13 @@ export mutation add(user: User, edit db: State, edit tx: Tx, design: Design) -> 
   id
 }
 
-export mutation update(user: User, edit db: State, id: Text, change: Edit<Design>) -> Design {
+export mutation update(user: User, edit db: State, id: Text, design: Edit<Design>) -> Design {
   access.check_can_cut(user)
   saved = find(db, id)
-  design = change.over(saved.design)
-  check_name_is_free(db, id, design.name)
-  db.styles.put(id, Style { ..saved, design })
-  design
+  edited = design.over(saved.design)
+  check_name_is_free(db, id, edited.name)
+  db.styles.put(id, Style { ..saved, design: edited })
+  edited
 }
 
 export mutation set_retired(user: User, edit db: State, id: Text, is_retired: Bool) {
@@ -52,7 +52,7 @@ pub fn find(db: State, id: Str) -> Style {
 fn check_name_is_free(db: State, id: Str, name: Str) {
   for row in db.styles.all() {
     if row.key() != id and unicode.name_key(row.value().design.name) == unicode.name_key(name) {
-      fail calls.invalid("Another style has that name.", field: "name")
+      fail calls.invalid("Another style has that name.", field: "design.name")
     }
   }
 }

@@ -1,4 +1,4 @@
-import test_tabs { css, role }
+import test_tabs { becomes_true, css, role }
 import server/scenarios { anonymous }
 import ./account { joined, signed_in }
 import ./main { play }
@@ -97,5 +97,72 @@ test "a bride reads a style's prices, chart and limits" with scenarios, test_tab
     ]
     expect cells(tab, "#limits")
       == ["Bust | 4.0 cm | 1.5 cm", "Waist | 5.0 cm | 2.0 cm", "Hips | 6.0 cm | 3.0 cm"]
+  })
+}
+
+test "a cutter lists a style, starting from the usual chart" with scenarios, test_tabs {
+  play(() => {
+    tab = invited("cutter", :cutter).0.open_tab("/")
+    tab.click("New style")
+    tab.type("Name", "Wren")
+    tab.type("Silhouette", "mermaid")
+    expect tab.is_visible(role(:img, name: "Mermaid · Sweetheart · Ivory"))
+    tab.type("Gown", "2100")
+    tab.type("Each cm altered", "9.5")
+    tab.type("Custom pattern", "600")
+    tab.type("Hips, let out", "0")
+    for _ in 0..4 { tab.click("Remove row 1") }
+    tab.click("Add a size")
+    tab.type("Row 1, waist", "77.5")
+    tab.click("List this style")
+
+    expect tab.texts(css(".ledger dd")) == ["$2,100.00", "$9.50", "$600.00"]
+    expect cells(tab, "#size-chart") == [
+      "10 | 98.0 cm | 77.5 cm | 106.0 cm",
+      "12 | 102.0 cm | 82.0 cm | 110.0 cm",
+      "14 | 106.0 cm | 86.0 cm | 114.0 cm",
+    ]
+    expect cells(tab, "#limits")
+      == ["Bust | 4.0 cm | 1.5 cm", "Waist | 5.0 cm | 2.0 cm", "Hips | 5.0 cm | 0.0 cm"]
+  })
+}
+
+test "the editor says what's wrong, and saves once that's mended" with scenarios, test_tabs {
+  play(() => {
+    admin = signed_in("admin")
+    _ = admin.send(Server.styles.add(Design { ..aurelia(), name: "Wren" }))
+    id = admin.send(Server.styles.add(aurelia()))
+    tab = admin.open_tab("/styles/{id}")
+    tab.click("Edit")
+    tab.type("Row 1, bust", "34")
+    tab.click("Save")
+    expect tab.is_visible("Enter centimeters, from 40 to 250.")
+
+    tab.type("Row 1, bust", "85")
+    tab.type("Row 1, size", "8")
+    tab.click("Save")
+    expect tab.has_text(css("form"), "List 1 to 40 sizes, each with a different name.")
+
+    tab.type("Row 1, size", "5")
+    tab.type("Name", "Wren")
+    tab.click("Save")
+    expect tab.texts(css(".field-error")) == ["Another style has that name."]
+
+    tab.type("Name", "Aurelia")
+    tab.click("Save")
+    expect cells(tab, "#size-chart")[0] == "5 | 85.0 cm | 66.0 cm | 94.0 cm"
+  })
+}
+
+test "a retired style leaves a bride's screen, and can come back" with scenarios, test_tabs {
+  play(() => {
+    admin = signed_in("admin")
+    id = admin.send(Server.styles.add(aurelia()))
+    (office, ann) = (admin.open_tab("/styles/{id}"), joined("ann").open_tab("/"))
+    expect not ann.is_visible("New style")
+    office.click("Retire")
+    expect becomes_true(10s, () => ann.is_visible("No styles are listed yet."))
+    office.click("Offer it again")
+    expect becomes_true(10s, () => ann.is_visible("Aurelia"))
   })
 }

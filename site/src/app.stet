@@ -6,6 +6,7 @@ import ./account_screen
 import ./collection_screen
 import ./people_screen
 import ./reset_screens
+import ./style_editor
 import ./style_screen
 import ./sign_in { SignInForm }
 

@@ -1,10 +1,12 @@
 // Every style that the workroom makes.
+import ../../src/account
 import ../../src/styles { ListedStyle }
 import ./layout { Shell }
 import ./sketch { Sketch }
 import ./wording
 
 view CollectionScreen() at "/" in Shell {
+  live me = await Server.account.me()
   live listed = await Server.styles.list()
 
   <title>"The collection"</title>
@@ -13,6 +15,7 @@ view CollectionScreen() at "/" in Shell {
       <h1>"The collection"</h1>
       <p>"Each gown starts from the nearest size, and is altered to its bride."</p>
     </hgroup>
+    if @me.can_cut { <a class="button primary" href="/new-style">"New style"</a> }
   </header>
   if @listed.is_empty() { <p class="empty">"No styles are listed yet."</p> }
   <ul class="gallery">

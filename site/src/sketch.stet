@@ -1,4 +1,5 @@
-// A drawing of a gown on a dress form. It's 200 wide and 300 high, with the waist at a height of 112.
+// A drawing of a gown on a dress form. It's 200 wide and 300 high, with the waist at a height
+// of 112.
 import ../../share/style { Look, Neckline, Silhouette }
 import ./wording
 
@@ -15,7 +16,8 @@ pub view Sketch(look: Look, ...div) {
   </div>
 }
 
-const dress_form = "M97 14h6v6h4l1 14q6 8 19 11q5 3 3 12l-8 18l-8 37h-28l-8-37l-8-18q-2-9 3-12q13-3 19-11l1-14h4z"
+const dress_form =
+  "M97 14h6v6h4l1 14q6 8 19 11q5 3 3 12l-8 18l-8 37h-28l-8-37l-8-18q-2-9 3-12q13-3 19-11l1-14h4z"
 
 table bodice(neckline: Neckline) -> Str {
   :sweetheart   => "M76 70q11-13 24 2q13-15 24-2q1 14-4 22l-5 21h-30l-5-21q-5-8-4-22z"

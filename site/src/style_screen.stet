@@ -3,12 +3,14 @@ import fields
 import extra/data_table
 import ../../share/chart { Chart, Cm, Point }
 import ../../share/pricing { Prices }
+import ../../src/account
 import ../../src/styles
 import ./layout { Shell }
 import ./sketch { Sketch }
 import ./wording
 
 view StyleScreen(id: Text) at "/styles/{id}" in Shell {
+  live me = await Server.account.me()
   live style = await Server.styles.one(id)
   live design = @style.design
 
@@ -22,6 +24,14 @@ view StyleScreen(id: Text) at "/styles/{id}" in Shell {
       if @style.is_retired {
         <p class="alert">"This style is retired, so it can't be ordered."</p>
       }
+      if @me.can_cut {
+        <div class="row">
+          <a class="button primary" href="/styles/{id}/edit">"Edit"</a>
+          <button on.click={await Server.styles.set_retired(id, not @style.is_retired)}>
+            if @style.is_retired { "Offer it again" } else { "Retire" }
+          </button>
+        </div>
+      }
     </div>
   </div>
   <div class="columns">
@@ -34,7 +44,9 @@ view PriceList(prices: Prices) {
   <dl class="ledger">
     <div><dt>"Gown"</dt><dd>{wording.money(prices.gown)}</dd></div>
     <div><dt>"Each centimeter altered"</dt><dd>{wording.money(prices.per_cm_altered)}</dd></div>
-    <div><dt>"Custom pattern, if no size will do"</dt><dd>{wording.money(prices.custom_pattern)}</dd></div>
+    <div>
+      <dt>"Custom pattern, if no size will do"</dt><dd>{wording.money(prices.custom_pattern)}</dd>
+    </div>
   </dl>
 }
 
@@ -48,6 +60,7 @@ view SizeChart(chart: Chart) {
     waist: wording.cm(size.fits.waist),
     hips: wording.cm(size.fits.hips),
   })
+
   live columns = [
     data_table.column("name", "Size", sortable: false),
     figures("bust", "Bust"),
@@ -68,6 +81,7 @@ view Limits(chart: Chart) {
     take_in: wording.cm(chart.allowances.at(point).take_in),
     let_out: wording.cm(chart.allowances.at(point).let_out),
   })
+
   live columns = [
     data_table.column("point", "At the", sortable: false),
     figures("take_in", "Taken in by up to"),

@@ -8,4 +8,6 @@ pub fn cm(length: Cm) -> Text { "{length} cm" }
 
 pub fn money(amount: Money) -> Text { locale.money(amount, currency) }
 
-pub fn look(of: Look) -> Text { "{of.silhouette.label} · {of.neckline.label} · {of.shade.label}" }
+pub fn look(of: Look) -> Text {
+  "{of.silhouette.label} · {of.neckline.label} · {of.shade.label}"
+}

@@ -1,0 +1,72 @@
+// Where the cutter lists a style, or changes one.
+import editing { Draft }
+import router
+import widgets/toasts
+import ../../share/style { Design, Look }
+import ../../src/account
+import ../../src/styles
+import ./grading
+import ./layout { Shell }
+import ./style_fields { DesignFields }
+
+const usual_look = Look { silhouette: :a_line, neckline: :sweetheart, shade: :ivory }
+
+view NewStyleScreen() at "/new-style" in Shell {
+  live me = await Server.account.me()
+  var draft = Draft<Design>.blank().preset((edit new) => {
+    new.look.set(usual_look)
+    new.chart.set(grading.usual_chart())
+  })
+
+  <title>"New style"</title>
+  <h1>"New style"</h1>
+  if not @me.can_cut {
+    <p class="alert">"Only a cutter can list a style."</p>
+    return
+  }
+
+  <form
+    edits={edit @draft}
+    key={1}
+    on.submit={
+      id = await Server.styles.add(form)
+      form.reset()
+      router.push("/styles/{id}")
+    }
+  >
+    <DesignFields design={edit @draft}/>
+    <footer>
+      <button class="primary">"List this style"</button>
+      <button type="button" on.click={router.push("/")}>"Cancel"</button>
+    </footer>
+  </form>
+}
+
+view EditStyleScreen(id: Text) at "/styles/{id}/edit" in Shell {
+  live me = await Server.account.me()
+  live style = await Server.styles.one(id)
+  var draft = Draft.of(@style.design)
+
+  <title>"Edit {@style.design.name}"</title>
+  <h1>"Edit {@style.design.name}"</h1>
+  if not @me.can_cut {
+    <p class="alert">"Only a cutter can change a style."</p>
+    return
+  }
+
+  <form
+    edits={edit @draft}
+    key={id}
+    on.submit={
+      await Server.styles.update(id, form)
+      toasts.show("The style has been saved.", kind: :success)
+      router.push("/styles/{id}")
+    }
+  >
+    <DesignFields design={edit @draft}/>
+    <footer>
+      <button class="primary">"Save"</button>
+      <button type="button" on.click={router.push("/styles/{id}")}>"Cancel"</button>
+    </footer>
+  </form>
+}

@@ -10,7 +10,8 @@
 }
 
 h1 { font-size: 2.1rem; font-weight: 400 }
-h2 { font-size: 1.35rem; font-weight: 400 }
+h2 { font: 400 1.4rem/1.25 var(--font-heading) }
+section:not(.card) { border-top: 1px solid var(--border) }
 h1, h2, h3 { overflow-wrap: anywhere }
 .brand { font: italic 1.3rem var(--font-heading) }
 .account { display: flex; align-items: center; gap: .5rem; color: inherit; text-decoration: none }
@@ -34,7 +35,7 @@ fieldset[name=code] { display: contents }
 .ledger { display: block; margin: 0 }
 .ledger > div { display: flex; justify-content: space-between; gap: 1rem; padding-block: .55rem }
 .ledger > div + div { border-top: 1px solid var(--border) }
-.ledger dt { color: var(--muted-foreground); font-weight: 400 }
+.ledger dt { color: var(--muted-foreground); font-size: inherit; font-weight: 400 }
 .ledger dd { margin: 0; font-variant-numeric: tabular-nums; white-space: nowrap }
 
 .thirds { display: grid; grid-template-columns: repeat(auto-fit, minmax(10rem, 1fr)); gap: 1rem }

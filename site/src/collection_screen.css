@@ -7,7 +7,8 @@
 }
 
 li { margin: 0 }
-a { display: grid; gap: .2rem; color: inherit; text-decoration: none }
+li a { display: grid; gap: .2rem; color: inherit; text-decoration: none }
 a:hover h2 { color: var(--primary-text) }
-h2 { margin-top: .6rem }
+li h2 { margin: .6rem 0 0 }
+li p { margin: 0 }
 .retired :global(.sketch) { opacity: .5 }

@@ -36,7 +36,7 @@ pub view Shell(children: view()) in Layout {
 
   <div class="shell">
     <header>
-      <a class="brand" href="/"><Icon name={icons.ribbon}/>"The Workroom"</a>
+      <a class="brand" href="/"><Icon name={icons.scissors}/>"The Workroom"</a>
       <nav>
         <a href="/" aria-current={if @section == "" { "page" }}>
           <Icon name={icons.sparkles}/>"Collection"

@@ -20,10 +20,10 @@ const dress_form =
   "M97 14h6v6h4l1 14q6 8 19 11q5 3 3 12l-8 18l-8 37h-28l-8-37l-8-18q-2-9 3-12q13-3 19-11l1-14h4z"
 
 table bodice(neckline: Neckline) -> Str {
-  :sweetheart   => "M76 70q11-13 24 2q13-15 24-2q1 14-4 22l-5 21h-30l-5-21q-5-8-4-22z"
-  :v_neck       => "M77 43l8-3l15 42l15-42l8 3q-3 16 1 30q0 11-4 19l-5 21h-30l-5-21q-4-8-4-19q4-14 1-30z"
-  :bateau       => "M73 44l6-2q21 11 42 0l6 2q-6 14-3 29q0 11-4 19l-5 21h-30l-5-21q-4-8-4-19q3-15-3-29z"
-  :off_shoulder => "M67 56q17 2 33 10q16-8 33-10l1 12l-10 4q0 12-4 20l-5 21h-30l-5-21q-4-8-4-20l-10-4z"
+  :sweetheart   => "M76 70q11-13 24 2q13-15 24-2c1 16-8 24-9 43h-30c-1-19-10-27-9-43z"
+  :v_neck       => "M77 43l8-3l15 42l15-42l8 3q-3 16 1 30c0 14-8 22-9 40h-30c-1-18-9-26-9-40q4-14 1-30z"
+  :bateau       => "M73 44l6-2q21 11 42 0l6 2q-6 14-3 29c0 14-8 22-9 40h-30c-1-18-9-26-9-40q3-15-3-29z"
+  :off_shoulder => "M67 56q17 2 33 10q16-8 33-10l1 12l-10 4c0 15-8 23-9 41h-30c-1-18-9-26-9-41l-10-4z"
 }
 
 table skirt(silhouette: Silhouette) -> Str {

@@ -9,15 +9,15 @@ import ./layout { Field }
 import ./sketch { Sketch }
 
 pub view DesignFields(edit design: Draft<Design>) {
-  <section class="card about">
+  <div class="card about">
     if @design.look.value() is some(look) { <Sketch look={look}/> }
     <div class="stack">
       <Field label="Name" value={edit @design.name} required autocomplete="off"/>
       <div><label>"Description" <textarea value={edit @design.description}></textarea></label></div>
       <LookFields look={edit @design.look}/>
     </div>
-  </section>
-  <section class="card stack">
+  </div>
+  <div class="card stack">
     <hgroup>
       <h2>"Prices"</h2>
       <p>"In {currency}. A bride keeps the prices that were listed when she ordered."</p>
@@ -37,13 +37,13 @@ pub view DesignFields(edit design: Draft<Design>) {
         required
       />
     </div>
-  </section>
+  </div>
   <div class="chart">
-    <section class="card stack">
+    <div class="card stack">
       <hgroup><h2>"Size chart"</h2><p>"The body that each size fits, in centimeters."</p></hgroup>
       <SizeFields chart={edit @design.chart}/>
-    </section>
-    <section class="card stack">
+    </div>
+    <div class="card stack">
       <hgroup>
         <h2>"How far it can be altered"</h2><p>"In centimeters, all the way round."</p>
       </hgroup>
@@ -53,7 +53,7 @@ pub view DesignFields(edit design: Draft<Design>) {
       <AllowanceFields label="Bust" allowance={edit @design.chart.allowances.bust}/>
       <AllowanceFields label="Waist" allowance={edit @design.chart.allowances.waist}/>
       <AllowanceFields label="Hips" allowance={edit @design.chart.allowances.hips}/>
-    </section>
+    </div>
   </div>
 }
 

@@ -1,11 +1,58 @@
-// Who may see and do what. Queries and mutations ask these functions, and don't test the user
-// themselves.
+// Who may see and do what. Queries and mutations get their orders from these functions, and don't
+// test the user themselves.
 import calls
 import server/backend { User }
+import server/private_rows { Private }
+import ./order { Action, Order }
 import ./roles
+import ./state { State }
 
 pub fn is_staff(user: User) -> Bool { roles.is_staff(user.role) }
 
 pub fn check_can_cut(user: User) {
   if not roles.can_cut(user.role) { fail calls.forbidden("Only a cutter can do that.") }
+}
+
+pub fn check_can_order(user: User) {
+  if is_staff(user) { fail calls.forbidden("A bride orders from her own account.") }
+}
+
+// This is the only way for a query or a mutation to look inside an order's rows.
+pub fn unlock<T>(user: User, stored: Private<T>) -> read T? {
+  from stored
+
+  // A bride can read all that's hers, and nothing of another bride's.
+  claim (result is not none) == (stored.owner == user.id or user.role > 0)
+
+  if stored.owner != user.id and not is_staff(user) { return none }
+  stored.read(private_rows.read_as(stored.owner))
+}
+
+pub data FoundOrder { id: Text, bride_id: Text, order: Order }
+
+// Another bride's order gets the same answer as one that doesn't exist.
+pub fn order(db: State, user: User, id: Str) -> FoundOrder {
+  if db.orders.get(id) is some(stored) and unlock(user, stored) is some(order) {
+    return FoundOrder { id, bride_id: stored.owner, order }
+  }
+
+  fail calls.not_found("There's no such order.")
+}
+
+// Staff get every order, and a bride gets her own.
+pub fn orders(db: State, user: User) -> List<FoundOrder> {
+  ids = if is_staff(user) {
+    db.orders.all().keys()
+  } else {
+    db.orders.all_with_key(it => it.bride, user.id).keys()
+  }
+
+  ids.map(id => order(db, user, id))
+}
+
+// Why `user` may not do `action` to an order that they can see, or none if they may.
+pub fn refusal(_user: User, _bride_id: Str, action: Action) -> Str? {
+  match action {
+    :move_date | :cancel => none
+  }
 }

@@ -4,9 +4,10 @@ import server/two_worlds
 import ./account { joined, signed_in }
 import ./main { play }
 import ./people { invited }
-import ./samples { aurelia }
+import ./samples { aurelia, day }
 import ./styles
 import ../share/style { Design }
+import ./orders
 
 // This fails if a user can see or change what's another's, or use what's only for staff. It finds
 // each export by itself, and what's meant for everyone is listed here.
@@ -17,6 +18,7 @@ test "each route keeps users apart" with scenarios {
     :shared("/_calls/reset/*"),
     :shared("/_calls/styles/list"),
     :shared("/_calls/styles/one"),
+    :shared_input("POST /_calls/orders/place", "style_id"),
   ])
 }
 
@@ -49,7 +51,10 @@ fn set_up_users(name: Str) -> Customer {
   expect signed_out.post("/_calls/sign_out", "").status() == 204
   ((clerk, _), (leaver, leaver_id)) =
     (invited("clerk-{name}", :fitter), invited("left-{name}", :fitter))
-  _ = admin.send(Server.styles.add(Design { ..aurelia(), name: "Style {name[0]}" }))
+  style_id = admin.send(Server.styles.add(Design { ..aurelia(), name: "Style {name[0]}" }))
+  _ = user.send(
+    Server.orders.place(style_id, calls.Seen.of(aurelia().prices), day("2027-09-04"), name)
+  )
   Customer {
     people: [user],
     staff: [copy admin, copy clerk],  // They may see every user's data.

@@ -1,5 +1,6 @@
 // The style that the tests use. No two of its limits or prices are alike, so that mixing them up
 // changes an answer.
+import time
 import ../share/chart { Allowance, Allowances, Chart, ChartSize, Girth, Measurements }
 import ../share/pricing { Prices }
 import ../share/style { Design, Look }
@@ -7,6 +8,8 @@ import ../share/style { Design, Look }
 pub fn body(bust: Girth, waist: Girth, hips: Girth) -> Measurements {
   Measurements { bust, waist, hips }
 }
+
+pub fn day(text: Str) -> time.Date { time.Date.parse(text) else panic("not a date") }
 
 pub fn aurelia() -> Design {
   Design {

@@ -1,9 +1,12 @@
 // What the server saves, and the rules that it follows. Rows are held in memory, and each change is
 // synced to a log on disk before the reply is sent.
 import server/members
+import server/private_rows { Private }
 import server/saved_state
 import server/store
 import ../share/style { Design }
+import ./order { Order }
+import ./order_rules
 import ./roles
 import ./roles { Role }
 
@@ -13,10 +16,19 @@ pub type UserName = Text
 
 pub data Style { design: Design, is_retired: Bool = false }
 
+pub data OrderIndexes { bride: store.Index<Text> }
+
+pub OrderIndexes is store.Indexes<Text, Private<Order>> {
+  fn add_keys(edit self, _id: Text, stored: Private<Order>) { @bride.add(stored.owner) }
+}
+
 pub type State {
   // By user id. Show these to others, and not email addresses.
   pub names: store.Table<Text, UserName> = store.Table(),
   pub styles: store.Table<Text, Style> = store.Table(),  // by id
+
+  // By id. Each is owned by its bride, and only access.unlock can look inside.
+  pub orders: store.Table<Text, Private<Order>, store.InMemory, OrderIndexes> = store.Table(),
 }
 
 pub State is store.Tables
@@ -42,7 +54,7 @@ pub State is saved_state.Stored {
   // This runs after every change, whichever mutation, job or sign-up made it. If a rule is broken,
   // nothing is saved. state.tests breaks each one on purpose.
   fn rules(before: State, after: State, edit tx: saved_state.Tx) {
-    State { names, styles } = after
+    State { names, styles, orders: _ } = after
 
     only_own_name = names.all_changes(before.names, (member_id, _, _) => member_id == tx.user_id)
     tx.guard_rule(
@@ -52,5 +64,10 @@ pub State is saved_state.Stored {
 
     only_cutters_list = styles.all_changes(before.styles, (_, _, _) => roles.can_cut(tx.role))
     tx.guard_rule("only a cutter lists or changes a style", only_cutters_list)
+
+    styles_stay = styles.all_changes(before.styles, (_, _, style) => style is not none)
+    tx.guard_rule("a style is retired, and never removed", styles_stay)
+
+    order_rules.enforce(before, after, edit tx)
   }
 }

@@ -1,6 +1,6 @@
 // These tests break each rule in `State.rules` on purpose. The mutations never do, so nothing else
 // would notice if a rule were weakened or removed.
-import ./samples { aurelia }
+import ./samples { aurelia, day }
 
 // Returns the name of the rule that this edit breaks, if any.
 fn broken_rule(before: State, user_id: Str, role: Role, make_edit: fn(edit State)) -> Text? {
@@ -20,4 +20,49 @@ test "only a cutter lists or changes a style" {
   role = each(Role.all)
   broken = broken_rule(State {}, "cy", role, db => db.styles.put("s", Style { design: aurelia() }))
   expect (broken is none) == (role is :cutter | :admin)
+}
+
+fn new_order() -> Order {
+  Order { style_id: "s", prices: aurelia().prices, wedding: day("2027-09-04"), wishes: "" }
+}
+
+// A State with one style, and this order as Ann's.
+fn with_order(order: Order) -> State {
+  var db = State {}
+  db.styles.put("s", Style { design: aurelia() })
+  db.orders.put("1", Private("ann", order))
+  db
+}
+
+// Returns the rule that's broken if someone changes Ann's order from `was` to `now`.
+fn broken_by(user_id: Str, role: Role, was: Order, now: Order) -> Text? {
+  broken_rule(with_order(was), user_id, role, db => db.orders.put("1", Private("ann", now)))
+}
+
+test "a style or an order is never removed" {
+  before = with_order(new_order())
+  expect broken_rule(before, "al", :admin, db => db.styles.remove("s")) is not none
+  expect broken_rule(before, "al", :admin, db => db.orders.remove("1")) is not none
+}
+
+test "a bride places her own order, and no other bride can change it" {
+  (before, canceled) = (with_order(new_order()), Order { ..new_order(), stage: :canceled })
+  anns = Private("ann", new_order())
+  expect broken_rule(before, "ann", :bride, db => db.orders.put("2", anns)) is none
+  expect broken_rule(before, "al", each(Role.all), db => db.orders.put("2", anns)) is not none
+  expect broken_by("ann", :bride, new_order(), canceled) is none
+  expect broken_by("fay", :fitter, new_order(), canceled) is none
+  expect broken_by("bo", :bride, new_order(), canceled) is not none
+}
+
+test "an order keeps its bride, its style and the prices that were listed" {
+  before = with_order(new_order())
+  var free = new_order()
+  free.prices.gown = 0
+  expect broken_rule(before, "bo", :bride, db => db.orders.put("1", Private("bo", new_order())))
+    is not none
+  expect broken_rule(before, "bo", :bride, db => db.orders.put("2", Private("bo", free)))
+    is not none
+  expect broken_by("ann", :bride, new_order(), free) is not none
+  expect broken_by("ann", :bride, new_order(), Order { ..new_order(), style_id: "t" }) is not none
 }

@@ -1,0 +1,48 @@
+// An order together with its style, as the queries and mutations work with it.
+import calls
+import server/backend { User }
+import server/private_rows { Private }
+import ../share/style { Design }
+import ./access
+import ./access { FoundOrder }
+import ./order { Action, Order, Status, wrong_step }
+import ./state { State }
+
+pub data Gown { id: Text, bride_id: Text, order: Order, design: Design }
+
+fn Gown.new(db: State, found: FoundOrder) -> Gown {
+  style = db.styles.get(found.order.style_id) else panic("a style is never removed")
+  Gown { id: found.id, bride_id: found.bride_id, order: found.order, design: style.design }
+}
+
+pub fn find(db: State, user: User, id: Str) -> Gown { Gown(db, access.order(db, user, id)) }
+
+// Every gown that `user` may see, in the order that they were ordered.
+pub fn all(db: State, user: User) -> List<Gown> {
+  access.orders(db, user).map(found => Gown(db, found))
+}
+
+// Fails, with the reason, unless `user` may do `action` to this gown now.
+pub fn find_to(db: State, user: User, id: Str, action: Action) -> Gown {
+  gown = find(db, user, id)
+  if access.refusal(user, gown.bride_id, action) is some(reason) { fail calls.forbidden(reason) }
+  if wrong_step(gown.status(), action) is some(reason) { fail calls.invalid(reason) }
+  gown
+}
+
+// What `find_to` would allow, so that the page offers just that.
+pub fn Gown.actions_for(self, user: User) -> List<Action> {
+  status = @status()
+  Action.all.filter(action => {
+    access.refusal(user, @bride_id, action) is none and wrong_step(status, action) is none
+  })
+}
+
+pub fn Gown.status(self) -> Status { @order.status() }
+
+pub fn Gown.save(self, edit db: State) { db.orders.put(@id, Private(@bride_id, @order)) }
+
+// A decision comes with the terms that its maker was looking at, and is refused if they've changed.
+pub data Terms { key id: Text, status: Status }
+
+pub fn Gown.terms(self) -> Terms { Terms { id: @id, status: @status() } }

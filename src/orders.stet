@@ -1,0 +1,120 @@
+// Placing an order, looking at it, moving its date and canceling it.
+import calls { Edit, Seen }
+import time
+import server/backend { Tx, User }
+import ../share/pricing { Prices }
+import ../share/style { Look }
+import ./access
+import ./account
+import ./gown
+import ./gown { Gown, Terms }
+import ./order { Action, Note, Order }
+import ./state { State }
+import ./styles
+
+pub data Summary {
+  key id: Text,
+  bride: Text,
+  style: Text,
+  look: Look,
+  wedding: time.Date,
+  terms: Terms,
+}
+
+pub fn summary(db: State, of: Gown) -> Summary {
+  Summary {
+    id: of.id,
+    bride: account.name_of(db, of.bride_id),
+    style: of.design.name,
+    look: of.design.look,
+    wedding: of.order.wedding,
+    terms: of.terms(),
+  }
+}
+
+export query list(user: User, db: State) -> List<Summary> {
+  gown.all(db, user).map(found => summary(db, found)).sorted_by(listed => listed.wedding)
+}
+
+pub data Details {
+  summary: Summary,
+  style_id: Text,
+  prices: Prices,
+  wishes: Text,
+  is_mine: Bool,
+  actions: List<Action>,
+}
+
+export query one(user: User, db: State, id: Text) -> Details {
+  found = gown.find(db, user, id)
+  Details {
+    summary: summary(db, found),
+    style_id: found.order.style_id,
+    prices: found.order.prices,
+    wishes: found.order.wishes,
+    is_mine: found.bride_id == user.id,
+    actions: found.actions_for(user),
+  }
+}
+
+export mutation place(
+  user: User,
+  edit db: State,
+  edit tx: Tx,
+  style_id: Text,
+  seen_prices: Seen<Prices>,
+  wedding: time.Date,
+  wishes: Note,
+) -> Text {
+  access.check_can_order(user)
+  style = styles.find(db, style_id)
+  if style.is_retired {
+    fail calls.invalid("This style has been retired, so it can't be ordered.")
+  }
+
+  seen_prices.check_unchanged(style.design.prices)
+  check_wedding(wedding, tx.now)
+  if access.orders(db, user).any(it => it.order.style_id == style_id and it.order.stage is :uncut) {
+    fail calls.invalid("You already have this style on order.")
+  }
+
+  order = Order { style_id, prices: style.design.prices, wedding, wishes }
+  placed = Gown { id: tx.new_id(), bride_id: user.id, order, design: style.design }
+  placed.save(edit db)
+  placed.id
+}
+
+export mutation move_date(
+  user: User,
+  edit db: State,
+  edit tx: Tx,
+  id: Text,
+  wedding: Edit<time.Date>,
+) -> time.Date {
+  var found = gown.find_to(db, user, id, :move_date)
+  day = wedding.over(found.order.wedding)
+  if day == found.order.wedding { return day }
+  check_wedding(day, tx.now)
+  found.order.wedding = day
+  found.save(edit db)
+  day
+}
+
+export mutation cancel(user: User, edit db: State, seen: Seen<Terms>) {
+  var found = gown.find_to(db, user, seen.value.id, :cancel)
+  seen.check_unchanged(found.terms())
+  found.order.stage = :canceled
+  found.save(edit db)
+}
+
+// The upper limit catches a mistyped year, which would hide a gown at the end of the queue.
+fn check_wedding(day: time.Date, now: Moment) {
+  today = time.date(now)
+  if day < today {
+    fail calls.invalid("That date has already passed.", field: "wedding")
+  }
+
+  if today.plus_months(60) is some(latest) and day > latest {
+    fail calls.invalid("Choose a date in the next five years.", field: "wedding")
+  }
+}

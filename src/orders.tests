@@ -1,0 +1,72 @@
+// A scene starts on 2027-03-01.
+import server/scenarios { anonymous }
+import ../share/style { Design }
+import ./account { joined }
+import ./main { play }
+import ./samples { aurelia, day }
+import ./workroom { open_workroom, seen, terms }
+
+test "another bride can't see, move or cancel an order, or tell that it exists" with scenarios {
+  play(() => {
+    room = open_workroom()
+    ((ann, id), (bo, bos_id)) = (room.bride("Ann"), room.bride("Bo"))
+    expect bo.send(Server.orders.list()).map(it => it.id) == [copy bos_id]
+    expect room.fitter.send(Server.orders.list()).map(it => it.bride) == ["Ann", "Bo"]
+    expect bo.post_call(Server.orders.one(id)).json_at("")
+      == bo.post_call(Server.orders.one("none")).json_at("")
+
+    moved = Edit.of(day("2027-09-04"), day("2027-10-02"))
+    expect bo.send(Server.orders.one(id)) fails e and e.kind is :not_found
+    expect bo.send(Server.orders.move_date(id, moved)) fails e and e.kind is :not_found
+    expect bo.send(Server.orders.cancel(seen(ann, id))) fails e and e.kind is :not_found
+    expect anonymous().send(Server.orders.one(id)) fails e and e.kind is :signed_out
+  })
+}
+
+test "a wedding is from today to five years ahead" with scenarios {
+  play(() => {
+    room = open_workroom()
+    (ann, id) = room.bride("Ann", wedding: "2027-03-01")
+    _ = room.bride("Bo", wedding: "2032-03-01")
+    cy = joined("Cy")
+    for (date, reason) in [("2027-02-28", "already passed"), ("2032-03-02", "next five years")] {
+      placing = Server.orders.place(room.style_id, Seen.of(aurelia().prices), day(date), "")
+      moving = Server.orders.move_date(id, Edit.of(day("2027-03-01"), day(date)))
+      expect cy.send(placing) fails e and e.message.contains(reason)
+      expect ann.send(moving) fails e and e.message.contains(reason)
+    }
+  })
+}
+
+test "a bride orders at the prices that she saw, and keeps them" with scenarios {
+  play(() => {
+    room = open_workroom()
+    (ann, id) = room.bride("Ann")
+    dearer = Design { ..aurelia(), prices: Prices { ..aurelia().prices, gown: 2000 } }
+    _ = room.cutter.send(Server.styles.update(room.style_id, Edit.of(aurelia(), dearer)))
+    expect ann.send(Server.orders.one(id)).prices.gown == 1800
+    expect room.bride("Bo") fails e and e.message.contains("changed since you saw it")
+  })
+}
+
+test "staff can't order, and nobody can order a retired style" with scenarios {
+  play(() => {
+    room = open_workroom()
+    placing = Server.orders.place(room.style_id, Seen.of(aurelia().prices), day("2027-09-04"), "")
+    expect room.fitter.send(placing) fails e and e.kind is :forbidden
+    room.cutter.send(Server.styles.set_retired(room.style_id, true))
+    expect joined("Ann").send(placing) fails e and e.message.contains("retired")
+  })
+}
+
+test "a style is ordered again only after the first order is canceled" with scenarios {
+  play(() => {
+    room = open_workroom()
+    (ann, id) = room.bride("Ann")
+    placing = Server.orders.place(room.style_id, Seen.of(aurelia().prices), day("2027-09-04"), "")
+    expect ann.send(placing) fails e and e.message == "You already have this style on order."
+    ann.send(Server.orders.cancel(seen(ann, id)))
+    expect terms(ann, id).status is :canceled
+    expect ann.send(placing) != id
+  })
+}

@@ -39,3 +39,6 @@ fieldset[name=code] { display: contents }
 .ledger dd { margin: 0; font-variant-numeric: tabular-nums; white-space: nowrap }
 
 .thirds { display: grid; grid-template-columns: repeat(auto-fit, minmax(10rem, 1fr)); gap: 1rem }
+
+/* What people have typed keeps its lines, and can't widen the page. */
+blockquote { margin: 0; white-space: pre-line; overflow-wrap: anywhere }

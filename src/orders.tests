@@ -1,10 +1,11 @@
 // A scene starts on 2027-03-01.
+import test_tabs { css, wait }
 import server/scenarios { anonymous }
 import ../share/style { Design }
 import ./account { joined }
 import ./main { play }
 import ./samples { aurelia, day }
-import ./workroom { open_workroom, seen, terms }
+import ./workroom { cells, open_workroom, seen, terms }
 
 test "another bride can't see, move or cancel an order, or tell that it exists" with scenarios {
   play(() => {
@@ -68,5 +69,49 @@ test "a style is ordered again only after the first order is canceled" with scen
     ann.send(Server.orders.cancel(seen(ann, id)))
     expect terms(ann, id).status is :canceled
     expect ann.send(placing) != id
+  })
+}
+
+// ## Through the page
+
+test "a bride orders a gown, moves its date and cancels it" with scenarios, test_tabs {
+  play(() => {
+    _ = open_workroom()
+    tab = joined("Ann").open_tab("/")
+    tab.click("See the collection")
+    tab.click("Aurelia")
+    tab.type("Wedding date", "2027-02-01")
+    tab.type("Anything we should know?", "Pockets, please.")
+    tab.click("Order Aurelia")
+    expect tab.is_visible("That date has already passed.")
+    tab.type("Wedding date", "2027-05-10")
+    tab.click("Order Aurelia")
+    expect tab.is_visible("Your Aurelia") and tab.is_visible("Pockets, please.")
+    expect tab.texts(css(".wedding")) == ["May 10, 2027 in 10 weeks"]
+
+    tab.click("Move the date")
+    tab.type("Wedding date", "2027-02-01")
+    tab.click("Save")
+    expect tab.has_text(css("form"), "That date has already passed.")
+    tab.type("Wedding date", "2027-03-02")
+    tab.click("Save")
+    expect tab.texts(css(".wedding")) == ["Mar 2, 2027 in 1 day"]
+
+    tab.click("Cancel order")
+    tab.click("Keep it")
+    expect tab.is_visible("To be measured")
+    tab.click("Cancel order")
+    tab.click("Yes, cancel it")
+    tab.click("My gowns")
+    expect tab.texts(css(".gown .badge")) == ["Canceled"]
+  })
+}
+
+test "a bride who opens another's address is told there's no such order" with scenarios, test_tabs {
+  play(() => {
+    (_, id) = open_workroom().bride("Ann")
+    tab = joined("Bo").open_tab("/orders/{id}")
+    expect tab.is_visible("There's no such order.")
+    expect not tab.received_text().contains("2027-09-04")
   })
 }

@@ -8,7 +8,7 @@ import ./workroom { cells }
 
 test "a new workroom has no styles, and a visitor can't look" with scenarios, test_tabs {
   play(() => {
-    expect joined("ann").open_tab("/").is_visible("No styles are listed yet.")
+    expect joined("ann").open_tab("/styles").is_visible("No styles are listed yet.")
     expect anonymous().send(Server.styles.list()) fails e and e.kind is :signed_out
   })
 }
@@ -85,7 +85,7 @@ test "the server refuses a chart that the form would" with scenarios {
 test "a bride reads a style's prices, chart and limits" with scenarios, test_tabs {
   play(() => {
     _ = signed_in("admin").send(Server.styles.add(aurelia()))
-    tab = joined("ann").open_tab("/")
+    tab = joined("ann").open_tab("/styles")
     expect tab.is_visible("From $1,800.00")
     tab.click("Aurelia")
     expect tab.is_visible(role(:img, name: "A-line · Sweetheart · Ivory"))
@@ -102,7 +102,7 @@ test "a bride reads a style's prices, chart and limits" with scenarios, test_tab
 
 test "a cutter lists a style, starting from the usual chart" with scenarios, test_tabs {
   play(() => {
-    tab = invited("cutter", :cutter).0.open_tab("/")
+    tab = invited("cutter", :cutter).0.open_tab("/styles")
     tab.click("New style")
     tab.type("Name", "Wren")
     tab.type("Silhouette", "mermaid")
@@ -158,7 +158,7 @@ test "a retired style leaves a bride's screen, and can come back" with scenarios
   play(() => {
     admin = signed_in("admin")
     id = admin.send(Server.styles.add(aurelia()))
-    (office, ann) = (admin.open_tab("/styles/{id}"), joined("ann").open_tab("/"))
+    (office, ann) = (admin.open_tab("/styles/{id}"), joined("ann").open_tab("/styles"))
     expect not ann.is_visible("New style")
     office.click("Retire")
     expect becomes_true(10s, () => ann.is_visible("No styles are listed yet."))

@@ -4,6 +4,9 @@ import site
 import ./layout { Layout }
 import ./account_screen
 import ./collection_screen
+import ./home_screen
+import ./order_screen
+import ./orders_screen
 import ./people_screen
 import ./reset_screens
 import ./style_editor

@@ -5,7 +5,7 @@ import ./layout { Shell }
 import ./sketch { Sketch }
 import ./wording
 
-view CollectionScreen() at "/" in Shell {
+view CollectionScreen() at "/styles" in Shell {
   live me = await Server.account.me()
   live listed = await Server.styles.list()
 

@@ -4,7 +4,7 @@ import icons { Icon }
 import router
 import widgets/dialog
 import widgets/toasts
-import ../../src/account
+import ../../src/account { Me }
 import ./sign_in { SignInAgain }
 
 // Goes around every screen.
@@ -29,7 +29,6 @@ pub view Entrance(children: view()) in Layout { <main class="flow narrow">childr
 // Goes around the screens that need an account.
 pub view Shell(children: view()) in Layout {
   live me = await Server.account.me()
-  live section = Text(router.segments().first() else "")
 
   // Shows what other people have done meanwhile.
   task live { await Server.follow_changes() }
@@ -37,16 +36,7 @@ pub view Shell(children: view()) in Layout {
   <div class="shell">
     <header>
       <a class="brand" href="/"><Icon name={icons.scissors}/>"The Workroom"</a>
-      <nav>
-        <a href="/" aria-current={if @section == "" { "page" }}>
-          <Icon name={icons.sparkles}/>"Collection"
-        </a>
-        if @me.role is not :bride {
-          <a href="/people" aria-current={if @section == "people" { "page" }}>
-            <Icon name={icons.users}/>"People"
-          </a>
-        }
-      </nav>
+      <Navigation me={@me}/>
       <div class="row">
         <a class="account" href="/account" aria-label="Your account">
           <Avatar name={@me.name}/>
@@ -58,6 +48,25 @@ pub view Shell(children: view()) in Layout {
     </header>
     <main class="flow">children()</main>
   </div>
+}
+
+view Navigation(me: Me) {
+  <nav>
+    <NavLink section="orders">
+      <Icon name={icons.clipboard_list}/>
+      if me.role is :bride { "My gowns" } else { "Orders" }
+    </NavLink>
+    <NavLink section="styles"><Icon name={icons.sparkles}/>"Collection"</NavLink>
+    if me.role is not :bride {
+      <NavLink section="people"><Icon name={icons.users}/>"People"</NavLink>
+    }
+  </nav>
+}
+
+view NavLink(section: Str, children: view()) {
+  <a href="/{section}" aria-current={if router.segments().first() == section { "page" }}>
+    children()
+  </a>
 }
 
 // An input and its label. If what's typed is refused, Stet puts the reason after the label, inside

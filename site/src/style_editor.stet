@@ -37,7 +37,7 @@ view NewStyleScreen() at "/new-style" in Shell {
     <DesignFields design={edit @draft}/>
     <footer>
       <button class="primary">"List this style"</button>
-      <button type="button" on.click={router.push("/")}>"Cancel"</button>
+      <button type="button" on.click={router.push("/styles")}>"Cancel"</button>
     </footer>
   </form>
 }

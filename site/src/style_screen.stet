@@ -6,6 +6,7 @@ import ../../share/pricing { Prices }
 import ../../src/account
 import ../../src/styles
 import ./layout { Shell }
+import ./order_form { OrderForm }
 import ./sketch { Sketch }
 import ./wording
 
@@ -23,6 +24,8 @@ view StyleScreen(id: Text) at "/styles/{id}" in Shell {
       <PriceList prices={@design.prices}/>
       if @style.is_retired {
         <p class="alert">"This style is retired, so it can't be ordered."</p>
+      } else if @me.role is :bride {
+        <OrderForm style={@style}/>
       }
       if @me.can_cut {
         <div class="row">

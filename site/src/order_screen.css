@@ -1,0 +1,6 @@
+.masthead { display: grid; grid-template-columns: 5.5rem 1fr; gap: 1.25rem; align-items: center }
+.sheet { display: grid; grid-template-columns: minmax(0, 1fr); gap: 1.25rem; align-items: start }
+
+@media (min-width: 60rem) {
+  .sheet { grid-template-columns: minmax(0, 1fr) 21rem }
+}

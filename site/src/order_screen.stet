@@ -1,0 +1,30 @@
+// One order, for its bride and for staff.
+import ../../src/orders
+import ./layout { Shell }
+import ./order_details { OrderDetails }
+import ./order_parts { StatusBadge }
+import ./sketch { Sketch }
+import ./wording
+
+view OrderScreen(id: Text) at "/orders/{id}" in Shell {
+  live order = await Server.orders.one(id)
+  live summary = @order.summary
+  live heading: Text = if @order.is_mine {
+    "Your {@summary.style}"
+  } else {
+    "{@summary.style} for {@summary.bride}"
+  }
+
+  <title>{@heading}</title>
+  <div class="masthead">
+    <Sketch look={@summary.look}/>
+    <hgroup>
+      <h1>{@heading}</h1>
+      <p>{wording.look(@summary.look)}</p>
+      <p><StatusBadge status={@summary.terms.status}/></p>
+    </hgroup>
+  </div>
+  <div class="sheet">
+    <aside class="stack"><OrderDetails order={@order}/></aside>
+  </div>
+}

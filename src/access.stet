@@ -51,8 +51,13 @@ pub fn orders(db: State, user: User) -> List<FoundOrder> {
 }
 
 // Why `user` may not do `action` to an order that they can see, or none if they may.
-pub fn refusal(_user: User, _bride_id: Str, action: Action) -> Str? {
+pub fn refusal(user: User, _bride_id: Str, action: Action) -> Str? {
   match action {
+    :measure => if roles.can_measure(user.role) {
+      none
+    } else {
+      "Only a fitter can enter measurements."
+    }
     :move_date | :cancel => none
   }
 }

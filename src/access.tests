@@ -1,10 +1,13 @@
+import calls { Edit, Seen }
 import server/access_test { Customer }
 import server/scenarios { anonymous }
 import server/two_worlds
 import ./account { joined, signed_in }
 import ./main { play }
 import ./people { invited }
-import ./samples { aurelia, day }
+import ./fittings
+import ./samples { aurelia, body, day }
+import ./workroom { open_workroom, seen }
 import ./styles
 import ../share/style { Design }
 import ./orders
@@ -23,8 +26,7 @@ test "each route keeps users apart" with scenarios {
 }
 
 // The test above lets a `:shared` route send anything. This one plays a scene twice, changing only
-// a secret, and fails if any route then sends an outsider something different. Copy it for each
-// thing that your app hides, such as a private title or a bid.
+// a secret, and fails if any route then sends an outsider something different.
 test "only staff can tell what a member's email address is" with scenarios {
   set_time_limit(5m)
   two_worlds.run(play, worlds => {
@@ -35,6 +37,25 @@ test "only staff can tell what a member's email address is" with scenarios {
       () => admin.post_call(Server.people.invite("Ann", "ann@example.com", :bride)),
       () => admin.post_call(Server.people.invite("Ann", "amy@example.com", :bride)),
     )
+  })
+}
+
+test "no bride can tell what another's measurements are" with scenarios {
+  set_time_limit(5m)
+  two_worlds.run(play, worlds => {
+    room = open_workroom()
+    ((ann, id), (bo, bos_id)) = (room.bride("Ann"), room.bride("Bo"))
+    room.measure(bos_id, body(90, 70, 98))
+    shown = seen(room.fitter, id)
+    _ = worlds.secretly_either(
+      owner: ann,
+      outsiders: [copy bo, anonymous()],
+      () => room.fitter.post_call(Server.fittings.measure(shown, body(91, 68, 98.5))),
+      () => room.fitter.post_call(Server.fittings.measure(shown, body(120, 99, 130))),
+    )
+    for outsider in [bo, anonymous()] {
+      _ = outsider.post_call(Server.styles.update(room.style_id, Edit.of(aurelia(), aurelia())))
+    }
   })
 }
 
@@ -52,14 +73,12 @@ fn set_up_users(name: Str) -> Customer {
   ((clerk, _), (leaver, leaver_id)) =
     (invited("clerk-{name}", :fitter), invited("left-{name}", :fitter))
   style_id = admin.send(Server.styles.add(Design { ..aurelia(), name: "Style {name[0]}" }))
-  _ = user.send(
-    Server.orders.place(style_id, calls.Seen.of(aurelia().prices), day("2027-09-04"), name)
-  )
+  _ = user.send(Server.orders.place(style_id, Seen.of(aurelia().prices), day("2027-09-04"), name))
   Customer {
     people: [user],
     staff: [copy admin, copy clerk],  // They may see every user's data.
     staff_only: [
-      "/_calls/people/*", "/_calls/styles/add", "/_calls/styles/update",
+      "/_calls/people/*", "/_calls/fittings/measure", "/_calls/styles/add", "/_calls/styles/update",
       "/_calls/styles/set_retired",
     ],
     refused: [(signed_out, "/_calls/account/me"), (clerk, only_for_admins)],

@@ -6,6 +6,7 @@ import ../share/style { Design }
 import ./access
 import ./access { FoundOrder }
 import ./order { Action, Order, Status, wrong_step }
+import ./quotes { Quote }
 import ./state { State }
 
 pub data Gown { id: Text, bride_id: Text, order: Order, design: Design }
@@ -43,6 +44,8 @@ pub fn Gown.status(self) -> Status { @order.status() }
 pub fn Gown.save(self, edit db: State) { db.orders.put(@id, Private(@bride_id, @order)) }
 
 // A decision comes with the terms that its maker was looking at, and is refused if they've changed.
-pub data Terms { key id: Text, status: Status }
+pub data Terms { key id: Text, status: Status, quote: Quote? }
 
-pub fn Gown.terms(self) -> Terms { Terms { id: @id, status: @status() } }
+pub fn Gown.terms(self) -> Terms {
+  Terms { id: @id, status: @status(), quote: @order.quote(@design.chart) }
+}

@@ -2,6 +2,7 @@
 import server/private_rows { Private }
 import server/saved_state { Tx }
 import ./order { Order }
+import ./quotes { Fitting }
 import ./roles
 import ./state { State }
 
@@ -26,7 +27,17 @@ pub fn enforce(before: State, after: State, edit tx: Tx) {
   })
 
   tx.guard_rule("an order keeps its bride, its style and the prices that were listed", keeps_prices)
+
+  by_fitter = after.orders.all_changes(before.orders, (_, was, now) => {
+    (old_fitting, fitting) = (fitting_of(was), fitting_of(now))
+    fitting == old_fitting
+      or (roles.can_measure(tx.role) and fitting?.number == (old_fitting?.number else 0) + 1)
+  })
+
+  tx.guard_rule("only a fitter changes measurements, and each set has the next number", by_fitter)
 }
+
+fn fitting_of(stored: Private<Order>?) -> Fitting? { inside(try stored).fitting }
 
 // main.stet lets only the rules get here, since this reads any bride's order.
 fn inside(stored: Private<Order>) -> Order {

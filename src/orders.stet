@@ -2,6 +2,7 @@
 import calls { Edit, Seen }
 import time
 import server/backend { Tx, User }
+import ../share/chart { Chart }
 import ../share/pricing { Prices }
 import ../share/style { Look }
 import ./access
@@ -39,6 +40,7 @@ export query list(user: User, db: State) -> List<Summary> {
 pub data Details {
   summary: Summary,
   style_id: Text,
+  chart: Chart,
   prices: Prices,
   wishes: Text,
   is_mine: Bool,
@@ -50,6 +52,7 @@ export query one(user: User, db: State, id: Text) -> Details {
   Details {
     summary: summary(db, found),
     style_id: found.order.style_id,
+    chart: found.design.chart,
     prices: found.order.prices,
     wishes: found.order.wishes,
     is_mine: found.bride_id == user.id,

@@ -1,11 +1,10 @@
 // A scene starts on 2027-03-01.
 import test_tabs { css, wait }
 import server/scenarios { anonymous }
-import ../share/style { Design }
 import ./account { joined }
 import ./main { play }
-import ./samples { aurelia, day }
-import ./workroom { cells, open_workroom, seen, terms }
+import ./samples { aurelia, body, day }
+import ./workroom { cells, offer, open_workroom, seen, terms }
 
 test "another bride can't see, move or cancel an order, or tell that it exists" with scenarios {
   play(() => {
@@ -43,9 +42,12 @@ test "a bride orders at the prices that she saw, and keeps them" with scenarios 
   play(() => {
     room = open_workroom()
     (ann, id) = room.bride("Ann")
-    dearer = Design { ..aurelia(), prices: Prices { ..aurelia().prices, gown: 2000 } }
-    _ = room.cutter.send(Server.styles.update(room.style_id, Edit.of(aurelia(), dearer)))
-    expect ann.send(Server.orders.one(id)).prices.gown == 1800
+    room.edit_style(design => {
+      design.prices = Prices { gown: 2000, per_cm_altered: 20, custom_pattern: 900 }
+    })
+
+    room.measure(id, body(90, 70, 96))
+    expect offer(ann, id) == "8 for 1825.00"
     expect room.bride("Bo") fails e and e.message.contains("changed since you saw it")
   })
 }

@@ -1,6 +1,8 @@
 // These tests break each rule in `State.rules` on purpose. The mutations never do, so nothing else
 // would notice if a rule were weakened or removed.
-import ./samples { aurelia, day }
+import ../share/chart { Girth }
+import ./quotes { Fitting }
+import ./samples { aurelia, body, day }
 
 // Returns the name of the rule that this edit breaks, if any.
 fn broken_rule(before: State, user_id: Str, role: Role, make_edit: fn(edit State)) -> Text? {
@@ -65,4 +67,15 @@ test "an order keeps its bride, its style and the prices that were listed" {
     is not none
   expect broken_by("ann", :bride, new_order(), free) is not none
   expect broken_by("ann", :bride, new_order(), Order { ..new_order(), style_id: "t" }) is not none
+}
+
+fn measured(number: Int, bust: Girth = 90) -> Order {
+  Order { ..new_order(), fitting: Fitting { number, body: body(bust, 70, 98) } }
+}
+
+test "only a fitter changes measurements, and each set has the next number" {
+  role = each(Role.all)
+  expect (broken_by("ann", role, measured(1), measured(2)) is none) == (role is :fitter | :admin)
+  expect broken_by("fay", :fitter, measured(1), measured(1, bust: 91)) is not none
+  expect broken_by("fay", :fitter, measured(1), new_order()) is not none
 }

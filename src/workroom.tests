@@ -1,8 +1,11 @@
 // What the scenes share.
-import calls { Seen }
+import calls { Edit, Seen }
 import test_tabs { BrowserTab, css }
 import server/scenarios { TestClient }
+import ../share/chart { Measurements }
+import ../share/style { Design }
 import ./account { joined }
+import ./fittings
 import ./gown { Terms }
 import ./orders
 import ./people { invited }
@@ -23,6 +26,26 @@ pub fn Workroom.bride(self, name: Str, wedding: Str = "2027-09-04") -> (TestClie
   bride = joined(name)
   id = bride.send(Server.orders.place(@style_id, Seen.of(aurelia().prices), day(wedding), ""))
   (bride, id)
+}
+
+pub fn Workroom.measure(self, id: Str, measured: Measurements) {
+  @fitter.send(Server.fittings.measure(seen(@fitter, id), measured))
+}
+
+pub fn Workroom.edit_style(self, change: fn(edit Design)) {
+  was = copy @cutter.send(Server.styles.one(@style_id)).design
+  var now = copy was
+  change(edit now)
+  _ = @cutter.send(Server.styles.update(@style_id, Edit.of(was, now)))
+}
+
+// The size and total that someone is shown, as in "8 for 1800.00".
+pub fn offer(person: TestClient, id: Str) -> Text {
+  quote = terms(person, id).quote else return "nothing"
+  match quote.fit {
+    :standard(size) => "{size.name} for {quote.price.total}"
+    :custom => "custom for {quote.price.total}"
+  }
 }
 
 pub fn terms(person: TestClient, id: Str) -> Terms {

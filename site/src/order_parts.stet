@@ -5,11 +5,13 @@ import ../../src/order { Status }
 
 pub table status_label(status: Status) -> Str {
   :to_measure => "To be measured"
+  :to_confirm => "To be confirmed"
   :canceled   => "Canceled"
 }
 
 table status_tone(status: Status) -> Literal {
   :to_measure => "hue-1"
+  :to_confirm => "warning"
   :canceled   => "muted"
 }
 

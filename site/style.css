@@ -37,6 +37,9 @@ fieldset[name=code] { display: contents }
 .ledger > div + div { border-top: 1px solid var(--border) }
 .ledger dt { color: var(--muted-foreground); font-size: inherit; font-weight: 400 }
 .ledger dd { margin: 0; font-variant-numeric: tabular-nums; white-space: nowrap }
+.ledger .total { align-items: baseline }
+.ledger .total dt { color: inherit; font-weight: 600 }
+.ledger .total dd { font: 1.6rem var(--font-heading) }
 
 .thirds { display: grid; grid-template-columns: repeat(auto-fit, minmax(10rem, 1fr)); gap: 1rem }
 

@@ -1,7 +1,8 @@
+import test_tabs { becomes_true, BrowserTab, css }
 import server/scenarios
 import ./main { play }
 import ./samples { body }
-import ./workroom { offer, open_workroom, seen, terms }
+import ./workroom { cells, offer, open_workroom, seen, terms }
 
 test "measuring gives the bride a size and a price, or a custom pattern" with scenarios {
   play(() => {
@@ -48,5 +49,80 @@ test "a suggestion follows the style's limits when the cutter tightens them" wit
     expect offer(ann, id) == "10 for 1937.50"
     room.edit_style(design => { design.chart.allowances.hips.take_in = 3 })
     expect offer(ann, id) == "custom for 2250.00"
+  })
+}
+
+// ## Through the page
+
+fn type_measurements(tab: BrowserTab, bust: Str, waist: Str, hips: Str) {
+  tab.type("Bust", bust)
+  tab.type("Waist", waist)
+  tab.type("Hips", hips)
+}
+
+fn expect_size_8_shown(tab: BrowserTab) {
+  expect tab.is_visible("Start from size 8")
+  expect tab.is_visible("It needs 3.0 cm of alteration in all.")
+  expect tab.texts(css(".girth")) == ["91.0 cm", "68.0 cm", "98.0 cm"]
+  expect tab.texts(css(".change")) == ["Let out 1.0 cm", "Take in 2.0 cm", "No change"]
+  expect tab.texts(css(".from"))
+    == ["Size 8 fits 90.0 cm", "Size 8 fits 70.0 cm", "Size 8 fits 98.0 cm"]
+  expect tab.texts(css("#price dt")) == ["Gown", "Altering 3.0 cm at $12.50", "Total"]
+  expect tab.texts(css("#price dd")) == ["$1,800.00", "$37.50", "$1,837.50"]
+
+  // The bust's bar runs from -4 to +1.5, so 0 is 4 parts in 5.5 along it, and +1 is 5 parts.
+  expect tab.texts(css(".gauge small"))[0].replace(" ", "") == "−4.0limits+1.5"
+  expect tab.attribute(css(".point:first-child .tick"), "x1") == "72%"
+  expect tab.attribute(css(".point:first-child circle"), "cx") == "90%"
+}
+
+test "a fitter sees the size as she types, and the bride sees the same" with scenarios, test_tabs {
+  play(() => {
+    room = open_workroom()
+    (ann, id) = room.bride("Ann")
+    (bench, phone) = (room.fitter.open_tab("/orders/{id}"), ann.open_tab("/orders/{id}"))
+    bench.click("Enter measurements")
+    type_measurements(bench, "36", "68", "98")
+    bench.click("Save for her to confirm")
+    expect bench.is_visible("Enter centimeters, from 40 to 250.")
+    bench.type("Bust", "91")
+    expect_size_8_shown(bench)
+    expect offer(ann, id) == "nothing"
+
+    bench.click("Save for her to confirm")
+    expect becomes_true(10s, () => phone.is_visible("Start from size 8"))
+    expect_size_8_shown(phone)
+    phone.click("Compare every size")
+    expect cells(phone, "#comparison") == [
+      "6 | 11.0 cm | No, still 3.5 cm too tight at the bust",
+      "8 | 3.0 cm | Yes, with the least work",
+      "10 | 13.0 cm | No, still 1.0 cm too loose at the waist",
+    ]
+  })
+}
+
+test "the page says when a custom pattern is required" with scenarios, test_tabs {
+  play(() => {
+    room = open_workroom()
+    (ann, id) = room.bride("Ann")
+    room.measure(id, body(86, 66, 104))
+    tab = ann.open_tab("/orders/{id}")
+    expect tab.is_visible("A custom pattern is required") and tab.count(css(".change")) == 0
+    expect tab.texts(css("#price dd")) == ["$1,800.00", "$450.00", "$2,250.00"]
+  })
+}
+
+test "a fitter is told if another has measured while she was typing" with scenarios, test_tabs {
+  play(() => {
+    room = open_workroom()
+    (ann, id) = room.bride("Ann")
+    tab = room.fitter.open_tab("/orders/{id}/measure")
+    type_measurements(tab, "94", "74", "102")
+    room.measure(id, body(90, 70, 98))
+    expect becomes_true(10s, () => tab.has_text(css("form"), "Last time it was 70.0 cm."))
+    tab.click("Save for her to confirm")
+    expect tab.has_text(css("form"), "has changed since") and offer(ann, id) == "8 for 1800.00"
+    tab.click("Save for her to confirm")
+    expect offer(ann, id) == "10 for 1800.00"
   })
 }

@@ -5,6 +5,7 @@ import ./layout { Layout }
 import ./account_screen
 import ./collection_screen
 import ./home_screen
+import ./measure_screen
 import ./order_screen
 import ./orders_screen
 import ./people_screen

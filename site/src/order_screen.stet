@@ -1,8 +1,10 @@
 // One order, for its bride and for staff.
 import ../../src/orders
+import ./fit_card { FitCard }
 import ./layout { Shell }
 import ./order_details { OrderDetails }
 import ./order_parts { StatusBadge }
+import ./price_card { PriceCard }
 import ./sketch { Sketch }
 import ./wording
 
@@ -25,6 +27,24 @@ view OrderScreen(id: Text) at "/orders/{id}" in Shell {
     </hgroup>
   </div>
   <div class="sheet">
-    <aside class="stack"><OrderDetails order={@order}/></aside>
+    <div class="stack">
+      if @order.actions.has(:measure) {
+        <a class="button primary" href="/orders/{id}/measure">"Enter measurements"</a>
+      }
+      if @summary.terms.quote is some(quote) {
+        <FitCard fit={quote.fit} body={quote.fitting.body} chart={@order.chart}/>
+      }
+    </div>
+    <aside class="stack">
+      if @summary.terms.quote is some(quote) {
+        <PriceCard
+          price={quote.price}
+          prices={@order.prices}
+          fit={quote.fit}
+          body={quote.fitting.body}
+        />
+      }
+      <OrderDetails order={@order}/>
+    </aside>
   </div>
 }

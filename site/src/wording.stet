@@ -2,6 +2,7 @@
 import locale
 import ../../share/chart { Cm }
 import ../../share/pricing { currency, Money }
+import ../../share/sizing { Fit }
 import ../../share/style { Look }
 
 pub fn cm(length: Cm) -> Text { "{length} cm" }
@@ -10,4 +11,17 @@ pub fn money(amount: Money) -> Text { locale.money(amount, currency) }
 
 pub fn look(of: Look) -> Text {
   "{of.silhouette.label} · {of.neckline.label} · {of.shade.label}"
+}
+
+// `change` is negative for taking in.
+pub fn alteration(change: Cm) -> Text {
+  if change == 0 { return "No change" }
+  if change > 0 { "Let out {cm(change)}" } else { "Take in {cm(-change)}" }
+}
+
+pub fn fit(of: Fit) -> Text {
+  match of {
+    :standard(size) => "Size {size.name}"
+    :custom => "Custom pattern"
+  }
 }

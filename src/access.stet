@@ -51,13 +51,16 @@ pub fn orders(db: State, user: User) -> List<FoundOrder> {
 }
 
 // Why `user` may not do `action` to an order that they can see, or none if they may.
-pub fn refusal(user: User, _bride_id: Str, action: Action) -> Str? {
-  match action {
-    :measure => if roles.can_measure(user.role) {
-      none
-    } else {
-      "Only a fitter can enter measurements."
-    }
-    :move_date | :cancel => none
-  }
+pub fn refusal(user: User, bride_id: Str, action: Action) -> Str? {
+  // Nobody answers for a bride, whatever their role.
+  claim if action is :confirm | :question { (result is none) == (user.id == bride_id) }
+
+  who_may(action, is_its_bride: user.id == bride_id, can_measure: roles.can_measure(user.role))
+}
+
+// The first row that matches wins.
+table who_may(action: Action, is_its_bride: Bool, can_measure: Bool) -> Str? {
+  :measure              | _     | false => "Only a fitter can enter measurements."
+  :confirm or :question | false | _     => "Only the bride can answer for her measurements."
+  _                     | _     | _     => none
 }

@@ -6,6 +6,7 @@ import ./account { joined, signed_in }
 import ./main { play }
 import ./people { invited }
 import ./fittings
+import ./gown { Terms }
 import ./samples { aurelia, body, day }
 import ./workroom { open_workroom, seen }
 import ./styles
@@ -33,10 +34,14 @@ test "only staff can tell what a member's email address is" with scenarios {
     (admin, (bo, _)) = (signed_in("admin"), invited("bo"))
     _ = worlds.secretly_either(
       owner: admin,
-      outsiders: [bo, anonymous()],
+      outsiders: [copy bo, anonymous()],
       () => admin.post_call(Server.people.invite("Ann", "ann@example.com", :bride)),
       () => admin.post_call(Server.people.invite("Ann", "amy@example.com", :bride)),
     )
+    no_order = Seen.of(Terms { id: "1", status: :to_confirm, quote: none })
+    for outsider in [bo, anonymous()] {
+      _ = outsider.post_call(Server.fittings.question(no_order, "Who is Ann?"))
+    }
   })
 }
 
@@ -73,7 +78,8 @@ fn set_up_users(name: Str) -> Customer {
   ((clerk, _), (leaver, leaver_id)) =
     (invited("clerk-{name}", :fitter), invited("left-{name}", :fitter))
   style_id = admin.send(Server.styles.add(Design { ..aurelia(), name: "Style {name[0]}" }))
-  _ = user.send(Server.orders.place(style_id, Seen.of(aurelia().prices), day("2027-09-04"), name))
+  id = user.send(Server.orders.place(style_id, Seen.of(aurelia().prices), day("2027-09-04"), name))
+  admin.send(Server.fittings.measure(seen(admin, id), body(91, 68, 98)))
   Customer {
     people: [user],
     staff: [copy admin, copy clerk],  // They may see every user's data.

@@ -1,9 +1,10 @@
-// A fitter measures a bride.
+// A fitter measures a bride, who then confirms the result or asks for it to be checked.
 import calls { Seen }
 import server/backend { User }
 import ../share/chart { Measurements }
 import ./gown
 import ./gown { Terms }
+import ./order { Message, Question }
 import ./quotes { Fitting }
 import ./state { State }
 
@@ -11,5 +12,21 @@ export mutation measure(user: User, edit db: State, seen: Seen<Terms>, body: Mea
   var found = gown.find_to(db, user, seen.value.id, :measure)
   seen.check_unchanged(found.terms())
   found.order.fitting = Fitting { number: (found.order.fitting?.number else 0) + 1, body }
+  found.save(edit db)
+}
+
+export mutation confirm(user: User, edit db: State, seen: Seen<Terms>) {
+  var found = gown.find_to(db, user, seen.value.id, :confirm)
+  seen.check_unchanged(found.terms())
+  found.order.answer = :confirmed(found.terms().quote else panic("it has been measured"))
+  found.save(edit db)
+}
+
+// This also withdraws a confirmation.
+export mutation question(user: User, edit db: State, seen: Seen<Terms>, message: Message) {
+  var found = gown.find_to(db, user, seen.value.id, :question)
+  seen.check_unchanged(found.terms())
+  fitting_number = found.order.fitting?.number else panic("it has been measured")
+  found.order.answer = :questioned(Question { fitting_number, message })
   found.save(edit db)
 }

@@ -1,8 +1,12 @@
+import calls { Edit }
 import test_tabs { becomes_true, BrowserTab, css }
 import server/scenarios
+import ./account { joined, signed_in }
 import ./main { play }
-import ./samples { body }
+import ./samples { body, day }
 import ./workroom { cells, offer, open_workroom, seen, terms }
+import ./orders
+import ./styles
 
 test "measuring gives the bride a size and a price, or a custom pattern" with scenarios {
   play(() => {
@@ -49,6 +53,78 @@ test "a suggestion follows the style's limits when the cutter tightens them" wit
     expect offer(ann, id) == "10 for 1937.50"
     room.edit_style(design => { design.chart.allowances.hips.take_in = 3 })
     expect offer(ann, id) == "custom for 2250.00"
+  })
+}
+
+test "only the bride confirms or questions, and only once she's measured" with scenarios {
+  play(() => {
+    room = open_workroom()
+    (ann, id) = room.bride("Ann")
+    expect ann.send(Server.fittings.confirm(seen(ann, id))) fails e
+      and e.message == "No measurements have been taken yet."
+
+    room.measure(id, body(90, 70, 98))
+    for person in [copy room.fitter, copy room.cutter, signed_in("admin"), joined("Bo")] {
+      expect person.send(Server.fittings.confirm(seen(ann, id))) fails e
+        and e.kind is :forbidden | :not_found
+      expect person.send(Server.fittings.question(seen(ann, id), "Why?")) fails e
+        and e.kind is :forbidden | :not_found
+    }
+
+    ann.send(Server.fittings.confirm(seen(ann, id)))
+    expect terms(ann, id).status is :confirmed
+  })
+}
+
+test "a bride doesn't confirm measurements or a size that she hasn't seen" with scenarios {
+  play(() => {
+    room = open_workroom()
+    (ann, id) = room.bride("Ann")
+    room.measure(id, body(91, 70, 98))
+    old_screen = seen(ann, id)
+    if each(true, false) {
+      room.measure(id, body(90, 71, 98))  // This comes to the same size and price.
+    } else {
+      room.edit_style(design => { design.chart.allowances.bust.let_out = 0.5 })
+    }
+
+    expect ann.send(Server.fittings.confirm(old_screen)) fails e
+      and e.message.contains("changed since you saw it")
+    expect terms(ann, id).status is :to_confirm
+  })
+}
+
+test "a confirmation outlasts any change that leaves the gown as it was" with scenarios {
+  play(() => {
+    room = open_workroom()
+    (ann, id) = room.confirmed_bride("Ann")
+    _ = ann.send(Server.orders.move_date(id, Edit.of(day("2027-09-04"), day("2027-10-02"))))
+    room.cutter.send(Server.styles.set_retired(room.style_id, true))
+    room.edit_style(design => {
+      design.prices.gown = 2500
+      design.chart.allowances.bust.let_out = 1
+      design.chart.sizes[0].fits.hips = 93
+    })
+
+    expect terms(ann, id).status is :confirmed and offer(ann, id) == "8 for 1837.50"
+
+    room.edit_style(design => { design.chart.sizes[1].fits.waist = 69 })
+    expect terms(ann, id).status is :to_reconfirm and offer(ann, id) == "8 for 1825.00"
+  })
+}
+
+test "a question withdraws a confirmation, and a late one can't bring it back" with scenarios {
+  play(() => {
+    room = open_workroom()
+    (ann, id) = room.bride("Ann")
+    room.measure(id, body(90, 70, 98))
+    confirming = Server.fittings.confirm(seen(ann, id))
+    ann.send(confirming)
+    ann.send(Server.fittings.question(seen(ann, id), "My waist is smaller now."))
+    expect ann.send(confirming) fails e and e.message.contains("changed since you saw it")
+    expect terms(ann, id).status is :questioned
+    room.measure(id, body(90, 68, 98))
+    expect terms(ann, id).status is :to_confirm
   })
 }
 

@@ -39,7 +39,7 @@ pub fn Gown.actions_for(self, user: User) -> List<Action> {
   })
 }
 
-pub fn Gown.status(self) -> Status { @order.status() }
+pub fn Gown.status(self) -> Status { @order.status(@design.chart) }
 
 pub fn Gown.save(self, edit db: State) { db.orders.put(@id, Private(@bride_id, @order)) }
 

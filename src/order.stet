@@ -2,10 +2,20 @@
 import time
 import ../share/chart { Chart }
 import ../share/pricing { Prices }
+import ../share/sizing
 import ./quotes
 import ./quotes { Fitting, Quote }
 
 pub type Note = Text where it.char_count() <= 500, "Keep this to 500 characters."
+
+pub type Message = Text
+  where not it.is_blank() and it.char_count() <= 500, "Say what to check, in up to 500 characters."
+
+// A request to check one fitting. The next fitting answers it.
+pub data Question { fitting_number: Int, message: Message }
+
+// The bride's latest word. A confirmation keeps a copy of all that she agreed to.
+pub type Answer = unanswered | confirmed(Quote) | questioned(Question)
 
 pub type Stage = uncut | canceled
 
@@ -16,32 +26,71 @@ pub data Order {
   wedding: time.Date,
   wishes: Note,
   fitting: Fitting? = none,
+  answer: Answer = :unanswered,
   stage: Stage = :uncut,
 }
 
-// The size and price aren't saved with the measurements, but worked out from the style's chart as
-// it is now. So editing a chart can't leave an order with a size that the style no longer allows.
+// An uncut gown's size and price are worked out from the style's chart as it is now. So editing a
+// chart can't leave an order with a size that the style no longer allows.
 pub fn Order.quote(self, chart: Chart) -> Quote? {
+  claim if @stage is :uncut { result?.fitting == @fitting }
+  claim if @stage is :uncut and result is some(offered) {
+    offered.fit == sizing.suggest(chart, offered.fitting.body)
+  }
+
   match @stage {
     :uncut => quotes.quote(chart, @prices, try @fitting)
     :canceled => none
   }
 }
 
-pub type Status = to_measure | to_confirm | canceled
+pub fn Order.confirmed_quote(self) -> Quote? {
+  if @answer is :confirmed(agreed) { agreed } else { none }
+}
 
-pub fn Order.status(self) -> Status {
+pub fn Order.open_question(self) -> Message? {
+  :questioned(question) = @answer else return none
+  if @fitting?.number == question.fitting_number { question.message } else { none }
+}
+
+// An order is `to_reconfirm` if its measurements or its size have changed since they were
+// confirmed.
+pub type Status = to_measure | to_confirm | questioned | to_reconfirm | confirmed | canceled
+
+pub fn Order.status(self, chart: Chart) -> Status {
+  // An uncut gown counts as confirmed just when its bride has agreed to the present quote.
+  claim (result is :confirmed)
+    == (@stage is :uncut and @answer is :confirmed(agreed) and @quote(chart) == agreed)
+
+  // So the cutter is never offered one with old measurements, or a size that can't be made to fit.
+  claim if result is :confirmed and @answer is :confirmed(agreed) {
+    @fitting == agreed.fitting
+      and if agreed.fit is :standard(size) {
+        sizing.is_within_limits(chart, size, agreed.fitting.body)
+      }
+  }
+
   match @stage {
-    :uncut => if @fitting is none { :to_measure } else { :to_confirm }
+    :uncut => @uncut_status(chart)
     :canceled => :canceled
   }
 }
 
-pub type Action = measure | move_date | cancel
+fn Order.uncut_status(self, chart: Chart) -> Status {
+  offered = @quote(chart) else return :to_measure
+  if @open_question() is not none { return :questioned }
+  agreed = @confirmed_quote() else return :to_confirm
+  if agreed == offered { :confirmed } else { :to_reconfirm }
+}
+
+pub type Action = measure | confirm | question | move_date | cancel
 
 // Why an order isn't at the right step for an action, or none if it is. The first row that matches
 // wins.
 pub table wrong_step(status: Status, action: Action) -> Str? {
-  :canceled | _ => "This order has been canceled."
-  _         | _ => none
+  :canceled   | _                     => "This order has been canceled."
+  :to_measure | :confirm or :question => "No measurements have been taken yet."
+  :confirmed  | :confirm              => "You've already confirmed this gown."
+  :questioned | :question             => "You've already asked for these to be checked."
+  _           | _                     => none
 }

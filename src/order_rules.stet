@@ -1,7 +1,8 @@
 // How a saved order may change. `State.rules` runs these after every change, whatever made it.
 import server/private_rows { Private }
 import server/saved_state { Tx }
-import ./order { Order }
+import ./order { Answer, Order }
+import ./quotes
 import ./quotes { Fitting }
 import ./roles
 import ./state { State }
@@ -35,7 +36,32 @@ pub fn enforce(before: State, after: State, edit tx: Tx) {
   })
 
   tx.guard_rule("only a fitter changes measurements, and each set has the next number", by_fitter)
+
+  by_bride = after.orders.all_changes(before.orders, (_, was, now) => {
+    answer_of(now) == answer_of(was) or now?.owner == tx.user_id
+  })
+
+  tx.guard_rule("nobody answers for a bride", by_bride)
+
+  confirms_quote = after.orders.all_changes(before.orders, (_, was, now) => {
+    order = inside(now else return true)
+    order.answer == answer_of(was)
+      or order.answer is not :confirmed(_)
+      or is_up_to_date(after, order)
+  })
+
+  tx.guard_rule("a bride can only confirm the quote for her latest measurements", confirms_quote)
 }
+
+// Whether the bride has confirmed the latest measurements, with the size and price that they call
+// for. This doesn't ask `Order.status`, so that a slip there can't get past the rules too.
+fn is_up_to_date(db: State, order: Order) -> Bool {
+  style = db.styles.get(order.style_id) else return false
+  fitting = order.fitting else return false
+  order.answer == :confirmed(quotes.quote(style.design.chart, order.prices, fitting))
+}
+
+fn answer_of(stored: Private<Order>?) -> Answer { inside(stored else return :unanswered).answer }
 
 fn fitting_of(stored: Private<Order>?) -> Fitting? { inside(try stored).fitting }
 

@@ -79,3 +79,25 @@ test "only a fitter changes measurements, and each set has the next number" {
   expect broken_by("fay", :fitter, measured(1), measured(1, bust: 91)) is not none
   expect broken_by("fay", :fitter, measured(1), new_order()) is not none
 }
+
+// The first fitting, with the bride's confirmation of it.
+fn confirmed() -> Order {
+  quote = measured(1).quote(aurelia().chart) else panic("it has been measured")
+  Order { ..measured(1), answer: :confirmed(quote) }
+}
+
+test "nobody answers for a bride" {
+  expect broken_by("ann", :bride, measured(1), confirmed()) is none
+  expect broken_by("al", :admin, measured(1), confirmed()) is not none
+  expect broken_by("al", :admin, confirmed(), measured(1)) is not none
+}
+
+test "a bride can only confirm the quote for her latest measurements" {
+  expect broken_by("ann", :bride, measured(2), Order { ..measured(2), answer: confirmed().answer })
+    is not none
+
+  var bargain = confirmed().confirmed_quote() else panic("it has been confirmed")
+  bargain.price.total = 1
+  expect broken_by("ann", :bride, measured(1), Order { ..measured(1), answer: :confirmed(bargain) })
+    is not none
+}

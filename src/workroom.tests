@@ -9,7 +9,7 @@ import ./fittings
 import ./gown { Terms }
 import ./orders
 import ./people { invited }
-import ./samples { aurelia, day }
+import ./samples { aurelia, body, day }
 import ./styles
 
 pub data Workroom { cutter: TestClient, fitter: TestClient, style_id: Text }
@@ -30,6 +30,18 @@ pub fn Workroom.bride(self, name: Str, wedding: Str = "2027-09-04") -> (TestClie
 
 pub fn Workroom.measure(self, id: Str, measured: Measurements) {
   @fitter.send(Server.fittings.measure(seen(@fitter, id), measured))
+}
+
+// Returns a new bride who has confirmed size 8 at $1,837.50, and the id of her order.
+pub fn Workroom.confirmed_bride(
+  self,
+  name: Str,
+  wedding: Str = "2027-09-04",
+) -> (TestClient, Text) {
+  (bride, id) = @bride(name, wedding: wedding)
+  @measure(id, body(91, 68, 98))
+  bride.send(Server.fittings.confirm(seen(bride, id)))
+  (bride, id)
 }
 
 pub fn Workroom.edit_style(self, change: fn(edit Design)) {

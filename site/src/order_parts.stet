@@ -4,15 +4,20 @@ import time
 import ../../src/order { Status }
 
 pub table status_label(status: Status) -> Str {
-  :to_measure => "To be measured"
-  :to_confirm => "To be confirmed"
-  :canceled   => "Canceled"
+  :to_measure   => "To be measured"
+  :to_confirm   => "To be confirmed"
+  :questioned   => "To be checked"
+  :to_reconfirm => "To be confirmed again"
+  :confirmed    => "Confirmed"
+  :canceled     => "Canceled"
 }
 
 table status_tone(status: Status) -> Literal {
-  :to_measure => "hue-1"
-  :to_confirm => "warning"
-  :canceled   => "muted"
+  :to_measure                  => "hue-1"
+  :to_confirm or :to_reconfirm => "warning"
+  :questioned                  => "danger"
+  :confirmed                   => "success"
+  :canceled                    => "muted"
 }
 
 pub view StatusBadge(status: Status) {

@@ -55,12 +55,18 @@ pub fn refusal(user: User, bride_id: Str, action: Action) -> Str? {
   // Nobody answers for a bride, whatever their role.
   claim if action is :confirm | :question { (result is none) == (user.id == bride_id) }
 
-  who_may(action, is_its_bride: user.id == bride_id, can_measure: roles.can_measure(user.role))
+  who_may(
+    action,
+    is_its_bride: user.id == bride_id,
+    can_measure: roles.can_measure(user.role),
+    can_cut: roles.can_cut(user.role),
+  )
 }
 
 // The first row that matches wins.
-table who_may(action: Action, is_its_bride: Bool, can_measure: Bool) -> Str? {
-  :measure              | _     | false => "Only a fitter can enter measurements."
-  :confirm or :question | false | _     => "Only the bride can answer for her measurements."
-  _                     | _     | _     => none
+table who_may(action: Action, is_its_bride: Bool, can_measure: Bool, can_cut: Bool) -> Str? {
+  :confirm or :question    | false | _     | _     => "Only the bride can answer for her measurements."
+  :measure                 | _     | false | _     => "Only a fitter can enter measurements."
+  :mark_cut or :mark_ready | _     | _     | false => "Only a cutter can do that."
+  _                        | _     | _     | _     => none
 }

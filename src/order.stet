@@ -17,7 +17,7 @@ pub data Question { fitting_number: Int, message: Message }
 // The bride's latest word. A confirmation keeps a copy of all that she agreed to.
 pub type Answer = unanswered | confirmed(Quote) | questioned(Question)
 
-pub type Stage = uncut | canceled
+pub type Stage = uncut | cut | ready | canceled
 
 // `prices` are those that were listed when the bride ordered, and `fitting` is the latest one.
 pub data Order {
@@ -40,6 +40,7 @@ pub fn Order.quote(self, chart: Chart) -> Quote? {
 
   match @stage {
     :uncut => quotes.quote(chart, @prices, try @fitting)
+    :cut | :ready => @confirmed_quote()
     :canceled => none
   }
 }
@@ -55,7 +56,15 @@ pub fn Order.open_question(self) -> Message? {
 
 // An order is `to_reconfirm` if its measurements or its size have changed since they were
 // confirmed.
-pub type Status = to_measure | to_confirm | questioned | to_reconfirm | confirmed | canceled
+pub type Status =
+  | to_measure
+  | to_confirm
+  | questioned
+  | to_reconfirm
+  | confirmed
+  | cut
+  | ready
+  | canceled
 
 pub fn Order.status(self, chart: Chart) -> Status {
   // An uncut gown counts as confirmed just when its bride has agreed to the present quote.
@@ -72,6 +81,8 @@ pub fn Order.status(self, chart: Chart) -> Status {
 
   match @stage {
     :uncut => @uncut_status(chart)
+    :cut => :cut
+    :ready => :ready
     :canceled => :canceled
   }
 }
@@ -83,14 +94,26 @@ fn Order.uncut_status(self, chart: Chart) -> Status {
   if agreed == offered { :confirmed } else { :to_reconfirm }
 }
 
-pub type Action = measure | confirm | question | move_date | cancel
+pub type Action = measure | confirm | question | mark_cut | mark_ready | move_date | cancel
 
 // Why an order isn't at the right step for an action, or none if it is. The first row that matches
 // wins.
 pub table wrong_step(status: Status, action: Action) -> Str? {
-  :canceled   | _                     => "This order has been canceled."
-  :to_measure | :confirm or :question => "No measurements have been taken yet."
-  :confirmed  | :confirm              => "You've already confirmed this gown."
-  :questioned | :question             => "You've already asked for these to be checked."
-  _           | _                     => none
+  :canceled     | _                                  => "This order has been canceled."
+  :ready        | _                                  => "This gown is finished, so its order can't be changed."
+  :cut          | :mark_ready or :move_date          => none
+  :cut          | _                                  => "This gown has already been cut."
+  _             | :mark_ready                        => "This gown hasn't been cut yet."
+  :to_measure   | :confirm or :question or :mark_cut => "No measurements have been taken yet."
+  :to_confirm   | :mark_cut                          => "The bride hasn't confirmed her measurements yet."
+  :to_reconfirm | :mark_cut                          => "This gown has changed, and the bride hasn't confirmed it again yet."
+  :questioned   | :mark_cut                          => "The bride has asked for her measurements to be checked."
+  :questioned   | :question                          => "You've already asked for these to be checked."
+  :confirmed    | :confirm                           => "You've already confirmed this gown."
+  _             | _                                  => none
+}
+
+// A gown can be cut whenever it's confirmed, and at no other time.
+claim every status: Status {
+  (wrong_step(status, :mark_cut) is none) == (status is :confirmed)
 }

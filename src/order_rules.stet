@@ -1,56 +1,57 @@
-// How a saved order may change. `State.rules` runs these after every change, whatever made it.
+// How a saved order may change. `State.rules` puts each of these to every order that a change
+// touches. `was` is none for a new order, and `now` is none for one that's been removed.
 import server/private_rows { Private }
 import server/saved_state { Tx }
-import ./order { Answer, Order }
+import ./order { Answer, Order, Stage }
 import ./quotes
 import ./quotes { Fitting }
 import ./roles
 import ./state { State }
 
-pub fn enforce(before: State, after: State, edit tx: Tx) {
-  only_own = after.orders.all_changes(before.orders, (_, was, now) => {
-    now is some(stored)
-      and (stored.owner == tx.user_id or (was is not none and roles.is_staff(tx.role)))
-  })
+pub fn is_own_or_by_staff(tx: Tx, was: Private<Order>?, now: Private<Order>?) -> Bool {
+  now?.owner == tx.user_id or (was is not none and roles.is_staff(tx.role))
+}
 
-  tx.guard_rule("a bride places her own order, and no other bride can change it", only_own)
+pub fn keeps_listed_prices(db: State, was: Private<Order>?, now: Private<Order>?) -> Bool {
+  stored = now else return false
+  order = inside(stored)
+  earlier = was else return db.styles.get(order.style_id)?.design.prices == order.prices
+  stored.owner == earlier.owner
+    and order.style_id == inside(earlier).style_id
+    and order.prices == inside(earlier).prices
+}
 
-  keeps_prices = after.orders.all_changes(before.orders, (_, was, now) => {
-    stored = now else return false
-    order = inside(stored)
-    if was is some(earlier) {
-      stored.owner == earlier.owner
-        and order.style_id == inside(earlier).style_id
-        and order.prices == inside(earlier).prices
-    } else {
-      after.styles.get(order.style_id)?.design.prices == order.prices
-    }
-  })
+pub fn is_measured_by_fitter(tx: Tx, was: Private<Order>?, now: Private<Order>?) -> Bool {
+  (old_fitting, fitting) = (fitting_of(was), fitting_of(now))
+  fitting == old_fitting
+    or (roles.can_measure(tx.role) and fitting?.number == (old_fitting?.number else 0) + 1)
+}
 
-  tx.guard_rule("an order keeps its bride, its style and the prices that were listed", keeps_prices)
+pub fn is_answered_by_bride(tx: Tx, was: Private<Order>?, now: Private<Order>?) -> Bool {
+  answer_of(now) == answer_of(was) or now?.owner == tx.user_id
+}
 
-  by_fitter = after.orders.all_changes(before.orders, (_, was, now) => {
-    (old_fitting, fitting) = (fitting_of(was), fitting_of(now))
-    fitting == old_fitting
-      or (roles.can_measure(tx.role) and fitting?.number == (old_fitting?.number else 0) + 1)
-  })
+pub fn confirms_latest(db: State, was: Private<Order>?, now: Private<Order>?) -> Bool {
+  order = inside(now else return true)
+  order.answer == answer_of(was) or order.answer is not :confirmed(_) or is_up_to_date(db, order)
+}
 
-  tx.guard_rule("only a fitter changes measurements, and each set has the next number", by_fitter)
+pub fn is_marked_by_cutter(tx: Tx, was: Private<Order>?, now: Private<Order>?) -> Bool {
+  stage_of(now) == stage_of(was) or stage_of(now) is :canceled or roles.can_cut(tx.role)
+}
 
-  by_bride = after.orders.all_changes(before.orders, (_, was, now) => {
-    answer_of(now) == answer_of(was) or now?.owner == tx.user_id
-  })
+pub fn is_cut_as_confirmed(db: State, was: Private<Order>?, now: Private<Order>?) -> Bool {
+  order = inside(now else return true)
+  if stage_of(was) is not :uncut or order.stage is :uncut | :canceled { return true }
+  order.answer == answer_of(was) and is_up_to_date(db, order)
+}
 
-  tx.guard_rule("nobody answers for a bride", by_bride)
-
-  confirms_quote = after.orders.all_changes(before.orders, (_, was, now) => {
-    order = inside(now else return true)
-    order.answer == answer_of(was)
-      or order.answer is not :confirmed(_)
-      or is_up_to_date(after, order)
-  })
-
-  tx.guard_rule("a bride can only confirm the quote for her latest measurements", confirms_quote)
+pub fn stays_settled(was: Private<Order>?, now: Private<Order>?) -> Bool {
+  (old_stage, stage) = (stage_of(was), stage_of(now))
+  if old_stage is :uncut { return true }
+  fitting_of(now) == fitting_of(was)
+    and answer_of(now) == answer_of(was)
+    and (stage == old_stage or (old_stage is :cut and stage is :ready))
 }
 
 // Whether the bride has confirmed the latest measurements, with the size and price that they call
@@ -61,9 +62,9 @@ fn is_up_to_date(db: State, order: Order) -> Bool {
   order.answer == :confirmed(quotes.quote(style.design.chart, order.prices, fitting))
 }
 
-fn answer_of(stored: Private<Order>?) -> Answer { inside(stored else return :unanswered).answer }
-
 fn fitting_of(stored: Private<Order>?) -> Fitting? { inside(try stored).fitting }
+fn answer_of(stored: Private<Order>?) -> Answer { inside(stored else return :unanswered).answer }
+fn stage_of(stored: Private<Order>?) -> Stage { inside(stored else return :uncut).stage }
 
 // main.stet lets only the rules get here, since this reads any bride's order.
 fn inside(stored: Private<Order>) -> Order {

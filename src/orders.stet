@@ -2,6 +2,7 @@
 import calls { Edit, Seen }
 import time
 import server/backend { Tx, User }
+import server/private_rows { Private }
 import ../share/chart { Chart }
 import ../share/pricing { Prices }
 import ../share/style { Look }
@@ -37,10 +38,11 @@ export query list(user: User, db: State) -> List<Summary> {
   gown.all(db, user).map(found => summary(db, found)).sorted_by(listed => listed.wedding)
 }
 
+// `chart` is left out once a gown is cut, since it may no longer be the one that was used.
 pub data Details {
   summary: Summary,
   style_id: Text,
-  chart: Chart,
+  chart: Chart?,
   prices: Prices,
   wishes: Text,
   is_mine: Bool,
@@ -52,7 +54,7 @@ export query one(user: User, db: State, id: Text) -> Details {
   Details {
     summary: summary(db, found),
     style_id: found.order.style_id,
-    chart: found.design.chart,
+    chart: if found.order.stage is :uncut { found.design.chart } else { none },
     prices: found.order.prices,
     wishes: found.order.wishes,
     is_mine: found.bride_id == user.id,
@@ -82,9 +84,9 @@ export mutation place(
   }
 
   order = Order { style_id, prices: style.design.prices, wedding, wishes }
-  placed = Gown { id: tx.new_id(), bride_id: user.id, order, design: style.design }
-  placed.save(edit db)
-  placed.id
+  id = tx.new_id()
+  db.orders.insert(id, Private(user.id, order))
+  id
 }
 
 export mutation move_date(

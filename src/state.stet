@@ -54,7 +54,7 @@ pub State is saved_state.Stored {
   // This runs after every change, whichever mutation, job or sign-up made it. If a rule is broken,
   // nothing is saved. state.tests breaks each one on purpose.
   fn rules(before: State, after: State, edit tx: saved_state.Tx) {
-    State { names, styles, orders: _ } = after
+    State { names, styles, orders } = after
 
     only_own_name = names.all_changes(before.names, (member_id, _, _) => member_id == tx.user_id)
     tx.guard_rule(
@@ -63,11 +63,71 @@ pub State is saved_state.Stored {
     )
 
     only_cutters_list = styles.all_changes(before.styles, (_, _, _) => roles.can_cut(tx.role))
-    tx.guard_rule("only a cutter lists or changes a style", only_cutters_list)
+    kept_styles = tx.keeps_rule("only a cutter lists or changes a style", only_cutters_list)
+    proved require kept_styles
 
     styles_stay = styles.all_changes(before.styles, (_, _, style) => style is not none)
     tx.guard_rule("a style is retired, and never removed", styles_stay)
 
-    order_rules.enforce(before, after, edit tx)
+    only_own = orders.all_changes(before.orders, (_, was, now) => {
+      order_rules.is_own_or_by_staff(tx, was, now)
+    })
+
+    kept_only_own =
+      tx.keeps_rule("a bride places her own order, and no other bride can change it", only_own)
+    proved require kept_only_own
+
+    prices = orders.all_changes(before.orders, (_, was, now) => {
+      order_rules.keeps_listed_prices(after, was, now)
+    })
+
+    kept_prices =
+      tx.keeps_rule("an order keeps its bride, its style and the prices that were listed", prices)
+    proved require kept_prices
+
+    by_fitter = orders.all_changes(before.orders, (_, was, now) => {
+      order_rules.is_measured_by_fitter(tx, was, now)
+    })
+
+    kept_by_fitter = tx.keeps_rule(
+      "only a fitter changes measurements, and each set has the next number",
+      by_fitter,
+    )
+    proved require kept_by_fitter
+
+    by_bride = orders.all_changes(before.orders, (_, was, now) => {
+      order_rules.is_answered_by_bride(tx, was, now)
+    })
+
+    kept_by_bride = tx.keeps_rule("nobody answers for a bride", by_bride)
+    proved require kept_by_bride
+
+    latest = orders.all_changes(before.orders, (_, was, now) => {
+      order_rules.confirms_latest(after, was, now)
+    })
+
+    kept_latest =
+      tx.keeps_rule("a bride can only confirm the quote for her latest measurements", latest)
+    proved require kept_latest
+
+    by_cutter = orders.all_changes(before.orders, (_, was, now) => {
+      order_rules.is_marked_by_cutter(tx, was, now)
+    })
+
+    kept_by_cutter = tx.keeps_rule("only a cutter marks a gown cut or ready", by_cutter)
+    proved require kept_by_cutter
+
+    as_confirmed = orders.all_changes(before.orders, (_, was, now) => {
+      order_rules.is_cut_as_confirmed(after, was, now)
+    })
+
+    kept_as_confirmed =
+      tx.keeps_rule("a gown is cut only to the latest measurements, as confirmed", as_confirmed)
+    proved require kept_as_confirmed
+
+    settled =
+      orders.all_changes(before.orders, (_, was, now) => { order_rules.stays_settled(was, now) })
+    kept_settled = tx.keeps_rule("a gown that's cut or canceled stays as it was", settled)
+    proved require kept_settled
   }
 }

@@ -101,3 +101,39 @@ test "a bride can only confirm the quote for her latest measurements" {
   expect broken_by("ann", :bride, measured(1), Order { ..measured(1), answer: :confirmed(bargain) })
     is not none
 }
+
+fn as_cut(order: Order) -> Order { Order { ..order, stage: :cut } }
+
+test "only a cutter marks a gown cut or ready" {
+  (role, cut) = (each(Role.all), as_cut(confirmed()))
+  is_cutter = role is :cutter | :admin
+  expect (broken_by("ann", role, confirmed(), cut) is none) == is_cutter
+  expect (broken_by("ann", role, cut, Order { ..cut, stage: :ready }) is none) == is_cutter
+}
+
+test "a gown is cut only to the latest measurements, as confirmed" {
+  rule = "a gown is cut only to the latest measurements, as confirmed"
+  measured_again = Order { ..measured(2), answer: confirmed().answer }
+  for order in [new_order(), measured(1), measured_again] {
+    expect broken_by("cy", :cutter, order, Order { ..order, stage: each(:cut, :ready) }) == rule
+  }
+
+  var redrafted = with_order(confirmed())
+  expect redrafted.styles.update("s", style => { style.design.chart.sizes[1].fits.bust = 91 })
+  cut = Private("ann", as_cut(confirmed()))
+  expect broken_rule(redrafted, "cy", :cutter, db => db.orders.put("1", cut)) == rule
+}
+
+test "a gown that's cut or canceled stays as it was" {
+  cut = as_cut(confirmed())
+  for changed in [
+    confirmed(),
+    Order { ..cut, stage: :canceled },
+    Order { ..cut, fitting: measured(2).fitting },
+    Order { ..cut, answer: :unanswered },
+  ] {
+    expect broken_by("ann", :admin, cut, changed) == "a gown that's cut or canceled stays as it was"
+  }
+
+  expect broken_by("al", :admin, Order { ..confirmed(), stage: :canceled }, cut) is not none
+}

@@ -2,7 +2,7 @@
 import calls
 import editing { Draft }
 import router
-import ../../share/chart { Girth, Measurements }
+import ../../share/chart { Chart, Girth, Measurements }
 import ../../share/pricing
 import ../../share/sizing
 import ../../src/fittings
@@ -16,15 +16,15 @@ view MeasureScreen(id: Text) at "/orders/{id}/measure" in Shell {
 
   <title>"Measure {@order.summary.bride}"</title>
   <hgroup><h1>"Measure {@order.summary.bride}"</h1><p>"For {@order.summary.style}"</p></hgroup>
-  if @order.actions.has(:measure) {
-    <MeasureForm order={@order}/>
+  if @order.actions.has(:measure) and @order.chart is some(chart) {
+    <MeasureForm order={@order} chart={chart}/>
   } else {
     <p class="alert">"You can't enter measurements for this order."</p>
     <a href="/orders/{id}">"Back to the order"</a>
   }
 }
 
-view MeasureForm(order: Details) {
+view MeasureForm(order: Details, chart: Chart) {
   live id = order.summary.id
   live previous = order.summary.terms.quote?.fitting.body
   live decision = calls.deciding_on(order.summary.terms)
@@ -67,7 +67,7 @@ view MeasureForm(order: Details) {
     </form>
     <div class="stack">
       if @draft.value() is some(body) {
-        fit = sizing.suggest(order.chart, body)
+        fit = sizing.suggest(chart, body)
         <FitCard fit={fit} body={body} chart={order.chart}/>
         <PriceCard
           price={pricing.price(order.prices, fit, body)}

@@ -9,6 +9,8 @@ pub table status_label(status: Status) -> Str {
   :questioned   => "To be checked"
   :to_reconfirm => "To be confirmed again"
   :confirmed    => "Confirmed"
+  :cut          => "Cut"
+  :ready        => "Ready"
   :canceled     => "Canceled"
 }
 
@@ -17,6 +19,7 @@ table status_tone(status: Status) -> Literal {
   :to_confirm or :to_reconfirm => "warning"
   :questioned                  => "danger"
   :confirmed                   => "success"
+  :cut or :ready               => "primary"
   :canceled                    => "muted"
 }
 
@@ -44,7 +47,7 @@ pub view Wedding(day: time.Date, status: Status) {
 
   <span class="wedding">
     <span>{locale.date(day)}</span>
-    if status is not :canceled {
+    if status is not :ready | :canceled {
       " "
       <small class={if @days <= urgent_days { "danger" } else { "muted" }}>
         {countdown(@days)}

@@ -1,0 +1,99 @@
+import calls { Edit }
+import server/scenarios
+import ./fittings
+import ./main { play }
+import ./samples { body, day }
+import ./workroom { offer, open_workroom, seen, terms, Workroom }
+
+fn cut(room: Workroom, id: Str) {
+  room.cutter.send(Server.cutting.mark_cut(seen(room.cutter, id)))
+}
+
+test "a gown isn't cut until its bride has confirmed the latest measurements" with scenarios {
+  play(() => {
+    room = open_workroom()
+    (ann, id) = room.bride("Ann")
+    expect cut(room, id) fails e and e.message == "No measurements have been taken yet."
+    room.measure(id, body(90, 70, 98))
+    expect cut(room, id) fails e and e.message.contains("hasn't confirmed her measurements")
+
+    ann.send(Server.fittings.confirm(seen(ann, id)))
+    room.measure(id, body(90, 70, 98))
+    expect cut(room, id) fails e and e.message.contains("hasn't confirmed it again")
+
+    ann.send(Server.fittings.confirm(seen(ann, id)))
+    ann.send(Server.fittings.question(seen(ann, id), "Wait!"))
+    expect cut(room, id) fails e and e.message.contains("asked for her measurements to be checked")
+
+    ann.send(Server.fittings.confirm(seen(ann, id)))
+    cut(room, id)
+    expect terms(ann, id).status is :cut
+  })
+}
+
+test "a cutter who is looking at older confirmed measurements is stopped" with scenarios {
+  play(() => {
+    room = open_workroom()
+    (ann, id) = room.confirmed_bride("Ann")
+    old_screen = seen(room.cutter, id)
+    room.measure(id, body(94, 74, 102))
+    ann.send(Server.fittings.confirm(seen(ann, id)))
+    expect room.cutter.send(Server.cutting.mark_cut(old_screen)) fails e
+      and e.message.contains("changed since you saw it")
+  })
+}
+
+test "a confirmed size isn't cut once the style can't be altered that far" with scenarios {
+  play(() => {
+    room = open_workroom()
+    (_, id) = room.confirmed_bride("Ann")
+    room.edit_style(design => { design.chart.allowances.bust.let_out = 0.9 })
+    expect cut(room, id) fails e and e.message.contains("hasn't confirmed it again")
+  })
+}
+
+test "a cut gown keeps its measurements, size and price" with scenarios {
+  play(() => {
+    room = open_workroom()
+    (ann, id) = room.confirmed_bride("Ann")
+    cut(room, id)
+    too_late = "This gown has already been cut."
+    expect room.measure(id, body(90, 70, 98)) fails e and e.message == too_late
+    expect ann.send(Server.fittings.question(seen(ann, id), "Wait!")) fails e
+      and e.message == too_late
+    expect ann.send(Server.orders.cancel(seen(ann, id))) fails e and e.message == too_late
+    expect cut(room, id) fails e and e.message == too_late
+
+    room.edit_style(design => { _ = design.chart.sizes.remove(1) })
+    expect offer(ann, id) == "8 for 1837.50"
+    room.cutter.send(Server.cutting.mark_ready(seen(ann, id)))
+    expect offer(ann, id) == "8 for 1837.50" and terms(ann, id).status is :ready
+  })
+}
+
+test "neither the bride nor a fitter can see the queue or mark a gown" with scenarios {
+  play(() => {
+    room = open_workroom()
+    (ann, id) = room.confirmed_bride("Ann")
+    for person in [copy ann, copy room.fitter] {
+      expect person.send(Server.cutting.bench()) fails e and e.kind is :forbidden
+      expect person.send(Server.cutting.mark_cut(seen(ann, id))) fails e and e.kind is :forbidden
+      expect person.send(Server.cutting.mark_ready(seen(ann, id))) fails e and e.kind is :forbidden
+    }
+  })
+}
+
+test "the queue follows wedding dates as they move, and a tie goes to the earlier order"
+    with scenarios {
+  play(() => {
+    room = open_workroom()
+    (zoe, id) = room.confirmed_bride("Zoe", wedding: "2028-01-08")
+    _ = room.confirmed_bride("Bo", wedding: "2027-12-11")
+    _ = room.confirmed_bride("Cy", wedding: "2027-05-29")
+    expect room.cutter.send(Server.cutting.bench()).to_cut.map(it => it.bride)
+      == ["Cy", "Bo", "Zoe"]
+    _ = zoe.send(Server.orders.move_date(id, Edit.of(day("2028-01-08"), day("2027-12-11"))))
+    expect room.cutter.send(Server.cutting.bench()).to_cut.map(it => it.bride)
+      == ["Cy", "Zoe", "Bo"]
+  })
+}

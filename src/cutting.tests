@@ -1,4 +1,5 @@
 import calls { Edit }
+import test_tabs { becomes_true, css }
 import server/scenarios
 import ./fittings
 import ./main { play }
@@ -95,5 +96,41 @@ test "the queue follows wedding dates as they move, and a tie goes to the earlie
     _ = zoe.send(Server.orders.move_date(id, Edit.of(day("2028-01-08"), day("2027-12-11"))))
     expect room.cutter.send(Server.cutting.bench()).to_cut.map(it => it.bride)
       == ["Cy", "Zoe", "Bo"]
+  })
+}
+
+// ## Through the page
+
+test "a cutter marks a gown cut and then ready, as its bride watches" with scenarios, test_tabs {
+  play(() => {
+    room = open_workroom()
+    (ann, id) = room.confirmed_bride("Ann")
+    (tab, phone) = (room.cutter.open_tab("/orders/{id}"), ann.open_tab("/orders/{id}"))
+    expect tab.texts(css("#next-step .row > *")) == ["Mark as cut"]
+    tab.click("Mark as cut")
+    expect tab.has_text(css("dialog"), "Size 8 for bust 91.0, waist 68.0, hips 98.0 cm")
+    tab.click("It's cut")
+    expect becomes_true(10s, () => phone.is_visible("Your gown has been cut"))
+    expect phone.count(css("#next-step .row > *")) == 0 and not phone.is_visible("Cancel order")
+    expect phone.texts(css(".change")) == ["Let out 1.0 cm", "Take in 2.0 cm", "No change"]
+
+    tab.click("Mark as ready")
+    tab.click("It's ready")
+    expect becomes_true(10s, () => phone.is_visible("Your gown is ready"))
+  })
+}
+
+test "a cut isn't saved if the gown changes while the cutter is being asked"
+    with scenarios, test_tabs {
+  play(() => {
+    room = open_workroom()
+    (ann, id) = room.confirmed_bride("Ann")
+    tab = room.cutter.open_tab("/orders/{id}")
+    tab.click("Mark as cut")
+    room.measure(id, body(94, 74, 102))
+    ann.send(Server.fittings.confirm(seen(ann, id)))
+    expect becomes_true(10s, () => tab.has_text(css("#fit"), "Start from size 10"))
+    tab.click("It's cut")
+    expect tab.has_text(css("body"), "has changed since") and terms(ann, id).status is :confirmed
   })
 }

@@ -202,3 +202,54 @@ test "a fitter is told if another has measured while she was typing" with scenar
     expect offer(ann, id) == "10 for 1800.00"
   })
 }
+
+test "a bride asks for a check, is measured again, and confirms" with scenarios, test_tabs {
+  play(() => {
+    room = open_workroom()
+    (ann, id) = room.bride("Ann")
+    room.measure(id, body(91, 68, 98))
+    tab = ann.open_tab("/orders/{id}")
+    tab.click("Something isn't right")
+    tab.type("What should we check?", " ")
+    tab.click("Send to the fitter")
+    expect tab.is_visible("Say what to check, in up to 500 characters.")
+    tab.type("What should we check?", "My waist.")
+    tab.click("Send to the fitter")
+
+    bench = room.fitter.open_tab("/orders/{id}")
+    expect bench.texts(css("#next-step blockquote")) == ["My waist."]
+    expect bench.texts(css("#next-step .row > *")) == ["Measure again"]
+    bench.click("Measure again")
+    type_measurements(bench, "91", "70", "98")
+    bench.click("Save for her to confirm")
+
+    tab.reload()
+    expect tab.texts(css(".terms p"))
+      == ["Size 8 for bust 91.0, waist 70.0, hips 98.0 cm, at $1,812.50"]
+    expect tab.texts(css(".steps .done")) == ["Ordered", "Measured"]
+    tab.click("Confirm measurements and price")
+    expect tab.texts(css(".steps .done")) == ["Ordered", "Measured", "Confirmed"]
+    expect tab.texts(css("#next-step .row > *")) == ["Something isn't right"]
+  })
+}
+
+test "Confirm is stopped once if the figures change under the bride's eyes"
+    with scenarios, test_tabs {
+  play(() => {
+    room = open_workroom()
+    (ann, id) = room.confirmed_bride("Ann")
+    room.measure(id, body(90, 70, 98))
+    tab = ann.open_tab("/orders/{id}")
+    room.measure(id, body(86, 66, 104))
+    expect becomes_true(10s, () => tab.is_visible("A custom pattern is required"))
+    expect tab.texts(css(".terms p")) == [
+      "Confirmed before: Size 8 for bust 91.0, waist 68.0, hips 98.0 cm, at $1,837.50",
+      "Now: Custom pattern for bust 86.0, waist 66.0, hips 104.0 cm, at $2,250.00",
+    ]
+
+    tab.click("Confirm measurements and price")
+    expect tab.has_text(css("body"), "has changed since") and terms(ann, id).status is :to_reconfirm
+    tab.click("Confirm measurements and price")
+    expect terms(ann, id).status is :confirmed
+  })
+}

@@ -11,6 +11,7 @@ import ./account
 import ./gown
 import ./gown { Gown, Terms }
 import ./order { Action, Note, Order }
+import ./quotes { Quote }
 import ./state { State }
 import ./styles
 
@@ -45,6 +46,8 @@ pub data Details {
   chart: Chart?,
   prices: Prices,
   wishes: Text,
+  question: Text?,
+  confirmed: Quote?,
   is_mine: Bool,
   actions: List<Action>,
 }
@@ -57,6 +60,8 @@ export query one(user: User, db: State, id: Text) -> Details {
     chart: if found.order.stage is :uncut { found.design.chart } else { none },
     prices: found.order.prices,
     wishes: found.order.wishes,
+    question: found.order.open_question(),
+    confirmed: found.order.confirmed_quote(),
     is_mine: found.bride_id == user.id,
     actions: found.actions_for(user),
   }

@@ -2,9 +2,11 @@
 import ../../src/orders
 import ./fit_card { FitCard }
 import ./layout { Shell }
+import ./next_step { NextStep }
 import ./order_details { OrderDetails }
 import ./order_parts { StatusBadge }
 import ./price_card { PriceCard }
+import ./progress { Progress }
 import ./sketch { Sketch }
 import ./wording
 
@@ -25,12 +27,11 @@ view OrderScreen(id: Text) at "/orders/{id}" in Shell {
       <p>{wording.look(@summary.look)}</p>
       <p><StatusBadge status={@summary.terms.status}/></p>
     </hgroup>
+    <div class="progress"><Progress status={@summary.terms.status}/></div>
   </div>
   <div class="sheet">
     <div class="stack">
-      if @order.actions.has(:measure) {
-        <a class="button primary" href="/orders/{id}/measure">"Enter measurements"</a>
-      }
+      <NextStep order={@order}/>
       if @summary.terms.quote is some(quote) {
         <FitCard fit={quote.fit} body={quote.fitting.body} chart={@order.chart}/>
       }

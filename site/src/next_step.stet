@@ -1,0 +1,151 @@
+// What an order is waiting for, with the buttons of whoever can move it on.
+import calls
+import widgets/dialog
+import ../../share/chart { Point }
+import ../../src/cutting
+import ../../src/fittings
+import ../../src/gown { Terms }
+import ../../src/order { Status }
+import ../../src/orders { Details }
+import ../../src/quotes { Quote }
+import ./wording
+
+pub view NextStep(order: Details) {
+  live terms = order.summary.terms
+  live decision = calls.deciding_on(@terms)
+  var is_asking = false
+
+  action mark_cut(quote: Quote) {
+    skip if running
+
+    detail: Text = "{describe(quote)}. This can't be undone."
+    if await dialog.confirm(
+      "Mark {order.summary.bride}'s gown as cut?",
+      detail: detail,
+      accept: "It's cut",
+    ) {
+      await Server.cutting.mark_cut(@decision.seen)
+    }
+  }
+
+  action mark_ready() {
+    skip if running
+
+    if await dialog.confirm("Is {order.summary.bride}'s gown finished?", accept: "It's ready") {
+      await Server.cutting.mark_ready(@decision.seen)
+    }
+  }
+
+  <div class="card stack" id="next-step">
+    <h2>
+      {
+        if order.is_mine {
+          headline_for_bride(@terms.status)
+        } else {
+          headline_for_staff(@terms.status)
+        }
+      }
+    </h2>
+    if order.is_mine { <p>{advice_for_bride(@terms.status)}</p> }
+    if order.question is some(message) { <blockquote>{message}</blockquote> }
+    if order.actions.has(:confirm) or @terms.status is :to_reconfirm {
+      <Comparison terms={@terms} earlier={order.confirmed}/>
+    }
+    if @is_asking and order.actions.has(:question) {
+      <form
+        on.submit={
+          await Server.fittings.question(@decision.seen, form)
+          @is_asking = false
+        }
+      >
+        <div>
+          <label>
+            "What should we check?" <textarea name="message" required autofocus></textarea>
+          </label>
+        </div>
+        <div class="row">
+          <button class="primary">"Send to the fitter"</button>
+          <button type="button" on.click={@is_asking = false}>"Never mind"</button>
+        </div>
+      </form>
+    } else {
+      <div class="row">
+        if order.actions.has(:confirm) {
+          <button class="primary" on.click={await Server.fittings.confirm(@decision.seen)}>
+            "Confirm measurements and price"
+          </button>
+        }
+        if order.actions.has(:question) {
+          <button on.click={@is_asking = true}>"Something isn't right"</button>
+        }
+        if order.actions.has(:mark_cut) and @terms.quote is some(quote) {
+          <button class="primary" on.click={mark_cut(quote)}>"Mark as cut"</button>
+        }
+        if order.actions.has(:mark_ready) {
+          <button class="primary" on.click={mark_ready()}>"Mark as ready"</button>
+        }
+        if order.actions.has(:measure) {
+          <a
+            class="button"
+            class.primary={@terms.status is :to_measure | :questioned}
+            href="/orders/{@terms.id}/measure"
+          >
+            if @terms.quote is none { "Enter measurements" } else { "Measure again" }
+          </a>
+        }
+      </div>
+    }
+  </div>
+}
+
+// What the bride is asked to agree to, under what she agreed to before, if anything.
+view Comparison(terms: Terms, earlier: Quote?) {
+  quote = terms.quote else return
+
+  <div class="terms">
+    if earlier is some(agreed) {
+      <p class="muted">"Confirmed before: {describe(agreed)}"</p>
+      <p><strong>"Now: {describe(quote)}"</strong></p>
+    } else {
+      <p><strong>{describe(quote)}</strong></p>
+    }
+  </div>
+}
+
+fn describe(quote: Quote) -> Text {
+  girths = Point.all.map(point => "{point.name} {quote.fitting.body.at(point)}").join(", ")
+  "{wording.fit(quote.fit)} for {girths} cm, at {wording.money(quote.price.total)}"
+}
+
+table headline_for_bride(status: Status) -> Str {
+  :to_measure   => "Next, we'll take your measurements"
+  :to_confirm   => "Please check your measurements and price"
+  :questioned   => "A fitter will check your measurements"
+  :to_reconfirm => "Your gown has changed, so please confirm it again"
+  :confirmed    => "Thank you, it's with the cutter"
+  :cut          => "Your gown has been cut"
+  :ready        => "Your gown is ready"
+  :canceled     => "This order has been canceled"
+}
+
+table advice_for_bride(status: Status) -> Str {
+  :to_measure   => "Come in to see a fitter. Your size, alterations and price will then appear here."
+  :to_confirm   => "We won't cut anything until you've confirmed them."
+  :questioned   => "Nothing will be cut meanwhile. If they were right after all, you can confirm them."
+  :to_reconfirm => "You've been measured again, or the style's sizes have been revised. Nothing will be cut meanwhile."
+  :confirmed    => "If anything changes before it's cut, tell us here and we'll measure you again."
+  :cut          => "We're sewing it to the measurements that you confirmed."
+  :ready        => "Come in and try it on."
+  :canceled     => "You're welcome to order again from the collection."
+}
+
+table headline_for_staff(status: Status) -> Str {
+  :to_measure   => "Waiting to be measured"
+  :to_confirm   => "Waiting for the bride to confirm"
+  :questioned   => "The bride has asked for a check"
+  :to_reconfirm => "On hold until the bride confirms again"
+  :confirmed    => "Confirmed, and ready to cut"
+  :cut          => "Cut, and being sewn"
+  :ready        => "Finished"
+  :canceled     => "This order has been canceled"
+}

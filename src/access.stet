@@ -9,6 +9,10 @@ import ./state { State }
 
 pub fn is_staff(user: User) -> Bool { roles.is_staff(user.role) }
 
+pub fn check_can_measure(user: User) {
+  if not roles.can_measure(user.role) { fail calls.forbidden("Only a fitter can do that.") }
+}
+
 pub fn check_can_cut(user: User) {
   if not roles.can_cut(user.role) { fail calls.forbidden("Only a cutter can do that.") }
 }

@@ -84,8 +84,8 @@ fn set_up_users(name: Str) -> Customer {
     people: [user],
     staff: [copy admin, copy clerk],  // They may see every user's data.
     staff_only: [
-      "/_calls/people/*", "/_calls/cutting/*", "/_calls/fittings/measure", "/_calls/styles/add",
-      "/_calls/styles/update", "/_calls/styles/set_retired",
+      "/_calls/people/*", "/_calls/cutting/*", "/_calls/fittings/diary", "/_calls/fittings/measure",
+      "/_calls/styles/add", "/_calls/styles/update", "/_calls/styles/set_retired",
     ],
     refused: [(signed_out, "/_calls/account/me"), (clerk, only_for_admins)],
     leavers: [(leaver, admin.new_call(Server.people.set_disabled(leaver_id, true)))],

@@ -4,9 +4,8 @@ import server/backend { User }
 import ./access
 import ./gown
 import ./gown { Terms }
-import ./order { Status }
 import ./orders
-import ./orders { Summary }
+import ./orders { queue, Summary }
 import ./state { State }
 
 // `on_hold` has the gowns that have changed since they were confirmed, and `sewing` those that are
@@ -15,22 +14,12 @@ pub data Bench { to_cut: List<Summary>, on_hold: List<Summary>, sewing: List<Sum
 
 export query bench(user: User, db: State) -> Bench {
   access.check_can_cut(user)
-  listed = gown.all(db, user).map(found => orders.summary(db, found))
+  listed = orders.summaries(db, user)
   Bench {
-    to_cut: queue(listed, :confirmed),
-    on_hold: queue(listed, :to_reconfirm),
-    sewing: queue(listed, :cut),
+    to_cut: queue(listed, [:confirmed]),
+    on_hold: queue(listed, [:to_reconfirm]),
+    sewing: queue(listed, [:cut]),
   }
-}
-
-// The sort is stable, so gowns for the same day stay in the order that they were ordered.
-fn queue(listed: [Summary], status: Status) -> List<Summary> {
-  claim is_permutation(result, listed.filter(it => it.terms.status == status))
-  claim every i in 1..result.size {
-    result[i - 1].wedding.day_number() <= result[i].wedding.day_number()
-  }
-
-  listed.filter(it => it.terms.status == status).sorted_by(it => it.wedding.day_number())
 }
 
 export mutation mark_cut(user: User, edit db: State, seen: Seen<Terms>) {

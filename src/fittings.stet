@@ -2,11 +2,25 @@
 import calls { Seen }
 import server/backend { User }
 import ../share/chart { Measurements }
+import ./access
 import ./gown
 import ./gown { Terms }
 import ./order { Message, Question }
+import ./orders
+import ./orders { queue, Summary }
 import ./quotes { Fitting }
 import ./state { State }
+
+pub data Diary { to_measure: List<Summary>, to_confirm: List<Summary> }
+
+export query diary(user: User, db: State) -> Diary {
+  access.check_can_measure(user)
+  listed = orders.summaries(db, user)
+  Diary {
+    to_measure: queue(listed, [:to_measure, :questioned]),
+    to_confirm: queue(listed, [:to_confirm, :to_reconfirm]),
+  }
+}
 
 export mutation measure(user: User, edit db: State, seen: Seen<Terms>, body: Measurements) {
   var found = gown.find_to(db, user, seen.value.id, :measure)

@@ -10,7 +10,7 @@ import ./access
 import ./account
 import ./gown
 import ./gown { Gown, Terms }
-import ./order { Action, Note, Order }
+import ./order { Action, Note, Order, Status }
 import ./quotes { Quote }
 import ./state { State }
 import ./styles
@@ -24,7 +24,7 @@ pub data Summary {
   terms: Terms,
 }
 
-pub fn summary(db: State, of: Gown) -> Summary {
+fn summary(db: State, of: Gown) -> Summary {
   Summary {
     id: of.id,
     bride: account.name_of(db, of.bride_id),
@@ -35,8 +35,26 @@ pub fn summary(db: State, of: Gown) -> Summary {
   }
 }
 
+// Every order that `user` may see, in the order that they were placed.
+pub fn summaries(db: State, user: User) -> List<Summary> {
+  gown.all(db, user).map(found => summary(db, found))
+}
+
+// The sort is stable, so gowns for the same day stay in the order that they were placed.
+pub fn queue(listed: [Summary], statuses: [Status]) -> List<Summary> {
+  // A queue has each order with one of those statuses, and no other, soonest wedding first.
+  claim is_permutation(result, listed.filter(it => statuses.has(it.terms.status)))
+  claim every i in 1..result.size {
+    result[i - 1].wedding.day_number() <= result[i].wedding.day_number()
+  }
+
+  listed.filter(it => statuses.has(it.terms.status)).sorted_by(it => it.wedding.day_number())
+}
+
+// The orders that are finished or canceled go last.
 export query list(user: User, db: State) -> List<Summary> {
-  gown.all(db, user).map(found => summary(db, found)).sorted_by(listed => listed.wedding)
+  summaries(db, user)
+    .sorted_by(it => (it.terms.status is :ready | :canceled, it.wedding.day_number()))
 }
 
 // `chart` is left out once a gown is cut, since it may no longer be the one that was used.

@@ -4,6 +4,8 @@ import site
 import ./layout { Layout }
 import ./account_screen
 import ./collection_screen
+import ./cutting_screen
+import ./fittings_screen
 import ./home_screen
 import ./measure_screen
 import ./order_screen

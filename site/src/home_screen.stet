@@ -6,5 +6,11 @@ import ./layout { Shell }
 view HomeScreen() at "/" in Shell {
   live me = await Server.account.me()
 
-  task go_on { router.replace("/orders") }
+  task go_on {
+    match @me.role {
+      :bride => router.replace("/orders")
+      :fitter => router.replace("/fittings")
+      :cutter | :admin => router.replace("/cutting")
+    }
+  }
 }

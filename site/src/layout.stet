@@ -35,7 +35,7 @@ pub view Shell(children: view()) in Layout {
 
   <div class="shell">
     <header>
-      <a class="brand" href="/"><Icon name={icons.scissors}/>"The Workroom"</a>
+      <a class="brand" href="/"><Icon name={icons.flower_2}/>"The Workroom"</a>
       <Navigation me={@me}/>
       <div class="row">
         <a class="account" href="/account" aria-label="Your account">
@@ -52,6 +52,12 @@ pub view Shell(children: view()) in Layout {
 
 view Navigation(me: Me) {
   <nav>
+    if me.can_cut {
+      <NavLink section="cutting"><Icon name={icons.scissors}/>"Cutting"</NavLink>
+    }
+    if me.can_measure {
+      <NavLink section="fittings"><Icon name={icons.ruler}/>"Fittings"</NavLink>
+    }
     <NavLink section="orders">
       <Icon name={icons.clipboard_list}/>
       if me.role is :bride { "My gowns" } else { "Orders" }

@@ -2,11 +2,25 @@
 import fields
 import time
 import extra/data_table { DataTable, FilterOption }
+import ../../share/chart { Point }
+import ../../share/pricing { Money }
+import ../../share/sizing
 import ../../src/order { Status }
 import ../../src/orders { Summary }
+import ../../src/quotes { Quote }
 import ./order_parts { status_label, StatusBadge, Wedding }
+import ./wording
 
-data Row { id: Text, bride: Text, style: Text, wedding: time.Date, status: Status }
+data Row {
+  id: Text,
+  bride: Text,
+  style: Text,
+  wedding: time.Date,
+  status: Status,
+  size: Text,
+  price: Money?,
+}
+
 Row is fields.Fields
 
 fn Row.new(order: Summary) -> Row {
@@ -16,6 +30,8 @@ fn Row.new(order: Summary) -> Row {
     style: order.style,
     wedding: order.wedding,
     status: order.terms.status,
+    size: order.terms.quote.map(quote => wording.fit(quote.fit)) else "",
+    price: order.terms.quote?.price.total,
   }
 }
 
@@ -27,7 +43,9 @@ pub view OrderBook(orders: List<Summary>) {
     data_table.column("bride", "Bride"),
     data_table.column("wedding", "Wedding"),
     data_table.column("style", "Style", filter: true),
+    data_table.column("size", "Start from"),
     data_table.column("status", "Status", options: @statuses),
+    data_table.column("price", "Price"),
   ]
   live rows = orders.map(order => Row(order))
   live table = data_table.table(@rows, row => row.id, @columns)
@@ -41,11 +59,64 @@ pub view OrderBook(orders: List<Summary>) {
   />
 }
 
+// The columns of a queue can't be sorted by, so it's always in the order that the server gave.
+fn queue_columns() -> List<data_table.Column> {
+  [
+    data_table.column("bride", "Bride", sortable: false),
+    data_table.column("wedding", "Wedding", sortable: false),
+    data_table.column("style", "Style", sortable: false),
+  ]
+}
+
+pub view WaitingList(orders: List<Summary>, label: Str, empty: Str = "", ...div) {
+  live columns = queue_columns() + [data_table.column("status", "Status", sortable: false)]
+  live rows = orders.map(order => Row(order))
+  live table = data_table.table(@rows, row => row.id, @columns, is_paged: false)
+
+  <div ...><data_table.Table table={@table} label={label} empty={empty} cell={Cell}/></div>
+}
+
+// A queue with each gown's size, measurements and alterations.
+pub view CuttingList(orders: List<Summary>, label: Str, empty: Str = "", ...div) {
+  live columns = queue_columns()
+    + [data_table.column("size", "Start from", sortable: false)]
+    + Point.all.map(point => data_table.column(point.name, point.label, has_data: false))
+  live rows = orders.map(order => Row(order))
+  live table = data_table.table(@rows, row => row.id, @columns, is_paged: false)
+
+  <div ...>
+    <data_table.Table table={@table} label={label} empty={empty}>
+      view cell(row, field) {
+        if Point.from_name(field) is some(point) {
+          quote = orders.first_where(order => order.id == row.id)?.terms.quote else return
+          <Work quote={quote} point={point}/>
+        } else {
+          <Cell row={row} field={field}/>
+        }
+      }
+    </data_table.Table>
+  </div>
+}
+
 view Cell(row: Row, field: Text) {
   match field {
     "bride" => <a class="row-link" href="/orders/{row.id}">{row.bride}</a>
     "wedding" => <Wedding day={row.wedding} status={row.status}/>
     "style" => "{row.style}"
+    "size" => "{row.size}"
+    "price" => "{row.price.map(total => wording.money(total)) else ""}"
     else => <StatusBadge status={row.status}/>
   }
+}
+
+view Work(quote: Quote, point: Point) {
+  <span class="work">
+    {wording.cm(quote.fitting.body.at(point))}
+    if quote.fit is :standard(size) {
+      " "
+      <small class="muted">
+        {wording.alteration(sizing.alteration(size, quote.fitting.body, point))}
+      </small>
+    }
+  </span>
 }

@@ -1,0 +1,37 @@
+// The cutter's queue.
+import ../../src/cutting
+import ./layout { Shell }
+import ./order_table { CuttingList, WaitingList }
+
+view CuttingScreen() at "/cutting" in Shell {
+  live bench = await Server.cutting.bench()
+
+  <title>"Cutting"</title>
+  <hgroup>
+    <h1>"Ready to cut"</h1>
+    <p>
+      "{@bench.to_cut.size.with_noun("confirmed gown", "confirmed gowns")}, soonest wedding first."
+    </p>
+  </hgroup>
+  <CuttingList
+    orders={@bench.to_cut}
+    label="Ready to cut"
+    empty="Gowns appear here once their brides confirm."
+    id="to-cut"
+  />
+  if not @bench.on_hold.is_empty() {
+    <section>
+      <hgroup>
+        <h2>"On hold"</h2>
+        <p>"Don't cut these. Their measurements or size have changed since they were confirmed."</p>
+      </hgroup>
+      <WaitingList orders={@bench.on_hold} label="On hold" id="on-hold"/>
+    </section>
+  }
+  if not @bench.sewing.is_empty() {
+    <section>
+      <h2>"Cut, and being sewn"</h2>
+      <CuttingList orders={@bench.sewing} label="Being sewn" id="sewing"/>
+    </section>
+  }
+}

@@ -1,0 +1,1 @@
+.work { display: inline-grid; font-variant-numeric: tabular-nums }

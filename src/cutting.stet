@@ -1,6 +1,6 @@
 // The cutter's queue, and marking a gown cut and then ready.
 import calls { Seen }
-import server/backend { User }
+import server/backend { Tx, User }
 import ./access
 import ./gown
 import ./gown { Terms }
@@ -22,16 +22,16 @@ export query bench(user: User, db: State) -> Bench {
   }
 }
 
-export mutation mark_cut(user: User, edit db: State, seen: Seen<Terms>) {
+export mutation mark_cut(user: User, edit db: State, edit tx: Tx, seen: Seen<Terms>) {
   var found = gown.find_to(db, user, seen.value.id, :mark_cut)
   seen.check_unchanged(found.terms())
   found.order.stage = :cut
-  found.save(edit db)
+  found.save(edit db, edit tx, :cut)
 }
 
-export mutation mark_ready(user: User, edit db: State, seen: Seen<Terms>) {
+export mutation mark_ready(user: User, edit db: State, edit tx: Tx, seen: Seen<Terms>) {
   var found = gown.find_to(db, user, seen.value.id, :mark_ready)
   seen.check_unchanged(found.terms())
   found.order.stage = :ready
-  found.save(edit db)
+  found.save(edit db, edit tx, :ready)
 }

@@ -1,11 +1,12 @@
 // A fitter measures a bride, who then confirms the result or asks for it to be checked.
 import calls { Seen }
-import server/backend { User }
+import server/backend { Tx, User }
 import ../share/chart { Measurements }
 import ./access
 import ./gown
 import ./gown { Terms }
-import ./order { Message, Question }
+import ./history { Measuring }
+import ./order { Message, Note, Question }
 import ./orders
 import ./orders { queue, Summary }
 import ./quotes { Fitting }
@@ -22,25 +23,39 @@ export query diary(user: User, db: State) -> Diary {
   }
 }
 
-export mutation measure(user: User, edit db: State, seen: Seen<Terms>, body: Measurements) {
+export mutation measure(
+  user: User,
+  edit db: State,
+  edit tx: Tx,
+  seen: Seen<Terms>,
+  body: Measurements,
+  note: Note = "",
+) {
   var found = gown.find_to(db, user, seen.value.id, :measure)
   seen.check_unchanged(found.terms())
   found.order.fitting = Fitting { number: (found.order.fitting?.number else 0) + 1, body }
-  found.save(edit db)
+  found.save(edit db, edit tx, :measured(Measuring { body, note }))
 }
 
-export mutation confirm(user: User, edit db: State, seen: Seen<Terms>) {
+export mutation confirm(user: User, edit db: State, edit tx: Tx, seen: Seen<Terms>) {
   var found = gown.find_to(db, user, seen.value.id, :confirm)
   seen.check_unchanged(found.terms())
-  found.order.answer = :confirmed(found.terms().quote else panic("it has been measured"))
-  found.save(edit db)
+  quote = found.terms().quote else panic("it has been measured")
+  found.order.answer = :confirmed(quote)
+  found.save(edit db, edit tx, :confirmed(quote))
 }
 
 // This also withdraws a confirmation.
-export mutation question(user: User, edit db: State, seen: Seen<Terms>, message: Message) {
+export mutation question(
+  user: User,
+  edit db: State,
+  edit tx: Tx,
+  seen: Seen<Terms>,
+  message: Message,
+) {
   var found = gown.find_to(db, user, seen.value.id, :question)
   seen.check_unchanged(found.terms())
   fitting_number = found.order.fitting?.number else panic("it has been measured")
   found.order.answer = :questioned(Question { fitting_number, message })
-  found.save(edit db)
+  found.save(edit db, edit tx, :questioned(message))
 }

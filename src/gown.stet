@@ -1,10 +1,12 @@
 // An order together with its style, as the queries and mutations work with it.
 import calls
-import server/backend { User }
+import server/backend { Tx, User }
 import server/private_rows { Private }
 import ../share/style { Design }
 import ./access
 import ./access { FoundOrder }
+import ./history
+import ./history { Happening }
 import ./order { Action, Order, Status, wrong_step }
 import ./quotes { Quote }
 import ./state { State }
@@ -41,7 +43,10 @@ pub fn Gown.actions_for(self, user: User) -> List<Action> {
 
 pub fn Gown.status(self) -> Status { @order.status(@design.chart) }
 
-pub fn Gown.save(self, edit db: State) { db.orders.put(@id, Private(@bride_id, @order)) }
+pub fn Gown.save(self, edit db: State, edit tx: Tx, what: Happening) {
+  db.orders.put(@id, Private(@bride_id, @order))
+  history.record(edit db, edit tx, @id, @bride_id, what)
+}
 
 // A decision comes with the terms that its maker was looking at, and is refused if they've changed.
 pub data Terms { key id: Text, status: Status, quote: Quote? }

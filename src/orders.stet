@@ -10,6 +10,7 @@ import ./access
 import ./account
 import ./gown
 import ./gown { Gown, Terms }
+import ./history
 import ./order { Action, Note, Order, Status }
 import ./quotes { Quote }
 import ./state { State }
@@ -109,6 +110,7 @@ export mutation place(
   order = Order { style_id, prices: style.design.prices, wedding, wishes }
   id = tx.new_id()
   db.orders.insert(id, Private(user.id, order))
+  history.record(edit db, edit tx, id, user.id, :placed)
   id
 }
 
@@ -124,15 +126,15 @@ export mutation move_date(
   if day == found.order.wedding { return day }
   check_wedding(day, tx.now)
   found.order.wedding = day
-  found.save(edit db)
+  found.save(edit db, edit tx, :moved(day))
   day
 }
 
-export mutation cancel(user: User, edit db: State, seen: Seen<Terms>) {
+export mutation cancel(user: User, edit db: State, edit tx: Tx, seen: Seen<Terms>) {
   var found = gown.find_to(db, user, seen.value.id, :cancel)
   seen.check_unchanged(found.terms())
   found.order.stage = :canceled
-  found.save(edit db)
+  found.save(edit db, edit tx, :canceled)
 }
 
 // The upper limit catches a mistyped year, which would hide a gown at the end of the queue.

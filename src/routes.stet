@@ -5,6 +5,7 @@ import ./account
 import ./account_mail
 import ./cutting
 import ./fittings
+import ./history
 import ./orders
 import ./people
 import ./reset
@@ -23,6 +24,7 @@ pub fn add(edit router: backend.Router) {
   account.add_routes(edit router)
   cutting.add_routes(edit router)
   fittings.add_routes(edit router)
+  history.add_routes(edit router)
   orders.add_routes(edit router)
   people.add_routes(edit router)
   reset.add_routes(edit router)

@@ -5,6 +5,7 @@ import server/private_rows { Private }
 import server/saved_state
 import server/store
 import ../share/style { Design }
+import ./history { Event }
 import ./order { Order }
 import ./order_rules
 import ./roles
@@ -29,6 +30,9 @@ pub type State {
 
   // By id. Each is owned by its bride, and only access.unlock can look inside.
   pub orders: store.Table<Text, Private<Order>, store.InMemory, OrderIndexes> = store.Table(),
+
+  // By the order's id and then the event's. Each is owned by the order's bride.
+  pub history: store.Table<(Text, Text), Private<Event>> = store.Table(),
 }
 
 pub State is store.Tables
@@ -54,7 +58,7 @@ pub State is saved_state.Stored {
   // This runs after every change, whichever mutation, job or sign-up made it. If a rule is broken,
   // nothing is saved. state.tests breaks each one on purpose.
   fn rules(before: State, after: State, edit tx: saved_state.Tx) {
-    State { names, styles, orders } = after
+    State { names, styles, orders, history } = after
 
     only_own_name = names.all_changes(before.names, (member_id, _, _) => member_id == tx.user_id)
     tx.guard_rule(
@@ -129,5 +133,16 @@ pub State is saved_state.Stored {
       orders.all_changes(before.orders, (_, was, now) => { order_rules.stays_settled(was, now) })
     kept_settled = tx.keeps_rule("a gown that's cut or canceled stays as it was", settled)
     proved require kept_settled
+
+    history_stays = history.all_old_rows(before.history, _ => false)
+    kept_history = tx.keeps_rule("an order's history is never rewritten", history_stays)
+    proved require kept_history
+
+    history_is_hers = history.all_changes(before.history, (key, _, event) => {
+      event?.owner == orders.get(key.0)?.owner
+    })
+
+    kept_hers = tx.keeps_rule("an order's history belongs to its bride", history_is_hers)
+    proved require kept_hers
   }
 }

@@ -1,6 +1,7 @@
 // These tests break each rule in `State.rules` on purpose. The mutations never do, so nothing else
 // would notice if a rule were weakened or removed.
 import ../share/chart { Girth }
+import ./history { Event }
 import ./quotes { Fitting }
 import ./samples { aurelia, body, day }
 
@@ -136,4 +137,18 @@ test "a gown that's cut or canceled stays as it was" {
   }
 
   expect broken_by("al", :admin, Order { ..confirmed(), stage: :canceled }, cut) is not none
+}
+
+test "an order's history is never rewritten, and belongs to its bride" {
+  event = Event { at: Moment.epoch(), by_id: "ann", what: :placed }
+  var before = with_order(new_order())
+  before.history.put(("1", "a"), Private("ann", event))
+  expect broken_rule(before, "al", :admin, db => db.history.put(("1", "b"), Private("ann", event)))
+    is none
+  expect broken_rule(before, "al", :admin, db => db.history.put(("1", "b"), Private("bo", event)))
+    is not none
+  expect broken_rule(before, "al", :admin, db => db.history.remove(("1", "a"))) is not none
+
+  rewritten = Private("ann", Event { ..event, what: :canceled })
+  expect broken_rule(before, "al", :admin, db => db.history.put(("1", "a"), rewritten)) is not none
 }

@@ -60,6 +60,13 @@ view MeasureForm(order: Details, chart: Chart) {
         was={@previous?.hips}
         value={edit @draft.hips}
       />
+      <div>
+        <label>
+          "Note"
+          <textarea name="note" rows="2" data-never-store=""></textarea>
+          <small>"The bride and the cutter both see this."</small>
+        </label>
+      </div>
       <div class="row">
         <button class="primary">"Save for her to confirm"</button>
         <button type="button" on.click={router.push("/orders/{@id}")}>"Cancel"</button>

@@ -1,7 +1,6 @@
 // What an order is waiting for, with the buttons of whoever can move it on.
 import calls
 import widgets/dialog
-import ../../share/chart { Point }
 import ../../src/cutting
 import ../../src/fittings
 import ../../src/gown { Terms }
@@ -18,7 +17,7 @@ pub view NextStep(order: Details) {
   action mark_cut(quote: Quote) {
     skip if running
 
-    detail: Text = "{describe(quote)}. This can't be undone."
+    detail: Text = "{wording.quote(quote)}. This can't be undone."
     if await dialog.confirm(
       "Mark {order.summary.bride}'s gown as cut?",
       detail: detail,
@@ -104,17 +103,12 @@ view Comparison(terms: Terms, earlier: Quote?) {
 
   <div class="terms">
     if earlier is some(agreed) {
-      <p class="muted">"Confirmed before: {describe(agreed)}"</p>
-      <p><strong>"Now: {describe(quote)}"</strong></p>
+      <p class="muted">"Confirmed before: {wording.quote(agreed)}"</p>
+      <p><strong>"Now: {wording.quote(quote)}"</strong></p>
     } else {
-      <p><strong>{describe(quote)}</strong></p>
+      <p><strong>{wording.quote(quote)}</strong></p>
     }
   </div>
-}
-
-fn describe(quote: Quote) -> Text {
-  girths = Point.all.map(point => "{point.name} {quote.fitting.body.at(point)}").join(", ")
-  "{wording.fit(quote.fit)} for {girths} cm, at {wording.money(quote.price.total)}"
 }
 
 table headline_for_bride(status: Status) -> Str {

@@ -1,6 +1,8 @@
 // One order, for its bride and for staff.
+import ../../src/history
 import ../../src/orders
 import ./fit_card { FitCard }
+import ./history_card { HistoryCard }
 import ./layout { Shell }
 import ./next_step { NextStep }
 import ./order_details { OrderDetails }
@@ -12,6 +14,7 @@ import ./wording
 
 view OrderScreen(id: Text) at "/orders/{id}" in Shell {
   live order = await Server.orders.one(id)
+  live entries = await Server.history.of_order(id)
   live summary = @order.summary
   live heading: Text = if @order.is_mine {
     "Your {@summary.style}"
@@ -35,6 +38,7 @@ view OrderScreen(id: Text) at "/orders/{id}" in Shell {
       if @summary.terms.quote is some(quote) {
         <FitCard fit={quote.fit} body={quote.fitting.body} chart={@order.chart}/>
       }
+      <HistoryCard entries={@entries}/>
     </div>
     <aside class="stack">
       if @summary.terms.quote is some(quote) {

@@ -1,9 +1,10 @@
 // How lengths and amounts are written, so that every screen agrees.
 import locale
-import ../../share/chart { Cm }
+import ../../share/chart { Cm, Measurements }
 import ../../share/pricing { currency, Money }
 import ../../share/sizing { Fit }
 import ../../share/style { Look }
+import ../../src/quotes { Quote }
 
 pub fn cm(length: Cm) -> Text { "{length} cm" }
 
@@ -24,4 +25,12 @@ pub fn fit(of: Fit) -> Text {
     :standard(size) => "Size {size.name}"
     :custom => "Custom pattern"
   }
+}
+
+pub fn girths(body: Measurements) -> Text {
+  "bust {body.bust}, waist {body.waist}, hips {body.hips} cm"
+}
+
+pub fn quote(of: Quote) -> Text {
+  "{fit(of.fit)} for {girths(of.fitting.body)}, at {money(of.price.total)}"
 }

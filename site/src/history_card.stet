@@ -1,0 +1,40 @@
+// An order's history, newest first.
+import locale
+import ../../src/history { Entry, Happening }
+import ./wording
+
+pub view HistoryCard(entries: List<Entry>) {
+  <div class="card stack">
+    <h2>"History"</h2>
+    <ol id="history">
+      for entry in entries {
+        <li>
+          <p>{sentence(entry.what)}</p>
+          if remark(entry.what) is some(words) { <blockquote>{words}</blockquote> }
+          <small class="muted">"{entry.by} · {locale.date_time(entry.at)}"</small>
+        </li>
+      }
+    </ol>
+  </div>
+}
+
+fn sentence(what: Happening) -> Text {
+  match what {
+    :placed => "Ordered"
+    :measured(measuring) => "Measured at {wording.girths(measuring.body)}"
+    :confirmed(quote) => "Confirmed: {wording.quote(quote)}"
+    :questioned(_) => "Asked for a check"
+    :moved(day) => "Wedding moved to {locale.date(day)}"
+    :cut => "Cut"
+    :ready => "Finished"
+    :canceled => "Canceled"
+  }
+}
+
+fn remark(what: Happening) -> Text? {
+  match what {
+    :measured(measuring) if not measuring.note.is_blank() => measuring.note
+    :questioned(message) => message
+    else => none
+  }
+}

@@ -4,6 +4,7 @@ import server/backend { Tx, User }
 import ./access
 import ./gown
 import ./gown { Terms }
+import ./notices
 import ./orders
 import ./orders { queue, Summary }
 import ./state { State }
@@ -34,4 +35,5 @@ export mutation mark_ready(user: User, edit db: State, edit tx: Tx, seen: Seen<T
   seen.check_unchanged(found.terms())
   found.order.stage = :ready
   found.save(edit db, edit tx, :ready)
+  notices.add(edit tx, found.bride_id, found.id, :ready)
 }

@@ -6,6 +6,7 @@ import ./access
 import ./gown
 import ./gown { Terms }
 import ./history { Measuring }
+import ./notices
 import ./order { Message, Note, Question }
 import ./orders
 import ./orders { queue, Summary }
@@ -35,6 +36,7 @@ export mutation measure(
   seen.check_unchanged(found.terms())
   found.order.fitting = Fitting { number: (found.order.fitting?.number else 0) + 1, body }
   found.save(edit db, edit tx, :measured(Measuring { body, note }))
+  notices.add(edit tx, found.bride_id, found.id, :measured)
 }
 
 export mutation confirm(user: User, edit db: State, edit tx: Tx, seen: Seen<Terms>) {

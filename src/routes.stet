@@ -6,6 +6,7 @@ import ./account_mail
 import ./cutting
 import ./fittings
 import ./history
+import ./notices
 import ./orders
 import ./people
 import ./reset
@@ -32,6 +33,7 @@ pub fn add(edit router: backend.Router) {
   backend.add_sign_out(edit router, database)
   router.background(() => account_mail.send_codes(database))
   router.background(() => account_mail.send_links(database))
+  router.background(() => notices.send_all())
 }
 
 // Says who sent each request.

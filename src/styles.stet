@@ -2,8 +2,11 @@
 import calls { Edit }
 import unicode
 import server/backend { Tx, User }
+import ../share/chart { Chart }
 import ../share/style { Design }
 import ./access
+import ./gown
+import ./notices
 import ./state { State, Style }
 
 pub data ListedStyle { key id: Text, design: Design, is_retired: Bool }
@@ -31,13 +34,30 @@ export mutation add(user: User, edit db: State, edit tx: Tx, design: Design) -> 
   id
 }
 
-export mutation update(user: User, edit db: State, id: Text, design: Edit<Design>) -> Design {
+export mutation update(
+  user: User,
+  edit db: State,
+  edit tx: Tx,
+  id: Text,
+  design: Edit<Design>,
+) -> Design {
   access.check_can_cut(user)
   saved = find(db, id)
   edited = design.over(saved.design)
   check_name_is_free(db, id, edited.name)
+  tell_brides_put_on_hold(db, user, edit tx, id, edited.chart)
   db.styles.put(id, Style { ..saved, design: edited })
   edited
+}
+
+// Call this before the new chart is saved.
+fn tell_brides_put_on_hold(db: State, user: User, edit tx: Tx, style_id: Str, new_chart: Chart) {
+  for found in gown.all(db, user) {
+    if found.order.style_id != style_id or found.status() is not :confirmed { continue }
+    if found.order.status(new_chart) is :to_reconfirm {
+      notices.add(edit tx, found.bride_id, found.id, :chart_changed)
+    }
+  }
 }
 
 export mutation set_retired(user: User, edit db: State, id: Text, is_retired: Bool) {

@@ -45,3 +45,9 @@ fieldset[name=code] { display: contents }
 
 /* What people have typed keeps its lines, and can't widen the page. */
 blockquote { margin: 0; white-space: pre-line; overflow-wrap: anywhere }
+
+/* A main column, with a narrow one beside it if there's room. */
+.with-aside { display: grid; grid-template-columns: minmax(0, 1fr); gap: 1.25rem; align-items: start }
+@media (min-width: 60rem) {
+  .with-aside { grid-template-columns: minmax(0, 1fr) 21rem }
+}

@@ -32,7 +32,7 @@ view OrderScreen(id: Text) at "/orders/{id}" in Shell {
     </hgroup>
     <div class="progress"><Progress status={@summary.terms.status}/></div>
   </div>
-  <div class="sheet">
+  <div class="with-aside">
     <div class="stack">
       <NextStep order={@order}/>
       if @summary.terms.quote is some(quote) {

@@ -39,6 +39,7 @@ Who may see and do what:
 - Until her gown is cut, a bride can ask for her measurements to be checked. That withdraws any confirmation, and puts her back on the fitters' list.
 - A bride is emailed a link when she's been measured, when a chart's change puts her gown on hold, and when it's ready. No email has her measurements.
 - A fitter's note is shown to the bride. Measuring again always needs a new confirmation, even if the figures are the same.
+- A change to a style's name, description or sketch shows on its orders too, and doesn't undo a confirmation.
 - A retired style can't be ordered, and brides no longer see it in the collection. Orders for it carry on.
 - A measurement is from 40 to 250 cm, which catches most that are typed in inches. A limit on taking in or letting out is from 0 to 30 cm.
 - A chart has 1 to 40 sizes, each with a different name.

@@ -36,7 +36,7 @@ fieldset[name=code] { display: contents }
 .ledger > div { display: flex; justify-content: space-between; gap: 1rem; padding-block: .55rem }
 .ledger > div + div { border-top: 1px solid var(--border) }
 .ledger dt { color: var(--muted-foreground); font-size: inherit; font-weight: 400 }
-.ledger dd { margin: 0; font-variant-numeric: tabular-nums; white-space: nowrap }
+.ledger dd { margin: 0; text-align: end; font-variant-numeric: tabular-nums; overflow-wrap: anywhere }
 .ledger .total { align-items: baseline }
 .ledger .total dt { color: inherit; font-weight: 600 }
 .ledger .total dd { font: 1.6rem var(--font-heading) }
@@ -44,7 +44,9 @@ fieldset[name=code] { display: contents }
 .thirds { display: grid; grid-template-columns: repeat(auto-fit, minmax(10rem, 1fr)); gap: 1rem }
 
 /* What people have typed keeps its lines, and can't widen the page. */
-blockquote { margin: 0; white-space: pre-line; overflow-wrap: anywhere }
+blockquote { margin: 0; padding: 0; border: 0; font: italic 1.05rem var(--font-heading); white-space: pre-line; overflow-wrap: anywhere }
+blockquote::before { content: "“" }
+blockquote::after { content: "”" }
 
 /* A main column, with a narrow one beside it if there's room. */
 .with-aside { display: grid; grid-template-columns: minmax(0, 1fr); gap: 1.25rem; align-items: start }

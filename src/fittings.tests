@@ -219,7 +219,9 @@ test "a bride asks for a check, is measured again, and confirms" with scenarios,
     bench = room.fitter.open_tab("/orders/{id}")
     expect bench.texts(css("#next-step blockquote")) == ["My waist."]
     expect bench.texts(css("#next-step .row > *")) == ["Measure again"]
+    expect bench.is_visible("ann@example.com")
     bench.click("Measure again")
+    expect bench.is_visible("She asked for a check: “My waist.”")
     type_measurements(bench, "91", "70", "98")
     bench.click("Save for her to confirm")
 

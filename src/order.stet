@@ -21,6 +21,7 @@ pub type Stage = uncut | cut | ready | canceled
 
 // `prices` are those that were listed when the bride ordered, and `fitting` is the latest one.
 pub data Order {
+  email: Text,
   style_id: Text,
   prices: Prices,
   wedding: time.Date,

@@ -61,6 +61,7 @@ export query list(user: User, db: State) -> List<Summary> {
 // `chart` is left out once a gown is cut, since it may no longer be the one that was used.
 pub data Details {
   summary: Summary,
+  email: Text,
   style_id: Text,
   chart: Chart?,
   prices: Prices,
@@ -75,6 +76,7 @@ export query one(user: User, db: State, id: Text) -> Details {
   found = gown.find(db, user, id)
   Details {
     summary: summary(db, found),
+    email: found.order.email,
     style_id: found.order.style_id,
     chart: if found.order.stage is :uncut { found.design.chart } else { none },
     prices: found.order.prices,
@@ -107,7 +109,8 @@ export mutation place(
     fail calls.invalid("You already have this style on order.")
   }
 
-  order = Order { style_id, prices: style.design.prices, wedding, wishes }
+  email = tx.members.get(user.id)?.name else panic("she is signed in")
+  order = Order { email, style_id, prices: style.design.prices, wedding, wishes }
   id = tx.new_id()
   db.orders.insert(id, Private(user.id, order))
   history.record(edit db, edit tx, id, user.id, :placed)

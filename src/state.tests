@@ -26,7 +26,13 @@ test "only a cutter lists or changes a style" {
 }
 
 fn new_order() -> Order {
-  Order { style_id: "s", prices: aurelia().prices, wedding: day("2027-09-04"), wishes: "" }
+  Order {
+    email: "ann@example.com",
+    style_id: "s",
+    prices: aurelia().prices,
+    wedding: day("2027-09-04"),
+    wishes: "",
+  }
 }
 
 // A State with one style, and this order as Ann's.

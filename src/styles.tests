@@ -1,9 +1,10 @@
 import test_tabs { becomes_true, css, role }
 import server/scenarios { anonymous }
+import ../share/chart { ChartSize }
 import ./account { joined, signed_in }
 import ./main { play }
 import ./people { invited }
-import ./samples { aurelia }
+import ./samples { aurelia, body }
 import ./workroom { cells }
 
 test "a new workroom has no styles, and a visitor can't look" with scenarios, test_tabs {
@@ -97,6 +98,17 @@ test "a bride reads a style's prices, chart and limits" with scenarios, test_tab
     ]
     expect cells(tab, "#limits")
       == ["Bust | 4.0 cm | 1.5 cm", "Waist | 5.0 cm | 2.0 cm", "Hips | 6.0 cm | 3.0 cm"]
+  })
+}
+
+test "the longest chart is shown in full" with scenarios, test_tabs {
+  play(() => {
+    admin = signed_in("admin")
+    var design = aurelia()
+    design.chart.sizes =
+      List.filled_by(40, id => ChartSize { id, name: "{id}", fits: body(90, 70, 98) })
+    tab = admin.open_tab("/styles/{admin.send(Server.styles.add(design))}")
+    expect cells(tab, "#size-chart").size == 40
   })
 }
 

@@ -17,6 +17,13 @@ view MeasureScreen(id: Text) at "/orders/{id}/measure" in Shell {
   <title>"Measure {@order.summary.bride}"</title>
   <hgroup><h1>"Measure {@order.summary.bride}"</h1><p>"For {@order.summary.style}"</p></hgroup>
   if @order.actions.has(:measure) and @order.chart is some(chart) {
+    if @order.question is some(message) {
+      <div class="alert"><p>"She asked for a check: “{message}”"</p></div>
+    } else if @order.summary.terms.status is :confirmed {
+      <p class="alert warning">
+        "She has confirmed her measurements. New ones put her gown on hold until she confirms them too."
+      </p>
+    }
     <MeasureForm order={@order} chart={chart}/>
   } else {
     <p class="alert">"You can't enter measurements for this order."</p>
@@ -43,7 +50,7 @@ view MeasureForm(order: Details, chart: Chart) {
     >
       <Tape
         label="Bust"
-        hint="Round the fullest part"
+        hint="Around the fullest part"
         was={@previous?.bust}
         value={edit @draft.bust}
         autofocus
@@ -56,7 +63,7 @@ view MeasureForm(order: Details, chart: Chart) {
       />
       <Tape
         label="Hips"
-        hint="Round the fullest part"
+        hint="Around the fullest part"
         was={@previous?.hips}
         value={edit @draft.hips}
       />
@@ -103,7 +110,7 @@ view Tape(label: Str, hint: Str, was: Girth?, ...input) {
           data-never-store=""
           ...
         />
-        "cm"
+        <span>"cm"</span>
       </span>
       <small>
         "{hint}."

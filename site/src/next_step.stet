@@ -111,7 +111,7 @@ view Comparison(terms: Terms, earlier: Quote?) {
   </div>
 }
 
-table headline_for_bride(status: Status) -> Str {
+pub table headline_for_bride(status: Status) -> Str {
   :to_measure   => "Next, we'll take your measurements"
   :to_confirm   => "Please check your measurements and price"
   :questioned   => "A fitter will check your measurements"

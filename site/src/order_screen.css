@@ -4,4 +4,6 @@
 @media (min-width: 60rem) {
   .masthead { grid-template-columns: 5.5rem 1fr 28rem }
   .progress { grid-column: auto }
+  .with-aside { grid-template-rows: auto 1fr }
+  aside { grid-row: span 2 }
 }

@@ -38,7 +38,6 @@ view OrderScreen(id: Text) at "/orders/{id}" in Shell {
       if @summary.terms.quote is some(quote) {
         <FitCard fit={quote.fit} body={quote.fitting.body} chart={@order.chart}/>
       }
-      <HistoryCard entries={@entries}/>
     </div>
     <aside class="stack">
       if @summary.terms.quote is some(quote) {
@@ -51,5 +50,6 @@ view OrderScreen(id: Text) at "/orders/{id}" in Shell {
       }
       <OrderDetails order={@order}/>
     </aside>
+    <HistoryCard entries={@entries}/>
   </div>
 }

@@ -9,6 +9,7 @@ import ../../src/order { Status }
 import ../../src/orders { Summary }
 import ../../src/quotes { Quote }
 import ./order_parts { status_label, StatusBadge, Wedding }
+import ./tables { in_one_page }
 import ./wording
 
 data Row {
@@ -71,7 +72,7 @@ fn queue_columns() -> List<data_table.Column> {
 pub view WaitingList(orders: List<Summary>, label: Str, empty: Str = "", ...div) {
   live columns = queue_columns() + [data_table.column("status", "Status", sortable: false)]
   live rows = orders.map(order => Row(order))
-  live table = data_table.table(@rows, row => row.id, @columns, is_paged: false)
+  live table = data_table.table(@rows, row => row.id, @columns, in_one_page(@rows.size))
 
   <div ...><data_table.Table table={@table} label={label} empty={empty} cell={Cell}/></div>
 }
@@ -82,7 +83,7 @@ pub view CuttingList(orders: List<Summary>, label: Str, empty: Str = "", ...div)
     + [data_table.column("size", "Start from", sortable: false)]
     + Point.all.map(point => data_table.column(point.name, point.label, has_data: false))
   live rows = orders.map(order => Row(order))
-  live table = data_table.table(@rows, row => row.id, @columns, is_paged: false)
+  live table = data_table.table(@rows, row => row.id, @columns, in_one_page(@rows.size))
 
   <div ...>
     <data_table.Table table={@table} label={label} empty={empty}>

@@ -11,3 +11,5 @@
 
 .gown:hover { border-color: var(--primary) }
 .gown h2 { font-size: 1.8rem }
+.gown p { margin: 0 }
+.gown .wide-only { margin-top: .6rem }

@@ -2,8 +2,10 @@
 import ../../src/account
 import ../../src/orders { Summary }
 import ./layout { Shell }
+import ./next_step { headline_for_bride }
 import ./order_parts { StatusBadge, Wedding }
 import ./order_table { OrderBook }
+import ./progress { Progress }
 import ./sketch { Sketch }
 
 view OrdersScreen() at "/orders" in Shell {
@@ -32,8 +34,10 @@ view GownCard(gown: Summary) {
     <Sketch look={gown.look}/>
     <div class="stack">
       <h2>{gown.style}</h2>
-      <p><Wedding day={gown.wedding} status={gown.terms.status}/></p>
+      <p>"Wedding on " <Wedding day={gown.wedding} status={gown.terms.status}/></p>
       <p><StatusBadge status={gown.terms.status}/></p>
+      <p><strong>{headline_for_bride(gown.terms.status)}</strong></p>
+      <div class="wide-only"><Progress status={gown.terms.status}/></div>
     </div>
   </a>
 }

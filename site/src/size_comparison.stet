@@ -4,6 +4,7 @@ import extra/data_table
 import ../../share/chart { Chart, ChartSize, Measurements, Point }
 import ../../share/sizing
 import ../../share/sizing { Fit }
+import ./tables { in_one_page }
 import ./wording
 
 data Row { size: Text, total: Text, verdict: Text, is_chosen: Bool }
@@ -22,7 +23,7 @@ pub view SizeComparison(chart: Chart, body: Measurements, fit: Fit) {
     data_table.column("total", "Alteration", sortable: false, numeric: true),
     data_table.column("verdict", "Can it be altered to fit?", sortable: false, cell_class: "wrap"),
   ]
-  live table = data_table.table(@rows, row => row.size, @columns, is_paged: false)
+  live table = data_table.table(@rows, row => row.size, @columns, in_one_page(@rows.size))
 
   <details>
     <summary>"Compare every size"</summary>

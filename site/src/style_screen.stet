@@ -8,6 +8,7 @@ import ../../src/styles
 import ./layout { Shell }
 import ./order_form { OrderForm }
 import ./sketch { Sketch }
+import ./tables { in_one_page }
 import ./wording
 
 view StyleScreen(id: Text) at "/styles/{id}" in Shell {
@@ -70,7 +71,7 @@ view SizeChart(chart: Chart) {
     figures("waist", "Waist"),
     figures("hips", "Hips"),
   ]
-  live table = data_table.table(@rows, row => row.name, @columns, is_paged: false)
+  live table = data_table.table(@rows, row => row.name, @columns, in_one_page(@rows.size))
 
   <data_table.Table table={@table} label="Size chart" cards={false} id="size-chart"/>
 }

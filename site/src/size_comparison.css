@@ -1,0 +1,1 @@
+details { padding-bottom: 0; border: 0 }

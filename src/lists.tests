@@ -1,12 +1,15 @@
 // What the staff's lists show, with an order at every step. A scene starts on 2027-03-01.
+import calls { Seen }
 import test_tabs { css }
 import server/scenarios
+import ../share/style { Design }
 import ./account { joined }
 import ./cutting
 import ./fittings
 import ./main { play }
 import ./orders
-import ./samples { body }
+import ./samples { aurelia, body, day }
+import ./styles
 import ./workroom { cells, open_workroom, seen, Workroom }
 
 // The weddings are in neither the order of the names nor the order that they were placed.
@@ -93,5 +96,21 @@ test "a gown whose date has passed is flagged, and can still be cut" with scenar
     tab.click("Mark as cut")
     tab.click("It's cut")
     expect tab.is_visible("Cut, and being sewn")
+  })
+}
+
+test "a long queue is shown in full" with scenarios, test_tabs {
+  set_time_limit(2m)
+  play(() => {
+    (room, ann) = (open_workroom(), joined("Ann"))
+    for number in 0..110 {
+      style_id = room.cutter.send(Server.styles.add(Design { ..aurelia(), name: "No. {number}" }))
+      id = ann.send(Server.orders.place(style_id, Seen.of(aurelia().prices), day("2027-09-04"), ""))
+      room.measure(id, body(90, 70, 98))
+      ann.send(Server.fittings.confirm(seen(ann, id)))
+    }
+
+    expect room.cutter.open_tab("/").texts(css("#to-cut td:nth-child(3)"))
+      == List.filled_by(110, number => "No. {number}")
   })
 }

@@ -1,0 +1,133 @@
+// What happens between people, and when the network or the server fails.
+import calls { Seen }
+import tasks
+import test_tabs { becomes_true, css }
+import server/scenarios { kill, power_loss, start, TestClient }
+import ./account { joined, signed_in }
+import ./cutting
+import ./fittings
+import ./history
+import ./main { play }
+import ./order { Status }
+import ./orders
+import ./people { invited }
+import ./samples { aurelia, body, day }
+import ./workroom { offer, open_workroom, seen, terms }
+
+fn history_size(person: TestClient, id: Str) -> Int {
+  person.send(Server.history.of_order(id)).size
+}
+
+test "of a cut, a fitting, a question and a cancellation at once, just one is saved"
+    with scenarios {
+  set_time_limit(3m)
+  play(() => {
+    room = open_workroom()
+    (ann, id) = room.confirmed_bride("Ann")
+    shown = seen(ann, id)
+    racing = [
+      room.cutter.new_call(Server.cutting.mark_cut(shown)),
+      room.fitter.new_call(Server.fittings.measure(shown, body(94, 74, 102))),
+      ann.new_call(Server.fittings.question(shown, "Wait!")),
+      ann.new_call(Server.orders.cancel(shown)),
+    ]
+    outcomes = [
+      (Status.cut, "8 for 1837.50"),
+      (Status.to_reconfirm, "10 for 1800.00"),
+      (Status.questioned, "8 for 1837.50"),
+      (Status.canceled, "nothing"),
+    ]
+
+    saved = simulate(only: [], () => tasks.map_index(4, i => racing[i].send().status() < 300))
+    expect saved.count(is_saved => is_saved) == 1 and history_size(ann, id) == 4
+    winner = saved.find(true) else panic("one was saved")
+    expect (terms(ann, id).status, offer(ann, id)) == outcomes[winner]
+  })
+}
+
+test "a confirmation that races a new fitting never covers it" with scenarios {
+  set_time_limit(3m)
+  play(() => {
+    room = open_workroom()
+    (ann, id) = room.bride("Ann")
+    room.measure(id, body(90, 70, 98))
+    shown = seen(ann, id)
+    racing = [
+      ann.new_call(Server.fittings.confirm(shown)),
+      signed_in("admin").new_call(Server.fittings.measure(shown, body(94, 74, 102))),
+    ]
+
+    saved = simulate(only: [], () => tasks.map_index(2, i => racing[i].send().status() < 300))
+    expected = if saved[0] {
+      (Status.confirmed, "8 for 1800.00")
+    } else {
+      (Status.to_confirm, "10 for 1800.00")
+    }
+
+    expect saved[0] != saved[1] and (terms(ann, id).status, offer(ann, id)) == expected
+  })
+}
+
+test "an order is placed once, even if it's sent again after the server is killed" with scenarios {
+  play(() => {
+    room = open_workroom()
+    ann = joined("Ann")
+    same_call = ann.with_header("idempotency-key", "k1")
+    placing = Server.orders.place(room.style_id, Seen.of(aurelia().prices), day("2027-09-04"), "")
+    id = same_call.send(placing)
+    kill()
+    start([])
+    expect same_call.send(placing) == id and ann.send(Server.orders.list()).size == 1
+  })
+}
+
+test "a confirmation and a cut both outlast a power cut" with scenarios {
+  play(() => {
+    room = open_workroom()
+    ((ann, cut), (bo, waiting)) = (room.confirmed_bride("Ann"), room.confirmed_bride("Bo"))
+    room.cutter.send(Server.cutting.mark_cut(seen(ann, cut)))
+    before = room.cutter.send(Server.cutting.bench())
+    power_loss()
+    start([])
+    expect room.cutter.send(Server.cutting.bench()) == before
+    expect terms(ann, cut).status is :cut and terms(bo, waiting).status is :confirmed
+    expect bo.send(Server.orders.list()).size == 1
+  })
+}
+
+test "a bride whose reply is lost confirms once, and is thanked" with scenarios, test_tabs {
+  play(() => {
+    room = open_workroom()
+    (ann, id) = room.bride("Ann")
+    room.measure(id, body(90, 70, 98))
+    tab = ann.open_tab("/orders/{id}")
+    tab.set_network(:lost_reply(1))
+    tab.click("Confirm measurements and price")
+    expect becomes_true(1m, () => tab.is_visible("Thank you, it's with the cutter"))
+    test_tabs.wait(1m)
+    expect history_size(ann, id) == 3 and not tab.has_text(css("body"), "already confirmed")
+  })
+}
+
+test "a gown leaves the cutter's open queue when its bride has doubts" with scenarios, test_tabs {
+  play(() => {
+    room = open_workroom()
+    (ann, id) = room.confirmed_bride("Ann")
+    tab = room.cutter.open_tab("/cutting")
+    expect tab.texts(css("#to-cut a")) == ["Ann"]
+    ann.send(Server.fittings.question(seen(ann, id), "Wait!"))
+    expect becomes_true(10s, () => tab.count(css("#to-cut a")) == 0)
+  })
+}
+
+test "a fitter who is made a bride can no longer see anyone's order" with scenarios {
+  play(() => {
+    room = open_workroom()
+    (_, id) = room.confirmed_bride("Ann")
+    (leaver, leaver_id) = invited("Lee", :fitter)
+    expect offer(leaver, id) == "8 for 1837.50"
+    signed_in("admin").send(Server.people.set_role(leaver_id, :bride))
+    expect offer(leaver, id) fails e and e.kind is :not_found
+    expect leaver.send(Server.orders.list()).is_empty()
+  })
+}

@@ -1,0 +1,102 @@
+#!/usr/bin/env python3
+"""Takes 500 gowns with the largest chart through the built server, restarts it, and reads the queue."""
+import datetime, http.cookiejar, json, os, re, subprocess, time, urllib.error, urllib.request
+
+GOWNS = 500
+URL = os.environ["URL"]
+SETTINGS = {"ADMIN_EMAIL": "admin@example.com", "ADMIN_PASSWORD": "a-long-password", "SMTP": "log"}
+
+
+def wait_for(find):
+    for _ in range(300):
+        try:
+            if found := find():
+                return found
+        except urllib.error.URLError:
+            pass
+        time.sleep(0.1)
+    raise TimeoutError(open("log").read()[-2000:])
+
+
+def start():
+    log = open("log", "a")
+    return subprocess.Popen([os.environ["PROGRAM"]], env=os.environ | SETTINGS, stdout=log, stderr=log)
+
+
+def wait_until_serving():
+    wait_for(lambda: urllib.request.urlopen(f"{URL}/healthz"))
+
+
+def new_person():
+    browser = urllib.request.build_opener(urllib.request.HTTPCookieProcessor(http.cookiejar.CookieJar()))
+
+    def call(export, **arguments):
+        headers = {"content-type": "application/json", "origin": URL}
+        request = urllib.request.Request(f"{URL}/_calls/{export}", json.dumps(arguments).encode(), headers)
+        return json.loads(browser.open(request).read() or "null")
+
+    return call
+
+
+def join(person):
+    details = {"name": "Ann", "email": "ann@example.com", "password": "another-password"}
+    person("account/join", **details, code=None)
+    mailed = wait_for(lambda: re.search(r"mail: +(\w+-\w+-\w+)", open("log").read()))
+    person("account/join", **details, code=mailed[1])
+
+
+def design(name):
+    limits = {"take_in": 4, "let_out": 2}
+    sizes = [
+        {"id": n, "name": str(n), "fits": {"bust": 70 + 3 * n, "waist": 50 + 3 * n, "hips": 78 + 3 * n}}
+        for n in range(40)
+    ]
+    return {
+        "name": name,
+        "description": "x" * 400,
+        "look": {"silhouette": "sheath", "neckline": "bateau", "shade": "ivory"},
+        "prices": {"gown": 1000000, "per_cm_altered": 1000000, "custom_pattern": 1000000},
+        "chart": {"allowances": {"bust": limits, "waist": limits, "hips": limits}, "sizes": sizes},
+    }
+
+
+def confirm_gown(admin, bride, number):
+    style = design(f"No. {number}")
+    wedding = datetime.date.today() + datetime.timedelta(days=2 + number * 37 % 365)
+    order = bride(
+        "orders/place",
+        style_id=admin("styles/add", design=style),
+        seen_prices=style["prices"],
+        wedding=str(wedding),
+        wishes="",
+    )
+    terms = lambda: bride("orders/one", id=order)["summary"]["terms"]
+    admin("fittings/measure", seen=terms(), body={"bust": 188, "waist": 167, "hips": 194.5})
+    bride("fittings/confirm", seen=terms())
+
+
+server = start()
+try:
+    wait_until_serving()
+    admin, bride = new_person(), new_person()
+    admin("account/sign_in", email=SETTINGS["ADMIN_EMAIL"], password=SETTINGS["ADMIN_PASSWORD"])
+    join(bride)
+    for number in range(GOWNS):
+        confirm_gown(admin, bride, number)
+
+    server.kill()
+    server.wait()
+    server = start()
+    wait_until_serving()
+
+    began = time.monotonic()
+    queue = admin("cutting/bench")["to_cut"]
+    print(f"The queue of {len(queue)} took {time.monotonic() - began:.3f} s.")
+    weddings = [gown["wedding"] for gown in queue]
+    assert len(queue) == GOWNS and weddings == sorted(weddings)
+
+    # The largest size is 187, 167 and 195, so it's altered by 1.5 cm.
+    assert {gown["terms"]["quote"]["price"]["total"] for gown in queue} == {2500000}
+finally:
+    server.kill()
+    server.wait()

@@ -112,6 +112,7 @@ test "a cutter marks a gown cut and then ready, as its bride watches" with scena
     tab.click("It's cut")
     expect becomes_true(10s, () => phone.is_visible("Your gown has been cut"))
     expect phone.count(css("#next-step .row > *")) == 0 and not phone.is_visible("Cancel order")
+    expect phone.texts(css(".steps .done")) == ["Ordered", "Measured", "Confirmed", "Cut"]
     expect phone.texts(css(".change")) == ["Let out 1.0 cm", "Take in 2.0 cm", "No change"]
 
     tab.click("Mark as ready")

@@ -147,9 +147,10 @@ fn expect_size_8_shown(tab: BrowserTab) {
   expect tab.texts(css("#price dd")) == ["$1,800.00", "$37.50", "$1,837.50"]
 
   // The bust's bar runs from -4 to +1.5, so 0 is 4 parts in 5.5 along it, and +1 is 5 parts.
-  expect tab.texts(css(".gauge small"))[0].replace(" ", "") == "−4.0limits+1.5"
+  expect tab.texts(css(".gauge span")) == ["−4.0", "+1.5", "−5.0", "+2.0", "−6.0", "+3.0"]
   expect tab.attribute(css(".point:first-child .tick"), "x1") == "72%"
   expect tab.attribute(css(".point:first-child circle"), "cx") == "90%"
+  expect tab.attribute(css(".point:nth-child(2) circle"), "cx") == "42%"
 }
 
 test "a fitter sees the size as she types, and the bride sees the same" with scenarios, test_tabs {
@@ -196,6 +197,11 @@ test "a fitter is told if another has measured while she was typing" with scenar
     type_measurements(tab, "94", "74", "102")
     room.measure(id, body(90, 70, 98))
     expect becomes_true(10s, () => tab.has_text(css("form"), "Last time it was 70.0 cm."))
+    expect tab.texts(css("form small"))[..3] == [
+      "Around the fullest part. Last time it was 90.0 cm.",
+      "At the natural waist. Last time it was 70.0 cm.",
+      "Around the fullest part. Last time it was 98.0 cm.",
+    ]
     tab.click("Save for her to confirm")
     expect tab.has_text(css("form"), "has changed since") and offer(ann, id) == "8 for 1800.00"
     tab.click("Save for her to confirm")

@@ -1,10 +1,11 @@
 // A scene starts on 2027-03-01.
-import test_tabs { css, wait }
+import test_tabs { css }
 import server/scenarios { anonymous }
 import ./account { joined }
+import ./fittings
 import ./main { play }
 import ./samples { aurelia, body, day }
-import ./workroom { cells, offer, open_workroom, seen, terms }
+import ./workroom { offer, open_workroom, seen, terms }
 
 test "another bride can't see, move or cancel an order, or tell that it exists" with scenarios {
   play(() => {
@@ -71,6 +72,24 @@ test "a style is ordered again only after the first order is canceled" with scen
     ann.send(Server.orders.cancel(seen(ann, id)))
     expect terms(ann, id).status is :canceled
     expect ann.send(placing) != id
+  })
+}
+
+test "staff can cancel an order, but not from before the bride confirmed it" with scenarios {
+  play(() => {
+    room = open_workroom()
+    (ann, id) = room.bride("Ann")
+    room.measure(id, body(90, 70, 98))
+    old_screen = seen(room.fitter, id)
+    ann.send(Server.fittings.confirm(seen(ann, id)))
+    expect room.fitter.send(Server.orders.cancel(old_screen)) fails e
+      and e.message.contains("changed since you saw it")
+
+    room.fitter.send(Server.orders.cancel(seen(room.fitter, id)))
+    canceled = "This order has been canceled."
+    moved = Edit.of(day("2027-09-04"), day("2027-10-02"))
+    expect room.measure(id, body(90, 70, 98)) fails e and e.message == canceled
+    expect ann.send(Server.orders.move_date(id, moved)) fails e and e.message == canceled
   })
 }
 

@@ -24,9 +24,8 @@ pub OrderIndexes is store.Indexes<Text, Private<Order>> {
 }
 
 pub type State {
-  // By user id. Show these to others, and not email addresses.
-  pub names: store.Table<Text, UserName> = store.Table(),
-  pub styles: store.Table<Text, Style> = store.Table(),  // by id
+  pub names: store.Table<Text, UserName> = store.Table(),  // by user id
+  pub styles: store.Table<Text, Style> = store.Table(),    // by id
 
   // By id. Each is owned by its bride, and only access.unlock can look inside.
   pub orders: store.Table<Text, Private<Order>, store.InMemory, OrderIndexes> = store.Table(),
@@ -45,7 +44,7 @@ pub const store_options: saved_state.Options = saved_state.Options {
     token_transport: :cookie,
     names: :confirmed_emails,
     // So that an admin who leaves can be removed by another. Any admin can then demote or disable
-    // the rest, so say that in your README.
+    // the rest.
     top_role: Role.admin.rank(),
   },
 }
@@ -130,7 +129,7 @@ pub State is saved_state.Stored {
     proved require kept_as_confirmed
 
     settled =
-      orders.all_changes(before.orders, (_, was, now) => { order_rules.stays_settled(was, now) })
+      orders.all_changes(before.orders, (_, was, now) => order_rules.stays_settled(was, now))
     kept_settled = tx.keeps_rule("a gown that's cut or canceled stays as it was", settled)
     proved require kept_settled
 

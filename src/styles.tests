@@ -122,6 +122,8 @@ test "a cutter lists a style, starting from the usual chart" with scenarios, tes
     tab.type("Gown", "2100")
     tab.type("Each cm altered", "9.5")
     tab.type("Custom pattern", "600")
+    tab.type("Bust, take in", "3")
+    tab.type("Waist, take in", "7")
     tab.type("Hips, let out", "0")
     for _ in 0..4 { tab.click("Remove row 1") }
     tab.click("Add a size")
@@ -135,7 +137,7 @@ test "a cutter lists a style, starting from the usual chart" with scenarios, tes
       "14 | 106.0 cm | 86.0 cm | 114.0 cm",
     ]
     expect cells(tab, "#limits")
-      == ["Bust | 4.0 cm | 1.5 cm", "Waist | 5.0 cm | 2.0 cm", "Hips | 5.0 cm | 0.0 cm"]
+      == ["Bust | 3.0 cm | 1.5 cm", "Waist | 7.0 cm | 2.0 cm", "Hips | 5.0 cm | 0.0 cm"]
   })
 }
 
@@ -146,6 +148,7 @@ test "the editor says what's wrong, and saves once that's mended" with scenarios
     id = admin.send(Server.styles.add(aurelia()))
     tab = admin.open_tab("/styles/{id}")
     tab.click("Edit")
+    expect not tab.has_text(css("form"), "Uncut gowns follow the new chart.")
     tab.type("Row 1, bust", "34")
     tab.click("Save")
     expect tab.is_visible("Enter centimeters, from 40 to 250.")
@@ -156,6 +159,7 @@ test "the editor says what's wrong, and saves once that's mended" with scenarios
     expect tab.has_text(css("form"), "List 1 to 40 sizes, each with a different name.")
 
     tab.type("Row 1, size", "5")
+    expect tab.has_text(css("form"), "Uncut gowns follow the new chart.")
     tab.type("Name", "Wren")
     tab.click("Save")
     expect tab.texts(css(".field-error")) == ["Another style has that name."]

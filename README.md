@@ -27,7 +27,7 @@ The proofs take Stet's store and sign-in on trust.
 
 ## What's only tested
 
-Everything on the page, including the figures that it shows. Also: that a decision from an out-of-date screen is refused, how ties between sizes are broken, the limits on wedding dates, what's recorded in the history, mail, accounts, people acting at once, lost replies and restarts. test/busy_year.py takes 500 gowns through the built server. The staff's lists load every order, so they suit thousands of orders and not millions.
+Everything on the page, including the figures that it shows. Also: that the changes which the rules allow do get saved, that a decision from an out-of-date screen is refused, how ties between sizes are broken, the limits on wedding dates, what's recorded in the history, mail, accounts, people acting at once, lost replies and restarts. test/busy_year.py takes 500 gowns through the built server. The staff's lists load every order, and haven't been tried with more than that.
 
 ## Finding your way
 

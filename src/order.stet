@@ -39,6 +39,9 @@ pub fn Order.quote(self, chart: Chart) -> Quote? {
     offered.fit == sizing.suggest(chart, offered.fitting.body)
   }
 
+  // A gown that's cut shows what its bride agreed to, whatever the chart says now.
+  claim if @stage is :cut | :ready and @answer is :confirmed(agreed) { result == agreed }
+
   match @stage {
     :uncut => quotes.quote(chart, @prices, try @fitting)
     :cut | :ready => @confirmed_quote()

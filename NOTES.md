@@ -2,11 +2,7 @@
 
 ## Open questions about the spec
 
-1. **What if a bride is measured again after she has confirmed?** "The latest measurements the bride has confirmed" could allow cutting to the older set. We take the safer reading: the gown is on hold until she confirms the newest set.
-2. **What if the cutter changes a size chart or its limits while gowns are on order?** Every uncut gown follows the new chart. If that changes a confirmed gown's size or alterations, it's on hold until its bride confirms again. Other confirmations stand.
-3. **How is the price made up?** The brief doesn't say. It's the style's price, plus either a rate for each centimeter of alteration or a fee for a custom pattern. The cutter sets all three.
-4. **Which size wins a tie?** The one that's let out least, since taking in is safer work. After that, the one that's listed first.
-5. **Which units?** Centimeters to one decimal place, and US dollars. A chart gives the body measurements that each size fits, so no ease is added.
+There are none.
 
 ## Rules that must always hold
 
@@ -22,9 +18,13 @@ Who may see and do what:
 
 - A suggested size never needs more taking in or letting out, at the bust, waist or hips, than the style allows.
 - Of the sizes that can be altered to fit, the suggested one needs the least alteration in total. A custom pattern is required only when there's no such size.
+- If sizes tie, the one that's let out least is suggested, since taking in is safer work. After that, it's the one that's listed first.
 - A gown is marked cut only against its latest measurements, and only while its bride's confirmation of them stands.
+- If a bride is measured again after she has confirmed, her gown is on hold until she confirms the newest set.
+- Every uncut gown follows its style's present chart and limits. If an edit changes a confirmed gown's size or alterations, it's on hold until its bride confirms again. Other confirmations stand.
 - Nobody confirms for a bride, not even an admin. She confirms just the measurements, size and price that she was shown.
 - No bride can see another's order or measurements, or change them.
+- The price is the style's, plus either a rate for each centimeter of alteration or a fee for a custom pattern. The cutter sets all three.
 - A bride keeps the prices that were listed when she ordered.
 - Once a gown is cut, its measurements, size and price never change, and it can't be canceled or cut again.
 - The cutter's queue has every confirmed, uncut gown and no other, with the soonest wedding first.
@@ -41,6 +41,7 @@ Who may see and do what:
 - A fitter's note is shown to the bride. Measuring again always needs a new confirmation, even if the figures are the same.
 - A change to a style's name, description or sketch shows on its orders too, and doesn't undo a confirmation.
 - A retired style can't be ordered, and brides no longer see it in the collection. Orders for it carry on.
+- Lengths are in centimeters to one decimal place, and prices are in US dollars. A chart gives the body measurements that each size fits, so no ease is added.
 - A measurement is from 40 to 250 cm, which catches most that are typed in inches. A limit on taking in or letting out is from 0 to 30 cm.
 - A chart has 1 to 40 sizes, each with a different name.
 - The charge for alterations is rounded down to the cent.

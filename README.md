@@ -1,6 +1,6 @@
 # The Workroom
 
-A bridal workroom's order form. The cutter lists gown styles, each with a size chart and limits on taking in and letting out. A bride orders one, and a fitter measures her. The app picks the size that needs the least alteration, or says that a custom pattern is required, and lists the alterations and the price. Once the bride confirms, her gown joins the cutter's queue, in wedding date order. NOTES.md has the rules, and the questions that the brief left open.
+A bridal workroom's order form. The cutter lists gown styles, each with a size chart and limits on taking in and letting out. A bride orders one, and a fitter measures her. The app picks the size that needs the least alteration, or says that a custom pattern is required, and lists the alterations and the price. Once the bride confirms, her gown joins the cutter's queue, in wedding date order. NOTES.md has the rules.
 
     ADMIN_EMAIL=you@example.com ADMIN_PASSWORD=… stet run --watch    # http://127.0.0.1:8081
     stet prove --thorough && stet test --thorough --scripts          # these need Node 22.15, Chromium and Python 3

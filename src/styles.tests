@@ -5,7 +5,7 @@ import ./account { joined, signed_in }
 import ./main { play }
 import ./people { invited }
 import ./samples { aurelia, body }
-import ./workroom { cells }
+import ./workroom { cells, open_workroom }
 
 test "a new workroom has no styles, and a visitor can't look" with scenarios, test_tabs {
   play(() => {
@@ -167,6 +167,27 @@ test "the editor says what's wrong, and saves once that's mended" with scenarios
     tab.type("Name", "Aurelia")
     tab.click("Save")
     expect cells(tab, "#size-chart")[0] == "5 | 85.0 cm | 66.0 cm | 94.0 cm"
+  })
+}
+
+test "the cutter can read the chart and the limits as she edits them" with scenarios, test_tabs {
+  set_time_limit(2m)
+  play(() => {
+    room = open_workroom()
+    for address in ["/styles/{room.style_id}/edit", "/new-style"] {
+      tab = room.cutter.open_tab(address)
+      for width in [390, 820, 1280, 1920] {
+        tab.resize(width, 900)
+        expect not tab.overflows_horizontally(css("html, .chart input"))
+      }
+
+      tab.type("Row 1, hips", "250.0")
+      tab.type("Hips, let out", "30.0")
+      for width in [390, 820, 1280, 1920] {
+        tab.resize(width, 900)
+        expect not tab.overflows_horizontally(css("html, .chart input"))
+      }
+    }
   })
 }
 

@@ -1,0 +1,69 @@
+// Every screen on which figures are typed, laid out in Chromium with the widest that it takes.
+import test_tabs { BrowserTab, css, open_blank_tab }
+import server/scenarios { TestClient }
+import ../share/chart { Allowance, Allowances, ChartSize, Point }
+import ../share/pricing { Prices }
+import ./main { play }
+import ./samples { body }
+import ./workroom { open_workroom }
+
+// Fields and buttons are larger on a touch screen.
+fn open(person: TestClient, address: Str, is_touched: Bool) -> BrowserTab {
+  person.open_tab(address).close()  // This gives their browser its cookies.
+  tab = open_blank_tab(browser: person.name)
+  if is_touched { tab.add_touch_screen() }
+  tab.visit(address)
+  tab
+}
+
+// The widths of window, from `narrowest` to 1920, at which one of `fields` is cut off or the page
+// scrolls sideways. A layout is tightest just where it gains a column, so the steps of 2rem land on
+// the style sheets' breakpoints.
+fn cut_off_at(tab: BrowserTab, fields: Str, narrowest: Int = 390) -> List<Int> {
+  expect tab.count(css(fields)) > 0
+  widths = [narrowest] + List.filled_by(49, i => 1920 - 32 * i).filter(width => width > narrowest)
+  widths.filter(width => {
+    tab.resize(width, 900)
+    tab.overflows_horizontally(css("html, {fields}"))
+  })
+}
+
+test "the style editor shows every figure and size in full, at any width"
+    with scenarios, test_tabs {
+  set_time_limit(3m)
+  play(() => {
+    room = open_workroom()
+    room.edit_style(design => {
+      most = Allowance { take_in: 30, let_out: 30 }
+      design.prices = Prices {
+        gown: 1_000_000,
+        per_cm_altered: 1_000_000,
+        custom_pattern: 1_000_000,
+      }
+
+      design.chart.allowances = Allowances { bust: most, waist: most, hips: most }
+      design.chart.sizes = [
+        ChartSize { id: 1, name: "Petite 10", fits: body(250, 250, 250) },
+        ChartSize { id: 2, name: "Women's 24 W", fits: body(200, 200, 200) },
+      ]
+    })
+
+    address: Text = each("/styles/{room.style_id}/edit", "/new-style")
+    tab = open(room.cutter, address, each(false, true))
+    tab.type("Row 1, size", "Petite 10")
+    tab.type("Row 1, bust", "250.0")
+    tab.type("Bust, take in", "30.0")
+    expect cut_off_at(tab, "input[inputmode=decimal]") == []
+    expect cut_off_at(tab, "input", narrowest: 820) == []
+  })
+}
+
+test "the fitter's form shows every figure in full, at any width" with scenarios, test_tabs {
+  set_time_limit(3m)
+  play(() => {
+    room = open_workroom()
+    tab = open(room.fitter, "/orders/{room.bride("Ann").1}/measure", each(false, true))
+    for point in Point.all { tab.type(point.label, "250.0") }
+    expect cut_off_at(tab, "input") == []
+  })
+}

@@ -1,9 +1,12 @@
 // Every screen on which figures are typed, laid out in Chromium with the widest that it takes.
 import test_tabs { BrowserTab, css, open_blank_tab }
-import server/scenarios { TestClient }
+import server/scenarios { anonymous, checkpoint, TestClient }
 import ../share/chart { Allowance, Allowances, ChartSize, Point }
 import ../share/pricing { Prices }
+import ./account { email_of, mailed_code, signed_in }
 import ./main { play }
+import ./people
+import ./reset
 import ./samples { body }
 import ./workroom { open_workroom }
 
@@ -16,15 +19,15 @@ fn open(person: TestClient, address: Str, is_touched: Bool) -> BrowserTab {
   tab
 }
 
-// The widths of window, from `narrowest` to 1920, at which one of `fields` is cut off or the page
+// The widths of window, from `narrowest` to 1920, at which one of `parts` is cut off or the page
 // scrolls sideways. A layout is tightest just where it gains a column, so the steps of 2rem land on
-// the style sheets' breakpoints.
-fn cut_off_at(tab: BrowserTab, fields: Str, narrowest: Int = 390) -> List<Int> {
-  expect tab.count(css(fields)) > 0
-  widths = [narrowest] + List.filled_by(49, i => 1920 - 32 * i).filter(width => width > narrowest)
-  widths.filter(width => {
+// the style sheets' breakpoints. The phone's layout ends at 768.
+fn cut_off_at(tab: BrowserTab, parts: Str, narrowest: Int = 390) -> List<Int> {
+  expect tab.count(css(parts)) > 0
+  widths = List.filled_by(48, i => 416 + 32 * i) + [390, 769, 820]
+  widths.filter(width => width >= narrowest).filter(width => {
     tab.resize(width, 900)
-    tab.overflows_horizontally(css("html, {fields}"))
+    tab.overflows_horizontally(css("html, {parts}"))
   })
 }
 
@@ -65,5 +68,17 @@ test "the fitter's form shows every figure in full, at any width" with scenarios
     tab = open(room.fitter, "/orders/{room.bride("Ann").1}/measure", each(false, true))
     for point in Point.all { tab.type(point.label, "250.0") }
     expect cut_off_at(tab, "input") == []
+  })
+}
+
+test "the header fits the window, whoever is signed in" with scenarios, test_tabs {
+  set_time_limit(3m)
+  play(() => {
+    // An admin has the most links, and this is the longest name.
+    since = checkpoint()
+    signed_in("admin").send(Server.people.invite("Wilhelmina".repeat(10), email_of("Mina"), :admin))
+    anonymous().send(Server.reset.set_password(mailed_code("Mina", since), "a-password"))
+    tab = open(signed_in("Mina"), "/new-style", each(false, true))
+    expect cut_off_at(tab, ".shell > header, .shell nav") == []
   })
 }

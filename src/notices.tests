@@ -6,7 +6,7 @@ import ./main { play }
 import ./samples { body }
 import ./workroom { open_workroom, seen }
 
-fn mail_to(name: Str, since: Checkpoint) -> List<Text> {
+pub fn mail_to(name: Str, since: Checkpoint) -> List<Text> {
   wait(10s)
   since.outgoing_calls("MAIL {email_of(name)}").map(sent => copy sent.body)
 }

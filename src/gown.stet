@@ -2,13 +2,16 @@
 import calls
 import server/backend { Tx, User }
 import server/private_rows { Private }
+import ../share/chart { Chart }
+import ../share/sizing
+import ../share/sizing { Fit }
 import ../share/style { Design }
 import ./access
 import ./access { FoundOrder }
 import ./history
 import ./history { Happening }
 import ./order { Action, Order, Status, wrong_step }
-import ./quotes { Quote }
+import ./quotes { Fitting, Quote }
 import ./state { State }
 
 pub data Gown { id: Text, bride_id: Text, order: Order, design: Design }
@@ -53,4 +56,37 @@ pub data Terms { key id: Text, status: Status, quote: Quote? }
 
 pub fn Gown.terms(self) -> Terms {
   Terms { id: @id, status: @status(), quote: @order.quote(@design.chart) }
+}
+
+// ## What editing a chart does to a gown
+
+pub proof fn editing_a_chart(gown: Gown, chart: Chart, fitting: Fitting) {
+  require gown.order.fitting == fitting
+
+  spec edited = Gown { ..gown, design: Design { ..gown.design, chart } }
+  spec keeps_her_size = is_same_size(
+    sizing.suggest(gown.design.chart, fitting.body),
+    sizing.suggest(chart, fitting.body),
+  )
+
+  // A confirmed gown stays confirmed if she keeps her size, and otherwise goes on hold.
+  claim if gown.status() is :confirmed {
+    if keeps_her_size { edited.status() is :confirmed } else { edited.status() is :to_reconfirm }
+  }
+
+  // If she keeps her size, she keeps her price and status, and no open screen goes out of date.
+  claim if keeps_her_size { edited.terms() == gown.terms() }
+}
+
+// A size is its name and its three figures. This spells them out, so that nothing else that a Fit
+// may come to hold can put a gown on hold.
+spec fn is_same_size(a: Fit, b: Fit) -> Bool {
+  match (a, b) {
+    (:standard(one), :standard(other)) => one.name == other.name
+      and one.fits.bust == other.fits.bust
+      and one.fits.waist == other.fits.waist
+      and one.fits.hips == other.fits.hips
+    (:custom, :custom) => true
+    else => false
+  }
 }

@@ -19,9 +19,10 @@ Who may see and do what:
 - A suggested size never needs more taking in or letting out, at the bust, waist or hips, than the style allows.
 - Of the sizes that can be altered to fit, the suggested one needs the least alteration in total. A custom pattern is required only when there's no such size.
 - If sizes tie, the one that's let out least is suggested, since taking in is safer work. After that, it's the one that's listed first.
-- A gown is marked cut only against its latest measurements, and only while its bride's confirmation of them stands.
+- A gown is marked cut only against its latest measurements, size and price, and only while its bride's confirmation of them stands.
 - If a bride is measured again after she has confirmed, her gown is on hold until she confirms the newest set.
-- Every uncut gown follows its style's present chart and limits. If an edit changes a confirmed gown's size or alterations, it's on hold until its bride confirms again. Other confirmations stand.
+- Every uncut gown follows its style's present chart and limits. An edit puts a confirmed gown on hold if, and only if, it changes her size, alterations or price. It's then on hold until she confirms again.
+- A size is its name and its three figures, whichever row it's in. If an edit leaves a bride with the same size, or still needing a custom pattern, she gets no email, and a screen that was opened before it can still confirm the gown or mark it cut.
 - Nobody confirms for a bride, not even an admin. She confirms just the measurements, size and price that she was shown.
 - No bride can see another's order or measurements, or change them.
 - The price is the style's, plus either a rate for each centimeter of alteration or a fee for a custom pattern. The cutter sets all three.
@@ -40,6 +41,7 @@ Who may see and do what:
 - A bride is emailed a link when she's been measured, when a chart's change puts her gown on hold, and when it's ready. No email has her measurements.
 - A fitter's note is shown to the bride. Measuring again always needs a new confirmation, even if the figures are the same.
 - A change to a style's name, description or sketch shows on its orders too, and doesn't undo a confirmation.
+- A gown that a chart's edit put on hold returns to the queue if a later edit gives it back the size that was confirmed.
 - A retired style can't be ordered, and brides no longer see it in the collection. Orders for it carry on.
 - Lengths are in centimeters to one decimal place, and prices are in US dollars. A chart gives the body measurements that each size fits, so no ease is added.
 - A measurement is from 40 to 250 cm, which catches most that are typed in inches. A limit on taking in or letting out is from 0 to 30 cm.

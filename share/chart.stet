@@ -1,4 +1,5 @@
 // Measurements, and the size chart that they're compared with.
+import bytes { Bytes }
 import unicode
 
 pub type Cm = Decimal(1)
@@ -39,8 +40,21 @@ pub fn Allowances.at(self, point: Point) -> Allowance {
   }
 }
 
-// `fits` is the body that the size fits with no alteration. The id tells the editor's rows apart.
+// `fits` is the body that the size fits with no alteration.
+pub data GownSize { name: SizeName, fits: Measurements }
+
+// Confirmations that were saved by the first release also have the id of the size's row.
+pub GownSize is Bytes { removed = ["id"] }
+
+// A row of a chart. Its id only tells the editor's rows apart, so a gown keeps just its `size`.
 pub data ChartSize { key id: Int, name: SizeName, fits: Measurements }
+
+pub fn ChartSize.size(self) -> GownSize {
+  // The claims about sizing read a chart through this too.
+  claim result.name == @name and result.fits == @fits
+
+  GownSize { name: @name, fits: @fits }
+}
 
 pub type Sizes = List<ChartSize>
   where 1 <= it.size <= 40 and are_distinct(it), "List 1 to 40 sizes, each with a different name."

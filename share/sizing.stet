@@ -1,15 +1,15 @@
 // Choosing the size to start from. The server decides with this, and the page uses it to show a
 // fitter the answer as she types.
-import ./chart { Allowance, Chart, ChartSize, Cm, Girth, Measurements, Point }
+import ./chart { Allowance, Chart, Cm, Girth, GownSize, Measurements, Point }
 
-pub type Fit = standard(ChartSize) | custom
+pub type Fit = standard(GownSize) | custom
 
 // How far a size has to be let out at one point. It's negative if the size is taken in.
-pub fn alteration(size: ChartSize, body: Measurements, point: Point) -> Cm {
+pub fn alteration(size: GownSize, body: Measurements, point: Point) -> Cm {
   body.at(point) - size.fits.at(point)
 }
 
-pub fn total_alteration(size: ChartSize, body: Measurements) -> Cm {
+pub fn total_alteration(size: GownSize, body: Measurements) -> Cm {
   claim result.units == distance(size, body)
 
   alteration(size, body, :bust).abs()
@@ -18,13 +18,13 @@ pub fn total_alteration(size: ChartSize, body: Measurements) -> Cm {
 }
 
 // How far an alteration goes past what's allowed, or 0 if it doesn't.
-pub fn excess(chart: Chart, size: ChartSize, body: Measurements, point: Point) -> Cm {
+pub fn excess(chart: Chart, size: GownSize, body: Measurements, point: Point) -> Cm {
   (change, allowed) = (alteration(size, body, point), chart.allowances.at(point))
   if change > allowed.let_out { return change - allowed.let_out }
   if -change > allowed.take_in { -change - allowed.take_in } else { 0 }
 }
 
-pub fn can_alter(chart: Chart, size: ChartSize, body: Measurements) -> Bool {
+pub fn can_alter(chart: Chart, size: GownSize, body: Measurements) -> Bool {
   claim result == is_within_limits(chart, size, body)
 
   excess(chart, size, body, :bust) == 0
@@ -35,26 +35,31 @@ pub fn can_alter(chart: Chart, size: ChartSize, body: Measurements) -> Bool {
 pub fn suggest(chart: Chart, body: Measurements) -> Fit {
   // A suggested size is on the chart, and never needs more alteration than the style allows.
   claim if result is :standard(chosen) {
-    chart.sizes.has(chosen) and is_within_limits(chart, chosen, body)
+    is_within_limits(chart, chosen, body)
+      and any row in chart.sizes { row.name == chosen.name and row.fits == chosen.fits }
   }
 
   // No other size that could be altered to fit needs less alteration.
   claim if result is :standard(chosen) {
-    every other in chart.sizes {
-      if is_within_limits(chart, other, body) { distance(chosen, body) <= distance(other, body) }
+    every row in chart.sizes {
+      if is_within_limits(chart, row.size(), body) {
+        distance(chosen, body) <= distance(row.size(), body)
+      }
     }
   }
 
   // A bride pays for a custom pattern only when no size will do.
-  claim (result is :custom) == every size in chart.sizes { not is_within_limits(chart, size, body) }
+  claim (result is :custom)
+    == every row in chart.sizes { not is_within_limits(chart, row.size(), body) }
 
   // A bride who is exactly a size on the chart has nothing altered.
-  claim if any size in chart.sizes { size.fits == body } {
+  claim if any row in chart.sizes { row.fits == body } {
     result is :standard(chosen) and chosen.fits == body
   }
 
   var best = Fit.custom
-  for size in chart.sizes {
+  for row in chart.sizes {
+    size = row.size()
     if not can_alter(chart, size, body) { continue }
     if best is :standard(leader) and not is_better(size, leader, body) { continue }
     best = :standard(size)
@@ -64,17 +69,17 @@ pub fn suggest(chart: Chart, body: Measurements) -> Fit {
 }
 
 // Of two sizes that need as much alteration, the roomier one is let out less, which is safer work.
-fn is_better(size: ChartSize, other: ChartSize, body: Measurements) -> Bool {
+fn is_better(size: GownSize, other: GownSize, body: Measurements) -> Bool {
   (needed, other_needed) = (total_alteration(size, body), total_alteration(other, body))
   needed < other_needed or (needed == other_needed and room(size) > room(other))
 }
 
-fn room(size: ChartSize) -> Cm { size.fits.bust + size.fits.waist + size.fits.hips }
+fn room(size: GownSize) -> Cm { size.fits.bust + size.fits.waist + size.fits.hips }
 
 // ## What the claims mean
 // These are worded from the brief, in millimeters, and share no code with the functions above.
 
-pub spec fn is_within_limits(chart: Chart, size: ChartSize, body: Measurements) -> Bool {
+pub spec fn is_within_limits(chart: Chart, size: GownSize, body: Measurements) -> Bool {
   reaches(size.fits.bust, chart.allowances.bust, body.bust)
     and reaches(size.fits.waist, chart.allowances.waist, body.waist)
     and reaches(size.fits.hips, chart.allowances.hips, body.hips)
@@ -84,7 +89,7 @@ spec fn reaches(start: Girth, allowed: Allowance, wanted: Girth) -> Bool {
   start.units - allowed.take_in.units <= wanted.units <= start.units + allowed.let_out.units
 }
 
-pub spec fn distance(size: ChartSize, body: Measurements) -> Int {
+pub spec fn distance(size: GownSize, body: Measurements) -> Int {
   gap(size.fits.bust, body.bust) + gap(size.fits.waist, body.waist) + gap(size.fits.hips, body.hips)
 }
 

@@ -1,7 +1,7 @@
 // What each size on the chart would need, which shows why one was chosen, or none.
 import fields
 import extra/data_table
-import ../../share/chart { Chart, ChartSize, Measurements, Point }
+import ../../share/chart { Chart, GownSize, Measurements, Point }
 import ../../share/sizing
 import ../../share/sizing { Fit }
 import ./tables { in_one_page }
@@ -11,7 +11,7 @@ data Row { size: Text, total: Text, verdict: Text, is_chosen: Bool }
 Row is fields.Fields
 
 pub view SizeComparison(chart: Chart, body: Measurements, fit: Fit) {
-  live rows = chart.sizes.map(size => Row {
+  live rows = chart.sizes.map(row => row.size()).map(size => Row {
     size: size.name,
     total: wording.cm(sizing.total_alteration(size, body)),
     verdict: verdict(chart, size, body),
@@ -39,7 +39,7 @@ pub view SizeComparison(chart: Chart, body: Measurements, fit: Fit) {
   </details>
 }
 
-fn verdict(chart: Chart, size: ChartSize, body: Measurements) -> Text {
+fn verdict(chart: Chart, size: GownSize, body: Measurements) -> Text {
   if sizing.can_alter(chart, size, body) { return "Yes" }
   worst = Point.all.max_by(point => sizing.excess(chart, size, body, point)) else :bust
   direction = if sizing.alteration(size, body, worst) > 0 { "tight" } else { "loose" }

@@ -113,3 +113,35 @@ test "a custom pattern stays confirmed until a size will do" with scenarios {
     expect terms(ann, id).status is :to_reconfirm and offer(ann, id) == "6 for 1800.00"
   })
 }
+
+// ## What she's asked to confirm again
+
+test "an order on hold shows the alteration that has changed" with scenarios, test_tabs {
+  play(() => {
+    room = open_workroom()
+    (ann, id) = room.confirmed_bride("Ann")
+    room.edit_style(design => { design.chart.sizes[1].fits.waist = 66 })
+    expect room.cutter.send(Server.cutting.mark_cut(seen(ann, id))) fails e
+      and e.message.contains("hasn't confirmed it again")
+    for person in [copy ann, copy room.cutter, copy room.fitter] {
+      expect person.open_tab("/orders/{id}").texts(css(".terms p, .terms li")) == [
+        "Confirmed before: Size 8 for bust 91.0, waist 68.0, hips 98.0 cm, at $1,837.50",
+        "Now: Size 8 for bust 91.0, waist 68.0, hips 98.0 cm, at $1,837.50",
+        "Waist: was “Take in 2.0 cm”, now “Let out 2.0 cm”",
+      ]
+    }
+  })
+}
+
+test "an order says so if measuring again changed nothing" with scenarios, test_tabs {
+  play(() => {
+    room = open_workroom()
+    (ann, id) = room.confirmed_bride("Ann")
+    room.measure(id, body(91, 68, 98))
+    expect terms(ann, id).status is :to_reconfirm
+    expect ann.open_tab("/orders/{id}").texts(css(".terms p, .terms li"))[2..]
+      == ["You were measured again, and your measurements, size and price are the same as before."]
+    expect room.cutter.open_tab("/orders/{id}").texts(css(".terms p, .terms li"))[2..]
+      == ["She was measured again, and her measurements, size and price are the same as before."]
+  })
+}

@@ -1,10 +1,12 @@
 // Which edits of a chart put a gown on hold, with the cutter working in the real editor.
 import test_tabs { BrowserTab, css }
-import server/scenarios { checkpoint, wait }
+import server/scenarios { checkpoint, TestClient, wait }
+import ../share/chart { Cm, Measurements }
 import ./cutting
 import ./fittings
 import ./main { play }
 import ./notices { mail_to }
+import ./quotes { Quote }
 import ./samples { body }
 import ./workroom { offer, open_workroom, seen, terms, Workroom }
 
@@ -143,5 +145,75 @@ test "an order says so if measuring again changed nothing" with scenarios, test_
       == ["You were measured again, and your measurements, size and price are the same as before."]
     expect room.cutter.open_tab("/orders/{id}").texts(css(".terms p, .terms li"))[2..]
       == ["She was measured again, and her measurements, size and price are the same as before."]
+  })
+}
+
+type Nudge = Int where -1 <= it <= 1
+data Nudges { bust: Nudge, waist: Nudge, hips: Nudge }
+
+fn nudged(start: Measurements, by: Nudges) -> Measurements {
+  cm: Cm = 1
+  body(start.bust + cm * by.bust, start.waist + cm * by.waist, start.hips + cm * by.hips)
+}
+
+// These keep Ann near the limits of size 8, so that she often needs another size or a custom
+// pattern.
+type Step = measure(Nudges) | measure_the_same | redraft(Nudges) | rename | confirm
+
+fn take_step(room: Workroom, ann: TestClient, id: Str, step: Step) {
+  match step {
+    :measure(by) => room.measure(id, nudged(body(91, 68, 98), by))
+    :measure_the_same => room.measure(id, quote_of(ann, id).fitting.body)
+    :redraft(by) =>
+      room.edit_style(design => { design.chart.sizes[1].fits = nudged(body(90, 70, 98), by) })
+    :rename => room.edit_style(design => {
+      design.chart.sizes[1].name = if design.chart.sizes[1].name == "8" { "US 8" } else { "8" }
+    })
+    :confirm => if terms(ann, id).status is :to_reconfirm {
+      ann.send(Server.fittings.confirm(seen(ann, id)))
+    }
+  }
+}
+
+fn quote_of(ann: TestClient, id: Str) -> Quote { terms(ann, id).quote else panic("not measured") }
+
+// What the order's own card says of the bust, waist and hips. A custom pattern has no alterations.
+fn alterations(tab: BrowserTab) -> List<Text> { tab.texts(css("#fit .change")) }
+
+test "whatever puts a gown on hold, its bride can see how it differs, or that it doesn't" (
+  steps: (Step, Step, Step, Step, Step, Step),
+) with scenarios, test_tabs {
+  set_time_limit(3m)
+  play(() => {
+    room = open_workroom()
+    (ann, id) = room.confirmed_bride("Ann")
+    tab = ann.open_tab("/orders/{id}")
+    var agreed = alterations(tab)
+    for step in [steps.0, steps.1, steps.2, steps.3, steps.4, steps.5] {
+      take_step(room, ann, id, step)
+      wait(10s)
+      if terms(ann, id).status is :confirmed {
+        agreed = alterations(tab)
+        expect tab.count(css(".terms")) == 0
+        continue
+      }
+
+      offered = alterations(tab)
+      var changes = List<Text>()
+      for i, point in ["Bust", "Waist", "Hips"] {
+        if agreed.get(i) is some(was) and offered.get(i) is some(now) and was != now {
+          changes.push("{point}: was “{was}”, now “{now}”")
+        }
+      }
+
+      expect tab.texts(css(".terms li")) == changes
+      lines = tab.texts(css(".terms p"))
+      reads_the_same = lines[0].strip_prefix("Confirmed before: ") == lines[1].strip_prefix("Now: ")
+      if reads_the_same and changes.is_empty() {
+        expect lines[2..] is [sentence] and sentence.starts_with("You were measured again")
+      } else {
+        expect lines.size == 2
+      }
+    }
   })
 }

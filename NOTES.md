@@ -40,6 +40,7 @@ Who may see and do what:
 - Until her gown is cut, a bride can ask for her measurements to be checked. That withdraws any confirmation, and puts her back on the fitters' list.
 - A bride is emailed a link when she's been measured, when a chart's change puts her gown on hold, and when it's ready. No email has her measurements.
 - A fitter's note is shown to the bride. Measuring again always needs a new confirmation, even if the figures are the same.
+- An order on hold shows its bride and staff what she confirmed before, and what she's offered now. If both name a size, it lists each point whose alteration differs, as it was and as it is. If she was measured again and nothing differs, it says so.
 - A change to a style's name, description or sketch shows on its orders too, and doesn't undo a confirmation.
 - A gown that a chart's edit put on hold returns to the queue if a later edit gives it back the size that was confirmed.
 - A retired style can't be ordered, and brides no longer see it in the collection. Orders for it carry on.

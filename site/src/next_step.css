@@ -5,5 +5,6 @@
 }
 
 .terms p { margin: 0 }
+.terms > :nth-child(3) { margin-block: .5rem 0 }
 .row:not(:has(*)) { display: none }
 @media print { .row { display: none } }

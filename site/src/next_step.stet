@@ -1,6 +1,8 @@
 // What an order is waiting for, with the buttons of whoever can move it on.
 import calls
 import widgets/dialog
+import ../../share/chart { Point }
+import ../../share/sizing
 import ../../src/cutting
 import ../../src/fittings
 import ../../src/gown { Terms }
@@ -48,7 +50,7 @@ pub view NextStep(order: Details) {
     if order.is_mine { <p>{advice_for_bride(@terms.status)}</p> }
     if order.question is some(message) { <blockquote>{message}</blockquote> }
     if order.actions.has(:confirm) or @terms.status is :to_reconfirm {
-      <Comparison terms={@terms} earlier={order.confirmed}/>
+      <Comparison terms={@terms} earlier={order.confirmed} is_mine={order.is_mine}/>
     }
     if @is_asking and order.actions.has(:question) {
       <form
@@ -98,17 +100,49 @@ pub view NextStep(order: Details) {
 }
 
 // What the bride is asked to agree to, under what she agreed to before, if anything.
-view Comparison(terms: Terms, earlier: Quote?) {
+view Comparison(terms: Terms, earlier: Quote?, is_mine: Bool) {
   quote = terms.quote else return
 
   <div class="terms">
     if earlier is some(agreed) {
       <p class="muted">"Confirmed before: {wording.quote(agreed)}"</p>
       <p><strong>"Now: {wording.quote(quote)}"</strong></p>
+      changes = changed_alterations(agreed, quote)
+      if not changes.is_empty() {
+        <ul>for change in changes { <li>{change}</li> }</ul>
+      }
+      if is_only_measured_again(agreed, quote) {
+        <p>
+          if is_mine {
+            "You were measured again, and your measurements, size and price are the same as before."
+          } else {
+            "She was measured again, and her measurements, size and price are the same as before."
+          }
+        </p>
+      }
     } else {
       <p><strong>{wording.quote(quote)}</strong></p>
     }
   </div>
+}
+
+// A custom pattern has no alterations to compare.
+fn changed_alterations(agreed: Quote, offered: Quote) -> List<Text> {
+  :standard(old_size) = agreed.fit else return []
+  :standard(size) = offered.fit else return []
+  Point.all.filter_map(point => {
+    was = sizing.alteration(old_size, agreed.fitting.body, point)
+    now = sizing.alteration(size, offered.fitting.body, point)
+    if was == now { return none }
+    "{point.label}: was “{wording.alteration(was)}”, now “{wording.alteration(now)}”"
+  })
+}
+
+fn is_only_measured_again(agreed: Quote, offered: Quote) -> Bool {
+  offered.fitting.number != agreed.fitting.number
+    and offered.fitting.body == agreed.fitting.body
+    and offered.fit == agreed.fit
+    and offered.price == agreed.price
 }
 
 pub table headline_for_bride(status: Status) -> Str {

@@ -1,5 +1,6 @@
 #!/usr/bin/env python3
-"""Takes 500 gowns with the largest chart through the built server, restarts it, and reads the queue."""
+"""Takes 500 gowns with the largest chart through the built server, retypes the charts, restarts it,
+and reads the queue."""
 import datetime, http.cookiejar, json, os, re, subprocess, time, urllib.error, urllib.request
 
 GOWNS = 500
@@ -75,6 +76,15 @@ def confirm_gown(admin, bride, number):
     bride("fittings/confirm", seen=terms())
 
 
+def retype_charts(admin):
+    """Types every size in again as a new row, in the opposite order."""
+    for style in admin("styles/list"):
+        was = style["design"]
+        sizes = [size | {"id": size["id"] + 100} for size in reversed(was["chart"]["sizes"])]
+        now = was | {"chart": was["chart"] | {"sizes": sizes}}
+        admin("styles/update", id=style["id"], design={"was": was, "now": now})
+
+
 server = start()
 try:
     wait_until_serving()
@@ -83,6 +93,7 @@ try:
     join(bride)
     for number in range(GOWNS):
         confirm_gown(admin, bride, number)
+    retype_charts(admin)
 
     server.kill()
     server.wait()

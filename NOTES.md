@@ -42,6 +42,7 @@ Who may see and do what:
 - A fitter's note is shown to the bride. Measuring again always needs a new confirmation, even if the figures are the same.
 - An order on hold shows its bride and staff what she confirmed before, and what she's offered now. If both name a size, it lists each point whose alteration differs, as it was and as it is. If she was measured again and nothing differs, it says so.
 - A change to a style's name, description or sketch shows on its orders too, and doesn't undo a confirmation.
+- Reordering a chart can change a bride's size, and so put her gown on hold, only if two sizes tie for her in both total alteration and letting out.
 - A gown that a chart's edit put on hold returns to the queue if a later edit gives it back the size that was confirmed.
 - A retired style can't be ordered, and brides no longer see it in the collection. Orders for it carry on.
 - Lengths are in centimeters to one decimal place, and prices are in US dollars. A chart gives the body measurements that each size fits, so no ease is added.
@@ -49,4 +50,4 @@ Who may see and do what:
 - A chart has 1 to 40 sizes, each with a different name.
 - The charge for alterations is rounded down to the cent.
 - Staff can invite brides, and disable the accounts of those below them, in the order bride, fitter, cutter, admin. Admins can also demote or disable each other.
-- From 390 to 1920 pixels wide, the style editor shows every figure in full, with no scrolling sideways. From 820 up, it shows a size's name in full too.
+- From 390 to 1920 pixels wide, the style editor shows every figure in full, with no scrolling sideways. From 820 up, it shows a size's name such as "Petite 10" in full too.

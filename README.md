@@ -14,6 +14,10 @@ For every chart and every set of measurements:
 - A custom pattern is called for only when no size is within the limits.
 - The price is the gown's, plus either the rate for each centimeter altered or the fee for a custom pattern.
 
+For every order and every edit of its style's chart:
+- A confirmed gown stays confirmed if its suggested size keeps its name and three figures, whichever row that's in, or if it still needs a custom pattern. Otherwise it goes on hold.
+- If its size stays the same in that way, so do its price and all else that a decision from an open screen is checked against. That the decision then goes through, and who is emailed, are only tested.
+
 For every mutation, including any that's added later:
 - A gown is marked cut only if its bride has confirmed its latest measurements, with the size and price that they call for under the style's present chart. After that, none of those can change, and it can't be canceled.
 - Only its bride confirms an order, only a fitter changes measurements, and only a cutter changes a style or marks a gown. Which roles count as a fitter or a cutter is only tested.
@@ -27,7 +31,7 @@ The proofs take Stet's store and sign-in on trust.
 
 ## What's only tested
 
-Everything on the page, including the figures that it shows. Also: that the changes which the rules allow do get saved, that a decision from an out-of-date screen is refused, how ties between sizes are broken, the limits on wedding dates, what's recorded in the history, mail, accounts, people acting at once, lost replies and restarts. test/busy_year.py takes 500 gowns through the built server. The staff's lists load every order, and haven't been tried with more than that.
+Everything on the page, including the figures that it shows, what it says has changed on a gown that's on hold, and that the style editor and the fitter's form can be read from 390 to 1920 pixels wide. Also: that the changes which the rules allow do get saved, that a decision from an out-of-date screen is refused, how ties between sizes are broken, the limits on wedding dates, what's recorded in the history, mail, accounts, people acting at once, lost replies, restarts, and reading the confirmations that the first release saved. test/busy_year.py takes 500 gowns through the built server. The staff's lists load every order, and haven't been tried with more than that.
 
 ## Finding your way
 
@@ -44,6 +48,6 @@ Stet's pages are experimental, and `stet doc KNOWN.pages` lists their known bugs
 For a hosting service, run `stet release --verify --target x86_64-linux-gnu` and then `stet deploy docker`, which adds a Dockerfile and out/backup. Ship everything in out/, and give it these settings. `stet doc DEPLOY BACKUPS` has the rest.
 - HOST=0.0.0.0 serves other machines, and PORT is 8080 by default. HOSTS lists the names that people call it by, separated by commas, such as notes.example.com or a router's nas.lan or nas.fritz.box. The server refuses any other, apart from an address or a local name such as localhost.
 - STET_BEHIND_PROXY=https says that a proxy in front of it handles TLS. With no proxy, as on a local network, set it to `none`. Passwords and cookies then travel unencrypted.
-- DATA is the folder that it saves in, which has to be on a disk that lasts. After the first start, set DATA_THERE=1, so that it won't start empty if that disk is missing. Back it up with `out/backup --from FOLDER --to NEW_FOLDER`, and never with cp.
+- DATA is the folder that it saves in, which has to be on a disk that lasts. After the first start, set DATA_THERE=1, so that it won't start empty if that disk is missing. Back it up with `out/backup --from FOLDER --to NEW_FOLDER`, and never with cp. Do that before an upgrade, since an earlier release may not open the data afterward.
 - ADMIN_EMAIL and ADMIN_PASSWORD add an admin. Use an address that's yours, since its mail can reset the password. If no admin can sign in, a new address adds another.
 - SMTP is the mail relay's HOST:PORT, and SMTP_LOGIN is user:password@HOST if it needs a login. MAIL_FROM is the sender's address, and SITE_URL is where a mail's links lead.

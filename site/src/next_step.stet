@@ -109,7 +109,9 @@ view Comparison(terms: Terms, earlier: Quote?, is_mine: Bool) {
       <p><strong>"Now: {wording.quote(quote)}"</strong></p>
       changes = changed_alterations(agreed, quote)
       if not changes.is_empty() {
-        <ul>for change in changes { <li>{change}</li> }</ul>
+        <ul>
+          for change in changes { <li>{change}</li> }
+        </ul>
       }
       if is_only_measured_again(agreed, quote) {
         <p>

@@ -5,6 +5,7 @@ import server/backend { User }
 import server/private_rows { Private }
 import ./order { Action, Order }
 import ./roles
+import ./roles { Role }
 import ./state { State }
 
 pub fn is_staff(user: User) -> Bool { roles.is_staff(user.role) }
@@ -58,6 +59,18 @@ pub fn orders(db: State, user: User) -> List<FoundOrder> {
 pub fn refusal(user: User, bride_id: Str, action: Action) -> Str? {
   // Nobody answers for a bride, whatever their role.
   claim if action is :confirm | :question { (result is none) == (user.id == bride_id) }
+
+  // The rest of the table in NOTES.md.
+  claim every role: Role {
+    if role.rank() == user.role {
+      match action {
+        :measure => (result is none) == (role is :fitter | :admin)
+        :mark_cut | :mark_ready => (result is none) == (role is :cutter | :admin)
+        :move_date | :cancel => result is none
+        :confirm | :question => true
+      }
+    }
+  }
 
   who_may(
     action,

@@ -10,6 +10,7 @@ import server/compression
 import server/config
 import server/earlier_pages
 import server/http
+import server/members
 import server/private_rows
 import server/saved_state
 import ./access
@@ -19,6 +20,9 @@ import ./state { database }
 
 // No query or mutation can look inside an order without asking access.unlock.
 claim never uses private_rows.read_as except [access.unlock, state.State.rules]
+
+// Roles are given in these two places, and each claims that it takes an admin.
+claim never uses members.set_role except [people.set_role, people.Invitation.save]
 
 fn main() {
   system.private_file_modes()  // so that this machine's other users can't read what it saves

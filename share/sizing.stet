@@ -48,6 +48,23 @@ pub fn suggest(chart: Chart, body: Measurements) -> Fit {
     }
   }
 
+  // Of those that need as little, none is let out less.
+  claim if result is :standard(chosen) {
+    every row in chart.sizes {
+      if is_as_near(chart, row.size(), chosen, body) {
+        letting_out(chosen, body) <= letting_out(row.size(), body)
+      }
+    }
+  }
+
+  // And any that ties with it in both is listed after it.
+  claim if result is :standard(chosen) {
+    any at in 0..chart.sizes.size {
+      chart.sizes[at].size() == chosen
+        and every earlier in 0..at { not ties(chart, chart.sizes[earlier].size(), chosen, body) }
+    }
+  }
+
   // A bride pays for a custom pattern only when no size will do.
   claim (result is :custom)
     == every row in chart.sizes { not is_within_limits(chart, row.size(), body) }
@@ -70,11 +87,26 @@ pub fn suggest(chart: Chart, body: Measurements) -> Fit {
 
 // Of two sizes that need as much alteration, the roomier one is let out less, which is safer work.
 fn is_better(size: GownSize, other: GownSize, body: Measurements) -> Bool {
+  claim result
+    == ((distance(size, body), letting_out(size, body))
+      < (distance(other, body), letting_out(other, body)))
+
   (needed, other_needed) = (total_alteration(size, body), total_alteration(other, body))
   needed < other_needed or (needed == other_needed and room(size) > room(other))
 }
 
 fn room(size: GownSize) -> Cm { size.fits.bust + size.fits.waist + size.fits.hips }
+
+// Reordering a chart changes nobody's size, unless another size ties with hers.
+pub proof fn reordering_a_chart(chart: Chart, reordered: Chart, body: Measurements) {
+  require reordered.allowances == chart.allowances and is_permutation(reordered.sizes, chart.sizes)
+
+  claim match (suggest(chart, body), suggest(reordered, body)) {
+    (:standard(was), :standard(now)) => now == was or ties(chart, now, was, body)
+    (:custom, :custom) => true
+    else => false
+  }
+}
 
 // ## What the claims mean
 // These are worded from the brief, in millimeters, and share no code with the functions above.
@@ -94,3 +126,18 @@ pub spec fn distance(size: GownSize, body: Measurements) -> Int {
 }
 
 spec fn gap(a: Girth, b: Girth) -> Int { max(a.units, b.units) - min(a.units, b.units) }
+
+spec fn letting_out(size: GownSize, body: Measurements) -> Int {
+  max(body.bust.units - size.fits.bust.units, 0)
+    + max(body.waist.units - size.fits.waist.units, 0)
+    + max(body.hips.units - size.fits.hips.units, 0)
+}
+
+// Whether `size` could be altered to fit, with just as much work as `chosen`.
+spec fn is_as_near(chart: Chart, size: GownSize, chosen: GownSize, body: Measurements) -> Bool {
+  is_within_limits(chart, size, body) and distance(size, body) == distance(chosen, body)
+}
+
+spec fn ties(chart: Chart, size: GownSize, chosen: GownSize, body: Measurements) -> Bool {
+  is_as_near(chart, size, chosen, body) and letting_out(size, body) == letting_out(chosen, body)
+}

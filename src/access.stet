@@ -44,15 +44,30 @@ pub fn order(db: State, user: User, id: Str) -> FoundOrder {
   fail calls.not_found("There's no such order.")
 }
 
-// Staff get every order, and a bride gets her own.
-pub fn orders(db: State, user: User) -> List<FoundOrder> {
-  ids = if is_staff(user) {
+// Staff get every order, and a bride gets her own. Later orders have greater ids.
+pub fn order_ids(db: State, user: User) -> List<Text> {
+  claim every id in result { may_see(db, user, id) }
+  claim every id: Text {
+    if may_see(db, user, id) { result.has(id) }
+  }
+
+  claim every j in 0..result.size {
+    every i in 0..j { result[i] < result[j] }
+  }
+
+  if is_staff(user) {
     db.orders.all().keys()
   } else {
     db.orders.all_with_key(it => it.bride, user.id).keys()
   }
+}
 
-  ids.map(id => order(db, user, id))
+pub spec fn may_see(db: State, user: User, id: Str) -> Bool {
+  db.orders.row(id) is some(stored) and (stored.owner == user.id or user.role > 0)
+}
+
+pub fn orders(db: State, user: User) -> List<FoundOrder> {
+  order_ids(db, user).map(id => order(db, user, id))
 }
 
 // Why `user` may not do `action` to an order that they can see, or none if they may.

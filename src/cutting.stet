@@ -6,7 +6,8 @@ import ./gown
 import ./gown { Terms }
 import ./notices
 import ./orders
-import ./orders { queue, Summary }
+import ./orders { is_queue_of, queue, Summary }
+import ./roles
 import ./state { State }
 
 // `on_hold` has the gowns that have changed since they were confirmed, and `sewing` those that are
@@ -14,6 +15,22 @@ import ./state { State }
 pub data Bench { to_cut: List<Summary>, on_hold: List<Summary>, sewing: List<Summary> }
 
 export query bench(user: User, db: State) -> Bench {
+  claim succeeds == roles.can_cut(user.role)
+  claim if succeeds { is_queue_of(db, result.to_cut, [:confirmed]) }
+  claim if succeeds { is_queue_of(db, result.on_hold, [:to_reconfirm]) }
+  claim if succeeds { is_queue_of(db, result.sewing, [:cut]) }
+
+  // She's never shown a gown to cut that's cut already, or figures that its bride hasn't agreed to.
+  claim if succeeds {
+    every it in result.to_cut {
+      gown.saved(db, it.id) is some(found)
+        and found.order.stage is :uncut
+        and found.order.answer is :confirmed(agreed)
+        and found.order.fitting == agreed.fitting
+        and it.terms.quote == agreed
+    }
+  }
+
   access.check_can_cut(user)
   listed = orders.summaries(db, user)
   Bench {

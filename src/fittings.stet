@@ -9,13 +9,23 @@ import ./history { Measuring }
 import ./notices
 import ./order { Message, Note, Question }
 import ./orders
-import ./orders { queue, Summary }
+import ./orders { is_queue_of, queue, Summary }
 import ./quotes { Fitting }
+import ./roles
 import ./state { State }
 
 pub data Diary { to_measure: List<Summary>, to_confirm: List<Summary> }
 
 export query diary(user: User, db: State) -> Diary {
+  claim succeeds == roles.can_measure(user.role)
+  claim if succeeds {
+    is_queue_of(db, result.to_measure, [:to_measure, :questioned])
+  }
+
+  claim if succeeds {
+    is_queue_of(db, result.to_confirm, [:to_confirm, :to_reconfirm])
+  }
+
   access.check_can_measure(user)
   listed = orders.summaries(db, user)
   Diary {

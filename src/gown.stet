@@ -25,7 +25,18 @@ pub fn find(db: State, user: User, id: Str) -> Gown { Gown(db, access.order(db, 
 
 // Every gown that `user` may see, in the order that they were ordered.
 pub fn all(db: State, user: User) -> List<Gown> {
+  claim succeeds and result.map(found => found.id) == access.order_ids(db, user)
+  claim succeeds and every found in result { saved(db, found.id) == found }
+
   access.orders(db, user).map(found => Gown(db, found))
+}
+
+// The gown that's saved under an id, whoever's it is. Only claims can ask this.
+pub spec fn saved(db: State, id: Str) -> Gown? {
+  stored = try db.orders.row(id)
+  order = try stored.read(private_rows.read_as(stored.owner))
+  style = try db.styles.row(order.style_id)
+  Gown { id, bride_id: stored.owner, order, design: style.design }
 }
 
 // Fails, with the reason, unless `user` may do `action` to this gown now.

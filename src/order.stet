@@ -83,6 +83,24 @@ pub fn Order.status(self, chart: Chart) -> Status {
       }
   }
 
+  // What the other statuses mean, since the staff's lists go by them.
+  claim match result {
+    :to_measure => @stage is :uncut and @fitting is none
+    :to_confirm => @stage is :uncut and @fitting is some(latest) and match @answer {
+      :unanswered => true
+      :questioned(asked) => asked.fitting_number != latest.number
+      :confirmed(_) => false
+    }
+    :questioned => @stage is :uncut
+      and @answer is :questioned(asked)
+      and @fitting?.number == asked.fitting_number
+    :to_reconfirm => @stage is :uncut and @answer is :confirmed(_) and @fitting is not none
+    :confirmed => true
+    :cut => @stage is :cut
+    :ready => @stage is :ready
+    :canceled => @stage is :canceled
+  }
+
   match @stage {
     :uncut => @uncut_status(chart)
     :cut => :cut

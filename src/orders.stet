@@ -3,6 +3,7 @@ import calls { Edit, Seen }
 import time
 import server/backend { Tx, User }
 import server/private_rows { Private }
+import server/saved_state
 import ../share/chart { Chart }
 import ../share/pricing { Prices }
 import ../share/style { Look }
@@ -38,6 +39,15 @@ fn summary(db: State, of: Gown) -> Summary {
 
 // Every order that `user` may see, in the order that they were placed.
 pub fn summaries(db: State, user: User) -> List<Summary> {
+  claim succeeds and every it in result { is_as_saved(db, it) }
+  claim succeeds and are_as_placed(result)
+  claim succeeds
+    and if user.role > 0 {
+      every id: Text {
+        if gown.saved(db, id) is not none { lists(result, id) }
+      }
+    }
+
   gown.all(db, user).map(found => summary(db, found))
 }
 
@@ -48,6 +58,9 @@ pub fn queue(listed: [Summary], statuses: [Status]) -> List<Summary> {
   claim every i in 1..result.size {
     result[i - 1].wedding.day_number() <= result[i].wedding.day_number()
   }
+
+  // Gowns for the same day keep their order.
+  claim if are_as_placed(listed) { is_in_turn(result) }
 
   listed.filter(it => statuses.has(it.terms.status)).sorted_by(it => it.wedding.day_number())
 }
@@ -97,6 +110,9 @@ export mutation place(
   wedding: time.Date,
   wishes: Note,
 ) -> Text {
+  // Gowns for the same day are queued by their ids, and it's `new_id` that makes those in order.
+  claim if succeeds { saved_state.Tx.new_id returned result }
+
   access.check_can_order(user)
   style = styles.find(db, style_id)
   if style.is_retired {
@@ -149,5 +165,60 @@ fn check_wedding(day: time.Date, now: Moment) {
 
   if today.plus_months(60) is some(latest) and day > latest {
     fail calls.invalid("Choose a date in the next five years.", field: "wedding")
+  }
+}
+
+// ## What the claims mean
+
+// Whether `listed` has each saved order with one of these statuses once, and no other, in turn.
+pub spec fn is_queue_of(db: State, listed: [Summary], statuses: [Status]) -> Bool {
+  is_in_turn(listed)
+    and every it in listed { is_as_saved(db, it) and statuses.has(it.terms.status) }
+    and every id: Text {
+      if gown.saved(db, id) is some(found) and statuses.has(found.status()) { lists(listed, id) }
+    }
+}
+
+// The prover uses this wherever a query makes a queue from every order.
+proof fn makes_a_queue(db: State, listed: [Summary], statuses: [Status], queued: [Summary]) {
+  about is_queue_of(db, queued, statuses), are_as_placed(listed)
+
+  require every it in listed { is_as_saved(db, it) }
+  require every id: Text {
+    if gown.saved(db, id) is not none { lists(listed, id) }
+  }
+
+  require is_permutation(queued, listed.filter(it => statuses.has(it.terms.status)))
+  require is_in_turn(queued)
+
+  claim is_queue_of(db, queued, statuses)
+}
+
+spec fn lists(listed: [Summary], id: Str) -> Bool {
+  any it in listed { it.id == id }
+}
+
+// An order's id sorts after those of earlier orders.
+spec fn are_as_placed(listed: [Summary]) -> Bool {
+  every j in 0..listed.size {
+    every i in 0..j { listed[i].id < listed[j].id }
+  }
+}
+
+spec fn is_as_saved(db: State, shown: Summary) -> Bool {
+  gown.saved(db, shown.id) is some(found)
+    and shown.wedding == found.order.wedding
+    and shown.terms.id == shown.id
+    and shown.terms.status == found.order.status(found.design.chart)
+    and shown.terms.quote == found.order.quote(found.design.chart)
+}
+
+// The soonest wedding is first, and of two on the same day, the order that was placed first.
+spec fn is_in_turn(listed: [Summary]) -> Bool {
+  every j in 0..listed.size {
+    every i in 0..j {
+      listed[i].wedding < listed[j].wedding
+        or (listed[i].wedding == listed[j].wedding and listed[i].id < listed[j].id)
+    }
   }
 }

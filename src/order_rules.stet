@@ -66,7 +66,7 @@ fn fitting_of(stored: Private<Order>?) -> Fitting? { inside(try stored).fitting 
 fn answer_of(stored: Private<Order>?) -> Answer { inside(stored else return :unanswered).answer }
 fn stage_of(stored: Private<Order>?) -> Stage { inside(stored else return :uncut).stage }
 
-// main.stet lets only the rules get here, since this reads any bride's order.
-fn inside(stored: Private<Order>) -> Order {
+// main.stet lets only the rules get here, since this reads any bride's rows.
+pub fn inside<T: Copy>(stored: Private<T>) -> T {
   stored.read(private_rows.read_as(stored.owner)) else panic("that's its owner's reader")
 }

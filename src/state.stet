@@ -6,6 +6,7 @@ import server/saved_state
 import server/store
 import ../share/style { Design }
 import ./history { Event }
+import ./history_rules
 import ./order { Order }
 import ./order_rules
 import ./roles
@@ -143,5 +144,20 @@ pub State is saved_state.Stored {
 
     kept_hers = tx.keeps_rule("an order's history belongs to its bride", history_is_hers)
     proved require kept_hers
+
+    recorded = orders.all_changes(before.orders, (id, was, now) => {
+      not history_rules.needs_an_entry(was, now)
+        or history.count_under(id) == before.history.count_under(id) + 1
+    })
+
+    kept_recorded = tx.keeps_rule("each step of an order adds one entry to its history", recorded)
+    proved require kept_recorded
+
+    truthful = history.all_changes(before.history, (key, _, entry) => {
+      history_rules.is_true(tx, entry, before.orders.get(key.0), orders.get(key.0))
+    })
+
+    kept_truthful = tx.keeps_rule("an entry says what was done, by whom and when", truthful)
+    proved require kept_truthful
   }
 }

@@ -1,8 +1,9 @@
 // These tests break each rule in `State.rules` on purpose. The mutations never do, so nothing else
 // would notice if a rule were weakened or removed.
 import ../share/chart { Girth }
-import ./history { Event }
-import ./quotes { Fitting }
+import ./history { Event, Happening, Measuring }
+import ./order { Question }
+import ./quotes { Fitting, Quote }
 import ./samples { aurelia, body, day }
 
 // Returns the name of the rule that this edit breaks, if any.
@@ -43,79 +44,121 @@ fn with_order(order: Order) -> State {
   db
 }
 
-// Returns the rule that's broken if someone changes Ann's order from `was` to `now`.
-fn broken_by(user_id: Str, role: Role, was: Order, now: Order) -> Text? {
-  broken_rule(with_order(was), user_id, role, db => db.orders.put("1", Private("ann", now)))
+// Saves an order, and adds an entry to its history if there's one.
+fn save(edit db: State, id: Str, bride_id: Str, order: Order, entry: Event?) {
+  db.orders.put(id, Private(bride_id, order))
+  if entry is some(event) { db.history.put((id, "b"), Private(bride_id, event)) }
+}
+
+fn by(user_id: Str, what: Happening) -> Event { Event { at: Moment.epoch(), by_id: user_id, what } }
+
+// Returns the first rule that's broken if someone changes Ann's order from `was` to `now`, and
+// writes `what` in its history. The rules about the history come last, so the tests below name the
+// rule that they expect, or a missing entry could pass for it.
+fn broken_by(user_id: Str, role: Role, was: Order, now: Order, what: Happening? = none) -> Text? {
+  entry = what.map(happening => by(user_id, happening))
+  broken_rule(with_order(was), user_id, role, db => save(edit db, "1", "ann", now, entry))
+}
+
+fn unless(is_allowed: Bool, rule: Str) -> Text? {
+  if is_allowed { none } else { rule }
 }
 
 test "a style or an order is never removed" {
   before = with_order(new_order())
-  expect broken_rule(before, "al", :admin, db => db.styles.remove("s")) is not none
-  expect broken_rule(before, "al", :admin, db => db.orders.remove("1")) is not none
+  expect broken_rule(before, "al", :admin, db => db.styles.remove("s"))
+    == "a style is retired, and never removed"
+  expect broken_rule(before, "al", :admin, db => db.orders.remove("1"))
+    == "an order keeps its bride, its style and the prices that were listed"
+}
+
+// Returns the rule that's broken if someone saves a second order, as this bride's.
+fn broken_by_placing(
+  user_id: Str,
+  role: Role,
+  bride_id: Str,
+  order: Order,
+  entry: Event?,
+) -> Text? {
+  broken_rule(
+    with_order(new_order()),
+    user_id,
+    role,
+    db => save(edit db, "2", bride_id, order, entry),
+  )
 }
 
 test "a bride places her own order, and no other bride can change it" {
-  (before, canceled) = (with_order(new_order()), Order { ..new_order(), stage: :canceled })
-  anns = Private("ann", new_order())
-  expect broken_rule(before, "ann", :bride, db => db.orders.put("2", anns)) is none
-  expect broken_rule(before, "al", each(Role.all), db => db.orders.put("2", anns)) is not none
-  expect broken_by("ann", :bride, new_order(), canceled) is none
-  expect broken_by("fay", :fitter, new_order(), canceled) is none
-  expect broken_by("bo", :bride, new_order(), canceled) is not none
+  rule = "a bride places her own order, and no other bride can change it"
+  canceled = Order { ..new_order(), stage: :canceled }
+  expect broken_by_placing("ann", :bride, "ann", new_order(), by("ann", :placed)) is none
+  expect broken_by_placing("al", each(Role.all), "ann", new_order(), by("al", :placed)) == rule
+  expect broken_by("ann", :bride, new_order(), canceled, what: :canceled) is none
+  expect broken_by("fay", :fitter, new_order(), canceled, what: :canceled) is none
+  expect broken_by("bo", :bride, new_order(), canceled, what: :canceled) == rule
 }
 
 test "an order keeps its bride, its style and the prices that were listed" {
+  rule = "an order keeps its bride, its style and the prices that were listed"
   before = with_order(new_order())
   var free = new_order()
   free.prices.gown = 0
   expect broken_rule(before, "bo", :bride, db => db.orders.put("1", Private("bo", new_order())))
-    is not none
-  expect broken_rule(before, "bo", :bride, db => db.orders.put("2", Private("bo", free)))
-    is not none
-  expect broken_by("ann", :bride, new_order(), free) is not none
-  expect broken_by("ann", :bride, new_order(), Order { ..new_order(), style_id: "t" }) is not none
+    == rule
+  expect broken_by_placing("bo", :bride, "bo", free, by("bo", :placed)) == rule
+  expect broken_by("ann", :bride, new_order(), free) == rule
+  expect broken_by("ann", :bride, new_order(), Order { ..new_order(), style_id: "t" }) == rule
 }
 
 fn measured(number: Int, bust: Girth = 90) -> Order {
   Order { ..new_order(), fitting: Fitting { number, body: body(bust, 70, 98) } }
 }
 
+fn measuring(bust: Girth = 90) -> Happening {
+  :measured(Measuring { body: body(bust, 70, 98), note: "" })
+}
+
 test "only a fitter changes measurements, and each set has the next number" {
-  role = each(Role.all)
-  expect (broken_by("ann", role, measured(1), measured(2)) is none) == (role is :fitter | :admin)
-  expect broken_by("fay", :fitter, measured(1), measured(1, bust: 91)) is not none
-  expect broken_by("fay", :fitter, measured(1), new_order()) is not none
+  (rule, role) =
+    ("only a fitter changes measurements, and each set has the next number", each(Role.all))
+  expect broken_by("ann", role, measured(1), measured(2), what: measuring())
+    == unless(role is :fitter | :admin, rule)
+  expect broken_by("fay", :fitter, measured(1), measured(1, bust: 91)) == rule
+  expect broken_by("fay", :fitter, measured(1), new_order()) == rule
+}
+
+fn first_quote() -> Quote {
+  measured(1).quote(aurelia().chart) else panic("it has been measured")
 }
 
 // The first fitting, with the bride's confirmation of it.
-fn confirmed() -> Order {
-  quote = measured(1).quote(aurelia().chart) else panic("it has been measured")
-  Order { ..measured(1), answer: :confirmed(quote) }
-}
+fn confirmed() -> Order { Order { ..measured(1), answer: :confirmed(first_quote()) } }
 
 test "nobody answers for a bride" {
-  expect broken_by("ann", :bride, measured(1), confirmed()) is none
-  expect broken_by("al", :admin, measured(1), confirmed()) is not none
-  expect broken_by("al", :admin, confirmed(), measured(1)) is not none
+  (rule, what) = ("nobody answers for a bride", Happening.confirmed(first_quote()))
+  expect broken_by("ann", :bride, measured(1), confirmed(), what: what) is none
+  expect broken_by("al", :admin, measured(1), confirmed(), what: what) == rule
+  expect broken_by("al", :admin, confirmed(), measured(1)) == rule
 }
 
 test "a bride can only confirm the quote for her latest measurements" {
+  rule = "a bride can only confirm the quote for her latest measurements"
   expect broken_by("ann", :bride, measured(2), Order { ..measured(2), answer: confirmed().answer })
-    is not none
+    == rule
 
-  var bargain = confirmed().confirmed_quote() else panic("it has been confirmed")
+  var bargain = first_quote()
   bargain.price.total = 1
   expect broken_by("ann", :bride, measured(1), Order { ..measured(1), answer: :confirmed(bargain) })
-    is not none
+    == rule
 }
 
 fn as_cut(order: Order) -> Order { Order { ..order, stage: :cut } }
 
 test "only a cutter marks a gown cut or ready" {
   (role, cut) = (each(Role.all), as_cut(confirmed()))
-  is_cutter = role is :cutter | :admin
-  expect (broken_by("ann", role, confirmed(), cut) is none) == is_cutter
-  expect (broken_by("ann", role, cut, Order { ..cut, stage: :ready }) is none) == is_cutter
+  expected = unless(role is :cutter | :admin, "only a cutter marks a gown cut or ready")
+  expect broken_by("ann", role, confirmed(), cut, what: :cut) == expected
+  expect broken_by("ann", role, cut, Order { ..cut, stage: :ready }, what: :ready) == expected
 }
 
 test "a gown is cut only to the latest measurements, as confirmed" {
@@ -142,19 +185,88 @@ test "a gown that's cut or canceled stays as it was" {
     expect broken_by("ann", :admin, cut, changed) == "a gown that's cut or canceled stays as it was"
   }
 
-  expect broken_by("al", :admin, Order { ..confirmed(), stage: :canceled }, cut) is not none
+  expect broken_by("al", :admin, Order { ..confirmed(), stage: :canceled }, cut)
+    == "a gown that's cut or canceled stays as it was"
 }
 
 test "an order's history is never rewritten, and belongs to its bride" {
-  event = Event { at: Moment.epoch(), by_id: "ann", what: :placed }
   var before = with_order(new_order())
-  before.history.put(("1", "a"), Private("ann", event))
-  expect broken_rule(before, "al", :admin, db => db.history.put(("1", "b"), Private("ann", event)))
-    is none
-  expect broken_rule(before, "al", :admin, db => db.history.put(("1", "b"), Private("bo", event)))
-    is not none
-  expect broken_rule(before, "al", :admin, db => db.history.remove(("1", "a"))) is not none
+  before.history.put(("1", "a"), Private("ann", by("ann", :placed)))
+  canceling = by("al", :canceled)
+  for owner in ["ann", "bo"] {
+    broken = broken_rule(before, "al", :admin, db => {
+      db.orders.put("1", Private("ann", Order { ..new_order(), stage: :canceled }))
+      db.history.put(("1", "b"), Private(owner, canceling))
+    })
 
-  rewritten = Private("ann", Event { ..event, what: :canceled })
-  expect broken_rule(before, "al", :admin, db => db.history.put(("1", "a"), rewritten)) is not none
+    expect broken == unless(owner == "ann", "an order's history belongs to its bride")
+  }
+
+  rule = "an order's history is never rewritten"
+  expect broken_rule(before, "al", :admin, db => db.history.remove(("1", "a"))) == rule
+  rewritten = Private("ann", canceling)
+  expect broken_rule(before, "al", :admin, db => db.history.put(("1", "a"), rewritten)) == rule
+}
+
+data Step { was: Order, now: Order, what: Happening }
+
+// One of each kind, and second ones that differ only in what their entries say.
+fn steps() -> List<Step> {
+  (cut, start) = (as_cut(confirmed()), measured(1))
+  var steps: List<Step> = [
+    Step { was: new_order(), now: start, what: measuring() },
+    Step { was: start, now: measured(2, bust: 91), what: measuring(bust: 91) },
+    Step { was: start, now: confirmed(), what: :confirmed(first_quote()) },
+    Step { was: confirmed(), now: cut, what: :cut },
+    Step { was: cut, now: Order { ..cut, stage: :ready }, what: :ready },
+    Step { was: start, now: Order { ..start, stage: :canceled }, what: :canceled },
+  ]
+
+  for message in ["My waist.", "My hips."] {
+    now = Order { ..start, answer: :questioned(Question { fitting_number: 1, message }) }
+    steps.push(Step { was: start, now, what: :questioned(message) })
+  }
+
+  for wedding in [day("2027-10-02"), day("2027-10-03")] {
+    steps.push(Step { was: start, now: Order { ..start, wedding }, what: :moved(wedding) })
+  }
+
+  steps
+}
+
+test "each step of an order adds one entry to its history" {
+  rule = "each step of an order adds one entry to its history"
+  expect broken_by_placing("ann", :bride, "ann", new_order(), none) == rule
+  for step in steps() {
+    expect broken_by("ann", :admin, step.was, step.now) == rule
+    twice = broken_rule(with_order(step.was), "ann", :admin, db => {
+      save(edit db, "1", "ann", step.now, by("ann", step.what))
+      db.history.put(("1", "c"), Private("ann", by("ann", step.what)))
+    })
+
+    expect twice == rule
+  }
+}
+
+const entry_rule = "an entry says what was done, by whom and when"
+
+test "an entry says just what was done" {
+  for step in steps() {
+    for what in steps().map(other => other.what) + [Happening.placed] {
+      expect broken_by("ann", :admin, step.was, step.now, what: what)
+        == unless(what == step.what, entry_rule)
+      expect broken_by("ann", :admin, step.now, step.now, what: what) == entry_rule
+    }
+  }
+
+  // Each of these hides a fitting behind another entry.
+  moved = Order { ..measured(1), wedding: day("2027-10-02") }
+  expect broken_by("al", :admin, new_order(), moved, what: :moved(moved.wedding)) == entry_rule
+  expect broken_by_placing("ann", :admin, "ann", measured(1), by("ann", :placed)) == entry_rule
+}
+
+test "an entry says by whom and when" {
+  for entry in [by("bo", :placed), Event { ..by("ann", :placed), at: Moment.epoch() + 1s }] {
+    expect broken_by_placing("ann", :bride, "ann", new_order(), entry) == entry_rule
+  }
 }

@@ -1,5 +1,6 @@
 // How a saved order may change. `State.rules` puts each of these to every order that a change
 // touches. `was` is none for a new order, and `now` is none for one that's been removed.
+import time
 import server/private_rows { Private }
 import server/saved_state { Tx }
 import ./order { Answer, Order, Stage }
@@ -19,6 +20,11 @@ pub fn keeps_listed_prices(db: State, was: Private<Order>?, now: Private<Order>?
   stored.owner == earlier.owner
     and order.style_id == inside(earlier).style_id
     and order.prices == inside(earlier).prices
+}
+
+pub fn starts_with_listed_style(db: State, was: Private<Order>?, now: Private<Order>?) -> Bool {
+  order = inside(now else return true)
+  was is not none or db.styles.get(order.style_id)?.is_retired == false
 }
 
 pub fn is_measured_by_fitter(tx: Tx, was: Private<Order>?, now: Private<Order>?) -> Bool {
@@ -52,6 +58,11 @@ pub fn stays_settled(was: Private<Order>?, now: Private<Order>?) -> Bool {
   fitting_of(now) == fitting_of(was)
     and answer_of(now) == answer_of(was)
     and (stage == old_stage or (old_stage is :cut and stage is :ready))
+    and (old_stage is :cut or wedding_of(now) == wedding_of(was))
+}
+
+pub fn is_cut_before_ready(was: Private<Order>?, now: Private<Order>?) -> Bool {
+  stage_of(now) is not :ready or stage_of(was) is :cut | :ready
 }
 
 // Whether the bride has confirmed the latest measurements, with the size and price that they call
@@ -63,6 +74,7 @@ fn is_up_to_date(db: State, order: Order) -> Bool {
 }
 
 fn fitting_of(stored: Private<Order>?) -> Fitting? { inside(try stored).fitting }
+fn wedding_of(stored: Private<Order>?) -> time.Date? { inside(try stored).wedding }
 fn answer_of(stored: Private<Order>?) -> Answer { inside(stored else return :unanswered).answer }
 fn stage_of(stored: Private<Order>?) -> Stage { inside(stored else return :uncut).stage }
 

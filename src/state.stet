@@ -61,17 +61,19 @@ pub State is saved_state.Stored {
     State { names, styles, orders, history } = after
 
     only_own_name = names.all_changes(before.names, (member_id, _, _) => member_id == tx.user_id)
-    tx.guard_rule(
+    kept_names = tx.keeps_rule(
       "only staff can set someone else's name",
       only_own_name or tx.role >= Role.fitter.rank(),
     )
+    proved require kept_names
 
     only_cutters_list = styles.all_changes(before.styles, (_, _, _) => roles.can_cut(tx.role))
     kept_styles = tx.keeps_rule("only a cutter lists or changes a style", only_cutters_list)
     proved require kept_styles
 
     styles_stay = styles.all_changes(before.styles, (_, _, style) => style is not none)
-    tx.guard_rule("a style is retired, and never removed", styles_stay)
+    kept_styles_stay = tx.keeps_rule("a style is retired, and never removed", styles_stay)
+    proved require kept_styles_stay
 
     only_own = orders.all_changes(before.orders, (_, was, now) => {
       order_rules.is_own_or_by_staff(tx, was, now)
@@ -88,6 +90,13 @@ pub State is saved_state.Stored {
     kept_prices =
       tx.keeps_rule("an order keeps its bride, its style and the prices that were listed", prices)
     proved require kept_prices
+
+    listed = orders.all_changes(before.orders, (_, was, now) => {
+      order_rules.starts_with_listed_style(after, was, now)
+    })
+
+    kept_listed = tx.keeps_rule("a retired style isn't ordered", listed)
+    proved require kept_listed
 
     by_fitter = orders.all_changes(before.orders, (_, was, now) => {
       order_rules.is_measured_by_fitter(tx, was, now)
@@ -133,6 +142,11 @@ pub State is saved_state.Stored {
       orders.all_changes(before.orders, (_, was, now) => order_rules.stays_settled(was, now))
     kept_settled = tx.keeps_rule("a gown that's cut or canceled stays as it was", settled)
     proved require kept_settled
+
+    in_turn =
+      orders.all_changes(before.orders, (_, was, now) => order_rules.is_cut_before_ready(was, now))
+    kept_in_turn = tx.keeps_rule("a gown is cut before it's ready", in_turn)
+    proved require kept_in_turn
 
     history_stays = history.all_old_rows(before.history, _ => false)
     kept_history = tx.keeps_rule("an order's history is never rewritten", history_stays)

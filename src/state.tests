@@ -2,7 +2,7 @@
 // would notice if a rule were weakened or removed.
 import ../share/chart { Girth }
 import ./history { Event, Happening, Measuring }
-import ./order { Question }
+import ./order { Question, Stage }
 import ./quotes { Fitting, Quote }
 import ./samples { aurelia, body, day }
 
@@ -110,6 +110,17 @@ test "an order keeps its bride, its style and the prices that were listed" {
   expect broken_by("ann", :bride, new_order(), Order { ..new_order(), style_id: "t" }) == rule
 }
 
+test "a retired style isn't ordered, but its orders carry on" {
+  var before = with_order(new_order())
+  expect before.styles.update("s", style => { style.is_retired = true })
+  (placing, canceling) = (by("bo", :placed), by("ann", :canceled))
+  expect broken_rule(before, "bo", :bride, db => save(edit db, "2", "bo", new_order(), placing))
+    == "a retired style isn't ordered"
+  canceled = Order { ..new_order(), stage: :canceled }
+  expect broken_rule(before, "ann", :bride, db => save(edit db, "1", "ann", canceled, canceling))
+    is none
+}
+
 fn measured(number: Int, bust: Girth = 90) -> Order {
   Order { ..new_order(), fitting: Fitting { number, body: body(bust, 70, 98) } }
 }
@@ -187,6 +198,18 @@ test "a gown that's cut or canceled stays as it was" {
 
   expect broken_by("al", :admin, Order { ..confirmed(), stage: :canceled }, cut)
     == "a gown that's cut or canceled stays as it was"
+}
+
+test "a wedding can be moved until the gown is ready or canceled" {
+  (stage, wedding) = (each(Stage.all), day("2027-10-02"))
+  was = Order { ..confirmed(), stage }
+  expect broken_by("ann", :bride, was, Order { ..was, wedding }, what: :moved(wedding))
+    == unless(stage is :uncut | :cut, "a gown that's cut or canceled stays as it was")
+}
+
+test "a gown is cut before it's ready" {
+  expect broken_by("cy", :cutter, confirmed(), Order { ..confirmed(), stage: :ready }, what: :ready)
+    == "a gown is cut before it's ready"
 }
 
 test "an order's history is never rewritten, and belongs to its bride" {

@@ -69,6 +69,13 @@ pub fn Gown.terms(self) -> Terms {
   Terms { id: @id, status: @status(), quote: @order.quote(@design.chart) }
 }
 
+// Whether a screen with these terms still shows the gown as it's saved.
+pub spec fn is_current(db: State, shown: Terms) -> Bool {
+  saved(db, shown.id) is some(found)
+    and shown.status == found.order.status(found.design.chart)
+    and shown.quote == found.order.quote(found.design.chart)
+}
+
 // ## What editing a chart does to a gown
 
 pub proof fn editing_a_chart(gown: Gown, chart: Chart, fitting: Fitting) {

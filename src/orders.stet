@@ -113,6 +113,14 @@ export mutation place(
   // Gowns for the same day are queued by their ids, and it's `new_id` that makes those in order.
   claim if succeeds { saved_state.Tx.new_id returned result }
 
+  // She orders at the prices that she was shown.
+  claim if succeeds {
+    gown.saved(db, result) is some(placed)
+      and placed.order.prices == seen_prices.value
+      and placed.order.style_id == style_id
+      and placed.order.wedding == wedding
+  }
+
   access.check_can_order(user)
   style = styles.find(db, style_id)
   if style.is_retired {
@@ -150,6 +158,12 @@ export mutation move_date(
 }
 
 export mutation cancel(user: User, edit db: State, edit tx: Tx, seen: Seen<Terms>) {
+  claim succeeds
+    == (access.may_see(old db, user, seen.value.id)
+      and gown.is_current(old db, seen.value)
+      and seen.value.status is not :cut | :ready | :canceled)
+  claim if succeeds { gown.saved(db, seen.value.id)?.order.stage == :canceled }
+
   var found = gown.find_to(db, user, seen.value.id, :cancel)
   seen.check_unchanged(found.terms())
   found.order.stage = :canceled
@@ -206,11 +220,9 @@ spec fn are_as_placed(listed: [Summary]) -> Bool {
 }
 
 spec fn is_as_saved(db: State, shown: Summary) -> Bool {
-  gown.saved(db, shown.id) is some(found)
-    and shown.wedding == found.order.wedding
+  gown.saved(db, shown.id)?.order.wedding == shown.wedding
     and shown.terms.id == shown.id
-    and shown.terms.status == found.order.status(found.design.chart)
-    and shown.terms.quote == found.order.quote(found.design.chart)
+    and gown.is_current(db, shown.terms)
 }
 
 // The soonest wedding is first, and of two on the same day, the order that was placed first.

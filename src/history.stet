@@ -33,13 +33,23 @@ pub data Entry { key id: Text, at: Moment, by: Text, what: Happening }
 // The newest entry is first.
 export query of_order(user: User, db: State, id: Text) -> List<Entry> {
   found = access.order(db, user, id)
-  var entries = List<Entry>()
-  for row in db.history.all().under(found.id).reversed() {
-    stored = row.value()
-    event = access.unlock(user, stored) else panic("it has the same owner as its order")
-    by = account.name_of(db, event.by_id)
-    entries.push(Entry { id: row.key().1, at: event.at, by, what: event.what })
+  entry_keys(db, found.id).reversed().map(key => entry(db, user, key))
+}
+
+// Oldest first. The claims let privacy.stet show that no other order makes a difference to these.
+pub fn entry_keys(db: State, order_id: Str) -> List<(Text, Text)> {
+  claim every key in result { key.0 == order_id and db.history.row(key) is not none }
+  claim every key: (Text, Text) {
+    if key.0 == order_id and db.history.row(key) is not none { result.has(key) }
   }
 
-  entries
+  claim result.strictly_sorted((a, b) => a < b)
+
+  db.history.keys_in(:under(order_id))
+}
+
+fn entry(db: State, user: User, key: (Text, Text)) -> Entry {
+  stored = db.history.get(key) else panic("its key was just found")
+  event = access.unlock(user, stored) else panic("it has the same owner as its order")
+  Entry { id: key.1, at: event.at, by: account.name_of(db, event.by_id), what: event.what }
 }

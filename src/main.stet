@@ -14,13 +14,28 @@ import server/members
 import server/private_rows
 import server/saved_state
 import ./access
+import ./cutting
+import ./fittings
+import ./history
+import ./orders
 import ./people
 import ./privacy
 import ./routes
 import ./state { database }
+import ./styles
 
 // No query or mutation can look inside an order without asking access.unlock.
 claim never uses private_rows.read_as except [access.unlock, state.State.rules]
+claim never uses private_rows.Private.read_for_index
+
+// Only these can look inside one at all. Before you list another, add it to privacy.stet.
+claim never uses access.unlock except [
+  cutting.bench, cutting.mark_cut, cutting.mark_ready,
+  fittings.diary, fittings.measure, fittings.confirm, fittings.question,
+  history.of_order,
+  orders.list, orders.one, orders.place, orders.move_date, orders.cancel,
+  styles.update,
+]
 
 // Roles are given in these two places, and each claims that it takes an admin.
 claim never uses members.set_role except [people.set_role, people.Invitation.save]

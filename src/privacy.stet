@@ -1,11 +1,18 @@
 // Proves that nothing a bride is sent depends on another bride's orders. Each proof makes the same
 // call on two stores, and compares the replies or the refusals. Nothing runs this code.
-import server/backend { User }
+import calls { Edit, Seen }
+import time
+import server/backend { Tx, User }
+import ../share/chart { Measurements }
+import ../share/pricing { Prices }
+import ../share/style { Design }
 import ./access
 import ./account
 import ./cutting
 import ./fittings
+import ./gown { Terms }
 import ./history
+import ./order { Message, Note }
 import ./orders
 import ./state { State }
 import ./styles
@@ -21,33 +28,49 @@ spec fn differ_only_in_others(user: User, db: State, other: State) -> Bool {
       }
     }
     and every key: (Text, Text) {
-      if is_hers(user, db, key.0) { identical(db.history.row(key), other.history.row(key)) }
+      is_anothers(user, db, key.0)
+        or is_anothers(user, other, key.0)
+        or identical(db.history.row(key), other.history.row(key))
     }
 }
 
 // This doesn't ask access.stet, or a slip there would change the claims along with the code.
 spec fn is_hers(user: User, db: State, id: Str) -> Bool { db.orders.row(id)?.owner == user.id }
 
+spec fn is_anothers(user: User, db: State, id: Str) -> Bool {
+  db.orders.row(id) is some(stored) and stored.owner != user.id
+}
+
 type Outcome<T, E> = replied(T) | refused(E)
 
-fn outcome<T, E>(call: fn() -> T fails E) -> Outcome<T, E> {
+inline fn outcome<T, E>(call: fn() -> T fails E) -> Outcome<T, E> {
   :replied(call() catch refusal { return :refused(refusal) })
 }
 
 // ## What she reads
 
-// Every query that a bride can call.
-pub type Query =
-  | me
-  | styles
-  | style(id: Text)
-  | orders
-  | order(id: Text)
-  | history(id: Text)
-  | bench
-  | diary
+pub fn her_list_reveals_nothing(user: User, db: State, other: State) -> ProofOnly<Bool>
+    fails nothing {
+  proved require differ_only_in_others(user, db, other)
+  claim result
 
-pub fn her_queries_reveal_nothing(
+  proof same_orders(user, db, other)
+  same_reply(db, other, state => orders.list(user, state))
+}
+
+pub fn a_history_reveals_nothing(user: User, db: State, other: State, id: Text) -> ProofOnly<Bool>
+    fails nothing {
+  proved require differ_only_in_others(user, db, other)
+  claim result
+
+  proof same_entry_keys(user, db, other, id)
+  same_reply(db, other, state => history.of_order(user, state, id))
+}
+
+// Every other query that a bride can call.
+pub type Query = me | styles | style(id: Text) | order(id: Text) | bench | diary
+
+pub fn other_queries_reveal_nothing(
   user: User,
   db: State,
   other: State,
@@ -60,15 +83,7 @@ pub fn her_queries_reveal_nothing(
     :me => same_reply(db, other, state => account.me(user, state))
     :styles => same_reply(db, other, state => styles.list(user, state))
     :style(id) => same_reply(db, other, state => styles.one(user, state, id))
-    :orders => {
-      proof same_order_ids(user, db, other)
-      same_reply(db, other, state => orders.list(user, state))
-    }
     :order(id) => same_reply(db, other, state => orders.one(user, state, id))
-    :history(id) => {
-      proof same_entry_keys(user, db, other, id)
-      same_reply(db, other, state => history.of_order(user, state, id))
-    }
     :bench => same_reply(db, other, state => cutting.bench(user, state))
     :diary => same_reply(db, other, state => fittings.diary(user, state))
   }
@@ -83,12 +98,167 @@ inline fn same_reply<T, E>(
   proof_only(identical(here, there))
 }
 
+// ## What anyone writes
+// These cover each mutation that can look inside an order. The caller is the bride or anyone else.
+
+spec fn start_alike(bride: User, caller: User, db: State, other: State) -> Bool {
+  differ_only_in_others(bride, db, other) and if caller.id == bride.id { identical(caller, bride) }
+}
+
+// Her own call gets the same answer from both stores, and nobody's call copies what differs between
+// them to a row that she can read.
+spec fn end_alike<T, E>(
+  bride: User,
+  caller: User,
+  db: State,
+  other: State,
+  here: Outcome<T, E>,
+  there: Outcome<T, E>,
+) -> Bool {
+  differ_only_in_others(bride, db, other) and if caller.id == bride.id { identical(here, there) }
+}
+
+pub type Decision =
+  | measure(body: Measurements, note: Note)
+  | confirm
+  | question(Message)
+  | mark_cut
+  | mark_ready
+  | cancel
+
+pub fn deciding_reveals_nothing(
+  bride: User,
+  caller: User,
+  edit db: State,
+  edit other: State,
+  edit tx: Tx,
+  edit other_tx: Tx,
+  seen: Seen<Terms>,
+  decision: Decision,
+) -> ProofOnly<Bool> fails nothing {
+  proved require start_alike(bride, caller, db, other) and identical(tx, other_tx)
+  claim result
+
+  match decision {
+    :measure(body, note) => {
+      here = outcome(() => fittings.measure(caller, edit db, edit tx, seen, body, note: note))
+      there =
+        outcome(() => fittings.measure(caller, edit other, edit other_tx, seen, body, note: note))
+      prove if caller.id == bride.id { identical(here, there) }
+      proof_only(end_alike(bride, caller, db, other, here, there))
+    }
+    :confirm => {
+      here = outcome(() => fittings.confirm(caller, edit db, edit tx, seen))
+      there = outcome(() => fittings.confirm(caller, edit other, edit other_tx, seen))
+      prove if caller.id == bride.id { identical(here, there) }
+      proof_only(end_alike(bride, caller, db, other, here, there))
+    }
+    :question(message) => {
+      here = outcome(() => fittings.question(caller, edit db, edit tx, seen, message))
+      there = outcome(() => fittings.question(caller, edit other, edit other_tx, seen, message))
+      prove if caller.id == bride.id { identical(here, there) }
+      proof_only(end_alike(bride, caller, db, other, here, there))
+    }
+    :mark_cut => {
+      here = outcome(() => cutting.mark_cut(caller, edit db, edit tx, seen))
+      there = outcome(() => cutting.mark_cut(caller, edit other, edit other_tx, seen))
+      prove if caller.id == bride.id { identical(here, there) }
+      proof_only(end_alike(bride, caller, db, other, here, there))
+    }
+    :mark_ready => {
+      here = outcome(() => cutting.mark_ready(caller, edit db, edit tx, seen))
+      there = outcome(() => cutting.mark_ready(caller, edit other, edit other_tx, seen))
+      prove if caller.id == bride.id { identical(here, there) }
+      proof_only(end_alike(bride, caller, db, other, here, there))
+    }
+    :cancel => {
+      here = outcome(() => orders.cancel(caller, edit db, edit tx, seen))
+      there = outcome(() => orders.cancel(caller, edit other, edit other_tx, seen))
+      prove if caller.id == bride.id { identical(here, there) }
+      proof_only(end_alike(bride, caller, db, other, here, there))
+    }
+  }
+}
+
+pub fn moving_a_date_reveals_nothing(
+  bride: User,
+  caller: User,
+  edit db: State,
+  edit other: State,
+  edit tx: Tx,
+  edit other_tx: Tx,
+  id: Text,
+  wedding: Edit<time.Date>,
+) -> ProofOnly<Bool> fails nothing {
+  proved require start_alike(bride, caller, db, other) and identical(tx, other_tx)
+  claim result
+
+  here = outcome(() => orders.move_date(caller, edit db, edit tx, id, wedding))
+  there = outcome(() => orders.move_date(caller, edit other, edit other_tx, id, wedding))
+  proof_only(end_alike(bride, caller, db, other, here, there))
+}
+
+pub fn ordering_reveals_nothing(
+  bride: User,
+  caller: User,
+  edit db: State,
+  edit other: State,
+  edit tx: Tx,
+  edit other_tx: Tx,
+  style_id: Text,
+  prices: Seen<Prices>,
+  wedding: time.Date,
+  wishes: Note,
+) -> ProofOnly<Bool> fails nothing {
+  proved require start_alike(bride, caller, db, other) and identical(tx, other_tx)
+  claim result
+
+  proof same_orders(bride, db, other)
+  here = outcome(() => orders.place(caller, edit db, edit tx, style_id, prices, wedding, wishes))
+  there = outcome(
+    () => orders.place(caller, edit other, edit other_tx, style_id, prices, wedding, wishes)
+  )
+  prove if caller.id == bride.id { (here is :refused(_)) == (there is :refused(_)) }
+  prove if caller.id == bride.id { identical(here, there) }
+  prove differ_only_in_others(bride, db, other) by { cases caller.id == bride.id }
+  proof_only(end_alike(bride, caller, db, other, here, there))
+}
+
+pub fn editing_a_style_reveals_nothing(
+  bride: User,
+  caller: User,
+  edit db: State,
+  edit other: State,
+  edit tx: Tx,
+  edit other_tx: Tx,
+  id: Text,
+  design: Edit<Design>,
+) -> ProofOnly<Bool> fails nothing {
+  proved require start_alike(bride, caller, db, other) and identical(tx, other_tx)
+  claim result
+
+  here = outcome(() => styles.update(caller, edit db, edit tx, id, design))
+  there = outcome(() => styles.update(caller, edit other, edit other_tx, id, design))
+  prove (here is :refused(_)) == (there is :refused(_))
+
+  // The styles are compared row by row, since two tables that have been edited aren't `identical`.
+  proof_only(
+    end_alike(bride, caller, db, State { ..other, styles: db.styles }, here, there)
+      and every style_id: Text {
+        identical(db.styles.row(style_id), other.styles.row(style_id))
+      }
+  )
+}
+
 // ## Lemmas
 // A walk finds the same keys in both stores, since they're in order and none is left out.
 
-proof fn same_order_ids(user: User, db: State, other: State) {
+proof fn same_orders(user: User, db: State, other: State) {
   require differ_only_in_others(user, db, other)
   claim identical(access.order_ids(db, user), access.order_ids(other, user))
+  claim if access.orders(db, user) returns found {
+    if access.orders(other, user) returns other_found { identical(found, other_found) }
+  }
 
   same_members_sorted(access.order_ids(db, user), access.order_ids(other, user), (a, b) => a < b)
 }

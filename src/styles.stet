@@ -52,6 +52,9 @@ export mutation update(
 
 // Call this before the new chart is saved.
 fn tell_brides_put_on_hold(db: State, user: User, edit tx: Tx, style_id: Str, new_chart: Chart) {
+  // So nothing in an order can stop the edit.
+  claim never fails
+
   for found in gown.all(db, user) {
     if found.order.style_id != style_id or found.status() is not :confirmed { continue }
     if found.order.status(new_chart) is :to_reconfirm {

@@ -1,4 +1,4 @@
-import calls { Edit, Seen }
+import calls { Seen }
 import server/access_test { Customer }
 import server/scenarios { anonymous }
 import server/two_worlds
@@ -8,7 +8,7 @@ import ./people { invited }
 import ./fittings
 import ./gown { Terms }
 import ./samples { aurelia, body, day }
-import ./workroom { open_workroom, seen }
+import ./workroom { seen }
 import ./styles
 import ../share/style { Design }
 import ./orders
@@ -41,25 +41,6 @@ test "only staff can tell what a member's email address is" with scenarios {
     no_order = Seen.of(Terms { id: "1", status: :to_confirm, quote: none })
     for outsider in [bo, anonymous()] {
       _ = outsider.post_call(Server.fittings.question(no_order, "Who is Ann?"))
-    }
-  })
-}
-
-test "no bride can tell what another's measurements are" with scenarios {
-  set_time_limit(5m)
-  two_worlds.run(play, worlds => {
-    room = open_workroom()
-    ((ann, id), (bo, bos_id)) = (room.bride("Ann"), room.bride("Bo"))
-    room.measure(bos_id, body(90, 70, 98))
-    shown = seen(room.fitter, id)
-    _ = worlds.secretly_either(
-      owner: ann,
-      outsiders: [copy bo, anonymous()],
-      () => room.fitter.post_call(Server.fittings.measure(shown, body(91, 68, 98.5))),
-      () => room.fitter.post_call(Server.fittings.measure(shown, body(120, 99, 130))),
-    )
-    for outsider in [bo, anonymous()] {
-      _ = outsider.post_call(Server.styles.update(room.style_id, Edit.of(aurelia(), aurelia())))
     }
   })
 }

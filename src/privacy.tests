@@ -1,0 +1,86 @@
+// The proofs stop at what an export returns. These play a scene on the whole server twice, changing
+// only Ann's secret, and fail if any route then sends Bo or a visitor something different.
+import server/scenarios { anonymous, TestClient }
+import server/two_worlds
+import ./main { play }
+import ./samples { aurelia, body }
+import ./workroom { open_workroom, seen, Workroom }
+
+// The test can't make up this call by itself.
+fn try_to_edit_the_style(room: Workroom, bo: TestClient) {
+  for outsider in [copy bo, anonymous()] {
+    _ = outsider.post_call(Server.styles.update(room.style_id, Edit.of(aurelia(), aurelia())))
+  }
+}
+
+test "no bride can tell what another's measurements are" with scenarios {
+  set_time_limit(5m)
+  two_worlds.run(play, worlds => {
+    room = open_workroom()
+    ((ann, id), (bo, bos_id)) = (room.bride("Ann"), room.bride("Bo"))
+    room.measure(bos_id, body(90, 70, 98))
+    shown = seen(room.fitter, id)
+    _ = worlds.secretly_either(
+      owner: ann,
+      outsiders: [copy bo, anonymous()],
+      () => room.fitter.post_call(Server.fittings.measure(shown, body(91, 68, 98.5))),
+      () => room.fitter.post_call(Server.fittings.measure(shown, body(120, 99, 130))),
+    )
+    try_to_edit_the_style(room, bo)
+  })
+}
+
+type Later = on_hold | confirmed | chart_edited | cut | canceled
+
+// In one world Ann is measured again at just what she and Bo have both confirmed. In the other
+// she's a millimeter larger, or needs another size or a custom pattern.
+test "nor can she from a later fitting, or from what becomes of the gown" with scenarios {
+  set_time_limit(5m)
+  (later, other_figures) = each(
+    (Later.on_hold, body(91.1, 68, 98)),
+    (Later.confirmed, body(120, 99, 130)),
+    (Later.chart_edited, body(94, 74, 102)),
+    (Later.cut, body(86, 66, 94)),
+    (Later.canceled, body(86, 66, 104)),
+  )
+  two_worlds.run(play, worlds => {
+    room = open_workroom()
+    ((ann, id), (bo, _)) = (room.confirmed_bride("Ann"), room.confirmed_bride("Bo"))
+    shown = seen(room.fitter, id)
+    _ = worlds.secretly_either(
+      owner: ann,
+      outsiders: [copy bo, anonymous()],
+      () => room.fitter.post_call(Server.fittings.measure(shown, body(91, 68, 98))),
+      () => room.fitter.post_call(Server.fittings.measure(shown, other_figures, note: "Unlaced.")),
+    )
+
+    if later is not :on_hold { ann.send(Server.fittings.confirm(seen(ann, id))) }
+    match later {
+      :on_hold | :confirmed => {}
+      // This puts her gown on hold only if it's a size 10.
+      :chart_edited => room.edit_style(design => { design.chart.sizes[2].fits.bust = 95 })
+      :cut => room.cutter.send(Server.cutting.mark_cut(seen(ann, id)))
+      :canceled => ann.send(Server.orders.cancel(seen(ann, id)))
+    }
+
+    // Knowing her earlier terms is no help either.
+    _ = bo.post_call(Server.fittings.confirm(shown))
+    _ = bo.post_call(Server.orders.cancel(shown))
+    try_to_edit_the_style(room, bo)
+  })
+}
+
+test "nor can she tell that another has questioned her measurements" with scenarios {
+  set_time_limit(5m)
+  two_worlds.run(play, worlds => {
+    room = open_workroom()
+    ((ann, id), (bo, _)) = (room.confirmed_bride("Ann"), room.confirmed_bride("Bo"))
+    shown = seen(ann, id)
+    _ = worlds.secretly(
+      owner: ann,
+      outsiders: [copy bo, anonymous()],
+      () => ann.post_call(Server.fittings.question(shown, "My waist is 66 now.")),
+    )
+    try_to_edit_the_style(room, bo)
+  })
+}

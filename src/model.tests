@@ -1,0 +1,239 @@
+// Takes drawn steps on the whole server and on a plain model of NOTES.md, and compares the two.
+// This covers what the proofs leave out: the routes, restarts, the history's order and the mail.
+import calls { Edit }
+import server/scenarios { checkpoint, kill, start, TestClient }
+import ./cutting
+import ./fittings
+import ./history
+import ./main { play }
+import ./notices { mail_to }
+import ./orders
+import ./samples { body, day }
+import ./workroom { open_workroom, seen, Workroom }
+
+// They order in this order, which isn't that of their names.
+table Bride | first_name: Str {
+  zoe       | "Zoe"
+  bo        | "Bo"
+  cy        | "Cy"
+}
+
+table Wedding | date: Str {
+  may         | "2027-05-29"
+  september   | "2027-09-04"
+}
+
+// Both figures are a size 8, but the fuller one needs a custom pattern while the limits are tight.
+type Figure = exact | fuller
+
+type Act = measure(Figure) | confirm | question | cut | ready | cancel | move(Wedding)
+type Step = act(Bride, Act) | measure_and_confirm(Bride, Figure) | change_limits | crash
+type Steps = List<Step> where it.size <= 14
+
+data Agreement { fitting_number: Int, is_custom: Bool }
+
+data ModelGown {
+  bride: Bride,
+  wedding: Wedding = :september,
+  figure: Figure = :fuller,
+  fitting_number: Int = 1,
+  agreed: Agreement? = Agreement { fitting_number: 1, is_custom: false },
+  is_questioned: Bool = false,
+  end: Act? = none,  // a cut, ready or cancel
+  history: List<Text> = ["placed", "measured", "confirmed"],
+  mail: List<Text> = [],
+}
+
+fn ModelGown.offer(self, is_tight: Bool) -> Agreement {
+  Agreement { fitting_number: @fitting_number, is_custom: is_tight and @figure is :fuller }
+}
+
+type Place = to_cut | on_hold | sewing | to_measure | to_confirm | nowhere
+
+fn ModelGown.place(self, is_tight: Bool) -> Place {
+  if @end is some(end) {
+    return if end is :cut { :sewing } else { :nowhere }
+  }
+
+  if @is_questioned { return :to_measure }
+  agreed = @agreed else return :to_confirm
+  if agreed == @offer(is_tight) { :to_cut } else { :on_hold }
+}
+
+fn ModelGown.allows(self, act: Act, is_tight: Bool) -> Bool {
+  match act {
+    :measure(_) | :cancel => @end is none
+    :confirm => @end is none and @place(is_tight) is not :to_cut
+    :question => @end is none and not @is_questioned
+    :cut => @place(is_tight) is :to_cut
+    :ready => @end == :cut
+    :move(_) => @end is none or @end == :cut
+  }
+}
+
+fn ModelGown.apply(edit self, act: Act, is_tight: Bool) {
+  match act {
+    :measure(figure) => {
+      (@figure, @is_questioned) = (figure, false)
+      @fitting_number += 1
+      @history.push("measured")
+      @mail.push("Your measurements")
+    }
+    :confirm => {
+      (@agreed, @is_questioned) = (some(@offer(is_tight)), false)
+      @history.push("confirmed")
+    }
+    :question => {
+      (@agreed, @is_questioned) = (none, true)
+      @history.push("questioned")
+    }
+    :cut => {
+      @end = act
+      @history.push("cut")
+    }
+    :ready => {
+      @end = act
+      @history.push("ready")
+      @mail.push("Your gown")
+    }
+    :cancel => {
+      @end = act
+      @history.push("canceled")
+    }
+    :move(wedding) => if wedding != @wedding {
+      @wedding = wedding
+      @history.push("moved")
+    }
+  }
+}
+
+fn send(room: Workroom, bride: TestClient, id: Str, act: Act, wedding: Wedding) {
+  match act {
+    :measure(:exact) => room.measure(id, body(90, 70, 98))
+    :measure(:fuller) => room.measure(id, body(91, 68, 98))
+    :confirm => bride.send(Server.fittings.confirm(seen(bride, id)))
+    :question => bride.send(Server.fittings.question(seen(bride, id), "My waist."))
+    :cut => room.cutter.send(Server.cutting.mark_cut(seen(bride, id)))
+    :ready => room.cutter.send(Server.cutting.mark_ready(seen(bride, id)))
+    :cancel => bride.send(Server.orders.cancel(seen(bride, id)))
+    :move(to) => {
+      _ = bride.send(Server.orders.move_date(id, Edit.of(day(wedding.date), day(to.date))))
+    }
+  }
+}
+
+fn act_on_both(
+  room: Workroom,
+  placed: (TestClient, Text),
+  edit gown: ModelGown,
+  act: Act,
+  is_tight: Bool,
+) {
+  if gown.allows(act, is_tight) {
+    send(room, placed.0, placed.1, act, gown.wedding)
+    gown.apply(act, is_tight)
+  } else {
+    expect send(room, placed.0, placed.1, act, gown.wedding) fails e and e.kind is :invalid
+  }
+}
+
+fn names_in(model: [ModelGown], places: [Place], is_tight: Bool) -> List<Text> {
+  var names = List<Text>()
+  for wedding in Wedding.all {
+    for gown in model {
+      if gown.wedding == wedding and places.has(gown.place(is_tight)) {
+        names.push(gown.bride.first_name)
+      }
+    }
+  }
+
+  names
+}
+
+fn expect_same_lists(room: Workroom, model: [ModelGown], is_tight: Bool) {
+  (bench, diary) =
+    (room.cutter.send(Server.cutting.bench()), room.fitter.send(Server.fittings.diary()))
+  expect bench.to_cut.map(it => it.bride) == names_in(model, [:to_cut], is_tight)
+  expect bench.on_hold.map(it => it.bride) == names_in(model, [:on_hold], is_tight)
+  expect bench.sewing.map(it => it.bride) == names_in(model, [:sewing], is_tight)
+  expect diary.to_measure.map(it => it.bride) == names_in(model, [:to_measure], is_tight)
+  expect diary.to_confirm.map(it => it.bride) == names_in(model, [:to_confirm, :on_hold], is_tight)
+}
+
+fn compare(steps: [Step]) {
+  room = open_workroom()
+  placed = Bride.all.map(bride => room.confirmed_bride(bride.first_name))
+  scenarios.wait(10s)
+  since = checkpoint()
+  var model = Bride.all.map(bride => ModelGown { bride }), is_tight = false
+  for step in steps {
+    match step {
+      :act(bride, act) =>
+        act_on_both(room, placed[Int(bride)], edit model[Int(bride)], act, is_tight)
+      :measure_and_confirm(bride, figure) => for act in [Act.measure(figure), :confirm] {
+        act_on_both(room, placed[Int(bride)], edit model[Int(bride)], act, is_tight)
+      }
+      :change_limits => {
+        is_tight = not is_tight
+        room.edit_style(design => {
+          design.chart.allowances.bust.let_out = if is_tight { 0.5 } else { 1.5 }
+        })
+
+        for edit gown in model {
+          if gown.place(not is_tight) is :to_cut and gown.place(is_tight) is :on_hold {
+            gown.mail.push("We've revised")
+          }
+        }
+      }
+      :crash => {
+        scenarios.wait(10s)  // A mail that's being sent just then may rightly be sent again.
+        kill()
+        start([])
+      }
+    }
+
+    expect_same_lists(room, model, is_tight)
+  }
+
+  for i, gown in model {
+    (bride, id) = placed[i]
+    expect bride.send(Server.history.of_order(id)).map(entry => kind_of(entry.what))
+      == gown.history.reversed()
+    mail = mail_to(gown.bride.first_name, since)
+    expect mail.map(text => text.words().list()[..2].join(" ")).sorted() == gown.mail.sorted()
+
+    // Each has a link to her own order, and no other figure.
+    expect mail.all(
+      text => text.trim().strip_suffix("/orders/{id}") is some(rest)
+        and not rest.bytes.any(c => c.is_digit())
+    )
+  }
+}
+
+table kind_of(what: history.Happening) -> Text {
+  :placed        => "placed"
+  :measured(_)   => "measured"
+  :confirmed(_)  => "confirmed"
+  :questioned(_) => "questioned"
+  :moved(_)      => "moved"
+  :cut           => "cut"
+  :ready         => "ready"
+  :canceled      => "canceled"
+}
+
+test "the server agrees with a plain model" (steps: Steps) with scenarios {
+  set_time_limit(3m)
+  play(() => compare(steps))
+}
+
+test "it agrees on a season that has every step, and a refusal of each" with scenarios {
+  play(() => compare([
+    :act(:cy, :move(:may)), :act(:zoe, :confirm), :act(:zoe, :ready),
+    :measure_and_confirm(:bo, :exact),
+    :change_limits, :act(:zoe, :cut), :act(:cy, :confirm), :change_limits, :crash,
+    :act(:zoe, :cut), :act(:zoe, :cancel), :act(:zoe, :measure(:exact)), :act(:zoe, :move(:may)),
+    :act(:zoe, :ready),
+    :act(:zoe, :move(:september)), :act(:bo, :question), :act(:bo, :question),
+    :act(:bo, :measure(:fuller)), :act(:cy, :cancel),
+  ]))
+}

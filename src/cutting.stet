@@ -41,14 +41,6 @@ export query bench(user: User, db: State) -> Bench {
 }
 
 export mutation mark_cut(user: User, edit db: State, edit tx: Tx, seen: Seen<Terms>) {
-  claim succeeds
-    == (roles.can_cut(user.role)
-      and gown.is_current(old db, seen.value)
-      and seen.value.status is :confirmed)
-
-  // The gown is recorded as cut to just the figures that the cutter was looking at.
-  claim if succeeds { gown.is_current(db, Terms { ..seen.value, status: :cut }) }
-
   var found = gown.find_to(db, user, seen.value.id, :mark_cut)
   seen.check_unchanged(found.terms())
   found.order.stage = :cut
@@ -56,12 +48,6 @@ export mutation mark_cut(user: User, edit db: State, edit tx: Tx, seen: Seen<Ter
 }
 
 export mutation mark_ready(user: User, edit db: State, edit tx: Tx, seen: Seen<Terms>) {
-  claim succeeds
-    == (roles.can_cut(user.role)
-      and gown.is_current(old db, seen.value)
-      and seen.value.status is :cut)
-  claim if succeeds { gown.is_current(db, Terms { ..seen.value, status: :ready }) }
-
   var found = gown.find_to(db, user, seen.value.id, :mark_ready)
   seen.check_unchanged(found.terms())
   found.order.stage = :ready

@@ -42,12 +42,6 @@ export mutation measure(
   body: Measurements,
   note: Note = "",
 ) {
-  claim succeeds
-    == (roles.can_measure(user.role)
-      and gown.is_current(old db, seen.value)
-      and seen.value.status is not :cut | :ready | :canceled)
-  claim if succeeds { gown.saved(db, seen.value.id)?.order.fitting?.body == body }
-
   var found = gown.find_to(db, user, seen.value.id, :measure)
   seen.check_unchanged(found.terms())
   found.order.fitting = Fitting { number: (found.order.fitting?.number else 0) + 1, body }
@@ -56,16 +50,6 @@ export mutation measure(
 }
 
 export mutation confirm(user: User, edit db: State, edit tx: Tx, seen: Seen<Terms>) {
-  claim succeeds
-    == (gown.saved(old db, seen.value.id)?.bride_id == user.id
-      and gown.is_current(old db, seen.value)
-      and seen.value.status is :to_confirm | :to_reconfirm | :questioned)
-
-  // She confirms just what she was shown, and her gown is then ready to cut.
-  claim if succeeds {
-    gown.is_current(db, Terms { ..seen.value, status: :confirmed })
-  }
-
   var found = gown.find_to(db, user, seen.value.id, :confirm)
   seen.check_unchanged(found.terms())
   quote = found.terms().quote else panic("it has been measured")
@@ -81,14 +65,6 @@ export mutation question(
   seen: Seen<Terms>,
   message: Message,
 ) {
-  claim succeeds
-    == (gown.saved(old db, seen.value.id)?.bride_id == user.id
-      and gown.is_current(old db, seen.value)
-      and seen.value.status is :to_confirm | :to_reconfirm | :confirmed)
-  claim if succeeds {
-    gown.is_current(db, Terms { ..seen.value, status: :questioned })
-  }
-
   var found = gown.find_to(db, user, seen.value.id, :question)
   seen.check_unchanged(found.terms())
   fitting_number = found.order.fitting?.number else panic("it has been measured")

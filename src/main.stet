@@ -15,6 +15,7 @@ import server/private_rows
 import server/saved_state
 import ./access
 import ./cutting
+import ./decisions
 import ./fittings
 import ./history
 import ./orders

@@ -158,12 +158,6 @@ export mutation move_date(
 }
 
 export mutation cancel(user: User, edit db: State, edit tx: Tx, seen: Seen<Terms>) {
-  claim succeeds
-    == (access.may_see(old db, user, seen.value.id)
-      and gown.is_current(old db, seen.value)
-      and seen.value.status is not :cut | :ready | :canceled)
-  claim if succeeds { gown.saved(db, seen.value.id)?.order.stage == :canceled }
-
   var found = gown.find_to(db, user, seen.value.id, :cancel)
   seen.check_unchanged(found.terms())
   found.order.stage = :canceled

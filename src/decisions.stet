@@ -1,0 +1,106 @@
+// Proves that each decision goes through just when it's allowed and its screen is up to date, and
+// that it saves what its maker was shown. Nothing runs this code. The claims aren't on the
+// mutations themselves, since there they get in the way of the proofs of `State.rules`.
+import calls { Seen }
+import server/backend { Tx, User }
+import ../share/chart { Measurements }
+import ./access
+import ./cutting
+import ./fittings
+import ./gown
+import ./gown { is_current, Terms }
+import ./order { Message, Note }
+import ./orders
+import ./roles
+import ./state { State }
+
+pub fn measuring(
+  user: User,
+  edit db: State,
+  edit tx: Tx,
+  seen: Seen<Terms>,
+  body: Measurements,
+  note: Note,
+) -> ProofOnly<Bool> fails nothing {
+  claim result
+
+  spec is_allowed =
+    roles.can_measure(user.role) and is_current(db, seen.value) and is_open(seen.value)
+  fittings.measure(user, edit db, edit tx, seen, body, note: note) catch _ {
+    return proof_only(not is_allowed)
+  }
+
+  prove is_allowed
+  proof_only(is_allowed and gown.saved(db, seen.value.id)?.order.fitting?.body == body)
+}
+
+// She confirms just what she was shown, and her gown is then ready to cut.
+pub fn confirming(user: User, edit db: State, edit tx: Tx, seen: Seen<Terms>) -> ProofOnly<Bool>
+    fails nothing {
+  claim result
+
+  spec is_allowed = is_hers_and_current(db, user, seen.value)
+    and seen.value.status is :to_confirm | :to_reconfirm | :questioned
+  fittings.confirm(user, edit db, edit tx, seen) catch _ { return proof_only(not is_allowed) }
+  prove is_allowed
+  proof_only(is_allowed and is_current(db, Terms { ..seen.value, status: :confirmed }))
+}
+
+pub fn questioning(
+  user: User,
+  edit db: State,
+  edit tx: Tx,
+  seen: Seen<Terms>,
+  message: Message,
+) -> ProofOnly<Bool> fails nothing {
+  claim result
+
+  spec is_allowed = is_hers_and_current(db, user, seen.value)
+    and seen.value.status is :to_confirm | :to_reconfirm | :confirmed
+  fittings.question(user, edit db, edit tx, seen, message) catch _ {
+    return proof_only(not is_allowed)
+  }
+
+  prove is_allowed
+  proof_only(is_allowed and is_current(db, Terms { ..seen.value, status: :questioned }))
+}
+
+// The gown is recorded as cut to just the figures that the cutter was looking at.
+pub fn marking_cut(user: User, edit db: State, edit tx: Tx, seen: Seen<Terms>) -> ProofOnly<Bool>
+    fails nothing {
+  claim result
+
+  spec is_allowed =
+    roles.can_cut(user.role) and is_current(db, seen.value) and seen.value.status is :confirmed
+  cutting.mark_cut(user, edit db, edit tx, seen) catch _ { return proof_only(not is_allowed) }
+  prove is_allowed
+  proof_only(is_allowed and is_current(db, Terms { ..seen.value, status: :cut }))
+}
+
+pub fn marking_ready(user: User, edit db: State, edit tx: Tx, seen: Seen<Terms>) -> ProofOnly<Bool>
+    fails nothing {
+  claim result
+
+  spec is_allowed =
+    roles.can_cut(user.role) and is_current(db, seen.value) and seen.value.status is :cut
+  cutting.mark_ready(user, edit db, edit tx, seen) catch _ { return proof_only(not is_allowed) }
+  prove is_allowed
+  proof_only(is_allowed and is_current(db, Terms { ..seen.value, status: :ready }))
+}
+
+pub fn canceling(user: User, edit db: State, edit tx: Tx, seen: Seen<Terms>) -> ProofOnly<Bool>
+    fails nothing {
+  claim result
+
+  spec is_allowed =
+    access.may_see(db, user, seen.value.id) and is_current(db, seen.value) and is_open(seen.value)
+  orders.cancel(user, edit db, edit tx, seen) catch _ { return proof_only(not is_allowed) }
+  prove is_allowed
+  proof_only(is_allowed and gown.saved(db, seen.value.id)?.order.stage == :canceled)
+}
+
+spec fn is_open(shown: Terms) -> Bool { shown.status is not :cut | :ready | :canceled }
+
+spec fn is_hers_and_current(db: State, user: User, shown: Terms) -> Bool {
+  gown.saved(db, shown.id)?.bride_id == user.id and is_current(db, shown)
+}

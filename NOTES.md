@@ -30,6 +30,7 @@ Who may see and do what:
 - Once a gown is cut, its measurements, size and price never change, and it can't be canceled or cut again.
 - The cutter's queue has every confirmed, uncut gown and no other, with the soonest wedding first.
 - An order is never deleted, and its history is never rewritten.
+- Each order, fitting, answer, new date, cut, finished gown and cancellation is written in the order's history, once, with who did it and when.
 
 ## Other rules that a user would notice
 

@@ -11,32 +11,40 @@ Sign in as that admin, list a style under Collection, and invite a fitter and a 
 
 For every chart and every set of measurements:
 - A suggested size is on the chart, and needs no more alteration at the bust, waist or hips than the style allows. No other size within those limits needs less in total.
+- Of the sizes that need as little, it's the one that's let out least, and then the one that's listed first. So reordering a chart changes it only if another ties with it in both.
 - A custom pattern is called for only when no size is within the limits.
 - The price is the gown's, plus either the rate for each centimeter altered or the fee for a custom pattern.
 
 For every order and every edit of its style's chart:
 - A confirmed gown stays confirmed if its suggested size keeps its name and three figures, whichever row that's in, or if it still needs a custom pattern. Otherwise it goes on hold.
-- If its size stays the same in that way, so do its price and all else that a decision from an open screen is checked against. That the decision then goes through, and who is emailed, are only tested.
+- If its size stays the same in that way, so do its price and all else that a decision from an open screen is checked against.
 
 For every mutation, including any that's added later:
-- A gown is marked cut only if its bride has confirmed its latest measurements, with the size and price that they call for under the style's present chart. After that, none of those can change, and it can't be canceled.
-- Only its bride confirms an order, only a fitter changes measurements, and only a cutter changes a style or marks a gown. Which roles count as a fitter or a cutter is only tested.
-- No bride changes another's order. An order is never deleted, keeps the prices that were listed when it was placed, and never has its history rewritten.
+- A gown is marked cut only if its bride has confirmed its latest measurements, with the size and price that they call for under the style's present chart. After that, none of those can change, and it can't be canceled. It's marked ready only once it's cut, and a ready or canceled order's date doesn't move.
+- Only its bride confirms an order. Only a fitter or an admin changes measurements, and only a cutter or an admin changes a style or marks a gown. Roles are set in just two places, where it takes an admin to do more than invite a bride.
+- No bride changes another's order or name. An order is never deleted, and keeps the prices that were listed when it was placed. A style is never removed, and a retired one isn't ordered.
+- Each order, fitting, confirmation, question, new date, cut, finished gown and cancellation adds one entry to the order's history, which says what was done, by whom and when. No entry is added for something that didn't happen, and none is rewritten. That an entry has the fitter's note, and the order in which entries are shown, are only tested.
 
-And about what's shown:
-- A query or a mutation can only look inside a saved order or its history through one function, which opens it for its bride and for staff, and for nobody else. That no reply gives another's measurements away by some other route is only tested.
-- The function that makes a queue keeps just the orders with the statuses that it's asked for, soonest wedding first. That each screen asks for the right ones is only tested.
+For today's queries and mutations, whatever is saved:
+- Measuring, confirming, questioning, marking cut or ready, and canceling each go through just when that person may do it, the order is at the right step, and their screen is up to date. A bride confirms just the figures that she was shown, and a gown is marked cut to just those that the cutter was shown. An order is placed at the prices that its bride was shown.
+- The cutter's queue has every confirmed, uncut gown once, and no other, with the figures that its bride confirmed. The soonest wedding is first, and gowns for the same day are in the order that they were placed. The lists of gowns on hold, being sewn, to measure and to confirm have just their own orders too, in that same order. Each opens for the roles that work from it, and no others.
+- Whatever other brides' orders and histories hold, and however many there are, a bride gets the same reply or refusal from every query that's open to her, and from every mutation that can look inside an order. None of those mutations, whoever calls it, lets another bride's order affect a row that she can read.
 
-The proofs take Stet's store and sign-in on trust.
+Where the proofs stop:
+- They take Stet's store and sign-in on trust, and that a later id sorts after an earlier one. They end at what an export returns, and say nothing of a call that panics.
+- The rules for mutations are about changes, so they don't cover what an earlier release saved. Each is also checked at run time, before a change is saved.
+- The privacy proofs name each export that they cover. The compiler refuses a new one that looks inside an order until it's listed in src/main.stet, but it has to be added to src/privacy.stet by hand. So does one that only counts or compares orders, which the compiler doesn't notice. The proofs don't cover mail, how long a reply takes, or what an id says about when it was made.
 
 ## What's only tested
 
-Everything on the page, including the figures that it shows, what it says has changed on a gown that's on hold, and that the style editor and the fitter's form can be read from 390 to 1920 pixels wide. Also: that the changes which the rules allow do get saved, that a decision from an out-of-date screen is refused, how ties between sizes are broken, the limits on wedding dates, what's recorded in the history, mail, accounts, people acting at once, lost replies, restarts, and reading the confirmations that the first release saved. test/busy_year.py takes 500 gowns through the built server. The staff's lists load every order, and haven't been tried with more than that.
+Everything on the page, including the figures that it shows, the order of a queue's rows there, what it says has changed on a gown that's on hold, and that the style editor and the fitter's form can be read from 390 to 1920 pixels wide. Also: that a valid order, new date or style is accepted, the limits on wedding dates, that a bride can't order a style twice at once, who is emailed and that no email has measurements, accounts, people acting at once, lost replies, restarts, and reading the confirmations that the first release saved.
+
+src/privacy.tests compares every route's replies in two worlds that differ in one bride's secret, at several steps of her order. src/model.tests compares the server's lists, histories and mail with a plain model, over drawn steps. test/busy_year.py takes 500 gowns through the built server. The staff's lists load every order, and haven't been tried with more than that.
 
 ## Finding your way
 
 - share/ has what the server and the page both use. Start with sizing.stet.
-- src/ is the server. order.stet has an order's steps, state.stet and order_rules.stet the rules for saved data, and access.stet who may do what.
+- src/ is the server. order.stet has an order's steps, state.stet, order_rules.stet and history_rules.stet the rules for saved data, and access.stet who may do what. decisions.stet and privacy.stet have only proofs.
 - site/src/ is the page, with a file for each screen.
 - After changing a saved type, run `stet accept`.
 

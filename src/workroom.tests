@@ -3,7 +3,7 @@ import calls { Edit, Seen }
 import test_tabs { BrowserTab, css }
 import server/scenarios { TestClient }
 import ../share/chart { Measurements }
-import ../share/style { Design }
+import ../share/style { Design, StyleName }
 import ./account { joined }
 import ./fittings
 import ./gown { Terms }
@@ -26,6 +26,12 @@ pub fn Workroom.bride(self, name: Str, wedding: Str = "2027-09-04") -> (TestClie
   bride = joined(name)
   id = bride.send(Server.orders.place(@style_id, Seen.of(aurelia().prices), day(wedding), ""))
   (bride, id)
+}
+
+// Lists a copy of Aurelia under another name, and returns the id of her order for it.
+pub fn Workroom.another_gown(self, bride: TestClient, name: StyleName) -> Text {
+  style_id = @cutter.send(Server.styles.add(Design { ..aurelia(), name }))
+  bride.send(Server.orders.place(style_id, Seen.of(aurelia().prices), day("2027-09-04"), ""))
 }
 
 pub fn Workroom.measure(self, id: Str, measured: Measurements) {

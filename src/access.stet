@@ -55,11 +55,7 @@ pub fn order_ids(db: State, user: User) -> List<Text> {
     every i in 0..j { result[i] < result[j] }
   }
 
-  if is_staff(user) {
-    db.orders.all().keys()
-  } else {
-    db.orders.all_with_key(it => it.bride, user.id).keys()
-  }
+  if is_staff(user) { db.orders.all().keys() } else { db.order_ids_of(user.id) }
 }
 
 pub spec fn may_see(db: State, user: User, id: Str) -> Bool {

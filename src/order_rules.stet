@@ -8,6 +8,7 @@ import ./quotes
 import ./quotes { Fitting }
 import ./roles
 import ./state { State }
+import ../share/chart { Measurements }
 
 pub fn is_own_or_by_staff(tx: Tx, was: Private<Order>?, now: Private<Order>?) -> Bool {
   now?.owner == tx.user_id or (was is not none and roles.is_staff(tx.role))
@@ -31,6 +32,29 @@ pub fn is_measured_by_fitter(tx: Tx, was: Private<Order>?, now: Private<Order>?)
   (old_fitting, fitting) = (fitting_of(was), fitting_of(now))
   fitting == old_fitting
     or (roles.can_measure(tx.role) and fitting?.number == (old_fitting?.number else 0) + 1)
+}
+
+// This is what makes an order's latest measurements its bride's latest too.
+pub fn leaves_no_older_figures(db: State, was: Private<Order>?, now: Private<Order>?) -> Bool {
+  stored = now else return true
+  fitting = fitting_of(now) else return true
+  fitting_of(was) == fitting or are_all_measured_at(db, stored.owner, fitting.body)
+}
+
+fn are_all_measured_at(db: State, bride_id: Str, body: Measurements) -> Bool {
+  claim result == every id: Text {
+    if db.orders.row(id)?.owner == bride_id { not has_other_figures(db.orders.row(id), body) }
+  }
+
+  for id in db.order_ids_of(bride_id) {
+    if has_other_figures(db.orders.get(id), body) { return false }
+  }
+
+  true
+}
+
+fn has_other_figures(stored: Private<Order>?, body: Measurements) -> Bool {
+  stage_of(stored) is :uncut and fitting_of(stored) is some(fitting) and fitting.body != body
 }
 
 pub fn is_answered_by_bride(tx: Tx, was: Private<Order>?, now: Private<Order>?) -> Bool {

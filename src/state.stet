@@ -37,6 +37,20 @@ pub type State {
 
 pub State is store.Tables
 
+// Later orders have greater ids.
+pub fn State.order_ids_of(self, bride_id: Str) -> List<Text> {
+  claim every id in result { @orders.row(id)?.owner == bride_id }
+  claim every id: Text {
+    if @orders.row(id)?.owner == bride_id { result.has(id) }
+  }
+
+  claim every j in 0..result.size {
+    every i in 0..j { result[i] < result[j] }
+  }
+
+  @orders.all_with_key(it => it.bride, bride_id).keys()
+}
+
 pub const database = saved_state.Database<State>.new()
 
 // Users sign in with an email address that they've shown is theirs. Their session is in a cookie.
@@ -107,6 +121,14 @@ pub State is saved_state.Stored {
       by_fitter,
     )
     proved require kept_by_fitter
+
+    one_body = orders.all_changes(before.orders, (_, was, now) => {
+      order_rules.leaves_no_older_figures(after, was, now)
+    })
+
+    kept_one_body =
+      tx.keeps_rule("a fitting leaves none of her uncut gowns with older figures", one_body)
+    proved require kept_one_body
 
     by_bride = orders.all_changes(before.orders, (_, was, now) => {
       order_rules.is_answered_by_bride(tx, was, now)

@@ -138,6 +138,24 @@ test "only a fitter changes measurements, and each set has the next number" {
   expect broken_by("fay", :fitter, measured(1), new_order()) == rule
 }
 
+test "a fitting leaves none of her uncut gowns with older figures" {
+  (owner, other, is_allowed) = each(
+    ("ann", measured(1), false),
+    ("ann", confirmed(), false),
+    ("ann", measured(1, bust: 91), true),
+    ("ann", new_order(), true),
+    ("ann", as_cut(confirmed()), true),
+    ("bo", confirmed(), true),
+  )
+  var before = with_order(new_order())
+  before.orders.put("2", Private(owner, other))
+  broken = broken_rule(before, "fay", :fitter, db => {
+    save(edit db, "1", "ann", measured(1, bust: 91), by("fay", measuring(bust: 91)))
+  })
+
+  expect broken == unless(is_allowed, "a fitting leaves none of her uncut gowns with older figures")
+}
+
 fn first_quote() -> Quote {
   measured(1).quote(aurelia().chart) else panic("it has been measured")
 }

@@ -20,7 +20,7 @@ Who may see and do what:
 - Of the sizes that can be altered to fit, the suggested one needs the least alteration in total. A custom pattern is required only when there's no such size.
 - If sizes tie, the one that's let out least is suggested, since taking in is safer work. After that, it's the one that's listed first.
 - A gown is marked cut only against its latest measurements, size and price, and only while its bride's confirmation of them stands.
-- If a bride is measured again after she has confirmed, her gown is on hold until she confirms the newest set.
+- If a bride is measured again after she has confirmed, her gown is on hold until she confirms the newest set. That's so whichever of her gowns she came in for.
 - Every uncut gown follows its style's present chart and limits. An edit puts a confirmed gown on hold if, and only if, it changes her size, alterations or price. It's then on hold until she confirms again.
 - A size is its name and its three figures, whichever row it's in. If an edit leaves a bride with the same size, or still needing a custom pattern, she gets no email, and a screen that was opened before it can still confirm the gown or mark it cut.
 - Nobody confirms for a bride, not even an admin. She confirms just the measurements, size and price that she was shown.
@@ -40,7 +40,8 @@ Who may see and do what:
 - A bride can't order a style again while her order for it is uncut and not canceled.
 - Until her gown is cut, a bride can ask for her measurements to be checked. That withdraws any confirmation, and puts her back on the fitters' list.
 - A bride is emailed a link when she's been measured, when a chart's change puts her gown on hold, and when it's ready. No email has her measurements.
-- A fitter's note is shown to the bride. Measuring again always needs a new confirmation, even if the figures are the same.
+- A fitter's note is shown to the bride. Measuring again for a gown always needs a new confirmation of it, even if the figures are the same.
+- A fitting also replaces the figures on her other uncut gowns, if theirs differ. Each gets an entry in its history and an email, but not the fitter's note. One that hasn't been measured still waits for a fitter.
 - An order on hold shows its bride and staff what she confirmed before, and what she's offered now. If both name a size, it lists each point whose alteration differs, as it was and as it is. If she was measured again and nothing differs, it says so.
 - A change to a style's name, description or sketch shows on its orders too, and doesn't undo a confirmation.
 - Reordering a chart can change a bride's size, and so put her gown on hold, only if two sizes tie for her in both total alteration and letting out.

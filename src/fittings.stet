@@ -5,14 +5,13 @@ import ../share/chart { Measurements }
 import ./access
 import ./gown
 import ./gown { Terms }
-import ./history { Measuring }
 import ./notices
 import ./order { Message, Note, Question }
 import ./orders
 import ./orders { is_queue_of, queue, Summary }
-import ./quotes { Fitting }
 import ./roles
 import ./state { State }
+import ./visits { Visit }
 
 pub data Diary { to_measure: List<Summary>, to_confirm: List<Summary> }
 
@@ -42,11 +41,21 @@ export mutation measure(
   body: Measurements,
   note: Note = "",
 ) {
-  var found = gown.find_to(db, user, seen.value.id, :measure)
+  found = gown.find_to(db, user, seen.value.id, :measure)
   seen.check_unchanged(found.terms())
-  found.order.fitting = Fitting { number: (found.order.fitting?.number else 0) + 1, body }
-  found.save(edit db, edit tx, :measured(Measuring { body, note }))
-  notices.add(edit tx, found.bride_id, found.id, :measured)
+  entry_id = tx.new_id()
+  visit = Visit {
+    bride_id: found.bride_id,
+    order_id: found.id,
+    body,
+    note,
+    at: tx.now,
+    by_id: tx.user_id,
+    entry_id,
+  }
+
+  changed = visit.save(user, edit db)
+  for id in changed { notices.add(edit tx, found.bride_id, id, :measured) }
 }
 
 export mutation confirm(user: User, edit db: State, edit tx: Tx, seen: Seen<Terms>) {

@@ -3,12 +3,12 @@
 import time
 import server/private_rows { Private }
 import server/saved_state { Tx }
+import ../share/chart { Measurements }
 import ./order { Answer, Order, Stage }
 import ./quotes
 import ./quotes { Fitting }
 import ./roles
 import ./state { State }
-import ../share/chart { Measurements }
 
 pub fn is_own_or_by_staff(tx: Tx, was: Private<Order>?, now: Private<Order>?) -> Bool {
   now?.owner == tx.user_id or (was is not none and roles.is_staff(tx.role))
@@ -36,9 +36,10 @@ pub fn is_measured_by_fitter(tx: Tx, was: Private<Order>?, now: Private<Order>?)
 
 // This is what makes an order's latest measurements its bride's latest too.
 pub fn leaves_no_older_figures(db: State, was: Private<Order>?, now: Private<Order>?) -> Bool {
+  if fitting_of(now) == fitting_of(was) { return true }
   stored = now else return true
-  fitting = fitting_of(now) else return true
-  fitting_of(was) == fitting or are_all_measured_at(db, stored.owner, fitting.body)
+  fitting = inside(stored).fitting else return true
+  are_all_measured_at(db, stored.owner, fitting.body)
 }
 
 fn are_all_measured_at(db: State, bride_id: Str, body: Measurements) -> Bool {

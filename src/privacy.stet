@@ -16,6 +16,7 @@ import ./order { Message, Note }
 import ./orders
 import ./state { State }
 import ./styles
+import ./visits { Visit }
 
 // Whether `user` is a bride, and the two stores differ only in other brides' orders and their
 // histories. Those can differ in any way, even in how many there are.
@@ -118,13 +119,7 @@ spec fn end_alike<T, E>(
   differ_only_in_others(bride, db, other) and if caller.id == bride.id { identical(here, there) }
 }
 
-pub type Decision =
-  | measure(body: Measurements, note: Note)
-  | confirm
-  | question(Message)
-  | mark_cut
-  | mark_ready
-  | cancel
+pub type Decision = confirm | question(Message) | mark_cut | mark_ready | cancel
 
 pub fn deciding_reveals_nothing(
   bride: User,
@@ -140,13 +135,6 @@ pub fn deciding_reveals_nothing(
   claim result
 
   match decision {
-    :measure(body, note) => {
-      here = outcome(() => fittings.measure(caller, edit db, edit tx, seen, body, note: note))
-      there =
-        outcome(() => fittings.measure(caller, edit other, edit other_tx, seen, body, note: note))
-      prove if caller.id == bride.id { identical(here, there) }
-      proof_only(end_alike(bride, caller, db, other, here, there))
-    }
     :confirm => {
       here = outcome(() => fittings.confirm(caller, edit db, edit tx, seen))
       there = outcome(() => fittings.confirm(caller, edit other, edit other_tx, seen))
@@ -178,6 +166,31 @@ pub fn deciding_reveals_nothing(
       proof_only(end_alike(bride, caller, db, other, here, there))
     }
   }
+}
+
+pub fn measuring_reveals_nothing(
+  bride: User,
+  caller: User,
+  edit db: State,
+  edit other: State,
+  edit tx: Tx,
+  edit other_tx: Tx,
+  seen: Seen<Terms>,
+  body: Measurements,
+  note: Note,
+) -> ProofOnly<Bool> fails nothing {
+  proved require start_alike(bride, caller, db, other) and identical(tx, other_tx)
+  claim result
+
+  spec is_her_gown = is_hers(bride, db, seen.value.id)
+  here = outcome(() => fittings.measure(caller, edit db, edit tx, seen, body, note: note))
+  there = outcome(() => fittings.measure(caller, edit other, edit other_tx, seen, body, note: note))
+  prove if caller.id == bride.id { identical(here, there) }
+  prove if is_her_gown { (here is :refused(_)) == (there is :refused(_)) }
+  prove if is_her_gown and here is :replied(_) { differ_only_in_others(bride, db, other) }
+  prove if is_her_gown and here is :refused(_) { differ_only_in_others(bride, db, other) }
+  prove if not is_her_gown { differ_only_in_others(bride, db, other) }
+  proof_only(end_alike(bride, caller, db, other, here, there))
 }
 
 pub fn moving_a_date_reveals_nothing(
@@ -251,8 +264,28 @@ pub fn editing_a_style_reveals_nothing(
 }
 
 // ## Lemmas
-// A walk finds the same keys in both stores, since they're in order and none is left out.
 
+// The prover uses this wherever a visit is saved in two stores.
+proof fn same_visit(
+  user: User,
+  visit: Visit,
+  other_visit: Visit,
+  db: State,
+  other: State,
+  saved: State,
+  other_saved: State,
+) {
+  about differ_only_in_others(user, db, other),
+    visit.is_saved(db, saved),
+    other_visit.is_saved(other, other_saved)
+
+  require differ_only_in_others(user, db, other) and identical(visit, other_visit)
+  require visit.is_saved(db, saved) and other_visit.is_saved(other, other_saved)
+
+  claim differ_only_in_others(user, saved, other_saved)
+}
+
+// A walk finds the same keys in both stores, since they're in order and none is left out.
 proof fn same_orders(user: User, db: State, other: State) {
   require differ_only_in_others(user, db, other)
   claim identical(access.order_ids(db, user), access.order_ids(other, user))

@@ -1,10 +1,14 @@
 // A bride may have several gowns on order, but she has one body.
-import server/scenarios
+import tasks
+import server/scenarios { checkpoint, wait }
 import ./cutting
 import ./fittings
+import ./history
 import ./main { play }
+import ./notices { mail_to }
+import ./order { Status }
 import ./samples { body }
-import ./workroom { offer, open_workroom, seen }
+import ./workroom { offer, open_workroom, seen, terms }
 
 test "a gown isn't cut to figures that a fitting for her other gown has replaced" with scenarios {
   play(() => {
@@ -19,5 +23,61 @@ test "a gown isn't cut to figures that a fitting for her other gown has replaced
     ann.send(Server.fittings.confirm(seen(ann, first)))
     room.cutter.send(Server.cutting.mark_cut(seen(ann, first)))
     expect offer(ann, first) == "10 for 1800.00"
+  })
+}
+
+test "a fitting changes just her uncut gowns that have other figures" with scenarios {
+  play(() => {
+    room = open_workroom()
+    ((ann, cut), (bo, bos)) = (room.confirmed_bride("Ann"), room.confirmed_bride("Bo"))
+    room.cutter.send(Server.cutting.mark_cut(seen(ann, cut)))
+    (confirmed, unanswered) = (room.another_gown(ann, "B"), room.another_gown(ann, "C"))
+    (unmeasured, fitted) = (room.another_gown(ann, "D"), room.another_gown(ann, "E"))
+    room.measure(confirmed, body(91, 68, 98))
+    ann.send(Server.fittings.confirm(seen(ann, confirmed)))
+    room.measure(unanswered, body(91, 68, 98))
+    expect terms(ann, confirmed).status is :confirmed
+    wait(10s)
+
+    since = checkpoint()
+    room.measure(fitted, body(91, 68, 98.1))
+    expect [cut, confirmed, unanswered, unmeasured, fitted].map(
+      id => "{terms(ann, id).status.name}: {offer(ann, id)}"
+    )
+      == [
+        "cut: 8 for 1837.50",
+        "to_reconfirm: 8 for 1838.75",
+        "to_confirm: 8 for 1838.75",
+        "to_measure: nothing",
+        "to_confirm: 8 for 1838.75",
+      ]
+    expect terms(bo, bos).status is :confirmed
+    expect mail_to("Ann", since).map(text => Text(text.trim().cut_last('/').1 else "")).sorted()
+      == [copy confirmed, copy unanswered, copy fitted]
+    expect ann.send(Server.history.of_order(confirmed))[0].what is :measured(taken)
+      and taken.note == "Taken at a fitting for another gown."
+  })
+}
+
+test "a cut that races a fitting for her other gown is saved only if it comes first"
+    with scenarios {
+  set_time_limit(3m)
+  play(() => {
+    room = open_workroom()
+    (ann, first) = room.confirmed_bride("Ann")
+    second = room.another_gown(ann, "Bianca")
+    racing = [
+      room.cutter.new_call(Server.cutting.mark_cut(seen(ann, first))),
+      room.fitter.new_call(Server.fittings.measure(seen(ann, second), body(94, 74, 102))),
+    ]
+
+    saved = simulate(only: [], () => tasks.map_index(2, i => racing[i].send().status() < 300))
+    expected = if saved[0] {
+      (Status.cut, "8 for 1837.50")
+    } else {
+      (Status.to_reconfirm, "10 for 1800.00")
+    }
+
+    expect saved[1] and (terms(ann, first).status, offer(ann, first)) == expected
   })
 }

@@ -74,6 +74,7 @@ view MeasureForm(order: Details, chart: Chart) {
           <small>"The bride and the cutter both see this."</small>
         </label>
       </div>
+      <p class="muted">"These also replace any older measurements on her other uncut gowns."</p>
       <div class="row">
         <button class="primary">"Save for her to confirm"</button>
         <button type="button" on.click={router.push("/orders/{@id}")}>"Cancel"</button>

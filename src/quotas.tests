@@ -1,0 +1,55 @@
+// Anyone can join as a bride, so what one account can save has to have an end.
+import calls { Edit, Seen }
+import server/scenarios { TestClient }
+import ./fittings
+import ./history
+import ./main { play }
+import ./orders
+import ./samples { aurelia, body, day }
+import ./workroom { open_workroom, seen, terms, Workroom }
+
+fn place(room: Workroom, bride: TestClient) -> Text {
+  bride.send(Server.orders.place(room.style_id, Seen.of(aurelia().prices), day("2027-09-04"), ""))
+}
+
+fn move_date(person: TestClient, id: Str) {
+  was = person.send(Server.orders.one(id)).summary.wedding
+  _ = person.send(
+    Server.orders.move_date(id, Edit.of(was, was.plus_days(1) else panic("it's near")))
+  )
+}
+
+test "a bride who has 50 canceled orders can't place another" with scenarios {
+  play(() => {
+    room = open_workroom()
+    (ann, first) = room.bride("Ann")
+    kept = room.another_gown(ann, "Bianca")
+    ann.send(Server.orders.cancel(seen(ann, first)))
+    for _ in 1..50 { ann.send(Server.orders.cancel(seen(ann, place(room, ann)))) }
+
+    expect place(room, ann) fails e and e.message.contains("50 canceled orders")
+
+    room.measure(kept, body(90, 70, 98))
+    ann.send(Server.fittings.confirm(seen(ann, kept)))
+    _ = room.bride("Bo")
+  })
+}
+
+test "once a history has 100 entries, its bride needs staff to add many more" with scenarios {
+  play(() => {
+    room = open_workroom()
+    (ann, id) = room.confirmed_bride("Ann")
+    for _ in 3..100 { move_date(ann, id) }
+
+    expect move_date(ann, id) fails e and e.message.contains("ask the workroom")
+    move_date(room.fitter, id)
+
+    // She can always stop a cut, and her gown can still be made.
+    ann.send(Server.fittings.question(seen(ann, id), "Wait!"))
+    expect ann.send(Server.fittings.confirm(seen(ann, id))) fails e
+      and e.message.contains("wait for a fitter")
+    room.measure(id, body(90, 70, 98))
+    ann.send(Server.fittings.confirm(seen(ann, id)))
+    expect terms(ann, id).status is :confirmed
+  })
+}

@@ -53,3 +53,44 @@ test "once a history has 100 entries, its bride needs staff to add many more" wi
     expect terms(ann, id).status is :confirmed
   })
 }
+
+// All that a bride can do with no help from staff.
+type Act = place | cancel | move_date | question | confirm
+
+// She goes on with her newest order.
+fn attempt(room: Workroom, bride: TestClient, edit id: Text, act: Act) {
+  match act {
+    :place => id = place(room, bride)
+    :cancel => bride.send(Server.orders.cancel(seen(bride, id)))
+    :move_date => move_date(bride, id)
+    :question => bride.send(Server.fittings.question(seen(bride, id), "Wait!"))
+    :confirm => bride.send(Server.fittings.confirm(seen(bride, id)))
+  }
+}
+
+fn entry_count(bride: TestClient) -> Int {
+  bride.send(Server.orders.list())
+    .sum(order => Int(bride.send(Server.history.of_order(order.id)).size))
+}
+
+test "whichever two steps a bride repeats, what she has saved stops growing" with scenarios {
+  set_time_limit(3m)
+  first = each(Act.all)
+  second = each(Act.all[Int(first)..])
+  play(() => {
+    room = open_workroom()
+    (ann, confirmed) = room.confirmed_bride("Ann")
+    var id = copy confirmed, sizes = List<Int>()
+    for rounds in [100, 3] {
+      for _ in 0..rounds {
+        for act in [first, second] {
+          attempt(room, ann, edit id, act) catch refusal { expect refusal.kind is :invalid }
+        }
+      }
+
+      sizes.push(entry_count(ann))
+    }
+
+    expect sizes[0] == sizes[1]
+  })
+}

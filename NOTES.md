@@ -38,6 +38,8 @@ Who may see and do what:
 - Moving the wedding date doesn't undo a confirmation. It can be moved until the gown is ready.
 - Gowns for the same day are queued in the order that they were ordered.
 - A bride can't order a style again while her order for it is uncut and not canceled.
+- A bride who has 50 canceled orders can't place another.
+- Once an order's history has 100 entries, only staff can move its date, and a bride who asks for a check has to be measured again before she confirms.
 - Until her gown is cut, a bride can ask for her measurements to be checked. That withdraws any confirmation, and puts her back on the fitters' list.
 - A bride is emailed a link when she's been measured, when a chart's change puts her gown on hold, and when it's ready. No email has her measurements.
 - A fitter's note is shown to the bride. Measuring again for a gown always needs a new confirmation of it, even if the figures are the same.

@@ -41,6 +41,7 @@ pub fn confirming(user: User, edit db: State, edit tx: Tx, seen: Seen<Terms>) ->
 
   spec is_allowed = is_hers_and_current(db, user, seen.value)
     and seen.value.status is :to_confirm | :to_reconfirm | :questioned
+    and if seen.value.status is :questioned { db.history.count_in(:under(seen.value.id)) < 100 }
   fittings.confirm(user, edit db, edit tx, seen) catch _ { return proof_only(not is_allowed) }
   prove is_allowed
   proof_only(is_allowed and is_current(db, Terms { ..seen.value, status: :confirmed }))

@@ -9,6 +9,7 @@ import ./notices
 import ./order { Message, Note, Question }
 import ./orders
 import ./orders { is_queue_of, queue, Summary }
+import ./quotas
 import ./roles
 import ./state { State }
 import ./visits { Visit }
@@ -61,6 +62,12 @@ export mutation measure(
 export mutation confirm(user: User, edit db: State, edit tx: Tx, seen: Seen<Terms>) {
   var found = gown.find_to(db, user, seen.value.id, :confirm)
   seen.check_unchanged(found.terms())
+
+  // It's confirming that's limited, and not questioning, so that she can always stop a cut.
+  if seen.value.status is :questioned and quotas.is_history_full(db, found.id) {
+    fail calls.invalid("This order has been changed many times, so wait for a fitter to check it.")
+  }
+
   quote = found.terms().quote else panic("it has been measured")
   found.order.answer = :confirmed(quote)
   found.save(edit db, edit tx, :confirmed(quote))

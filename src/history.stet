@@ -44,6 +44,7 @@ pub fn entry_keys(db: State, order_id: Str) -> List<(Text, Text)> {
   }
 
   claim result.strictly_sorted((a, b) => a < b)
+  claim result.size == db.history.count_in(:under(order_id))
 
   db.history.keys_in(:under(order_id))
 }

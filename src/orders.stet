@@ -13,6 +13,7 @@ import ./gown
 import ./gown { Gown, Terms }
 import ./history
 import ./order { Action, Note, Order, Status }
+import ./quotas
 import ./quotes { Quote }
 import ./state { State }
 import ./styles
@@ -129,7 +130,9 @@ export mutation place(
 
   seen_prices.check_unchanged(style.design.prices)
   check_wedding(wedding, tx.now)
-  if access.orders(db, user).any(it => it.order.style_id == style_id and it.order.stage is :uncut) {
+  hers = access.orders(db, user)
+  quotas.check_room_for_an_order(hers)
+  if hers.any(it => it.order.style_id == style_id and it.order.stage is :uncut) {
     fail calls.invalid("You already have this style on order.")
   }
 
@@ -152,6 +155,10 @@ export mutation move_date(
   day = wedding.over(found.order.wedding)
   if day == found.order.wedding { return day }
   check_wedding(day, tx.now)
+  if not access.is_staff(user) and quotas.is_history_full(db, id) {
+    fail calls.invalid("This order has been changed many times, so ask the workroom to move it.")
+  }
+
   found.order.wedding = day
   found.save(edit db, edit tx, :moved(day))
   day

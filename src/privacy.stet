@@ -119,7 +119,7 @@ spec fn end_alike<T, E>(
   differ_only_in_others(bride, db, other) and if caller.id == bride.id { identical(here, there) }
 }
 
-pub type Decision = confirm | question(Message) | mark_cut | mark_ready | cancel
+pub type Decision = question(Message) | mark_cut | mark_ready | cancel
 
 pub fn deciding_reveals_nothing(
   bride: User,
@@ -135,12 +135,6 @@ pub fn deciding_reveals_nothing(
   claim result
 
   match decision {
-    :confirm => {
-      here = outcome(() => fittings.confirm(caller, edit db, edit tx, seen))
-      there = outcome(() => fittings.confirm(caller, edit other, edit other_tx, seen))
-      prove if caller.id == bride.id { identical(here, there) }
-      proof_only(end_alike(bride, caller, db, other, here, there))
-    }
     :question(message) => {
       here = outcome(() => fittings.question(caller, edit db, edit tx, seen, message))
       there = outcome(() => fittings.question(caller, edit other, edit other_tx, seen, message))
@@ -166,6 +160,25 @@ pub fn deciding_reveals_nothing(
       proof_only(end_alike(bride, caller, db, other, here, there))
     }
   }
+}
+
+pub fn confirming_reveals_nothing(
+  bride: User,
+  caller: User,
+  edit db: State,
+  edit other: State,
+  edit tx: Tx,
+  edit other_tx: Tx,
+  seen: Seen<Terms>,
+) -> ProofOnly<Bool> fails nothing {
+  proved require start_alike(bride, caller, db, other) and identical(tx, other_tx)
+  claim result
+
+  proof same_entry_keys(bride, db, other, seen.value.id)
+  here = outcome(() => fittings.confirm(caller, edit db, edit tx, seen))
+  there = outcome(() => fittings.confirm(caller, edit other, edit other_tx, seen))
+  prove if caller.id == bride.id { identical(here, there) }
+  proof_only(end_alike(bride, caller, db, other, here, there))
 }
 
 pub fn measuring_reveals_nothing(
@@ -206,8 +219,10 @@ pub fn moving_a_date_reveals_nothing(
   proved require start_alike(bride, caller, db, other) and identical(tx, other_tx)
   claim result
 
+  proof same_entry_keys(bride, db, other, id)
   here = outcome(() => orders.move_date(caller, edit db, edit tx, id, wedding))
   there = outcome(() => orders.move_date(caller, edit other, edit other_tx, id, wedding))
+  prove if caller.id == bride.id { identical(here, there) }
   proof_only(end_alike(bride, caller, db, other, here, there))
 }
 

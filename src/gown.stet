@@ -21,15 +21,8 @@ fn Gown.new(db: State, found: FoundOrder) -> Gown {
   Gown { id: found.id, bride_id: found.bride_id, order: found.order, design: style.design }
 }
 
+// A Gown has a copy of its whole chart, so go through a long list of them one at a time.
 pub fn find(db: State, user: User, id: Str) -> Gown { Gown(db, access.order(db, user, id)) }
-
-// Every gown that `user` may see, in the order that they were ordered.
-pub fn all(db: State, user: User) -> List<Gown> {
-  claim succeeds and result.map(found => found.id) == access.order_ids(db, user)
-  claim succeeds and every found in result { saved(db, found.id) == found }
-
-  access.orders(db, user).map(found => Gown(db, found))
-}
 
 // The gown that's saved under an id, whoever's it is. Only claims can ask this.
 pub spec fn saved(db: State, id: Str) -> Gown? {

@@ -41,6 +41,7 @@ fn summary(db: State, of: Gown) -> Summary {
 // Every order that `user` may see, in the order that they were placed.
 pub fn summaries(db: State, user: User) -> List<Summary> {
   claim succeeds and every it in result { is_as_saved(db, it) }
+  claim succeeds and result.map(it => it.id) == access.order_ids(db, user)
   claim succeeds and are_as_placed(result)
   claim succeeds
     and if user.role > 0 {
@@ -49,7 +50,7 @@ pub fn summaries(db: State, user: User) -> List<Summary> {
       }
     }
 
-  gown.all(db, user).map(found => summary(db, found))
+  access.order_ids(db, user).map(id => summary(db, gown.find(db, user, id)))
 }
 
 // The sort is stable, so gowns for the same day stay in the order that they were placed.
@@ -221,7 +222,11 @@ spec fn are_as_placed(listed: [Summary]) -> Bool {
 }
 
 spec fn is_as_saved(db: State, shown: Summary) -> Bool {
-  gown.saved(db, shown.id)?.order.wedding == shown.wedding
+  gown.saved(db, shown.id) is some(found)
+    and shown.bride == (db.names.row(found.bride_id) else "")
+    and shown.style == found.design.name
+    and shown.look == found.design.look
+    and shown.wedding == found.order.wedding
     and shown.terms.id == shown.id
     and gown.is_current(db, shown.terms)
 }

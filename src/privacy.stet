@@ -55,7 +55,7 @@ pub fn her_list_reveals_nothing(user: User, db: State, other: State) -> ProofOnl
   proved require differ_only_in_others(user, db, other)
   claim result
 
-  proof same_orders(user, db, other)
+  proof same_summaries(user, db, other)
   same_reply(db, other, state => orders.list(user, state))
 }
 
@@ -309,6 +309,22 @@ proof fn same_orders(user: User, db: State, other: State) {
   }
 
   same_members_sorted(access.order_ids(db, user), access.order_ids(other, user), (a, b) => a < b)
+}
+
+proof fn same_summaries(user: User, db: State, other: State) {
+  require differ_only_in_others(user, db, other)
+  claim if orders.summaries(db, user) returns here {
+    if orders.summaries(other, user) returns there { identical(here, there) }
+  }
+
+  same_orders(user, db, other)
+  if orders.summaries(db, user) returns here {
+    if orders.summaries(other, user) returns there {
+      prove here.size == there.size
+      prove every i in 0..here.size { here[i].id == there[i].id and is_hers(user, db, here[i].id) }
+      prove every i in 0..here.size { identical(here[i], there[i]) }
+    }
+  }
 }
 
 proof fn same_entry_keys(user: User, db: State, other: State, id: Str) {

@@ -55,7 +55,8 @@ fn tell_brides_put_on_hold(db: State, user: User, edit tx: Tx, style_id: Str, ne
   // So nothing in an order can stop the edit.
   claim never fails
 
-  for found in gown.all(db, user) {
+  for id in access.order_ids(db, user) {
+    found = gown.find(db, user, id)
     if found.order.style_id != style_id or found.status() is not :confirmed { continue }
     if found.order.status(new_chart) is :to_reconfirm {
       notices.add(edit tx, found.bride_id, found.id, :chart_changed)

@@ -60,3 +60,20 @@ test "an admin can disable another, even the first, but not themselves" with sce
     expect ann.send(Server.people.set_disabled(ann_id, true)) fails e and e.kind is :forbidden
   })
 }
+
+test "a cutter can't take away an invited fitter's role by inviting her again" with scenarios {
+  play(() => {
+    ((cora, _), admin) = (invited("cora", :cutter), signed_in("admin"))
+    admin.send(Server.people.invite("Fay", "fay@example.com", :fitter))
+    as_a_bride = Server.people.invite("Faye", "fay@example.com", :bride)
+    expect cora.send(as_a_bride) fails e and e.kind is :forbidden
+    expect admin.send(Server.people.list()).last() is some(fay)
+      and fay.name == "Fay"
+      and fay.role is :fitter
+
+    // An admin can, and any staff can then send a bride her invitation again.
+    admin.send(as_a_bride)
+    cora.send(as_a_bride)
+    expect admin.send(Server.people.list()).last()?.role == :bride
+  })
+}

@@ -61,8 +61,7 @@ data Invitation { name: UserName, email: Text, role: Role }
 
 Invitation is backend.Change {
   fn save(self, staff: Staff, edit db: State, edit tx: Tx) {
-    // Other staff can only invite brides.
-    claim before members.set_role(_, _, rank, _, _) { rank == 0 or staff.role >= Role.admin.rank() }
+    claim if members.set_role called { staff.role >= Role.admin.rank() }
 
     if @role is not :bride { roles.check_at_least(staff.role, :admin) }
     member = password_reset.invite(edit tx, @email, members.as_staff(staff), database)

@@ -22,7 +22,7 @@ For every order and every edit of its style's chart:
 For every mutation, including any that's added later:
 - A gown is marked cut only if its bride has confirmed its latest measurements, with the size and price that they call for under the style's present chart. After that, none of those can change, and it can't be canceled. It's marked ready only once it's cut, and a ready or canceled order's date doesn't move.
 - A fitting for any of a bride's gowns leaves none of her uncut gowns with other figures. That it leaves alone those that already have the same figures is only tested.
-- Only its bride confirms an order. Only a fitter or an admin changes measurements, and only a cutter or an admin changes a style or marks a gown. Stet's call that changes a role is made in just two places, and in both it takes an admin to give any role but a bride's.
+- Only its bride confirms an order. Only a fitter or an admin changes measurements, and only a cutter or an admin changes a style or marks a gown. Stet's call that changes a role is made in just two places, and in both it takes an admin.
 - No bride changes another's order or name. An order is never deleted, and keeps the prices that were listed when it was placed. A style is never removed, and a retired one isn't ordered.
 - Each order, fitting, confirmation, question, new date, cut, finished gown and cancellation adds one entry to the order's history, which says what was done, by whom and when. No entry is added for something that didn't happen, and none is rewritten. That an entry has the fitter's note, and the order in which entries are shown, are only tested.
 

@@ -63,9 +63,14 @@ Invitation is backend.Change {
   fn save(self, staff: Staff, edit db: State, edit tx: Tx) {
     claim if members.set_role called { staff.role >= Role.admin.rank() }
 
-    if @role is not :bride { roles.check_at_least(staff.role, :admin) }
     member = password_reset.invite(edit tx, @email, members.as_staff(staff), database)
-    members.set_role(edit tx, member.id, @role.rank(), members.as_staff(staff), database)
+
+    // A new member is a bride, but one who is invited again has the role that they were given.
+    if @role is not :bride or member.role != Role.bride.rank() {
+      roles.check_at_least(staff.role, :admin)
+      members.set_role(edit tx, member.id, @role.rank(), members.as_staff(staff), database)
+    }
+
     db.names.put(member.id, @name)
   }
 }

@@ -128,6 +128,18 @@ test "a question withdraws a confirmation, and a late one can't bring it back" w
   })
 }
 
+test "nor can a late confirmation undo her second question" with scenarios {
+  play(() => {
+    (ann, id) = open_workroom().confirmed_bride("Ann")
+    ann.send(Server.fittings.question(seen(ann, id), "Wait!"))
+    confirming = Server.fittings.confirm(seen(ann, id))
+    ann.send(confirming)
+    ann.send(Server.fittings.question(seen(ann, id), "Wait!"))
+    expect ann.send(confirming) fails e and e.message.contains("changed since you saw it")
+    expect terms(ann, id).status is :questioned
+  })
+}
+
 // ## Through the page
 
 fn type_measurements(tab: BrowserTab, bust: Str, waist: Str, hips: Str) {

@@ -1,7 +1,8 @@
-import calls { Edit }
+import calls { Edit, Seen }
 import test_tabs { becomes_true, BrowserTab, css }
 import server/scenarios
 import ./account { joined, signed_in }
+import ./gown { Terms }
 import ./main { play }
 import ./samples { body, day }
 import ./workroom { cells, offer, open_workroom, seen, terms }
@@ -137,6 +138,41 @@ test "nor can a late confirmation undo her second question" with scenarios {
     ann.send(Server.fittings.question(seen(ann, id), "Wait!"))
     expect ann.send(confirming) fails e and e.message.contains("changed since you saw it")
     expect terms(ann, id).status is :questioned
+  })
+}
+
+type Turn = confirm | question | measure | change_limits
+
+test "once a bride has answered, no answer from an earlier screen is saved" with scenarios {
+  set_time_limit(3m)
+  turns = [each(Turn.all), each(Turn.all), each(Turn.all), each(Turn.all)]
+  play(() => {
+    room = open_workroom()
+    (ann, id) = room.confirmed_bride("Ann")
+    var answered = List<Seen<Terms>>()
+    for turn in turns {
+      screen = seen(ann, id)
+      match turn {
+        :confirm => if screen.value.status is not :confirmed {
+          ann.send(Server.fittings.confirm(screen))
+          answered.push(screen)
+        }
+        :question => if screen.value.status is not :questioned {
+          ann.send(Server.fittings.question(screen, "Wait!"))
+          answered.push(screen)
+        }
+        :measure => room.measure(id, body(91, 68, 98))
+        :change_limits => room.edit_style(design => {
+          edit bust = design.chart.allowances.bust
+          bust.let_out = if bust.let_out == 0.5 { 1.5 } else { 0.5 }
+        })
+      }
+
+      for earlier in answered {
+        expect ann.send(Server.fittings.confirm(earlier)) fails _
+        expect ann.send(Server.fittings.question(earlier, "Wait!")) fails _
+      }
+    }
   })
 }
 

@@ -38,7 +38,7 @@ test "only staff can tell what a member's email address is" with scenarios {
       () => admin.post_call(Server.people.invite("Ann", "ann@example.com", :bride)),
       () => admin.post_call(Server.people.invite("Ann", "amy@example.com", :bride)),
     )
-    no_order = Seen.of(Terms { id: "1", status: :to_confirm, quote: none })
+    no_order = Seen.of(Terms { id: "1", status: :to_confirm, quote: none, answer_count: 0 })
     for outsider in [bo, anonymous()] {
       _ = outsider.post_call(Server.fittings.question(no_order, "Who is Ann?"))
     }

@@ -9,7 +9,7 @@ import ./cutting
 import ./fittings
 import ./gown
 import ./gown { is_current, Terms }
-import ./order { Message, Note }
+import ./order { Message, Note, Status }
 import ./orders
 import ./roles
 import ./state { State }
@@ -44,7 +44,7 @@ pub fn confirming(user: User, edit db: State, edit tx: Tx, seen: Seen<Terms>) ->
     and if seen.value.status is :questioned { db.history.count_in(:under(seen.value.id)) < 100 }
   fittings.confirm(user, edit db, edit tx, seen) catch _ { return proof_only(not is_allowed) }
   prove is_allowed
-  proof_only(is_allowed and is_current(db, Terms { ..seen.value, status: :confirmed }))
+  proof_only(is_allowed and is_answered(db, seen.value, :confirmed))
 }
 
 pub fn questioning(
@@ -63,7 +63,7 @@ pub fn questioning(
   }
 
   prove is_allowed
-  proof_only(is_allowed and is_current(db, Terms { ..seen.value, status: :questioned }))
+  proof_only(is_allowed and is_answered(db, seen.value, :questioned))
 }
 
 // The gown is recorded as cut to just the figures that the cutter was looking at.
@@ -101,6 +101,13 @@ pub fn canceling(user: User, edit db: State, edit tx: Tx, seen: Seen<Terms>) -> 
 }
 
 spec fn is_open(shown: Terms) -> Bool { shown.status is not :cut | :ready | :canceled }
+
+// The gown has the quote that she was shown, and no screen from before her answer is current.
+spec fn is_answered(db: State, shown: Terms, status: Status) -> Bool {
+  gown.saved(db, shown.id)?.order.answer_count is some(answer_count)
+    and answer_count > shown.answer_count
+    and is_current(db, Terms { ..shown, status, answer_count })
+}
 
 spec fn is_hers_and_current(db: State, user: User, shown: Terms) -> Bool {
   gown.saved(db, shown.id)?.bride_id == user.id and is_current(db, shown)

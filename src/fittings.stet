@@ -69,7 +69,7 @@ export mutation confirm(user: User, edit db: State, edit tx: Tx, seen: Seen<Term
   }
 
   quote = found.terms().quote else panic("it has been measured")
-  found.order.answer = :confirmed(quote)
+  found.order.set_answer(:confirmed(quote))
   found.save(edit db, edit tx, :confirmed(quote))
 }
 
@@ -84,6 +84,6 @@ export mutation question(
   var found = gown.find_to(db, user, seen.value.id, :question)
   seen.check_unchanged(found.terms())
   fitting_number = found.order.fitting?.number else panic("it has been measured")
-  found.order.answer = :questioned(Question { fitting_number, message })
+  found.order.set_answer(:questioned(Question { fitting_number, message }))
   found.save(edit db, edit tx, :questioned(message))
 }

@@ -56,10 +56,16 @@ pub fn Gown.save(self, edit db: State, edit tx: Tx, what: Happening) {
 }
 
 // A decision comes with the terms that its maker was looking at, and is refused if they've changed.
-pub data Terms { key id: Text, status: Status, quote: Quote? }
+// The status can come back to what it was, so `answer_count` shows if the bride has answered since.
+pub data Terms { key id: Text, status: Status, quote: Quote?, answer_count: Int }
 
 pub fn Gown.terms(self) -> Terms {
-  Terms { id: @id, status: @status(), quote: @order.quote(@design.chart) }
+  Terms {
+    id: @id,
+    status: @status(),
+    quote: @order.quote(@design.chart),
+    answer_count: @order.answer_count,
+  }
 }
 
 // Whether a screen with these terms still shows the gown as it's saved.
@@ -67,6 +73,7 @@ pub spec fn is_current(db: State, shown: Terms) -> Bool {
   saved(db, shown.id) is some(found)
     and shown.status == found.order.status(found.design.chart)
     and shown.quote == found.order.quote(found.design.chart)
+    and shown.answer_count == found.order.answer_count
 }
 
 // ## What editing a chart does to a gown

@@ -28,7 +28,13 @@ pub data Order {
   wishes: Note,
   fitting: Fitting? = none,
   answer: Answer = :unanswered,
+  answer_count: Int = 0,
   stage: Stage = :uncut,
+}
+
+pub fn Order.set_answer(edit self, answer: Answer) {
+  @answer = answer
+  @answer_count += 1
 }
 
 // An uncut gown's size and price are worked out from the style's chart as it is now. So editing a

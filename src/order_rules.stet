@@ -34,24 +34,33 @@ pub fn is_measured_by_fitter(tx: Tx, was: Private<Order>?, now: Private<Order>?)
     or (roles.can_measure(tx.role) and fitting?.number == (old_fitting?.number else 0) + 1)
 }
 
+pub fn keeps_its_fitting(was: Private<Order>?, now: Private<Order>?) -> Bool {
+  fitting_of(now) == fitting_of(was)
+}
+
 // This is what makes an order's latest measurements its bride's latest too.
-pub fn leaves_no_older_figures(db: State, was: Private<Order>?, now: Private<Order>?) -> Bool {
-  if fitting_of(now) == fitting_of(was) { return true }
+pub fn leaves_no_older_figures(db: State, now: Private<Order>?) -> Bool {
   stored = now else return true
   fitting = inside(stored).fitting else return true
   are_all_measured_at(db, stored.owner, fitting.body)
 }
 
 fn are_all_measured_at(db: State, bride_id: Str, body: Measurements) -> Bool {
-  claim result == every id: Text {
-    if db.orders.row(id)?.owner == bride_id { not has_other_figures(db.orders.row(id), body) }
-  }
+  claim result == none_has_other_figures(db, bride_id, body)
 
   for id in db.order_ids_of(bride_id) {
     if has_other_figures(db.orders.get(id), body) { return false }
   }
 
   true
+}
+
+spec fn none_has_other_figures(db: State, bride_id: Str, body: Measurements) -> Bool {
+  opaque  // Otherwise it gets in the way of the proofs for the mutations that measure nobody.
+
+  every id: Text {
+    if db.orders.row(id)?.owner == bride_id { not has_other_figures(db.orders.row(id), body) }
+  }
 }
 
 fn has_other_figures(stored: Private<Order>?, body: Measurements) -> Bool {

@@ -123,7 +123,7 @@ pub State is saved_state.Stored {
     proved require kept_by_fitter
 
     one_body = orders.all_changes(before.orders, (_, was, now) => {
-      order_rules.leaves_no_older_figures(after, was, now)
+      order_rules.keeps_its_fitting(was, now) or order_rules.leaves_no_older_figures(after, now)
     })
 
     kept_one_body =

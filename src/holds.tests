@@ -103,6 +103,18 @@ test "renaming her size puts a gown on hold" with scenarios, test_tabs {
   })
 }
 
+test "a stray space in her size's name doesn't" with scenarios, test_tabs {
+  play(() => {
+    room = open_workroom()
+    (ann, id) = room.confirmed_bride("Ann")
+    wait(10s)
+    (since, editor) = (checkpoint(), open_editor(room))
+    editor.type("Row 2, size", "8 ")
+    save(editor)
+    expect terms(ann, id).status is :confirmed and mail_to("Ann", since).is_empty()
+  })
+}
+
 test "a custom pattern stays confirmed until a size will do" with scenarios {
   play(() => {
     room = open_workroom()

@@ -1,7 +1,7 @@
 // Which edits of a chart put a gown on hold, with the cutter working in the real editor.
 import test_tabs { BrowserTab, css }
 import server/scenarios { checkpoint, TestClient, wait }
-import ../share/chart { Cm, Measurements }
+import ../share/chart { Cm, Measurements, SizeName }
 import ./cutting
 import ./fittings
 import ./main { play }
@@ -112,6 +112,23 @@ test "a stray space in her size's name doesn't" with scenarios, test_tabs {
     editor.type("Row 2, size", "8 ")
     save(editor)
     expect terms(ann, id).status is :confirmed and mail_to("Ann", since).is_empty()
+  })
+}
+
+// Each name, and how it reads on the page.
+const spellings: List<(SizeName, Text)> = [
+  ("US 8", "US 8"), (" US 8", "US 8"), ("US 8\t", "US 8"), ("US  8", "US 8"), ("US\u{a0}8", "US 8"),
+  ("US8", "US8"), ("us 8", "us 8"),
+]
+
+test "a new name holds a gown just when it reads differently" with scenarios {
+  ((old_name, was_read), (name, is_read)) = (each(spellings), each(spellings))
+  play(() => {
+    room = open_workroom()
+    room.edit_style(design => { design.chart.sizes[1].name = old_name })
+    (ann, id) = room.confirmed_bride("Ann")
+    room.edit_style(design => { design.chart.sizes[1].name = name })
+    expect (terms(ann, id).status is :confirmed) == (is_read == was_read)
   })
 }
 

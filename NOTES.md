@@ -47,6 +47,7 @@ Who may see and do what:
 - A fitting also replaces the figures on her other uncut gowns, if theirs differ. Each gets an entry in its history and an email, but not the fitter's note. One that hasn't been measured still waits for a fitter.
 - An order on hold shows its bride and staff what she confirmed before, and what she's offered now. If both name a size, it lists each point whose alteration differs, as it was and as it is. If she was measured again and nothing differs, it says so.
 - A change to a style's name, description or sketch shows on its orders too, and doesn't undo a confirmation.
+- If a size's name is typed again with only stray spaces added or removed, it keeps its saved spelling, and no gown goes on hold.
 - Reordering a chart can change a bride's size, and so put her gown on hold, only if two sizes tie for her in both total alteration and letting out.
 - A gown that a chart's edit put on hold returns to the queue if a later edit gives it back the size that was confirmed.
 - A retired style can't be ordered, and brides no longer see it in the collection. Orders for it carry on.

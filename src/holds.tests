@@ -132,6 +132,15 @@ test "a new name holds a gown just when it reads differently" with scenarios {
   })
 }
 
+test "an edit can't give a second size a name that reads like one on the chart" with scenarios {
+  play(() => {
+    room = open_workroom()
+    room.edit_style(design => { design.chart.sizes[1].name = "US 8" })
+    expect room.edit_style(design => { design.chart.sizes[0].name = "US  8" }) fails e
+      and e.message == "Two sizes' names differ only in their spaces."
+  })
+}
+
 test "a custom pattern stays confirmed until a size will do" with scenarios {
   play(() => {
     room = open_workroom()

@@ -2,7 +2,7 @@
 import calls { Edit }
 import unicode
 import server/backend { Tx, User }
-import ../share/chart { Chart }
+import ../share/chart { Chart, ChartSize, SizeName, Sizes }
 import ../share/style { Design }
 import ./access
 import ./gown
@@ -43,11 +43,23 @@ export mutation update(
 ) -> Design {
   access.check_can_cut(user)
   saved = find(db, id)
-  edited = design.over(saved.design)
+  var edited = design.over(saved.design)
+  edited.chart.sizes = with_saved_spellings(edited.chart.sizes, saved.design.chart.sizes)
   check_name_is_free(db, id, edited.name)
   tell_brides_put_on_hold(db, user, edit tx, id, edited.chart)
   db.styles.put(id, Style { ..saved, design: edited })
   edited
+}
+
+// A bride can't see a stray space, so that doesn't rename her size and put her gown on hold.
+fn with_saved_spellings(typed: [ChartSize], saved: [ChartSize]) -> Sizes {
+  Sizes.of(typed.map(row => ChartSize { ..row, name: saved_spelling(row.name, saved) }))
+    else fail calls.invalid("Two sizes' names differ only in their spaces.")
+}
+
+fn saved_spelling(name: SizeName, saved: [ChartSize]) -> SizeName {
+  if saved.any(row => row.name == name) { return name }
+  saved.first_where(row => unicode.words(row.name) == unicode.words(name))?.name else name
 }
 
 // Call this before the new chart is saved.

@@ -179,6 +179,10 @@ test "an order says so if measuring again changed nothing" with scenarios, test_
     (ann, id) = room.confirmed_bride("Ann")
     room.measure(id, body(91, 68, 98))
     expect terms(ann, id).status is :to_reconfirm
+    for path in ["/orders", "/orders/{id}"] {
+      expect not ann.open_tab(path).has_text(css("main"), "has changed")
+    }
+
     expect ann.open_tab("/orders/{id}").texts(css(".terms p, .terms li"))[2..]
       == ["You were measured again, and your measurements, size and price are the same as before."]
     expect room.cutter.open_tab("/orders/{id}").texts(css(".terms p, .terms li"))[2..]
@@ -249,6 +253,7 @@ test "whatever puts a gown on hold, its bride can see how it differs, or that it
       reads_the_same = lines[0].strip_prefix("Confirmed before: ") == lines[1].strip_prefix("Now: ")
       if reads_the_same and changes.is_empty() {
         expect lines[2..] is [sentence] and sentence.starts_with("You were measured again")
+        expect not tab.has_text(css("main"), "has changed")
       } else {
         expect lines.size == 2
       }

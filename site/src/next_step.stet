@@ -151,7 +151,7 @@ pub table headline_for_bride(status: Status) -> Str {
   :to_measure   => "Next, we'll take your measurements"
   :to_confirm   => "Please check your measurements and price"
   :questioned   => "A fitter will check your measurements"
-  :to_reconfirm => "Your gown has changed, so please confirm it again"
+  :to_reconfirm => "Please confirm your gown again"
   :confirmed    => "Thank you, it's with the cutter"
   :cut          => "Your gown has been cut"
   :ready        => "Your gown is ready"

@@ -141,6 +141,35 @@ test "a cutter lists a style, starting from the usual chart" with scenarios, tes
   })
 }
 
+test "a half-typed chart outlasts a reload or a look at the queue, until it's saved or canceled"
+    with scenarios, test_tabs {
+  (is_new, reloads, saves) = (each(true, false), each(true, false), each(true, false))
+  play(() => {
+    admin = signed_in("admin")
+    id = admin.send(Server.styles.add(aurelia()))
+    path: Text = if is_new { "/new-style" } else { "/styles/{id}/edit" }
+    (tab, new_row) = (admin.open_tab(path), if is_new { 7 } else { 4 })
+    tab.type("Name", "Wren")
+    for price in ["Gown", "Each cm altered", "Custom pattern"] { tab.type(price, "10") }
+    tab.click("Add a size")
+    tab.type("Row {new_row}, bust", "133.5")
+    if reloads {
+      tab.reload()
+    } else {
+      tab.click("Cutting")
+      tab.back()
+    }
+
+    expect tab.value("Name") == "Wren"
+    expect tab.value("Row {new_row}, bust") == "133.5"
+
+    tab.click(if not saves { "Cancel" } else if is_new { "List this style" } else { "Save" })
+    expect tab.is_visible("133.5 cm") == saves
+    tab.visit(path)
+    expect (tab.value("Name") == "Wren") == (saves and not is_new)
+  })
+}
+
 test "the editor says what's wrong, and saves once that's mended" with scenarios, test_tabs {
   play(() => {
     admin = signed_in("admin")

@@ -56,4 +56,5 @@ Who may see and do what:
 - A chart has 1 to 40 sizes, each with a different name.
 - The charge for alterations is rounded down to the cent.
 - Staff can invite brides, and disable the accounts of those below them, in the order bride, fitter, cutter, admin. Admins can also demote or disable each other.
+- What's typed in the style editor stays on that device, for that account, until it's saved or canceled.
 - From 390 to 1920 pixels wide, the style editor shows every figure in full, with no scrolling sideways. From 820 up, it shows a size's name such as "Petite 10" in full too.

@@ -1,4 +1,5 @@
 // Where the cutter lists a style, or changes one.
+import drafts
 import editing { Draft }
 import router
 import widgets/toasts
@@ -34,10 +35,19 @@ view NewStyleScreen() at "/new-style" in Shell {
       router.push("/styles/{id}")
     }
   >
+    <drafts.Autosave name="style"/>
     <DesignFields design={edit @draft}/>
     <footer>
       <button class="primary">"List this style"</button>
-      <button type="button" on.click={router.push("/styles")}>"Cancel"</button>
+      <button
+        type="button"
+        on.click={
+          form.reset()
+          router.push("/styles")
+        }
+      >
+        "Cancel"
+      </button>
     </footer>
   </form>
 }
@@ -63,6 +73,7 @@ view EditStyleScreen(id: Text) at "/styles/{id}/edit" in Shell {
       router.push("/styles/{id}")
     }
   >
+    <drafts.Autosave name="style"/>
     <DesignFields design={edit @draft}/>
     if @draft.chart.value() != @style.design.chart {
       <p class="alert warning">
@@ -71,7 +82,15 @@ view EditStyleScreen(id: Text) at "/styles/{id}/edit" in Shell {
     }
     <footer>
       <button class="primary">"Save"</button>
-      <button type="button" on.click={router.push("/styles/{id}")}>"Cancel"</button>
+      <button
+        type="button"
+        on.click={
+          form.reset()
+          router.push("/styles/{id}")
+        }
+      >
+        "Cancel"
+      </button>
     </footer>
   </form>
 }

@@ -34,7 +34,7 @@ For today's queries and mutations, whatever is saved:
 Where the proofs stop:
 - They take Stet's store and sign-in on trust, and that a later id sorts after an earlier one. They end at what an export returns, and say nothing of a call that panics.
 - The rules for mutations are about changes, so they don't cover what an earlier release saved. Each is also checked at run time, before a change is saved.
-- The privacy proofs name each export that they cover. The compiler refuses a new one that looks inside an order until it's listed in src/main.stet, but it has to be added to src/privacy.stet by hand. So does one that only counts or compares orders, which the compiler doesn't notice. The proofs don't cover mail, how long a reply takes, or what an id says about when it was made.
+- The privacy proofs name each export that they cover. The compiler refuses a new one that looks inside an order until it's listed in src/main.stet, but it has to be added to src/privacy.stet by hand. So does one that only counts or compares orders, which the compiler doesn't notice, though src/privacy.tests tries every route for that. The proofs don't cover mail, how long a reply takes, or what an id says about when it was made.
 
 ## What's only tested
 

@@ -2,8 +2,9 @@
 // only Ann's secret, and fail if any route then sends Bo or a visitor something different.
 import server/scenarios { anonymous, TestClient }
 import server/two_worlds
+import ./account { joined }
 import ./main { play }
-import ./samples { aurelia, body }
+import ./samples { aurelia, body, day }
 import ./workroom { open_workroom, seen, Workroom }
 
 // The test can't make up this call by itself.
@@ -81,6 +82,18 @@ test "nor can she tell that another has questioned her measurements" with scenar
       outsiders: [copy bo, anonymous()],
       () => ann.post_call(Server.fittings.question(shown, "My waist is 66 now.")),
     )
+    try_to_edit_the_style(room, bo)
+  })
+}
+
+// The compiler doesn't notice an export that only counts orders, but this does.
+test "nor that another has ordered at all" with scenarios {
+  set_time_limit(5m)
+  two_worlds.run(play, worlds => {
+    room = open_workroom()
+    (ann, (bo, _)) = (joined("Ann"), room.confirmed_bride("Bo"))
+    placing = Server.orders.place(room.style_id, Seen.of(aurelia().prices), day("2027-05-29"), "")
+    _ = worlds.secretly(owner: ann, outsiders: [copy bo, anonymous()], () => ann.post_call(placing))
     try_to_edit_the_style(room, bo)
   })
 }

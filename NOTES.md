@@ -2,7 +2,11 @@
 
 ## Open questions about the spec
 
-There are none.
+1. **Can a bride's gowns need different measurements,** as over a corset and without? We take her latest measurements to be hers, and not one order's, so a fitting for one gown replaces the figures on her other uncut ones. The alternative is to let the fitter choose.
+2. **Should a new silhouette, neckline or shade need confirming?** Today it doesn't, so a bride who confirmed an ivory gown can have it cut as blush, and isn't told. Her order could instead keep its look as it keeps its prices, or go on hold.
+3. **Should a chart's edit be able to take a gown off hold?** Today it can, by giving back the size that she confirmed. It may then be cut, though her email said that it wouldn't be until she confirmed again. It could wait for her instead.
+4. **Who may enable an account, or withdraw an invitation?** Today it's anyone of a higher role. So a cutter can let back in a fitter whom an admin has disabled, who then sees every bride's measurements again. That could be for admins alone.
+5. **Should anyone be able to join?** Each account's orders are limited, but someone with many addresses can fill the fitters' list, or use a real bride's name. Figures that are entered on the wrong order stay in its history, where that account can read them. share/joining.stet can make it invitation only.
 
 ## Rules that must always hold
 

@@ -33,12 +33,13 @@ For today's queries and mutations, whatever is saved:
 
 Where the proofs stop:
 - They take Stet's store and sign-in on trust, and that a later id sorts after an earlier one. They end at what an export returns, and say nothing of a call that panics.
-- The rules for mutations are about changes, so they don't cover what an earlier release saved. Each is also checked at run time, before a change is saved.
+- The rules for mutations are about changes, so they don't cover what an earlier release saved. If one left a bride's gowns with different figures, they differ until she's next measured. Each rule is also checked at run time, before a change is saved.
+- No rule covers an order's email address or wishes, which no mutation changes, or who may disable or enable an account.
 - The privacy proofs name each export that they cover. The compiler refuses a new one that looks inside an order until it's listed in src/main.stet, but it has to be added to src/privacy.stet by hand. So does one that only counts or compares orders, which the compiler doesn't notice, though src/privacy.tests tries every route for that. The proofs don't cover mail, how long a reply takes, or what an id says about when it was made.
 
 ## What's only tested
 
-Everything on the page, including the figures that it shows, the order of a queue's rows there, what it says has changed on a gown that's on hold, and that the style editor and the fitter's form can be read from 390 to 1920 pixels wide. Also: that a valid order, new date or style is accepted, the limits on wedding dates, that a bride can't order a style twice at once, that there's an end to what she can save by herself, who is emailed and that no email has measurements, accounts, people acting at once, lost replies, restarts, and reading the confirmations that the first release saved.
+Everything on the page, including the figures that it shows, the order of a queue's rows there, what it says has changed on a gown that's on hold, and that the style editor and the fitter's form can be read from 390 to 1920 pixels wide. Also: that a valid order, new date or style is accepted, the limits on wedding dates, that a bride can't order a style twice at once, that there's an end to what she can save by herself, that a stray space doesn't rename a size, who is emailed and that no email has measurements, accounts, people acting at once, lost replies, restarts, and reading the confirmations that the first release saved.
 
 src/privacy.tests compares every route's replies in two worlds that differ in one bride's secret, at several steps of her order. src/model.tests compares the server's lists, histories and mail with a plain model, over drawn steps. test/busy_year.py takes 500 gowns through the built server. The staff's lists read every order. With 33,000 saved, the server took 0.04 s for the queue and 0.2 s for the order book, measured by hand.
 

@@ -1,5 +1,4 @@
-// The style that the tests use. No two of its limits or prices are alike, so that mixing them up
-// changes an answer.
+// The styles that the tests use.
 import time
 import ../share/chart { Allowance, Allowances, Chart, ChartSize, Girth, Measurements }
 import ../share/pricing { Prices }
@@ -11,6 +10,7 @@ pub fn body(bust: Girth, waist: Girth, hips: Girth) -> Measurements {
 
 pub fn day(text: Str) -> time.Date { time.Date.parse(text) else panic("not a date") }
 
+// No two of its limits or prices are alike, so that mixing them up changes an answer.
 pub fn aurelia() -> Design {
   Design {
     name: "Aurelia",
@@ -27,6 +27,23 @@ pub fn aurelia() -> Design {
         ChartSize { id: 1, name: "6", fits: body(86, 66, 94) },
         ChartSize { id: 2, name: "8", fits: body(90, 70, 98) },
         ChartSize { id: 3, name: "10", fits: body(94, 74, 102) },
+      ],
+    },
+  }
+}
+
+// The style in the owner's own cases.
+pub fn aria() -> Design {
+  allowed = Allowance { take_in: 5, let_out: 2 }
+  Design {
+    ..aurelia(),
+    name: "Aria",
+    look: Look { silhouette: :sheath, neckline: :bateau, shade: :ivory },
+    chart: Chart {
+      allowances: Allowances { bust: allowed, waist: allowed, hips: allowed },
+      sizes: [
+        ChartSize { id: 1, name: "8", fits: body(88, 68, 96) },
+        ChartSize { id: 2, name: "10", fits: body(92, 72, 100) },
       ],
     },
   }

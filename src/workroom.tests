@@ -1,7 +1,7 @@
 // What the scenes share.
 import calls { Edit, Seen }
 import test_tabs { BrowserTab, css }
-import server/scenarios { TestClient }
+import server/scenarios { TestClient, wait }
 import ../share/chart { Measurements }
 import ../share/style { Design, StyleName }
 import ./account { joined }
@@ -9,15 +9,15 @@ import ./fittings
 import ./gown { Terms }
 import ./orders
 import ./people { invited }
-import ./samples { aurelia, body, day }
+import ./samples { aria, aurelia, body, day }
 import ./styles
 
 pub data Workroom { cutter: TestClient, fitter: TestClient, style_id: Text }
 
-// A workroom with its staff, and Aurelia listed.
-pub fn open_workroom() -> Workroom {
+// A workroom with its staff, and one style listed.
+pub fn open_workroom(design: Design = aurelia()) -> Workroom {
   (cutter, fitter) = (invited("Cora", :cutter).0, invited("Fay", :fitter).0)
-  style_id = cutter.send(Server.styles.add(aurelia()))
+  style_id = cutter.send(Server.styles.add(design))
   Workroom { cutter, fitter, style_id }
 }
 
@@ -48,6 +48,18 @@ pub fn Workroom.confirmed_bride(
   @measure(id, body(91, 68, 98))
   bride.send(Server.fittings.confirm(seen(bride, id)))
   (bride, id)
+}
+
+// Where the owner's cases start. Returns Ann, who has confirmed Aria in size 8 at $1,825, and the id
+// of her order. Her mail has all been sent.
+pub fn ann_in_aria() -> (Workroom, TestClient, Text) {
+  room = open_workroom(design: aria())
+  (ann, id) = room.bride("Ann")
+  room.measure(id, body(89, 67, 96))
+  ann.send(Server.fittings.confirm(seen(ann, id)))
+  expect offer(ann, id) == "8 for 1825.00"
+  wait(10s)
+  (room, ann, id)
 }
 
 pub fn Workroom.edit_style(self, change: fn(edit Design)) {

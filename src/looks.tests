@@ -1,0 +1,63 @@
+// An order keeps the silhouette, neckline and shade that its bride was shown.
+import test_tabs { becomes_true, BrowserTab, css }
+import server/scenarios { checkpoint, TestClient }
+import ./account { joined }
+import ./cutting
+import ./main { play }
+import ./notices { mail_to }
+import ./orders
+import ./workroom { ann_in_aria, seen, Workroom }
+
+fn open_order_form(room: Workroom, bride: TestClient) -> BrowserTab {
+  tab = bride.open_tab("/styles/{room.style_id}")
+  tab.type("Wedding date", "2027-09-04")
+  tab
+}
+
+// The words and the sketch on an order's screen.
+fn expect_look(tab: BrowserTab, look: Str) {
+  expect tab.texts(css(".masthead hgroup p"))[0] == look
+  expect tab.attribute(css(".sketch svg"), "aria-label") == look
+}
+
+test "a new look is for new orders only" with scenarios, test_tabs {
+  play(() => {
+    (room, ann, id) = ann_in_aria()
+    (since, editor) = (checkpoint(), room.cutter.open_tab("/styles/{room.style_id}/edit"))
+    editor.type("Silhouette", "mermaid")
+    editor.type("Shade", "blush")
+    editor.click("Save")
+    for person in [copy ann, copy room.cutter] {
+      expect_look(person.open_tab("/orders/{id}"), "Sheath · Bateau · Ivory")
+    }
+
+    expect room.cutter.send(Server.cutting.bench()).to_cut.map(it => it.bride) == ["Ann"]
+    expect mail_to("Ann", since).is_empty()
+
+    bos_tab = open_order_form(room, joined("Bo"))
+    bos_tab.click("Order Aria")
+    expect_look(bos_tab, "Mermaid · Bateau · Blush")
+
+    room.cutter.send(Server.cutting.mark_cut(seen(room.cutter, id)))
+    room.edit_style(design => { design.look.shade = :champagne })
+    expect_look(ann.open_tab("/orders/{id}"), "Sheath · Bateau · Ivory")
+    expect ann.open_tab("/orders").attribute(css(".sketch svg"), "aria-label")
+      == "Sheath · Bateau · Ivory"
+    bos_tab.reload()
+    expect_look(bos_tab, "Mermaid · Bateau · Blush")
+  })
+}
+
+test "Order is stopped once if the look changes while the form is open" with scenarios, test_tabs {
+  play(() => {
+    (room, bo) = (ann_in_aria().0, joined("Bo"))
+    tab = open_order_form(room, bo)
+    room.edit_style(design => { design.look.neckline = :v_neck })
+    expect becomes_true(10s, () => tab.is_visible("Sheath · V-neck · Ivory"))
+    tab.click("Order Aria")
+    expect bo.send(Server.orders.list()).is_empty()
+    expect tab.has_text(css("form"), "has changed since")
+    tab.click("Order Aria")
+    expect_look(tab, "Sheath · V-neck · Ivory")
+  })
+}

@@ -2,6 +2,7 @@
 // This covers what the proofs leave out: the routes, restarts, the history's order and the mail.
 import calls { Edit }
 import server/scenarios { checkpoint, kill, start, TestClient }
+import ../share/style { Look }
 import ./cutting
 import ./fittings
 import ./history
@@ -18,6 +19,13 @@ table Bride | first_name: Str {
   cy        | "Cy"
 }
 
+// How the style looks when she orders it.
+table Bride.look(self) -> Look {
+  :zoe => Look { silhouette: :a_line, neckline: :sweetheart, shade: :ivory }
+  :bo  => Look { silhouette: :mermaid, neckline: :v_neck, shade: :blush }
+  :cy  => Look { silhouette: :empire, neckline: :bateau, shade: :white }
+}
+
 table Wedding | date: Str {
   may         | "2027-05-29"
   september   | "2027-09-04"
@@ -27,7 +35,14 @@ table Wedding | date: Str {
 type Figure = exact | fuller
 
 type Act = measure(Figure) | confirm | question | cut | ready | cancel | move(Wedding)
-type Step = act(Bride, Act) | measure_and_confirm(Bride, Figure) | change_limits | crash
+
+type Step =
+  | act(Bride, Act)
+  | measure_and_confirm(Bride, Figure)
+  | change_limits
+  | restyle(Look)
+  | crash
+
 type Steps = List<Step> where it.size <= 14
 
 data Agreement { fitting_number: Int, is_custom: Bool }
@@ -158,11 +173,20 @@ fn expect_same_lists(room: Workroom, model: [ModelGown], is_tight: Bool) {
   expect bench.sewing.map(it => it.bride) == names_in(model, [:sewing], is_tight)
   expect diary.to_measure.map(it => it.bride) == names_in(model, [:to_measure], is_tight)
   expect diary.to_confirm.map(it => it.bride) == names_in(model, [:to_confirm, :on_hold], is_tight)
+
+  book = room.fitter.send(Server.orders.list())
+  for gown in model {
+    expect book.first_where(it => it.bride == gown.bride.first_name)?.look == gown.bride.look()
+  }
 }
 
 fn compare(steps: [Step]) {
   room = open_workroom()
-  placed = Bride.all.map(bride => room.confirmed_bride(bride.first_name))
+  placed = Bride.all.map(bride => {
+    room.edit_style(design => { design.look = bride.look() })
+    room.confirmed_bride(bride.first_name)
+  })
+
   scenarios.wait(10s)
   since = checkpoint()
   var model = Bride.all.map(bride => ModelGown { bride }), is_tight = false
@@ -185,6 +209,7 @@ fn compare(steps: [Step]) {
           }
         }
       }
+      :restyle(look) => room.edit_style(design => { design.look = look })
       :crash => {
         scenarios.wait(10s)  // A mail that's being sent just then may rightly be sent again.
         kill()
@@ -234,6 +259,6 @@ test "it agrees on a season that has every step, and a refusal of each" with sce
     :act(:zoe, :cut), :act(:zoe, :cancel), :act(:zoe, :measure(:exact)), :act(:zoe, :move(:may)),
     :act(:zoe, :ready),
     :act(:zoe, :move(:september)), :act(:bo, :question), :act(:bo, :question),
-    :act(:bo, :measure(:fuller)), :act(:cy, :cancel),
+    :act(:bo, :measure(:fuller)), :act(:cy, :cancel), :restyle(Bride.zoe.look()),
   ]))
 }

@@ -2,11 +2,8 @@
 
 ## Open questions about the spec
 
-1. **Can a bride's gowns need different measurements,** as over a corset and without? We take her latest measurements to be hers, and not one order's, so a fitting for one gown replaces the figures on her other uncut ones. The alternative is to let the fitter choose.
-2. **Should a new silhouette, neckline or shade need confirming?** Today it doesn't, so a bride who confirmed an ivory gown can have it cut as blush, and isn't told. Her order could instead keep its look as it keeps its prices, or go on hold.
-3. **Should a chart's edit be able to take a gown off hold?** Today it can, by giving back the size that she confirmed. It may then be cut, though her email said that it wouldn't be until she confirmed again. It could wait for her instead.
-4. **Who may enable an account, or withdraw an invitation?** Today it's anyone of a higher role. So a cutter can let back in a fitter whom an admin has disabled, who then sees every bride's measurements again. That could be for admins alone.
-5. **Should anyone be able to join?** Each account's orders are limited, but someone with many addresses can fill the fitters' list, or use a real bride's name. Figures that are entered on the wrong order stay in its history, where that account can read them. share/joining.stet can make it invitation only.
+1. **Should a chart's edit be able to take a gown off hold?** Today it can, by giving back the size that she confirmed. It may then be cut, though her email said that it wouldn't be until she confirmed again. It could wait for her instead.
+2. **Who may enable an account, or withdraw an invitation?** Today it's anyone of a higher role. So a cutter can let back in a fitter whom an admin has disabled, who then sees every bride's measurements again. That could be for admins alone.
 
 ## Rules that must always hold
 
@@ -31,6 +28,7 @@ Who may see and do what:
 - No bride can see another's order or measurements, or change them.
 - The price is the style's, plus either a rate for each centimeter of alteration or a fee for a custom pattern. The cutter sets all three.
 - A bride keeps the prices that were listed when she ordered.
+- An order's silhouette, neckline and shade are those that its bride was shown when she ordered, and never change.
 - Once a gown is cut, its measurements, size and price never change, and it can't be canceled or cut again.
 - The cutter's queue has every confirmed, uncut gown and no other, with the soonest wedding first.
 - An order is never deleted, and its history is never rewritten.
@@ -50,7 +48,10 @@ Who may see and do what:
 - A fitter's note is shown to the bride. Measuring again for a gown always needs a new confirmation of it, even if the figures are the same.
 - A fitting also replaces the figures on her other uncut gowns, if theirs differ. Each gets an entry in its history and an email, but not the fitter's note. One that hasn't been measured still waits for a fitter.
 - An order on hold shows its bride and staff what she confirmed before, and what she's offered now. If both name a size, it lists each point whose alteration differs, as it was and as it is. If she was measured again and nothing differs, it says so.
-- A change to a style's name, description or sketch shows on its orders too, and doesn't undo a confirmation.
+- A change to a style's name or description shows on its orders too, and doesn't undo a confirmation.
+- A new silhouette, neckline or shade is for new orders only. It holds no gown and sends no email, and the style editor says so.
+- An order is refused if the style's look or prices changed while its form was open.
+- An order from before orders kept their looks has the one that its style had at that upgrade.
 - If a size's name is typed again with only stray spaces added or removed, it keeps its saved spelling, and no gown goes on hold.
 - Reordering a chart can change a bride's size, and so put her gown on hold, only if two sizes tie for her in both total alteration and letting out.
 - A gown that a chart's edit put on hold returns to the queue if a later edit gives it back the size that was confirmed.

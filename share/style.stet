@@ -39,3 +39,8 @@ pub data Design {
   prices: Prices,
   chart: Chart,
 }
+
+// What an order keeps of its style, as it was listed when the bride ordered.
+pub data Listing { look: Look, prices: Prices }
+
+pub fn Design.listing(self) -> Listing { Listing { look: @look, prices: @prices } }

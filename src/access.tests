@@ -59,7 +59,9 @@ fn set_up_users(name: Str) -> Customer {
   ((clerk, _), (leaver, leaver_id)) =
     (invited("clerk-{name}", :fitter), invited("left-{name}", :fitter))
   style_id = admin.send(Server.styles.add(Design { ..aurelia(), name: "Style {name[0]}" }))
-  id = user.send(Server.orders.place(style_id, Seen.of(aurelia().prices), day("2027-09-04"), name))
+  id = user.send(
+    Server.orders.place(style_id, Seen.of(aurelia().listing()), day("2027-09-04"), name)
+  )
   admin.send(Server.fittings.measure(seen(admin, id), body(91, 68, 98)))
   Customer {
     people: [user],

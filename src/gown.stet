@@ -5,7 +5,7 @@ import server/private_rows { Private }
 import ../share/chart { Chart }
 import ../share/sizing
 import ../share/sizing { Fit }
-import ../share/style { Design }
+import ../share/style { Design, Look }
 import ./access
 import ./access { FoundOrder }
 import ./history
@@ -14,11 +14,13 @@ import ./order { Action, Order, Status, wrong_step }
 import ./quotes { Fitting, Quote }
 import ./state { State }
 
-pub data Gown { id: Text, bride_id: Text, order: Order, design: Design }
+// `design` is the style as it's listed now, which may no longer have this gown's `look`.
+pub data Gown { id: Text, bride_id: Text, order: Order, look: Look, design: Design }
 
 fn Gown.new(db: State, found: FoundOrder) -> Gown {
   style = db.styles.get(found.order.style_id) else panic("a style is never removed")
-  Gown { id: found.id, bride_id: found.bride_id, order: found.order, design: style.design }
+  look = found.order.look else style.first_look
+  Gown { id: found.id, bride_id: found.bride_id, order: found.order, look, design: style.design }
 }
 
 // A Gown has a copy of its whole chart, so go through a long list of them one at a time.
@@ -29,7 +31,8 @@ pub spec fn saved(db: State, id: Str) -> Gown? {
   stored = try db.orders.row(id)
   order = try stored.read(private_rows.read_as(stored.owner))
   style = try db.styles.row(order.style_id)
-  Gown { id, bride_id: stored.owner, order, design: style.design }
+  look = order.look else style.first_look
+  Gown { id, bride_id: stored.owner, order, look, design: style.design }
 }
 
 // Fails, with the reason, unless `user` may do `action` to this gown now.

@@ -105,7 +105,9 @@ test "a long queue is shown in full" with scenarios, test_tabs {
     (room, ann) = (open_workroom(), joined("Ann"))
     for number in 0..110 {
       style_id = room.cutter.send(Server.styles.add(Design { ..aurelia(), name: "No. {number}" }))
-      id = ann.send(Server.orders.place(style_id, Seen.of(aurelia().prices), day("2027-09-04"), ""))
+      id = ann.send(
+        Server.orders.place(style_id, Seen.of(aurelia().listing()), day("2027-09-04"), "")
+      )
       room.measure(id, body(90, 70, 98))
       ann.send(Server.fittings.confirm(seen(ann, id)))
     }

@@ -1,4 +1,5 @@
 // An order keeps the silhouette, neckline and shade that its bride was shown.
+import calls { Seen }
 import test_tabs { becomes_true, BrowserTab, css }
 import server/scenarios { checkpoint, TestClient }
 import ./account { joined }
@@ -6,6 +7,7 @@ import ./cutting
 import ./main { play }
 import ./notices { mail_to }
 import ./orders
+import ./samples { aria, day }
 import ./workroom { ann_in_aria, seen, Workroom }
 
 fn open_order_form(room: Workroom, bride: TestClient) -> BrowserTab {
@@ -24,6 +26,7 @@ test "a new look is for new orders only" with scenarios, test_tabs {
   play(() => {
     (room, ann, id) = ann_in_aria()
     (since, editor) = (checkpoint(), room.cutter.open_tab("/styles/{room.style_id}/edit"))
+    expect editor.has_text(css("form"), "is for new orders only. It puts no gown on hold and sends")
     editor.type("Silhouette", "mermaid")
     editor.type("Shade", "blush")
     editor.click("Save")
@@ -59,5 +62,36 @@ test "Order is stopped once if the look changes while the form is open" with sce
     expect tab.has_text(css("form"), "has changed since")
     tab.click("Order Aria")
     expect_look(tab, "Sheath · V-neck · Ivory")
+  })
+}
+
+test "an order for a look that's no longer listed is refused" with scenarios {
+  play(() => {
+    (room, bo) = (ann_in_aria().0, joined("Bo"))
+    var listed = aria()
+    match each(0..3) {
+      0 => listed.look.silhouette = :mermaid
+      1 => listed.look.neckline = :v_neck
+      else => listed.look.shade = :blush
+    }
+
+    room.edit_style(design => { design.look = listed.look })
+    wedding = day("2027-09-04")
+    expect bo.send(
+      Server.orders.place(room.style_id, Seen.of(aria().listing()), wedding, "")
+    ) fails e and e.message.contains("changed since you saw it")
+    expect bo.send(Server.orders.list()).is_empty()
+
+    id = bo.send(Server.orders.place(room.style_id, Seen.of(listed.listing()), wedding, ""))
+    expect bo.send(Server.orders.one(id)).summary.look == listed.look
+  })
+}
+
+test "a new name shows on an order, which keeps its look" with scenarios {
+  play(() => {
+    (room, ann, id) = ann_in_aria()
+    room.edit_style(design => { (design.name, design.look.shade) = ("Arietta", :blush) })
+    shown = ann.send(Server.orders.one(id)).summary
+    expect shown.style == "Arietta" and shown.look == aria().look
   })
 }

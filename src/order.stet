@@ -3,6 +3,7 @@ import time
 import ../share/chart { Chart }
 import ../share/pricing { Prices }
 import ../share/sizing
+import ../share/style { Look }
 import ./quotes
 import ./quotes { Fitting, Quote }
 
@@ -19,10 +20,12 @@ pub type Answer = unanswered | confirmed(Quote) | questioned(Question)
 
 pub type Stage = uncut | cut | ready | canceled
 
-// `prices` are those that were listed when the bride ordered, and `fitting` is the latest one.
+// `look` and `prices` are those that were listed when the bride ordered, and `fitting` is the
+// latest one. An order from an earlier release has no `look`, so read `Gown.look` instead.
 pub data Order {
   email: Text,
   style_id: Text,
+  look: Look? = none,
   prices: Prices,
   wedding: time.Date,
   wishes: Note,

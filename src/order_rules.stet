@@ -23,6 +23,12 @@ pub fn keeps_listed_prices(db: State, was: Private<Order>?, now: Private<Order>?
     and order.prices == inside(earlier).prices
 }
 
+pub fn keeps_listed_look(db: State, was: Private<Order>?, now: Private<Order>?) -> Bool {
+  order = inside(now else return true)
+  earlier = was else return db.styles.get(order.style_id)?.design.look == order.look
+  order.look == inside(earlier).look
+}
+
 pub fn starts_with_listed_style(db: State, was: Private<Order>?, now: Private<Order>?) -> Bool {
   order = inside(now else return true)
   was is not none or db.styles.get(order.style_id)?.is_retired == false

@@ -6,7 +6,7 @@ import server/private_rows { Private }
 import server/saved_state
 import ../share/chart { Chart }
 import ../share/pricing { Prices }
-import ../share/style { Look }
+import ../share/style { Listing, Look }
 import ./access
 import ./account
 import ./gown
@@ -32,7 +32,7 @@ fn summary(db: State, of: Gown) -> Summary {
     id: of.id,
     bride: account.name_of(db, of.bride_id),
     style: of.design.name,
-    look: of.design.look,
+    look: of.look,
     wedding: of.order.wedding,
     terms: of.terms(),
   }
@@ -88,6 +88,8 @@ pub data Details {
 }
 
 export query one(user: User, db: State, id: Text) -> Details {
+  claim if succeeds { is_as_saved(db, result.summary) and result.summary.id == id }
+
   found = gown.find(db, user, id)
   Details {
     summary: summary(db, found),
@@ -108,17 +110,18 @@ export mutation place(
   edit db: State,
   edit tx: Tx,
   style_id: Text,
-  seen_prices: Seen<Prices>,
+  seen: Seen<Listing>,
   wedding: time.Date,
   wishes: Note,
 ) -> Text {
   // Gowns for the same day are queued by their ids, and it's `new_id` that makes those in order.
   claim if succeeds { saved_state.Tx.new_id returned result }
 
-  // She orders at the prices that she was shown.
+  // She orders the look and the prices that she was shown.
   claim if succeeds {
     gown.saved(db, result) is some(placed)
-      and placed.order.prices == seen_prices.value
+      and placed.look == seen.value.look
+      and placed.order.prices == seen.value.prices
       and placed.order.style_id == style_id
       and placed.order.wedding == wedding
   }
@@ -129,7 +132,8 @@ export mutation place(
     fail calls.invalid("This style has been retired, so it can't be ordered.")
   }
 
-  seen_prices.check_unchanged(style.design.prices)
+  listing = style.design.listing()
+  seen.check_unchanged(listing)
   check_wedding(wedding, tx.now)
   hers = access.orders(db, user)
   quotas.check_room_for_an_order(hers)
@@ -138,7 +142,7 @@ export mutation place(
   }
 
   email = tx.members.get(user.id)?.name else panic("she is signed in")
-  order = Order { email, style_id, prices: style.design.prices, wedding, wishes }
+  order = Order { email, style_id, look: listing.look, prices: listing.prices, wedding, wishes }
   id = tx.new_id()
   db.orders.insert(id, Private(user.id, order))
   history.record(edit db, edit tx, id, user.id, :placed)
@@ -225,7 +229,7 @@ spec fn is_as_saved(db: State, shown: Summary) -> Bool {
   gown.saved(db, shown.id) is some(found)
     and shown.bride == (db.names.row(found.bride_id) else "")
     and shown.style == found.design.name
-    and shown.look == found.design.look
+    and shown.look == found.look
     and shown.wedding == found.order.wedding
     and shown.terms.id == shown.id
     and gown.is_current(db, shown.terms)

@@ -31,7 +31,7 @@ test "a wedding is from today to five years ahead" with scenarios {
     _ = room.bride("Bo", wedding: "2032-03-01")
     cy = joined("Cy")
     for (date, reason) in [("2027-02-28", "already passed"), ("2032-03-02", "next five years")] {
-      placing = Server.orders.place(room.style_id, Seen.of(aurelia().prices), day(date), "")
+      placing = Server.orders.place(room.style_id, Seen.of(aurelia().listing()), day(date), "")
       moving = Server.orders.move_date(id, Edit.of(day("2027-03-01"), day(date)))
       expect cy.send(placing) fails e and e.message.contains(reason)
       expect ann.send(moving) fails e and e.message.contains(reason)
@@ -49,14 +49,17 @@ test "a bride orders at the prices that she saw, and keeps them" with scenarios 
 
     room.measure(id, body(90, 70, 96))
     expect offer(ann, id) == "8 for 1825.00"
-    expect room.bride("Bo") fails e and e.message.contains("changed since you saw it")
+    placing =
+      Server.orders.place(room.style_id, Seen.of(aurelia().listing()), day("2027-09-04"), "")
+    expect joined("Bo").send(placing) fails e and e.message.contains("changed since you saw it")
   })
 }
 
 test "staff can't order, and nobody can order a retired style" with scenarios {
   play(() => {
     room = open_workroom()
-    placing = Server.orders.place(room.style_id, Seen.of(aurelia().prices), day("2027-09-04"), "")
+    placing =
+      Server.orders.place(room.style_id, Seen.of(aurelia().listing()), day("2027-09-04"), "")
     expect room.fitter.send(placing) fails e and e.kind is :forbidden
     room.cutter.send(Server.styles.set_retired(room.style_id, true))
     expect joined("Ann").send(placing) fails e and e.message.contains("retired")
@@ -67,7 +70,8 @@ test "a style is ordered again only after the first order is canceled" with scen
   play(() => {
     room = open_workroom()
     (ann, id) = room.bride("Ann")
-    placing = Server.orders.place(room.style_id, Seen.of(aurelia().prices), day("2027-09-04"), "")
+    placing =
+      Server.orders.place(room.style_id, Seen.of(aurelia().listing()), day("2027-09-04"), "")
     expect ann.send(placing) fails e and e.message == "You already have this style on order."
     ann.send(Server.orders.cancel(seen(ann, id)))
     expect terms(ann, id).status is :canceled

@@ -4,8 +4,7 @@ import calls { Edit, Seen }
 import time
 import server/backend { Tx, User }
 import ../share/chart { Measurements }
-import ../share/pricing { Prices }
-import ../share/style { Design }
+import ../share/style { Design, Listing }
 import ./access
 import ./account
 import ./cutting
@@ -236,7 +235,7 @@ pub fn ordering_reveals_nothing(
   edit tx: Tx,
   edit other_tx: Tx,
   style_id: Text,
-  prices: Seen<Prices>,
+  seen: Seen<Listing>,
   wedding: time.Date,
   wishes: Note,
 ) -> ProofOnly<Bool> fails nothing {
@@ -244,10 +243,9 @@ pub fn ordering_reveals_nothing(
   claim result
 
   proof same_orders(bride, db, other)
-  here = outcome(() => orders.place(caller, edit db, edit tx, style_id, prices, wedding, wishes))
-  there = outcome(
-    () => orders.place(caller, edit other, edit other_tx, style_id, prices, wedding, wishes)
-  )
+  here = outcome(() => orders.place(caller, edit db, edit tx, style_id, seen, wedding, wishes))
+  there =
+    outcome(() => orders.place(caller, edit other, edit other_tx, style_id, seen, wedding, wishes))
   prove if caller.id == bride.id { (here is :refused(_)) == (there is :refused(_)) }
   prove if caller.id == bride.id { identical(here, there) }
   prove differ_only_in_others(bride, db, other) by { cases caller.id == bride.id }

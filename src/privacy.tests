@@ -92,7 +92,8 @@ test "nor that another has ordered at all" with scenarios {
   two_worlds.run(play, worlds => {
     room = open_workroom()
     (ann, (bo, _)) = (joined("Ann"), room.confirmed_bride("Bo"))
-    placing = Server.orders.place(room.style_id, Seen.of(aurelia().prices), day("2027-05-29"), "")
+    placing =
+      Server.orders.place(room.style_id, Seen.of(aurelia().listing()), day("2027-05-29"), "")
     _ = worlds.secretly(owner: ann, outsiders: [copy bo, anonymous()], () => ann.post_call(placing))
     try_to_edit_the_style(room, bo)
   })

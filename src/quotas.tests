@@ -9,7 +9,9 @@ import ./samples { aurelia, body, day }
 import ./workroom { open_workroom, seen, terms, Workroom }
 
 fn place(room: Workroom, bride: TestClient) -> Text {
-  bride.send(Server.orders.place(room.style_id, Seen.of(aurelia().prices), day("2027-09-04"), ""))
+  bride.send(
+    Server.orders.place(room.style_id, Seen.of(aurelia().listing()), day("2027-09-04"), "")
+  )
 }
 
 fn move_date(person: TestClient, id: Str) {

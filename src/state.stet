@@ -4,7 +4,7 @@ import server/members
 import server/private_rows { Private }
 import server/saved_state
 import server/store
-import ../share/style { Design }
+import ../share/style { Design, Look }
 import ./history { Event }
 import ./history_rules
 import ./order { Order }
@@ -16,7 +16,22 @@ import ./roles { Role }
 pub type UserName = Text
   where not it.is_blank() and it.char_count() <= 100, "Enter a name of up to 100 characters."
 
-pub data Style { design: Design, is_retired: Bool = false }
+// `first_look` never changes. It's the look of any order that was saved with none of its own.
+pub data Style { design: Design, first_look: Look, is_retired: Bool = false }
+
+pub fn Style.new(design: Design) -> Style { Style { design, first_look: design.look } }
+
+pub Style is store.Row {
+  version = 2
+
+  fn upgrade(take old: StyleV1) -> Style {
+    Style { design: old.design, first_look: old.design.look, is_retired: old.is_retired }
+  }
+}
+
+// A style from before orders kept their looks.
+data StyleV1 { design: Design, is_retired: Bool = false }
+pub StyleV1 is store.Row
 
 pub data OrderIndexes { bride: store.Index<Text> }
 
@@ -89,6 +104,13 @@ pub State is saved_state.Stored {
     kept_styles_stay = tx.keeps_rule("a style is retired, and never removed", styles_stay)
     proved require kept_styles_stay
 
+    first_looks = styles.all_changes(before.styles, (_, was, now) => {
+      was is none or now?.first_look == was?.first_look
+    })
+
+    kept_first_looks = tx.keeps_rule("a style keeps the look of its older orders", first_looks)
+    proved require kept_first_looks
+
     only_own = orders.all_changes(before.orders, (_, was, now) => {
       order_rules.is_own_or_by_staff(tx, was, now)
     })
@@ -104,6 +126,13 @@ pub State is saved_state.Stored {
     kept_prices =
       tx.keeps_rule("an order keeps its bride, its style and the prices that were listed", prices)
     proved require kept_prices
+
+    looks = orders.all_changes(before.orders, (_, was, now) => {
+      order_rules.keeps_listed_look(after, was, now)
+    })
+
+    kept_looks = tx.keeps_rule("an order keeps the look that was listed", looks)
+    proved require kept_looks
 
     listed = orders.all_changes(before.orders, (_, was, now) => {
       order_rules.starts_with_listed_style(after, was, now)

@@ -1,6 +1,7 @@
 // These tests break each rule in `State.rules` on purpose. The mutations never do, so nothing else
 // would notice if a rule were weakened or removed.
 import ../share/chart { Girth }
+import ../share/style { Look }
 import ./history { Event, Happening, Measuring }
 import ./order { Question, Stage }
 import ./quotes { Fitting, Quote }
@@ -22,7 +23,7 @@ test "only staff can set someone else's name" {
 
 test "only a cutter lists or changes a style" {
   role = each(Role.all)
-  broken = broken_rule(State {}, "cy", role, db => db.styles.put("s", Style { design: aurelia() }))
+  broken = broken_rule(State {}, "cy", role, db => db.styles.put("s", Style(aurelia())))
   expect (broken is none) == (role is :cutter | :admin)
 }
 
@@ -30,6 +31,7 @@ fn new_order() -> Order {
   Order {
     email: "ann@example.com",
     style_id: "s",
+    look: aurelia().look,
     prices: aurelia().prices,
     wedding: day("2027-09-04"),
     wishes: "",
@@ -39,7 +41,7 @@ fn new_order() -> Order {
 // A State with one style, and this order as Ann's.
 fn with_order(order: Order) -> State {
   var db = State {}
-  db.styles.put("s", Style { design: aurelia() })
+  db.styles.put("s", Style(aurelia()))
   db.orders.put("1", Private("ann", order))
   db
 }
@@ -108,6 +110,30 @@ test "an order keeps its bride, its style and the prices that were listed" {
   expect broken_by_placing("bo", :bride, "bo", free, by("bo", :placed)) == rule
   expect broken_by("ann", :bride, new_order(), free) == rule
   expect broken_by("ann", :bride, new_order(), Order { ..new_order(), style_id: "t" }) == rule
+}
+
+test "an order keeps the look that was listed" {
+  (rule, listed) = ("an order keeps the look that was listed", aurelia().look)
+  look: Look? = each(
+    some(Look { ..listed, silhouette: :sheath }),
+    some(Look { ..listed, neckline: :bateau }),
+    some(Look { ..listed, shade: :blush }),
+    none,
+  )
+  other = Order { ..new_order(), look }
+  expect broken_by_placing("bo", :bride, "bo", other, by("bo", :placed)) == rule
+  expect broken_by("al", :admin, new_order(), other) == rule
+  expect broken_by("al", :admin, other, new_order()) == rule
+}
+
+test "a style keeps the look of its older orders" {
+  (before, first) = (with_order(new_order()), Style(aurelia()))
+  var blush = aurelia()
+  blush.look.shade = :blush
+  restyled = Style { ..first, design: blush }
+  expect broken_rule(before, "cy", :cutter, db => db.styles.put("s", restyled)) is none
+  expect broken_rule(before, "cy", :cutter, db => db.styles.put("s", Style(blush)))
+    == "a style keeps the look of its older orders"
 }
 
 test "a retired style isn't ordered, but its orders carry on" {

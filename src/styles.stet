@@ -30,7 +30,7 @@ export mutation add(user: User, edit db: State, edit tx: Tx, design: Design) -> 
   access.check_can_cut(user)
   id = tx.new_id()
   check_name_is_free(db, id, design.name)
-  db.styles.insert(id, Style { design })
+  db.styles.insert(id, Style(design))
   id
 }
 

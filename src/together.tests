@@ -73,7 +73,8 @@ test "an order is placed once, even if it's sent again after the server is kille
     room = open_workroom()
     ann = joined("Ann")
     same_call = ann.with_header("idempotency-key", "k1")
-    placing = Server.orders.place(room.style_id, Seen.of(aurelia().prices), day("2027-09-04"), "")
+    placing =
+      Server.orders.place(room.style_id, Seen.of(aurelia().listing()), day("2027-09-04"), "")
     id = same_call.send(placing)
     kill()
     start([])

@@ -24,14 +24,15 @@ pub fn open_workroom(design: Design = aurelia()) -> Workroom {
 // Returns a new bride, and the id of her order.
 pub fn Workroom.bride(self, name: Str, wedding: Str = "2027-09-04") -> (TestClient, Text) {
   bride = joined(name)
-  id = bride.send(Server.orders.place(@style_id, Seen.of(aurelia().prices), day(wedding), ""))
+  shown = Seen.of(bride.send(Server.styles.one(@style_id)).design.listing())
+  id = bride.send(Server.orders.place(@style_id, shown, day(wedding), ""))
   (bride, id)
 }
 
 // Lists a copy of Aurelia under another name, and returns the id of her order for it.
 pub fn Workroom.another_gown(self, bride: TestClient, name: StyleName) -> Text {
   style_id = @cutter.send(Server.styles.add(Design { ..aurelia(), name }))
-  bride.send(Server.orders.place(style_id, Seen.of(aurelia().prices), day("2027-09-04"), ""))
+  bride.send(Server.orders.place(style_id, Seen.of(aurelia().listing()), day("2027-09-04"), ""))
 }
 
 pub fn Workroom.measure(self, id: Str, measured: Measurements) {
@@ -50,8 +51,8 @@ pub fn Workroom.confirmed_bride(
   (bride, id)
 }
 
-// Where the owner's cases start. Returns Ann, who has confirmed Aria in size 8 at $1,825, and the id
-// of her order. Her mail has all been sent.
+// Where the owner's cases start. Returns Ann, who has confirmed Aria in size 8 at $1,825, and the
+// id of her order. Her mail has all been sent.
 pub fn ann_in_aria() -> (Workroom, TestClient, Text) {
   room = open_workroom(design: aria())
   (ann, id) = room.bride("Ann")

@@ -67,7 +67,7 @@ def confirm_gown(admin, bride, number):
     order = bride(
         "orders/place",
         style_id=admin("styles/add", design=style),
-        seen_prices=style["prices"],
+        seen={"look": style["look"], "prices": style["prices"]},
         wedding=str(wedding),
         wishes="",
     )

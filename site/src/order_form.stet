@@ -6,7 +6,7 @@ import ../../src/styles { ListedStyle }
 import ./layout { Field }
 
 pub view OrderForm(style: ListedStyle) {
-  live decision = calls.deciding_on(style.design.prices)
+  live decision = calls.deciding_on(style.design.listing())
 
   <form
     class="card"

@@ -15,6 +15,9 @@ pub view DesignFields(edit design: Draft<Design>) {
       <Field label="Name" value={edit @design.name} required autocomplete="off"/>
       <div><label>"Description" <textarea value={edit @design.description}></textarea></label></div>
       <LookFields look={edit @design.look}/>
+      <p class="muted">
+        "A new silhouette, neckline or shade is for new orders only. It puts no gown on hold and sends no email."
+      </p>
     </div>
   </div>
   <div class="card stack">

@@ -1,42 +1,10 @@
 #!/usr/bin/env python3
 """Takes 500 gowns with the largest chart through the built server, retypes the charts, restarts it,
 and reads the queue."""
-import datetime, http.cookiejar, json, os, re, subprocess, time, urllib.error, urllib.request
+import datetime, re, time
+from serving import SETTINGS, new_person, start, wait_for, wait_until_serving
 
 GOWNS = 500
-URL = os.environ["URL"]
-SETTINGS = {"ADMIN_EMAIL": "admin@example.com", "ADMIN_PASSWORD": "a-long-password", "SMTP": "log"}
-
-
-def wait_for(find):
-    for _ in range(300):
-        try:
-            if found := find():
-                return found
-        except urllib.error.URLError:
-            pass
-        time.sleep(0.1)
-    raise TimeoutError(open("log").read()[-2000:])
-
-
-def start():
-    log = open("log", "a")
-    return subprocess.Popen([os.environ["PROGRAM"]], env=os.environ | SETTINGS, stdout=log, stderr=log)
-
-
-def wait_until_serving():
-    wait_for(lambda: urllib.request.urlopen(f"{URL}/healthz"))
-
-
-def new_person():
-    browser = urllib.request.build_opener(urllib.request.HTTPCookieProcessor(http.cookiejar.CookieJar()))
-
-    def call(export, **arguments):
-        headers = {"content-type": "application/json", "origin": URL}
-        request = urllib.request.Request(f"{URL}/_calls/{export}", json.dumps(arguments).encode(), headers)
-        return json.loads(browser.open(request).read() or "null")
-
-    return call
 
 
 def join(person):

@@ -1,0 +1,49 @@
+#!/usr/bin/env python3
+"""Opens the data of the last release that saved no looks and no holds, and edits its style.
+
+That release wrote old_data.tar.gz. Ann, Bo and Cy each confirmed Aria, an ivory sheath: Ann and Cy
+in size 8, and Bo in size 10. Cy's was cut. Size 8's waist then went from 68 to 69, which put Ann's
+on hold. A second style, Wren, was retired."""
+import copy, pathlib, tarfile
+from serving import SETTINGS, new_person, start, wait_until_serving
+
+IVORY_SHEATH = {"silhouette": "sheath", "neckline": "bateau", "shade": "ivory"}
+
+
+def edit_aria(admin, shade):
+    aria = admin("styles/list")[0]
+    now = copy.deepcopy(aria["design"])
+    now["look"]["shade"] = shade
+    admin("styles/update", id=aria["id"], design={"was": aria["design"], "now": now})
+
+
+def expect_orders_as_they_were(admin):
+    orders = admin("orders/list")
+    statuses = [(order["bride"], order["terms"]["status"]) for order in orders]
+    assert statuses == [("Ann", "to_reconfirm"), ("Bo", "confirmed"), ("Cy", "cut")], statuses
+    assert [order["look"] for order in orders] == [IVORY_SHEATH] * 3, orders
+
+
+with tarfile.open(pathlib.Path(__file__).with_name("old_data.tar.gz")) as archive:
+    archive.extractall("data")
+
+server = start()
+try:
+    wait_until_serving()
+    admin = new_person()
+    admin("account/sign_in", email=SETTINGS["ADMIN_EMAIL"], password=SETTINGS["ADMIN_PASSWORD"])
+    expect_orders_as_they_were(admin)
+    assert [style["is_retired"] for style in admin("styles/list")] == [False, True]
+    edit_aria(admin, "blush")
+    expect_orders_as_they_were(admin)
+
+    server.kill()
+    server.wait()
+    server = start()
+    wait_until_serving()
+    expect_orders_as_they_were(admin)
+    edit_aria(admin, "champagne")
+    expect_orders_as_they_were(admin)
+finally:
+    server.kill()
+    server.wait()

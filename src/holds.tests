@@ -1,14 +1,15 @@
 // Which edits of a chart put a gown on hold, with the cutter working in the real editor.
 import test_tabs { BrowserTab, css }
 import server/scenarios { checkpoint, TestClient, wait }
-import ../share/chart { Cm, Measurements, SizeName }
+import ../share/chart { Cm, Girth, Measurements, SizeName }
 import ./cutting
 import ./fittings
+import ./history
 import ./main { play }
 import ./notices { mail_to }
 import ./quotes { Quote }
 import ./samples { body }
-import ./workroom { offer, open_workroom, seen, terms, Workroom }
+import ./workroom { ann_in_aria, offer, open_workroom, seen, terms, Workroom }
 
 fn open_editor(room: Workroom) -> BrowserTab {
   room.cutter.open_tab("/styles/{room.style_id}/edit")
@@ -151,6 +152,77 @@ test "a custom pattern stays confirmed until a size will do" with scenarios {
     expect terms(ann, id).status is :confirmed and offer(ann, id) == "custom for 2250.00"
     room.edit_style(design => { design.chart.sizes[0].fits.hips = 104 })
     expect terms(ann, id).status is :to_reconfirm and offer(ann, id) == "6 for 1800.00"
+  })
+}
+
+// ## A hold waits for its bride
+
+fn set_waist_of_size_8(room: Workroom, waist: Girth) {
+  room.edit_style(design => { design.chart.sizes[0].fits.waist = waist })
+}
+
+fn queue(room: Workroom) -> List<Text> {
+  room.cutter.send(Server.cutting.bench()).to_cut.map(it => it.bride)
+}
+
+// Who made each edit that the order's history says put it on hold.
+fn holds_in_history(ann: TestClient, id: Str) -> List<Text> {
+  entries = ann.open_tab("/orders/{id}").texts(css("#history li"))
+  entries.filter_map(entry => {
+    rest = try entry.strip_prefix("Put on hold by a change to the size chart")
+    Text(rest.words().list()[0])
+  })
+}
+
+test "undoing an edit leaves a gown on hold until its bride confirms" with scenarios, test_tabs {
+  play(() => {
+    (room, ann, id) = ann_in_aria()
+    (since, old_screen) = (checkpoint(), seen(room.cutter, id))
+    set_waist_of_size_8(room, 69)
+    expect terms(ann, id).status is :to_reconfirm and offer(ann, id) == "8 for 1837.50"
+    set_waist_of_size_8(room, 68)
+    expect terms(ann, id).status is :to_reconfirm and offer(ann, id) == "8 for 1825.00"
+    expect queue(room).is_empty()
+    for screen in [copy old_screen, seen(room.cutter, id)] {
+      expect room.cutter.send(Server.cutting.mark_cut(screen)) fails e
+        and e.message.contains("hasn't confirmed it again")
+    }
+
+    for person in [copy ann, copy room.cutter] {
+      tab = person.open_tab("/orders/{id}")
+      expect tab.texts(css(".terms p, .terms li")) == [
+        "Confirmed before: Size 8 for bust 89.0, waist 67.0, hips 96.0 cm, at $1,825.00",
+        "Now: Size 8 for bust 89.0, waist 67.0, hips 96.0 cm, at $1,825.00",
+        "The size chart was changed again, and nothing differs now from what was confirmed.",
+      ]
+    }
+
+    expect mail_to("Ann", since).size == 1 and holds_in_history(ann, id) == ["Cora"]
+    ann.open_tab("/orders/{id}").click("Confirm measurements and price")
+    expect queue(room) == ["Ann"]
+    expect room.cutter.send(Server.cutting.mark_cut(old_screen)) fails e
+      and e.message.contains("changed since you saw it")
+    room.cutter.send(Server.cutting.mark_cut(seen(room.cutter, id)))
+  })
+}
+
+test "each hold has one email and one entry, and any other edit has none"
+    with scenarios, test_tabs {
+  play(() => {
+    (room, ann, id) = ann_in_aria()
+    since = checkpoint()
+    set_waist_of_size_8(room, 69)
+    expect offer(ann, id) == "8 for 1837.50"
+    ann.send(Server.fittings.confirm(seen(ann, id)))
+
+    (old_terms, old_history) = (terms(ann, id), ann.send(Server.history.of_order(id)))
+    room.edit_style(design => { design.chart.sizes[1].fits.hips = 101 })
+    expect terms(ann, id) == old_terms and ann.send(Server.history.of_order(id)) == old_history
+    expect mail_to("Ann", since).size == 1
+
+    set_waist_of_size_8(room, 70)
+    expect terms(ann, id).status is :to_reconfirm and offer(ann, id) == "8 for 1850.00"
+    expect mail_to("Ann", since).size == 2 and holds_in_history(ann, id) == ["Cora", "Cora"]
   })
 }
 

@@ -10,10 +10,11 @@ from serving import SETTINGS, new_person, start, wait_until_serving
 IVORY_SHEATH = {"silhouette": "sheath", "neckline": "bateau", "shade": "ivory"}
 
 
-def edit_aria(admin, shade):
+def edit_aria(admin, shade, waist):
     aria = admin("styles/list")[0]
     now = copy.deepcopy(aria["design"])
     now["look"]["shade"] = shade
+    now["chart"]["sizes"][0]["fits"]["waist"] = waist
     admin("styles/update", id=aria["id"], design={"was": aria["design"], "now": now})
 
 
@@ -34,7 +35,7 @@ try:
     admin("account/sign_in", email=SETTINGS["ADMIN_EMAIL"], password=SETTINGS["ADMIN_PASSWORD"])
     expect_orders_as_they_were(admin)
     assert [style["is_retired"] for style in admin("styles/list")] == [False, True]
-    edit_aria(admin, "blush")
+    edit_aria(admin, "blush", waist=68)
     expect_orders_as_they_were(admin)
 
     server.kill()
@@ -42,8 +43,18 @@ try:
     server = start()
     wait_until_serving()
     expect_orders_as_they_were(admin)
-    edit_aria(admin, "champagne")
-    expect_orders_as_they_were(admin)
+    for waist in [70, 68]:
+        edit_aria(admin, "champagne", waist)
+        expect_orders_as_they_were(admin)
+
+    # None of these edits put her gown on hold, so none is in its history, or was mailed to her.
+    order = admin("orders/list")[0]
+    assert len(admin("history/of_order", id=order["id"])) == 3
+    ann = new_person()
+    ann("account/sign_in", email="ann@example.com", password="another-password")
+    ann("fittings/confirm", seen=order["terms"])
+    assert [gown["bride"] for gown in admin("cutting/bench")["to_cut"]] == ["Ann", "Bo"]
+    assert "ann@example.com" not in open("log").read()
 finally:
     server.kill()
     server.wait()

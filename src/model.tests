@@ -54,7 +54,8 @@ data ModelGown {
   fitting_number: Int = 1,
   agreed: Agreement? = Agreement { fitting_number: 1, is_custom: false },
   is_questioned: Bool = false,
-  end: Act? = none,  // a cut, ready or cancel
+  has_been_held: Bool = false,  // by a chart, since she last confirmed
+  end: Act? = none,             // a cut, ready or cancel
   history: List<Text> = ["placed", "measured", "confirmed"],
   mail: List<Text> = [],
 }
@@ -72,7 +73,7 @@ fn ModelGown.place(self, is_tight: Bool) -> Place {
 
   if @is_questioned { return :to_measure }
   agreed = @agreed else return :to_confirm
-  if agreed == @offer(is_tight) { :to_cut } else { :on_hold }
+  if agreed == @offer(is_tight) and not @has_been_held { :to_cut } else { :on_hold }
 }
 
 fn ModelGown.allows(self, act: Act, is_tight: Bool) -> Bool {
@@ -95,7 +96,7 @@ fn ModelGown.apply(edit self, act: Act, is_tight: Bool) {
       @mail.push("Your measurements")
     }
     :confirm => {
-      (@agreed, @is_questioned) = (some(@offer(is_tight)), false)
+      (@agreed, @is_questioned, @has_been_held) = (some(@offer(is_tight)), false, false)
       @history.push("confirmed")
     }
     :question => {
@@ -205,6 +206,8 @@ fn compare(steps: [Step]) {
 
         for edit gown in model {
           if gown.place(not is_tight) is :to_cut and gown.place(is_tight) is :on_hold {
+            gown.has_been_held = true
+            gown.history.push("held")
             gown.mail.push("We've revised")
           }
         }
@@ -256,7 +259,8 @@ test "it agrees on a season that has every step, and a refusal of each" with sce
     :act(:cy, :move(:may)), :act(:zoe, :confirm), :act(:zoe, :ready),
     :measure_and_confirm(:bo, :exact),
     :change_limits, :act(:zoe, :cut), :act(:cy, :confirm), :change_limits, :crash,
-    :act(:zoe, :cut), :act(:zoe, :cancel), :act(:zoe, :measure(:exact)), :act(:zoe, :move(:may)),
+    :act(:zoe, :cut), :act(:zoe, :confirm), :act(:zoe, :cut), :act(:zoe, :cancel),
+    :act(:zoe, :measure(:exact)), :act(:zoe, :move(:may)),
     :act(:zoe, :ready),
     :act(:zoe, :move(:september)), :act(:bo, :question), :act(:bo, :question),
     :act(:bo, :measure(:fuller)), :act(:cy, :cancel), :restyle(Bride.zoe.look()),

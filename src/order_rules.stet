@@ -107,7 +107,7 @@ pub fn is_cut_before_ready(was: Private<Order>?, now: Private<Order>?) -> Bool {
 
 // Whether the bride has confirmed the latest measurements, with the size and price that they call
 // for. This doesn't ask `Order.status`, so that a slip there can't get past the rules too.
-fn is_up_to_date(db: State, order: Order) -> Bool {
+pub fn is_up_to_date(db: State, order: Order) -> Bool {
   style = db.styles.get(order.style_id) else return false
   fitting = order.fitting else return false
   order.answer == :confirmed(quotes.quote(style.design.chart, order.prices, fitting))

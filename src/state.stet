@@ -9,6 +9,7 @@ import ./history { Event }
 import ./history_rules
 import ./order { Order }
 import ./order_rules
+import ./queue_rules
 import ./roles
 import ./roles { Role }
 
@@ -198,6 +199,22 @@ pub State is saved_state.Stored {
       orders.all_changes(before.orders, (_, was, now) => order_rules.is_cut_before_ready(was, now))
     kept_in_turn = tx.keeps_rule("a gown is cut before it's ready", in_turn)
     proved require kept_in_turn
+
+    by_confirming = orders.all_changes(before.orders, (_, was, now) => {
+      queue_rules.joins_by_confirming(before, after, tx, was, now)
+    })
+
+    kept_by_confirming =
+      tx.keeps_rule("a gown joins the queue only by its bride's confirming it", by_confirming)
+    proved require kept_by_confirming
+
+    only_holds = styles.all_changes(before.styles, (id, was, now) => {
+      queue_rules.keeps_its_chart(was, now) or queue_rules.only_holds_gowns(before, after, id)
+    })
+
+    kept_only_holds =
+      tx.keeps_rule("a new chart queues no gown, and holds none without an entry", only_holds)
+    proved require kept_only_holds
 
     history_stays = history.all_old_rows(before.history, _ => false)
     kept_history = tx.keeps_rule("an order's history is never rewritten", history_stays)

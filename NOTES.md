@@ -2,8 +2,7 @@
 
 ## Open questions about the spec
 
-1. **Should a chart's edit be able to take a gown off hold?** Today it can, by giving back the size that she confirmed. It may then be cut, though her email said that it wouldn't be until she confirmed again. It could wait for her instead.
-2. **Who may enable an account, or withdraw an invitation?** Today it's anyone of a higher role. So a cutter can let back in a fitter whom an admin has disabled, who then sees every bride's measurements again. That could be for admins alone.
+1. **Who may enable an account, or withdraw an invitation?** Today it's anyone of a higher role. So a cutter can let back in a fitter whom an admin has disabled, who then sees every bride's measurements again. That could be for admins alone.
 
 ## Rules that must always hold
 
@@ -22,7 +21,8 @@ Who may see and do what:
 - If sizes tie, the one that's let out least is suggested, since taking in is safer work. After that, it's the one that's listed first.
 - A gown is marked cut only against its latest measurements, size and price, and only while its bride's confirmation of them stands.
 - If a bride is measured again after she has confirmed, her gown is on hold until she confirms the newest set. That's so whichever of her gowns she came in for.
-- Every uncut gown follows its style's present chart and limits. An edit puts a confirmed gown on hold if, and only if, it changes her size, alterations or price. It's then on hold until she confirms again.
+- Every uncut gown follows its style's present chart and limits. An edit puts a confirmed gown on hold if, and only if, it changes her size, alterations or price.
+- A gown on hold returns to the cutter's queue only by its bride's confirming it, whatever the chart does afterward.
 - A size is its name and its three figures, whichever row it's in. If an edit leaves a bride with the same size, or still needing a custom pattern, she gets no email, and a screen that was opened before it can still confirm the gown or mark it cut.
 - Nobody confirms for a bride, not even an admin. She confirms just the measurements, size and price that she was shown.
 - No bride can see another's order or measurements, or change them.
@@ -32,7 +32,7 @@ Who may see and do what:
 - Once a gown is cut, its measurements, size and price never change, and it can't be canceled or cut again.
 - The cutter's queue has every confirmed, uncut gown and no other, with the soonest wedding first.
 - An order is never deleted, and its history is never rewritten.
-- Each order, fitting, answer, new date, cut, finished gown and cancellation is written in the order's history, once, with who did it and when.
+- Each order, fitting, answer, hold by a chart's edit, new date, cut, finished gown and cancellation is written in the order's history, once, with who did it and when.
 
 ## Other rules that a user would notice
 
@@ -47,14 +47,15 @@ Who may see and do what:
 - A bride is emailed a link when she's been measured, when a chart's change puts her gown on hold, and when it's ready. No email has her measurements.
 - A fitter's note is shown to the bride. Measuring again for a gown always needs a new confirmation of it, even if the figures are the same.
 - A fitting also replaces the figures on her other uncut gowns, if theirs differ. Each gets an entry in its history and an email, but not the fitter's note. One that hasn't been measured still waits for a fitter.
-- An order on hold shows its bride and staff what she confirmed before, and what she's offered now. If both name a size, it lists each point whose alteration differs, as it was and as it is. If she was measured again and nothing differs, it says so.
+- An order on hold shows its bride and staff what she confirmed before, and what she's offered now. If both name a size, it lists each point whose alteration differs, as it was and as it is. If nothing differs, because she was measured again or the chart was put back, it says so, and still asks her to confirm.
 - A change to a style's name or description shows on its orders too, and doesn't undo a confirmation.
 - A new silhouette, neckline or shade is for new orders only. It holds no gown and sends no email, and the style editor says so.
 - An order is refused if the style's look or prices changed while its form was open.
 - An order from before orders kept their looks has the one that its style had at that upgrade.
 - If a size's name is typed again with only stray spaces added or removed, it keeps its saved spelling, and no gown goes on hold.
 - Reordering a chart can change a bride's size, and so put her gown on hold, only if two sizes tie for her in both total alteration and letting out.
-- A gown that a chart's edit put on hold returns to the queue if a later edit gives it back the size that was confirmed.
+- While a gown is on hold, further edits of its chart send no email and add nothing to its history.
+- A gown that was on hold before holds were saved waits for its bride too. Its history has no entry for that hold, since who made the edit wasn't saved.
 - A retired style can't be ordered, and brides no longer see it in the collection. Orders for it carry on.
 - Lengths are in centimeters to one decimal place, and prices are in US dollars. A chart gives the body measurements that each size fits, so no ease is added.
 - A measurement is from 40 to 250 cm, which catches most that are typed in inches. A limit on taking in or letting out is from 0 to 30 cm.

@@ -10,8 +10,7 @@ import ./orders { is_queue_of, queue, Summary }
 import ./roles
 import ./state { State }
 
-// `on_hold` has the gowns that have changed since they were confirmed, and `sewing` those that are
-// cut.
+// `on_hold` has the gowns that have to be confirmed again, and `sewing` those that are cut.
 pub data Bench { to_cut: List<Summary>, on_hold: List<Summary>, sewing: List<Summary> }
 
 export query bench(user: User, db: State) -> Bench {
@@ -25,6 +24,7 @@ export query bench(user: User, db: State) -> Bench {
     every it in result.to_cut {
       gown.saved(db, it.id) is some(found)
         and found.order.stage is :uncut
+        and not found.order.is_held
         and found.order.answer is :confirmed(agreed)
         and found.order.fitting == agreed.fitting
         and it.terms.quote == agreed

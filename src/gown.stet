@@ -84,7 +84,8 @@ pub spec fn is_current(db: State, shown: Terms) -> Bool {
 pub proof fn editing_a_chart(gown: Gown, chart: Chart, fitting: Fitting) {
   require gown.order.fitting == fitting
 
-  spec edited = Gown { ..gown, design: Design { ..gown.design, chart } }
+  spec order = gown.order.after_edit(gown.design.chart, chart)
+  spec edited = Gown { ..gown, order, design: Design { ..gown.design, chart } }
   spec keeps_her_size = is_same_size(
     sizing.suggest(gown.design.chart, fitting.body),
     sizing.suggest(chart, fitting.body),
@@ -94,6 +95,9 @@ pub proof fn editing_a_chart(gown: Gown, chart: Chart, fitting: Fitting) {
   claim if gown.status() is :confirmed {
     if keeps_her_size { edited.status() is :confirmed } else { edited.status() is :to_reconfirm }
   }
+
+  // No edit takes a gown off hold.
+  claim if gown.status() is :to_reconfirm { edited.status() is :to_reconfirm }
 
   // If she keeps her size, she keeps her price and status, and no open screen goes out of date.
   claim if keeps_her_size { edited.terms() == gown.terms() }

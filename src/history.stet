@@ -16,6 +16,7 @@ pub type Happening =
   | measured(Measuring)
   | confirmed(Quote)
   | questioned(Message)
+  | held  // by an edit of its chart
   | moved(time.Date)
   | cut
   | ready

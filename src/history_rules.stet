@@ -5,19 +5,30 @@ import server/private_rows { Private }
 import server/saved_state { Tx }
 import ./history { Event, Happening }
 import ./order { Answer, Order, Question, Stage }
-import ./order_rules { inside }
+import ./order_rules { inside, is_up_to_date }
+import ./queue_rules { is_queued }
 import ./quotes { Fitting }
+import ./state { State }
 
 // The parts of an order that its history follows.
-data Progress { wedding: time.Date, fitting: Fitting?, answer: Answer, stage: Stage }
+data Progress { wedding: time.Date, fitting: Fitting?, answer: Answer, is_held: Bool, stage: Stage }
 
 fn progress_of(stored: Private<Order>?) -> Progress? {
-  Order { wedding, fitting, answer, stage, .. } = inside(try stored)
-  Progress { wedding, fitting, answer, stage }
+  Order { wedding, fitting, answer, is_held, stage, .. } = inside(try stored)
+  Progress { wedding, fitting, answer, is_held, stage }
 }
 
-pub fn needs_an_entry(was: Private<Order>?, now: Private<Order>?) -> Bool {
-  progress_of(now) != progress_of(was)
+// Saving a hold that a gown was already on isn't a step. `before` is the State that `was` is from.
+pub fn needs_an_entry(before: State, was: Private<Order>?, now: Private<Order>?) -> Bool {
+  (earlier, reached) = (progress_of(was), progress_of(now))
+  reached != earlier and (reached != earlier?.after(:held) or is_queued(before, was))
+}
+
+// Whether a new entry that blames the chart is for a queued gown that the chart has now changed.
+pub fn is_a_real_hold(before: State, after: State, id: Str, entry: Private<Event>?) -> Bool {
+  if inside(entry else return true).what is not :held { return true }
+  order = inside(after.orders.get(id) else return false)
+  is_queued(before, before.orders.get(id)) and not is_up_to_date(after, order)
 }
 
 // Whether a new entry says who made this change and when, and all that it did to the order.
@@ -30,7 +41,7 @@ pub fn is_true(tx: Tx, entry: Private<Event>?, was: Private<Order>?, now: Privat
 }
 
 fn Progress.is_new(self) -> Bool {
-  @fitting is none and @answer is :unanswered and @stage is :uncut
+  @fitting is none and @answer is :unanswered and not @is_held and @stage is :uncut
 }
 
 fn Progress.after(self, what: Happening) -> Progress {
@@ -40,12 +51,15 @@ fn Progress.after(self, what: Happening) -> Progress {
     :measured(taken) => Progress {
       ..self,
       fitting: Fitting { number: number + 1, body: taken.body },
+      is_held: @is_held or @answer is :confirmed(_),
     }
-    :confirmed(quote) => Progress { ..self, answer: :confirmed(quote) }
+    :confirmed(quote) => Progress { ..self, answer: :confirmed(quote), is_held: false }
     :questioned(message) => Progress {
       ..self,
       answer: :questioned(Question { fitting_number: number, message }),
+      is_held: false,
     }
+    :held => Progress { ..self, is_held: true }
     :moved(wedding) => Progress { ..self, wedding }
     :cut => Progress { ..self, stage: :cut }
     :ready => Progress { ..self, stage: :ready }

@@ -302,12 +302,13 @@ test "whatever puts a gown on hold, its bride can see how it differs, or that it
     room = open_workroom()
     (ann, id) = room.confirmed_bride("Ann")
     tab = ann.open_tab("/orders/{id}")
-    var agreed = alterations(tab)
+    var agreed = alterations(tab), is_measured_again = false
     for step in [steps.0, steps.1, steps.2, steps.3, steps.4, steps.5] {
       take_step(room, ann, id, step)
+      if step is :measure(_) | :measure_the_same { is_measured_again = true }
       wait(10s)
       if terms(ann, id).status is :confirmed {
-        agreed = alterations(tab)
+        (agreed, is_measured_again) = (alterations(tab), false)
         expect tab.count(css(".terms")) == 0
         continue
       }
@@ -324,7 +325,14 @@ test "whatever puts a gown on hold, its bride can see how it differs, or that it
       lines = tab.texts(css(".terms p"))
       reads_the_same = lines[0].strip_prefix("Confirmed before: ") == lines[1].strip_prefix("Now: ")
       if reads_the_same and changes.is_empty() {
-        expect lines[2..] is [sentence] and sentence.starts_with("You were measured again")
+        expect lines[2..] is [sentence]
+          and sentence.starts_with(
+            if is_measured_again {
+              "You were measured again"
+            } else {
+              "The size chart was changed again"
+            }
+          )
         expect not tab.has_text(css("main"), "has changed")
       } else {
         expect lines.size == 2

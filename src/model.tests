@@ -243,6 +243,7 @@ table kind_of(what: history.Happening) -> Text {
   :measured(_)   => "measured"
   :confirmed(_)  => "confirmed"
   :questioned(_) => "questioned"
+  :held          => "held"
   :moved(_)      => "moved"
   :cut           => "cut"
   :ready         => "ready"

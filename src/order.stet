@@ -22,6 +22,7 @@ pub type Stage = uncut | cut | ready | canceled
 
 // `look` and `prices` are those that were listed when the bride ordered, and `fitting` is the
 // latest one. An order from an earlier release has no `look`, so read `Gown.look` instead.
+// `is_held` says that her confirmation has lapsed, even if the gown has come back to what it was.
 pub data Order {
   email: Text,
   style_id: Text,
@@ -32,12 +33,29 @@ pub data Order {
   fitting: Fitting? = none,
   answer: Answer = :unanswered,
   answer_count: Int = 0,
+  is_held: Bool = false,
   stage: Stage = :uncut,
 }
 
 pub fn Order.set_answer(edit self, answer: Answer) {
   @answer = answer
   @answer_count += 1
+  @is_held = false
+}
+
+pub fn Order.with_fitting(self, fitting: Fitting) -> Order {
+  Order { ..self, fitting, is_held: @is_held or @answer is :confirmed(_) }
+}
+
+// Earlier releases didn't save a hold, so one of theirs rests on the old chart alone. It's saved
+// here, before the new chart can undo it.
+pub fn Order.after_edit(self, old_chart: Chart, new_chart: Chart) -> Order {
+  // A gown is in the queue after an edit only if it was before, and leaves it only by being held.
+  claim (result.status(new_chart) is :confirmed)
+    == (@status(old_chart) is :confirmed and result.is_held == @is_held)
+
+  is_held = @is_held or @status(old_chart) is :to_reconfirm or @status(new_chart) is :to_reconfirm
+  Order { ..self, is_held }
 }
 
 // An uncut gown's size and price are worked out from the style's chart as it is now. So editing a
@@ -67,8 +85,8 @@ pub fn Order.open_question(self) -> Message? {
   if @fitting?.number == question.fitting_number { question.message } else { none }
 }
 
-// An order is `to_reconfirm` if its measurements or its size have changed since they were
-// confirmed.
+// An order is `to_reconfirm`, or on hold, if its measurements or its size have changed at any time
+// since they were confirmed.
 pub type Status =
   | to_measure
   | to_confirm
@@ -80,9 +98,13 @@ pub type Status =
   | canceled
 
 pub fn Order.status(self, chart: Chart) -> Status {
-  // An uncut gown counts as confirmed just when its bride has agreed to the present quote.
+  // An uncut gown counts as confirmed just when its bride has agreed to the present quote, and it
+  // hasn't been put on hold since.
   claim (result is :confirmed)
-    == (@stage is :uncut and @answer is :confirmed(agreed) and @quote(chart) == agreed)
+    == (@stage is :uncut
+      and not @is_held
+      and @answer is :confirmed(agreed)
+      and @quote(chart) == agreed)
 
   // So the cutter is never offered one with old measurements, or a size that can't be made to fit.
   claim if result is :confirmed and @answer is :confirmed(agreed) {
@@ -122,7 +144,7 @@ fn Order.uncut_status(self, chart: Chart) -> Status {
   offered = @quote(chart) else return :to_measure
   if @open_question() is not none { return :questioned }
   agreed = @confirmed_quote() else return :to_confirm
-  if agreed == offered { :confirmed } else { :to_reconfirm }
+  if agreed == offered and not @is_held { :confirmed } else { :to_reconfirm }
 }
 
 pub type Action = measure | confirm | question | mark_cut | mark_ready | move_date | cancel
@@ -137,7 +159,7 @@ pub table wrong_step(status: Status, action: Action) -> Str? {
   _             | :mark_ready                        => "This gown hasn't been cut yet."
   :to_measure   | :confirm or :question or :mark_cut => "No measurements have been taken yet."
   :to_confirm   | :mark_cut                          => "The bride hasn't confirmed her measurements yet."
-  :to_reconfirm | :mark_cut                          => "This gown has changed, and the bride hasn't confirmed it again yet."
+  :to_reconfirm | :mark_cut                          => "This gown is on hold, and the bride hasn't confirmed it again yet."
   :questioned   | :mark_cut                          => "The bride has asked for her measurements to be checked."
   :questioned   | :question                          => "You've already asked for these to be checked."
   :confirmed    | :confirm                           => "You've already confirmed this gown."

@@ -77,6 +77,10 @@ pub fn is_answered_by_bride(tx: Tx, was: Private<Order>?, now: Private<Order>?) 
   answer_of(now) == answer_of(was) or now?.owner == tx.user_id
 }
 
+pub fn keeps_its_hold(was: Private<Order>?, now: Private<Order>?) -> Bool {
+  is_held(now) or not is_held(was)
+}
+
 pub fn confirms_latest(db: State, was: Private<Order>?, now: Private<Order>?) -> Bool {
   order = inside(now else return true)
   order.answer == answer_of(was) or order.answer is not :confirmed(_) or is_up_to_date(db, order)
@@ -89,7 +93,7 @@ pub fn is_marked_by_cutter(tx: Tx, was: Private<Order>?, now: Private<Order>?) -
 pub fn is_cut_as_confirmed(db: State, was: Private<Order>?, now: Private<Order>?) -> Bool {
   order = inside(now else return true)
   if stage_of(was) is not :uncut or order.stage is :uncut | :canceled { return true }
-  order.answer == answer_of(was) and is_up_to_date(db, order)
+  order.answer == answer_of(was) and not is_held(was) and is_up_to_date(db, order)
 }
 
 pub fn stays_settled(was: Private<Order>?, now: Private<Order>?) -> Bool {
@@ -116,6 +120,7 @@ pub fn is_up_to_date(db: State, order: Order) -> Bool {
 fn fitting_of(stored: Private<Order>?) -> Fitting? { inside(try stored).fitting }
 fn wedding_of(stored: Private<Order>?) -> time.Date? { inside(try stored).wedding }
 fn answer_of(stored: Private<Order>?) -> Answer { inside(stored else return :unanswered).answer }
+fn is_held(stored: Private<Order>?) -> Bool { inside(stored else return false).is_held }
 fn stage_of(stored: Private<Order>?) -> Stage { inside(stored else return :uncut).stage }
 
 // main.stet lets only the rules get here, since this reads any bride's rows.

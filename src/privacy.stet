@@ -11,6 +11,7 @@ import ./cutting
 import ./fittings
 import ./gown { Terms }
 import ./history
+import ./holds { ChartEdit }
 import ./order { Message, Note }
 import ./orders
 import ./state { State }
@@ -295,6 +296,26 @@ proof fn same_visit(
 
   require differ_only_in_others(user, db, other) and identical(visit, other_visit)
   require visit.is_saved(db, saved) and other_visit.is_saved(other, other_saved)
+
+  claim differ_only_in_others(user, saved, other_saved)
+}
+
+// And this wherever an edit's holds are.
+proof fn same_holds(
+  user: User,
+  chart_edit: ChartEdit,
+  other_edit: ChartEdit,
+  db: State,
+  other: State,
+  saved: State,
+  other_saved: State,
+) {
+  about differ_only_in_others(user, db, other),
+    chart_edit.is_saved(db, saved),
+    other_edit.is_saved(other, other_saved)
+
+  require differ_only_in_others(user, db, other) and identical(chart_edit, other_edit)
+  require chart_edit.is_saved(db, saved) and other_edit.is_saved(other, other_saved)
 
   claim differ_only_in_others(user, saved, other_saved)
 }

@@ -8,20 +8,20 @@ import ./state { State, Style }
 
 pub fn is_queued(db: State, stored: Private<Order>?) -> Bool {
   order = inside(stored else return false)
-  order.stage is :uncut and is_up_to_date(db, order)
+  order.stage is :uncut and not order.is_held and is_up_to_date(db, order)
 }
 
-pub fn joins_by_confirming(
-  before: State,
-  after: State,
-  tx: Tx,
-  was: Private<Order>?,
-  now: Private<Order>?,
-) -> Bool {
+// Whether this change to an order leaves it out of the queue, or is its bride's answer, or leaves
+// alone all that could put it there.
+pub fn joins_by_confirming(db: State, tx: Tx, was: Private<Order>?, now: Private<Order>?) -> Bool {
   stored = now else return true
-  if not is_queued(after, now) or is_queued(before, was) { return true }
-  earlier = was else return false
-  stored.owner == tx.user_id and inside(stored).answer_count > inside(earlier).answer_count
+  earlier = inside(was else return not is_queued(db, now))
+  order = inside(stored)
+  (stored.owner == tx.user_id and order.answer_count > earlier.answer_count)
+    or (order.fitting == earlier.fitting
+      and order.answer == earlier.answer
+      and order.is_held == earlier.is_held)
+    or not is_queued(db, now)
 }
 
 pub fn keeps_its_chart(was: Style?, now: Style?) -> Bool {
@@ -38,12 +38,16 @@ pub fn only_holds_gowns(before: State, after: State, style_id: Str) -> Bool {
   true
 }
 
-spec fn each_stays_or_is_held(before: State, after: State, style_id: Str) -> Bool {
-  every id: Text { stays_or_is_held(before, after, style_id, id) }
+pub spec fn each_stays_or_is_held(before: State, after: State, style_id: Str) -> Bool {
+  opaque
+
+  every id: Text {
+    if stays_or_is_held(before, after, style_id, id) returns does { does }
+  }
 }
 
 // If this is a gown of that style, it hasn't joined the queue, or left it with no entry.
-fn stays_or_is_held(before: State, after: State, style_id: Str, id: Str) -> Bool {
+pub fn stays_or_is_held(before: State, after: State, style_id: Str, id: Str) -> Bool {
   now = after.orders.get(id) else return true
   if inside(now).style_id != style_id { return true }
   was_queued = is_queued(before, before.orders.get(id))

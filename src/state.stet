@@ -167,6 +167,13 @@ pub State is saved_state.Stored {
     kept_by_bride = tx.keeps_rule("nobody answers for a bride", by_bride)
     proved require kept_by_bride
 
+    holds_wait = orders.all_changes(before.orders, (_, was, now) => {
+      order_rules.keeps_its_hold(was, now) or now?.owner == tx.user_id
+    })
+
+    kept_holds = tx.keeps_rule("only its bride lifts a hold", holds_wait)
+    proved require kept_holds
+
     latest = orders.all_changes(before.orders, (_, was, now) => {
       order_rules.confirms_latest(after, was, now)
     })
@@ -201,7 +208,7 @@ pub State is saved_state.Stored {
     proved require kept_in_turn
 
     by_confirming = orders.all_changes(before.orders, (_, was, now) => {
-      queue_rules.joins_by_confirming(before, after, tx, was, now)
+      queue_rules.joins_by_confirming(after, tx, was, now)
     })
 
     kept_by_confirming =
@@ -228,7 +235,7 @@ pub State is saved_state.Stored {
     proved require kept_hers
 
     recorded = orders.all_changes(before.orders, (id, was, now) => {
-      not history_rules.needs_an_entry(was, now)
+      not history_rules.needs_an_entry(before, was, now)
         or history.count_under(id) == before.history.count_under(id) + 1
     })
 
@@ -241,5 +248,12 @@ pub State is saved_state.Stored {
 
     kept_truthful = tx.keeps_rule("an entry says what was done, by whom and when", truthful)
     proved require kept_truthful
+
+    real_holds = history.all_changes(before.history, (key, _, entry) => {
+      history_rules.is_a_real_hold(before, after, key.0, entry)
+    })
+
+    kept_real_holds = tx.keeps_rule("a chart only holds a queued gown that it changes", real_holds)
+    proved require kept_real_holds
   }
 }

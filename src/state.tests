@@ -187,13 +187,18 @@ fn first_quote() -> Quote {
 }
 
 // The first fitting, with the bride's confirmation of it.
-fn confirmed() -> Order { Order { ..measured(1), answer: :confirmed(first_quote()) } }
+fn confirmed() -> Order {
+  Order { ..measured(1), answer: :confirmed(first_quote()), answer_count: 1 }
+}
+
+fn held() -> Order { Order { ..confirmed(), is_held: true } }
 
 test "nobody answers for a bride" {
   (rule, what) = ("nobody answers for a bride", Happening.confirmed(first_quote()))
   expect broken_by("ann", :bride, measured(1), confirmed(), what: what) is none
   expect broken_by("al", :admin, measured(1), confirmed(), what: what) == rule
   expect broken_by("al", :admin, confirmed(), measured(1)) == rule
+  expect broken_by("al", :admin, held(), confirmed(), what: what) == "only its bride lifts a hold"
 }
 
 test "a bride can only confirm the quote for her latest measurements" {
@@ -219,7 +224,7 @@ test "only a cutter marks a gown cut or ready" {
 test "a gown is cut only to the latest measurements, as confirmed" {
   rule = "a gown is cut only to the latest measurements, as confirmed"
   measured_again = Order { ..measured(2), answer: confirmed().answer }
-  for order in [new_order(), measured(1), measured_again] {
+  for order in [new_order(), measured(1), measured_again, held()] {
     expect broken_by("cy", :cutter, order, Order { ..order, stage: each(:cut, :ready) }) == rule
   }
 
@@ -254,6 +259,54 @@ test "a wedding can be moved until the gown is ready or canceled" {
 test "a gown is cut before it's ready" {
   expect broken_by("cy", :cutter, confirmed(), Order { ..confirmed(), stage: :ready }, what: :ready)
     == "a gown is cut before it's ready"
+}
+
+test "a gown joins the queue only by its bride's confirming it" {
+  (again, what) = (Order { ..confirmed(), answer_count: 2 }, Happening.confirmed(first_quote()))
+  expect broken_by("ann", :bride, held(), again, what: what) is none
+  expect broken_by("ann", :bride, held(), confirmed(), what: what)
+    == "a gown joins the queue only by its bride's confirming it"
+}
+
+// Returns the rule that's broken if the cutter changes the waist of Ann's size, which she confirmed
+// at 70, and takes her order from `was` to `now`.
+fn broken_by_edit(
+  waists: (Girth, Girth),
+  was: Order,
+  now: Order,
+  what: Happening? = none,
+) -> Text? {
+  var before = with_order(was)
+  set_waist(edit before, waists.0)
+  broken_rule(before, "cy", :cutter, db => {
+    set_waist(edit db, waists.1)
+    if now != was {
+      save(edit db, "1", "ann", now, what.map(happening => by("cy", happening)))
+    }
+  })
+}
+
+fn set_waist(edit db: State, waist: Girth) {
+  expect db.styles.update("s", style => { style.design.chart.sizes[1].fits.waist = waist })
+}
+
+test "a new chart queues no gown, and holds none without an entry" {
+  rule = "a new chart queues no gown, and holds none without an entry"
+  expect broken_by_edit((70, 71), confirmed(), held(), what: :held) is none
+  expect broken_by_edit((70, 71), confirmed(), each(confirmed(), held())) == rule
+  expect broken_by_edit((71, 70), held(), held()) is none
+
+  // An earlier release left a gown on hold with nothing saved.
+  expect broken_by_edit((71, 70), confirmed(), confirmed()) == rule
+  expect broken_by_edit((71, 70), confirmed(), held()) is none
+}
+
+test "a chart only holds a queued gown that it changes" {
+  rule = "a chart only holds a queued gown that it changes"
+  expect broken_by_edit((70, 70), confirmed(), held(), what: :held) == rule
+  expect broken_by_edit((71, 72), confirmed(), held(), what: :held) == rule
+  expect broken_by_edit((70, 70), confirmed(), held())
+    == "each step of an order adds one entry to its history"
 }
 
 test "an order's history is never rewritten, and belongs to its bride" {

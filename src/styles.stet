@@ -2,10 +2,11 @@
 import calls { Edit }
 import unicode
 import server/backend { Tx, User }
-import ../share/chart { Chart, ChartSize, SizeName, Sizes }
+import ../share/chart { ChartSize, SizeName, Sizes }
 import ../share/style { Design }
 import ./access
-import ./gown
+import ./holds
+import ./holds { ChartEdit }
 import ./notices
 import ./state { State, Style }
 
@@ -46,8 +47,24 @@ export mutation update(
   var edited = design.over(saved.design)
   edited.chart.sizes = with_saved_spellings(edited.chart.sizes, saved.design.chart.sizes)
   check_name_is_free(db, id, edited.name)
-  tell_brides_put_on_hold(db, user, edit tx, id, edited.chart)
+  entry_id = tx.new_id()
+  chart_edit = ChartEdit {
+    style_id: id,
+    old_chart: saved.design.chart,
+    new_chart: edited.chart,
+    at: tx.now,
+    by_id: tx.user_id,
+    entry_id,
+  }
+
+  held = chart_edit.save_holds(user, edit db)
+  spec with_holds = db
   db.styles.put(id, Style { ..saved, design: edited })
+  proof holds.queues_no_gown(chart_edit, old db, with_holds, db)
+  for hold in held {
+    notices.add(edit tx, hold.bride_id, hold.order_id, :chart_changed)
+  }
+
   edited
 }
 
@@ -60,20 +77,6 @@ fn with_saved_spellings(typed: [ChartSize], saved: [ChartSize]) -> Sizes {
 fn saved_spelling(name: SizeName, saved: [ChartSize]) -> SizeName {
   if saved.any(row => row.name == name) { return name }
   saved.first_where(row => unicode.words(row.name) == unicode.words(name))?.name else name
-}
-
-// Call this before the new chart is saved.
-fn tell_brides_put_on_hold(db: State, user: User, edit tx: Tx, style_id: Str, new_chart: Chart) {
-  // So nothing in an order can stop the edit.
-  claim never fails
-
-  for id in access.order_ids(db, user) {
-    found = gown.find(db, user, id)
-    if found.order.style_id != style_id or found.status() is not :confirmed { continue }
-    if found.order.status(new_chart) is :to_reconfirm {
-      notices.add(edit tx, found.bride_id, found.id, :chart_changed)
-    }
-  }
 }
 
 export mutation set_retired(user: User, edit db: State, id: Text, is_retired: Bool) {

@@ -1,8 +1,8 @@
 // What happens between people, and when the network or the server fails.
-import calls { Seen }
+import calls { Edit, Seen }
 import tasks
 import test_tabs { becomes_true, css }
-import server/scenarios { kill, power_loss, start, TestClient }
+import server/scenarios { Call, kill, power_loss, start, TestClient }
 import ./account { joined, signed_in }
 import ./cutting
 import ./fittings
@@ -12,6 +12,7 @@ import ./order { Status }
 import ./orders
 import ./people { invited }
 import ./samples { aurelia, body, day }
+import ./styles
 import ./workroom { offer, open_workroom, seen, terms }
 
 fn history_size(person: TestClient, id: Str) -> Int {
@@ -65,6 +66,29 @@ test "a confirmation that races a new fitting never covers it" with scenarios {
     }
 
     expect saved[0] != saved[1] and (terms(ann, id).status, offer(ann, id)) == expected
+  })
+}
+
+test "a cut that races an edit and its undoing is saved only if it comes before both"
+    with scenarios {
+  set_time_limit(3m)
+  play(() => {
+    room = open_workroom()
+    (ann, id) = room.confirmed_bride("Ann")
+    var edited = aurelia()
+    edited.chart.sizes[1].fits.waist = 69
+    admin = signed_in("admin")
+    cut = room.cutter.new_call(Server.cutting.mark_cut(seen(ann, id)))
+    change = admin.new_call(Server.styles.update(room.style_id, Edit.of(aurelia(), edited)))
+    undo = admin.new_call(Server.styles.update(room.style_id, Edit.of(edited, aurelia())))
+    racing: List<List<Call>> = [[cut], [change, undo]]
+
+    saved = simulate(
+      only: [],
+      () => tasks.map_index(2, i => racing[i].all(call => call.send().status() < 300)),
+    )
+    expect saved[1] and terms(ann, id).status == if saved[0] { Status.cut } else { :to_reconfirm }
+    expect offer(ann, id) == "8 for 1837.50" and history_size(ann, id) == 4
   })
 }
 

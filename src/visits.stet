@@ -8,6 +8,7 @@ import ./history { Event, Measuring }
 import ./order { Note, Order }
 import ./order_rules { inside }
 import ./quotes { Fitting }
+import ./row_specs { gains_entry, is_row, is_untouched, only_orders_differ }
 import ./state { State }
 
 // `order_id` is the gown that she came in for. Each history that the visit is written in has it
@@ -61,7 +62,7 @@ fn Visit.save_on(self, user: User, edit db: State, id: Text) -> Bool {
   order = access.unlock(user, stored) else panic("a fitter sees every order")
   if not @changes(id, order) { return false }
   fitting = Fitting { number: (order.fitting?.number else 0) + 1, body: @body }
-  db.orders.put(id, Private(@bride_id, Order { ..order, fitting }))
+  db.orders.put(id, Private(@bride_id, order.with_fitting(fitting)))
   db.history.insert((id, @entry_id), Private(@bride_id, @entry_for(id)))
   true
 }
@@ -101,35 +102,6 @@ spec fn Visit.is_saved_on(self, before: State, after: State, id: Text) -> Bool {
     and inside(now).fitting is some(fitting)
     and fitting.number == (inside(was).fitting?.number else 0) + 1
     and identical(fitting.body, @body)
-    and holds(now, @bride_id, Order { ..inside(was), fitting })
-    and after.history.count_in(:under(id)) == before.history.count_in(:under(id)) + 1
-    and before.history.row((id, @entry_id)) is none
-    and after.history.row((id, @entry_id)) is some(entry)
-    and holds(entry, @bride_id, @entry_for(id))
-    and every key: (Text, Text) {
-      if key.0 == id and key.1 != @entry_id {
-        identical(after.history.row(key), before.history.row(key))
-      }
-    }
-}
-
-// The rules' proofs need to know the row's parts, and the privacy proof needs the whole.
-spec fn holds<T: Copy>(stored: Private<T>, owner: Text, row: T) -> Bool {
-  stored.owner == owner
-    and identical(inside(stored), row)
-    and identical(stored, Private(owner, row))
-}
-
-spec fn is_untouched(before: State, after: State, id: Text) -> Bool {
-  identical(after.orders.row(id), before.orders.row(id))
-    and after.history.count_in(:under(id)) == before.history.count_in(:under(id))
-    and every key: (Text, Text) {
-      if key.0 == id { identical(after.history.row(key), before.history.row(key)) }
-    }
-}
-
-spec fn only_orders_differ(before: State, after: State) -> Bool {
-  identical(after, State { ..before, orders: after.orders, history: after.history })
-    and after.orders.has_same_origin(before.orders)
-    and after.history.has_same_origin(before.history)
+    and is_row(now, @bride_id, inside(was).with_fitting(fitting))
+    and gains_entry(before, after, id, @entry_id, @bride_id, @entry_for(id))
 }

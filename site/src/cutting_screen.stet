@@ -23,7 +23,7 @@ view CuttingScreen() at "/cutting" in Shell {
     <section>
       <hgroup>
         <h2>"On hold"</h2>
-        <p>"Don't cut these. Their measurements or size have changed since they were confirmed."</p>
+        <p>"Don't cut these. Each waits for its bride to confirm it again."</p>
       </hgroup>
       <WaitingList orders={@bench.on_hold} label="On hold" id="on-hold"/>
     </section>

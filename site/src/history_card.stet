@@ -24,6 +24,7 @@ fn sentence(what: Happening) -> Text {
     :measured(measuring) => "Measured at {wording.girths(measuring.body)}"
     :confirmed(quote) => "Confirmed: {wording.quote(quote)}"
     :questioned(_) => "Asked for a check"
+    :held => "Put on hold by a change to the size chart"
     :moved(day) => "Wedding moved to {locale.date(day)}"
     :cut => "Cut"
     :ready => "Finished"

@@ -121,6 +121,8 @@ view Comparison(terms: Terms, earlier: Quote?, is_mine: Bool) {
             "She was measured again, and her measurements, size and price are the same as before."
           }
         </p>
+      } else if agreed == quote {
+        <p>"The size chart was changed again, and nothing differs now from what was confirmed."</p>
       }
     } else {
       <p><strong>{wording.quote(quote)}</strong></p>

@@ -77,7 +77,7 @@ view EditStyleScreen(id: Text) at "/styles/{id}/edit" in Shell {
     <DesignFields design={edit @draft}/>
     if @draft.chart.value() != @style.design.chart {
       <p class="alert warning">
-        "Uncut gowns follow the new chart. If that changes a confirmed gown's size or alterations, it goes on hold, and its bride is asked to confirm again."
+        "Uncut gowns follow the new chart. If that changes a confirmed gown's size or alterations, it goes on hold until its bride confirms again, even if you undo the edit."
       </p>
     }
     <footer>

@@ -1,6 +1,6 @@
-import test_tabs { open_tab }
+import test_tabs { BrowserTab, open_tab, role }
 import server/scenarios { TestClient, anonymous, checkpoint }
-import ./account { email_of, mailed_code, signed_in }
+import ./account { email_of, joined, mailed_code, signed_in }
 import ./main { play }
 import ./people
 import ./reset
@@ -75,5 +75,76 @@ test "a cutter can't take away an invited fitter's role by inviting her again" w
     admin.send(as_a_bride)
     cora.send(as_a_bride)
     expect admin.send(Server.people.list()).last()?.role == :bride
+  })
+}
+
+// ## Who lets someone back in
+
+fn can_sign_in(name: Str) -> Bool {
+  anonymous().post_call(Server.account.sign_in(email_of(name), "a-password")).status() < 300
+}
+
+test "only an admin enables an account, whoever disabled it" with scenarios {
+  play(() => {
+    (admin, (cora, _), (_, fay), _) =
+      (signed_in("admin"), invited("Cora", :cutter), invited("Fay", :fitter), joined("Ann"))
+    ann = id_of(admin, "Ann")
+    admin.send(Server.people.set_disabled(fay, true))
+    cora.send(Server.people.set_disabled(ann, true))
+    for id in [copy fay, copy ann] {
+      expect cora.send(Server.people.set_disabled(id, false)) fails e and e.kind is :forbidden
+    }
+
+    expect not can_sign_in("Fay") and not can_sign_in("Ann")
+    for id in [fay, ann] { admin.send(Server.people.set_disabled(id, false)) }
+
+    expect can_sign_in("Fay") and can_sign_in("Ann")
+  })
+}
+
+test "a cutter withdraws a bride's invitation, but not a fitter's" with scenarios {
+  play(() => {
+    (admin, (cora, _), since) = (signed_in("admin"), invited("Cora", :cutter), checkpoint())
+    admin.send(Server.people.invite("Gil", email_of("Gil"), :fitter))
+    admin.send(Server.people.invite("Hope", email_of("Hope"), :bride))
+    (gils_code, hopes_code) = (mailed_code("Gil", since), mailed_code("Hope", since))
+    expect cora.send(Server.people.withdraw(id_of(cora, "Gil"))) fails e and e.kind is :forbidden
+    cora.send(Server.people.withdraw(id_of(cora, "Hope")))
+
+    anonymous().send(Server.reset.set_password(gils_code, "a-password"))
+    expect anonymous().send(Server.reset.set_password(hopes_code, "a-password")) fails _
+    expect can_sign_in("Gil") and not can_sign_in("Hope")
+  })
+}
+
+// What the menu in someone's row offers, apart from new roles. It's none if there's no menu.
+fn offered(tab: BrowserTab, name: Str) -> List<Text>? {
+  menu: Text = "Change {email_of(name)}"
+  if not tab.is_visible(menu) { return none }
+  tab.click(menu)
+  items = tab.texts(role(:menuitem)).filter(item => not item.starts_with("Make "))
+  tab.press("escape")
+  items
+}
+
+test "other staff aren't offered what only an admin may do" with scenarios, test_tabs {
+  play(() => {
+    (admin, (cora, _), (_, fay)) =
+      (signed_in("admin"), invited("Cora", :cutter), invited("Fay", :fitter))
+    admin.send(Server.people.set_disabled(fay, true))
+    admin.send(Server.people.invite("Gil", email_of("Gil"), :fitter))
+    admin.send(Server.people.invite("Hope", email_of("Hope"), :bride))
+    both: List<Text> = ["Disable", "Withdraw the invitation"]
+
+    tab = cora.open_tab("/people")
+    expect offered(tab, "Fay") is none
+    expect offered(tab, "Gil") is some(["Disable"]) and offered(tab, "Hope") == both
+
+    office = admin.open_tab("/people")
+    expect offered(office, "Fay") is some(["Enable"])
+    expect offered(office, "Gil") == both and offered(office, "Hope") == both
+    office.click("Change fay@example.com")
+    office.click("Enable")
+    expect can_sign_in("Fay")
   })
 }

@@ -41,6 +41,11 @@ claim never uses access.unlock except [
 // Roles are given in these two places, and each claims that it takes an admin.
 claim never uses members.set_role except [people.set_role, people.Invitation.save]
 
+// An account is let back in, or removed, only by these, and each claims who may.
+claim never uses members.enable except [people.set_disabled]
+claim never uses members.withdraw_invitation except [people.withdraw]
+claim never uses members.remove_account except [people.withdraw]
+
 fn main() {
   system.private_file_modes()  // so that this machine's other users can't read what it saves
   host = settings.host("HOST") else "127.0.0.1"

@@ -1,7 +1,8 @@
 import test_tabs { BrowserTab, open_tab, role }
-import server/scenarios { TestClient, anonymous, checkpoint }
+import server/scenarios { Checkpoint, TestClient, anonymous, checkpoint }
 import ./account { email_of, joined, mailed_code, signed_in }
 import ./main { play }
+import ./notices { mail_to }
 import ./people
 import ./reset
 import ./roles { Role }
@@ -114,6 +115,47 @@ test "a cutter withdraws a bride's invitation, but not a fitter's" with scenario
     anonymous().send(Server.reset.set_password(gils_code, "a-password"))
     expect anonymous().send(Server.reset.set_password(hopes_code, "a-password")) fails _
     expect can_sign_in("Gil") and not can_sign_in("Hope")
+  })
+}
+
+type Attempt = enable | withdraw | invite
+
+// Follows each link that she's been mailed, and enters each code to join.
+fn try_every_way_in(name: Str, since: Checkpoint) {
+  anonymous().send(Server.reset.send_link(email_of(name)))
+  _ = anonymous().post_call(Server.account.join(name, email_of(name), "a-password", none))
+  for text in mail_to(name, since) {
+    line = copy text.lines()[0]
+    code = Text(line.cut('#').1 else line)
+    _ = anonymous().post_call(Server.reset.set_password(code, "a-password"))
+    _ = anonymous().post_call(Server.account.join(name, email_of(name), "a-password", code))
+  }
+}
+
+test "whatever a cutter does, someone who is disabled stays out" with scenarios {
+  set_time_limit(3m)
+  (her_role, has_accepted) = (each(Role.bride, Role.fitter), each(true, false))
+  attempts = [each(Attempt.all), each(Attempt.all)]
+  play(() => {
+    (admin, (cora, _), since) = (signed_in("admin"), invited("Cora", :cutter), checkpoint())
+    if has_accepted {
+      _ = invited("Fay", her_role)
+    } else {
+      admin.send(Server.people.invite("Fay", email_of("Fay"), her_role))
+    }
+
+    fay = id_of(admin, "Fay")
+    admin.send(Server.people.set_disabled(fay, true))
+    for attempt in attempts {
+      _ = match attempt {
+        :enable => cora.post_call(Server.people.set_disabled(fay, false))
+        :withdraw => cora.post_call(Server.people.withdraw(fay))
+        :invite => cora.post_call(Server.people.invite("Fay", email_of("Fay"), :bride))
+      }
+    }
+
+    try_every_way_in("Fay", since)
+    expect not can_sign_in("Fay")
   })
 }
 

@@ -2,7 +2,7 @@
 
 ## Open questions about the spec
 
-1. **Who may enable an account, or withdraw an invitation?** Today it's anyone of a higher role. So a cutter can let back in a fitter whom an admin has disabled, who then sees every bride's measurements again. That could be for admins alone.
+1. **May other staff withdraw the invitation of a bride who is disabled?** They may withdraw a bride's invitation, but only an admin lets a disabled account back in. Withdrawing frees her address, so that she could join or be invited again. We leave that one to an admin.
 
 ## Rules that must always hold
 
@@ -14,8 +14,9 @@ Who may see and do what:
 | A bride | The styles, and her own orders | Orders a style. On her own order, confirms or questions the measurements and price, moves the wedding date, or cancels |
 | A fitter | Every style, order and account | Enters measurements, moves a wedding date, cancels an order |
 | A cutter | The same, and the cutting queue | Lists, edits and retires styles, marks gowns cut and then ready, moves a wedding date, cancels an order |
-| An admin | Everything | All that a fitter and a cutter do, and gives out roles |
+| An admin | Everything | All that a fitter and a cutter do, gives out roles, and enables accounts |
 
+- Only an admin lets a disabled account back in, whatever its role and whoever disabled it.
 - A suggested size never needs more taking in or letting out, at the bust, waist or hips, than the style allows.
 - Of the sizes that can be altered to fit, the suggested one needs the least alteration in total. A custom pattern is required only when there's no such size.
 - If sizes tie, the one that's let out least is suggested, since taking in is safer work. After that, it's the one that's listed first.
@@ -62,5 +63,6 @@ Who may see and do what:
 - A chart has 1 to 40 sizes, each with a different name.
 - The charge for alterations is rounded down to the cent.
 - Staff can invite brides, and disable the accounts of those below them, in the order bride, fitter, cutter, admin. Admins can also demote or disable each other.
+- Any staff can withdraw a bride's invitation. Only an admin can withdraw that of a fitter, a cutter, an admin or someone who is disabled. Other staff aren't offered that, or Enable.
 - What's typed in the style editor stays on that device, for that account, until it's saved or canceled.
 - From 390 to 1920 pixels wide, the style editor shows every figure in full, with no scrolling sideways. From 820 up, it shows a size's name such as "Petite 10" in full too.

@@ -2,6 +2,7 @@
 // test the user themselves.
 import calls
 import server/backend { User }
+import server/members { Member }
 import server/private_rows { Private }
 import ./order { Action, Order }
 import ./roles
@@ -20,6 +21,13 @@ pub fn check_can_cut(user: User) {
 
 pub fn check_can_order(user: User) {
   if is_staff(user) { fail calls.forbidden("A bride orders from her own account.") }
+}
+
+pub fn may_enable(rank: Int) -> Bool { rank >= Role.admin.rank() }
+
+// Withdrawing an invitation frees its address, which would let someone who is disabled back in.
+pub fn may_withdraw(rank: Int, invitee: Member) -> Bool {
+  rank >= Role.admin.rank() or (invitee.role == Role.bride.rank() and not invitee.disabled)
 }
 
 // This is the only way for a query or a mutation to look inside an order's rows.

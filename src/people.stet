@@ -1,12 +1,14 @@
 // What staff and admins do to other people's accounts. Each can change those of a lower rank, and
 // admins can also demote or disable each other. Nobody can change their own, so an admin is always
-// left.
+// left. Only an admin lets anyone back in, or withdraws a staff invitation.
 //
 // Nothing here sets a password or an address, since whoever can do that can sign in as anyone, and
 // read what's private to them. People choose their own passwords, by a link that's mailed to them.
+import calls
 import server/backend { After, Staff, Tx }
 import server/members
 import server/password_reset
+import ./access
 import ./account
 import ./account { UserName }
 import ./account_mail
@@ -34,18 +36,25 @@ pub data Person {
   is_invited: Bool,
   is_disabled: Bool,
   may_change: Bool,
+  may_enable: Bool,
+  may_withdraw: Bool,
 }
 
 export query list(staff: Staff) -> List<Person> {
-  database.members().list().items.map(member => Person {
-    id: member.id,
-    name: account.name_of(database.state(), member.id),
-    email: member.name,
-    role: roles.with_rank(member.role),
-    is_invited: member.invited,
-    is_disabled: member.disabled,
-    may_change: member.role < staff.role
-      or (member.role == staff.role and staff.role >= Role.admin.rank() and member.id != staff.id),
+  database.members().list().items.map(member => {
+    may_change = member.role < staff.role
+      or (member.role == staff.role and staff.role >= Role.admin.rank() and member.id != staff.id)
+    Person {
+      id: member.id,
+      name: account.name_of(database.state(), member.id),
+      email: member.name,
+      role: roles.with_rank(member.role),
+      is_invited: member.invited,
+      is_disabled: member.disabled,
+      may_change,
+      may_enable: may_change and member.disabled and access.may_enable(staff.role),
+      may_withdraw: may_change and member.invited and access.may_withdraw(staff.role, member),
+    }
   })
 }
 
@@ -83,6 +92,10 @@ export mutation withdraw(staff: Staff, edit db: State, edit tx: Tx, id: Text) {
     }
   }
 
+  if tx.members.get(id) is some(invitee) and not access.may_withdraw(staff.role, invitee) {
+    fail calls.forbidden("Only an admin can withdraw that invitation.")
+  }
+
   members.withdraw_invitation(edit tx, id, members.as_staff(staff), database)
   db.names.remove(id)
 }
@@ -107,6 +120,10 @@ export mutation set_disabled(
   if is_disabled {
     members.disable(edit tx, id, members.as_staff(staff), database)
   } else {
+    if not access.may_enable(staff.role) {
+      fail calls.forbidden("Only an admin can enable an account.")
+    }
+
     members.enable(edit tx, id, members.as_staff(staff), database)
   }
 }

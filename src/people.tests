@@ -176,10 +176,12 @@ test "other staff aren't offered what only an admin may do" with scenarios, test
     admin.send(Server.people.set_disabled(fay, true))
     admin.send(Server.people.invite("Gil", email_of("Gil"), :fitter))
     admin.send(Server.people.invite("Hope", email_of("Hope"), :bride))
+    admin.send(Server.people.invite("Ivy", email_of("Ivy"), :bride))
+    admin.send(Server.people.set_disabled(id_of(admin, "Ivy"), true))
     both: List<Text> = ["Disable", "Withdraw the invitation"]
 
     tab = cora.open_tab("/people")
-    expect offered(tab, "Fay") is none
+    expect offered(tab, "Fay") is none and offered(tab, "Ivy") is none
     expect offered(tab, "Gil") is some(["Disable"]) and offered(tab, "Hope") == both
 
     office = admin.open_tab("/people")
@@ -188,5 +190,10 @@ test "other staff aren't offered what only an admin may do" with scenarios, test
     office.click("Change fay@example.com")
     office.click("Enable")
     expect can_sign_in("Fay")
+    for name in ["Gil", "Ivy"] {
+      office.click("Change {email_of(name)}")
+      office.click("Withdraw the invitation")
+      expect not office.is_visible(email_of(name))
+    }
   })
 }

@@ -56,7 +56,7 @@ view Standing(person: Person) {
 }
 
 view PersonMenu(person: Person, is_admin: Bool) {
-  if not person.may_change { return }
+  if not person.may_change or (person.is_disabled and not person.may_enable) { return }
   <menus.Menu class="ghost icon" aria-label="Change {person.email}">
     view label() { <Icon name={icons.ellipsis}/> }
     for role in Role.all.filter(it => is_admin and it != person.role) key role {
@@ -67,7 +67,7 @@ view PersonMenu(person: Person, is_admin: Bool) {
     <menus.MenuItem on.click={await Server.people.set_disabled(person.id, not person.is_disabled)}>
       if person.is_disabled { "Enable" } else { "Disable" }
     </menus.MenuItem>
-    if person.is_invited {
+    if person.may_withdraw {
       <menus.MenuItem on.click={await Server.people.withdraw(person.id)}>
         "Withdraw the invitation"
       </menus.MenuItem>

@@ -26,7 +26,7 @@ Who may see and do what:
 - A gown on hold returns to the cutter's queue only by its bride's confirming it, whatever the chart does afterward.
 - A size is its name and its three figures, whichever row it's in. If an edit leaves a bride with the same size, or still needing a custom pattern, she gets no email, and a screen that was opened before it can still confirm the gown or mark it cut.
 - Nobody confirms for a bride, not even an admin. She confirms just the measurements, size and price that she was shown.
-- No bride can see another's order or measurements, or change them.
+- No bride can see another's order, measurements or email address, or change them.
 - The price is the style's, plus either a rate for each centimeter of alteration or a fee for a custom pattern. The cutter sets all three.
 - A bride keeps the prices that were listed when she ordered.
 - An order's silhouette, neckline and shade are those that its bride was shown when she ordered, and never change.
@@ -45,6 +45,7 @@ Who may see and do what:
 - Once an order's history has 100 entries, only staff can move its date, and a bride who asks for a check has to be measured again before she confirms.
 - Until her gown is cut, a bride can ask for her measurements to be checked. That withdraws any confirmation, and puts her back on the fitters' list.
 - Once a bride has confirmed or questioned, no decision from an earlier screen is saved, even if the gown has come back to how that showed it.
+- The fitters' two lists and the measuring form show the bride's email address with her name, in full, from 390 pixels wide up.
 - A bride is emailed a link when she's been measured, when a chart's change puts her gown on hold, and when it's ready. No email has her measurements.
 - A fitter's note is shown to the bride. Measuring again for a gown always needs a new confirmation of it, even if the figures are the same.
 - A fitting also replaces the figures on her other uncut gowns, if theirs differ. Each gets an entry in its history and an email, but not the fitter's note. One that hasn't been measured still waits for a fitter.

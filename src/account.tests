@@ -15,6 +15,14 @@ pub fn joined(name: Str) -> TestClient {
   as_user(name).with_login(post_join(name, mailed_code(name, since)))
 }
 
+// Someone who has chosen both her name and her address, which is `email_of(mailbox)`.
+pub fn joined_as(name: Str, mailbox: Str) -> TestClient {
+  since = checkpoint()
+  _ = anonymous().post_call(Server.account.join(name, email_of(mailbox), "a-password", none))
+  code = mailed_code(mailbox, since)
+  as_user(mailbox).with_login(anonymous().post_call(Server.account.join(name, email_of(mailbox), "a-password", code)))
+}
+
 pub fn email_of(name: Str) -> Text { "{name.lower_ascii()}@example.com" }
 
 fn post_join(name: Str, code: Text?) -> Reply {

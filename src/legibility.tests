@@ -1,13 +1,14 @@
-// Every screen on which figures are typed, laid out in Chromium with the widest that it takes.
+// Every screen on which figures are typed or brides are told apart, laid out in Chromium with the
+// widest that it takes.
 import test_tabs { BrowserTab, css, open_blank_tab }
 import server/scenarios { anonymous, checkpoint, TestClient }
 import ../share/chart { Allowance, Allowances, ChartSize, Point }
 import ../share/pricing { Prices }
-import ./account { email_of, mailed_code, signed_in }
+import ./account { email_of, joined_as, mailed_code, signed_in }
 import ./main { play }
 import ./people
 import ./reset
-import ./samples { body }
+import ./samples { aria, body }
 import ./workroom { open_workroom }
 
 // Fields and buttons are larger on a touch screen.
@@ -68,6 +69,50 @@ test "the fitter's form shows every figure in full, at any width" with scenarios
     tab = open(room.fitter, "/orders/{room.bride("Ann").1}/measure", each(false, true))
     for point in Point.all { tab.type(point.label, "250.0") }
     expect cut_off_at(tab, "input") == []
+  })
+}
+
+test "a fitter can tell apart two brides who have one name" with scenarios, test_tabs {
+  set_time_limit(3m)
+  play(() => {
+    room = open_workroom(design: aria())
+    (first, second) = (joined_as("Bo Lee", "bo.lee"), joined_as("Bo Lee", "bo.lee2"))
+    (ids, addresses) =
+      ([room.order(first), room.order(second)], ["bo.lee@example.com", "bo.lee2@example.com"])
+    tab = room.fitter.open_tab("/fittings")
+    tab.resize(390, 800)
+    for i, address in addresses {
+      tab.visit("/fittings")
+      expect tab.is_visible(address) and not tab.overflows_horizontally(css("html, td, .email"))
+      tab.click(css("tr:has(.email) a[href='/orders/{ids[i]}']"))
+      tab.click("Enter measurements")
+      expect tab.texts(css("hgroup > *")) == ["Measure Bo Lee", address, "For Aria"]
+      expect tab.is_visible(address) and not tab.overflows_horizontally(css("html, .email"))
+    }
+
+    tab.visit("/fittings")
+    expect tab.texts(css("#to-measure td:first-child")) == addresses.map(it => "Bo Lee {it}")
+
+    for path in ["/fittings", "/orders", "/orders/{ids[1]}", "/orders/{ids[1]}/measure"] {
+      expect not first.open_tab(path).received_text().contains("bo.lee2")
+    }
+  })
+}
+
+test "a fitter reads a long name and address in full, at any width" with scenarios, test_tabs {
+  set_time_limit(3m)
+  play(() => {
+    room = open_workroom()
+    (name, mailbox) = ("Wilhelmina".repeat(10), "w".repeat(64))
+    bride = joined_as(name, mailbox)
+    id = room.order(bride)
+    room.measure(room.another_gown(bride, "W".repeat(40)), body(90, 70, 98))
+    (address, places) = each(("/fittings", 2), ("/orders/{id}/measure", 1))
+    tab = open(room.fitter, address, each(false, true))
+    expect tab.texts(css(".email")) == List.filled(places, email_of(mailbox))
+
+    // The second list may scroll for that style's name, but neither does for a bride's.
+    expect cut_off_at(tab, "#to-measure > *, td:has(.email), .who, .email") == []
   })
 }
 

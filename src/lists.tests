@@ -55,10 +55,11 @@ test "the fitter sees who is to be measured, and who has yet to confirm" with sc
   play(() => {
     tab = busy_workroom().fitter.open_tab("/")
     expect cells(tab, "#to-measure") == [
-      "Flo | Apr 17, 2027 in 6 weeks | Aurelia | To be checked",
-      "Bo | Aug 14, 2027 in 23 weeks | Aurelia | To be measured",
+      "Flo flo@example.com | Apr 17, 2027 in 6 weeks | Aurelia | To be checked",
+      "Bo bo@example.com | Aug 14, 2027 in 23 weeks | Aurelia | To be measured",
     ]
     expect tab.texts(css("#to-confirm a")) == ["Eve", "Di"]
+    expect tab.texts(css("#to-confirm .email")) == ["eve@example.com", "di@example.com"]
   })
 }
 

@@ -21,6 +21,7 @@ import ./styles
 pub data Summary {
   key id: Text,
   bride: Text,
+  email: Text,
   style: Text,
   look: Look,
   wedding: time.Date,
@@ -31,6 +32,7 @@ fn summary(db: State, of: Gown) -> Summary {
   Summary {
     id: of.id,
     bride: account.name_of(db, of.bride_id),
+    email: of.order.email,
     style: of.design.name,
     look: of.look,
     wedding: of.order.wedding,
@@ -76,7 +78,6 @@ export query list(user: User, db: State) -> List<Summary> {
 // `chart` is left out once a gown is cut, since it may no longer be the one that was used.
 pub data Details {
   summary: Summary,
-  email: Text,
   style_id: Text,
   chart: Chart?,
   prices: Prices,
@@ -93,7 +94,6 @@ export query one(user: User, db: State, id: Text) -> Details {
   found = gown.find(db, user, id)
   Details {
     summary: summary(db, found),
-    email: found.order.email,
     style_id: found.order.style_id,
     chart: if found.order.stage is :uncut { found.design.chart } else { none },
     prices: found.order.prices,
@@ -228,6 +228,7 @@ spec fn are_as_placed(listed: [Summary]) -> Bool {
 spec fn is_as_saved(db: State, shown: Summary) -> Bool {
   gown.saved(db, shown.id) is some(found)
     and shown.bride == (db.names.row(found.bride_id) else "")
+    and shown.email == found.order.email
     and shown.style == found.design.name
     and shown.look == found.look
     and shown.wedding == found.order.wedding

@@ -24,9 +24,14 @@ pub fn open_workroom(design: Design = aurelia()) -> Workroom {
 // Returns a new bride, and the id of her order.
 pub fn Workroom.bride(self, name: Str, wedding: Str = "2027-09-04") -> (TestClient, Text) {
   bride = joined(name)
-  shown = Seen.of(bride.send(Server.styles.one(@style_id)).design.listing())
-  id = bride.send(Server.orders.place(@style_id, shown, day(wedding), ""))
+  id = @order(bride, wedding: wedding)
   (bride, id)
+}
+
+// She orders the style as it's listed now.
+pub fn Workroom.order(self, bride: TestClient, wedding: Str = "2027-09-04") -> Text {
+  shown = Seen.of(bride.send(Server.styles.one(@style_id)).design.listing())
+  bride.send(Server.orders.place(@style_id, shown, day(wedding), ""))
 }
 
 // Lists a copy of Aurelia under another name, and returns the id of her order for it.

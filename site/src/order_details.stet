@@ -32,7 +32,7 @@ pub view OrderDetails(order: Details) {
         <dt>"Wedding"</dt><dd><Wedding day={@summary.wedding} status={@summary.terms.status}/></dd>
       </div>
       <div><dt>"Style"</dt><dd><a href="/styles/{order.style_id}">{@summary.style}</a></dd></div>
-      if not order.is_mine { <div><dt>"Email"</dt><dd>{order.email}</dd></div> }
+      if not order.is_mine { <div><dt>"Email"</dt><dd>{@summary.email}</dd></div> }
     </dl>
     if not order.wishes.is_blank() { <blockquote>{order.wishes}</blockquote> }
     if @is_moving {

@@ -15,6 +15,7 @@ import ./wording
 data Row {
   id: Text,
   bride: Text,
+  email: Text,
   style: Text,
   wedding: time.Date,
   status: Status,
@@ -28,6 +29,7 @@ fn Row.new(order: Summary) -> Row {
   Row {
     id: order.id,
     bride: order.bride,
+    email: order.email,
     style: order.style,
     wedding: order.wedding,
     status: order.terms.status,
@@ -69,12 +71,22 @@ fn queue_columns() -> List<data_table.Column> {
   ]
 }
 
-pub view WaitingList(orders: List<Summary>, label: Str, empty: Str = "", ...div) {
+pub view WaitingList(orders: List<Summary>, label: Str, empty: Str = "", shows_email: Bool = false, ...div) {
   live columns = queue_columns() + [data_table.column("status", "Status", sortable: false)]
   live rows = orders.map(order => Row(order))
   live table = data_table.table(@rows, row => row.id, @columns, in_one_page(@rows.size))
 
-  <div ...><data_table.Table table={@table} label={label} empty={empty} cell={Cell}/></div>
+  <div ...>
+    <data_table.Table table={@table} label={label} empty={empty}>
+      view cell(row, field) {
+        if field == "bride" and shows_email {
+          <div class="who"><Cell row={row} field={field}/>" "<span class="email muted">{row.email}</span></div>
+        } else {
+          <Cell row={row} field={field}/>
+        }
+      }
+    </data_table.Table>
+  </div>
 }
 
 // A queue with each gown's size, measurements and alterations.

@@ -3,6 +3,7 @@
 ## Open questions about the spec
 
 1. **May other staff withdraw the invitation of a bride who is disabled?** They may withdraw a bride's invitation, but only an admin lets a disabled account back in. Withdrawing frees her address, so that she could join or be invited again. We leave that one to an admin.
+2. **Should the cutter's queue show each gown's look?** Two gowns of one style can now differ, and the queue names only the style. An order's own screen, where it's marked cut, has its look. The style's screen has the look for new orders.
 
 ## Rules that must always hold
 

@@ -16,37 +16,39 @@ For every chart and every set of measurements:
 - The price is the gown's, plus either the rate for each centimeter altered or the fee for a custom pattern.
 
 For every order and every edit of its style's chart:
-- A confirmed gown stays confirmed if its suggested size keeps its name and three figures, whichever row that's in, or if it still needs a custom pattern. Otherwise it goes on hold.
+- A confirmed gown stays confirmed if its suggested size keeps its name and three figures, whichever row that's in, or if it still needs a custom pattern. Otherwise it goes on hold. One that's on hold stays there, even if the chart is put back.
 - If its size stays the same in that way, so do its price and all else that a decision from an open screen is checked against.
 
 For every mutation, including any that's added later:
 - A gown is marked cut only if its bride has confirmed its latest measurements, with the size and price that they call for under the style's present chart. After that, none of those can change, and it can't be canceled. It's marked ready only once it's cut, and a ready or canceled order's date doesn't move.
+- A gown joins the cutter's queue, for the first time or from hold, only by its bride's confirming it. A chart's edit puts none there.
 - A fitting for any of a bride's gowns leaves none of her uncut gowns with other figures. That it leaves alone those that already have the same figures is only tested.
 - Only its bride confirms an order. Only a fitter or an admin changes measurements, and only a cutter or an admin changes a style or marks a gown. Stet's call that changes a role is made in just two places, and in both it takes an admin.
-- No bride changes another's order or name. An order is never deleted, and keeps the prices that were listed when it was placed. A style is never removed, and a retired one isn't ordered.
-- Each order, fitting, confirmation, question, new date, cut, finished gown and cancellation adds one entry to the order's history, which says what was done, by whom and when. No entry is added for something that didn't happen, and none is rewritten. That an entry has the fitter's note, and the order in which entries are shown, are only tested.
+- Stet's call that enables an account is made in one place, where it takes an admin. So is the one that withdraws an invitation, where it takes an admin unless that's for a bride who isn't disabled. That a disabled person has no other way back in is only tested.
+- No bride changes another's order or name. An order is never deleted, and keeps the silhouette, neckline, shade and prices that were listed when it was placed. One from before orders kept their looks has a look that's saved with its style, and that never changes either. A style is never removed, and a retired one isn't ordered.
+- Each order, fitting, confirmation, question, hold by a chart's edit, new date, cut, finished gown and cancellation adds one entry to the order's history, which says what was done, by whom and when. No entry is added for something that didn't happen, and none is rewritten. That an entry has the fitter's note, and the order in which entries are shown, are only tested.
 
 For today's queries and mutations, whatever is saved:
-- Measuring, confirming, questioning, marking cut or ready, and canceling each go through just when that person may do it, the order is at the right step, and their screen is up to date. The one exception is that a bride can't take back her question once the order's history has 100 entries. A bride confirms just the figures that she was shown, and a gown is marked cut to just those that the cutter was shown. An order is placed at the prices that its bride was shown.
-- The cutter's queue has every confirmed, uncut gown once, and no other, with its bride's name, its style and the figures that she confirmed. The soonest wedding is first, and gowns for the same day are in the order that they were placed. The lists of gowns on hold, being sewn, to measure and to confirm have just their own orders too, in that same order. Each opens for the roles that work from it, and no others.
+- Measuring, confirming, questioning, marking cut or ready, and canceling each go through just when that person may do it, the order is at the right step, and their screen is up to date. The one exception is that a bride can't take back her question once the order's history has 100 entries. A bride confirms just the figures that she was shown, and a gown is marked cut to just those that the cutter was shown. An order is placed with the look and the prices that its bride was shown, and its own screen and every list are sent that look.
+- The cutter's queue has every confirmed, uncut gown once, and no other, with its bride's name and address, its style and the figures that she confirmed. The soonest wedding is first, and gowns for the same day are in the order that they were placed. The lists of gowns on hold, being sewn, to measure and to confirm have just their own orders too, in that same order. Each opens for the roles that work from it, and no others.
 - Whatever other brides' orders and histories hold, and however many there are, a bride gets the same reply or refusal from every query that's open to her, and from every mutation that can look inside an order. None of those mutations, whoever calls it, lets another bride's order affect a row that she can read.
 
 Where the proofs stop:
 - They take Stet's store and sign-in on trust, and that a later id sorts after an earlier one. They end at what an export returns, and say nothing of a call that panics.
 - The rules for mutations are about changes, so they don't cover what an earlier release saved. If one left a bride's gowns with different figures, they differ until she's next measured. Each rule is also checked at run time, before a change is saved.
-- No rule covers an order's email address or wishes, which no mutation changes, or who may disable or enable an account.
+- No rule covers an order's email address or wishes, which no mutation changes, or who may disable an account.
 - The privacy proofs name each export that they cover. The compiler refuses a new one that looks inside an order until it's listed in src/main.stet, but it has to be added to src/privacy.stet by hand. So does one that only counts or compares orders, which the compiler doesn't notice, though src/privacy.tests tries every route for that. The proofs don't cover mail, how long a reply takes, or what an id says about when it was made.
 
 ## What's only tested
 
-Everything on the page, including the figures that it shows, the order of a queue's rows there, what it says has changed on a gown that's on hold, and that the style editor and the fitter's form can be read from 390 to 1920 pixels wide. Also: that a valid order, new date or style is accepted, the limits on wedding dates, that a bride can't order a style twice at once, that there's an end to what she can save by herself, that a stray space doesn't rename a size, who is emailed and that no email has measurements, accounts, people acting at once, lost replies, restarts, and reading the confirmations that the first release saved.
+Everything on the page, including the figures that it shows, the order of a queue's rows there, what it says has changed on a gown that's on hold, and that the style editor, the fitter's form and a bride's address there and in the fitters' lists can be read from 390 to 1920 pixels wide. Also: that a valid order, new date or style is accepted, that an order has its bride's own address, the limits on wedding dates, that a bride can't order a style twice at once, that there's an end to what she can save by herself, that a stray space doesn't rename a size, who is emailed and that no email has measurements, accounts, people acting at once, lost replies, restarts, and reading what earlier releases saved.
 
-src/privacy.tests compares every route's replies in two worlds that differ in one bride's secret, at several steps of her order. src/model.tests compares the server's lists, histories and mail with a plain model, over drawn steps. test/busy_year.py takes 500 gowns through the built server. The staff's lists read every order. With 33,000 saved, the server took 0.04 s for the queue and 0.2 s for the order book, measured by hand.
+src/privacy.tests compares every route's replies in two worlds that differ in one bride's secret, at several steps of her order. src/model.tests compares the server's lists, histories and mail with a plain model, over drawn steps. test/busy_year.py takes 500 gowns through the built server, and test/upgrade.py starts it on data from before looks and holds were saved. The staff's lists read every order. With 33,000 saved, the server took 0.04 s for the queue and 0.2 s for the order book, measured by hand. With 18,000 saved, an edit that held 300 gowns took 0.04 s.
 
 ## Finding your way
 
 - share/ has what the server and the page both use. Start with sizing.stet.
-- src/ is the server. order.stet has an order's steps, state.stet, order_rules.stet and history_rules.stet the rules for saved data, and access.stet who may do what. decisions.stet and privacy.stet have only proofs.
+- src/ is the server. order.stet has an order's steps, state.stet and the three files named *_rules.stet the rules for saved data, and access.stet who may do what. decisions.stet, privacy.stet and row_specs.stet have only proofs.
 - site/src/ is the page, with a file for each screen.
 - After changing a saved type, run `stet accept`.
 

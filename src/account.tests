@@ -20,7 +20,9 @@ pub fn joined_as(name: Str, mailbox: Str) -> TestClient {
   since = checkpoint()
   _ = anonymous().post_call(Server.account.join(name, email_of(mailbox), "a-password", none))
   code = mailed_code(mailbox, since)
-  as_user(mailbox).with_login(anonymous().post_call(Server.account.join(name, email_of(mailbox), "a-password", code)))
+  as_user(mailbox).with_login(
+    anonymous().post_call(Server.account.join(name, email_of(mailbox), "a-password", code))
+  )
 }
 
 pub fn email_of(name: Str) -> Text { "{name.lower_ascii()}@example.com" }

@@ -1,5 +1,5 @@
-// The fitters' list of brides to measure, and of those who have yet to answer. Anyone can choose any
-// name, so each is shown with her address.
+// The fitters' list of brides to measure, and of those who have yet to answer. Anyone can choose
+// any name, so each is shown with her address.
 import ../../src/fittings
 import ./layout { Shell }
 import ./order_table { WaitingList }
@@ -22,7 +22,12 @@ view FittingsScreen() at "/fittings" in Shell {
   if not @diary.to_confirm.is_empty() {
     <section>
       <h2>"Waiting for the bride to confirm"</h2>
-      <WaitingList orders={@diary.to_confirm} label="Waiting for the bride" shows_email id="to-confirm"/>
+      <WaitingList
+        orders={@diary.to_confirm}
+        label="Waiting for the bride"
+        shows_email
+        id="to-confirm"
+      />
     </section>
   }
 }

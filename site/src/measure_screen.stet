@@ -15,7 +15,11 @@ view MeasureScreen(id: Text) at "/orders/{id}/measure" in Shell {
   live order = await Server.orders.one(id)
 
   <title>"Measure {@order.summary.bride}"</title>
-  <hgroup><h1>"Measure {@order.summary.bride}"</h1><p class="email">{@order.summary.email}</p><p>"For {@order.summary.style}"</p></hgroup>
+  <hgroup>
+    <h1>"Measure {@order.summary.bride}"</h1>
+    <p class="email">{@order.summary.email}</p>
+    <p>"For {@order.summary.style}"</p>
+  </hgroup>
   if @order.actions.has(:measure) and @order.chart is some(chart) {
     if @order.question is some(message) {
       <div class="alert"><p>"She asked for a check: “{message}”"</p></div>

@@ -71,7 +71,13 @@ fn queue_columns() -> List<data_table.Column> {
   ]
 }
 
-pub view WaitingList(orders: List<Summary>, label: Str, empty: Str = "", shows_email: Bool = false, ...div) {
+pub view WaitingList(
+  orders: List<Summary>,
+  label: Str,
+  empty: Str = "",
+  shows_email: Bool = false,
+  ...div,
+) {
   live columns = queue_columns() + [data_table.column("status", "Status", sortable: false)]
   live rows = orders.map(order => Row(order))
   live table = data_table.table(@rows, row => row.id, @columns, in_one_page(@rows.size))
@@ -80,7 +86,9 @@ pub view WaitingList(orders: List<Summary>, label: Str, empty: Str = "", shows_e
     <data_table.Table table={@table} label={label} empty={empty}>
       view cell(row, field) {
         if field == "bride" and shows_email {
-          <div class="who"><Cell row={row} field={field}/>" "<span class="email muted">{row.email}</span></div>
+          <div class="who">
+            <Cell row={row} field={field}/>" "<span class="email muted">{row.email}</span>
+          </div>
         } else {
           <Cell row={row} field={field}/>
         }

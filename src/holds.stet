@@ -60,8 +60,10 @@ fn ChartEdit.save_on(self, user: User, edit db: State, id: Text) -> Hold? {
   order = access.unlock(user, stored) else panic("a cutter sees every order")
   if not @changes(order) { return none }
   db.orders.put(id, Private(stored.owner, @edited(order)))
+  prove db.orders.row(id) is some(now) and is_row(now, stored.owner, @edited(inside(stored)))
   if not @was_queued(order) { return none }
   db.history.insert((id, @entry_id), Private(stored.owner, @entry()))
+  prove gains_entry(old db, db, id, @entry_id, stored.owner, @entry())
   Hold { order_id: id, bride_id: stored.owner }
 }
 

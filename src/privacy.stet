@@ -269,6 +269,11 @@ pub fn editing_a_style_reveals_nothing(
   here = outcome(() => styles.update(caller, edit db, edit tx, id, design))
   there = outcome(() => styles.update(caller, edit other, edit other_tx, id, design))
 
+  prove (here is :refused(_)) == (there is :refused(_))
+  prove differ_only_in_others(bride, db, State { ..other, styles: db.styles }) by {
+    cases here is :refused(_)
+  }
+
   // The styles are compared row by row, since two tables that have been edited aren't `identical`.
   proof_only(
     end_alike(bride, caller, db, State { ..other, styles: db.styles }, here, there)

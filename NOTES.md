@@ -2,8 +2,9 @@
 
 ## Open questions about the spec
 
-1. **May other staff withdraw the invitation of a bride who is disabled?** They may withdraw a bride's invitation, but only an admin lets a disabled account back in. Withdrawing frees her address, so that she could join or be invited again. We leave that one to an admin.
-2. **Should the cutter's queue show each gown's look?** Two gowns of one style can now differ, and the queue names only the style. An order's own screen, where it's marked cut, has its look. The style's screen has the look for new orders.
+1. **What should happen if a bride never answers a try-on?** Only she can answer, so her gown can't be marked ready meanwhile, even if her account is disabled. Staff can't withdraw it. They can only record another, and one that calls for no work would need her figures to have come back.
+2. **Can an approved round be taken back?** We let nobody do that, so one that was approved with a mistyped figure is charged, and has to be marked done before the next try-on.
+3. **Is there a limit on the hem over all rounds?** Each try-on's 0 to 30 cm comes off the hem as it is by then, and we set no limit on the sum. The form says how much has come off already.
 
 ## Rules that must always hold
 
@@ -12,9 +13,9 @@ Who may see and do what:
 | Person | Sees | Does |
 |-|-|-|
 | A visitor | The sign-in form | Joins, as a bride |
-| A bride | The styles, and her own orders | Orders a style. On her own order, confirms or questions the measurements and price, moves the wedding date, or cancels |
-| A fitter | Every style, order and account | Enters measurements, moves a wedding date, cancels an order |
-| A cutter | The same, and the cutting queue | Lists, edits and retires styles, marks gowns cut and then ready, moves a wedding date, cancels an order |
+| A bride | The styles, and her own orders | Orders a style. On her own order, confirms or questions the measurements and price, approves or declines a try-on, moves the wedding date, or cancels |
+| A fitter | Every style, order and account | Enters measurements, records try-ons, moves a wedding date, cancels an order |
+| A cutter | The same, and the cutting queue | Lists, edits and retires styles, marks gowns cut and then ready, marks rounds of work done, moves a wedding date, cancels an order |
 | An admin | Everything | All that a fitter and a cutter do, gives out roles, and enables accounts |
 
 - Only an admin lets a disabled account back in, whatever its role and whoever disabled it.
@@ -22,19 +23,25 @@ Who may see and do what:
 - Of the sizes that can be altered to fit, the suggested one needs the least alteration in total. A custom pattern is required only when there's no such size.
 - If sizes tie, the one that's let out least is suggested, since taking in is safer work. After that, it's the one that's listed first.
 - A gown is marked cut only against its latest measurements, size and price, and only while its bride's confirmation of them stands.
-- If a bride is measured again after she has confirmed, her gown is on hold until she confirms the newest set. That's so whichever of her gowns she came in for.
+- If a bride is measured again after she has confirmed, her gown is on hold until she confirms the newest set. That's so whichever of her gowns she came in for, and for a try-on too, whatever she answers to it.
 - Every uncut gown follows its style's present chart and limits. An edit puts a confirmed gown on hold if, and only if, it changes her size, alterations or price.
 - A gown on hold returns to the cutter's queue only by its bride's confirming it, whatever the chart does afterward.
 - A size is its name and its three figures, whichever row it's in. If an edit leaves a bride with the same size, or still needing a custom pattern, she gets no email, and a screen that was opened before it can still confirm the gown or mark it cut.
 - Nobody confirms for a bride, not even an admin. She confirms just the measurements, size and price that she was shown.
-- No bride can see another's order, measurements or email address, or change them.
+- No bride can see another's order, measurements, try-ons or email address, or change or answer them.
 - The price is the style's, plus either a rate for each centimeter of alteration or a fee for a custom pattern. The cutter sets all three.
 - A bride keeps the prices that were listed when she ordered.
 - An order's silhouette, neckline and shade are those that its bride was shown when she ordered, and never change.
-- Once a gown is cut, its measurements, size and price never change, and it can't be canceled or cut again.
+- Once a gown is cut, the measurements, size and price that it was cut to never change, and it can't be canceled or cut again. Nothing that's recorded for another gown changes it.
+- However many rounds it has, a cut gown is never altered beyond the limits that it was cut with. Those are its style's at the cut. They count from the size that it was cut from, or for a custom pattern, from the figures that it was cut to.
+- A gown that was cut before limits were saved has those that its style had at that upgrade, widened where needed to include the figures that it was cut to.
+- A round alters each point from what the gown fits now to her new figure, or as far as the limit. A gown fits the figures that it was cut to, as changed by each finished round.
+- A round costs her order's own rate for each centimeter altered, hem included, rounded down to the cent. Her total is the price that the gown was cut at, plus each approved round.
+- No round is charged or marked done unless its bride approved just that work and charge. She answers once, and only the try-on that she was shown. Declining costs nothing, and leaves the gown as it is.
+- No gown is ready while a round waits for her answer or for the cutter. It needs no try-on to be ready.
 - The cutter's queue has every confirmed, uncut gown and no other, with the soonest wedding first.
 - An order is never deleted, and its history is never rewritten.
-- Each order, fitting, answer, hold by a chart's edit, new date, cut, finished gown and cancellation is written in the order's history, once, with who did it and when.
+- Each order, fitting, answer, hold by a chart's edit, new date, cut, try-on, finished round, finished gown and cancellation is written in the order's history, once, with who did it and when.
 
 ## Other rules that a user would notice
 
@@ -46,11 +53,19 @@ Who may see and do what:
 - Once an order's history has 100 entries, only staff can move its date, and a bride who asks for a check has to be measured again before she confirms.
 - Until her gown is cut, a bride can ask for her measurements to be checked. That withdraws any confirmation, and puts her back on the fitters' list.
 - Once a bride has confirmed or questioned, no decision from an earlier screen is saved, even if the gown has come back to how that showed it.
-- The fitters' two lists and the measuring form show the bride's email address with her name, in full, from 390 pixels wide up.
-- A bride is emailed a link when she's been measured, when a chart's change puts her gown on hold, and when it's ready. No email has her measurements.
+- The fitters' lists, the measuring form and the try-on's form show the bride's email address with her name, in full, from 390 pixels wide up.
+- The cutter's lists show each gown's silhouette, neckline and shade.
+- A bride is emailed a link when she's been measured, when a chart's change puts her gown on hold, when a try-on calls for work, and when it's ready. No email has her measurements.
 - A fitter's note is shown to the bride. Measuring again for a gown always needs a new confirmation of it, even if the figures are the same.
-- A fitting also replaces the figures on her other uncut gowns, if theirs differ. Each gets an entry in its history and an email, but not the fitter's note. One that hasn't been measured still waits for a fitter.
+- A fitting or a try-on also replaces the figures on her other uncut gowns, if theirs differ. Each gets an entry in its history and an email, but not the fitter's note. One that hasn't been measured still waits for a fitter.
 - An order on hold shows its bride and staff what she confirmed before, and what she's offered now. If both name a size, it lists each point whose alteration differs, as it was and as it is. If nothing differs, because she was measured again or the chart was put back, it says so, and still asks her to confirm.
+- A try-on has her three figures, 0 to 30 cm to take off the hem, and an optional note that she sees. One can be recorded from the cut until the gown is ready, except while an approved round waits for the cutter.
+- A new try-on replaces one that she hasn't answered. One that calls for no work needs no answer. Work needs her answer even if her rate is $0.
+- If she's beyond a limit, she and the staff are told how many centimeters too tight or too loose that point will stay.
+- A cut gown waits for a fitter until its first try-on, for its bride while one needs her answer, and otherwise for the cutter, to do an approved round or to finish it. Her order and the staff's lists say which.
+- Fitters have lists of the cut gowns with no try-on yet, and of the brides who have yet to answer one. The cutter has a list of approved rounds, with the work at each point and the hem. The soonest wedding is first in each.
+- The order book's price is the total, with approved rounds.
+- The try-on's form, its lists and an order's rounds can be read from 390 pixels wide up.
 - A change to a style's name or description shows on its orders too, and doesn't undo a confirmation.
 - A new silhouette, neckline or shade is for new orders only. It holds no gown and sends no email, and the style editor says so.
 - An order is refused if the style's look or prices changed while its form was open.
@@ -63,7 +78,7 @@ Who may see and do what:
 - Lengths are in centimeters to one decimal place, and prices are in US dollars. A chart gives the body measurements that each size fits, so no ease is added.
 - A measurement is from 40 to 250 cm, which catches most that are typed in inches. A limit on taking in or letting out is from 0 to 30 cm.
 - A chart has 1 to 40 sizes, each with a different name.
-- The charge for alterations is rounded down to the cent.
+- The charge for alterations before the cut is also rounded down to the cent.
 - Staff can invite brides, and disable the accounts of those below them, in the order bride, fitter, cutter, admin. Admins can also demote or disable each other.
 - Any staff can withdraw a bride's invitation. Only an admin can withdraw that of a fitter, a cutter, an admin or someone who is disabled. Other staff aren't offered that, or Enable.
 - What's typed in the style editor stays on that device, for that account, until it's saved or canceled.

@@ -40,14 +40,15 @@ test "the cutter sees just the confirmed gowns, in wedding date order" with scen
   play(() => {
     tab = busy_workroom().cutter.open_tab("/")
     work = "91.0 cm Let out 1.0 cm | 68.0 cm Take in 2.0 cm | 98.0 cm No change"
+    gown = "Aurelia A-line · Sweetheart · Ivory"
     expect tab.is_visible("2 confirmed gowns, soonest wedding first.")
     expect cells(tab, "#to-cut") == [
-      "Cy | Mar 27, 2027 in 26 days | Aurelia | Custom pattern | 86.0 cm | 66.0 cm | 104.0 cm",
-      "Ann | Sep 4, 2027 in 26 weeks | Aurelia | Size 8 | {work}",
+      "Cy | Mar 27, 2027 in 26 days | {gown} | Custom pattern | 86.0 cm | 66.0 cm | 104.0 cm",
+      "Ann | Sep 4, 2027 in 26 weeks | {gown} | Size 8 | {work}",
     ]
     expect cells(tab, "#on-hold")
-      == ["Di | Jun 5, 2027 in 13 weeks | Aurelia | To be confirmed again"]
-    expect cells(tab, "#sewing") == ["Gia | Mar 13, 2027 in 12 days | Aurelia | Size 8 | {work}"]
+      == ["Di | Jun 5, 2027 in 13 weeks | {gown} | To be confirmed again"]
+    expect cells(tab, "#sewing") == ["Gia | Mar 13, 2027 in 12 days | {gown} | Size 8 | {work}"]
   })
 }
 
@@ -113,7 +114,7 @@ test "a long queue is shown in full" with scenarios, test_tabs {
       ann.send(Server.fittings.confirm(seen(ann, id)))
     }
 
-    expect room.cutter.open_tab("/").texts(css("#to-cut td:nth-child(3)"))
+    expect room.cutter.open_tab("/").texts(css("#to-cut .style"))
       == List.filled_by(110, number => "No. {number}")
   })
 }

@@ -51,6 +51,27 @@ test "a new look is for new orders only" with scenarios, test_tabs {
   })
 }
 
+test "the cutter's lists show each gown's own look" with scenarios, test_tabs {
+  play(() => {
+    (room, _, id) = ann_in_aria()
+    room.edit_style(design => { design.look.shade = :blush })
+    _ = room.confirmed_bride("Bo")
+    tab = room.cutter.open_tab("/cutting")
+    expect tab.texts(css("#to-cut .gown small"))
+      == ["Sheath · Bateau · Ivory", "Sheath · Bateau · Blush"]
+
+    room.cutter.send(Server.cutting.mark_cut(seen(room.cutter, id)))
+    room.edit_style(design => {
+      design.look.shade = :white
+      design.chart.sizes[1].fits.bust = 93
+    })
+
+    tab.reload()
+    expect tab.texts(css("#sewing .gown small")) == ["Sheath · Bateau · Ivory"]
+    expect tab.texts(css("#on-hold .gown small")) == ["Sheath · Bateau · Blush"]
+  })
+}
+
 test "Order is stopped once if the look changes while the form is open" with scenarios, test_tabs {
   play(() => {
     (room, bo) = (ann_in_aria().0, joined("Bo"))

@@ -25,7 +25,7 @@ view CuttingScreen() at "/cutting" in Shell {
         <h2>"On hold"</h2>
         <p>"Don't cut these. Each waits for its bride to confirm it again."</p>
       </hgroup>
-      <WaitingList orders={@bench.on_hold} label="On hold" id="on-hold"/>
+      <WaitingList orders={@bench.on_hold} label="On hold" shows_look id="on-hold"/>
     </section>
   }
   if not @bench.sewing.is_empty() {

@@ -4,3 +4,5 @@ a.row-link { color: var(--primary-text); font-weight: 600 }
 /* A table cuts a long cell short, and any part of an address may be what tells two brides apart. */
 .who { display: grid; min-width: 14rem; white-space: normal; overflow-wrap: anywhere }
 .email { font-weight: 400 }
+
+.gown { display: grid; min-width: 8rem; white-space: normal; overflow-wrap: anywhere }

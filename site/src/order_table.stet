@@ -17,6 +17,7 @@ data Row {
   bride: Text,
   email: Text,
   style: Text,
+  look: Text,
   wedding: time.Date,
   status: Status,
   size: Text,
@@ -31,6 +32,7 @@ fn Row.new(order: Summary) -> Row {
     bride: order.bride,
     email: order.email,
     style: order.style,
+    look: wording.look(order.look),
     wedding: order.wedding,
     status: order.terms.status,
     size: order.terms.quote.map(quote => wording.fit(quote.fit)) else "",
@@ -76,6 +78,7 @@ pub view WaitingList(
   label: Str,
   empty: Str = "",
   shows_email: Bool = false,
+  shows_look: Bool = false,
   ...div,
 ) {
   live columns = queue_columns() + [data_table.column("status", "Status", sortable: false)]
@@ -89,6 +92,8 @@ pub view WaitingList(
           <div class="who">
             <Cell row={row} field={field}/>" "<span class="email muted">{row.email}</span>
           </div>
+        } else if field == "style" and shows_look {
+          <StyleAndLook row={row}/>
         } else {
           <Cell row={row} field={field}/>
         }
@@ -111,6 +116,8 @@ pub view CuttingList(orders: List<Summary>, label: Str, empty: Str = "", ...div)
         if Point.from_name(field) is some(point) {
           quote = orders.first_where(order => order.id == row.id)?.terms.quote else return
           <Work quote={quote} point={point}/>
+        } else if field == "style" {
+          <StyleAndLook row={row}/>
         } else {
           <Cell row={row} field={field}/>
         }
@@ -128,6 +135,11 @@ view Cell(row: Row, field: Text) {
     "price" => "{row.price.map(total => wording.money(total)) else ""}"
     else => <StatusBadge status={row.status}/>
   }
+}
+
+// Two gowns of one style can differ, since each keeps the look that it was ordered with.
+view StyleAndLook(row: Row) {
+  <div class="gown"><span class="style">{row.style}</span>" "<small class="muted">{row.look}</small></div>
 }
 
 view Work(quote: Quote, point: Point) {

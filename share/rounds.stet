@@ -1,0 +1,57 @@
+// The work that a try-on calls for on a gown that's cut, and its charge. The server decides with
+// this, and the page uses it to show a fitter the answer as she types.
+import ./chart { Allowance, Allowances, Cm, Girth, Measurements, Point }
+import ./pricing { Amount, Money }
+import ./sizing { Fit }
+
+pub type Hem = Cm where 0 <= it <= 30, "Enter centimeters, from 0 to 30."
+
+// What a fitter takes at a try-on. `hem` is how much to take off.
+pub data Figures { body: Measurements, hem: Hem = 0 }
+
+// How a gown was cut, which settles how much seam it has.
+pub data Cutting { fit: Fit, cut_to: Measurements, limits: Allowances }
+
+// A round of work takes a gown from fitting `before` to fitting `after`, which is as near to her
+// `body` as the seams allow.
+pub data Round {
+  body: Measurements,
+  before: Measurements,
+  after: Measurements,
+  hem: Hem,
+  charge: Money,
+}
+
+// How far it lets out one point. It's negative for taking in.
+pub fn Round.alteration(self, point: Point) -> Cm { @after.at(point) - @before.at(point) }
+
+// How much too tight one point will stay. It's negative if that will be too loose.
+pub fn Round.tightness(self, point: Point) -> Cm { @body.at(point) - @after.at(point) }
+
+pub fn Round.has_work(self) -> Bool { @after != @before or @hem > 0 }
+
+// `fits` is what the gown fits now, and `rate` is for each centimeter.
+pub fn plan(cutting: Cutting, fits: Measurements, figures: Figures, rate: Amount) -> Round {
+  (body, hem) = (figures.body, figures.hem)
+  after = Measurements {
+    bust: cutting.nearest(:bust, body.bust),
+    waist: cutting.nearest(:waist, body.waist),
+    hips: cutting.nearest(:hips, body.hips),
+  }
+
+  altered = (after.bust - fits.bust).abs()
+    + (after.waist - fits.waist).abs()
+    + (after.hips - fits.hips).abs()
+    + hem
+  per_cm: Money = rate
+  Round { body, before: fits, after, hem, charge: (per_cm * altered.units).div(10, :down) }
+}
+
+// Only a gown from before limits were saved can have been cut to a figure that's beyond them.
+fn Cutting.nearest(self, point: Point, wanted: Girth) -> Girth {
+  (cut_to, allowed) = (@cut_to.at(point), @limits.at(point))
+  start = if @fit is :standard(size) { size.fits.at(point) } else { cut_to }
+  least: Cm = min(start - allowed.take_in, cut_to)
+  most: Cm = max(start + allowed.let_out, cut_to)
+  if wanted < least { least } else if wanted > most { most } else { wanted }
+}

@@ -44,6 +44,7 @@ export mutation mark_cut(user: User, edit db: State, edit tx: Tx, seen: Seen<Ter
   var found = gown.find_to(db, user, seen.value.id, :mark_cut)
   seen.check_unchanged(found.terms())
   found.order.stage = :cut
+  found.order.limits = found.design.chart.allowances
   found.save(edit db, edit tx, :cut)
 }
 

@@ -2,7 +2,8 @@
 import calls
 import server/backend { Tx, User }
 import server/private_rows { Private }
-import ../share/chart { Chart }
+import ../share/chart { Allowances, Chart }
+import ../share/rounds { Cutting }
 import ../share/sizing
 import ../share/sizing { Fit }
 import ../share/style { Design, Look }
@@ -12,15 +13,23 @@ import ./history
 import ./history { Happening }
 import ./order { Action, Order, Status, wrong_step }
 import ./quotes { Fitting, Quote }
-import ./state { State }
+import ./state { State, Style }
 
 // `design` is the style as it's listed now, which may no longer have this gown's `look`.
-pub data Gown { id: Text, bride_id: Text, order: Order, look: Look, design: Design }
+pub data Gown {
+  id: Text,
+  bride_id: Text,
+  order: Order,
+  look: Look,
+  design: Design,
+  first_limits: Allowances,
+}
 
 fn Gown.new(db: State, found: FoundOrder) -> Gown {
-  style = db.styles.get(found.order.style_id) else panic("a style is never removed")
-  look = found.order.look else style.first_look
-  Gown { id: found.id, bride_id: found.bride_id, order: found.order, look, design: style.design }
+  Style { design, first_look, first_limits, .. } =
+    db.styles.get(found.order.style_id) else panic("a style is never removed")
+  look = found.order.look else first_look
+  Gown { id: found.id, bride_id: found.bride_id, order: found.order, look, design, first_limits }
 }
 
 // A Gown has a copy of its whole chart, so go through a long list of them one at a time.
@@ -32,7 +41,14 @@ pub spec fn saved(db: State, id: Str) -> Gown? {
   order = try stored.read(private_rows.read_as(stored.owner))
   style = try db.styles.row(order.style_id)
   look = order.look else style.first_look
-  Gown { id, bride_id: stored.owner, order, look, design: style.design }
+  Gown {
+    id,
+    bride_id: stored.owner,
+    order,
+    look,
+    design: style.design,
+    first_limits: style.first_limits,
+  }
 }
 
 // Fails, with the reason, unless `user` may do `action` to this gown now.
@@ -52,6 +68,8 @@ pub fn Gown.actions_for(self, user: User) -> List<Action> {
 }
 
 pub fn Gown.status(self) -> Status { @order.status(@design.chart) }
+
+pub fn Gown.cutting(self) -> Cutting? { @order.cutting(@first_limits) }
 
 pub fn Gown.save(self, edit db: State, edit tx: Tx, what: Happening) {
   db.orders.put(@id, Private(@bride_id, @order))

@@ -1,7 +1,8 @@
 // One order as it's saved, and what can be done with it at each step. access.stet says by whom.
 import time
-import ../share/chart { Chart }
+import ../share/chart { Allowances, Chart }
 import ../share/pricing { Prices }
+import ../share/rounds { Cutting }
 import ../share/sizing
 import ../share/style { Look }
 import ./quotes
@@ -23,6 +24,7 @@ pub type Stage = uncut | cut | ready | canceled
 // `look` and `prices` are those that were listed when the bride ordered, and `fitting` is the
 // latest one. An order from an earlier release has no `look`, so read `Gown.look` instead.
 // `is_held` says that her confirmation has lapsed, even if the gown has come back to what it was.
+// `limits` are its style's at the cut. Earlier releases saved none, so read `Gown.cutting` instead.
 pub data Order {
   email: Text,
   style_id: Text,
@@ -35,6 +37,7 @@ pub data Order {
   answer_count: Int = 0,
   is_held: Bool = false,
   stage: Stage = :uncut,
+  limits: Allowances? = none,
 }
 
 pub fn Order.set_answer(edit self, answer: Answer) {
@@ -78,6 +81,13 @@ pub fn Order.quote(self, chart: Chart) -> Quote? {
 
 pub fn Order.confirmed_quote(self) -> Quote? {
   if @answer is :confirmed(agreed) { agreed } else { none }
+}
+
+// `first_limits` are those that its style keeps for gowns that have none of their own.
+pub fn Order.cutting(self, first_limits: Allowances) -> Cutting? {
+  if @stage is not :cut | :ready { return none }
+  agreed = try @confirmed_quote()
+  Cutting { fit: agreed.fit, cut_to: agreed.fitting.body, limits: @limits else first_limits }
 }
 
 pub fn Order.open_question(self) -> Message? {

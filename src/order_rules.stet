@@ -3,7 +3,7 @@
 import time
 import server/private_rows { Private }
 import server/saved_state { Tx }
-import ../share/chart { Measurements }
+import ../share/chart { Allowances, Measurements }
 import ./order { Answer, Order, Stage }
 import ./quotes
 import ./quotes { Fitting }
@@ -109,6 +109,15 @@ pub fn is_cut_before_ready(was: Private<Order>?, now: Private<Order>?) -> Bool {
   stage_of(now) is not :ready or stage_of(was) is :cut | :ready
 }
 
+pub fn keeps_its_limits(db: State, was: Private<Order>?, now: Private<Order>?) -> Bool {
+  order = inside(now else return true)
+  if stage_of(was) is :uncut and order.stage is :cut | :ready {
+    return order.limits == db.styles.get(order.style_id)?.design.chart.allowances
+  }
+
+  order.limits == limits_of(was)
+}
+
 // Whether the bride has confirmed the latest measurements, with the size and price that they call
 // for. This doesn't ask `Order.status`, so that a slip there can't get past the rules too.
 pub fn is_up_to_date(db: State, order: Order) -> Bool {
@@ -119,6 +128,7 @@ pub fn is_up_to_date(db: State, order: Order) -> Bool {
 
 fn fitting_of(stored: Private<Order>?) -> Fitting? { inside(try stored).fitting }
 fn wedding_of(stored: Private<Order>?) -> time.Date? { inside(try stored).wedding }
+fn limits_of(stored: Private<Order>?) -> Allowances? { inside(try stored).limits }
 fn answer_of(stored: Private<Order>?) -> Answer { inside(stored else return :unanswered).answer }
 fn is_held(stored: Private<Order>?) -> Bool { inside(stored else return false).is_held }
 fn stage_of(stored: Private<Order>?) -> Stage { inside(stored else return :uncut).stage }

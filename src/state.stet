@@ -4,6 +4,7 @@ import server/members
 import server/private_rows { Private }
 import server/saved_state
 import server/store
+import ../share/chart { Allowances }
 import ../share/style { Design, Look }
 import ./history { Event }
 import ./history_rules
@@ -17,16 +18,40 @@ import ./roles { Role }
 pub type UserName = Text
   where not it.is_blank() and it.char_count() <= 100, "Enter a name of up to 100 characters."
 
-// `first_look` never changes. It's the look of any order that was saved with none of its own.
-pub data Style { design: Design, first_look: Look, is_retired: Bool = false }
+// `first_look` and `first_limits` never change. They're for any order that was placed with no look
+// of its own, or cut with no limits of its own.
+pub data Style {
+  design: Design,
+  first_look: Look,
+  first_limits: Allowances,
+  is_retired: Bool = false,
+}
 
-pub fn Style.new(design: Design) -> Style { Style { design, first_look: design.look } }
+pub fn Style.new(design: Design) -> Style {
+  Style { design, first_look: design.look, first_limits: design.chart.allowances }
+}
 
 pub Style is store.Row {
+  version = 3
+
+  fn upgrade(take old: StyleV2) -> Style {
+    Style {
+      design: old.design,
+      first_look: old.first_look,
+      first_limits: old.design.chart.allowances,
+      is_retired: old.is_retired,
+    }
+  }
+}
+
+// A style from before cut gowns kept their limits.
+data StyleV2 { design: Design, first_look: Look, is_retired: Bool = false }
+
+pub StyleV2 is store.Row {
   version = 2
 
-  fn upgrade(take old: StyleV1) -> Style {
-    Style { design: old.design, first_look: old.design.look, is_retired: old.is_retired }
+  fn upgrade(take old: StyleV1) -> StyleV2 {
+    StyleV2 { design: old.design, first_look: old.design.look, is_retired: old.is_retired }
   }
 }
 
@@ -111,6 +136,14 @@ pub State is saved_state.Stored {
 
     kept_first_looks = tx.keeps_rule("a style keeps the look of its older orders", first_looks)
     proved require kept_first_looks
+
+    first_limits = styles.all_changes(before.styles, (_, was, now) => {
+      was is none or now?.first_limits == was?.first_limits
+    })
+
+    kept_first_limits =
+      tx.keeps_rule("a style keeps the limits of its older cut gowns", first_limits)
+    proved require kept_first_limits
 
     only_own = orders.all_changes(before.orders, (_, was, now) => {
       order_rules.is_own_or_by_staff(tx, was, now)
@@ -206,6 +239,13 @@ pub State is saved_state.Stored {
       orders.all_changes(before.orders, (_, was, now) => order_rules.is_cut_before_ready(was, now))
     kept_in_turn = tx.keeps_rule("a gown is cut before it's ready", in_turn)
     proved require kept_in_turn
+
+    limits = orders.all_changes(before.orders, (_, was, now) => {
+      order_rules.keeps_its_limits(after, was, now)
+    })
+
+    kept_limits = tx.keeps_rule("a gown keeps the limits that its style had at the cut", limits)
+    proved require kept_limits
 
     by_confirming = orders.all_changes(before.orders, (_, was, now) => {
       queue_rules.joins_by_confirming(after, tx, was, now)

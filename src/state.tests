@@ -212,7 +212,9 @@ test "a bride can only confirm the quote for her latest measurements" {
     == rule
 }
 
-fn as_cut(order: Order) -> Order { Order { ..order, stage: :cut } }
+fn as_cut(order: Order) -> Order {
+  Order { ..order, stage: :cut, limits: aurelia().chart.allowances }
+}
 
 test "only a cutter marks a gown cut or ready" {
   (role, cut) = (each(Role.all), as_cut(confirmed()))
@@ -259,6 +261,26 @@ test "a wedding can be moved until the gown is ready or canceled" {
 test "a gown is cut before it's ready" {
   expect broken_by("cy", :cutter, confirmed(), Order { ..confirmed(), stage: :ready }, what: :ready)
     == "a gown is cut before it's ready"
+}
+
+test "a gown keeps the limits that its style had at the cut" {
+  (rule, cut) = ("a gown keeps the limits that its style had at the cut", as_cut(confirmed()))
+  var wider = aurelia().chart.allowances
+  wider.hips.let_out = 6
+  other = Order { ..cut, limits: each(some(wider), none) }
+  expect broken_by("cy", :cutter, confirmed(), other, what: :cut) == rule
+  expect broken_by("cy", :cutter, cut, other) == rule
+  expect broken_by("cy", :cutter, other, cut) == rule
+}
+
+test "a style keeps the limits of its older cut gowns" {
+  (before, first) = (with_order(new_order()), Style(aurelia()))
+  var wider = aurelia()
+  wider.chart.allowances.hips.let_out = 6
+  edited = Style { ..first, design: wider }
+  expect broken_rule(before, "cy", :cutter, db => db.styles.put("s", edited)) is none
+  expect broken_rule(before, "cy", :cutter, db => db.styles.put("s", Style(wider)))
+    == "a style keeps the limits of its older cut gowns"
 }
 
 test "a gown joins the queue only by its bride's confirming it" {

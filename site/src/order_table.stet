@@ -139,7 +139,9 @@ view Cell(row: Row, field: Text) {
 
 // Two gowns of one style can differ, since each keeps the look that it was ordered with.
 view StyleAndLook(row: Row) {
-  <div class="gown"><span class="style">{row.style}</span>" "<small class="muted">{row.look}</small></div>
+  <div class="gown">
+    <span class="style">{row.style}</span>" "<small class="muted">{row.look}</small>
+  </div>
 }
 
 view Work(quote: Quote, point: Point) {

@@ -83,7 +83,7 @@ pub fn refusal(user: User, bride_id: Str, action: Action) -> Str? {
   claim every role: Role {
     if role.rank() == user.role {
       match action {
-        :measure => (result is none) == (role is :fitter | :admin)
+        :measure | :try_on => (result is none) == (role is :fitter | :admin)
         :mark_cut | :mark_ready => (result is none) == (role is :cutter | :admin)
         :move_date | :cancel => result is none
         :confirm | :question => true
@@ -103,6 +103,7 @@ pub fn refusal(user: User, bride_id: Str, action: Action) -> Str? {
 table who_may(action: Action, is_its_bride: Bool, can_measure: Bool, can_cut: Bool) -> Str? {
   :confirm or :question    | false | _     | _     => "Only the bride can answer for her measurements."
   :measure                 | _     | false | _     => "Only a fitter can enter measurements."
+  :try_on                  | _     | false | _     => "Only a fitter can record a try-on."
   :mark_cut or :mark_ready | _     | _     | false => "Only a cutter can do that."
   _                        | _     | _     | _     => none
 }

@@ -1,6 +1,6 @@
 import calls { Seen }
 import server/access_test { Customer }
-import server/scenarios { anonymous }
+import server/scenarios { anonymous, TestClient }
 import server/two_worlds
 import ./account { joined, signed_in }
 import ./main { play }
@@ -12,6 +12,9 @@ import ./workroom { seen }
 import ./styles
 import ../share/style { Design }
 import ./orders
+import ./cutting
+import ./try_ons
+import ../share/rounds { Figures }
 
 // This fails if a user can see or change what's another's, or use what's only for staff. It finds
 // each export by itself, and what's meant for everyone is listed here.
@@ -41,6 +44,7 @@ test "only staff can tell what a member's email address is" with scenarios {
     no_order = Seen.of(Terms { id: "1", status: :to_confirm, quote: none, answer_count: 0 })
     for outsider in [bo, anonymous()] {
       _ = outsider.post_call(Server.fittings.question(no_order, "Who is Ann?"))
+      _ = outsider.post_call(Server.try_ons.record(no_order, Figures { body: body(90, 70, 98) }))
     }
   })
 }
@@ -63,14 +67,28 @@ fn set_up_users(name: Str) -> Customer {
     Server.orders.place(style_id, Seen.of(aurelia().listing()), day("2027-09-04"), name)
   )
   admin.send(Server.fittings.measure(seen(admin, id), body(91, 68, 98)))
+  try_on_a_gown(user, admin, name)
   Customer {
     people: [user],
     staff: [copy admin, copy clerk],  // They may see every user's data.
     staff_only: [
       "/_calls/people/*", "/_calls/cutting/*", "/_calls/fittings/diary", "/_calls/fittings/measure",
       "/_calls/styles/add", "/_calls/styles/update", "/_calls/styles/set_retired",
+      "/_calls/try_ons/record",
     ],
     refused: [(signed_out, "/_calls/account/me"), (clerk, only_for_admins)],
     leavers: [(leaver, admin.new_call(Server.people.set_disabled(leaver_id, true)))],
   }
+}
+
+// Its style is retired, so that the test orders only the first.
+fn try_on_a_gown(user: TestClient, admin: TestClient, name: Str) {
+  style_id = admin.send(Server.styles.add(Design { ..aurelia(), name: "Cut {name[0]}" }))
+  id = user.send(Server.orders.place(style_id, Seen.of(aurelia().listing()), day("2027-09-04"), ""))
+  admin.send(Server.fittings.measure(seen(admin, id), body(91, 68, 98)))
+  admin.send(Server.styles.set_retired(style_id, true))
+  user.send(Server.fittings.confirm(seen(user, id)))
+  admin.send(Server.cutting.mark_cut(seen(admin, id)))
+  figures = Figures { body: body(91, 68, 98), hem: 3 }
+  admin.send(Server.try_ons.record(seen(admin, id), figures, note: "Pinned for {name}."))
 }

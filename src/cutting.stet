@@ -17,7 +17,9 @@ export query bench(user: User, db: State) -> Bench {
   claim succeeds == roles.can_cut(user.role)
   claim if succeeds { is_queue_of(db, result.to_cut, [:confirmed]) }
   claim if succeeds { is_queue_of(db, result.on_hold, [:to_reconfirm]) }
-  claim if succeeds { is_queue_of(db, result.sewing, [:cut]) }
+  claim if succeeds {
+    is_queue_of(db, result.sewing, [:cut, :to_approve, :to_alter, :tried_on])
+  }
 
   // She's never shown a gown to cut that's cut already, or figures that its bride hasn't agreed to.
   claim if succeeds {
@@ -36,7 +38,7 @@ export query bench(user: User, db: State) -> Bench {
   Bench {
     to_cut: queue(listed, [:confirmed]),
     on_hold: queue(listed, [:to_reconfirm]),
-    sewing: queue(listed, [:cut]),
+    sewing: queue(listed, [:cut, :to_approve, :to_alter, :tried_on]),
   }
 }
 

@@ -4,7 +4,7 @@ import server/backend { Tx, User }
 import ../share/chart { Measurements }
 import ./access
 import ./gown
-import ./gown { Terms }
+import ./gown { Gown, Terms }
 import ./notices
 import ./order { Message, Note, Question }
 import ./orders
@@ -14,7 +14,12 @@ import ./roles
 import ./state { State }
 import ./visits { Visit }
 
-pub data Diary { to_measure: List<Summary>, to_confirm: List<Summary> }
+pub data Diary {
+  to_measure: List<Summary>,
+  to_confirm: List<Summary>,
+  to_try_on: List<Summary>,
+  to_approve: List<Summary>,
+}
 
 export query diary(user: User, db: State) -> Diary {
   claim succeeds == roles.can_measure(user.role)
@@ -26,11 +31,16 @@ export query diary(user: User, db: State) -> Diary {
     is_queue_of(db, result.to_confirm, [:to_confirm, :to_reconfirm])
   }
 
+  claim if succeeds { is_queue_of(db, result.to_try_on, [:cut]) }
+  claim if succeeds { is_queue_of(db, result.to_approve, [:to_approve]) }
+
   access.check_can_measure(user)
   listed = orders.summaries(db, user)
   Diary {
     to_measure: queue(listed, [:to_measure, :questioned]),
     to_confirm: queue(listed, [:to_confirm, :to_reconfirm]),
+    to_try_on: queue(listed, [:cut]),
+    to_approve: queue(listed, [:to_approve]),
   }
 }
 
@@ -44,6 +54,18 @@ export mutation measure(
 ) {
   found = gown.find_to(db, user, seen.value.id, :measure)
   seen.check_unchanged(found.terms())
+  save_visit(user, edit db, edit tx, found, body, note)
+}
+
+// Gives her uncut gowns the figures that were taken for `found`, and mails her about each.
+pub fn save_visit(
+  user: User,
+  edit db: State,
+  edit tx: Tx,
+  found: Gown,
+  body: Measurements,
+  note: Note,
+) {
   entry_id = tx.new_id()
   visit = Visit {
     bride_id: found.bride_id,

@@ -11,7 +11,7 @@ import ./access
 import ./access { FoundOrder }
 import ./history
 import ./history { Happening }
-import ./order { Action, Order, Status, wrong_step }
+import ./order { Action, Order, Status, TryOn, wrong_step }
 import ./quotes { Fitting, Quote }
 import ./state { State, Style }
 
@@ -78,7 +78,13 @@ pub fn Gown.save(self, edit db: State, edit tx: Tx, what: Happening) {
 
 // A decision comes with the terms that its maker was looking at, and is refused if they've changed.
 // The status can come back to what it was, so `answer_count` shows if the bride has answered since.
-pub data Terms { key id: Text, status: Status, quote: Quote?, answer_count: Int }
+pub data Terms {
+  key id: Text,
+  status: Status,
+  quote: Quote?,
+  answer_count: Int,
+  try_on: TryOn? = none,
+}
 
 pub fn Gown.terms(self) -> Terms {
   Terms {
@@ -86,6 +92,7 @@ pub fn Gown.terms(self) -> Terms {
     status: @status(),
     quote: @order.quote(@design.chart),
     answer_count: @order.answer_count,
+    try_on: @order.try_on,
   }
 }
 
@@ -95,6 +102,7 @@ pub spec fn is_current(db: State, shown: Terms) -> Bool {
     and shown.status == found.order.status(found.design.chart)
     and shown.quote == found.order.quote(found.design.chart)
     and shown.answer_count == found.order.answer_count
+    and shown.try_on == found.order.try_on
 }
 
 // ## What editing a chart does to a gown

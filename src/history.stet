@@ -3,6 +3,7 @@ import time
 import server/backend { Tx, User }
 import server/private_rows { Private }
 import ../share/chart { Measurements }
+import ../share/rounds { Round }
 import ./access
 import ./account
 import ./order { Message, Note }
@@ -10,6 +11,7 @@ import ./quotes { Quote }
 import ./state { State }
 
 pub data Measuring { body: Measurements, note: Note }
+pub data TryingOn { round: Round, note: Note }
 
 pub type Happening =
   | placed
@@ -19,6 +21,7 @@ pub type Happening =
   | held  // by an edit of its chart
   | moved(time.Date)
   | cut
+  | tried_on(TryingOn)
   | ready
   | canceled
 

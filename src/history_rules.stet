@@ -4,18 +4,25 @@ import time
 import server/private_rows { Private }
 import server/saved_state { Tx }
 import ./history { Event, Happening }
-import ./order { Answer, Order, Question, Stage }
+import ./order { Answer, Order, Question, Stage, TryOn }
 import ./order_rules { inside, is_up_to_date }
 import ./queue_rules { is_queued }
 import ./quotes { Fitting }
 import ./state { State }
 
 // The parts of an order that its history follows.
-data Progress { wedding: time.Date, fitting: Fitting?, answer: Answer, is_held: Bool, stage: Stage }
+data Progress {
+  wedding: time.Date,
+  fitting: Fitting?,
+  answer: Answer,
+  is_held: Bool,
+  stage: Stage,
+  try_on: TryOn?,
+}
 
 fn progress_of(stored: Private<Order>?) -> Progress? {
-  Order { wedding, fitting, answer, is_held, stage, .. } = inside(try stored)
-  Progress { wedding, fitting, answer, is_held, stage }
+  Order { wedding, fitting, answer, is_held, stage, try_on, .. } = inside(try stored)
+  Progress { wedding, fitting, answer, is_held, stage, try_on }
 }
 
 // Saving a hold that a gown was already on isn't a step. `before` is the State that `was` is from.
@@ -41,7 +48,11 @@ pub fn is_true(tx: Tx, entry: Private<Event>?, was: Private<Order>?, now: Privat
 }
 
 fn Progress.is_new(self) -> Bool {
-  @fitting is none and @answer is :unanswered and not @is_held and @stage is :uncut
+  @fitting is none
+    and @answer is :unanswered
+    and not @is_held
+    and @stage is :uncut
+    and @try_on is none
 }
 
 fn Progress.after(self, what: Happening) -> Progress {
@@ -62,6 +73,15 @@ fn Progress.after(self, what: Happening) -> Progress {
     :held => Progress { ..self, is_held: true }
     :moved(wedding) => Progress { ..self, wedding }
     :cut => Progress { ..self, stage: :cut }
+    :tried_on(tried) => Progress {
+      ..self,
+      try_on: TryOn {
+        number: (@try_on?.number else 0) + 1,
+        round: tried.round,
+        note: tried.note,
+        outcome: if tried.round.has_work() { :unanswered } else { :no_work },
+      },
+    }
     :ready => Progress { ..self, stage: :ready }
     :canceled => Progress { ..self, stage: :canceled }
   }

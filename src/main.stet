@@ -24,6 +24,7 @@ import ./privacy
 import ./routes
 import ./state { database }
 import ./styles
+import ./try_ons
 
 // No query or mutation can look inside an order without asking access.unlock.
 claim never uses private_rows.read_as except [access.unlock, state.State.rules]
@@ -36,6 +37,7 @@ claim never uses access.unlock except [
   history.of_order,
   orders.list, orders.one, orders.place, orders.move_date, orders.cancel,
   styles.update,
+  try_ons.record,
 ]
 
 // Roles are given in these two places, and each claims that it takes an admin.

@@ -246,6 +246,7 @@ table kind_of(what: history.Happening) -> Text {
   :held          => "held"
   :moved(_)      => "moved"
   :cut           => "cut"
+  :tried_on(_)   => "tried on"
   :ready         => "ready"
   :canceled      => "canceled"
 }

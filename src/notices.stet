@@ -10,18 +10,20 @@ import ./mail_settings
 import ./mail_settings { Mailer }
 import ./state { database }
 
-pub type Reason = measured | chart_changed | ready
+pub type Reason = measured | chart_changed | tried_on | ready
 Reason is Json { is_saved = true }
 
 table Reason.subject(self) -> Str {
   :measured      => "Please confirm your measurements"
   :chart_changed => "Please confirm your gown again"
+  :tried_on      => "Please approve the work on your gown"
   :ready         => "Your gown is ready"
 }
 
 table Reason.message(self) -> Str {
   :measured      => "Your measurements and price are ready. We won't cut your gown until you confirm them."
   :chart_changed => "We've revised the sizes for your gown. We won't cut it until you confirm it again."
+  :tried_on      => "Your try-on calls for more work. We won't do it, or charge for it, unless you approve."
   :ready         => "Your gown is finished. Come in and try it on."
 }
 

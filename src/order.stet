@@ -1,8 +1,8 @@
 // One order as it's saved, and what can be done with it at each step. access.stet says by whom.
 import time
-import ../share/chart { Allowances, Chart }
+import ../share/chart { Allowances, Chart, Measurements }
 import ../share/pricing { Prices }
-import ../share/rounds { Cutting }
+import ../share/rounds { Cutting, Round }
 import ../share/sizing
 import ../share/style { Look }
 import ./quotes
@@ -19,12 +19,19 @@ pub data Question { fitting_number: Int, message: Message }
 // The bride's latest word. A confirmation keeps a copy of all that she agreed to.
 pub type Answer = unanswered | confirmed(Quote) | questioned(Question)
 
+// What has become of the work that a try-on called for.
+pub type Outcome = no_work | unanswered | declined | approved | done
+
+// An order's try-ons are numbered from 1.
+pub data TryOn { number: Int, round: Round, note: Note, outcome: Outcome }
+
 pub type Stage = uncut | cut | ready | canceled
 
 // `look` and `prices` are those that were listed when the bride ordered, and `fitting` is the
 // latest one. An order from an earlier release has no `look`, so read `Gown.look` instead.
 // `is_held` says that her confirmation has lapsed, even if the gown has come back to what it was.
 // `limits` are its style's at the cut. Earlier releases saved none, so read `Gown.cutting` instead.
+// `try_on` is the latest one.
 pub data Order {
   email: Text,
   style_id: Text,
@@ -38,6 +45,7 @@ pub data Order {
   is_held: Bool = false,
   stage: Stage = :uncut,
   limits: Allowances? = none,
+  try_on: TryOn? = none,
 }
 
 pub fn Order.set_answer(edit self, answer: Answer) {
@@ -90,13 +98,20 @@ pub fn Order.cutting(self, first_limits: Allowances) -> Cutting? {
   Cutting { fit: agreed.fit, cut_to: agreed.fitting.body, limits: @limits else first_limits }
 }
 
+// What a cut gown fits now. Each round starts from where the finished ones have left it.
+pub fn Order.fits(self) -> Measurements? {
+  latest = @try_on else return @confirmed_quote()?.fitting.body
+  if latest.outcome is :done { latest.round.after } else { latest.round.before }
+}
+
 pub fn Order.open_question(self) -> Message? {
   :questioned(question) = @answer else return none
   if @fitting?.number == question.fitting_number { question.message } else { none }
 }
 
 // An order is `to_reconfirm`, or on hold, if its measurements or its size have changed at any time
-// since they were confirmed.
+// since they were confirmed. It's `cut` only until its first try-on, and `tried_on` if it has had
+// one and no round is waiting.
 pub type Status =
   | to_measure
   | to_confirm
@@ -104,8 +119,13 @@ pub type Status =
   | to_reconfirm
   | confirmed
   | cut
+  | to_approve
+  | to_alter
+  | tried_on
   | ready
   | canceled
+
+pub fn Status.is_being_sewn(self) -> Bool { self is :cut | :to_approve | :to_alter | :tried_on }
 
 pub fn Order.status(self, chart: Chart) -> Status {
   // An uncut gown counts as confirmed just when its bride has agreed to the present quote, and it
@@ -137,14 +157,17 @@ pub fn Order.status(self, chart: Chart) -> Status {
       and @fitting?.number == asked.fitting_number
     :to_reconfirm => @stage is :uncut and @answer is :confirmed(_) and @fitting is not none
     :confirmed => true
-    :cut => @stage is :cut
+    :cut => @stage is :cut and @try_on is none
+    :to_approve => @stage is :cut and @try_on?.outcome == :unanswered
+    :to_alter => @stage is :cut and @try_on?.outcome == :approved
+    :tried_on => @stage is :cut and @try_on?.outcome is some(:no_work | :declined | :done)
     :ready => @stage is :ready
     :canceled => @stage is :canceled
   }
 
   match @stage {
     :uncut => @uncut_status(chart)
-    :cut => :cut
+    :cut => cut_status(@try_on?.outcome)
     :ready => :ready
     :canceled => :canceled
   }
@@ -157,23 +180,33 @@ fn Order.uncut_status(self, chart: Chart) -> Status {
   if agreed == offered and not @is_held { :confirmed } else { :to_reconfirm }
 }
 
-pub type Action = measure | confirm | question | mark_cut | mark_ready | move_date | cancel
+table cut_status(outcome: Outcome?) -> Status {
+  none                               => :cut
+  some(:unanswered)                  => :to_approve
+  some(:approved)                    => :to_alter
+  some(:no_work | :declined | :done) => :tried_on
+}
+
+pub type Action = measure | confirm | question | mark_cut | try_on | mark_ready | move_date | cancel
 
 // Why an order isn't at the right step for an action, or none if it is. The first row that matches
 // wins.
 pub table wrong_step(status: Status, action: Action) -> Str? {
-  :canceled     | _                                  => "This order has been canceled."
-  :ready        | _                                  => "This gown is finished, so its order can't be changed."
-  :cut          | :mark_ready or :move_date          => none
-  :cut          | _                                  => "This gown has already been cut."
-  _             | :mark_ready                        => "This gown hasn't been cut yet."
-  :to_measure   | :confirm or :question or :mark_cut => "No measurements have been taken yet."
-  :to_confirm   | :mark_cut                          => "The bride hasn't confirmed her measurements yet."
-  :to_reconfirm | :mark_cut                          => "This gown is on hold, and the bride hasn't confirmed it again yet."
-  :questioned   | :mark_cut                          => "The bride has asked for her measurements to be checked."
-  :questioned   | :question                          => "You've already asked for these to be checked."
-  :confirmed    | :confirm                           => "You've already confirmed this gown."
-  _             | _                                  => none
+  :canceled                        | _                                  => "This order has been canceled."
+  :ready                           | _                                  => "This gown is finished, so its order can't be changed."
+  _                                | :move_date                         => none
+  :to_approve                      | :mark_ready                        => "The bride hasn't answered her try-on yet."
+  :to_alter                        | :try_on or :mark_ready             => "The cutter hasn't finished the last round of work yet."
+  :cut or :to_approve or :tried_on | :try_on or :mark_ready             => none
+  :cut or :to_approve or :to_alter or :tried_on | _                     => "This gown has already been cut."
+  _                                | :try_on or :mark_ready             => "This gown hasn't been cut yet."
+  :to_measure                      | :confirm or :question or :mark_cut => "No measurements have been taken yet."
+  :to_confirm                      | :mark_cut                          => "The bride hasn't confirmed her measurements yet."
+  :to_reconfirm                    | :mark_cut                          => "This gown is on hold, and the bride hasn't confirmed it again yet."
+  :questioned                      | :mark_cut                          => "The bride has asked for her measurements to be checked."
+  :questioned                      | :question                          => "You've already asked for these to be checked."
+  :confirmed                       | :confirm                           => "You've already confirmed this gown."
+  _                                | _                                  => none
 }
 
 // A gown can be cut whenever it's confirmed, and at no other time.

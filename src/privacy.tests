@@ -2,15 +2,19 @@
 // only Ann's secret, and fail if any route then sends Bo or a visitor something different.
 import server/scenarios { anonymous, TestClient }
 import server/two_worlds
+import ../share/rounds { Figures }
 import ./account { joined }
 import ./main { play }
 import ./samples { aurelia, body, day }
+import ./try_ons
 import ./workroom { open_workroom, seen, Workroom }
 
-// The test can't make up this call by itself.
-fn try_to_edit_the_style(room: Workroom, bo: TestClient) {
+// The test can't make up these calls by itself.
+fn try_the_staffs_calls(room: Workroom, bo: TestClient) {
+  hers = Seen.of(copy bo.send(Server.orders.list())[0].terms)
   for outsider in [copy bo, anonymous()] {
     _ = outsider.post_call(Server.styles.update(room.style_id, Edit.of(aurelia(), aurelia())))
+    _ = outsider.post_call(Server.try_ons.record(hers, Figures { body: body(90, 70, 98) }))
   }
 }
 
@@ -27,7 +31,7 @@ test "no bride can tell what another's measurements are" with scenarios {
       () => room.fitter.post_call(Server.fittings.measure(shown, body(91, 68, 98.5))),
       () => room.fitter.post_call(Server.fittings.measure(shown, body(120, 99, 130))),
     )
-    try_to_edit_the_style(room, bo)
+    try_the_staffs_calls(room, bo)
   })
 }
 
@@ -67,7 +71,7 @@ test "nor can she from a later fitting, or from what becomes of the gown" with s
     // Knowing her earlier terms is no help either.
     _ = bo.post_call(Server.fittings.confirm(shown))
     _ = bo.post_call(Server.orders.cancel(shown))
-    try_to_edit_the_style(room, bo)
+    try_the_staffs_calls(room, bo)
   })
 }
 
@@ -82,7 +86,7 @@ test "nor can she tell that another has questioned her measurements" with scenar
       outsiders: [copy bo, anonymous()],
       () => ann.post_call(Server.fittings.question(shown, "My waist is 66 now.")),
     )
-    try_to_edit_the_style(room, bo)
+    try_the_staffs_calls(room, bo)
   })
 }
 
@@ -95,6 +99,6 @@ test "nor that another has ordered at all" with scenarios {
     placing =
       Server.orders.place(room.style_id, Seen.of(aurelia().listing()), day("2027-05-29"), "")
     _ = worlds.secretly(owner: ann, outsiders: [copy bo, anonymous()], () => ann.post_call(placing))
-    try_to_edit_the_style(room, bo)
+    try_the_staffs_calls(room, bo)
   })
 }

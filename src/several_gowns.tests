@@ -9,6 +9,7 @@ import ./notices { mail_to }
 import ./order { Status }
 import ./samples { body }
 import ./workroom { offer, open_workroom, seen, terms }
+import ./orders
 
 test "a gown isn't cut to figures that a fitting for her other gown has replaced" with scenarios {
   play(() => {
@@ -56,6 +57,31 @@ test "a fitting changes just her uncut gowns that have other figures" with scena
       == [copy confirmed, copy unanswered, copy fitted]
     expect ann.send(Server.history.of_order(confirmed))[0].what is :measured(taken)
       and taken.note == "Taken at a fitting for another gown."
+  })
+}
+
+test "a try-on reaches her gowns as a fitting does, even if it calls for no work" with scenarios {
+  play(() => {
+    room = open_workroom()
+    ((ann, tried), (bo, bos)) = (room.confirmed_bride("Ann"), room.confirmed_bride("Bo"))
+    (cut, confirmed) = (room.another_gown(ann, "B"), room.another_gown(ann, "C"))
+    unmeasured = room.another_gown(ann, "D")
+    room.cutter.send(Server.cutting.mark_cut(seen(ann, tried)))
+    for id in [copy cut, copy confirmed] {
+      room.measure(id, body(90, 70, 98))
+      ann.send(Server.fittings.confirm(seen(ann, id)))
+    }
+
+    room.cutter.send(Server.cutting.mark_cut(seen(ann, cut)))
+    wait(10s)
+
+    (since, as_cut) = (checkpoint(), ann.send(Server.orders.one(cut)))
+    room.try_on(tried, body(91, 68, 98))
+    expect [tried, confirmed, unmeasured].map(
+      id => "{terms(ann, id).status.name}: {offer(ann, id)}"
+    ) == ["tried_on: 8 for 1837.50", "to_reconfirm: 8 for 1837.50", "to_measure: nothing"]
+    expect ann.send(Server.orders.one(cut)) == as_cut and terms(bo, bos).status is :confirmed
+    expect mail_to("Ann", since) is [text] and text.trim().ends_with(confirmed)
   })
 }
 

@@ -11,8 +11,8 @@ import ./quotes { Fitting }
 import ./row_specs { gains_entry, is_row, is_untouched, only_orders_differ }
 import ./state { State }
 
-// `order_id` is the gown that she came in for. Each history that the visit is written in has it
-// under `entry_id`.
+// `order_id` is the gown that she came in for, which is left alone if it's cut. Each history that
+// the visit is written in has it under `entry_id`.
 pub data Visit {
   bride_id: Text,
   order_id: Text,
@@ -68,8 +68,8 @@ fn Visit.save_on(self, user: User, edit db: State, id: Text) -> Bool {
 }
 
 fn Visit.changes(self, id: Str, order: Order) -> Bool {
-  id == @order_id
-    or (order.stage is :uncut and order.fitting is some(latest) and latest.body != @body)
+  order.stage is :uncut
+    and (id == @order_id or (order.fitting is some(latest) and latest.body != @body))
 }
 
 // The fitter's note may be about the gown that she was fitting, so it goes on no other.

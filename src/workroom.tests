@@ -2,15 +2,18 @@
 import calls { Edit, Seen }
 import test_tabs { BrowserTab, css }
 import server/scenarios { TestClient, wait }
-import ../share/chart { Measurements }
+import ../share/chart { Measurements, Point }
+import ../share/rounds { Figures, Hem }
 import ../share/style { Design, StyleName }
 import ./account { joined }
+import ./cutting
 import ./fittings
 import ./gown { Terms }
 import ./orders
 import ./people { invited }
 import ./samples { aria, aurelia, body, day }
 import ./styles
+import ./try_ons
 
 pub data Workroom { cutter: TestClient, fitter: TestClient, style_id: Text }
 
@@ -66,6 +69,26 @@ pub fn ann_in_aria() -> (Workroom, TestClient, Text) {
   expect offer(ann, id) == "8 for 1825.00"
   wait(10s)
   (room, ann, id)
+}
+
+// Where the owner's cases about try-ons start. It's the same, once her gown is cut.
+pub fn ann_in_cut_aria() -> (Workroom, TestClient, Text) {
+  (room, ann, id) = ann_in_aria()
+  room.cutter.send(Server.cutting.mark_cut(seen(ann, id)))
+  (room, ann, id)
+}
+
+pub fn Workroom.try_on(self, id: Str, measured: Measurements, hem: Hem = 0) {
+  @fitter.send(Server.try_ons.record(seen(@fitter, id), Figures { body: measured, hem }))
+}
+
+// The latest try-on's work at each point and the hem, how much too tight each point stays, and the
+// charge, as in "-1.0 0.0 0.5 hem 4.0 | 0.0 0.0 1.5 | 68.75".
+pub fn work(person: TestClient, id: Str) -> Text {
+  round = terms(person, id).try_on?.round else return "nothing"
+  altered = Point.all.map(point => "{round.alteration(point)}").join(" ")
+  tightness = Point.all.map(point => "{round.tightness(point)}").join(" ")
+  "{altered} hem {round.hem} | {tightness} | {round.charge}"
 }
 
 pub fn Workroom.edit_style(self, change: fn(edit Design)) {

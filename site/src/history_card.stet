@@ -27,6 +27,8 @@ fn sentence(what: Happening) -> Text {
     :held => "Put on hold by a change to the size chart"
     :moved(day) => "Wedding moved to {locale.date(day)}"
     :cut => "Cut"
+    :tried_on(tried) =>
+      "Tried on at {wording.girths(tried.round.body)}. {wording.round(tried.round)}"
     :ready => "Finished"
     :canceled => "Canceled"
   }
@@ -35,6 +37,7 @@ fn sentence(what: Happening) -> Text {
 fn remark(what: Happening) -> Text? {
   match what {
     :measured(measuring) if not measuring.note.is_blank() => measuring.note
+    :tried_on(tried) if not tried.note.is_blank() => tried.note
     :questioned(message) => message
     else => none
   }

@@ -156,6 +156,9 @@ pub table headline_for_bride(status: Status) -> Str {
   :to_reconfirm => "Please confirm your gown again"
   :confirmed    => "Thank you, it's with the cutter"
   :cut          => "Your gown has been cut"
+  :to_approve   => "Please approve or decline this work"
+  :to_alter     => "Thank you, the work is with the cutter"
+  :tried_on     => "The cutter is finishing your gown"
   :ready        => "Your gown is ready"
   :canceled     => "This order has been canceled"
 }
@@ -166,7 +169,10 @@ table advice_for_bride(status: Status) -> Str {
   :questioned   => "Nothing will be cut meanwhile. If they were right after all, you can confirm them."
   :to_reconfirm => "You've been measured again, or the style's sizes have been revised. Nothing will be cut meanwhile."
   :confirmed    => "If anything changes before it's cut, tell us here and we'll measure you again."
-  :cut          => "We're sewing it to the measurements that you confirmed."
+  :cut          => "We're sewing it to the measurements that you confirmed. A fitter can try it on you before it's finished."
+  :to_approve   => "Nothing is altered or charged unless you approve. Declining costs nothing, and leaves your gown as it is."
+  :to_alter     => "We're altering your gown as you approved."
+  :tried_on     => "There's nothing for you to answer. We'll email you when it's ready."
   :ready        => "Come in and try it on."
   :canceled     => "You're welcome to order again from the collection."
 }
@@ -178,6 +184,9 @@ table headline_for_staff(status: Status) -> Str {
   :to_reconfirm => "On hold until the bride confirms again"
   :confirmed    => "Confirmed, and ready to cut"
   :cut          => "Cut, and being sewn"
+  :to_approve   => "Waiting for the bride to approve or decline"
+  :to_alter     => "Approved, and ready to alter"
+  :tried_on     => "Tried on, and being finished"
   :ready        => "Finished"
   :canceled     => "This order has been canceled"
 }

@@ -9,18 +9,21 @@ pub table status_label(status: Status) -> Str {
   :questioned   => "To be checked"
   :to_reconfirm => "To be confirmed again"
   :confirmed    => "Confirmed"
-  :cut          => "Cut"
+  :cut          => "Cut, waiting for a fitter"
+  :to_approve   => "Cut, waiting for the bride"
+  :to_alter     => "Cut, waiting for the cutter to alter"
+  :tried_on     => "Cut, waiting for the cutter to finish"
   :ready        => "Ready"
   :canceled     => "Canceled"
 }
 
 table status_tone(status: Status) -> Literal {
-  :to_measure                  => "hue-1"
-  :to_confirm or :to_reconfirm => "warning"
-  :questioned                  => "danger"
-  :confirmed                   => "success"
-  :cut or :ready               => "primary"
-  :canceled                    => "muted"
+  :to_measure                                 => "hue-1"
+  :to_confirm or :to_reconfirm or :to_approve => "warning"
+  :questioned                                 => "danger"
+  :confirmed                                  => "success"
+  :cut or :to_alter or :tried_on or :ready    => "primary"
+  :canceled                                   => "muted"
 }
 
 pub view StatusBadge(status: Status) {

@@ -5,12 +5,12 @@ import ../../src/order { Status }
 const steps: List<Text> = ["Ordered", "Measured", "Confirmed", "Cut", "Ready"]
 
 table steps_done(status: Status) -> Int {
-  :canceled                    => 0
-  :to_measure or :questioned   => 1
-  :to_confirm or :to_reconfirm => 2
-  :confirmed                   => 3
-  :cut                         => 4
-  :ready                       => 5
+  :canceled                                     => 0
+  :to_measure or :questioned                    => 1
+  :to_confirm or :to_reconfirm                  => 2
+  :confirmed                                    => 3
+  :cut or :to_approve or :to_alter or :tried_on => 4
+  :ready                                        => 5
 }
 
 pub view Progress(status: Status) {

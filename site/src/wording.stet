@@ -1,7 +1,8 @@
 // How lengths and amounts are written, so that every screen agrees.
 import locale
-import ../../share/chart { Cm, Measurements }
+import ../../share/chart { Cm, Measurements, Point }
 import ../../share/pricing { currency, Money }
+import ../../share/rounds { Round }
 import ../../share/sizing { Fit }
 import ../../share/style { Look }
 import ../../src/quotes { Quote }
@@ -33,4 +34,17 @@ pub fn girths(body: Measurements) -> Text {
 
 pub fn quote(of: Quote) -> Text {
   "{fit(of.fit)} for {girths(of.fitting.body)}, at {money(of.price.total)}"
+}
+
+// What's done at each point that changes, and to the hem.
+pub fn work(of: Round) -> Text {
+  var parts = Point.all
+    .filter(point => of.alteration(point) != 0)
+    .map(point => "{point.label}: {alteration(of.alteration(point)).lower_ascii()}")
+  if of.hem > 0 { parts.push("Hem: shorten {cm(of.hem)}") }
+  parts.join(" · ")
+}
+
+pub fn round(of: Round) -> Text {
+  if of.has_work() { "{work(of)}, for {money(of.charge)}" } else { "No work needed" }
 }

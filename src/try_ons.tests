@@ -1,0 +1,136 @@
+// The owner's cases, on the server.
+import server/scenarios { checkpoint, kill, start, TestClient, wait }
+import ./account { joined, signed_in }
+import ./cutting
+import ./history
+import ./main { play }
+import ./notices { mail_to }
+import ./orders
+import ./samples { aria, body, day }
+import ./workroom {
+  ann_in_aria, ann_in_cut_aria, offer, open_workroom, seen, terms, work, Workroom,
+}
+
+fn mark_ready(room: Workroom, id: Str) {
+  room.cutter.send(Server.cutting.mark_ready(seen(room.cutter, id)))
+}
+
+fn entries(person: TestClient, id: Str) -> List<history.Entry> {
+  person.send(Server.history.of_order(id))
+}
+
+test "a try-on moves a gown between the fitters' lists, and mails its bride a link" with scenarios {
+  play(() => {
+    ((room, ann, id), since) = (ann_in_cut_aria(), checkpoint())
+    expect room.fitter.send(Server.fittings.diary()).to_try_on.map(it => it.bride) == ["Ann"]
+    room.try_on(id, body(88, 65, 96.5), hem: 4)
+    expect work(ann, id) == "-1.0 -2.0 0.5 hem 4.0 | 0.0 0.0 0.0 | 93.75"
+    diary = room.fitter.send(Server.fittings.diary())
+    expect diary.to_try_on.is_empty() and diary.to_approve.map(it => it.bride) == ["Ann"]
+    expect mail_to("Ann", since).map(text => text.lines().join("|")) == [
+      "Your try-on calls for more work. We won't do it, or charge for it, unless you approve.||https://app.example/orders/{id}",
+    ]
+    expect mark_ready(room, id) fails e and e.message.contains("hasn't answered her try-on")
+  })
+}
+
+test "a try-on that calls for no work replaces an unanswered one, with no email" with scenarios {
+  play(() => {
+    (room, ann, id) = ann_in_cut_aria()
+    room.try_on(id, body(89, 66, 96))
+    wait(10s)
+    since = checkpoint()
+    room.try_on(id, body(89, 67, 96))
+    expect terms(ann, id).status is :tried_on and mail_to("Ann", since).is_empty()
+    mark_ready(room, id)
+  })
+}
+
+test "a cut gown keeps its size, limits and rate, whatever is edited later" with scenarios {
+  play(() => {
+    (room, ann, id) = ann_in_cut_aria()
+    room.edit_style(design => {
+      _ = design.chart.sizes.remove(0)
+      edit limits = design.chart.allowances
+      (limits.bust.let_out, limits.waist.let_out, limits.hips.let_out) = (6, 6, 6)
+      design.prices.per_cm_altered = 20
+    })
+
+    room.try_on(id, body(92, 67, 96))
+    expect work(ann, id) == "1.0 0.0 0.0 hem 0.0 | 2.0 0.0 0.0 | 12.50"
+  })
+}
+
+test "its limits are those at the cut, and not those from when she ordered" with scenarios {
+  play(() => {
+    (room, ann, id) = ann_in_aria()
+    room.edit_style(design => { design.chart.allowances.bust.let_out = 3 })
+    room.cutter.send(Server.cutting.mark_cut(seen(ann, id)))
+    kill()
+    start([])
+    room.try_on(id, body(92, 67, 96))
+    expect work(ann, id) == "2.0 0.0 0.0 hem 0.0 | 1.0 0.0 0.0 | 25.00"
+  })
+}
+
+test "a round is charged at her own rate, rounded down" with scenarios {
+  play(() => {
+    var design = aria()
+    design.prices.per_cm_altered = 13.33
+    room = open_workroom(design: design)
+    (ann, id) = room.confirmed_bride("Ann")
+    room.cutter.send(Server.cutting.mark_cut(seen(ann, id)))
+    room.try_on(id, body(91, 68, 98), hem: 0.5)
+    expect work(ann, id) == "0.0 0.0 0.0 hem 0.5 | 0.0 0.0 0.0 | 6.66"
+  })
+}
+
+test "a try-on is refused for a gown that's uncut, ready or canceled" with scenarios {
+  play(() => {
+    (room, ann, id) = ann_in_aria()
+    reason = each("hasn't been cut yet", "is finished", "has been canceled")
+    if reason == "has been canceled" { ann.send(Server.orders.cancel(seen(ann, id))) }
+    if reason == "is finished" {
+      room.cutter.send(Server.cutting.mark_cut(seen(ann, id)))
+      mark_ready(room, id)
+    }
+
+    before = (terms(ann, id), entries(ann, id))
+    expect room.try_on(id, body(89, 66, 96)) fails e and e.message.contains(reason)
+    expect (terms(ann, id), entries(ann, id)) == before
+  })
+}
+
+test "only a fitter or an admin records one, and not from an old screen" with scenarios {
+  play(() => {
+    (room, ann, id) = ann_in_cut_aria()
+    recording = Server.try_ons.record(seen(ann, id), Figures { body: body(89, 66, 96) })
+    for person in [copy ann, copy room.cutter] {
+      expect person.send(recording) fails e and e.message == "Only a fitter can record a try-on."
+    }
+
+    expect work(ann, id) == "nothing" and entries(ann, id).size == 4
+    signed_in("admin").send(recording)
+    expect room.fitter.send(recording) fails e and e.message.contains("changed since you saw it")
+    expect entries(ann, id).size == 5
+  })
+}
+
+test "a figure that's out of range is refused, and each end of the range is taken" with scenarios {
+  play(() => {
+    (room, ann, id) = ann_in_cut_aria()
+    (bust, hem, is_valid) = each(
+      ("39.9", "0", false),
+      ("250.1", "0", false),
+      ("89", "30.1", false),
+      ("89", "-0.1", false),
+      ("40", "30", true),
+      ("250", "0", true),
+    )
+    figures = Figures { body: body(111.1, 67, 96), hem: 22.2 }
+    var call = room.fitter.new_call(Server.try_ons.record(seen(ann, id), figures))
+    call.body = call.body.replace("111.1", bust).replace("22.2", hem)
+    expect call.send().status() == if is_valid { 200 } else { 400 }
+    expect entries(ann, id).size == if is_valid { 5 } else { 4 }
+  })
+}

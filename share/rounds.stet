@@ -47,6 +47,10 @@ pub fn plan(cutting: Cutting, fits: Measurements, figures: Figures, rate: Amount
   Round { body, before: fits, after, hem, charge: (per_cm * altered.units).div(10, :down) }
 }
 
+pub fn total(price: Money, approved: [Round]) -> Money {
+  Money.units(price.units + approved.sum(round => round.charge.units))
+}
+
 // Only a gown from before limits were saved can have been cut to a figure that's beyond them.
 fn Cutting.nearest(self, point: Point, wanted: Girth) -> Girth {
   (cut_to, allowed) = (@cut_to.at(point), @limits.at(point))

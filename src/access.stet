@@ -77,16 +77,18 @@ pub fn orders(db: State, user: User) -> List<FoundOrder> {
 // Why `user` may not do `action` to an order that they can see, or none if they may.
 pub fn refusal(user: User, bride_id: Str, action: Action) -> Str? {
   // Nobody answers for a bride, whatever their role.
-  claim if action is :confirm | :question { (result is none) == (user.id == bride_id) }
+  claim if action is :confirm | :question | :answer_try_on {
+    (result is none) == (user.id == bride_id)
+  }
 
   // The rest of the table in NOTES.md.
   claim every role: Role {
     if role.rank() == user.role {
       match action {
         :measure | :try_on => (result is none) == (role is :fitter | :admin)
-        :mark_cut | :mark_ready => (result is none) == (role is :cutter | :admin)
+        :mark_cut | :mark_done | :mark_ready => (result is none) == (role is :cutter | :admin)
         :move_date | :cancel => result is none
-        :confirm | :question => true
+        :confirm | :question | :answer_try_on => true
       }
     }
   }
@@ -101,9 +103,10 @@ pub fn refusal(user: User, bride_id: Str, action: Action) -> Str? {
 
 // The first row that matches wins.
 table who_may(action: Action, is_its_bride: Bool, can_measure: Bool, can_cut: Bool) -> Str? {
-  :confirm or :question    | false | _     | _     => "Only the bride can answer for her measurements."
-  :measure                 | _     | false | _     => "Only a fitter can enter measurements."
-  :try_on                  | _     | false | _     => "Only a fitter can record a try-on."
-  :mark_cut or :mark_ready | _     | _     | false => "Only a cutter can do that."
-  _                        | _     | _     | _     => none
+  :confirm or :question                  | false | _     | _     => "Only the bride can answer for her measurements."
+  :answer_try_on                         | false | _     | _     => "Only the bride can answer for her try-on."
+  :measure                               | _     | false | _     => "Only a fitter can enter measurements."
+  :try_on                                | _     | false | _     => "Only a fitter can record a try-on."
+  :mark_cut or :mark_done or :mark_ready | _     | _     | false => "Only a cutter can do that."
+  _                                      | _     | _     | _     => none
 }

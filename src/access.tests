@@ -91,4 +91,9 @@ fn try_on_a_gown(user: TestClient, admin: TestClient, name: Str) {
   admin.send(Server.cutting.mark_cut(seen(admin, id)))
   figures = Figures { body: body(91, 68, 98), hem: 3 }
   admin.send(Server.try_ons.record(seen(admin, id), figures, note: "Pinned for {name}."))
+  user.send(Server.try_ons.decline(seen(user, id)))
+  admin.send(Server.try_ons.record(seen(admin, id), figures))
+  user.send(Server.try_ons.approve(seen(user, id)))
+  admin.send(Server.cutting.mark_done(seen(admin, id)))
+  admin.send(Server.try_ons.record(seen(admin, id), figures))
 }

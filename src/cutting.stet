@@ -1,4 +1,4 @@
-// The cutter's queue, and marking a gown cut and then ready.
+// The cutter's lists, and marking a gown cut, a round of work done, and a gown ready.
 import calls { Seen }
 import server/backend { Tx, User }
 import ./access
@@ -10,12 +10,19 @@ import ./orders { is_queue_of, queue, Summary }
 import ./roles
 import ./state { State }
 
-// `on_hold` has the gowns that have to be confirmed again, and `sewing` those that are cut.
-pub data Bench { to_cut: List<Summary>, on_hold: List<Summary>, sewing: List<Summary> }
+// `on_hold` has the gowns that have to be confirmed again, and `sewing` all those that are cut.
+// Of those, `to_alter` has the ones with an approved round to do.
+pub data Bench {
+  to_cut: List<Summary>,
+  to_alter: List<Summary>,
+  on_hold: List<Summary>,
+  sewing: List<Summary>,
+}
 
 export query bench(user: User, db: State) -> Bench {
   claim succeeds == roles.can_cut(user.role)
   claim if succeeds { is_queue_of(db, result.to_cut, [:confirmed]) }
+  claim if succeeds { is_queue_of(db, result.to_alter, [:to_alter]) }
   claim if succeeds { is_queue_of(db, result.on_hold, [:to_reconfirm]) }
   claim if succeeds {
     is_queue_of(db, result.sewing, [:cut, :to_approve, :to_alter, :tried_on])
@@ -37,6 +44,7 @@ export query bench(user: User, db: State) -> Bench {
   listed = orders.summaries(db, user)
   Bench {
     to_cut: queue(listed, [:confirmed]),
+    to_alter: queue(listed, [:to_alter]),
     on_hold: queue(listed, [:to_reconfirm]),
     sewing: queue(listed, [:cut, :to_approve, :to_alter, :tried_on]),
   }
@@ -48,6 +56,13 @@ export mutation mark_cut(user: User, edit db: State, edit tx: Tx, seen: Seen<Ter
   found.order.stage = :cut
   found.order.limits = found.design.chart.allowances
   found.save(edit db, edit tx, :cut)
+}
+
+export mutation mark_done(user: User, edit db: State, edit tx: Tx, seen: Seen<Terms>) {
+  var found = gown.find_to(db, user, seen.value.id, :mark_done)
+  seen.check_unchanged(found.terms())
+  round = found.order.set_outcome(:done)
+  found.save(edit db, edit tx, :altered(round))
 }
 
 export mutation mark_ready(user: User, edit db: State, edit tx: Tx, seen: Seen<Terms>) {

@@ -22,6 +22,9 @@ pub type Happening =
   | moved(time.Date)
   | cut
   | tried_on(TryingOn)
+  | approved(Round)
+  | declined
+  | altered(Round)
   | ready
   | canceled
 

@@ -3,8 +3,9 @@
 import time
 import server/private_rows { Private }
 import server/saved_state { Tx }
+import ../share/rounds { Round }
 import ./history { Event, Happening }
-import ./order { Answer, Order, Question, Stage, TryOn }
+import ./order { Answer, Order, Outcome, Question, Stage, TryOn }
 import ./order_rules { inside, is_up_to_date }
 import ./queue_rules { is_queued }
 import ./quotes { Fitting }
@@ -82,7 +83,20 @@ fn Progress.after(self, what: Happening) -> Progress {
         outcome: if tried.round.has_work() { :unanswered } else { :no_work },
       },
     }
+    :approved(round) => @with_outcome(round, :approved)
+    :declined => @with_outcome(@try_on?.round, :declined)
+    :altered(round) => @with_outcome(round, :done)
     :ready => Progress { ..self, stage: :ready }
     :canceled => Progress { ..self, stage: :canceled }
+  }
+}
+
+// An entry about any other round than the latest stands for no step.
+fn Progress.with_outcome(self, round: Round?, outcome: Outcome) -> Progress {
+  latest = @try_on else return self
+  if latest.round == round {
+    Progress { ..self, try_on: TryOn { ..latest, outcome } }
+  } else {
+    self
   }
 }

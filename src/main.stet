@@ -32,12 +32,12 @@ claim never uses private_rows.Private.read_for_index
 
 // Only these can look inside one at all. Before you list another, add it to privacy.stet.
 claim never uses access.unlock except [
-  cutting.bench, cutting.mark_cut, cutting.mark_ready,
+  cutting.bench, cutting.mark_cut, cutting.mark_done, cutting.mark_ready,
   fittings.diary, fittings.measure, fittings.confirm, fittings.question,
   history.of_order,
   orders.list, orders.one, orders.place, orders.move_date, orders.cancel,
   styles.update,
-  try_ons.record,
+  try_ons.record, try_ons.approve, try_ons.decline,
 ]
 
 // Roles are given in these two places, and each claims that it takes an admin.

@@ -247,6 +247,9 @@ table kind_of(what: history.Happening) -> Text {
   :moved(_)      => "moved"
   :cut           => "cut"
   :tried_on(_)   => "tried on"
+  :approved(_)   => "approved"
+  :declined      => "declined"
+  :altered(_)    => "altered"
   :ready         => "ready"
   :canceled      => "canceled"
 }

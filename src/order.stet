@@ -31,7 +31,7 @@ pub type Stage = uncut | cut | ready | canceled
 // latest one. An order from an earlier release has no `look`, so read `Gown.look` instead.
 // `is_held` says that her confirmation has lapsed, even if the gown has come back to what it was.
 // `limits` are its style's at the cut. Earlier releases saved none, so read `Gown.cutting` instead.
-// `try_on` is the latest one.
+// `try_on` is the latest one, and `rounds` are all that she has approved, oldest first.
 pub data Order {
   email: Text,
   style_id: Text,
@@ -46,12 +46,20 @@ pub data Order {
   stage: Stage = :uncut,
   limits: Allowances? = none,
   try_on: TryOn? = none,
+  rounds: List<Round> = [],
 }
 
 pub fn Order.set_answer(edit self, answer: Answer) {
   @answer = answer
   @answer_count += 1
   @is_held = false
+}
+
+// Returns the round that it's about.
+pub fn Order.set_outcome(edit self, outcome: Outcome) -> Round {
+  latest = copy @try_on else panic("a round is waiting")
+  @try_on = TryOn { ..latest, outcome }
+  latest.round
 }
 
 pub fn Order.with_fitting(self, fitting: Fitting) -> Order {
@@ -125,8 +133,6 @@ pub type Status =
   | ready
   | canceled
 
-pub fn Status.is_being_sewn(self) -> Bool { self is :cut | :to_approve | :to_alter | :tried_on }
-
 pub fn Order.status(self, chart: Chart) -> Status {
   // An uncut gown counts as confirmed just when its bride has agreed to the present quote, and it
   // hasn't been put on hold since.
@@ -187,7 +193,17 @@ table cut_status(outcome: Outcome?) -> Status {
   some(:no_work | :declined | :done) => :tried_on
 }
 
-pub type Action = measure | confirm | question | mark_cut | try_on | mark_ready | move_date | cancel
+pub type Action =
+  | measure
+  | confirm
+  | question
+  | mark_cut
+  | try_on
+  | answer_try_on
+  | mark_done
+  | mark_ready
+  | move_date
+  | cancel
 
 // Why an order isn't at the right step for an action, or none if it is. The first row that matches
 // wins.
@@ -195,6 +211,10 @@ pub table wrong_step(status: Status, action: Action) -> Str? {
   :canceled                        | _                                  => "This order has been canceled."
   :ready                           | _                                  => "This gown is finished, so its order can't be changed."
   _                                | :move_date                         => none
+  :to_approve                      | :answer_try_on                     => none
+  _                                | :answer_try_on                     => "No try-on is waiting for an answer."
+  :to_alter                        | :mark_done                         => none
+  _                                | :mark_done                         => "No approved round of work is waiting to be done."
   :to_approve                      | :mark_ready                        => "The bride hasn't answered her try-on yet."
   :to_alter                        | :try_on or :mark_ready             => "The cutter hasn't finished the last round of work yet."
   :cut or :to_approve or :tried_on | :try_on or :mark_ready             => none

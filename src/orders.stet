@@ -5,7 +5,9 @@ import server/backend { Tx, User }
 import server/private_rows { Private }
 import server/saved_state
 import ../share/chart { Chart }
-import ../share/pricing { Prices }
+import ../share/pricing { Money, Prices }
+import ../share/rounds
+import ../share/rounds { Round }
 import ../share/style { Listing, Look }
 import ./access
 import ./account
@@ -18,6 +20,7 @@ import ./quotes { Quote }
 import ./state { State }
 import ./styles
 
+// `total` is the price in its terms, plus each round that its bride has approved.
 pub data Summary {
   key id: Text,
   bride: Text,
@@ -26,9 +29,12 @@ pub data Summary {
   look: Look,
   wedding: time.Date,
   terms: Terms,
+  total: Money?,
 }
 
 fn summary(db: State, of: Gown) -> Summary {
+  terms = of.terms()
+  total = terms.quote.map(quote => rounds.total(quote.price.total, of.order.rounds))
   Summary {
     id: of.id,
     bride: account.name_of(db, of.bride_id),
@@ -36,7 +42,8 @@ fn summary(db: State, of: Gown) -> Summary {
     style: of.design.name,
     look: of.look,
     wedding: of.order.wedding,
-    terms: of.terms(),
+    terms,
+    total,
   }
 }
 
@@ -84,6 +91,7 @@ pub data Details {
   wishes: Text,
   question: Text?,
   confirmed: Quote?,
+  rounds: List<Round>,
   is_mine: Bool,
   actions: List<Action>,
 }
@@ -100,6 +108,7 @@ export query one(user: User, db: State, id: Text) -> Details {
     wishes: found.order.wishes,
     question: found.order.open_question(),
     confirmed: found.order.confirmed_quote(),
+    rounds: found.order.rounds,
     is_mine: found.bride_id == user.id,
     actions: found.actions_for(user),
   }

@@ -1,11 +1,13 @@
 // Anyone can join as a bride, so what one account can save has to have an end.
 import calls { Edit, Seen }
 import server/scenarios { TestClient }
+import ./cutting
 import ./fittings
 import ./history
 import ./main { play }
 import ./orders
 import ./samples { aurelia, body, day }
+import ./try_ons
 import ./workroom { open_workroom, seen, terms, Workroom }
 
 fn place(room: Workroom, bride: TestClient) -> Text {
@@ -57,7 +59,7 @@ test "once a history has 100 entries, its bride needs staff to add many more" wi
 }
 
 // All that a bride can do with no help from staff.
-type Act = place | cancel | move_date | question | confirm
+type Act = place | cancel | move_date | question | confirm | approve | decline
 
 // She goes on with her newest order.
 fn attempt(room: Workroom, bride: TestClient, edit id: Text, act: Act) {
@@ -67,6 +69,8 @@ fn attempt(room: Workroom, bride: TestClient, edit id: Text, act: Act) {
     :move_date => move_date(bride, id)
     :question => bride.send(Server.fittings.question(seen(bride, id), "Wait!"))
     :confirm => bride.send(Server.fittings.confirm(seen(bride, id)))
+    :approve => bride.send(Server.try_ons.approve(seen(bride, id)))
+    :decline => bride.send(Server.try_ons.decline(seen(bride, id)))
   }
 }
 
@@ -82,6 +86,11 @@ test "whichever two steps a bride repeats, what she has saved stops growing" wit
   play(() => {
     room = open_workroom()
     (ann, confirmed) = room.confirmed_bride("Ann")
+    if second is :approve | :decline {
+      room.cutter.send(Server.cutting.mark_cut(seen(ann, confirmed)))
+      room.try_on(confirmed, body(91, 68, 98), hem: 1)
+    }
+
     var id = copy confirmed, sizes = List<Int>()
     for rounds in [100, 3] {
       for _ in 0..rounds {

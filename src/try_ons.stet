@@ -36,3 +36,18 @@ export mutation record(
   if round.has_work() { notices.add(edit tx, found.bride_id, found.id, :tried_on) }
   fittings.save_visit(user, edit db, edit tx, found, figures.body, note)
 }
+
+export mutation approve(user: User, edit db: State, edit tx: Tx, seen: Seen<Terms>) {
+  var found = gown.find_to(db, user, seen.value.id, :answer_try_on)
+  seen.check_unchanged(found.terms())
+  round = found.order.set_outcome(:approved)
+  found.order.rounds.push(round)
+  found.save(edit db, edit tx, :approved(round))
+}
+
+export mutation decline(user: User, edit db: State, edit tx: Tx, seen: Seen<Terms>) {
+  var found = gown.find_to(db, user, seen.value.id, :answer_try_on)
+  seen.check_unchanged(found.terms())
+  _ = found.order.set_outcome(:declined)
+  found.save(edit db, edit tx, :declined)
+}

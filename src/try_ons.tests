@@ -1,12 +1,16 @@
 // The owner's cases, on the server.
 import server/scenarios { checkpoint, kill, start, TestClient, wait }
+import ../share/pricing { Money }
+import ../share/style { Design }
 import ./account { joined, signed_in }
 import ./cutting
+import ./fittings
 import ./history
 import ./main { play }
 import ./notices { mail_to }
 import ./orders
 import ./samples { aria, body, day }
+import ./styles
 import ./workroom {
   ann_in_aria, ann_in_cut_aria, offer, open_workroom, seen, terms, work, Workroom,
 }
@@ -14,6 +18,12 @@ import ./workroom {
 fn mark_ready(room: Workroom, id: Str) {
   room.cutter.send(Server.cutting.mark_ready(seen(room.cutter, id)))
 }
+
+fn mark_done(room: Workroom, id: Str) {
+  room.cutter.send(Server.cutting.mark_done(seen(room.cutter, id)))
+}
+
+fn total(person: TestClient, id: Str) -> Money? { person.send(Server.orders.one(id)).summary.total }
 
 fn entries(person: TestClient, id: Str) -> List<history.Entry> {
   person.send(Server.history.of_order(id))
@@ -132,5 +142,116 @@ test "a figure that's out of range is refused, and each end of the range is take
     call.body = call.body.replace("111.1", bust).replace("22.2", hem)
     expect call.send().status() == if is_valid { 200 } else { 400 }
     expect entries(ann, id).size == if is_valid { 5 } else { 4 }
+  })
+}
+
+test "a round is approved and then done, and only then is the gown ready" with scenarios {
+  play(() => {
+    (room, ann, id) = ann_in_cut_aria()
+    room.try_on(id, body(88, 65, 96.5), hem: 4)
+    expect mark_done(room, id) fails e and e.message.contains("No approved round")
+    expect total(ann, id) == 1825 and room.cutter.send(Server.cutting.bench()).to_alter.is_empty()
+
+    ann.send(Server.try_ons.approve(seen(ann, id)))
+    expect total(ann, id) == 1918.75
+    expect room.cutter.send(Server.cutting.bench()).to_alter.map(it => it.bride) == ["Ann"]
+    unfinished = "The cutter hasn't finished the last round of work yet."
+    expect mark_ready(room, id) fails e and e.message == unfinished
+    expect room.try_on(id, body(88, 65, 96)) fails e and e.message == unfinished
+    for person in [copy ann, copy room.fitter] {
+      expect person.send(Server.cutting.mark_done(seen(ann, id))) fails e and e.kind is :forbidden
+    }
+
+    mark_done(room, id)
+    expect mark_done(room, id) fails e and e.message.contains("No approved round")
+    mark_ready(room, id)
+    expect offer(ann, id) == "8 for 1825.00" and total(ann, id) == 1918.75
+    expect terms(ann, id).quote?.fitting.body == body(89, 67, 96)
+    expect entries(ann, id).map(it => it.by)[..5] == ["Cora", "Cora", "Ann", "Fay", "Cora"]
+    expect entries(ann, id).map(it => it.what)
+      is [:ready, :altered(_), :approved(_), :tried_on(_), :cut, ..]
+  })
+}
+
+test "each round starts from the last, and stops at the size's limits" with scenarios {
+  play(() => {
+    (room, ann, id) = ann_in_cut_aria()
+    room.try_on(id, body(88, 65, 96.5), hem: 4)
+    ann.send(Server.try_ons.approve(seen(ann, id)))
+    mark_done(room, id)
+
+    room.try_on(id, body(91.5, 62, 96.5))
+    expect work(ann, id) == "2.0 -2.0 0.0 hem 0.0 | 1.5 -1.0 0.0 | 50.00"
+    ann.send(Server.try_ons.approve(seen(ann, id)))
+    expect total(ann, id) == 1968.75
+    mark_done(room, id)
+    wait(10s)
+
+    since = checkpoint()
+    room.try_on(id, body(91.5, 62, 96.5))
+    expect work(ann, id) == "0.0 0.0 0.0 hem 0.0 | 1.5 -1.0 0.0 | 0.00"
+    expect mail_to("Ann", since).is_empty()
+    expect ann.send(Server.try_ons.approve(seen(ann, id))) fails e
+      and e.message.contains("No try-on")
+    mark_ready(room, id)
+  })
+}
+
+test "only she answers, once, and only the try-on that she was shown" with scenarios {
+  play(() => {
+    ((room, ann, id), bo) = (ann_in_cut_aria(), joined("Bo"))
+    room.try_on(id, body(89, 66, 96))
+    first = seen(ann, id)
+    room.try_on(id, body(89, each(65, 66), 96))
+    second = seen(ann, id)
+    missing = Seen.of(Terms { ..second.value, id: "0" })
+    for answer in [Answer.approve, :decline] {
+      expect answer.send(ann, first) fails e and e.message.contains("changed since you saw it")
+      expect answer.send(signed_in("admin"), second) fails e and e.kind is :forbidden
+      for shown in [copy second, copy missing] {
+        expect answer.send(bo, shown) fails e
+          and e.kind is :not_found
+          and e.message == "There's no such order."
+      }
+    }
+
+    ann.send(Server.try_ons.decline(second))
+    expect ann.send(Server.try_ons.approve(second)) fails e and e.message.contains("No try-on")
+    expect total(ann, id) == 1825
+    room.try_on(id, body(89, 64, 96))
+    expect work(ann, id) == "0.0 -3.0 0.0 hem 0.0 | 0.0 0.0 0.0 | 37.50"
+
+    ann.send(Server.try_ons.approve(seen(ann, id)))
+    expect ann.send(Server.try_ons.decline(seen(ann, id))) fails e
+      and e.message.contains("No try-on")
+  })
+}
+
+type Answer = approve | decline
+
+fn Answer.send(self, person: TestClient, shown: Seen<Terms>) {
+  match self {
+    :approve => person.send(Server.try_ons.approve(shown))
+    :decline => person.send(Server.try_ons.decline(shown))
+  }
+}
+
+test "her other gown stays on hold if she declines, and its fitting leaves this one alone"
+    with scenarios {
+  play(() => {
+    (room, ann, id) = ann_in_cut_aria()
+    style_id = room.cutter.send(Server.styles.add(Design { ..aria(), name: "Wren" }))
+    wren = Workroom { ..room, style_id }.order(ann)
+    room.measure(wren, body(89, 67, 96))
+    ann.send(Server.fittings.confirm(seen(ann, wren)))
+
+    room.try_on(id, body(89, 66, 96))
+    expect terms(ann, wren).status is :to_reconfirm and offer(ann, wren) == "8 for 1837.50"
+    ann.send(Server.try_ons.decline(seen(ann, id)))
+    expect terms(ann, wren).status is :to_reconfirm and offer(ann, wren) == "8 for 1837.50"
+
+    before = (ann.send(Server.orders.one(id)), entries(ann, id))
+    room.measure(wren, body(90, 66, 96))
+    expect (ann.send(Server.orders.one(id)), entries(ann, id)) == before
   })
 }

@@ -29,6 +29,9 @@ fn sentence(what: Happening) -> Text {
     :cut => "Cut"
     :tried_on(tried) =>
       "Tried on at {wording.girths(tried.round.body)}. {wording.round(tried.round)}"
+    :approved(round) => "Approved. {wording.round(round)}"
+    :declined => "Declined the work"
+    :altered(round) => "Altered. {wording.work(round)}"
     :ready => "Finished"
     :canceled => "Canceled"
   }

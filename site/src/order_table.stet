@@ -36,7 +36,7 @@ fn Row.new(order: Summary) -> Row {
     wedding: order.wedding,
     status: order.terms.status,
     size: order.terms.quote.map(quote => wording.fit(quote.fit)) else "",
-    price: order.terms.quote?.price.total,
+    price: order.total,
   }
 }
 

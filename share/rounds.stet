@@ -28,7 +28,12 @@ pub fn Round.alteration(self, point: Point) -> Cm { @after.at(point) - @before.a
 // How much too tight one point will stay. It's negative if that will be too loose.
 pub fn Round.tightness(self, point: Point) -> Cm { @body.at(point) - @after.at(point) }
 
-pub fn Round.has_work(self) -> Bool { @after != @before or @hem > 0 }
+// How much it alters in all.
+pub fn Round.length(self) -> Cm {
+  @alteration(:bust).abs() + @alteration(:waist).abs() + @alteration(:hips).abs() + @hem
+}
+
+pub fn Round.has_work(self) -> Bool { @length() > 0 }
 
 // `fits` is what the gown fits now, and `rate` is for each centimeter.
 pub fn plan(cutting: Cutting, fits: Measurements, figures: Figures, rate: Amount) -> Round {
@@ -39,12 +44,9 @@ pub fn plan(cutting: Cutting, fits: Measurements, figures: Figures, rate: Amount
     hips: cutting.nearest(:hips, body.hips),
   }
 
-  altered = (after.bust - fits.bust).abs()
-    + (after.waist - fits.waist).abs()
-    + (after.hips - fits.hips).abs()
-    + hem
+  free = Round { body, before: fits, after, hem, charge: 0 }
   per_cm: Money = rate
-  Round { body, before: fits, after, hem, charge: (per_cm * altered.units).div(10, :down) }
+  Round { ..free, charge: (per_cm * free.length().units).div(10, :down) }
 }
 
 pub fn total(price: Money, approved: [Round]) -> Money {

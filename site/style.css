@@ -53,3 +53,15 @@ blockquote::after { content: "”" }
 @media (min-width: 60rem) {
   .with-aside { grid-template-columns: minmax(0, 1fr) 21rem }
 }
+
+/* A tile for each point that's measured. */
+.points { display: grid; grid-template-columns: repeat(auto-fit, minmax(10rem, 1fr)); gap: .75rem }
+.point { display: grid; align-content: start; gap: .15rem; padding: .9rem 1rem; border-radius: var(--radius); background: var(--background) }
+.girth { margin-bottom: .3rem; font: 1.75rem/1.1 var(--font-heading) }
+.change { color: var(--primary-text) }
+
+/* A fitter's form, with what it comes to beside it if there's room. */
+.bench { display: grid; grid-template-columns: minmax(0, 1fr); gap: 1.25rem; align-items: start }
+@media (min-width: 60rem) {
+  .bench { grid-template-columns: 22rem minmax(0, 1fr) }
+}

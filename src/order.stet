@@ -108,6 +108,7 @@ pub fn Order.cutting(self, first_limits: Allowances) -> Cutting? {
 
 // What a cut gown fits now. Each round starts from where the finished ones have left it.
 pub fn Order.fits(self) -> Measurements? {
+  if @stage is not :cut | :ready { return none }
   latest = @try_on else return @confirmed_quote()?.fitting.body
   if latest.outcome is :done { latest.round.after } else { latest.round.before }
 }

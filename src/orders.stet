@@ -4,10 +4,10 @@ import time
 import server/backend { Tx, User }
 import server/private_rows { Private }
 import server/saved_state
-import ../share/chart { Chart }
+import ../share/chart { Chart, Measurements }
 import ../share/pricing { Money, Prices }
 import ../share/rounds
-import ../share/rounds { Round }
+import ../share/rounds { Cutting, Round }
 import ../share/style { Listing, Look }
 import ./access
 import ./account
@@ -82,7 +82,8 @@ export query list(user: User, db: State) -> List<Summary> {
     .sorted_by(it => (it.terms.status is :ready | :canceled, it.wedding.day_number()))
 }
 
-// `chart` is left out once a gown is cut, since it may no longer be the one that was used.
+// `chart` is left out once a gown is cut, since it may no longer be the one that was used. From
+// then on it has `cutting`, and `fits` is what it fits now.
 pub data Details {
   summary: Summary,
   style_id: Text,
@@ -91,6 +92,8 @@ pub data Details {
   wishes: Text,
   question: Text?,
   confirmed: Quote?,
+  cutting: Cutting?,
+  fits: Measurements?,
   rounds: List<Round>,
   is_mine: Bool,
   actions: List<Action>,
@@ -108,6 +111,8 @@ export query one(user: User, db: State, id: Text) -> Details {
     wishes: found.order.wishes,
     question: found.order.open_question(),
     confirmed: found.order.confirmed_quote(),
+    cutting: found.cutting(),
+    fits: found.order.fits(),
     rounds: found.order.rounds,
     is_mine: found.bride_id == user.id,
     actions: found.actions_for(user),

@@ -14,6 +14,7 @@ import ./people_screen
 import ./reset_screens
 import ./style_editor
 import ./style_screen
+import ./try_on_screen
 import ./welcome { Welcome }
 
 // The page's settings, which an ordinary app leaves as they are.

@@ -1,5 +1,5 @@
-// The fitters' list of brides to measure, and of those who have yet to answer. Anyone can choose
-// any name, so each is shown with her address.
+// The fitters' lists of brides to measure or to try a gown on, and of those who have yet to answer.
+// Anyone can choose any name, so each is shown with her address.
 import ../../src/fittings
 import ./layout { Shell }
 import ./order_table { WaitingList }
@@ -27,6 +27,25 @@ view FittingsScreen() at "/fittings" in Shell {
         label="Waiting for the bride"
         shows_email
         id="to-confirm"
+      />
+    </section>
+  }
+  if not @diary.to_try_on.is_empty() {
+    <section>
+      <hgroup>
+        <h2>"To try on"</h2><p>"Cut gowns with no try-on yet, soonest wedding first."</p>
+      </hgroup>
+      <WaitingList orders={@diary.to_try_on} label="To try on" shows_email id="to-try-on"/>
+    </section>
+  }
+  if not @diary.to_approve.is_empty() {
+    <section>
+      <h2>"Waiting for the bride to answer a try-on"</h2>
+      <WaitingList
+        orders={@diary.to_approve}
+        label="Try-ons to be answered"
+        shows_email
+        id="to-approve"
       />
     </section>
   }

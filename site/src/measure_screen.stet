@@ -2,24 +2,20 @@
 import calls
 import editing { Draft }
 import router
-import ../../share/chart { Chart, Girth, Measurements }
+import ../../share/chart { Chart, Measurements }
 import ../../share/pricing
 import ../../share/sizing
 import ../../src/fittings
 import ../../src/orders { Details }
 import ./fit_card { FitCard }
 import ./layout { Shell }
+import ./measure_fields { BodyFields, BrideHeading, NoteField }
 import ./price_card { PriceCard }
 
 view MeasureScreen(id: Text) at "/orders/{id}/measure" in Shell {
   live order = await Server.orders.one(id)
 
-  <title>"Measure {@order.summary.bride}"</title>
-  <hgroup>
-    <h1>"Measure {@order.summary.bride}"</h1>
-    <p class="email">{@order.summary.email}</p>
-    <p>"For {@order.summary.style}"</p>
-  </hgroup>
+  <BrideHeading title="Measure {@order.summary.bride}" order={@order.summary}/>
   if @order.actions.has(:measure) and @order.chart is some(chart) {
     if @order.question is some(message) {
       <div class="alert"><p>"She asked for a check: “{message}”"</p></div>
@@ -52,32 +48,8 @@ view MeasureForm(order: Details, chart: Chart) {
         router.push("/orders/{@id}")
       }
     >
-      <Tape
-        label="Bust"
-        hint="Around the fullest part"
-        was={@previous?.bust}
-        value={edit @draft.bust}
-        autofocus
-      />
-      <Tape
-        label="Waist"
-        hint="At the natural waist"
-        was={@previous?.waist}
-        value={edit @draft.waist}
-      />
-      <Tape
-        label="Hips"
-        hint="Around the fullest part"
-        was={@previous?.hips}
-        value={edit @draft.hips}
-      />
-      <div>
-        <label>
-          "Note"
-          <textarea name="note" rows="2" data-never-store=""></textarea>
-          <small>"The bride and the cutter both see this."</small>
-        </label>
-      </div>
+      <BodyFields body={edit @draft} previous={@previous}/>
+      <NoteField/>
       <p class="muted">"These also replace any older measurements on her other uncut gowns."</p>
       <div class="row">
         <button class="primary">"Save for her to confirm"</button>
@@ -98,29 +70,5 @@ view MeasureForm(order: Details, chart: Chart) {
         <p class="empty">"Her size and price appear here once all three are entered."</p>
       }
     </div>
-  </div>
-}
-
-// A workroom's tablet is shared, so what's typed here isn't kept on it.
-view Tape(label: Str, hint: Str, was: Girth?, ...input) {
-  <div>
-    <label>
-      {label}
-      <span class="input">
-        <input
-          aria-label={label}
-          inputmode="decimal"
-          autocomplete="off"
-          required
-          data-never-store=""
-          ...
-        />
-        <span>"cm"</span>
-      </span>
-      <small>
-        "{hint}."
-        if was is some(girth) { " Last time it was {girth} cm." }
-      </small>
-    </label>
   </div>
 }

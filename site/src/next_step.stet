@@ -85,6 +85,15 @@ pub view NextStep(order: Details) {
         if order.actions.has(:mark_ready) {
           <button class="primary" on.click={mark_ready()}>"Mark as ready"</button>
         }
+        if order.actions.has(:try_on) {
+          <a
+            class="button"
+            class.primary={not order.actions.has(:mark_ready) and @terms.status is :cut}
+            href="/orders/{@terms.id}/try-on"
+          >
+            "Record a try-on"
+          </a>
+        }
         if order.actions.has(:measure) {
           <a
             class="button"

@@ -36,6 +36,16 @@ pub fn quote(of: Quote) -> Text {
   "{fit(of.fit)} for {girths(of.fitting.body)}, at {money(of.price.total)}"
 }
 
+pub fn hem(taken: Cm) -> Text {
+  if taken == 0 { "No change" } else { "Shorten {cm(taken)}" }
+}
+
+// `tightness` is negative for a point that's too loose.
+pub fn misfit(tightness: Cm) -> Text? {
+  if tightness == 0 { return none }
+  if tightness > 0 { "Stays {cm(tightness)} too tight" } else { "Stays {cm(-tightness)} too loose" }
+}
+
 // What's done at each point that changes, and to the hem.
 pub fn work(of: Round) -> Text {
   var parts = Point.all

@@ -1,0 +1,2 @@
+.email { color: var(--foreground); overflow-wrap: anywhere }
+input { font-size: 1.25rem }

@@ -1,6 +1,7 @@
 // The owner's cases about try-ons, through the page.
 import test_tabs { becomes_true, BrowserTab, css }
 import server/scenarios
+import ../share/rounds { Figures }
 import ./cutting
 import ./main { play }
 import ./samples { body }
@@ -82,5 +83,78 @@ test "the form refuses a figure that's out of range" with scenarios, test_tabs {
     tab.click("Save the try-on")
     expect tab.has_text(css("form"), "Enter centimeters, from {range}.")
       and work(ann, id) == "nothing"
+  })
+}
+
+test "a bride reads her try-on and approves it, and her order adds the round"
+    with scenarios, test_tabs {
+  play(() => {
+    (room, ann, id) = ann_in_cut_aria()
+    figures = Figures { body: body(88, 65, 96.5), hem: 4 }
+    room.fitter.send(Server.try_ons.record(seen(ann, id), figures, note: "Bring your shoes."))
+    tab = ann.open_tab("/orders/{id}")
+    first =
+      "Bust: take in 1.0 cm · Waist: take in 2.0 cm · Hips: let out 0.5 cm · Hem: shorten 4.0 cm"
+    expect tab.is_visible("Cut, waiting for the bride")
+    expect tab.texts(css("#next-step .terms p")) == ["{first}, for $93.75"]
+    expect tab.texts(css("#try-on .girth")) == ["88.0 cm", "65.0 cm", "96.5 cm"]
+    expect tab.texts(css("#try-on blockquote")) == ["Bring your shoes."]
+    expect tab.texts(css("#price dd")) == ["$1,800.00", "$25.00", "$1,825.00"]
+    expect room.fitter.open_tab("/orders/{id}").texts(css("#next-step .row > *"))
+      == ["Record a try-on"]
+
+    tab.click("Approve the work and charge")
+    expect tab.is_visible("Cut, waiting for the cutter to alter")
+      and tab.count(css("#next-step .row > *")) == 0
+    room.cutter.send(Server.cutting.mark_done(seen(ann, id)))
+    room.try_on(id, body(91.5, 62, 96.5))
+    tab.reload()
+    second = "Bust: let out 2.0 cm · Waist: take in 2.0 cm"
+    expect tab.texts(css("#next-step .terms p"))
+      == ["{second}, for $50.00", "Bust: stays 1.5 cm too tight", "Waist: stays 1.0 cm too loose"]
+    tab.click("Approve the work and charge")
+    room.cutter.send(Server.cutting.mark_done(seen(ann, id)))
+    room.try_on(id, body(91.5, 62, 96.5))
+    room.cutter.send(Server.cutting.mark_ready(seen(ann, id)))
+
+    tab.reload()
+    expect tab.texts(css("#try-on .misfit")) == ["Stays 1.5 cm too tight", "Stays 1.0 cm too loose"]
+    expect tab.texts(css("#fit h2, #fit .girth"))
+      == ["Start from size 8", "89.0 cm", "67.0 cm", "96.0 cm"]
+    expect tab.texts(css("#price dt"))[2..]
+      == ["Price when it was cut", "Round 1 {first}", "Round 2 {second}", "Total"]
+    expect tab.texts(css("#price dd"))[2..] == ["$1,825.00", "$93.75", "$50.00", "$1,968.75"]
+    expect room.fitter.open_tab("/orders").texts(css("#orders td:last-child")) == ["$1,968.75"]
+    expect tab.texts(css("#history p"))[..9] == [
+      "Finished",
+      "Tried on at bust 91.5, waist 62.0, hips 96.5 cm. No work needed",
+      "Altered. {second}",
+      "Approved. {second}, for $50.00",
+      "Tried on at bust 91.5, waist 62.0, hips 96.5 cm. {second}, for $50.00",
+      "Altered. {first}",
+      "Approved. {first}, for $93.75",
+      "Tried on at bust 88.0, waist 65.0, hips 96.5 cm. {first}, for $93.75",
+      "Cut",
+    ]
+    expect tab.texts(css("#history blockquote")) == ["Bring your shoes."]
+  })
+}
+
+test "her approval is stopped if the try-on is replaced as she reads, and declining is free"
+    with scenarios, test_tabs {
+  play(() => {
+    (room, ann, id) = ann_in_cut_aria()
+    room.try_on(id, body(89, 66, 96))
+    tab = ann.open_tab("/orders/{id}")
+    room.try_on(id, body(89, 65, 96))
+    expect becomes_true(10s, () => tab.has_text(css("#next-step"), "for $25.00"))
+    tab.click("Approve the work and charge")
+    expect tab.has_text(css("body"), "has changed since") and terms(ann, id).status is :to_approve
+
+    tab.click("Decline")
+    expect tab.is_visible("Latest try-on: declined") and tab.count(css("#try-on .change")) == 0
+    expect tab.is_visible("Cut, waiting for the cutter to finish")
+    expect tab.texts(css("#price .total dd")) == ["$1,825.00"]
+    expect tab.texts(css("#history p"))[0] == "Declined the work"
   })
 }

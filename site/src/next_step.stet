@@ -2,6 +2,7 @@
 import calls
 import widgets/dialog
 import ../../share/chart { Point }
+import ../../share/rounds { Round }
 import ../../share/sizing
 import ../../src/cutting
 import ../../src/fittings
@@ -9,6 +10,7 @@ import ../../src/gown { Terms }
 import ../../src/order { Status }
 import ../../src/orders { Details }
 import ../../src/quotes { Quote }
+import ../../src/try_ons
 import ./wording
 
 pub view NextStep(order: Details) {
@@ -52,6 +54,9 @@ pub view NextStep(order: Details) {
     if order.actions.has(:confirm) or @terms.status is :to_reconfirm {
       <Comparison terms={@terms} earlier={order.confirmed} is_mine={order.is_mine}/>
     }
+    if @terms.status is :to_approve | :to_alter and @terms.try_on is some(try_on) {
+      <WaitingRound round={try_on.round}/>
+    }
     if @is_asking and order.actions.has(:question) {
       <form
         on.submit={
@@ -79,6 +84,12 @@ pub view NextStep(order: Details) {
         if order.actions.has(:question) {
           <button on.click={@is_asking = true}>"Something isn't right"</button>
         }
+        if order.actions.has(:answer_try_on) {
+          <button class="primary" on.click={await Server.try_ons.approve(@decision.seen)}>
+            "Approve the work and charge"
+          </button>
+          <button on.click={await Server.try_ons.decline(@decision.seen)}>"Decline"</button>
+        }
         if order.actions.has(:mark_cut) and @terms.quote is some(quote) {
           <button class="primary" on.click={mark_cut(quote)}>"Mark as cut"</button>
         }
@@ -104,6 +115,18 @@ pub view NextStep(order: Details) {
           </a>
         }
       </div>
+    }
+  </div>
+}
+
+// The round that's waiting for her answer or for the cutter, and what it won't put right.
+view WaitingRound(round: Round) {
+  <div class="terms">
+    <p><strong>{wording.round(round)}</strong></p>
+    for point in Point.all {
+      if wording.misfit(round.tightness(point)) is some(words) {
+        <p>"{point.label}: {words.lower_ascii()}"</p>
+      }
     }
   </div>
 }

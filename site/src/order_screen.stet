@@ -9,6 +9,7 @@ import ./order_details { OrderDetails }
 import ./order_parts { StatusBadge }
 import ./price_card { PriceCard }
 import ./progress { Progress }
+import ./round_card { TryOnCard }
 import ./sketch { Sketch }
 import ./wording
 
@@ -35,6 +36,10 @@ view OrderScreen(id: Text) at "/orders/{id}" in Shell {
   <div class="with-aside">
     <div class="stack">
       <NextStep order={@order}/>
+      if @summary.terms.try_on is some(try_on) {
+        <TryOnCard try_on={try_on} rate={@order.prices.per_cm_altered}/>
+        <p class="muted">"This is how it was cut, before any try-on."</p>
+      }
       if @summary.terms.quote is some(quote) {
         <FitCard fit={quote.fit} body={quote.fitting.body} chart={@order.chart}/>
       }
@@ -46,6 +51,7 @@ view OrderScreen(id: Text) at "/orders/{id}" in Shell {
           prices={@order.prices}
           fit={quote.fit}
           body={quote.fitting.body}
+          approved={@order.rounds}
         />
       }
       <OrderDetails order={@order}/>

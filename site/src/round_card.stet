@@ -2,9 +2,41 @@
 import ../../share/chart { Point }
 import ../../share/pricing { Amount }
 import ../../share/rounds { Round }
+import ../../src/order { Outcome, TryOn }
 import ./wording
 
-pub view RoundCard(round: Round, title: Str, rate: Amount, ...div) {
+// An order's latest try-on. Work that was declined isn't shown, so that nobody sews from it.
+pub view TryOnCard(try_on: TryOn, rate: Amount) {
+  if try_on.outcome is :declined {
+    <div class="card stack" id="try-on">
+      <hgroup>
+        <h2>{title_for(try_on.outcome)}</h2>
+        <p>
+          "It was at {wording.girths(try_on.round.body)}. Nothing was altered or charged for it."
+        </p>
+      </hgroup>
+      if not try_on.note.is_blank() { <blockquote>{try_on.note}</blockquote> }
+    </div>
+  } else {
+    <RoundCard
+      round={try_on.round}
+      title={title_for(try_on.outcome)}
+      rate={rate}
+      note={try_on.note}
+      id="try-on"
+    />
+  }
+}
+
+table title_for(outcome: Outcome) -> Str {
+  :no_work    => "Latest try-on"
+  :unanswered => "Latest try-on: not yet approved"
+  :declined   => "Latest try-on: declined"
+  :approved   => "Latest try-on: approved"
+  :done       => "Latest try-on: the work is done"
+}
+
+pub view RoundCard(round: Round, title: Str, rate: Amount, note: Str = "", ...div) {
   <div class="card stack" ...>
     <hgroup>
       <h2>{title}</h2>
@@ -34,5 +66,6 @@ pub view RoundCard(round: Round, title: Str, rate: Amount, ...div) {
         <strong class="change">{wording.hem(round.hem)}</strong>
       </div>
     </div>
+    if not note.is_blank() { <blockquote>{note}</blockquote> }
   </div>
 }

@@ -1,0 +1,2 @@
+.round small { display: block }
+.round dd { flex: none }

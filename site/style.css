@@ -15,6 +15,7 @@ section:not(.card) { border-top: 1px solid var(--border) }
 h1, h2, h3 { overflow-wrap: anywhere }
 .brand { font: italic 1.3rem var(--font-heading) }
 .account { display: flex; align-items: center; gap: .5rem; color: inherit; text-decoration: none }
+.badge { white-space: normal }
 .slim { max-width: 30rem }
 
 .sign-in { width: 100%; max-width: 24rem; margin-inline: auto }

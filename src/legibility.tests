@@ -4,12 +4,17 @@ import test_tabs { BrowserTab, css, open_blank_tab }
 import server/scenarios { anonymous, checkpoint, TestClient }
 import ../share/chart { Allowance, Allowances, ChartSize, Point }
 import ../share/pricing { Prices }
+import ../share/style { Design, Look }
 import ./account { email_of, joined_as, mailed_code, signed_in }
+import ./cutting
+import ./fittings
 import ./main { play }
 import ./people
 import ./reset
 import ./samples { aria, body }
-import ./workroom { open_workroom }
+import ./try_on_screens { two_approved_rounds }
+import ./try_ons
+import ./workroom { open_workroom, seen }
 
 // Fields and buttons are larger on a touch screen.
 fn open(person: TestClient, address: Str, is_touched: Bool) -> BrowserTab {
@@ -125,5 +130,63 @@ test "the header fits the window, whoever is signed in" with scenarios, test_tab
     anonymous().send(Server.reset.set_password(mailed_code("Mina", since), "a-password"))
     tab = open(signed_in("Mina"), "/new-style", each(false, true))
     expect cut_off_at(tab, ".shell > header, .shell nav") == []
+  })
+}
+
+test "the screens about try-ons can be read in full, at any width" with scenarios, test_tabs {
+  set_time_limit(5m)
+  play(() => {
+    // One gown waits for a fitter, one for its bride and one for the cutter, with the widest of
+    // everything.
+    var design = Design { ..aria(), name: "W".repeat(40) }
+    design.look = Look { silhouette: :ball_gown, neckline: :off_shoulder, shade: :champagne }
+    design.prices.per_cm_altered = 1_000_000
+    most = Allowance { take_in: 30, let_out: 30 }
+    design.chart.allowances = Allowances { bust: most, waist: most, hips: most }
+    room = open_workroom(design: design)
+    bride = joined_as("Wilhelmina".repeat(10), "w".repeat(64))
+    ids = List.filled_by(3, _ => {
+      id = room.order(bride)
+      room.measure(id, body(102, 82, 110))
+      bride.send(Server.fittings.confirm(seen(bride, id)))
+      room.cutter.send(Server.cutting.mark_cut(seen(bride, id)))
+      id
+    })
+
+    for id in ids[1..] {
+      room.try_on(id, body(250, 250, 250), hem: 30)
+      bride.send(Server.try_ons.approve(seen(bride, id)))
+    }
+
+    room.cutter.send(Server.cutting.mark_done(seen(bride, ids[1])))
+    room.try_on(ids[1], body(40, 40, 40), hem: 30)
+
+    (person, address, parts) = each(
+      (copy room.cutter, Text("/cutting"), "#to-alter > *, #to-alter td, .gown"),
+      (copy room.fitter, Text("/fittings"), "#to-try-on > *, #to-approve > *, td, .email"),
+      (copy room.fitter, "/orders/{ids[1]}/try-on", "input, .email, #work, .point"),
+      (copy bride, "/orders/{ids[1]}", ".card, .point, #price dt, #price dd"),
+    )
+    tab = open(person, address, each(false, true))
+    if address.ends_with("try-on") {
+      for point in Point.all { tab.type(point.label, "250.0") }
+    }
+
+    expect cut_off_at(tab, parts) == []
+  })
+}
+
+test "whom a cut gown is waiting for can be read, at any width" with scenarios, test_tabs {
+  set_time_limit(3m)
+  play(() => {
+    (room, bo, id) = two_approved_rounds()
+    room.cutter.send(Server.cutting.mark_done(seen(bo, id)))
+    (person, address, parts) = each(
+      (copy room.cutter, Text("/cutting"), "#to-alter > *, #sewing > *, td"),
+      (copy room.cutter, Text("/orders"), "td"),
+      (copy bo, Text("/orders"), ".gown"),
+      (copy bo, "/orders/{id}", ".masthead, hgroup"),
+    )
+    expect cut_off_at(open(person, address, true), parts) == []
   })
 }

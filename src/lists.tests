@@ -48,7 +48,8 @@ test "the cutter sees just the confirmed gowns, in wedding date order" with scen
     ]
     expect cells(tab, "#on-hold")
       == ["Di | Jun 5, 2027 in 13 weeks | {gown} | To be confirmed again"]
-    expect cells(tab, "#sewing") == ["Gia | Mar 13, 2027 in 12 days | {gown} | Size 8 | {work}"]
+    expect cells(tab, "#sewing")
+      == ["Gia | Mar 13, 2027 in 12 days | {gown} | Cut, waiting for a fitter | Size 8 | {work}"]
   })
 }
 

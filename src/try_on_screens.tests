@@ -1,12 +1,14 @@
 // The owner's cases about try-ons, through the page.
 import test_tabs { becomes_true, BrowserTab, css }
-import server/scenarios
+import server/scenarios { TestClient }
 import ../share/rounds { Figures }
+import ./account { signed_in }
 import ./cutting
+import ./fittings
 import ./main { play }
 import ./samples { body }
 import ./try_ons
-import ./workroom { ann_in_aria, ann_in_cut_aria, cells, seen, terms, work }
+import ./workroom { ann_in_aria, ann_in_cut_aria, cells, seen, terms, work, Workroom }
 
 fn type_figures(tab: BrowserTab, bust: Str, waist: Str, hips: Str) {
   tab.type("Bust", bust)
@@ -68,6 +70,8 @@ test "the form starts from the last finished round, and from the limits at the c
     type_figures(tab, "91.5", "62", "96.5")
     expect tab.texts(css("#work .change"))
       == ["Let out 2.0 cm", "Take in 2.0 cm", "No change", "No change"]
+    expect tab.texts(css("#work small"))
+      == ["From 88.0 to 90.0 cm", "From 65.0 to 63.0 cm", "The gown fits 96.5 cm"]
     expect tab.texts(css("#work .misfit")) == ["Stays 1.5 cm too tight", "Stays 1.0 cm too loose"]
     expect tab.texts(css("#work .charge strong")) == ["$50.00"]
   })
@@ -111,7 +115,7 @@ test "a bride reads her try-on and approves it, and her order adds the round"
     tab.reload()
     second = "Bust: let out 2.0 cm · Waist: take in 2.0 cm"
     expect tab.texts(css("#next-step .terms p"))
-      == ["{second}, for $50.00", "Bust: stays 1.5 cm too tight", "Waist: stays 1.0 cm too loose"]
+      == ["{second}, for $50.00", "Bust: stays 1.5 cm too tight · Waist: stays 1.0 cm too loose"]
     tab.click("Approve the work and charge")
     room.cutter.send(Server.cutting.mark_done(seen(ann, id)))
     room.try_on(id, body(91.5, 62, 96.5))
@@ -156,5 +160,67 @@ test "her approval is stopped if the try-on is replaced as she reads, and declin
     expect tab.is_visible("Cut, waiting for the cutter to finish")
     expect tab.texts(css("#price .total dd")) == ["$1,825.00"]
     expect tab.texts(css("#history p"))[0] == "Declined the work"
+  })
+}
+
+// Bo has approved a round on a blush custom pattern, after Ann has approved a hem.
+pub fn two_approved_rounds() -> (Workroom, TestClient, Text) {
+  (room, ann, anns) = ann_in_cut_aria()
+  room.edit_style(design => { design.look.shade = :blush })
+  (bo, id) = room.bride("Bo", wedding: "2027-05-29")
+  room.measure(id, body(100, 70, 110))
+  bo.send(Server.fittings.confirm(seen(bo, id)))
+  room.cutter.send(Server.cutting.mark_cut(seen(bo, id)))
+  room.try_on(id, body(103, 66, 110))
+  room.try_on(anns, body(89, 67, 96), hem: 3)
+  expect work(bo, id) == "2.0 -4.0 0.0 hem 0.0 | 1.0 0.0 0.0 | 75.00"
+  expect work(ann, anns).ends_with("| 37.50")
+  ann.send(Server.try_ons.approve(seen(ann, anns)))
+  bo.send(Server.try_ons.approve(seen(bo, id)))
+  (room, bo, id)
+}
+
+test "the cutter works from a list of approved rounds, soonest wedding first"
+    with scenarios, test_tabs {
+  play(() => {
+    (room, bo, id) = two_approved_rounds()
+    expect bo.open_tab("/orders/{id}").texts(css("#price dd"))
+      == ["$1,800.00", "$450.00", "$2,250.00", "$75.00", "$2,325.00"]
+    tab = room.cutter.open_tab("/")
+    expect cells(tab, "#to-alter") == [
+      "Bo | May 29, 2027 in 12 weeks | Aria Sheath · Bateau · Blush | Let out 2.0 cm Stays 1.0 cm too tight | Take in 4.0 cm | No change | No change",
+      "Ann | Sep 4, 2027 in 26 weeks | Aria Sheath · Bateau · Ivory | No change | No change | No change | Shorten 3.0 cm",
+    ]
+
+    tab.click(css("#to-alter a", text: "Bo"))
+    expect tab.texts(css("#next-step .row > *")) == ["Mark the round done"]
+    tab.click("Mark the round done")
+    expect tab.has_text(css("dialog"), "Bust: let out 2.0 cm · Waist: take in 4.0 cm.")
+    tab.click("It's done")
+    expect tab.texts(css("#next-step .row > *")) == ["Mark as ready"]
+    tab.click("Cutting")
+    expect tab.texts(css("#to-alter a")) == ["Ann"]
+    expect tab.texts(css("#sewing .badge"))
+      == ["Cut, waiting for the cutter to finish", "Cut, waiting for the cutter to alter"]
+  })
+}
+
+test "a cutter who is being asked about one round doesn't mark the next one done"
+    with scenarios, test_tabs {
+  play(() => {
+    (room, bo, id) = two_approved_rounds()
+    (tab, shown) = (room.cutter.open_tab("/orders/{id}"), seen(bo, id))
+    tab.click("Mark the round done")
+    tab.set_network(:offline)  // Otherwise the question goes away with its button.
+    signed_in("admin").send(Server.cutting.mark_done(shown))
+    room.try_on(id, body(103, 66, 110), hem: 2)
+    bo.send(Server.try_ons.approve(seen(bo, id)))
+    tab.set_network(:ok)
+    test_tabs.wait(each(0s, 1m))
+    tab.click("It's done")
+    expect tab.has_text(css("body"), "has changed since")
+    expect room.cutter.send(Server.cutting.mark_done(shown)) fails e
+      and e.message.contains("changed since you saw it")
+    expect terms(bo, id).status is :to_alter
   })
 }

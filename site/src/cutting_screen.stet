@@ -1,7 +1,7 @@
-// The cutter's queue.
+// The cutter's queue, and her other lists.
 import ../../src/cutting
 import ./layout { Shell }
-import ./order_table { CuttingList, WaitingList }
+import ./order_table { AlteringList, CuttingList, WaitingList }
 
 view CuttingScreen() at "/cutting" in Shell {
   live bench = await Server.cutting.bench()
@@ -19,6 +19,15 @@ view CuttingScreen() at "/cutting" in Shell {
     empty="Gowns appear here once their brides confirm."
     id="to-cut"
   />
+  if not @bench.to_alter.is_empty() {
+    <section>
+      <hgroup>
+        <h2>"To alter"</h2>
+        <p>"Rounds of work that their brides have approved, soonest wedding first."</p>
+      </hgroup>
+      <AlteringList orders={@bench.to_alter} id="to-alter"/>
+    </section>
+  }
   if not @bench.on_hold.is_empty() {
     <section>
       <hgroup>
@@ -31,7 +40,7 @@ view CuttingScreen() at "/cutting" in Shell {
   if not @bench.sewing.is_empty() {
     <section>
       <h2>"Cut, and being sewn"</h2>
-      <CuttingList orders={@bench.sewing} label="Being sewn" id="sewing"/>
+      <CuttingList orders={@bench.sewing} label="Being sewn" shows_status id="sewing"/>
     </section>
   }
 }

@@ -1,2 +1,3 @@
-.email { color: var(--foreground); overflow-wrap: anywhere }
+p { overflow-wrap: anywhere }
+.email { color: var(--foreground) }
 input { font-size: 1.25rem }

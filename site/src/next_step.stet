@@ -31,6 +31,19 @@ pub view NextStep(order: Details) {
     }
   }
 
+  action mark_done(round: Round) {
+    skip if running
+
+    detail: Text = "{wording.work(round)}. This can't be undone."
+    if await dialog.confirm(
+      "Is the work on {order.summary.bride}'s gown done?",
+      detail: detail,
+      accept: "It's done",
+    ) {
+      await Server.cutting.mark_done(@decision.seen)
+    }
+  }
+
   action mark_ready() {
     skip if running
 
@@ -93,6 +106,9 @@ pub view NextStep(order: Details) {
         if order.actions.has(:mark_cut) and @terms.quote is some(quote) {
           <button class="primary" on.click={mark_cut(quote)}>"Mark as cut"</button>
         }
+        if order.actions.has(:mark_done) and @terms.try_on is some(try_on) {
+          <button class="primary" on.click={mark_done(try_on.round)}>"Mark the round done"</button>
+        }
         if order.actions.has(:mark_ready) {
           <button class="primary" on.click={mark_ready()}>"Mark as ready"</button>
         }
@@ -121,13 +137,13 @@ pub view NextStep(order: Details) {
 
 // The round that's waiting for her answer or for the cutter, and what it won't put right.
 view WaitingRound(round: Round) {
+  live misfits = Point.all.filter_map(
+    point => "{point.label}: {(try wording.misfit(round.tightness(point))).lower_ascii()}"
+  )
+
   <div class="terms">
     <p><strong>{wording.round(round)}</strong></p>
-    for point in Point.all {
-      if wording.misfit(round.tightness(point)) is some(words) {
-        <p>"{point.label}: {words.lower_ascii()}"</p>
-      }
-    }
+    if not @misfits.is_empty() { <p>{@misfits.join(" · ")}</p> }
   </div>
 }
 

@@ -5,4 +5,8 @@ a.row-link { color: var(--primary-text); font-weight: 600 }
 .who { display: grid; min-width: 14rem; white-space: normal; overflow-wrap: anywhere }
 .email { font-weight: 400 }
 
-.gown { display: grid; min-width: 8rem; white-space: normal; overflow-wrap: anywhere }
+.gown { display: grid }
+
+/* A queue's cells wrap, so that a tablet shows all of its columns. */
+.queue :global(td) { white-space: normal }
+.queue a.row-link, .queue .style { display: inline-block; min-width: 4.5rem; overflow-wrap: anywhere }

@@ -4,6 +4,7 @@ import time
 import extra/data_table { DataTable, FilterOption }
 import ../../share/chart { Point }
 import ../../share/pricing { Money }
+import ../../share/rounds { Round }
 import ../../share/sizing
 import ../../src/order { Status }
 import ../../src/orders { Summary }
@@ -85,7 +86,7 @@ pub view WaitingList(
   live rows = orders.map(order => Row(order))
   live table = data_table.table(@rows, row => row.id, @columns, in_one_page(@rows.size))
 
-  <div ...>
+  <div class="queue" ...>
     <data_table.Table table={@table} label={label} empty={empty}>
       view cell(row, field) {
         if field == "bride" and shows_email {
@@ -103,14 +104,21 @@ pub view WaitingList(
 }
 
 // A queue with each gown's size, measurements and alterations.
-pub view CuttingList(orders: List<Summary>, label: Str, empty: Str = "", ...div) {
+pub view CuttingList(
+  orders: List<Summary>,
+  label: Str,
+  empty: Str = "",
+  shows_status: Bool = false,
+  ...div,
+) {
   live columns = queue_columns()
+    + [data_table.column("status", "Status", sortable: false, hidden: not shows_status)]
     + [data_table.column("size", "Start from", sortable: false)]
     + Point.all.map(point => data_table.column(point.name, point.label, has_data: false))
   live rows = orders.map(order => Row(order))
   live table = data_table.table(@rows, row => row.id, @columns, in_one_page(@rows.size))
 
-  <div ...>
+  <div class="queue" ...>
     <data_table.Table table={@table} label={label} empty={empty}>
       view cell(row, field) {
         if Point.from_name(field) is some(point) {
@@ -126,11 +134,35 @@ pub view CuttingList(orders: List<Summary>, label: Str, empty: Str = "", ...div)
   </div>
 }
 
+// A queue with the work that each gown's bride has approved.
+pub view AlteringList(orders: List<Summary>, ...div) {
+  live columns = queue_columns()
+    + Point.all.map(point => data_table.column(point.name, point.label, has_data: false))
+    + [data_table.column("hem", "Hem", has_data: false)]
+  live rows = orders.map(order => Row(order))
+  live table = data_table.table(@rows, row => row.id, @columns, in_one_page(@rows.size))
+
+  <div class="queue" ...>
+    <data_table.Table table={@table} label="To alter">
+      view cell(row, field) {
+        if field is "bride" | "wedding" {
+          <Cell row={row} field={field}/>
+        } else if field == "style" {
+          <StyleAndLook row={row}/>
+        } else {
+          round = orders.first_where(order => order.id == row.id)?.terms.try_on?.round else return
+          <RoundWork round={round} point={Point.from_name(field)}/>
+        }
+      }
+    </data_table.Table>
+  </div>
+}
+
 view Cell(row: Row, field: Text) {
   match field {
     "bride" => <a class="row-link" href="/orders/{row.id}">{row.bride}</a>
     "wedding" => <Wedding day={row.wedding} status={row.status}/>
-    "style" => "{row.style}"
+    "style" => <span class="style">{row.style}</span>
     "size" => "{row.size}"
     "price" => "{row.price.map(total => wording.money(total)) else ""}"
     else => <StatusBadge status={row.status}/>
@@ -140,7 +172,7 @@ view Cell(row: Row, field: Text) {
 // Two gowns of one style can differ, since each keeps the look that it was ordered with.
 view StyleAndLook(row: Row) {
   <div class="gown">
-    <span class="style">{row.style}</span>" "<small class="muted">{row.look}</small>
+    <Cell row={row} field="style"/>" "<small class="muted">{row.look}</small>
   </div>
 }
 
@@ -152,6 +184,20 @@ view Work(quote: Quote, point: Point) {
       <small class="muted">
         {wording.alteration(sizing.alteration(size, quote.fitting.body, point))}
       </small>
+    }
+  </span>
+}
+
+// With no `point`, it's the work on the hem.
+view RoundWork(round: Round, point: Point?) {
+  <span class="work">
+    if point is some(at) {
+      {wording.alteration(round.alteration(at))}
+      if wording.misfit(round.tightness(at)) is some(words) {
+        " " <small class="warning">{words}</small>
+      }
+    } else {
+      {wording.hem(round.hem)}
     }
   </span>
 }

@@ -1,5 +1,5 @@
 // A try-on's figures, the work that they call for, and its charge.
-import ../../share/chart { Point }
+import ../../share/chart { Girth, Point }
 import ../../share/pricing { Amount }
 import ../../share/rounds { Round }
 import ../../src/order { Outcome, TryOn }
@@ -55,7 +55,7 @@ pub view RoundCard(round: Round, title: Str, rate: Amount, note: Str = "", ...di
           <span class="muted">{point.label}</span>
           <span class="girth">{wording.cm(round.body.at(point))}</span>
           <strong class="change">{wording.alteration(round.alteration(point))}</strong>
-          <small class="muted">"From {wording.cm(round.before.at(point))}"</small>
+          <small class="muted">{span(round.before.at(point), round.after.at(point))}</small>
           if wording.misfit(round.tightness(point)) is some(words) {
             <strong class="misfit warning">{words}</strong>
           }
@@ -68,4 +68,12 @@ pub view RoundCard(round: Round, title: Str, rate: Amount, note: Str = "", ...di
     </div>
     if not note.is_blank() { <blockquote>{note}</blockquote> }
   </div>
+}
+
+fn span(before: Girth, after: Girth) -> Text {
+  if before == after {
+    "The gown fits {wording.cm(before)}"
+  } else {
+    "From {before} to {wording.cm(after)}"
+  }
 }

@@ -61,3 +61,24 @@ fn Cutting.nearest(self, point: Point, wanted: Girth) -> Girth {
   most: Cm = max(start + allowed.let_out, cut_to)
   if wanted < least { least } else if wanted > most { most } else { wanted }
 }
+
+// ## What the limits mean
+// These are worded from the ticket, in millimeters, and share no code with the functions above.
+// The store's rules use them too.
+
+pub fn Cutting.allows(self, fits: Measurements) -> Bool {
+  start = match @fit {
+    :standard(size) => size.fits
+    :custom => @cut_to
+  }
+
+  reaches(start.bust, @limits.bust, @cut_to.bust, fits.bust)
+    and reaches(start.waist, @limits.waist, @cut_to.waist, fits.waist)
+    and reaches(start.hips, @limits.hips, @cut_to.hips, fits.hips)
+}
+
+fn reaches(start: Girth, allowed: Allowance, cut_to: Girth, wanted: Girth) -> Bool {
+  start.units - allowed.take_in.units <= wanted.units <= start.units + allowed.let_out.units
+    or start.units <= wanted.units <= cut_to.units
+    or cut_to.units <= wanted.units <= start.units
+}

@@ -51,6 +51,12 @@ pub fn leaves_no_older_figures(db: State, now: Private<Order>?) -> Bool {
   are_all_measured_at(db, stored.owner, fitting.body)
 }
 
+pub fn try_on_leaves_no_older_figures(db: State, now: Private<Order>?) -> Bool {
+  stored = now else return true
+  latest = inside(stored).try_on else return true
+  are_all_measured_at(db, stored.owner, latest.round.body)
+}
+
 fn are_all_measured_at(db: State, bride_id: Str, body: Measurements) -> Bool {
   claim result == none_has_other_figures(db, bride_id, body)
 

@@ -13,6 +13,7 @@ import ./order_rules
 import ./queue_rules
 import ./roles
 import ./roles { Role }
+import ./round_rules
 
 // A form shows the message that follows each `where`.
 pub type UserName = Text
@@ -246,6 +247,62 @@ pub State is saved_state.Stored {
 
     kept_limits = tx.keeps_rule("a gown keeps the limits that its style had at the cut", limits)
     proved require kept_limits
+
+    tried_on = orders.all_changes(before.orders, (_, was, now) => {
+      not round_rules.has_a_new_try_on(was, now) or round_rules.is_tried_on_in_turn(tx, was, now)
+    })
+
+    kept_tried_on =
+      tx.keeps_rule("a fitter tries on a cut gown, once its last round is done", tried_on)
+    proved require kept_tried_on
+
+    seams = orders.all_changes(before.orders, (_, was, now) => {
+      not round_rules.has_a_new_try_on(was, now) or round_rules.stays_within_limits(after, now)
+    })
+
+    kept_seams = tx.keeps_rule("a gown is never altered beyond its limits", seams)
+    proved require kept_seams
+
+    planned = orders.all_changes(before.orders, (_, was, now) => {
+      not round_rules.has_a_new_try_on(was, now) or round_rules.is_planned(after, was, now)
+    })
+
+    kept_planned =
+      tx.keeps_rule("a try-on has the work and charge that its figures call for", planned)
+    proved require kept_planned
+
+    shared = orders.all_changes(before.orders, (_, was, now) => {
+      not round_rules.has_a_new_try_on(was, now)
+        or order_rules.try_on_leaves_no_older_figures(after, now)
+    })
+
+    kept_shared =
+      tx.keeps_rule("a try-on leaves none of her uncut gowns with older figures", shared)
+    proved require kept_shared
+
+    answered = orders.all_changes(before.orders, (_, was, now) => {
+      round_rules.has_a_new_try_on(was, now) or round_rules.moves_on_in_turn(tx, was, now)
+    })
+
+    kept_answered = tx.keeps_rule(
+      "a round is answered once by its bride, and done only if she approves",
+      answered,
+    )
+    proved require kept_answered
+
+    charged = orders.all_changes(before.orders, (_, was, now) => {
+      round_rules.charges_what_she_approves(was, now)
+    })
+
+    kept_charged = tx.keeps_rule("a round is charged just when its bride approves it", charged)
+    proved require kept_charged
+
+    finished = orders.all_changes(before.orders, (_, _, now) => {
+      round_rules.is_ready_with_nothing_waiting(now)
+    })
+
+    kept_finished = tx.keeps_rule("no gown is ready while a round is waiting", finished)
+    proved require kept_finished
 
     by_confirming = orders.all_changes(before.orders, (_, was, now) => {
       queue_rules.joins_by_confirming(after, tx, was, now)

@@ -1,9 +1,11 @@
 // These tests break each rule in `State.rules` on purpose. The mutations never do, so nothing else
 // would notice if a rule were weakened or removed.
 import ../share/chart { Girth }
+import ../share/pricing { Money }
+import ../share/rounds { Round }
 import ../share/style { Look }
-import ./history { Event, Happening, Measuring }
-import ./order { Question, Stage }
+import ./history { Event, Happening, Measuring, TryingOn }
+import ./order { Outcome, Question, Stage, TryOn }
 import ./quotes { Fitting, Quote }
 import ./samples { aurelia, body, day }
 
@@ -283,6 +285,121 @@ test "a style keeps the limits of its older cut gowns" {
     == "a style keeps the limits of its older cut gowns"
 }
 
+// Her gown is a size 8 with no alteration, and this takes in its waist by 1 cm.
+fn first_round() -> Round {
+  slimmer = body(90, 69, 98)
+  Round { body: slimmer, before: body(90, 70, 98), after: slimmer, hem: 0, charge: 12.50 }
+}
+
+fn tried_on(outcome: Outcome, round: Round = first_round(), number: Int = 1) -> Order {
+  Order {
+    ..as_cut(confirmed()),
+    try_on: TryOn { number, round, note: "", outcome },
+    rounds: if outcome is :approved | :done { [round] } else { [] },
+  }
+}
+
+fn trying_on(round: Round = first_round()) -> Happening { :tried_on(TryingOn { round, note: "" }) }
+
+test "a fitter tries on a cut gown, once its last round is done" {
+  (rule, role) = ("a fitter tries on a cut gown, once its last round is done", each(Role.all))
+  (cut, asked) = (as_cut(confirmed()), tried_on(:unanswered))
+  expect broken_by("ann", role, cut, asked, what: trying_on())
+    == unless(role is :fitter | :admin, rule)
+  expect broken_by("fay", :fitter, cut, tried_on(:unanswered, number: 2)) == rule
+  expect broken_by("fay", :fitter, asked, cut) == rule
+  expect broken_by("fay", :fitter, tried_on(:approved), tried_on(:unanswered, number: 2)) == rule
+  for stage in [Stage.uncut, :ready, :canceled] {
+    expect broken_by("fay", :fitter, Order { ..cut, stage }, Order { ..asked, stage }) == rule
+  }
+}
+
+test "a gown is never altered beyond its limits" {
+  (after, cents, is_allowed) = each(
+    (body(90, 72, 98), 2500, true),
+    (body(90, 72.1, 98), 2625, false),
+    (body(90, 65, 98), 6250, true),
+    (body(90, 64.9, 98), 6375, false),
+  )
+  round = Round { ..first_round(), body: after, after, charge: Money.units(cents) }
+  expect broken_by(
+    "fay",
+    :fitter,
+    as_cut(confirmed()),
+    tried_on(:unanswered, round: round),
+    what: trying_on(round: round),
+  ) == unless(is_allowed, "a gown is never altered beyond its limits")
+}
+
+test "a try-on has the work and charge that its figures call for" {
+  (rule, cut) = ("a try-on has the work and charge that its figures call for", as_cut(confirmed()))
+  for now in [
+    tried_on(:unanswered, round: Round { ..first_round(), charge: 12.51 }),
+    tried_on(:unanswered, round: Round { ..first_round(), hem: 1 }),
+    tried_on(:unanswered, round: Round { ..first_round(), body: body(90, 68, 98) }),
+    tried_on(:no_work),
+    tried_on(:approved),
+  ] {
+    expect broken_by("al", :admin, cut, now) == rule
+  }
+
+  // The same work can be offered again only if it wasn't done.
+  was = tried_on(each(:unanswered, :declined, :done))
+  again = Order { ..was, try_on: tried_on(:unanswered, number: 2).try_on }
+  expect broken_by("fay", :fitter, was, again, what: trying_on())
+    == unless(was.rounds.is_empty(), rule)
+}
+
+test "a try-on leaves none of her uncut gowns with older figures" {
+  var before = with_order(as_cut(confirmed()))
+  before.orders.put("2", Private("ann", confirmed()))
+  broken = broken_rule(before, "fay", :fitter, db => {
+    save(edit db, "1", "ann", tried_on(:unanswered), by("fay", trying_on()))
+  })
+
+  expect broken == "a try-on leaves none of her uncut gowns with older figures"
+}
+
+test "a round is answered once by its bride, and done only if she approves" {
+  rule = "a round is answered once by its bride, and done only if she approves"
+  (was, now, user_id, role) =
+    (each(Outcome.all), each(Outcome.all), each("ann", "al"), each(Role.fitter, :admin))
+  is_allowed = was == now
+    or (was is :unanswered and now is :approved | :declined and user_id == "ann")
+    or (was is :approved and now is :done and role is :admin)
+  expect (broken_by(user_id, role, tried_on(was), tried_on(now)) != rule) == is_allowed
+
+  dearer = Round { ..first_round(), charge: 99 }
+  expect broken_by(user_id, role, tried_on(was), tried_on(now, round: dearer)) == rule
+}
+
+test "a round is charged just when its bride approves it" {
+  (asked, round) = (tried_on(:unanswered), first_round())
+  expect broken_by("ann", :bride, asked, tried_on(:approved), what: :approved(round)) is none
+  for (was, now) in [
+    (copy asked, Order { ..tried_on(:approved), rounds: [] }),
+    (copy asked, Order { ..tried_on(:approved), rounds: [round, round] }),
+    (copy asked, Order { ..tried_on(:approved), rounds: [Round { ..round, charge: 99 }] }),
+    (copy asked, Order { ..tried_on(:declined), rounds: [round] }),
+    (copy asked, Order { ..asked, rounds: [round] }),
+    (tried_on(:done), Order { ..tried_on(:done), rounds: [] }),
+  ] {
+    expect broken_by("ann", :admin, was, now)
+      == "a round is charged just when its bride approves it"
+  }
+}
+
+test "no gown is ready while a round is waiting" {
+  outcome = each(Outcome.all)
+  expect broken_by(
+    "cy",
+    :cutter,
+    tried_on(outcome),
+    Order { ..tried_on(outcome), stage: :ready },
+    what: :ready,
+  ) == unless(outcome is not :unanswered | :approved, "no gown is ready while a round is waiting")
+}
+
 test "a gown joins the queue only by its bride's confirming it" {
   (again, what) = (Order { ..confirmed(), answer_count: 2 }, Happening.confirmed(first_quote()))
   expect broken_by("ann", :bride, held(), again, what: what) is none
@@ -360,6 +477,10 @@ fn steps() -> List<Step> {
     Step { was: start, now: measured(2, bust: 91), what: measuring(bust: 91) },
     Step { was: start, now: confirmed(), what: :confirmed(first_quote()) },
     Step { was: confirmed(), now: cut, what: :cut },
+    Step { was: cut, now: tried_on(:unanswered), what: trying_on() },
+    Step { was: tried_on(:unanswered), now: tried_on(:declined), what: :declined },
+    Step { was: tried_on(:unanswered), now: tried_on(:approved), what: :approved(first_round()) },
+    Step { was: tried_on(:approved), now: tried_on(:done), what: :altered(first_round()) },
     Step { was: cut, now: Order { ..cut, stage: :ready }, what: :ready },
     Step { was: start, now: Order { ..start, stage: :canceled }, what: :canceled },
   ]
@@ -400,6 +521,10 @@ test "an entry says just what was done" {
       expect broken_by("ann", :admin, step.now, step.now, what: what) == entry_rule
     }
   }
+
+  dearer = Happening.approved(Round { ..first_round(), charge: 99 })
+  expect broken_by("ann", :bride, tried_on(:unanswered), tried_on(:approved), what: dearer)
+    == entry_rule
 
   // Each of these hides a fitting behind another entry.
   moved = Order { ..measured(1), wedding: day("2027-10-02") }

@@ -55,6 +55,12 @@ try:
     ann("fittings/confirm", seen=order["terms"])
     assert [gown["bride"] for gown in admin("cutting/bench")["to_cut"]] == ["Ann", "Bo"]
     assert "ann@example.com" not in open("log").read()
+
+    # Cy's gown can be let out 2 cm from the size 8 that it was cut from.
+    figures = {"body": {"bust": 99, "waist": 99, "hips": 99}}
+    admin("try_ons/record", seen=admin("fittings/diary")["to_try_on"][0]["terms"], figures=figures)
+    round = admin("fittings/diary")["to_approve"][0]["terms"]["try_on"]["round"]
+    assert round["after"] == {"bust": 90, "waist": 70, "hips": 98}, round
 finally:
     server.kill()
     server.wait()

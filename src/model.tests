@@ -2,6 +2,8 @@
 // This covers what the proofs leave out: the routes, restarts, the history's order and the mail.
 import calls { Edit }
 import server/scenarios { checkpoint, kill, start, TestClient }
+import ../share/chart { Measurements, Point }
+import ../share/rounds { Hem }
 import ../share/style { Look }
 import ./cutting
 import ./fittings
@@ -10,6 +12,7 @@ import ./main { play }
 import ./notices { mail_to }
 import ./orders
 import ./samples { body, day }
+import ./try_ons
 import ./workroom { open_workroom, seen, Workroom }
 
 // They order in this order, which isn't that of their names.
@@ -34,11 +37,32 @@ table Wedding | date: Str {
 // Both figures are a size 8, but the fuller one needs a custom pattern while the limits are tight.
 type Figure = exact | fuller
 
-type Act = measure(Figure) | confirm | question | cut | ready | cancel | move(Wedding)
+// What a try-on finds. The last two are beyond a limit at every point.
+table Shape | figures: Measurements | hem: Hem {
+  exact     | body(90, 70, 98)      | 0
+  hemmed    | body(91, 68, 98)      | 2.5
+  larger    | body(99, 79, 109)     | 0
+  smaller   | body(80, 60, 90)      | 0
+}
+
+type Act =
+  | measure(Figure)
+  | confirm
+  | question
+  | cut
+  | try_on(Shape)
+  | approve
+  | decline
+  | done
+  | ready
+  | cancel
+  | move(Wedding)
 
 type Step =
   | act(Bride, Act)
   | measure_and_confirm(Bride, Figure)
+  | cut_and_try_on(Bride, Shape)
+  | approve_and_sew(Bride)
   | change_limits
   | restyle(Look)
   | crash
@@ -46,6 +70,47 @@ type Step =
 type Steps = List<Step> where it.size <= 14
 
 data Agreement { fitting_number: Int, is_custom: Bool }
+
+// Lengths are in millimeters, at the bust, waist and hips. `work` is what the latest try-on lets
+// out.
+data Sewing {
+  least: List<Int>,
+  most: List<Int>,
+  fits: List<Int>,
+  cents: Int,
+  work: List<Int> = [0, 0, 0],
+  hem: Int = 0,
+  place: Place = :to_try_on,
+}
+
+fn millimeters(of: Measurements) -> List<Int> { [of.bust.units, of.waist.units, of.hips.units] }
+
+fn Sewing.new(figure: Figure, is_tight: Bool) -> Sewing {
+  fits = millimeters(if figure is :exact { body(90, 70, 98) } else { body(91, 68, 98) })
+  is_custom = is_tight and figure is :fuller
+  from = if is_custom { copy fits } else { millimeters(body(90, 70, 98)) }
+  Sewing {
+    least: [from[0] - 40, from[1] - 50, from[2] - 60],
+    most: [from[0] + if is_tight { 5 } else { 15 }, from[1] + 20, from[2] + 30],
+    fits,
+    cents: if is_custom { 2250_00 } else if figure is :exact { 1800_00 } else { 1837_50 },
+  }
+}
+
+fn Sewing.charge(self) -> Int { (@work.sum(change => change.abs()) + @hem) * 125 }
+
+// A millimeter at a time, until it fits her or the seam runs out.
+fn Sewing.try_on(edit self, shape: Shape) {
+  for i, wanted in millimeters(shape.figures) {
+    var reached = @fits[i]
+    while reached < wanted and reached < @most[i] { reached += 1 }
+    while reached > wanted and reached > @least[i] { reached -= 1 }
+    @work[i] = reached - @fits[i]
+  }
+
+  @hem = shape.hem.units
+  @place = if @charge() == 0 { :to_finish } else { :to_approve }
+}
 
 data ModelGown {
   bride: Bride,
@@ -56,6 +121,7 @@ data ModelGown {
   is_questioned: Bool = false,
   has_been_held: Bool = false,  // by a chart, since she last confirmed
   end: Act? = none,             // a cut, ready or cancel
+  sewing: Sewing? = none,
   history: List<Text> = ["placed", "measured", "confirmed"],
   mail: List<Text> = [],
 }
@@ -64,11 +130,20 @@ fn ModelGown.offer(self, is_tight: Bool) -> Agreement {
   Agreement { fitting_number: @fitting_number, is_custom: is_tight and @figure is :fuller }
 }
 
-type Place = to_cut | on_hold | sewing | to_measure | to_confirm | nowhere
+type Place =
+  | to_cut
+  | on_hold
+  | to_try_on
+  | to_approve
+  | to_alter
+  | to_finish
+  | to_measure
+  | to_confirm
+  | nowhere
 
 fn ModelGown.place(self, is_tight: Bool) -> Place {
   if @end is some(end) {
-    return if end is :cut { :sewing } else { :nowhere }
+    return if end is :cut and @sewing is some(sewing) { sewing.place } else { :nowhere }
   }
 
   if @is_questioned { return :to_measure }
@@ -82,7 +157,10 @@ fn ModelGown.allows(self, act: Act, is_tight: Bool) -> Bool {
     :confirm => @end is none and @place(is_tight) is not :to_cut
     :question => @end is none and not @is_questioned
     :cut => @place(is_tight) is :to_cut
-    :ready => @end == :cut
+    :try_on(_) => @place(is_tight) is :to_try_on | :to_approve | :to_finish
+    :approve | :decline => @place(is_tight) is :to_approve
+    :done => @place(is_tight) is :to_alter
+    :ready => @place(is_tight) is :to_try_on | :to_finish
     :move(_) => @end is none or @end == :cut
   }
 }
@@ -105,7 +183,26 @@ fn ModelGown.apply(edit self, act: Act, is_tight: Bool) {
     }
     :cut => {
       @end = act
+      @sewing = Sewing(@figure, is_tight)
       @history.push("cut")
+    }
+    :try_on(shape) => if edit @sewing is some(sewing) {
+      sewing.try_on(shape)
+      @history.push("tried on")
+      if sewing.place is :to_approve { @mail.push("Your try-on") }
+    }
+    :approve => if edit @sewing is some(sewing) {
+      (sewing.cents, sewing.place) = (sewing.cents + sewing.charge(), :to_alter)
+      @history.push("approved")
+    }
+    :decline => if edit @sewing is some(sewing) {
+      sewing.place = :to_finish
+      @history.push("declined")
+    }
+    :done => if edit @sewing is some(sewing) {
+      for i in 0..3 { sewing.fits[i] += sewing.work[i] }
+      sewing.place = :to_finish
+      @history.push("altered")
     }
     :ready => {
       @end = act
@@ -130,6 +227,10 @@ fn send(room: Workroom, bride: TestClient, id: Str, act: Act, wedding: Wedding) 
     :confirm => bride.send(Server.fittings.confirm(seen(bride, id)))
     :question => bride.send(Server.fittings.question(seen(bride, id), "My waist."))
     :cut => room.cutter.send(Server.cutting.mark_cut(seen(bride, id)))
+    :try_on(shape) => room.try_on(id, shape.figures, hem: shape.hem)
+    :approve => bride.send(Server.try_ons.approve(seen(bride, id)))
+    :decline => bride.send(Server.try_ons.decline(seen(bride, id)))
+    :done => room.cutter.send(Server.cutting.mark_done(seen(bride, id)))
     :ready => room.cutter.send(Server.cutting.mark_ready(seen(bride, id)))
     :cancel => bride.send(Server.orders.cancel(seen(bride, id)))
     :move(to) => {
@@ -171,13 +272,23 @@ fn expect_same_lists(room: Workroom, model: [ModelGown], is_tight: Bool) {
     (room.cutter.send(Server.cutting.bench()), room.fitter.send(Server.fittings.diary()))
   expect bench.to_cut.map(it => it.bride) == names_in(model, [:to_cut], is_tight)
   expect bench.on_hold.map(it => it.bride) == names_in(model, [:on_hold], is_tight)
-  expect bench.sewing.map(it => it.bride) == names_in(model, [:sewing], is_tight)
+  expect bench.sewing.map(it => it.bride)
+    == names_in(model, [:to_try_on, :to_approve, :to_alter, :to_finish], is_tight)
+  expect bench.to_alter.map(it => it.bride) == names_in(model, [:to_alter], is_tight)
+  expect diary.to_try_on.map(it => it.bride) == names_in(model, [:to_try_on], is_tight)
+  expect diary.to_approve.map(it => it.bride) == names_in(model, [:to_approve], is_tight)
   expect diary.to_measure.map(it => it.bride) == names_in(model, [:to_measure], is_tight)
   expect diary.to_confirm.map(it => it.bride) == names_in(model, [:to_confirm, :on_hold], is_tight)
 
   book = room.fitter.send(Server.orders.list())
   for gown in model {
-    expect book.first_where(it => it.bride == gown.bride.first_name)?.look == gown.bride.look()
+    listed = book.first_where(it => it.bride == gown.bride.first_name) else panic("not listed")
+    expect listed.look == gown.bride.look()
+    sewing = gown.sewing else continue
+    expect listed.total?.units == sewing.cents
+    round = listed.terms.try_on?.round else continue
+    expect Point.all.map(point => round.alteration(point).units) == sewing.work
+    expect (round.hem.units, round.charge.units) == (sewing.hem, sewing.charge())
   }
 }
 
@@ -196,6 +307,12 @@ fn compare(steps: [Step]) {
       :act(bride, act) =>
         act_on_both(room, placed[Int(bride)], edit model[Int(bride)], act, is_tight)
       :measure_and_confirm(bride, figure) => for act in [Act.measure(figure), :confirm] {
+        act_on_both(room, placed[Int(bride)], edit model[Int(bride)], act, is_tight)
+      }
+      :cut_and_try_on(bride, shape) => for act in [Act.cut, :try_on(shape)] {
+        act_on_both(room, placed[Int(bride)], edit model[Int(bride)], act, is_tight)
+      }
+      :approve_and_sew(bride) => for act in [Act.approve, :done] {
         act_on_both(room, placed[Int(bride)], edit model[Int(bride)], act, is_tight)
       }
       :change_limits => {
@@ -269,5 +386,18 @@ test "it agrees on a season that has every step, and a refusal of each" with sce
     :act(:zoe, :ready),
     :act(:zoe, :move(:september)), :act(:bo, :question), :act(:bo, :question),
     :act(:bo, :measure(:fuller)), :act(:cy, :cancel), :restyle(Bride.zoe.look()),
+  ]))
+}
+
+test "it agrees on rounds that go to one limit and then the other" with scenarios {
+  play(() => compare([
+    :act(:zoe, :try_on(:exact)), :cut_and_try_on(:zoe, :larger), :change_limits,
+    :act(:zoe, :done), :act(:zoe, :ready), :act(:zoe, :approve), :act(:zoe, :decline),
+    :act(:zoe, :try_on(:exact)), :act(:zoe, :ready), :act(:zoe, :cancel), :crash, :act(:zoe, :done),
+    :act(:zoe, :try_on(:larger)), :act(:zoe, :try_on(:smaller)), :approve_and_sew(:zoe),
+    :act(:cy, :confirm), :cut_and_try_on(:cy, :hemmed), :act(:cy, :move(:may)), :change_limits,
+    :act(:cy, :decline), :act(:cy, :try_on(:larger)), :act(:cy, :approve),
+    :act(:zoe, :try_on(:hemmed)), :act(:zoe, :approve), :approve_and_sew(:zoe), :act(:zoe, :ready),
+    :act(:zoe, :try_on(:exact)),
   ]))
 }

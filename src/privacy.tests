@@ -4,17 +4,20 @@ import server/scenarios { anonymous, TestClient }
 import server/two_worlds
 import ../share/rounds { Figures }
 import ./account { joined }
+import ./gown { Terms }
 import ./main { play }
 import ./samples { aurelia, body, day }
 import ./try_ons
 import ./workroom { open_workroom, seen, Workroom }
 
-// The test can't make up these calls by itself.
-fn try_the_staffs_calls(room: Workroom, bo: TestClient) {
-  hers = Seen.of(copy bo.send(Server.orders.list())[0].terms)
+// The test can't make up these calls by itself. Bo guesses that order `id` is just like her own.
+fn try_other_calls(room: Workroom, bo: TestClient, id: Str) {
+  guess = Seen.of(Terms { ..bo.send(Server.orders.list())[0].terms, id })
   for outsider in [copy bo, anonymous()] {
     _ = outsider.post_call(Server.styles.update(room.style_id, Edit.of(aurelia(), aurelia())))
-    _ = outsider.post_call(Server.try_ons.record(hers, Figures { body: body(90, 70, 98) }))
+    _ = outsider.post_call(Server.try_ons.record(guess, Figures { body: body(90, 70, 98) }))
+    _ = outsider.post_call(Server.try_ons.approve(guess))
+    _ = outsider.post_call(Server.try_ons.decline(guess))
   }
 }
 
@@ -31,7 +34,7 @@ test "no bride can tell what another's measurements are" with scenarios {
       () => room.fitter.post_call(Server.fittings.measure(shown, body(91, 68, 98.5))),
       () => room.fitter.post_call(Server.fittings.measure(shown, body(120, 99, 130))),
     )
-    try_the_staffs_calls(room, bo)
+    try_other_calls(room, bo, id)
   })
 }
 
@@ -71,7 +74,33 @@ test "nor can she from a later fitting, or from what becomes of the gown" with s
     // Knowing her earlier terms is no help either.
     _ = bo.post_call(Server.fittings.confirm(shown))
     _ = bo.post_call(Server.orders.cancel(shown))
-    try_the_staffs_calls(room, bo)
+    try_other_calls(room, bo, id)
+  })
+}
+
+// In one world Ann's try-on calls for no work, and in the other it calls for some.
+test "nor can she see or answer another's try-on" with scenarios {
+  set_time_limit(5m)
+  two_worlds.run(play, worlds => {
+    room = open_workroom()
+    ((ann, id), (bo, bos_id)) = (room.confirmed_bride("Ann"), room.confirmed_bride("Bo"))
+    for cut in [copy id, copy bos_id] {
+      room.cutter.send(Server.cutting.mark_cut(seen(room.cutter, cut)))
+    }
+
+    room.try_on(bos_id, body(91, 67, 98))
+    shown = seen(room.fitter, id)
+    (same, slimmer) = (Figures { body: body(91, 68, 98) }, Figures { body: body(91, 67, 98) })
+    _ = worlds.secretly_either(
+      owner: ann,
+      outsiders: [copy bo, anonymous()],
+      () => room.fitter.post_call(Server.try_ons.record(shown, same)),
+      () => room.fitter.post_call(Server.try_ons.record(shown, slimmer, note: "Pinned.")),
+    )
+
+    _ = bo.post_call(Server.fittings.question(shown, "Why?"))
+    _ = bo.post_call(Server.orders.cancel(shown))
+    try_other_calls(room, bo, id)
   })
 }
 
@@ -86,7 +115,7 @@ test "nor can she tell that another has questioned her measurements" with scenar
       outsiders: [copy bo, anonymous()],
       () => ann.post_call(Server.fittings.question(shown, "My waist is 66 now.")),
     )
-    try_the_staffs_calls(room, bo)
+    try_other_calls(room, bo, id)
   })
 }
 
@@ -99,6 +128,6 @@ test "nor that another has ordered at all" with scenarios {
     placing =
       Server.orders.place(room.style_id, Seen.of(aurelia().listing()), day("2027-05-29"), "")
     _ = worlds.secretly(owner: ann, outsiders: [copy bo, anonymous()], () => ann.post_call(placing))
-    try_the_staffs_calls(room, bo)
+    try_other_calls(room, bo, "1")
   })
 }

@@ -3,6 +3,7 @@ import calls { Edit, Seen }
 import tasks
 import test_tabs { becomes_true, css }
 import server/scenarios { Call, kill, power_loss, start, TestClient }
+import ../share/rounds { Figures }
 import ./account { joined, signed_in }
 import ./cutting
 import ./fittings
@@ -13,7 +14,8 @@ import ./orders
 import ./people { invited }
 import ./samples { aurelia, body, day }
 import ./styles
-import ./workroom { offer, open_workroom, seen, terms }
+import ./try_ons
+import ./workroom { ann_in_cut_aria, offer, open_workroom, seen, terms }
 
 fn history_size(person: TestClient, id: Str) -> Int {
   person.send(Server.history.of_order(id)).size
@@ -89,6 +91,61 @@ test "a cut that races an edit and its undoing is saved only if it comes before 
     )
     expect saved[1] and terms(ann, id).status == if saved[0] { Status.cut } else { :to_reconfirm }
     expect offer(ann, id) == "8 for 1837.50" and history_size(ann, id) == 4
+  })
+}
+
+test "of an approval, a refusal and a new try-on at once, just one is saved" with scenarios {
+  set_time_limit(3m)
+  play(() => {
+    (room, ann, id) = ann_in_cut_aria()
+    room.try_on(id, body(89, 66, 96))
+    shown = seen(ann, id)
+    racing = [
+      ann.new_call(Server.try_ons.approve(shown)),
+      ann.new_call(Server.try_ons.decline(shown)),
+      room.fitter.new_call(Server.try_ons.record(shown, Figures { body: body(89, 65, 96) })),
+    ]
+    outcomes = [
+      (Status.to_alter, 1837_50),
+      (Status.tried_on, 1825_00),
+      (Status.to_approve, 1825_00),
+    ]
+
+    saved = simulate(only: [], () => tasks.map_index(3, i => racing[i].send().status() < 300))
+    expect saved.count(is_saved => is_saved) == 1 and history_size(ann, id) == 6
+    (status, cents) = outcomes[saved.find(true) else panic("one was saved")]
+    order = ann.send(Server.orders.one(id)).summary
+    expect order.terms.status == status and order.total?.units == cents
+  })
+}
+
+test "a gown isn't both tried on and marked ready at once" with scenarios {
+  set_time_limit(3m)
+  play(() => {
+    (room, ann, id) = ann_in_cut_aria()
+    shown = seen(ann, id)
+    racing = [
+      room.cutter.new_call(Server.cutting.mark_ready(shown)),
+      room.fitter.new_call(Server.try_ons.record(shown, Figures { body: body(89, 65, 96) })),
+    ]
+
+    saved = simulate(only: [], () => tasks.map_index(2, i => racing[i].send().status() < 300))
+    expect saved[0] != saved[1] and history_size(ann, id) == 5
+    expect terms(ann, id).status == if saved[0] { Status.ready } else { :to_approve }
+  })
+}
+
+test "a bride whose reply is lost is charged for a round once" with scenarios, test_tabs {
+  play(() => {
+    (room, ann, id) = ann_in_cut_aria()
+    room.try_on(id, body(89, 66, 96))
+    tab = ann.open_tab("/orders/{id}")
+    tab.set_network(:lost_reply(1))
+    tab.click("Approve the work and charge")
+    expect becomes_true(1m, () => tab.is_visible("Thank you, the work is with the cutter"))
+    power_loss()
+    start([])
+    expect ann.send(Server.orders.one(id)).summary.total == 1837.50 and history_size(ann, id) == 6
   })
 }
 

@@ -1,6 +1,6 @@
 #!/usr/bin/env python3
 """Takes 500 gowns with the largest chart through the built server, retypes the charts, restarts it,
-and reads the queue."""
+and reads the queue. Then it cuts them all, and has a round of work approved on each."""
 import datetime, re, time
 from serving import SETTINGS, new_person, start, wait_for, wait_until_serving
 
@@ -53,6 +53,13 @@ def retype_charts(admin):
         admin("styles/update", id=style["id"], design={"was": was, "now": now})
 
 
+def approve_round(admin, bride, gown):
+    terms = lambda: bride("orders/one", id=gown["id"])["summary"]["terms"]
+    figures = {"body": {"bust": 250, "waist": 40, "hips": 250}, "hem": 30}
+    admin("try_ons/record", seen=terms(), figures=figures, note="x" * 500)
+    bride("try_ons/approve", seen=terms())
+
+
 server = start()
 try:
     wait_until_serving()
@@ -76,6 +83,16 @@ try:
 
     # The largest size is 187, 167 and 195, so it's altered by 1.5 cm.
     assert {gown["terms"]["quote"]["price"]["total"] for gown in queue} == {2500000}
+
+    for gown in queue:
+        admin("cutting/mark_cut", seen=gown["terms"])
+    for gown in queue:
+        approve_round(admin, bride, gown)
+
+    # Each is let out 1 cm at the bust and 2.5 at the hips, taken in 4 at the waist, and hemmed 30.
+    to_alter = admin("cutting/bench")["to_alter"]
+    assert [gown["id"] for gown in to_alter] == [gown["id"] for gown in queue]
+    assert {gown["total"] for gown in to_alter} == {2500000 + 37500000}
 finally:
     server.kill()
     server.wait()

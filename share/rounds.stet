@@ -37,6 +37,8 @@ pub fn Round.has_work(self) -> Bool { @length() > 0 }
 
 // `fits` is what the gown fits now, and `rate` is for each centimeter.
 pub fn plan(cutting: Cutting, fits: Measurements, figures: Figures, rate: Amount) -> Round {
+  claim cutting.allows(result.after)
+
   (body, hem) = (figures.body, figures.hem)
   after = Measurements {
     bust: cutting.nearest(:bust, body.bust),
@@ -62,10 +64,37 @@ fn Cutting.nearest(self, point: Point, wanted: Girth) -> Girth {
   if wanted < least { least } else if wanted > most { most } else { wanted }
 }
 
-// ## What the limits mean
-// These are worded from the ticket, in millimeters, and share no code with the functions above.
-// The store's rules use them too.
+// These aren't on `plan` itself, since there they slow the proofs of the store's rules.
+pub proof fn planning_a_round(
+  cutting: Cutting,
+  fits: Measurements,
+  figures: Figures,
+  rate: Amount,
+) {
+  spec round = plan(cutting, fits, figures, rate)
+  claim round.before == fits and round.body == figures.body and round.hem == figures.hem
 
+  // The limits are widened only for a gown that was cut beyond them.
+  claim if cutting.is_strictly_within(cutting.cut_to) { cutting.is_strictly_within(round.after) }
+
+  // At each point, nothing that the limits allow is nearer to her.
+  claim every other: Measurements {
+    if cutting.allows(other) { is_as_near(round.after, other, figures.body) }
+  }
+
+  claim round.charge.units == rate.units * (distance(fits, round.after) + figures.hem.units) / 10
+
+  // A round is never a discount, and she doesn't pay for a gown that fits her already.
+  claim round.charge >= 0
+  claim if cutting.allows(fits) and figures.body == fits and figures.hem == 0 {
+    round.charge == 0 and not round.has_work()
+  }
+}
+
+// ## What the claims mean
+// These are worded from the ticket, in millimeters, and share no code with the functions above.
+
+// The store's rules run this too.
 pub fn Cutting.allows(self, fits: Measurements) -> Bool {
   start = match @fit {
     :standard(size) => size.fits
@@ -82,3 +111,27 @@ fn reaches(start: Girth, allowed: Allowance, cut_to: Girth, wanted: Girth) -> Bo
     or start.units <= wanted.units <= cut_to.units
     or cut_to.units <= wanted.units <= start.units
 }
+
+// The same, with no widening.
+pub spec fn Cutting.is_strictly_within(self, fits: Measurements) -> Bool {
+  start = match @fit {
+    :standard(size) => size.fits
+    :custom => @cut_to
+  }
+
+  reaches(start.bust, @limits.bust, start.bust, fits.bust)
+    and reaches(start.waist, @limits.waist, start.waist, fits.waist)
+    and reaches(start.hips, @limits.hips, start.hips, fits.hips)
+}
+
+spec fn is_as_near(chosen: Measurements, other: Measurements, body: Measurements) -> Bool {
+  gap(chosen.bust, body.bust) <= gap(other.bust, body.bust)
+    and gap(chosen.waist, body.waist) <= gap(other.waist, body.waist)
+    and gap(chosen.hips, body.hips) <= gap(other.hips, body.hips)
+}
+
+spec fn distance(a: Measurements, b: Measurements) -> Int {
+  gap(a.bust, b.bust) + gap(a.waist, b.waist) + gap(a.hips, b.hips)
+}
+
+spec fn gap(a: Girth, b: Girth) -> Int { max(a.units, b.units) - min(a.units, b.units) }

@@ -4,15 +4,18 @@
 import calls { Seen }
 import server/backend { Tx, User }
 import ../share/chart { Measurements }
+import ../share/rounds { Figures }
 import ./access
 import ./cutting
 import ./fittings
 import ./gown
 import ./gown { is_current, Terms }
-import ./order { Message, Note, Status }
+import ./order { Message, Note, Outcome, Status, TryOn }
 import ./orders
 import ./roles
+import ./row_specs { is_untouched }
 import ./state { State }
+import ./try_ons
 
 pub fn measuring(
   user: User,
@@ -31,7 +34,11 @@ pub fn measuring(
   }
 
   prove is_allowed
-  proof_only(is_allowed and gown.saved(db, seen.value.id)?.order.fitting?.body == body)
+  proof_only(
+    is_allowed
+      and gown.saved(db, seen.value.id)?.order.fitting?.body == body
+      and leaves_other_cut_gowns(old db, db, seen.value.id)
+  )
 }
 
 // She confirms just what she was shown, and her gown is then ready to cut.
@@ -75,15 +82,75 @@ pub fn marking_cut(user: User, edit db: State, edit tx: Tx, seen: Seen<Terms>) -
     roles.can_cut(user.role) and is_current(db, seen.value) and seen.value.status is :confirmed
   cutting.mark_cut(user, edit db, edit tx, seen) catch _ { return proof_only(not is_allowed) }
   prove is_allowed
-  proof_only(is_allowed and is_current(db, Terms { ..seen.value, status: :cut }))
+  proof_only(is_allowed and is_cut_as_shown(db, seen.value))
+}
+
+pub fn trying_on(
+  user: User,
+  edit db: State,
+  edit tx: Tx,
+  seen: Seen<Terms>,
+  figures: Figures,
+  note: Note,
+) -> ProofOnly<Bool> fails nothing {
+  claim result
+
+  spec is_allowed = roles.can_measure(user.role)
+    and is_current(db, seen.value)
+    and seen.value.status is :cut | :to_approve | :tried_on
+  try_ons.record(user, edit db, edit tx, seen, figures, note: note) catch _ {
+    return proof_only(not is_allowed)
+  }
+
+  prove is_allowed
+  proof_only(
+    is_allowed
+      and gown.saved(db, seen.value.id)?.order.try_on is some(saved)
+      and saved.round.body == figures.body
+      and saved.round.hem == figures.hem
+      and saved.note == note
+      and leaves_other_cut_gowns(old db, db, seen.value.id)
+  )
+}
+
+pub fn approving(user: User, edit db: State, edit tx: Tx, seen: Seen<Terms>) -> ProofOnly<Bool>
+    fails nothing {
+  claim result
+
+  spec is_allowed = is_hers_and_current(db, user, seen.value) and seen.value.status is :to_approve
+  try_ons.approve(user, edit db, edit tx, seen) catch _ { return proof_only(not is_allowed) }
+  prove is_allowed
+  proof_only(is_allowed and has_outcome(db, seen.value, :approved))
+}
+
+pub fn declining(user: User, edit db: State, edit tx: Tx, seen: Seen<Terms>) -> ProofOnly<Bool>
+    fails nothing {
+  claim result
+
+  spec is_allowed = is_hers_and_current(db, user, seen.value) and seen.value.status is :to_approve
+  try_ons.decline(user, edit db, edit tx, seen) catch _ { return proof_only(not is_allowed) }
+  prove is_allowed
+  proof_only(is_allowed and has_outcome(db, seen.value, :declined))
+}
+
+pub fn marking_done(user: User, edit db: State, edit tx: Tx, seen: Seen<Terms>) -> ProofOnly<Bool>
+    fails nothing {
+  claim result
+
+  spec is_allowed =
+    roles.can_cut(user.role) and is_current(db, seen.value) and seen.value.status is :to_alter
+  cutting.mark_done(user, edit db, edit tx, seen) catch _ { return proof_only(not is_allowed) }
+  prove is_allowed
+  proof_only(is_allowed and has_outcome(db, seen.value, :done))
 }
 
 pub fn marking_ready(user: User, edit db: State, edit tx: Tx, seen: Seen<Terms>) -> ProofOnly<Bool>
     fails nothing {
   claim result
 
-  spec is_allowed =
-    roles.can_cut(user.role) and is_current(db, seen.value) and seen.value.status is :cut
+  spec is_allowed = roles.can_cut(user.role)
+    and is_current(db, seen.value)
+    and seen.value.status is :cut | :tried_on
   cutting.mark_ready(user, edit db, edit tx, seen) catch _ { return proof_only(not is_allowed) }
   prove is_allowed
   proof_only(is_allowed and is_current(db, Terms { ..seen.value, status: :ready }))
@@ -100,7 +167,32 @@ pub fn canceling(user: User, edit db: State, edit tx: Tx, seen: Seen<Terms>) -> 
   proof_only(is_allowed and gown.saved(db, seen.value.id)?.order.stage == :canceled)
 }
 
-spec fn is_open(shown: Terms) -> Bool { shown.status is not :cut | :ready | :canceled }
+spec fn is_open(shown: Terms) -> Bool {
+  shown.status is not :cut | :to_approve | :to_alter | :tried_on | :ready | :canceled
+}
+
+spec fn leaves_other_cut_gowns(before: State, after: State, id: Str) -> Bool {
+  every other: Text {
+    if other != id and gown.saved(before, other)?.order.stage is some(:cut | :ready) {
+      is_untouched(before, after, other)
+    }
+  }
+}
+
+// Its limits need no widening either.
+spec fn is_cut_as_shown(db: State, shown: Terms) -> Bool {
+  gown.saved(db, shown.id) is some(found)
+    and found.order.stage is :cut
+    and is_current(db, Terms { ..shown, status: found.status() })
+    and found.cutting() is some(made)
+    and made.is_strictly_within(made.cut_to)
+}
+
+// It's the very try-on that was shown that has this outcome.
+spec fn has_outcome(db: State, shown: Terms, outcome: Outcome) -> Bool {
+  shown.try_on is some(asked)
+    and gown.saved(db, shown.id)?.order.try_on == TryOn { ..asked, outcome }
+}
 
 // The gown has the quote that she was shown, and no screen from before her answer is current.
 spec fn is_answered(db: State, shown: Terms, status: Status) -> Bool {

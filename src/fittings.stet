@@ -4,7 +4,7 @@ import server/backend { Tx, User }
 import ../share/chart { Measurements }
 import ./access
 import ./gown
-import ./gown { Gown, Terms }
+import ./gown { Terms }
 import ./notices
 import ./order { Message, Note, Question }
 import ./orders
@@ -54,24 +54,13 @@ export mutation measure(
 ) {
   found = gown.find_to(db, user, seen.value.id, :measure)
   seen.check_unchanged(found.terms())
-  save_visit(user, edit db, edit tx, found, body, note)
-}
-
-// Gives her uncut gowns the figures that were taken for `found`, and mails her about each.
-pub fn save_visit(
-  user: User,
-  edit db: State,
-  edit tx: Tx,
-  found: Gown,
-  body: Measurements,
-  note: Note,
-) {
   entry_id = tx.new_id()
   visit = Visit {
     bride_id: found.bride_id,
     order_id: found.id,
     body,
     note,
+    try_on: none,
     at: tx.now,
     by_id: tx.user_id,
     entry_id,

@@ -15,8 +15,10 @@ import ./gown
 import ./gown { Gown, Terms }
 import ./history
 import ./order { Action, Note, Order, Status }
+import ./order_rules { inside }
 import ./quotas
 import ./quotes { Quote }
+import ./row_specs { is_row }
 import ./state { State }
 import ./styles
 
@@ -101,6 +103,7 @@ pub data Details {
 
 export query one(user: User, db: State, id: Text) -> Details {
   claim if succeeds { is_as_saved(db, result.summary) and result.summary.id == id }
+  claim if succeeds { gown.saved(db, id)?.order.rounds == result.rounds }
 
   found = gown.find(db, user, id)
   Details {
@@ -180,6 +183,11 @@ export mutation move_date(
 
   found.order.wedding = day
   found.save(edit db, edit tx, :moved(day))
+
+  // The proofs of the rules about rounds don't find this by themselves.
+  prove (old db).orders.row(id) is some(was)
+    and db.orders.row(id) is some(now)
+    and is_row(now, was.owner, Order { ..inside(was), wedding: day })
   day
 }
 
@@ -248,6 +256,12 @@ spec fn is_as_saved(db: State, shown: Summary) -> Bool {
     and shown.wedding == found.order.wedding
     and shown.terms.id == shown.id
     and gown.is_current(db, shown.terms)
+    and is_total(shown.total, shown.terms.quote, found.order.rounds)
+}
+
+spec fn is_total(shown: Money?, quote: Quote?, approved: [Round]) -> Bool {
+  price = quote?.price else return shown is none
+  shown?.units == price.total.units + approved.sum(round => round.charge.units)
 }
 
 // The soonest wedding is first, and of two on the same day, the order that was placed first.

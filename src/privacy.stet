@@ -4,6 +4,7 @@ import calls { Edit, Seen }
 import time
 import server/backend { Tx, User }
 import ../share/chart { Measurements }
+import ../share/rounds { Figures }
 import ../share/style { Design, Listing }
 import ./access
 import ./account
@@ -16,6 +17,7 @@ import ./order { Message, Note }
 import ./orders
 import ./state { State }
 import ./styles
+import ./try_ons
 import ./visits { Visit }
 
 // Whether `user` is a bride, and the two stores differ only in other brides' orders and their
@@ -162,6 +164,43 @@ pub fn deciding_reveals_nothing(
   }
 }
 
+pub type RoundDecision = approve | decline | mark_done
+
+pub fn deciding_on_a_round_reveals_nothing(
+  bride: User,
+  caller: User,
+  edit db: State,
+  edit other: State,
+  edit tx: Tx,
+  edit other_tx: Tx,
+  seen: Seen<Terms>,
+  decision: RoundDecision,
+) -> ProofOnly<Bool> fails nothing {
+  proved require start_alike(bride, caller, db, other) and identical(tx, other_tx)
+  claim result
+
+  match decision {
+    :approve => {
+      here = outcome(() => try_ons.approve(caller, edit db, edit tx, seen))
+      there = outcome(() => try_ons.approve(caller, edit other, edit other_tx, seen))
+      prove if caller.id == bride.id { identical(here, there) }
+      proof_only(end_alike(bride, caller, db, other, here, there))
+    }
+    :decline => {
+      here = outcome(() => try_ons.decline(caller, edit db, edit tx, seen))
+      there = outcome(() => try_ons.decline(caller, edit other, edit other_tx, seen))
+      prove if caller.id == bride.id { identical(here, there) }
+      proof_only(end_alike(bride, caller, db, other, here, there))
+    }
+    :mark_done => {
+      here = outcome(() => cutting.mark_done(caller, edit db, edit tx, seen))
+      there = outcome(() => cutting.mark_done(caller, edit other, edit other_tx, seen))
+      prove if caller.id == bride.id { identical(here, there) }
+      proof_only(end_alike(bride, caller, db, other, here, there))
+    }
+  }
+}
+
 pub fn confirming_reveals_nothing(
   bride: User,
   caller: User,
@@ -203,6 +242,34 @@ pub fn measuring_reveals_nothing(
   prove if is_her_gown and here is :replied(_) { differ_only_in_others(bride, db, other) }
 
   // A refusal saves nothing, and another bride's fitting reaches none of her rows.
+  prove if is_her_gown and here is :refused(_) { differ_only_in_others(bride, db, other) }
+  prove if not is_her_gown { differ_only_in_others(bride, db, other) }
+  proof_only(end_alike(bride, caller, db, other, here, there))
+}
+
+pub fn trying_on_reveals_nothing(
+  bride: User,
+  caller: User,
+  edit db: State,
+  edit other: State,
+  edit tx: Tx,
+  edit other_tx: Tx,
+  seen: Seen<Terms>,
+  figures: Figures,
+  note: Note,
+) -> ProofOnly<Bool> fails nothing {
+  proved require start_alike(bride, caller, db, other) and identical(tx, other_tx)
+  claim result
+
+  spec is_her_gown = is_hers(bride, db, seen.value.id)
+  here = outcome(() => try_ons.record(caller, edit db, edit tx, seen, figures, note: note))
+  there =
+    outcome(() => try_ons.record(caller, edit other, edit other_tx, seen, figures, note: note))
+  prove if caller.id == bride.id { identical(here, there) }
+  prove if is_her_gown { (here is :refused(_)) == (there is :refused(_)) }
+  prove if is_her_gown and here is :replied(_) { differ_only_in_others(bride, db, other) }
+
+  // A refusal saves nothing, and another bride's try-on reaches none of her rows.
   prove if is_her_gown and here is :refused(_) { differ_only_in_others(bride, db, other) }
   prove if not is_her_gown { differ_only_in_others(bride, db, other) }
   proof_only(end_alike(bride, caller, db, other, here, there))

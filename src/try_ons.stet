@@ -3,13 +3,12 @@ import calls { Seen }
 import server/backend { Tx, User }
 import ../share/rounds
 import ../share/rounds { Figures }
-import ./fittings
 import ./gown
 import ./gown { Terms }
-import ./history { TryingOn }
 import ./notices
 import ./order { Note, TryOn }
 import ./state { State }
+import ./visits { Visit }
 
 // This replaces a try-on that she hasn't answered.
 export mutation record(
@@ -20,21 +19,35 @@ export mutation record(
   figures: Figures,
   note: Note = "",
 ) {
-  var found = gown.find_to(db, user, seen.value.id, :try_on)
+  found = gown.find_to(db, user, seen.value.id, :try_on)
   seen.check_unchanged(found.terms())
   cutting = found.cutting() else panic("it has been cut")
   fits = found.order.fits() else panic("it has been cut")
   round = rounds.plan(cutting, fits, figures, found.order.prices.per_cm_altered)
-  found.order.try_on = TryOn {
+  try_on = TryOn {
     number: (found.order.try_on?.number else 0) + 1,
     round,
     note,
     outcome: if round.has_work() { :unanswered } else { :no_work },
   }
 
-  found.save(edit db, edit tx, :tried_on(TryingOn { round, note }))
+  entry_id = tx.new_id()
+  visit = Visit {
+    bride_id: found.bride_id,
+    order_id: found.id,
+    body: figures.body,
+    note,
+    try_on,
+    at: tx.now,
+    by_id: tx.user_id,
+    entry_id,
+  }
+
+  changed = visit.save(user, edit db)
   if round.has_work() { notices.add(edit tx, found.bride_id, found.id, :tried_on) }
-  fittings.save_visit(user, edit db, edit tx, found, figures.body, note)
+  for id in changed {
+    if id != found.id { notices.add(edit tx, found.bride_id, id, :measured) }
+  }
 }
 
 export mutation approve(user: User, edit db: State, edit tx: Tx, seen: Seen<Terms>) {

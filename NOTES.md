@@ -62,8 +62,9 @@ Who may see and do what:
 - A try-on has her three figures, 0 to 30 cm to take off the hem, and an optional note that she sees. One can be recorded from the cut until the gown is ready, except while an approved round waits for the cutter.
 - A new try-on replaces one that she hasn't answered. One that calls for no work needs no answer. Work needs her answer even if her rate is $0.
 - If she's beyond a limit, she and the staff are told how many centimeters too tight or too loose that point will stay.
-- A cut gown waits for a fitter until its first try-on, for its bride while one needs her answer, and otherwise for the cutter, to do an approved round or to finish it. Her order and the staff's lists say which.
+- A cut gown waits for a fitter until its first try-on, for its bride while one needs her answer, and otherwise for the cutter, to do an approved round or to finish it. Declining doesn't put it back on the fitters' list. Her order and the staff's lists say which.
 - Fitters have lists of the cut gowns with no try-on yet, and of the brides who have yet to answer one. The cutter has a list of approved rounds, with the work at each point and the hem. The soonest wedding is first in each.
+- An order shows its latest try-on. If she declined it, its work is shown only in the history.
 - The order book's price is the total, with approved rounds.
 - The try-on's form, its lists and an order's rounds can be read from 390 pixels wide up.
 - A change to a style's name or description shows on its orders too, and doesn't undo a confirmation.

@@ -1,6 +1,6 @@
 # The Workroom
 
-A bridal workroom's order form. The cutter lists gown styles, each with a size chart and limits on taking in and letting out. A bride orders one, and a fitter measures her. The app picks the size that needs the least alteration, or says that a custom pattern is required, and lists the alterations and the price. Once the bride confirms, her gown joins the cutter's queue, in wedding date order. NOTES.md has the rules.
+A bridal workroom's order form. The cutter lists gown styles, each with a size chart and limits on taking in and letting out. A bride orders one, and a fitter measures her. The app picks the size that needs the least alteration, or says that a custom pattern is required, and lists the alterations and the price. Once the bride confirms, her gown joins the cutter's queue, in wedding date order. After the cut, a fitter can record try-ons, and each round of work that the bride approves is added to her price and to the cutter's list. NOTES.md has the rules.
 
     ADMIN_EMAIL=you@example.com ADMIN_PASSWORD=… stet run --watch    # http://127.0.0.1:8081
     stet prove --thorough && stet test --thorough --scripts          # these need Node 22.15, Chromium and Python 3
@@ -15,22 +15,29 @@ For every chart and every set of measurements:
 - A custom pattern is called for only when no size is within the limits.
 - The price is the gown's, plus either the rate for each centimeter altered or the fee for a custom pattern.
 
+For every cut gown and every try-on:
+- A round leaves each point within the gown's limits, and as near to her figure as they allow. They count from its size, or for a custom pattern from the figures that it was cut to. They're widened only if it was cut to figures beyond them, and only that far.
+- Its charge is the rate for each centimeter altered, hem included, rounded down to the cent. If the gown fits her already and needs no hem, there's no work and no charge.
+
 For every order and every edit of its style's chart:
 - A confirmed gown stays confirmed if its suggested size keeps its name and three figures, whichever row that's in, or if it still needs a custom pattern. Otherwise it goes on hold. One that's on hold stays there, even if the chart is put back.
 - If its size stays the same in that way, so do its price and all else that a decision from an open screen is checked against.
 
 For every mutation, including any that's added later:
 - A gown is marked cut only if its bride has confirmed its latest measurements, with the size and price that they call for under the style's present chart. After that, none of those can change, and it can't be canceled. It's marked ready only once it's cut, and a ready or canceled order's date doesn't move.
+- A gown that's marked cut keeps its style's limits from that moment. One from before limits were saved has limits that are saved with its style, and those never change either. However many rounds it has, none takes it beyond them.
+- Only a fitter or an admin records a try-on, on a gown that's cut, isn't ready and has no approved round still to be done. Its work starts from what the gown fits after its finished rounds, and is charged at the order's own rate. It waits for her answer just when there's work.
+- Only its bride approves or declines a try-on, once, and its work and charge never change. A round is added to her charges just when she approves it, and is never taken off. Only a cutter or an admin marks it done, and only once she has approved it. No gown is ready while a round waits for her or for the cutter.
 - A gown joins the cutter's queue, for the first time or from hold, only by its bride's confirming it. A chart's edit puts none there.
-- A fitting for any of a bride's gowns leaves none of her uncut gowns with other figures. That it leaves alone those that already have the same figures is only tested.
+- A fitting or a try-on for any of a bride's gowns leaves none of her uncut gowns with other figures. That it leaves alone those that already have the same figures is only tested.
 - Only its bride confirms an order. Only a fitter or an admin changes measurements, and only a cutter or an admin changes a style or marks a gown. Stet's call that changes a role is made in just two places, and in both it takes an admin.
 - Stet's call that enables an account is made in one place, where it takes an admin. So is the one that withdraws an invitation, where it takes an admin unless that's for a bride who isn't disabled. That a disabled person has no other way back in is only tested.
 - No bride changes another's order or name. An order is never deleted, and keeps the silhouette, neckline, shade and prices that were listed when it was placed. One from before orders kept their looks has a look that's saved with its style, and that never changes either. A style is never removed, and a retired one isn't ordered.
-- Each order, fitting, confirmation, question, hold by a chart's edit, new date, cut, finished gown and cancellation adds one entry to the order's history, which says what was done, by whom and when. No entry is added for something that didn't happen, and none is rewritten. That an entry has the fitter's note, and the order in which entries are shown, are only tested.
+- Each order, fitting, confirmation, question, hold by a chart's edit, new date, cut, try-on, answer to one, finished round, finished gown and cancellation adds one entry to the order's history, which says what was done, by whom and when. No entry is added for something that didn't happen, and none is rewritten. That a fitting's entry has the fitter's note, and the order in which entries are shown, are only tested.
 
 For today's queries and mutations, whatever is saved:
-- Measuring, confirming, questioning, marking cut or ready, and canceling each go through just when that person may do it, the order is at the right step, and their screen is up to date. The one exception is that a bride can't take back her question once the order's history has 100 entries. A bride confirms just the figures that she was shown, and a gown is marked cut to just those that the cutter was shown. An order is placed with the look and the prices that its bride was shown, and its own screen and every list are sent that look.
-- The cutter's queue has every confirmed, uncut gown once, and no other, with its bride's name and address, its style and the figures that she confirmed. The soonest wedding is first, and gowns for the same day are in the order that they were placed. The lists of gowns on hold, being sewn, to measure and to confirm have just their own orders too, in that same order. Each opens for the roles that work from it, and no others.
+- Measuring, confirming, questioning, recording, approving or declining a try-on, marking cut, done or ready, and canceling each go through just when that person may do it, the order is at the right step, and their screen is up to date. The one exception is that a bride can't take back her question once the order's history has 100 entries. A bride confirms just the figures that she was shown, and a gown is marked cut to just those that the cutter was shown, which are within its limits with no widening. A try-on is saved with the figures, hem and note that were sent. She answers just the try-on that she was shown, and the cutter marks just the round that she was shown. A fitting or a try-on changes no other gown that's cut. An order is placed with the look and the prices that its bride was shown, and its own screen and every list are sent that look. They're sent its total too, which is its price plus each approved round.
+- The cutter's queue has every confirmed, uncut gown once, and no other, with its bride's name and address, its style and the figures that she confirmed. The soonest wedding is first, and gowns for the same day are in the order that they were placed. The lists of gowns on hold, being sewn, to alter, to measure, to confirm, to try on and with a try-on to answer have just their own orders too, in that same order. Each opens for the roles that work from it, and no others.
 - Whatever other brides' orders and histories hold, and however many there are, a bride gets the same reply or refusal from every query that's open to her, and from every mutation that can look inside an order. None of those mutations, whoever calls it, lets another bride's order affect a row that she can read.
 
 Where the proofs stop:
@@ -41,14 +48,14 @@ Where the proofs stop:
 
 ## What's only tested
 
-Everything on the page, including the figures that it shows, the order of a queue's rows there, what it says has changed on a gown that's on hold, and that the style editor, the fitter's form and a bride's address there and in the fitters' lists can be read from 390 to 1920 pixels wide. Also: that a valid order, new date or style is accepted, that an order has its bride's own address, the limits on wedding dates, that a bride can't order a style twice at once, that there's an end to what she can save by herself, that a stray space doesn't rename a size, who is emailed and that no email has measurements, accounts, people acting at once, lost replies, restarts, and reading what earlier releases saved.
+Everything on the page, including the figures that it shows, the order of a queue's rows there, what it says has changed on a gown that's on hold, how much too tight or loose it says a point will stay, that the try-on's form shows the work that's then saved, and that the style editor, the fitter's forms, a bride's address there and in the fitters' lists, the cutter's list of rounds and an order's rounds can be read from 390 to 1920 pixels wide. Also: that a valid order, new date or style is accepted, that an order has its bride's own address, the limits on wedding dates, that a bride can't order a style twice at once, that there's an end to what she can save by herself, that a stray space doesn't rename a size, who is emailed and that no email has measurements, accounts, people acting at once, lost replies, restarts, and reading what earlier releases saved, including which limits their cut gowns get.
 
-src/privacy.tests compares every route's replies in two worlds that differ in one bride's secret, at several steps of her order. src/model.tests compares the server's lists, histories and mail with a plain model, over drawn steps. test/busy_year.py takes 500 gowns through the built server, and test/upgrade.py starts it on data from before looks and holds were saved. The staff's lists read every order. With 33,000 saved, the server took 0.04 s for the queue and 0.2 s for the order book, measured by hand. With 18,000 saved, an edit that held 300 gowns took 0.04 s.
+src/privacy.tests compares every route's replies in two worlds that differ in one bride's secret, at several steps of her order. src/model.tests compares the server's lists, rounds, totals, histories and mail with a plain model, over drawn steps. test/busy_year.py takes 500 gowns through the built server. test/upgrade.py starts it on data from before looks and holds were saved, and test/upgrade_limits.py on a gown that was cut before limits were. The staff's lists read every order. With 33,000 saved, the server took 0.04 s for the queue and 0.2 s for the order book, measured by hand. With 18,000 saved, an edit that held 300 gowns took 0.04 s. On a gown with 1,000 rounds, recording, approving and finishing another took 0.01 s.
 
 ## Finding your way
 
-- share/ has what the server and the page both use. Start with sizing.stet.
-- src/ is the server. order.stet has an order's steps, state.stet and the three files named *_rules.stet the rules for saved data, and access.stet who may do what. decisions.stet, privacy.stet and row_specs.stet have only proofs.
+- share/ has what the server and the page both use. Start with sizing.stet, and then rounds.stet for the work after the cut.
+- src/ is the server. order.stet has an order's steps, state.stet and the four files named *_rules.stet the rules for saved data, and access.stet who may do what. decisions.stet, privacy.stet and row_specs.stet have only proofs.
 - site/src/ is the page, with a file for each screen.
 - After changing a saved type, run `stet accept`.
 

@@ -2,9 +2,7 @@
 
 ## Open questions about the spec
 
-1. **What should happen if a bride never answers a try-on?** Only she can answer, so her gown can't be marked ready meanwhile, even if her account is disabled. Staff can't withdraw it. They can only record another, and one that calls for no work would need her figures to have come back.
-2. **Can an approved round be taken back?** We let nobody do that, so one that was approved with a mistyped figure is charged, and has to be marked done before the next try-on.
-3. **Is there a limit on the hem over all rounds?** Each try-on's 0 to 30 cm comes off the hem as it is by then, and we set no limit on the sum. The form says how much has come off already.
+1. **Should a restored order ever need confirming again?** The ticket says that she needn't confirm again what she has already confirmed. But she may have been measured for another gown while it was canceled, or its chart may have changed, and a gown is only cut to her latest measurements and the present chart. So if her figures, size, alterations or price are no longer what she confirmed, it comes back on hold. She still needn't come in.
 
 ## Rules that must always hold
 
@@ -14,8 +12,8 @@ Who may see and do what:
 |-|-|-|
 | A visitor | The sign-in form | Joins, as a bride |
 | A bride | The styles, and her own orders | Orders a style. On her own order, confirms or questions the measurements and price, approves or declines a try-on, moves the wedding date, or cancels |
-| A fitter | Every style, order and account | Enters measurements, records try-ons, moves a wedding date, cancels an order |
-| A cutter | The same, and the cutting queue | Lists, edits and retires styles, marks gowns cut and then ready, marks rounds of work done, moves a wedding date, cancels an order |
+| A fitter | Every style, order and account | Enters measurements, records try-ons, moves a wedding date, cancels or restores an order |
+| A cutter | The same, and the cutting queue | Lists, edits and retires styles, marks gowns cut and then ready, marks rounds of work done, moves a wedding date, cancels or restores an order |
 | An admin | Everything | All that a fitter and a cutter do, gives out roles, and enables accounts |
 
 - Only an admin lets a disabled account back in, whatever its role and whoever disabled it.
@@ -25,7 +23,7 @@ Who may see and do what:
 - A gown is marked cut only against its latest measurements, size and price, and only while its bride's confirmation of them stands.
 - If a bride is measured again after she has confirmed, her gown is on hold until she confirms the newest set. That's so whichever of her gowns she came in for, and for a try-on too, whatever she answers to it.
 - Every uncut gown follows its style's present chart and limits. An edit puts a confirmed gown on hold if, and only if, it changes her size, alterations or price.
-- A gown on hold returns to the cutter's queue only by its bride's confirming it, whatever the chart does afterward.
+- A gown on hold returns to the cutter's queue only by its bride's confirming it, whatever the chart does afterward, and even if it's canceled and restored.
 - A size is its name and its three figures, whichever row it's in. If an edit leaves a bride with the same size, or still needing a custom pattern, she gets no email, and a screen that was opened before it can still confirm the gown or mark it cut.
 - Nobody confirms for a bride, not even an admin. She confirms just the measurements, size and price that she was shown.
 - No bride can see another's order, measurements, try-ons or email address, or change or answer them.
@@ -40,22 +38,28 @@ Who may see and do what:
 - No round is charged or marked done unless its bride approved just that work and charge. She answers once, and only the try-on that she was shown. Declining costs nothing, and leaves the gown as it is.
 - No gown is ready while a round waits for her answer or for the cutter. It needs no try-on to be ready.
 - The cutter's queue has every confirmed, uncut gown and no other, with the soonest wedding first.
+- Only staff restore an order, and only one that's canceled. It's the same order, with the look and prices that it was placed with, and its wishes, wedding date, history and her last answer.
+- A restored order that had been measured has its bride's latest figures, whichever gown's fitting or try-on they're from. If she had confirmed it, it's back in the queue, unless it was on hold, or her figures, size, alterations or price are no longer what she confirmed. Then it's on hold.
+- A bride never has two orders for one style that are both uncut and not canceled.
 - An order is never deleted, and its history is never rewritten.
-- Each order, fitting, answer, hold by a chart's edit, new date, cut, try-on, finished round, finished gown and cancellation is written in the order's history, once, with who did it and when.
+- Each order, fitting, answer, hold by a chart's edit, new date, cut, try-on, finished round, finished gown, cancellation and restoring is written in the order's history, once, with who did it and when.
 
 ## Other rules that a user would notice
 
 - A wedding date is from today (in UTC) to five years ahead when it's entered. An order whose date has since passed is flagged, and can still be worked on.
 - Moving the wedding date doesn't undo a confirmation. It can be moved until the gown is ready.
-- Gowns for the same day are queued in the order that they were ordered.
-- A bride can't order a style again while her order for it is uncut and not canceled.
+- Gowns for the same day are queued in the order that they were first ordered, even if they've been restored.
+- While a bride's order for a style is uncut and not canceled, ordering that style again, or restoring another of her orders for it, is refused with the reason.
+- Staff restore an order from its own screen, however long ago it was canceled, and as often as it's canceled. A retired style or a wedding date that has passed doesn't prevent it. A canceled order tells its bride that she can ask for that.
+- A canceled order follows no fitting and no chart until it's restored, so a change that was undone meanwhile doesn't put it on hold. The restoring's one entry in the history gives any newer figures, and says if it came back on hold. Newer figures also answer her request for a check.
+- Once an order has been restored, no decision from an earlier screen is saved, even if it has been canceled again.
 - A bride who has 50 canceled orders can't place another.
 - Once an order's history has 100 entries, only staff can move its date, and a bride who asks for a check has to be measured again before she confirms.
 - Until her gown is cut, a bride can ask for her measurements to be checked. That withdraws any confirmation, and puts her back on the fitters' list.
 - Once a bride has confirmed or questioned, no decision from an earlier screen is saved, even if the gown has come back to how that showed it.
 - The fitters' lists, the measuring form and the try-on's form show the bride's email address with her name, in full, from 390 pixels wide up.
 - The cutter's lists show each gown's silhouette, neckline and shade.
-- A bride is emailed a link when she's been measured, when a chart's change puts her gown on hold, when a try-on calls for work, and when it's ready. No email has her measurements.
+- A bride is emailed a link when she's been measured, when a chart's change puts her gown on hold, when a try-on calls for work, when it's ready, and when her order is restored. That's one email, which says if she has to confirm. No email has her measurements.
 - A fitter's note is shown to the bride. Measuring again for a gown always needs a new confirmation of it, even if the figures are the same.
 - A fitting or a try-on also replaces the figures on her other uncut gowns, if theirs differ. Each gets an entry in its history and an email, but not the fitter's note. One that hasn't been measured still waits for a fitter.
 - An order on hold shows its bride and staff what she confirmed before, and what she's offered now. If both name a size, it lists each point whose alteration differs, as it was and as it is. If nothing differs, because she was measured again or the chart was put back, it says so, and still asks her to confirm.

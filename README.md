@@ -2,6 +2,11 @@
 
 A bridal workroom's order form. The cutter lists gown styles, each with a size chart and limits on taking in and letting out. A bride orders one, and a fitter measures her. The app picks the size that needs the least alteration, or says that a custom pattern is required, and lists the alterations and the price. Once the bride confirms, her gown joins the cutter's queue, in wedding date order. After the cut, a fitter can record try-ons, and each round of work that the bride approves is added to her price and to the cutter's list. NOTES.md has the rules.
 
+Try-ons have three limits:
+- Only its bride answers a try-on, however long that takes. Her gown can't be marked ready meanwhile.
+- An approved round can't be taken back, even if a figure was mistyped.
+- Each try-on takes 0 to 30 cm off the hem, and there's no limit on the sum.
+
     ADMIN_EMAIL=you@example.com ADMIN_PASSWORD=… stet run --watch    # http://127.0.0.1:8081
     stet prove --thorough && stet test --thorough --scripts          # these need Node 22.15, Chromium and Python 3
 

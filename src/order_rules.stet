@@ -34,6 +34,22 @@ pub fn starts_with_listed_style(db: State, was: Private<Order>?, now: Private<Or
   was is not none or db.styles.get(order.style_id)?.is_retired == false
 }
 
+pub fn becomes_uncut(was: Private<Order>?, now: Private<Order>?) -> Bool {
+  stage_of(now) is :uncut and (was is none or stage_of(was) is not :uncut)
+}
+
+pub fn is_her_only_one(db: State, id: Str, now: Private<Order>?) -> Bool {
+  stored = now else return true
+  not db.order_ids_of(stored.owner).any(other => {
+    other != id and is_uncut_order_for(db.orders.get(other), inside(stored).style_id)
+  })
+}
+
+fn is_uncut_order_for(stored: Private<Order>?, style_id: Str) -> Bool {
+  order = inside(stored else return false)
+  order.stage is :uncut and order.style_id == style_id
+}
+
 pub fn is_measured_by_fitter(tx: Tx, was: Private<Order>?, now: Private<Order>?) -> Bool {
   (old_fitting, fitting) = (fitting_of(was), fitting_of(now))
   fitting == old_fitting

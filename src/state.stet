@@ -176,6 +176,13 @@ pub State is saved_state.Stored {
     kept_listed = tx.keeps_rule("a retired style isn't ordered", listed)
     proved require kept_listed
 
+    only_one = orders.all_changes(before.orders, (id, was, now) => {
+      not order_rules.becomes_uncut(was, now) or order_rules.is_her_only_one(after, id, now)
+    })
+
+    kept_only_one = tx.keeps_rule("a bride has at most one uncut order for a style", only_one)
+    proved require kept_only_one
+
     by_fitter = orders.all_changes(before.orders, (_, was, now) => {
       order_rules.is_measured_by_fitter(tx, was, now)
     })

@@ -40,6 +40,8 @@ fn new_order() -> Order {
   }
 }
 
+fn as_canceled(order: Order) -> Order { Order { ..order, stage: :canceled } }
+
 // A State with one style, and this order as Ann's.
 fn with_order(order: Order) -> State {
   var db = State {}
@@ -76,7 +78,8 @@ test "a style or an order is never removed" {
     == "an order keeps its bride, its style and the prices that were listed"
 }
 
-// Returns the rule that's broken if someone saves a second order, as this bride's.
+// Returns the rule that's broken if someone saves a second order, as this bride's. The first is
+// Ann's, and is canceled.
 fn broken_by_placing(
   user_id: Str,
   role: Role,
@@ -85,7 +88,7 @@ fn broken_by_placing(
   entry: Event?,
 ) -> Text? {
   broken_rule(
-    with_order(new_order()),
+    with_order(as_canceled(new_order())),
     user_id,
     role,
     db => save(edit db, "2", bride_id, order, entry),
@@ -147,6 +150,20 @@ test "a retired style isn't ordered, but its orders carry on" {
   canceled = Order { ..new_order(), stage: :canceled }
   expect broken_rule(before, "ann", :bride, db => save(edit db, "1", "ann", canceled, canceling))
     is none
+}
+
+test "a bride has at most one uncut order for a style" {
+  (owner, style_id, stage) = (each("ann", "bo"), each("s", "t"), each(Stage.all))
+  var before = State {}
+  before.styles.put("s", Style(aurelia()))
+  before.orders.put("1", Private(owner, Order { ..new_order(), style_id, stage }))
+  expected = unless(
+    owner == "bo" or style_id == "t" or stage is not :uncut,
+    "a bride has at most one uncut order for a style",
+  )
+  expect broken_rule(before, "ann", :bride, db => {
+    save(edit db, "2", "ann", new_order(), by("ann", :placed))
+  }) == expected
 }
 
 fn measured(number: Int, bust: Girth = 90) -> Order {

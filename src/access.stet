@@ -74,6 +74,10 @@ pub fn orders(db: State, user: User) -> List<FoundOrder> {
   order_ids(db, user).map(id => order(db, user, id))
 }
 
+pub fn orders_of(db: State, user: User, bride_id: Str) -> List<FoundOrder> {
+  db.order_ids_of(bride_id).map(id => order(db, user, id))
+}
+
 // Why `user` may not do `action` to an order that they can see, or none if they may.
 pub fn refusal(user: User, bride_id: Str, action: Action) -> Str? {
   // Nobody answers for a bride, whatever their role.
@@ -88,6 +92,7 @@ pub fn refusal(user: User, bride_id: Str, action: Action) -> Str? {
         :measure | :try_on => (result is none) == (role is :fitter | :admin)
         :mark_cut | :mark_done | :mark_ready => (result is none) == (role is :cutter | :admin)
         :move_date | :cancel => result is none
+        :restore => (result is none) == (role is :fitter | :cutter | :admin)
         :confirm | :question | :answer_try_on => true
       }
     }
@@ -98,15 +103,23 @@ pub fn refusal(user: User, bride_id: Str, action: Action) -> Str? {
     is_its_bride: user.id == bride_id,
     can_measure: roles.can_measure(user.role),
     can_cut: roles.can_cut(user.role),
+    is_staff: is_staff(user),
   )
 }
 
 // The first row that matches wins.
-table who_may(action: Action, is_its_bride: Bool, can_measure: Bool, can_cut: Bool) -> Str? {
-  :confirm or :question                  | false | _     | _     => "Only the bride can answer for her measurements."
-  :answer_try_on                         | false | _     | _     => "Only the bride can answer for her try-on."
-  :measure                               | _     | false | _     => "Only a fitter can enter measurements."
-  :try_on                                | _     | false | _     => "Only a fitter can record a try-on."
-  :mark_cut or :mark_done or :mark_ready | _     | _     | false => "Only a cutter can do that."
-  _                                      | _     | _     | _     => none
+table who_may(
+  action: Action,
+  is_its_bride: Bool,
+  can_measure: Bool,
+  can_cut: Bool,
+  is_staff: Bool,
+) -> Str? {
+  :confirm or :question                  | false | _     | _     | _     => "Only the bride can answer for her measurements."
+  :answer_try_on                         | false | _     | _     | _     => "Only the bride can answer for her try-on."
+  :measure                               | _     | false | _     | _     => "Only a fitter can enter measurements."
+  :try_on                                | _     | false | _     | _     => "Only a fitter can record a try-on."
+  :mark_cut or :mark_done or :mark_ready | _     | _     | false | _     => "Only a cutter can do that."
+  :restore                               | _     | _     | _     | false => "Only the workroom can restore an order, so ask us to."
+  _                                      | _     | _     | _     | _     => none
 }

@@ -74,7 +74,7 @@ fn set_up_users(name: Str) -> Customer {
     staff_only: [
       "/_calls/people/*", "/_calls/cutting/*", "/_calls/fittings/diary", "/_calls/fittings/measure",
       "/_calls/styles/add", "/_calls/styles/update", "/_calls/styles/set_retired",
-      "/_calls/try_ons/record",
+      "/_calls/try_ons/record", "/_calls/orders/restore",
     ],
     refused: [(signed_out, "/_calls/account/me"), (clerk, only_for_admins)],
     leavers: [(leaver, admin.new_call(Server.people.set_disabled(leaver_id, true)))],

@@ -77,13 +77,15 @@ pub fn Gown.save(self, edit db: State, edit tx: Tx, what: Happening) {
 }
 
 // A decision comes with the terms that its maker was looking at, and is refused if they've changed.
-// The status can come back to what it was, so `answer_count` shows if the bride has answered since.
+// The status can come back to what it was, so the counts show if the bride has answered since, or
+// if the order has been restored.
 pub data Terms {
   key id: Text,
   status: Status,
   quote: Quote?,
   answer_count: Int,
   try_on: TryOn? = none,
+  restore_count: Int = 0,
 }
 
 pub fn Gown.terms(self) -> Terms {
@@ -93,6 +95,7 @@ pub fn Gown.terms(self) -> Terms {
     quote: @order.quote(@design.chart),
     answer_count: @order.answer_count,
     try_on: @order.try_on,
+    restore_count: @order.restore_count,
   }
 }
 
@@ -103,6 +106,7 @@ pub spec fn is_current(db: State, shown: Terms) -> Bool {
     and shown.quote == found.order.quote(found.design.chart)
     and shown.answer_count == found.order.answer_count
     and shown.try_on == found.order.try_on
+    and shown.restore_count == found.order.restore_count
 }
 
 // ## What editing a chart does to a gown

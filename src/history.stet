@@ -27,6 +27,7 @@ pub type Happening =
   | altered(Round)
   | ready
   | canceled
+  | restored
 
 pub data Event { at: Moment, by_id: Text, what: Happening }
 

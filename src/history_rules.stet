@@ -88,6 +88,7 @@ fn Progress.after(self, what: Happening) -> Progress {
     :altered(round) => @with_outcome(round, :done)
     :ready => Progress { ..self, stage: :ready }
     :canceled => Progress { ..self, stage: :canceled }
+    :restored => if @stage is :canceled { Progress { ..self, stage: :uncut } } else { self }
   }
 }
 

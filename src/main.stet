@@ -35,7 +35,7 @@ claim never uses access.unlock except [
   cutting.bench, cutting.mark_cut, cutting.mark_done, cutting.mark_ready,
   fittings.diary, fittings.measure, fittings.confirm, fittings.question,
   history.of_order,
-  orders.list, orders.one, orders.place, orders.move_date, orders.cancel,
+  orders.list, orders.one, orders.place, orders.move_date, orders.cancel, orders.restore,
   styles.update,
   try_ons.record, try_ons.approve, try_ons.decline,
 ]

@@ -355,7 +355,7 @@ fn compare(steps: [Step]) {
   }
 }
 
-table kind_of(what: history.Happening) -> Text {
+pub table kind_of(what: history.Happening) -> Text {
   :placed        => "placed"
   :measured(_)   => "measured"
   :confirmed(_)  => "confirmed"
@@ -369,6 +369,7 @@ table kind_of(what: history.Happening) -> Text {
   :altered(_)    => "altered"
   :ready         => "ready"
   :canceled      => "canceled"
+  :restored      => "restored"
 }
 
 test "the server agrees with a plain model" (steps: Steps) with scenarios {

@@ -10,7 +10,7 @@ import ./mail_settings
 import ./mail_settings { Mailer }
 import ./state { database }
 
-pub type Reason = measured | chart_changed | tried_on | ready
+pub type Reason = measured | chart_changed | tried_on | ready | restored | restored_to_confirm
 Reason is Json { is_saved = true }
 
 table Reason.subject(self) -> Str {
@@ -18,6 +18,8 @@ table Reason.subject(self) -> Str {
   :chart_changed => "Please confirm your gown again"
   :tried_on      => "Please approve the work on your gown"
   :ready         => "Your gown is ready"
+  :restored => "Your order has been restored"
+  :restored_to_confirm => "Your order has been restored, and needs confirming"
 }
 
 table Reason.message(self) -> Str {
@@ -25,6 +27,8 @@ table Reason.message(self) -> Str {
   :chart_changed => "We've revised the sizes for your gown. We won't cut it until you confirm it again."
   :tried_on      => "Your try-on calls for more work. We won't do it, or charge for it, unless you approve."
   :ready         => "Your gown is finished. Come in and try it on."
+  :restored => "We've restored your order. It carries on from where it left off."
+  :restored_to_confirm => "We've restored your order. We won't cut your gown until you confirm its measurements and price."
 }
 
 data Notice { bride_id: Text, order_id: Text, reason: Reason }

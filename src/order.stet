@@ -47,6 +47,7 @@ pub data Order {
   limits: Allowances? = none,
   try_on: TryOn? = none,
   rounds: List<Round> = [],
+  restore_count: Int = 0,
 }
 
 pub fn Order.set_answer(edit self, answer: Answer) {
@@ -205,10 +206,13 @@ pub type Action =
   | mark_ready
   | move_date
   | cancel
+  | restore
 
 // Why an order isn't at the right step for an action, or none if it is. The first row that matches
 // wins.
 pub table wrong_step(status: Status, action: Action) -> Str? {
+  :canceled                        | :restore                           => none
+  _                                | :restore                           => "This order isn't canceled, so there's nothing to restore."
   :canceled                        | _                                  => "This order has been canceled."
   :ready                           | _                                  => "This gown is finished, so its order can't be changed."
   _                                | :move_date                         => none
@@ -233,4 +237,9 @@ pub table wrong_step(status: Status, action: Action) -> Str? {
 // A gown can be cut whenever it's confirmed, and at no other time.
 claim every status: Status {
   (wrong_step(status, :mark_cut) is none) == (status is :confirmed)
+}
+
+// An order can be restored whenever it's canceled, and at no other time.
+claim every status: Status {
+  (wrong_step(status, :restore) is none) == (status is :canceled)
 }

@@ -50,6 +50,10 @@ fn is_uncut_order_for(stored: Private<Order>?, style_id: Str) -> Bool {
   order.stage is :uncut and order.style_id == style_id
 }
 
+pub fn is_restored(was: Private<Order>?, now: Private<Order>?) -> Bool {
+  stage_of(was) is :canceled and stage_of(now) is :uncut
+}
+
 pub fn is_measured_by_fitter(tx: Tx, was: Private<Order>?, now: Private<Order>?) -> Bool {
   (old_fitting, fitting) = (fitting_of(was), fitting_of(now))
   fitting == old_fitting
@@ -109,7 +113,7 @@ pub fn confirms_latest(db: State, was: Private<Order>?, now: Private<Order>?) ->
 }
 
 pub fn is_marked_by_cutter(tx: Tx, was: Private<Order>?, now: Private<Order>?) -> Bool {
-  stage_of(now) == stage_of(was) or stage_of(now) is :canceled or roles.can_cut(tx.role)
+  stage_of(now) == stage_of(was) or stage_of(now) is :canceled or is_restored(was, now) or roles.can_cut(tx.role)
 }
 
 pub fn is_cut_as_confirmed(db: State, was: Private<Order>?, now: Private<Order>?) -> Bool {
@@ -123,7 +127,7 @@ pub fn stays_settled(was: Private<Order>?, now: Private<Order>?) -> Bool {
   if old_stage is :uncut { return true }
   fitting_of(now) == fitting_of(was)
     and answer_of(now) == answer_of(was)
-    and (stage == old_stage or (old_stage is :cut and stage is :ready))
+    and (stage == old_stage or (old_stage is :cut and stage is :ready) or is_restored(was, now))
     and (old_stage is :cut or wedding_of(now) == wedding_of(was))
 }
 

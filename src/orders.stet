@@ -1,4 +1,4 @@
-// Placing an order, looking at it, moving its date and canceling it.
+// Placing an order, looking at it, moving its date, canceling it and restoring it.
 import calls { Edit, Seen }
 import time
 import server/backend { Tx, User }
@@ -10,10 +10,12 @@ import ../share/rounds
 import ../share/rounds { Cutting, Round }
 import ../share/style { Listing, Look }
 import ./access
+import ./access { FoundOrder }
 import ./account
 import ./gown
 import ./gown { Gown, Terms }
 import ./history
+import ./notices
 import ./order { Action, Note, Order, Status }
 import ./order_rules { inside }
 import ./quotas
@@ -154,7 +156,7 @@ export mutation place(
   check_wedding(wedding, tx.now)
   hers = access.orders(db, user)
   quotas.check_room_for_an_order(hers)
-  if hers.any(it => it.order.style_id == style_id and it.order.stage is :uncut) {
+  if has_on_order(hers, style_id) {
     fail calls.invalid("You already have this style on order.")
   }
 
@@ -196,6 +198,25 @@ export mutation cancel(user: User, edit db: State, edit tx: Tx, seen: Seen<Terms
   seen.check_unchanged(found.terms())
   found.order.stage = :canceled
   found.save(edit db, edit tx, :canceled)
+}
+
+export mutation restore(user: User, edit db: State, edit tx: Tx, seen: Seen<Terms>) {
+  var found = gown.find_to(db, user, seen.value.id, :restore)
+  seen.check_unchanged(found.terms())
+  if has_on_order(access.orders_of(db, user, found.bride_id), found.order.style_id) {
+    fail calls.invalid("She has another uncut order for this style, so this one can't be restored.")
+  }
+
+  found.order.stage = :uncut
+  found.order.restore_count += 1
+  found.save(edit db, edit tx, :restored)
+  reason: notices.Reason =
+    if found.status() is :to_confirm | :to_reconfirm { :restored_to_confirm } else { :restored }
+  notices.add(edit tx, found.bride_id, found.id, reason)
+}
+
+fn has_on_order(hers: [FoundOrder], style_id: Str) -> Bool {
+  hers.any(it => it.order.style_id == style_id and it.order.stage is :uncut)
 }
 
 // The upper limit catches a mistyped year, which would hide a gown at the end of the queue.

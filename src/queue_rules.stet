@@ -12,7 +12,7 @@ pub fn is_queued(db: State, stored: Private<Order>?) -> Bool {
 }
 
 // Whether this change to an order leaves it out of the queue, or is its bride's answer, or leaves
-// alone all that could put it there.
+// alone all that her confirmation rests on. So restoring only queues a gown that she had confirmed.
 pub fn joins_by_confirming(db: State, tx: Tx, was: Private<Order>?, now: Private<Order>?) -> Bool {
   stored = now else return true
   earlier = inside(was else return not is_queued(db, now))

@@ -240,8 +240,16 @@ pub State is saved_state.Stored {
 
     settled =
       orders.all_changes(before.orders, (_, was, now) => order_rules.stays_settled(was, now))
-    kept_settled = tx.keeps_rule("a gown that's cut or canceled stays as it was", settled)
+    kept_settled =
+      tx.keeps_rule("a gown that's cut, or canceled and not restored, stays as it was", settled)
     proved require kept_settled
+
+    by_staff = orders.all_changes(before.orders, (_, was, now) => {
+      not order_rules.is_restored(was, now) or roles.is_staff(tx.role)
+    })
+
+    kept_by_staff = tx.keeps_rule("only staff restore an order", by_staff)
+    proved require kept_by_staff
 
     in_turn =
       orders.all_changes(before.orders, (_, was, now) => order_rules.is_cut_before_ready(was, now))

@@ -164,6 +164,11 @@ test "a bride has at most one uncut order for a style" {
   expect broken_rule(before, "ann", :bride, db => {
     save(edit db, "2", "ann", new_order(), by("ann", :placed))
   }) == expected
+
+  before.orders.put("2", Private("ann", as_canceled(new_order())))
+  expect broken_rule(before, "fay", :fitter, db => {
+    save(edit db, "2", "ann", new_order(), by("fay", :restored))
+  }) == expected
 }
 
 fn measured(number: Int, bust: Girth = 90) -> Order {
@@ -255,7 +260,9 @@ test "a gown is cut only to the latest measurements, as confirmed" {
   expect broken_rule(redrafted, "cy", :cutter, db => db.orders.put("1", cut)) == rule
 }
 
-test "a gown that's cut or canceled stays as it was" {
+const settled_rule = "a gown that's cut, or canceled and not restored, stays as it was"
+
+test "a gown that's cut, or canceled and not restored, stays as it was" {
   cut = as_cut(confirmed())
   for changed in [
     confirmed(),
@@ -263,18 +270,26 @@ test "a gown that's cut or canceled stays as it was" {
     Order { ..cut, fitting: measured(2).fitting },
     Order { ..cut, answer: :unanswered },
   ] {
-    expect broken_by("ann", :admin, cut, changed) == "a gown that's cut or canceled stays as it was"
+    expect broken_by("ann", :admin, cut, changed) == settled_rule
   }
 
-  expect broken_by("al", :admin, Order { ..confirmed(), stage: :canceled }, cut)
-    == "a gown that's cut or canceled stays as it was"
+  expect broken_by("al", :admin, Order { ..confirmed(), stage: :canceled }, cut) == settled_rule
+}
+
+test "only staff restore an order, and it's the same order" {
+  (role, canceled) = (each(Role.all), as_canceled(confirmed()))
+  expect broken_by("ann", role, canceled, confirmed(), what: :restored)
+    == unless(role is not :bride, "only staff restore an order")
+  for changed in [measured(1), Order { ..confirmed(), wedding: day("2027-10-02") }] {
+    expect broken_by("ann", :admin, canceled, changed, what: :restored) == settled_rule
+  }
 }
 
 test "a wedding can be moved until the gown is ready or canceled" {
   (stage, wedding) = (each(Stage.all), day("2027-10-02"))
   was = Order { ..confirmed(), stage }
   expect broken_by("ann", :bride, was, Order { ..was, wedding }, what: :moved(wedding))
-    == unless(stage is :uncut | :cut, "a gown that's cut or canceled stays as it was")
+    == unless(stage is :uncut | :cut, settled_rule)
 }
 
 test "a gown is cut before it's ready" {
@@ -500,6 +515,7 @@ fn steps() -> List<Step> {
     Step { was: tried_on(:approved), now: tried_on(:done), what: :altered(first_round()) },
     Step { was: cut, now: Order { ..cut, stage: :ready }, what: :ready },
     Step { was: start, now: Order { ..start, stage: :canceled }, what: :canceled },
+    Step { was: as_canceled(start), now: start, what: :restored },
   ]
 
   for message in ["My waist.", "My hips."] {

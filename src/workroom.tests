@@ -78,6 +78,16 @@ pub fn ann_in_cut_aria() -> (Workroom, TestClient, Text) {
   (room, ann, id)
 }
 
+// Where the owner's cases about restoring start. It's the same, once she has canceled instead.
+pub fn ann_in_canceled_aria() -> (Workroom, TestClient, Text) {
+  (room, ann, id) = ann_in_aria()
+  cancel(ann, id)
+  (room, ann, id)
+}
+
+pub fn cancel(person: TestClient, id: Str) { person.send(Server.orders.cancel(seen(person, id))) }
+pub fn restore(person: TestClient, id: Str) { person.send(Server.orders.restore(seen(person, id))) }
+
 pub fn Workroom.try_on(self, id: Str, measured: Measurements, hem: Hem = 0) {
   @fitter.send(Server.try_ons.record(seen(@fitter, id), Figures { body: measured, hem }))
 }

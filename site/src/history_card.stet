@@ -34,6 +34,7 @@ fn sentence(what: Happening) -> Text {
     :altered(round) => "Altered. {wording.work(round)}"
     :ready => "Finished"
     :canceled => "Canceled"
+    :restored => "Restored"
   }
 }
 

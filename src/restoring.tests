@@ -1,0 +1,168 @@
+// Restoring a canceled order. The numbered cases are the owner's.
+import calls { Edit, Seen }
+import server/scenarios { checkpoint, kill, start, TestClient, wait }
+import ./account { joined, signed_in }
+import ./cutting
+import ./fittings
+import ./gown { Terms }
+import ./history
+import ./main { play }
+import ./model { kind_of }
+import ./notices { mail_to }
+import ./orders
+import ./samples { aria, body, day }
+import ./styles
+import ./workroom {
+  ann_in_aria, ann_in_canceled_aria, cancel, offer, open_workroom, restore, seen, terms, Workroom,
+}
+
+fn to_cut(room: Workroom) -> List<Text> {
+  room.cutter.send(Server.cutting.bench()).to_cut.map(it => it.bride)
+}
+
+// Oldest first.
+fn history_of(person: TestClient, id: Str) -> List<Text> {
+  person.send(Server.history.of_order(id)).reversed().map(it => "{kind_of(it.what)} by {it.by}")
+}
+
+test "case 1: a restored order is back in the queue, just as it was" with scenarios {
+  play(() => {
+    (room, ann, id) = ann_in_canceled_aria()
+    since = checkpoint()
+    restore(room.fitter, id)
+    expect to_cut(room) == ["Ann"] and offer(ann, id) == "8 for 1825.00"
+    expect terms(ann, id).quote?.fitting.body == body(89, 67, 96)
+    expect mail_to("Ann", since).map(text => text.lines().join("|")) == [
+      "We've restored your order. It carries on from where it left off.||https://app.example/orders/{id}",
+    ]
+    expect history_of(ann, id) == [
+      "placed by Ann", "measured by Fay", "confirmed by Ann", "canceled by Ann", "restored by Fay",
+    ]
+
+    room.cutter.send(Server.cutting.mark_cut(seen(room.cutter, id)))
+    expect terms(ann, id).status is :cut
+  })
+}
+
+test "case 2: it keeps its place, however often it's canceled and restored" with scenarios {
+  play(() => {
+    (room, ann, id) = ann_in_canceled_aria()
+    _ = room.confirmed_bride("Bo")
+    for restorer in [copy room.cutter, signed_in("admin")] {
+      if terms(ann, id).status is not :canceled { cancel(ann, id) }
+      expect to_cut(room) == ["Bo"]
+      restore(restorer, id)
+      expect to_cut(room) == ["Ann", "Bo"]
+    }
+
+    expect history_of(ann, id)[3..]
+      == ["canceled by Ann", "restored by Cora", "canceled by Ann", "restored by Admin"]
+  })
+}
+
+test "case 3: each order carries on from the step that it had reached" with scenarios {
+  play(() => {
+    (room, _, _) = ann_in_canceled_aria()
+    ((bo, bos), (di, dis), (eve, eves)) = (room.bride("Bo"), room.bride("Di"), room.bride("Eve"))
+    room.measure(dis, body(92, 72, 100))
+    room.measure(eves, body(89, 67, 96))
+    eve.send(Server.fittings.question(seen(eve, eves), "My waist."))
+    wait(10s)
+
+    since = checkpoint()
+    for (bride, id) in [(copy bo, copy bos), (copy di, copy dis), (copy eve, copy eves)] {
+      cancel(bride, id)
+      restore(room.fitter, id)
+    }
+
+    diary = room.fitter.send(Server.fittings.diary())
+    expect diary.to_measure.map(it => it.bride) == ["Bo", "Eve"]
+    expect diary.to_confirm.map(it => it.bride) == ["Di"] and offer(di, dis) == "10 for 1800.00"
+    expect mail_to("Di", since) is [text] and text.contains("until you confirm")
+    expect eve.send(Server.orders.one(eves)).question == "My waist."
+    di.send(Server.fittings.confirm(seen(di, dis)))
+  })
+}
+
+test "case 4: it keeps its look and prices, even if its style is retired" with scenarios {
+  play(() => {
+    (room, ann, id) = ann_in_canceled_aria()
+    room.edit_style(design => { (design.look.shade, design.prices.gown) = (:blush, 2000) })
+    room.cutter.send(Server.styles.set_retired(room.style_id, true))
+    restore(room.cutter, id)
+    expect room.cutter.send(Server.cutting.bench()).to_cut is [queued]
+      and queued.look == aria().look
+      and queued.total == 1825
+    expect ann.send(Server.orders.one(id)).prices == aria().prices
+  })
+}
+
+const has_another = "She has another uncut order for this style, so this one can't be restored."
+
+test "case 5: it's refused while she has another uncut order for the style" with scenarios {
+  play(() => {
+    (room, ann, first) = ann_in_canceled_aria()
+    second = room.order(ann)
+    (since, before) = (checkpoint(), ann.send(Server.orders.list()))
+    expect restore(room.fitter, first) fails e and e.message == has_another
+    expect ann.send(Server.orders.list()) == before and history_of(ann, first).size == 4
+    expect mail_to("Ann", since).is_empty()
+
+    cancel(ann, second)
+    restore(room.fitter, first)
+    expect restore(room.fitter, second) fails e and e.message == has_another
+    expect room.order(ann) fails e and e.message == "You already have this style on order."
+  })
+}
+
+test "a gown of that style that's cut, or one of another style, doesn't prevent it" with scenarios {
+  play(() => {
+    (room, ann, first) = ann_in_canceled_aria()
+    second = room.order(ann)
+    room.measure(second, body(89, 67, 96))
+    ann.send(Server.fittings.confirm(seen(ann, second)))
+    room.cutter.send(Server.cutting.mark_cut(seen(ann, second)))
+    _ = room.another_gown(ann, "Bianca")
+    restore(room.fitter, first)
+    expect terms(ann, first).status is :confirmed
+  })
+}
+
+test "case 6: a bride can't restore her own order, or tell that another's exists" with scenarios {
+  play(() => {
+    (_, ann, id) = ann_in_canceled_aria()
+    expect restore(ann, id) fails e and e.kind is :forbidden
+    (bo, shown) = (joined("Bo"), terms(ann, id))
+    expect bo.send(Server.orders.restore(Seen.of(shown))) fails e and e.kind is :not_found
+    expect bo.post_call(Server.orders.restore(Seen.of(shown))).json_at("")
+      == bo.post_call(Server.orders.restore(Seen.of(Terms { ..shown, id: "none" }))).json_at("")
+    expect terms(ann, id) == shown
+  })
+}
+
+test "case 6: an order that's uncut, cut or ready can't be restored" with scenarios {
+  play(() => {
+    (room, ann, id) = ann_in_aria()
+    reason = "This order isn't canceled, so there's nothing to restore."
+    expect restore(room.cutter, id) fails e and e.message == reason
+    room.cutter.send(Server.cutting.mark_cut(seen(ann, id)))
+    expect restore(room.cutter, id) fails e and e.message == reason
+    room.cutter.send(Server.cutting.mark_ready(seen(ann, id)))
+    expect restore(room.cutter, id) fails e and e.message == reason
+  })
+}
+
+test "a screen from before a restoring can't cancel the order, or restore it again" with scenarios {
+  play(() => {
+    (room, ann, id) = ann_in_aria()
+    when_confirmed = seen(ann, id)
+    cancel(ann, id)
+    when_canceled = seen(ann, id)
+    restore(room.fitter, id)
+    expect ann.send(Server.orders.cancel(when_confirmed)) fails e
+      and e.message.contains("changed since you saw it")
+    cancel(ann, id)
+    expect room.cutter.send(Server.orders.restore(when_canceled)) fails e
+      and e.message.contains("changed since you saw it")
+  })
+}

@@ -13,6 +13,9 @@ import ./state { State }
 pub data Measuring { body: Measurements, note: Note }
 pub data TryingOn { round: Round, note: Note }
 
+// `newer_figures` are any that replaced the order's own, and `is_held` says if it came back on hold.
+pub data Restoring { newer_figures: Measurements? = none, is_held: Bool = false }
+
 pub type Happening =
   | placed
   | measured(Measuring)
@@ -27,7 +30,7 @@ pub type Happening =
   | altered(Round)
   | ready
   | canceled
-  | restored
+  | restored(Restoring)
 
 pub data Event { at: Moment, by_id: Text, what: Happening }
 
@@ -55,6 +58,24 @@ pub fn entry_keys(db: State, order_id: Str) -> List<(Text, Text)> {
   claim result.size == db.history.count_in(:under(order_id))
 
   db.history.keys_in(:under(order_id))
+}
+
+// What a fitter last measured her at, at a fitting or a try-on for any of her gowns.
+pub fn latest_figures(db: State, user: User, bride_id: Str) -> Measurements? {
+  her_entry_keys(db, bride_id).filter_map(key => figures_taken(entry(db, user, key).what)).last()
+}
+
+pub fn figures_taken(what: Happening) -> Measurements? {
+  match what {
+    :measured(taken) => taken.body
+    :tried_on(tried) => tried.round.body
+    else => none
+  }
+}
+
+// For all of her orders, oldest first.
+pub fn her_entry_keys(db: State, bride_id: Str) -> List<(Text, Text)> {
+  db.order_ids_of(bride_id).flat_map(id => entry_keys(db, id)).sorted_by(key => key.1[..])
 }
 
 fn entry(db: State, user: User, key: (Text, Text)) -> Entry {

@@ -45,7 +45,10 @@ pub fn is_true(tx: Tx, entry: Private<Event>?, was: Private<Order>?, now: Privat
   reached = progress_of(now) else return false
   if at != tx.now or by_id != tx.user_id { return false }
   earlier = progress_of(was) else return what is :placed and reached.is_new()
-  reached != earlier and reached == earlier.after(what)
+  if reached == earlier { return false }
+
+  // Canceling may also save a hold that the gown was already on.
+  reached == earlier.after(what) or (what is :canceled and reached == earlier.after(:held).after(what))
 }
 
 fn Progress.is_new(self) -> Bool {
@@ -88,7 +91,13 @@ fn Progress.after(self, what: Happening) -> Progress {
     :altered(round) => @with_outcome(round, :done)
     :ready => Progress { ..self, stage: :ready }
     :canceled => Progress { ..self, stage: :canceled }
-    :restored => if @stage is :canceled { Progress { ..self, stage: :uncut } } else { self }
+    :restored(_) if @stage is not :canceled => self
+    :restored(restoring) => Progress {
+      ..self,
+      fitting: if restoring.newer_figures is some(body) { Fitting { number: number + 1, body } } else { @fitting },
+      is_held: restoring.is_held,
+      stage: :uncut,
+    }
   }
 }
 

@@ -369,7 +369,7 @@ pub table kind_of(what: history.Happening) -> Text {
   :altered(_)    => "altered"
   :ready         => "ready"
   :canceled      => "canceled"
-  :restored      => "restored"
+  :restored(_)   => "restored"
 }
 
 test "the server agrees with a plain model" (steps: Steps) with scenarios {

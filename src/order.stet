@@ -78,6 +78,23 @@ pub fn Order.after_edit(self, old_chart: Chart, new_chart: Chart) -> Order {
   Order { ..self, is_held }
 }
 
+// A canceled order has no status that shows a hold, and follows no chart. So a hold that rests on
+// the chart alone is saved as an order is canceled, and again as it's restored.
+pub fn Order.save_hold(edit self, chart: Chart) {
+  @is_held = @is_held or @status(chart) is :to_reconfirm
+}
+
+// Fittings pass a canceled order by, so it catches up with `latest` here. Returns those figures if
+// they replace its own.
+pub fn Order.restore(edit self, chart: Chart, latest: Measurements?) -> Measurements? {
+  @stage = :uncut
+  @restore_count += 1
+  newer = if @fitting is some(own) and own.body != latest { latest } else { none }
+  if newer is some(body) { @fitting = Fitting { number: (@fitting?.number else 0) + 1, body } }
+  @save_hold(chart)
+  newer
+}
+
 // An uncut gown's size and price are worked out from the style's chart as it is now. So editing a
 // chart can't leave an order with a size that the style no longer allows.
 pub fn Order.quote(self, chart: Chart) -> Quote? {

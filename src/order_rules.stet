@@ -4,6 +4,7 @@ import time
 import server/private_rows { Private }
 import server/saved_state { Tx }
 import ../share/chart { Allowances, Measurements }
+import ./history
 import ./order { Answer, Order, Stage }
 import ./quotes
 import ./quotes { Fitting }
@@ -54,10 +55,30 @@ pub fn is_restored(was: Private<Order>?, now: Private<Order>?) -> Bool {
   stage_of(was) is :canceled and stage_of(now) is :uncut
 }
 
+// Whether an order has what a fitter last measured its bride at. One that hasn't been measured has
+// to stay so. `before` is the State that `was` is from.
+pub fn has_her_latest_figures(before: State, was: Private<Order>?, now: Private<Order>?) -> Bool {
+  stored = now else return true
+  own = fitting_of(was) else return fitting_of(now) is none
+  latest = history.her_entry_keys(before, stored.owner)
+    .filter_map(key => history.figures_taken(inside(try before.history.get(key)).what))
+    .last()
+  if latest is none or latest == own.body { fitting_of(now) == own } else { fitting_of(now)?.body == latest }
+}
+
+// Whether a gown that's canceled or restored is on hold if, and only if, it was before or its
+// bride's confirmation no longer stands.
+pub fn saves_its_hold(db: State, was: Private<Order>?, now: Private<Order>?) -> Bool {
+  order = inside(now else return true)
+  if (stage_of(was) is :canceled) == (order.stage is :canceled) { return true }
+  order.is_held == (is_held(was) or (order.answer is :confirmed(_) and not is_up_to_date(db, order)))
+}
+
+// Restoring may pass on a fitter's figures, which `has_her_latest_figures` checks.
 pub fn is_measured_by_fitter(tx: Tx, was: Private<Order>?, now: Private<Order>?) -> Bool {
   (old_fitting, fitting) = (fitting_of(was), fitting_of(now))
   fitting == old_fitting
-    or (roles.can_measure(tx.role) and fitting?.number == (old_fitting?.number else 0) + 1)
+    or ((roles.can_measure(tx.role) or is_restored(was, now)) and fitting?.number == (old_fitting?.number else 0) + 1)
 }
 
 pub fn keeps_its_fitting(was: Private<Order>?, now: Private<Order>?) -> Bool {
@@ -125,7 +146,7 @@ pub fn is_cut_as_confirmed(db: State, was: Private<Order>?, now: Private<Order>?
 pub fn stays_settled(was: Private<Order>?, now: Private<Order>?) -> Bool {
   (old_stage, stage) = (stage_of(was), stage_of(now))
   if old_stage is :uncut { return true }
-  fitting_of(now) == fitting_of(was)
+  (fitting_of(now) == fitting_of(was) or is_restored(was, now))
     and answer_of(now) == answer_of(was)
     and (stage == old_stage or (old_stage is :cut and stage is :ready) or is_restored(was, now))
     and (old_stage is :cut or wedding_of(now) == wedding_of(was))

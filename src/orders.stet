@@ -15,6 +15,7 @@ import ./account
 import ./gown
 import ./gown { Gown, Terms }
 import ./history
+import ./history { Restoring }
 import ./notices
 import ./order { Action, Note, Order, Status }
 import ./order_rules { inside }
@@ -196,6 +197,7 @@ export mutation move_date(
 export mutation cancel(user: User, edit db: State, edit tx: Tx, seen: Seen<Terms>) {
   var found = gown.find_to(db, user, seen.value.id, :cancel)
   seen.check_unchanged(found.terms())
+  found.order.save_hold(found.design.chart)
   found.order.stage = :canceled
   found.save(edit db, edit tx, :canceled)
 }
@@ -207,9 +209,9 @@ export mutation restore(user: User, edit db: State, edit tx: Tx, seen: Seen<Term
     fail calls.invalid("She has another uncut order for this style, so this one can't be restored.")
   }
 
-  found.order.stage = :uncut
-  found.order.restore_count += 1
-  found.save(edit db, edit tx, :restored)
+  latest = history.latest_figures(db, user, found.bride_id)
+  newer_figures = found.order.restore(found.design.chart, latest)
+  found.save(edit db, edit tx, :restored(Restoring { newer_figures, is_held: found.order.is_held }))
   reason: notices.Reason =
     if found.status() is :to_confirm | :to_reconfirm { :restored_to_confirm } else { :restored }
   notices.add(edit tx, found.bride_id, found.id, reason)

@@ -1,11 +1,13 @@
 // Restoring a canceled order. The numbered cases are the owner's.
 import calls { Edit, Seen }
 import server/scenarios { checkpoint, kill, start, TestClient, wait }
+import ../share/chart { Girth }
 import ./account { joined, signed_in }
 import ./cutting
 import ./fittings
 import ./gown { Terms }
 import ./history
+import ./history { Restoring }
 import ./main { play }
 import ./model { kind_of }
 import ./notices { mail_to }
@@ -164,5 +166,102 @@ test "a screen from before a restoring can't cancel the order, or restore it aga
     cancel(ann, id)
     expect room.cutter.send(Server.orders.restore(when_canceled)) fails e
       and e.message.contains("changed since you saw it")
+  })
+}
+
+// ## What has changed while it was canceled
+
+fn set_waist_of_size_8(room: Workroom, waist: Girth) {
+  room.edit_style(design => { design.chart.sizes[0].fits.waist = waist })
+}
+
+fn expect_held_until_she_confirms(room: Workroom, ann: TestClient, id: Str) {
+  expect terms(ann, id).status is :to_reconfirm and to_cut(room).is_empty()
+  expect room.cutter.send(Server.cutting.mark_cut(seen(ann, id))) fails e
+    and e.message.contains("on hold")
+  ann.send(Server.fittings.confirm(seen(ann, id)))
+  expect to_cut(room) == ["Ann"]
+}
+
+type Since = fitting | fitting_for_a_canceled_order | try_on
+
+test "it comes back on hold with her latest figures, if she has been measured since"
+    with scenarios {
+  how = each(Since.all)
+  play(() => {
+    (room, ann, id) = ann_in_canceled_aria()
+    (older, newer) = (room.another_gown(ann, "Bianca"), room.another_gown(ann, "Celia"))
+    room.measure(newer, body(90, 70, 98))
+    cancel(ann, newer)
+    room.measure(older, if how is :try_on { body(90, 70, 98) } else { body(92, 72, 100) })
+    if how is :fitting_for_a_canceled_order { cancel(ann, older) }
+    if how is :try_on {
+      ann.send(Server.fittings.confirm(seen(ann, older)))
+      room.cutter.send(Server.cutting.mark_cut(seen(ann, older)))
+      room.try_on(older, body(92, 72, 100))
+    }
+
+    room.measure(room.bride("Bo").1, body(88, 68, 96))
+    wait(10s)
+
+    since = checkpoint()
+    restore(room.cutter, id)
+    expect offer(ann, id) == "10 for 1800.00"
+    expect mail_to("Ann", since) is [text] and text.contains("until you confirm")
+    expect history_of(ann, id)[3..] == ["canceled by Ann", "restored by Cora"]
+    expect ann.send(Server.history.of_order(id))[0].what
+      == :restored(Restoring { newer_figures: body(92, 72, 100), is_held: true })
+    expect_held_until_she_confirms(room, ann, id)
+  })
+}
+
+test "newer figures answer her question, but an unmeasured order still waits" with scenarios {
+  play(() => {
+    (room, ann, questioned) = ann_in_aria()
+    ann.send(Server.fittings.question(seen(ann, questioned), "My waist."))
+    (unmeasured, fitted) = (room.another_gown(ann, "Bianca"), room.another_gown(ann, "Celia"))
+    for id in [copy questioned, copy unmeasured] { cancel(ann, id) }
+    room.measure(fitted, body(92, 72, 100))
+    for id in [copy questioned, copy unmeasured] { restore(room.fitter, id) }
+    expect terms(ann, questioned).status is :to_confirm
+      and offer(ann, questioned) == "10 for 1800.00"
+    expect terms(ann, unmeasured).status is :to_measure
+  })
+}
+
+test "it's still confirmed if her figures and her size are what they were" with scenarios {
+  play(() => {
+    (room, ann, id) = ann_in_canceled_aria()
+    other = room.another_gown(ann, "Bianca")
+    for measured in [body(92, 72, 100), body(89, 67, 96)] { room.measure(other, measured) }
+    for waist in [Girth(69), 68] { set_waist_of_size_8(room, waist) }
+    room.edit_style(design => { design.chart.sizes[1].fits.waist = 73 })
+    restore(room.fitter, id)
+    expect to_cut(room) == ["Ann"] and offer(ann, id) == "8 for 1825.00"
+  })
+}
+
+test "it comes back on hold if its size has changed, even if that's then undone" with scenarios {
+  play(() => {
+    (room, ann, id) = ann_in_canceled_aria()
+    since = checkpoint()
+    set_waist_of_size_8(room, 69)
+    restore(room.fitter, id)
+    expect offer(ann, id) == "8 for 1837.50"
+    set_waist_of_size_8(room, 68)
+    expect mail_to("Ann", since) is [text] and text.contains("until you confirm")
+    expect history_of(ann, id)[3..] == ["canceled by Ann", "restored by Fay"]
+    expect_held_until_she_confirms(room, ann, id)
+  })
+}
+
+test "canceling and restoring doesn't take a gown off hold" with scenarios {
+  play(() => {
+    (room, ann, id) = ann_in_aria()
+    set_waist_of_size_8(room, 69)
+    cancel(room.cutter, id)
+    set_waist_of_size_8(room, 68)
+    restore(room.cutter, id)
+    expect_held_until_she_confirms(room, ann, id)
   })
 }

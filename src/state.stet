@@ -194,7 +194,9 @@ pub State is saved_state.Stored {
     proved require kept_by_fitter
 
     one_body = orders.all_changes(before.orders, (_, was, now) => {
-      order_rules.keeps_its_fitting(was, now) or order_rules.leaves_no_older_figures(after, now)
+      order_rules.keeps_its_fitting(was, now)
+        or order_rules.is_restored(was, now)
+        or order_rules.leaves_no_older_figures(after, now)
     })
 
     kept_one_body =
@@ -250,6 +252,23 @@ pub State is saved_state.Stored {
 
     kept_by_staff = tx.keeps_rule("only staff restore an order", by_staff)
     proved require kept_by_staff
+
+    caught_up = orders.all_changes(before.orders, (_, was, now) => {
+      not order_rules.is_restored(was, now) or order_rules.has_her_latest_figures(before, was, now)
+    })
+
+    kept_caught_up = tx.keeps_rule("a restored order has its bride's latest figures", caught_up)
+    proved require kept_caught_up
+
+    lapsed = orders.all_changes(before.orders, (_, was, now) => {
+      order_rules.saves_its_hold(after, was, now)
+    })
+
+    kept_lapsed = tx.keeps_rule(
+      "canceling or restoring holds a gown just when its confirmation has lapsed",
+      lapsed,
+    )
+    proved require kept_lapsed
 
     in_turn =
       orders.all_changes(before.orders, (_, was, now) => order_rules.is_cut_before_ready(was, now))

@@ -4,7 +4,7 @@ import ../share/chart { Girth }
 import ../share/pricing { Money }
 import ../share/rounds { Round }
 import ../share/style { Look }
-import ./history { Event, Happening, Measuring, TryingOn }
+import ./history { Event, Happening, Measuring, Restoring, TryingOn }
 import ./order { Outcome, Question, Stage, TryOn }
 import ./quotes { Fitting, Quote }
 import ./samples { aurelia, body, day }
@@ -167,7 +167,7 @@ test "a bride has at most one uncut order for a style" {
 
   before.orders.put("2", Private("ann", as_canceled(new_order())))
   expect broken_rule(before, "fay", :fitter, db => {
-    save(edit db, "2", "ann", new_order(), by("fay", :restored))
+    save(edit db, "2", "ann", new_order(), by("fay", :restored(Restoring {})))
   }) == expected
 }
 
@@ -278,11 +278,48 @@ test "a gown that's cut, or canceled and not restored, stays as it was" {
 
 test "only staff restore an order, and it's the same order" {
   (role, canceled) = (each(Role.all), as_canceled(confirmed()))
-  expect broken_by("ann", role, canceled, confirmed(), what: :restored)
+  expect broken_by("ann", role, canceled, confirmed(), what: :restored(Restoring {}))
     == unless(role is not :bride, "only staff restore an order")
   for changed in [measured(1), Order { ..confirmed(), wedding: day("2027-10-02") }] {
-    expect broken_by("ann", :admin, canceled, changed, what: :restored) == settled_rule
+    expect broken_by("ann", :admin, canceled, changed, what: :restored(Restoring {}))
+      == settled_rule
   }
+}
+
+test "a restored order has its bride's latest figures" {
+  (owner, other_entry) = (each("ann", "bo"), each("a", "c"))
+  var before = with_order(as_canceled(measured(1)))
+  before.history.put(("1", "ab"), Private("ann", by("fay", measuring())))
+  before.orders.put("2", Private(owner, as_cut(confirmed())))
+  later = Round { ..first_round(), body: body(91, 70, 98) }
+  before.history.put(
+    ("2", other_entry),
+    Private(owner, by("fay", each(measuring(bust: 91), trying_on(round: later)))),
+  )
+
+  latest_bust: Girth = if owner == "ann" and other_entry == "c" { 91 } else { 90 }
+  for now in [measured(1), measured(2), measured(2, bust: 91), measured(2, bust: 92)] {
+    newer_figures = if now == measured(1) { none } else { now.fitting?.body }
+    broken = broken_rule(before, "cy", :cutter, db => {
+      save(edit db, "1", "ann", now, by("cy", :restored(Restoring { newer_figures })))
+    })
+
+    expect broken == unless(
+      now == if latest_bust == 90 { measured(1) } else { measured(2, bust: 91) },
+      "a restored order has its bride's latest figures",
+    )
+  }
+}
+
+test "canceling or restoring holds a gown just when its confirmation has lapsed" {
+  rule = "canceling or restoring holds a gown just when its confirmation has lapsed"
+  (waist, is_held) = (each(Girth(70), 71), each(false, true))
+  (now, expected) = (Order { ..confirmed(), is_held }, unless(is_held == (waist == 71), rule))
+  restoring = Happening.restored(Restoring { is_held })
+  expect broken_by_edit((waist, waist), confirmed(), as_canceled(now), what: :canceled) == expected
+  expect broken_by_edit((waist, waist), as_canceled(confirmed()), now, what: restoring) == expected
+  expect broken_by("al", :admin, as_canceled(held()), confirmed(), what: restoring)
+    == "only its bride lifts a hold"
 }
 
 test "a wedding can be moved until the gown is ready or canceled" {
@@ -515,7 +552,8 @@ fn steps() -> List<Step> {
     Step { was: tried_on(:approved), now: tried_on(:done), what: :altered(first_round()) },
     Step { was: cut, now: Order { ..cut, stage: :ready }, what: :ready },
     Step { was: start, now: Order { ..start, stage: :canceled }, what: :canceled },
-    Step { was: as_canceled(start), now: start, what: :restored },
+    Step { was: as_canceled(start), now: start, what: :restored(Restoring {}) },
+    Step { was: as_canceled(held()), now: held(), what: :restored(Restoring { is_held: true }) },
   ]
 
   for message in ["My waist.", "My hips."] {

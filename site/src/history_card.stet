@@ -1,6 +1,6 @@
 // An order's history, newest first.
 import locale
-import ../../src/history { Entry, Happening }
+import ../../src/history { Entry, Happening, Restoring }
 import ./wording
 
 pub view HistoryCard(entries: List<Entry>) {
@@ -34,8 +34,18 @@ fn sentence(what: Happening) -> Text {
     :altered(round) => "Altered. {wording.work(round)}"
     :ready => "Finished"
     :canceled => "Canceled"
-    :restored => "Restored"
+    :restored(restoring) => restored(restoring)
   }
+}
+
+fn restored(restoring: Restoring) -> Text {
+  var words = "Restored"
+  if restoring.newer_figures is some(body) {
+    words += ", with the newer measurements of {wording.girths(body)}"
+  }
+
+  if restoring.is_held { words += ". On hold until it's confirmed again" }
+  words
 }
 
 fn remark(what: Happening) -> Text? {

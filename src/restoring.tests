@@ -1,5 +1,6 @@
 // Restoring a canceled order. The numbered cases are the owner's.
 import calls { Edit, Seen }
+import test_tabs { css }
 import server/scenarios { checkpoint, kill, start, TestClient, wait }
 import ../share/chart { Girth }
 import ./account { joined, signed_in }
@@ -15,7 +16,8 @@ import ./orders
 import ./samples { aria, body, day }
 import ./styles
 import ./workroom {
-  ann_in_aria, ann_in_canceled_aria, cancel, offer, open_workroom, restore, seen, terms, Workroom,
+  ann_in_aria, ann_in_canceled_aria, cancel, cells, offer, open_workroom, restore, seen, terms,
+  Workroom,
 }
 
 fn to_cut(room: Workroom) -> List<Text> {
@@ -263,5 +265,80 @@ test "canceling and restoring doesn't take a gown off hold" with scenarios {
     set_waist_of_size_8(room, 68)
     restore(room.cutter, id)
     expect_held_until_she_confirms(room, ann, id)
+  })
+}
+
+// ## Through the page
+
+test "a bride is told that she can ask, and staff restore her order" with scenarios, test_tabs {
+  play(() => {
+    (room, ann, id) = ann_in_aria()
+    hers = ann.open_tab("/orders/{id}")
+    hers.click("Cancel order")
+    expect hers.is_visible("The workroom can restore it later, if it's wanted after all.")
+    hers.click("Yes, cancel it")
+    expect hers.has_text(css("#next-step"), "you can ask us to restore it")
+    expect hers.count(css("#next-step button")) == 0
+
+    (staff, name) =
+      each((copy room.fitter, "Fay"), (copy room.cutter, "Cora"), (signed_in("admin"), "Admin"))
+    tab = staff.open_tab("/orders/{id}")
+    tab.click("Restore order")
+    expect tab.is_visible("Confirmed, and ready to cut") and not tab.is_visible("Restore order")
+    expect tab.texts(css("#history p"))[..2] == ["Restored", "Canceled"]
+    expect tab.texts(css("#history small"))[0].starts_with("{name} · Mar 1, 2027")
+    wait(10s)
+    expect hers.is_visible("Thank you, it's with the cutter")
+    expect hers.texts(css("#price .total dd")) == ["$1,825.00"]
+  })
+}
+
+test "staff are told why an order can't be restored" with scenarios, test_tabs {
+  play(() => {
+    (room, ann, id) = ann_in_canceled_aria()
+    _ = room.order(ann)
+    tab = room.fitter.open_tab("/orders/{id}")
+    tab.click("Restore order")
+    expect tab.has_text(css("body"), has_another) and terms(ann, id).status is :canceled
+  })
+}
+
+test "a bride sees why her restored order is on hold" with scenarios, test_tabs {
+  play(() => {
+    (room, ann, id) = ann_in_canceled_aria()
+    room.measure(room.another_gown(ann, "Bianca"), body(92, 72, 100))
+    restore(room.cutter, id)
+    tab = ann.open_tab("/orders/{id}")
+    expect tab.texts(css(".terms p")) == [
+      "Confirmed before: Size 8 for bust 89.0, waist 67.0, hips 96.0 cm, at $1,825.00",
+      "Now: Size 10 for bust 92.0, waist 72.0, hips 100.0 cm, at $1,800.00",
+    ]
+    expect tab.texts(css("#history p"))[0]
+      == "Restored, with the newer measurements of bust 92.0, waist 72.0, hips 100.0 cm. On hold until it's confirmed again"
+  })
+}
+
+// test/upgrade_restoring.py does this with an order that the last release canceled.
+test "case 7: a wedding date that has passed is flagged, and can be moved"
+    with scenarios, test_tabs {
+  play(() => {
+    room = open_workroom(design: aria())
+    (ann, id) = room.bride("Ann", wedding: "2027-03-01")
+    room.measure(id, body(89, 67, 96))
+    ann.send(Server.fittings.confirm(seen(ann, id)))
+    cancel(ann, id)
+    wait(48h)
+
+    restore(room.fitter, id)
+    tab = room.cutter.open_tab("/cutting")
+    expect tab.texts(css("#to-cut .wedding")) == ["Mar 1, 2027 date has passed"]
+    _ = ann.send(Server.orders.move_date(id, Edit.of(day("2027-03-01"), day("2027-04-10"))))
+    kill()
+    start([])
+    tab.reload()
+    expect cells(tab, "#to-cut") == [
+      "Ann | Apr 10, 2027 in 5 weeks | Aria Sheath · Bateau · Ivory | Size 8 | 89.0 cm Let out 1.0 cm | 67.0 cm Take in 1.0 cm | 96.0 cm No change",
+    ]
+    expect offer(ann, id) == "8 for 1825.00"
   })
 }

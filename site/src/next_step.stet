@@ -112,6 +112,11 @@ pub view NextStep(order: Details) {
         if order.actions.has(:mark_ready) {
           <button class="primary" on.click={mark_ready()}>"Mark as ready"</button>
         }
+        if order.actions.has(:restore) {
+          <button class="primary" on.click={await Server.orders.restore(@decision.seen)}>
+            "Restore order"
+          </button>
+        }
         if order.actions.has(:try_on) {
           <a
             class="button"
@@ -222,7 +227,7 @@ table advice_for_bride(status: Status) -> Str {
   :to_alter     => "We're altering your gown as you approved."
   :tried_on     => "There's nothing for you to answer. We'll email you when it's ready."
   :ready        => "Come in and try it on."
-  :canceled     => "You're welcome to order again from the collection."
+  :canceled     => "If you'd like it back, you can ask us to restore it. You're also welcome to order again from the collection."
 }
 
 table headline_for_staff(status: Status) -> Str {

@@ -17,7 +17,7 @@ pub view OrderDetails(order: Details) {
 
     is_sure = await dialog.confirm(
       "Cancel this order?",
-      detail: "It can't be brought back, though the style can be ordered again.",
+      detail: "The workroom can restore it later, if it's wanted after all.",
       accept: "Yes, cancel it",
       decline: "Keep it",
       is_destructive: true,

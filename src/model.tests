@@ -56,6 +56,7 @@ type Act =
   | done
   | ready
   | cancel
+  | restore
   | move(Wedding)
 
 type Step =
@@ -63,6 +64,7 @@ type Step =
   | measure_and_confirm(Bride, Figure)
   | cut_and_try_on(Bride, Shape)
   | approve_and_sew(Bride)
+  | cancel_and_restore(Bride)
   | change_limits
   | restyle(Look)
   | crash
@@ -161,6 +163,7 @@ fn ModelGown.allows(self, act: Act, is_tight: Bool) -> Bool {
     :approve | :decline => @place(is_tight) is :to_approve
     :done => @place(is_tight) is :to_alter
     :ready => @place(is_tight) is :to_try_on | :to_finish
+    :restore => @end == :cancel
     :move(_) => @end is none or @end == :cut
   }
 }
@@ -213,6 +216,12 @@ fn ModelGown.apply(edit self, act: Act, is_tight: Bool) {
       @end = act
       @history.push("canceled")
     }
+    :restore => {
+      @end = none
+      if @place(is_tight) is :on_hold { @has_been_held = true }
+      @history.push("restored")
+      @mail.push("We've restored")
+    }
     :move(wedding) => if wedding != @wedding {
       @wedding = wedding
       @history.push("moved")
@@ -233,6 +242,7 @@ fn send(room: Workroom, bride: TestClient, id: Str, act: Act, wedding: Wedding) 
     :done => room.cutter.send(Server.cutting.mark_done(seen(bride, id)))
     :ready => room.cutter.send(Server.cutting.mark_ready(seen(bride, id)))
     :cancel => bride.send(Server.orders.cancel(seen(bride, id)))
+    :restore => room.fitter.send(Server.orders.restore(seen(bride, id)))
     :move(to) => {
       _ = bride.send(Server.orders.move_date(id, Edit.of(day(wedding.date), day(to.date))))
     }
@@ -313,6 +323,9 @@ fn compare(steps: [Step]) {
         act_on_both(room, placed[Int(bride)], edit model[Int(bride)], act, is_tight)
       }
       :approve_and_sew(bride) => for act in [Act.approve, :done] {
+        act_on_both(room, placed[Int(bride)], edit model[Int(bride)], act, is_tight)
+      }
+      :cancel_and_restore(bride) => for act in [Act.cancel, :restore] {
         act_on_both(room, placed[Int(bride)], edit model[Int(bride)], act, is_tight)
       }
       :change_limits => {
@@ -400,5 +413,15 @@ test "it agrees on rounds that go to one limit and then the other" with scenario
     :act(:cy, :decline), :act(:cy, :try_on(:larger)), :act(:cy, :approve),
     :act(:zoe, :try_on(:hemmed)), :act(:zoe, :approve), :approve_and_sew(:zoe), :act(:zoe, :ready),
     :act(:zoe, :try_on(:exact)),
+  ]))
+}
+
+test "it agrees on orders that are restored at each step, under each chart" with scenarios {
+  play(() => compare([
+    :act(:zoe, :restore), :act(:zoe, :cancel), :act(:bo, :cancel), :change_limits, :crash,
+    :act(:zoe, :restore), :act(:cy, :cancel), :change_limits, :act(:bo, :restore),
+    :act(:cy, :restore), :act(:zoe, :cut), :act(:cy, :question), :cancel_and_restore(:cy),
+    :act(:cy, :measure(:exact)), :cancel_and_restore(:cy), :act(:cy, :confirm),
+    :act(:bo, :cut), :cancel_and_restore(:bo), :act(:bo, :ready), :act(:bo, :restore),
   ]))
 }

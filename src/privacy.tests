@@ -18,6 +18,7 @@ fn try_other_calls(room: Workroom, bo: TestClient, id: Str) {
     _ = outsider.post_call(Server.try_ons.record(guess, Figures { body: body(90, 70, 98) }))
     _ = outsider.post_call(Server.try_ons.approve(guess))
     _ = outsider.post_call(Server.try_ons.decline(guess))
+    _ = outsider.post_call(Server.orders.restore(guess))
   }
 }
 
@@ -38,7 +39,7 @@ test "no bride can tell what another's measurements are" with scenarios {
   })
 }
 
-type Later = on_hold | confirmed | chart_edited | cut | canceled
+type Later = on_hold | confirmed | chart_edited | cut | canceled | restored
 
 // In one world Ann is measured again at just what she and Bo have both confirmed. In the other
 // she's a millimeter larger, or needs another size or a custom pattern.
@@ -50,6 +51,7 @@ test "nor can she from a later fitting, or from what becomes of the gown" with s
     (Later.chart_edited, body(94, 74, 102)),
     (Later.cut, body(86, 66, 94)),
     (Later.canceled, body(86, 66, 104)),
+    (Later.restored, body(92, 72, 100)),
   )
   two_worlds.run(play, worlds => {
     room = open_workroom()
@@ -69,6 +71,10 @@ test "nor can she from a later fitting, or from what becomes of the gown" with s
       :chart_edited => room.edit_style(design => { design.chart.sizes[2].fits.bust = 95 })
       :cut => room.cutter.send(Server.cutting.mark_cut(seen(ann, id)))
       :canceled => ann.send(Server.orders.cancel(seen(ann, id)))
+      :restored => {
+        ann.send(Server.orders.cancel(seen(ann, id)))
+        room.fitter.send(Server.orders.restore(seen(ann, id)))
+      }
     }
 
     // Knowing her earlier terms is no help either.

@@ -2,20 +2,23 @@
 import calls { Edit, Seen }
 import tasks
 import test_tabs { becomes_true, css }
-import server/scenarios { Call, kill, power_loss, start, TestClient }
+import server/scenarios { Call, checkpoint, kill, power_loss, start, TestClient }
 import ../share/rounds { Figures }
 import ./account { joined, signed_in }
 import ./cutting
 import ./fittings
 import ./history
 import ./main { play }
+import ./notices { mail_to }
 import ./order { Status }
 import ./orders
 import ./people { invited }
-import ./samples { aurelia, body, day }
+import ./samples { aria, aurelia, body, day }
 import ./styles
 import ./try_ons
-import ./workroom { ann_in_cut_aria, offer, open_workroom, seen, terms }
+import ./workroom {
+  ann_in_canceled_aria, ann_in_cut_aria, cancel, offer, open_workroom, seen, terms,
+}
 
 fn history_size(person: TestClient, id: Str) -> Int {
   person.send(Server.history.of_order(id)).size
@@ -132,6 +135,55 @@ test "a gown isn't both tried on and marked ready at once" with scenarios {
     saved = simulate(only: [], () => tasks.map_index(2, i => racing[i].send().status() < 300))
     expect saved[0] != saved[1] and history_size(ann, id) == 5
     expect terms(ann, id).status == if saved[0] { Status.ready } else { :to_approve }
+  })
+}
+
+test "a fitter and a cutter who restore at once add one entry, and send one email" with scenarios {
+  set_time_limit(3m)
+  play(() => {
+    (room, ann, id) = ann_in_canceled_aria()
+    (since, restoring) = (checkpoint(), Server.orders.restore(seen(ann, id)))
+    racing = [room.fitter.new_call(restoring), room.cutter.new_call(restoring)]
+
+    saved = simulate(only: [], () => tasks.map_index(2, i => racing[i].send().status() < 300))
+    expect saved[0] != saved[1] and terms(ann, id).status is :confirmed
+    expect history_size(ann, id) == 5 and mail_to("Ann", since).size == 1
+  })
+}
+
+test "of two restorings and a new order for one style at once, just one is saved" with scenarios {
+  set_time_limit(3m)
+  play(() => {
+    (room, ann, first) = ann_in_canceled_aria()
+    second = room.order(ann)
+    cancel(ann, second)
+    racing = [
+      room.fitter.new_call(Server.orders.restore(seen(ann, first))),
+      room.cutter.new_call(Server.orders.restore(seen(ann, second))),
+      ann.new_call(
+        Server.orders.place(room.style_id, Seen.of(aria().listing()), day("2027-09-04"), "")
+      ),
+    ]
+
+    saved = simulate(only: [], () => tasks.map_index(3, i => racing[i].send().status() < 300))
+    expect saved.count(is_saved => is_saved) == 1
+    expect ann.send(Server.orders.list()).count(it => it.terms.status is not :canceled) == 1
+  })
+}
+
+test "a restoring that races a fitting for her other gown ends on hold either way" with scenarios {
+  set_time_limit(3m)
+  play(() => {
+    (room, ann, id) = ann_in_canceled_aria()
+    other = room.another_gown(ann, "Bianca")
+    racing = [
+      room.cutter.new_call(Server.orders.restore(seen(ann, id))),
+      room.fitter.new_call(Server.fittings.measure(seen(ann, other), body(92, 72, 100))),
+    ]
+
+    saved = simulate(only: [], () => tasks.map_index(2, i => racing[i].send().status() < 300))
+    expect saved[0] and saved[1]
+    expect terms(ann, id).status is :to_reconfirm and offer(ann, id) == "10 for 1800.00"
   })
 }
 

@@ -1,6 +1,7 @@
 #!/usr/bin/env python3
-"""Takes 500 gowns with the largest chart through the built server, retypes the charts, restarts it,
-and reads the queue. Then it cuts them all, and has a round of work approved on each."""
+"""Takes 500 gowns with the largest chart through the built server, cancels and restores them,
+retypes the charts, restarts it, and reads the queue. Then it cuts them all, and has a round of work
+approved on each."""
 import datetime, re, time
 from serving import SETTINGS, new_person, start, wait_for, wait_until_serving
 
@@ -44,6 +45,15 @@ def confirm_gown(admin, bride, number):
     bride("fittings/confirm", seen=terms())
 
 
+def cancel_and_restore(admin, bride):
+    for gown in bride("orders/list"):
+        bride("orders/cancel", seen=gown["terms"])
+    began = time.monotonic()
+    for gown in reversed(admin("orders/list")):
+        admin("orders/restore", seen=gown["terms"])
+    print(f"Each restoring took {(time.monotonic() - began) / GOWNS:.3f} s.")
+
+
 def retype_charts(admin):
     """Types every size in again as a new row, in the opposite order."""
     for style in admin("styles/list"):
@@ -68,6 +78,7 @@ try:
     join(bride)
     for number in range(GOWNS):
         confirm_gown(admin, bride, number)
+    cancel_and_restore(admin, bride)
     retype_charts(admin)
 
     server.kill()

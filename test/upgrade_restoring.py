@@ -1,0 +1,66 @@
+#!/usr/bin/env python3
+"""Restores orders that were canceled by the last release that couldn't restore them.
+
+That release wrote canceled_data.tar.gz, with its refusal of a past date turned off. Ann and Bo each
+measured 89, 67 and 96, confirmed Aria in size 8 for 2026-12-05, and canceled. Bo then ordered Wren,
+and measured 92, 72 and 100. upgrade.py says what's in old_data.tar.gz."""
+import contextlib, copy, datetime, pathlib, shutil, tarfile
+from serving import SETTINGS, new_person, start, wait_for, wait_until_serving
+
+
+def unpack(name):
+    shutil.rmtree("data", ignore_errors=True)
+    with tarfile.open(pathlib.Path(__file__).with_name(name)) as archive:
+        archive.extractall("data")
+
+
+@contextlib.contextmanager
+def serving_an_admin():
+    server = start()
+    try:
+        wait_until_serving()
+        admin = new_person()
+        admin("account/sign_in", email=SETTINGS["ADMIN_EMAIL"], password=SETTINGS["ADMIN_PASSWORD"])
+        yield admin
+    finally:
+        server.kill()
+        server.wait()
+
+
+def aria_of(admin, bride):
+    return next(it for it in admin("orders/list") if (it["bride"], it["style"]) == (bride, "Aria"))
+
+
+def listed(admin, name):
+    return [(it["bride"], it["wedding"], it["total"]) for it in admin("cutting/bench")[name]]
+
+
+unpack("canceled_data.tar.gz")
+next_month = str(datetime.date.today() + datetime.timedelta(days=30))
+with serving_an_admin() as admin:
+    for bride in ["Ann", "Bo"]:
+        admin("orders/restore", seen=aria_of(admin, bride)["terms"])
+    assert listed(admin, "to_cut") == [("Ann", "2026-12-05", 1825)]
+    assert listed(admin, "on_hold") == [("Bo", "2026-12-05", 1800)]
+    wait_for(lambda: '"ann@example.com": "Your order has been restored"' in open("log").read())
+
+    ann, order = new_person(), aria_of(admin, "Ann")["id"]
+    ann("account/sign_in", email="ann@example.com", password="another-password")
+    ann("orders/move_date", id=order, wedding={"was": "2026-12-05", "now": next_month})
+    assert listed(admin, "to_cut") == [("Ann", next_month, 1825)]
+    assert ann("orders/one", id=order)["wishes"] == "Pockets, please."
+    bench = admin("cutting/bench")
+
+with serving_an_admin() as admin:
+    assert admin("cutting/bench") == bench
+
+# Here Ann's hold was never saved, and its chart is put back while her order is canceled.
+unpack("old_data.tar.gz")
+with serving_an_admin() as admin:
+    admin("orders/cancel", seen=aria_of(admin, "Ann")["terms"])
+    aria = admin("styles/list")[0]
+    now = copy.deepcopy(aria["design"])
+    now["chart"]["sizes"][0]["fits"]["waist"] = 68
+    admin("styles/update", id=aria["id"], design={"was": aria["design"], "now": now})
+    admin("orders/restore", seen=aria_of(admin, "Ann")["terms"])
+    assert aria_of(admin, "Ann")["terms"]["status"] == "to_reconfirm"

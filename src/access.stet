@@ -74,10 +74,6 @@ pub fn orders(db: State, user: User) -> List<FoundOrder> {
   order_ids(db, user).map(id => order(db, user, id))
 }
 
-pub fn orders_of(db: State, user: User, bride_id: Str) -> List<FoundOrder> {
-  db.order_ids_of(bride_id).map(id => order(db, user, id))
-}
-
 // Why `user` may not do `action` to an order that they can see, or none if they may.
 pub fn refusal(user: User, bride_id: Str, action: Action) -> Str? {
   // Nobody answers for a bride, whatever their role.

@@ -9,8 +9,10 @@ import ./access
 import ./cutting
 import ./fittings
 import ./gown
-import ./gown { is_current, Terms }
-import ./order { Message, Note, Outcome, Status, TryOn }
+import ./gown { Gown, is_current, Terms }
+import ./history
+import ./order { Message, Note, Order, Outcome, Status, TryOn }
+import ./order_rules { inside }
 import ./orders
 import ./roles
 import ./row_specs { is_untouched }
@@ -165,6 +167,64 @@ pub fn canceling(user: User, edit db: State, edit tx: Tx, seen: Seen<Terms>) -> 
   orders.cancel(user, edit db, edit tx, seen) catch _ { return proof_only(not is_allowed) }
   prove is_allowed
   proof_only(is_allowed and gown.saved(db, seen.value.id)?.order.stage == :canceled)
+}
+
+pub fn restoring(user: User, edit db: State, edit tx: Tx, seen: Seen<Terms>) -> ProofOnly<Bool>
+    fails nothing {
+  claim result
+
+  spec is_allowed = user.role > 0
+    and is_current(db, seen.value)
+    and seen.value.status is :canceled
+    and not has_its_style_on_order(db, seen.value.id)
+  orders.restore(user, edit db, edit tx, seen) catch _ { return proof_only(not is_allowed) }
+  prove is_allowed
+  prove gown.saved(old db, seen.value.id) is some(was)
+    and gown.saved(db, seen.value.id) is some(now)
+    and carries_on(was, now)
+  prove gown.saved(db, seen.value.id) is some(now) and has_no_older_figures(old db, now)
+  proof_only(
+    is_allowed
+      and gown.saved(old db, seen.value.id) is some(was)
+      and gown.saved(db, seen.value.id) is some(now)
+      and carries_on(was, now)
+      and has_no_older_figures(old db, now)
+  )
+}
+
+spec fn has_its_style_on_order(db: State, id: Str) -> Bool {
+  db.orders.row(id) is some(canceled) and any other_id: Text {
+    db.orders.row(other_id) is some(other)
+      and other.owner == canceled.owner
+      and inside(other).style_id == inside(canceled).style_id
+      and inside(other).stage is :uncut
+  }
+}
+
+// It's the same order, and no screen from before is current. It's in the queue just when it wasn't
+// on hold, and she has confirmed all that she's now offered.
+spec fn carries_on(was: Gown, now: Gown) -> Bool {
+  Order { fitting, is_held, restore_count, .. } = now.order
+  now == Gown {
+    ..was,
+    order: Order { ..was.order, stage: :uncut, fitting, is_held, restore_count },
+  }
+    and restore_count > was.order.restore_count
+    and if fitting?.body == was.order.fitting?.body { fitting == was.order.fitting }
+    and (fitting is none) == (was.order.fitting is none)
+    and (now.status() is :confirmed)
+      == (not was.order.is_held
+        and fitting == was.order.fitting
+        and was.order.answer is :confirmed(agreed)
+        and now.terms().quote == agreed)
+}
+
+spec fn has_no_older_figures(db: State, restored: Gown) -> Bool {
+  fitting = restored.order.fitting else return true
+  any latest: Measurements? {
+    history.are_her_latest(db, restored.bride_id, latest)
+      and (latest is none or latest == fitting.body)
+  }
 }
 
 spec fn is_open(shown: Terms) -> Bool {

@@ -13,6 +13,7 @@ import ./history
 import ./history { Happening }
 import ./order { Action, Order, Status, TryOn, wrong_step }
 import ./quotes { Fitting, Quote }
+import ./row_specs { is_row }
 import ./state { State, Style }
 
 // `design` is the style as it's listed now, which may no longer have this gown's `look`.
@@ -74,6 +75,9 @@ pub fn Gown.cutting(self) -> Cutting? { @order.cutting(@first_limits) }
 pub fn Gown.save(self, edit db: State, edit tx: Tx, what: Happening) {
   db.orders.put(@id, Private(@bride_id, @order))
   history.record(edit db, edit tx, @id, @bride_id, what)
+
+  // The proofs of `State.rules` are far quicker for knowing this.
+  prove db.orders.row(@id) is some(now) and is_row(now, @bride_id, @order)
 }
 
 // A decision comes with the terms that its maker was looking at, and is refused if they've changed.

@@ -7,13 +7,15 @@ import ../share/rounds { Round }
 import ./access
 import ./account
 import ./order { Message, Note }
+import ./order_rules { inside }
 import ./quotes { Quote }
 import ./state { State }
 
 pub data Measuring { body: Measurements, note: Note }
 pub data TryingOn { round: Round, note: Note }
 
-// `newer_figures` are any that replaced the order's own, and `is_held` says if it came back on hold.
+// `newer_figures` are any that replaced the order's own, and `is_held` says if it came back on
+// hold.
 pub data Restoring { newer_figures: Measurements? = none, is_held: Bool = false }
 
 pub type Happening =
@@ -62,7 +64,13 @@ pub fn entry_keys(db: State, order_id: Str) -> List<(Text, Text)> {
 
 // What a fitter last measured her at, at a fitting or a try-on for any of her gowns.
 pub fn latest_figures(db: State, user: User, bride_id: Str) -> Measurements? {
-  her_entry_keys(db, bride_id).filter_map(key => figures_taken(entry(db, user, key).what)).last()
+  claim if succeeds { are_her_latest(db, bride_id, result) }
+
+  for key in reverse her_entry_keys(db, bride_id) {
+    if figures_taken(entry(db, user, key).what) is some(body) { return body }
+  }
+
+  none
 }
 
 pub fn figures_taken(what: Happening) -> Measurements? {
@@ -75,11 +83,86 @@ pub fn figures_taken(what: Happening) -> Measurements? {
 
 // For all of her orders, oldest first.
 pub fn her_entry_keys(db: State, bride_id: Str) -> List<(Text, Text)> {
-  db.order_ids_of(bride_id).flat_map(id => entry_keys(db, id)).sorted_by(key => key.1[..])
+  claim every key in result { is_her_entry(db, bride_id, key) }
+  claim every key: (Text, Text) {
+    if is_her_entry(db, bride_id, key) { result.has(key) }
+  }
+
+  claim result.strictly_sorted(is_earlier)
+
+  var keys = List<(Text, Text)>()
+  ids = db.order_ids_of(bride_id)
+  for done, id in ids {
+    invariant every key: (Text, Text) {
+      keys.has(key) == (ids[..done].has(key.0) and db.history.row(key) is not none)
+    }
+
+    invariant every j in 0..keys.size {
+      every i in 0..j { keys[i] != keys[j] }
+    }
+
+    keys.append(entry_keys(db, id))
+  }
+
+  keys.sorted_by(key => (key.1[..], key.0[..]))
 }
 
 fn entry(db: State, user: User, key: (Text, Text)) -> Entry {
   stored = db.history.get(key) else panic("its key was just found")
   event = access.unlock(user, stored) else panic("it has the same owner as its order")
   Entry { id: key.1, at: event.at, by: account.name_of(db, event.by_id), what: event.what }
+}
+
+// ## What the claims mean
+
+// Whether she has been measured at `figures`, and at no time since. If there are none, it's whether
+// she has never been measured.
+pub spec fn are_her_latest(db: State, bride_id: Str, figures: Measurements?) -> Bool {
+  opaque  // Otherwise it gets in the way of the proofs for the other mutations.
+
+  if figures is none {
+    return every key: (Text, Text) { measured_at(db, bride_id, key) is none }
+  }
+
+  any key: (Text, Text) {
+    identical(measured_at(db, bride_id, key), figures) and every other: (Text, Text) {
+      if is_earlier(key, other) { measured_at(db, bride_id, other) is none }
+    }
+  }
+}
+
+// The prover uses this wherever her latest figures are found twice, from the same entries.
+proof fn only_one_set_is_latest(
+  db: State,
+  other: State,
+  bride_id: Str,
+  a: Measurements?,
+  b: Measurements?,
+) {
+  about are_her_latest(db, bride_id, a), are_her_latest(other, bride_id, b)
+
+  require are_her_latest(db, bride_id, a) and are_her_latest(other, bride_id, b)
+  require every key: (Text, Text) {
+    identical(measured_at(db, bride_id, key), measured_at(other, bride_id, key))
+  }
+
+  claim identical(a, b)
+}
+
+spec fn measured_at(db: State, bride_id: Str, key: (Text, Text)) -> Measurements? {
+  if not is_her_entry(db, bride_id, key) { return none }
+  match inside(try db.history.row(key)).what {
+    :measured(taken) => taken.body
+    :tried_on(tried) => tried.round.body
+    else => none
+  }
+}
+
+// A later entry has a greater id. One visit gives all its entries the same.
+spec fn is_earlier(a: (Text, Text), b: (Text, Text)) -> Bool {
+  a.1 < b.1 or (a.1 == b.1 and a.0 < b.0)
+}
+
+spec fn is_her_entry(db: State, bride_id: Str, key: (Text, Text)) -> Bool {
+  db.orders.row(key.0)?.owner == bride_id and db.history.row(key) is not none
 }

@@ -48,7 +48,8 @@ pub fn is_true(tx: Tx, entry: Private<Event>?, was: Private<Order>?, now: Privat
   if reached == earlier { return false }
 
   // Canceling may also save a hold that the gown was already on.
-  reached == earlier.after(what) or (what is :canceled and reached == earlier.after(:held).after(what))
+  reached == earlier.after(what)
+    or (what is :canceled and reached == earlier.after(:held).after(what))
 }
 
 fn Progress.is_new(self) -> Bool {
@@ -94,7 +95,11 @@ fn Progress.after(self, what: Happening) -> Progress {
     :restored(_) if @stage is not :canceled => self
     :restored(restoring) => Progress {
       ..self,
-      fitting: if restoring.newer_figures is some(body) { Fitting { number: number + 1, body } } else { @fitting },
+      fitting: if restoring.newer_figures is some(body) {
+        Fitting { number: number + 1, body }
+      } else {
+        @fitting
+      },
       is_held: restoring.is_held,
       stage: :uncut,
     }

@@ -14,20 +14,20 @@ pub type Reason = measured | chart_changed | tried_on | ready | restored | resto
 Reason is Json { is_saved = true }
 
 table Reason.subject(self) -> Str {
-  :measured      => "Please confirm your measurements"
-  :chart_changed => "Please confirm your gown again"
-  :tried_on      => "Please approve the work on your gown"
-  :ready         => "Your gown is ready"
-  :restored => "Your order has been restored"
+  :measured            => "Please confirm your measurements"
+  :chart_changed       => "Please confirm your gown again"
+  :tried_on            => "Please approve the work on your gown"
+  :ready               => "Your gown is ready"
+  :restored            => "Your order has been restored"
   :restored_to_confirm => "Your order has been restored, and needs confirming"
 }
 
 table Reason.message(self) -> Str {
-  :measured      => "Your measurements and price are ready. We won't cut your gown until you confirm them."
-  :chart_changed => "We've revised the sizes for your gown. We won't cut it until you confirm it again."
-  :tried_on      => "Your try-on calls for more work. We won't do it, or charge for it, unless you approve."
-  :ready         => "Your gown is finished. Come in and try it on."
-  :restored => "We've restored your order. It carries on from where it left off."
+  :measured            => "Your measurements and price are ready. We won't cut your gown until you confirm them."
+  :chart_changed       => "We've revised the sizes for your gown. We won't cut it until you confirm it again."
+  :tried_on            => "Your try-on calls for more work. We won't do it, or charge for it, unless you approve."
+  :ready               => "Your gown is finished. Come in and try it on."
+  :restored            => "We've restored your order. It carries on from where it left off."
   :restored_to_confirm => "We've restored your order. We won't cut your gown until you confirm its measurements and price."
 }
 

@@ -90,7 +90,11 @@ pub fn Order.restore(edit self, chart: Chart, latest: Measurements?) -> Measurem
   @stage = :uncut
   @restore_count += 1
   newer = if @fitting is some(own) and own.body != latest { latest } else { none }
-  if newer is some(body) { @fitting = Fitting { number: (@fitting?.number else 0) + 1, body } }
+  if newer is some(body) {
+    @fitting = Fitting { number: (@fitting?.number else 0) + 1, body }
+    @is_held = @is_held or @answer is :confirmed(_)
+  }
+
   @save_hold(chart)
   newer
 }

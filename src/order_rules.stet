@@ -41,12 +41,30 @@ pub fn becomes_uncut(was: Private<Order>?, now: Private<Order>?) -> Bool {
 
 pub fn is_her_only_one(db: State, id: Str, now: Private<Order>?) -> Bool {
   stored = now else return true
-  not db.order_ids_of(stored.owner).any(other => {
-    other != id and is_uncut_order_for(db.orders.get(other), inside(stored).style_id)
-  })
+  has_no_other(db, stored.owner, inside(stored).style_id, id)
 }
 
-fn is_uncut_order_for(stored: Private<Order>?, style_id: Str) -> Bool {
+fn has_no_other(db: State, bride_id: Str, style_id: Str, id: Str) -> Bool {
+  claim result == no_other_is_uncut(db, bride_id, style_id, id)
+
+  for other in db.order_ids_of(bride_id) {
+    if other != id and is_uncut_order_for(db.orders.get(other), style_id) { return false }
+  }
+
+  true
+}
+
+pub spec fn no_other_is_uncut(db: State, bride_id: Str, style_id: Str, id: Str) -> Bool {
+  opaque  // Otherwise it gets in the way of the proofs for the other mutations.
+
+  every other: Text {
+    if other != id and db.orders.row(other)?.owner == bride_id {
+      not is_uncut_order_for(db.orders.row(other), style_id)
+    }
+  }
+}
+
+pub fn is_uncut_order_for(stored: Private<Order>?, style_id: Str) -> Bool {
   order = inside(stored else return false)
   order.stage is :uncut and order.style_id == style_id
 }
@@ -60,10 +78,24 @@ pub fn is_restored(was: Private<Order>?, now: Private<Order>?) -> Bool {
 pub fn has_her_latest_figures(before: State, was: Private<Order>?, now: Private<Order>?) -> Bool {
   stored = now else return true
   own = fitting_of(was) else return fitting_of(now) is none
-  latest = history.her_entry_keys(before, stored.owner)
-    .filter_map(key => history.figures_taken(inside(try before.history.get(key)).what))
-    .last()
-  if latest is none or latest == own.body { fitting_of(now) == own } else { fitting_of(now)?.body == latest }
+  latest = latest_figures(before, stored.owner)
+  if latest is none or latest == own.body {
+    fitting_of(now) == own
+  } else {
+    fitting_of(now)?.body == latest
+  }
+}
+
+// The rules have no user to give to `history.latest_figures`.
+fn latest_figures(db: State, bride_id: Str) -> Measurements? {
+  claim history.are_her_latest(db, bride_id, result)
+
+  for key in reverse history.her_entry_keys(db, bride_id) {
+    stored = db.history.get(key) else panic("its key was just found")
+    if history.figures_taken(inside(stored).what) is some(body) { return body }
+  }
+
+  none
 }
 
 // Whether a gown that's canceled or restored is on hold if, and only if, it was before or its
@@ -71,18 +103,23 @@ pub fn has_her_latest_figures(before: State, was: Private<Order>?, now: Private<
 pub fn saves_its_hold(db: State, was: Private<Order>?, now: Private<Order>?) -> Bool {
   order = inside(now else return true)
   if (stage_of(was) is :canceled) == (order.stage is :canceled) { return true }
-  order.is_held == (is_held(was) or (order.answer is :confirmed(_) and not is_up_to_date(db, order)))
+  has_lapsed = order.fitting is not none
+    and order.answer is :confirmed(_)
+    and (order.fitting != fitting_of(was) or not is_up_to_date(db, order))
+  order.is_held == (is_held(was) or has_lapsed)
 }
 
 // Restoring may pass on a fitter's figures, which `has_her_latest_figures` checks.
 pub fn is_measured_by_fitter(tx: Tx, was: Private<Order>?, now: Private<Order>?) -> Bool {
   (old_fitting, fitting) = (fitting_of(was), fitting_of(now))
   fitting == old_fitting
-    or ((roles.can_measure(tx.role) or is_restored(was, now)) and fitting?.number == (old_fitting?.number else 0) + 1)
+    or ((roles.can_measure(tx.role) or is_restored(was, now))
+      and fitting?.number == (old_fitting?.number else 0) + 1)
 }
 
-pub fn keeps_its_fitting(was: Private<Order>?, now: Private<Order>?) -> Bool {
-  fitting_of(now) == fitting_of(was)
+// A restored order may have new figures too, but they're from an earlier fitting.
+pub fn has_a_new_fitting(was: Private<Order>?, now: Private<Order>?) -> Bool {
+  fitting_of(now) != fitting_of(was) and not is_restored(was, now)
 }
 
 // This is what makes an order's latest measurements its bride's latest too.
@@ -134,7 +171,10 @@ pub fn confirms_latest(db: State, was: Private<Order>?, now: Private<Order>?) ->
 }
 
 pub fn is_marked_by_cutter(tx: Tx, was: Private<Order>?, now: Private<Order>?) -> Bool {
-  stage_of(now) == stage_of(was) or stage_of(now) is :canceled or is_restored(was, now) or roles.can_cut(tx.role)
+  stage_of(now) == stage_of(was)
+    or stage_of(now) is :canceled
+    or is_restored(was, now)
+    or roles.can_cut(tx.role)
 }
 
 pub fn is_cut_as_confirmed(db: State, was: Private<Order>?, now: Private<Order>?) -> Bool {

@@ -10,7 +10,6 @@ import ../share/rounds
 import ../share/rounds { Cutting, Round }
 import ../share/style { Listing, Look }
 import ./access
-import ./access { FoundOrder }
 import ./account
 import ./gown
 import ./gown { Gown, Terms }
@@ -18,10 +17,9 @@ import ./history
 import ./history { Restoring }
 import ./notices
 import ./order { Action, Note, Order, Status }
-import ./order_rules { inside }
+import ./order_rules { is_uncut_order_for, no_other_is_uncut }
 import ./quotas
 import ./quotes { Quote }
-import ./row_specs { is_row }
 import ./state { State }
 import ./styles
 
@@ -155,9 +153,8 @@ export mutation place(
   listing = style.design.listing()
   seen.check_unchanged(listing)
   check_wedding(wedding, tx.now)
-  hers = access.orders(db, user)
-  quotas.check_room_for_an_order(hers)
-  if has_on_order(hers, style_id) {
+  quotas.check_room_for_an_order(access.orders(db, user))
+  if has_on_order(db, user, user.id, style_id) {
     fail calls.invalid("You already have this style on order.")
   }
 
@@ -166,6 +163,7 @@ export mutation place(
   id = tx.new_id()
   db.orders.insert(id, Private(user.id, order))
   history.record(edit db, edit tx, id, user.id, :placed)
+  prove no_other_is_uncut(db, user.id, style_id, id)
   id
 }
 
@@ -186,11 +184,6 @@ export mutation move_date(
 
   found.order.wedding = day
   found.save(edit db, edit tx, :moved(day))
-
-  // The proofs of the rules about rounds don't find this by themselves.
-  prove (old db).orders.row(id) is some(was)
-    and db.orders.row(id) is some(now)
-    and is_row(now, was.owner, Order { ..inside(was), wedding: day })
   day
 }
 
@@ -205,20 +198,37 @@ export mutation cancel(user: User, edit db: State, edit tx: Tx, seen: Seen<Terms
 export mutation restore(user: User, edit db: State, edit tx: Tx, seen: Seen<Terms>) {
   var found = gown.find_to(db, user, seen.value.id, :restore)
   seen.check_unchanged(found.terms())
-  if has_on_order(access.orders_of(db, user, found.bride_id), found.order.style_id) {
+  if has_on_order(db, user, found.bride_id, found.order.style_id) {
     fail calls.invalid("She has another uncut order for this style, so this one can't be restored.")
   }
 
   latest = history.latest_figures(db, user, found.bride_id)
   newer_figures = found.order.restore(found.design.chart, latest)
   found.save(edit db, edit tx, :restored(Restoring { newer_figures, is_held: found.order.is_held }))
-  reason: notices.Reason =
-    if found.status() is :to_confirm | :to_reconfirm { :restored_to_confirm } else { :restored }
+  prove no_other_is_uncut(db, found.bride_id, found.order.style_id, found.id)
+  reason: notices.Reason = if found.status() is :to_confirm | :to_reconfirm {
+    :restored_to_confirm
+  } else {
+    :restored
+  }
+
   notices.add(edit tx, found.bride_id, found.id, reason)
 }
 
-fn has_on_order(hers: [FoundOrder], style_id: Str) -> Bool {
-  hers.any(it => it.order.style_id == style_id and it.order.stage is :uncut)
+fn has_on_order(db: State, user: User, bride_id: Str, style_id: Str) -> Bool {
+  claim if user.role > 0 or user.id == bride_id { succeeds }
+  claim if succeeds {
+    result == any id: Text {
+      db.orders.row(id)?.owner == bride_id and is_uncut_order_for(db.orders.row(id), style_id)
+    }
+  }
+
+  for id in db.order_ids_of(bride_id) {
+    order = access.order(db, user, id).order
+    if order.style_id == style_id and order.stage is :uncut { return true }
+  }
+
+  false
 }
 
 // The upper limit catches a mistyped year, which would hide a gown at the end of the queue.

@@ -220,6 +220,30 @@ pub fn confirming_reveals_nothing(
   proof_only(end_alike(bride, caller, db, other, here, there))
 }
 
+pub fn restoring_reveals_nothing(
+  bride: User,
+  caller: User,
+  edit db: State,
+  edit other: State,
+  edit tx: Tx,
+  edit other_tx: Tx,
+  seen: Seen<Terms>,
+) -> ProofOnly<Bool> fails nothing {
+  proved require start_alike(bride, caller, db, other) and identical(tx, other_tx)
+  claim result
+
+  spec is_her_gown = is_hers(bride, db, seen.value.id)
+  proof same_orders(bride, db, other)
+  proof same_latest_figures(bride, caller, db, other)
+  here = outcome(() => orders.restore(caller, edit db, edit tx, seen))
+  there = outcome(() => orders.restore(caller, edit other, edit other_tx, seen))
+  prove if caller.id == bride.id { identical(here, there) }
+  prove if is_her_gown { (here is :refused(_)) == (there is :refused(_)) }
+  prove if is_her_gown { differ_only_in_others(bride, db, other) }
+  prove if not is_her_gown { differ_only_in_others(bride, db, other) }
+  proof_only(end_alike(bride, caller, db, other, here, there))
+}
+
 pub fn measuring_reveals_nothing(
   bride: User,
   caller: User,
@@ -420,5 +444,12 @@ proof fn same_entry_keys(user: User, db: State, other: State, id: Str) {
 
   if is_hers(user, db, id) {
     same_members_sorted(history.entry_keys(db, id), history.entry_keys(other, id), (a, b) => a < b)
+  }
+}
+
+proof fn same_latest_figures(bride: User, caller: User, db: State, other: State) {
+  require differ_only_in_others(bride, db, other)
+  claim if history.latest_figures(db, caller, bride.id) returns here {
+    if history.latest_figures(other, caller, bride.id) returns there { identical(here, there) }
   }
 }

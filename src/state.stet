@@ -176,13 +176,6 @@ pub State is saved_state.Stored {
     kept_listed = tx.keeps_rule("a retired style isn't ordered", listed)
     proved require kept_listed
 
-    only_one = orders.all_changes(before.orders, (id, was, now) => {
-      not order_rules.becomes_uncut(was, now) or order_rules.is_her_only_one(after, id, now)
-    })
-
-    kept_only_one = tx.keeps_rule("a bride has at most one uncut order for a style", only_one)
-    proved require kept_only_one
-
     by_fitter = orders.all_changes(before.orders, (_, was, now) => {
       order_rules.is_measured_by_fitter(tx, was, now)
     })
@@ -194,9 +187,7 @@ pub State is saved_state.Stored {
     proved require kept_by_fitter
 
     one_body = orders.all_changes(before.orders, (_, was, now) => {
-      order_rules.keeps_its_fitting(was, now)
-        or order_rules.is_restored(was, now)
-        or order_rules.leaves_no_older_figures(after, now)
+      not order_rules.has_a_new_fitting(was, now) or order_rules.leaves_no_older_figures(after, now)
     })
 
     kept_one_body =
@@ -353,6 +344,13 @@ pub State is saved_state.Stored {
     kept_only_holds =
       tx.keeps_rule("a new chart queues no gown, and holds none without an entry", only_holds)
     proved require kept_only_holds
+
+    only_one = orders.all_changes(before.orders, (id, was, now) => {
+      not order_rules.becomes_uncut(was, now) or order_rules.is_her_only_one(after, id, now)
+    })
+
+    kept_only_one = tx.keeps_rule("a bride has at most one uncut order for a style", only_one)
+    proved require kept_only_one
 
     history_stays = history.all_old_rows(before.history, _ => false)
     kept_history = tx.keeps_rule("an order's history is never rewritten", history_stays)

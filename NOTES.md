@@ -78,7 +78,7 @@ Who may see and do what:
 - If a size's name is typed again with only stray spaces added or removed, it keeps its saved spelling, and no gown goes on hold.
 - Reordering a chart can change a bride's size, and so put her gown on hold, only if two sizes tie for her in both total alteration and letting out.
 - While a gown is on hold, further edits of its chart send no email and add nothing to its history.
-- A gown that was on hold before holds were saved waits for its bride too. Its history has no entry for that hold, since who made the edit wasn't saved.
+- A gown that was on hold before holds were saved waits for its bride too. Its history has no entry for that hold, since who made the edit wasn't saved. If an earlier release canceled it, nothing records the hold, so it's restored on hold only if it still differs from what she confirmed.
 - A retired style can't be ordered, and brides no longer see it in the collection. Orders for it carry on.
 - Lengths are in centimeters to one decimal place, and prices are in US dollars. A chart gives the body measurements that each size fits, so no ease is added.
 - A measurement is from 40 to 250 cm, which catches most that are typed in inches. A limit on taking in or letting out is from 0 to 30 cm.

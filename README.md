@@ -1,6 +1,6 @@
 # The Workroom
 
-A bridal workroom's order form. The cutter lists gown styles, each with a size chart and limits on taking in and letting out. A bride orders one, and a fitter measures her. The app picks the size that needs the least alteration, or says that a custom pattern is required, and lists the alterations and the price. Once the bride confirms, her gown joins the cutter's queue, in wedding date order. After the cut, a fitter can record try-ons, and each round of work that the bride approves is added to her price and to the cutter's list. NOTES.md has the rules.
+A bridal workroom's order form. The cutter lists gown styles, each with a size chart and limits on taking in and letting out. A bride orders one, and a fitter measures her. The app picks the size that needs the least alteration, or says that a custom pattern is required, and lists the alterations and the price. Once the bride confirms, her gown joins the cutter's queue, in wedding date order. After the cut, a fitter can record try-ons, and each round of work that the bride approves is added to her price and to the cutter's list. Staff can restore a canceled order, which carries on from where it left off. NOTES.md has the rules.
 
 Try-ons have three limits:
 - Only its bride answers a try-on, however long that takes. Her gown can't be marked ready meanwhile.
@@ -34,14 +34,17 @@ For every mutation, including any that's added later:
 - Only a fitter or an admin records a try-on, on a gown that's cut, isn't ready and has no approved round still to be done. Its work starts from what the gown fits after its finished rounds, and is charged at the order's own rate. It waits for her answer just when there's work.
 - Only its bride approves or declines a try-on, once, and its work and charge never change. A round is added to her charges just when she approves it, and is never taken off. Only a cutter or an admin marks it done, and only once she has approved it. No gown is ready while a round waits for her or for the cutter.
 - A gown joins the cutter's queue, for the first time or from hold, only by its bride's confirming it. A chart's edit puts none there.
+- Only staff restore an order, and only one that's canceled. It keeps its wedding date and her last answer. If it had been measured, it has the figures of her latest fitting or try-on, for whichever gown. Canceling and restoring lift no hold, and add one just when what she confirmed is no longer what she'd be offered.
+- No order is placed or restored while its bride has another for that style that's uncut and not canceled.
 - A fitting or a try-on for any of a bride's gowns leaves none of her uncut gowns with other figures. That it leaves alone those that already have the same figures is only tested.
-- Only its bride confirms an order. Only a fitter or an admin changes measurements, and only a cutter or an admin changes a style or marks a gown. Stet's call that changes a role is made in just two places, and in both it takes an admin.
+- Only its bride confirms an order. Only a fitter or an admin changes measurements, apart from a restoring's passing on her latest, and only a cutter or an admin changes a style or marks a gown. Stet's call that changes a role is made in just two places, and in both it takes an admin.
 - Stet's call that enables an account is made in one place, where it takes an admin. So is the one that withdraws an invitation, where it takes an admin unless that's for a bride who isn't disabled. That a disabled person has no other way back in is only tested.
 - No bride changes another's order or name. An order is never deleted, and keeps the silhouette, neckline, shade and prices that were listed when it was placed. One from before orders kept their looks has a look that's saved with its style, and that never changes either. A style is never removed, and a retired one isn't ordered.
-- Each order, fitting, confirmation, question, hold by a chart's edit, new date, cut, try-on, answer to one, finished round, finished gown and cancellation adds one entry to the order's history, which says what was done, by whom and when. No entry is added for something that didn't happen, and none is rewritten. That a fitting's entry has the fitter's note, and the order in which entries are shown, are only tested.
+- Each order, fitting, confirmation, question, hold by a chart's edit, new date, cut, try-on, answer to one, finished round, finished gown, cancellation and restoring adds one entry to the order's history, which says what was done, by whom and when. No entry is added for something that didn't happen, and none is rewritten. That a fitting's entry has the fitter's note, and the order in which entries are shown, are only tested.
 
 For today's queries and mutations, whatever is saved:
 - Measuring, confirming, questioning, recording, approving or declining a try-on, marking cut, done or ready, and canceling each go through just when that person may do it, the order is at the right step, and their screen is up to date. The one exception is that a bride can't take back her question once the order's history has 100 entries. A bride confirms just the figures that she was shown, and a gown is marked cut to just those that the cutter was shown, which are within its limits with no widening. A try-on is saved with the figures, hem and note that were sent. She answers just the try-on that she was shown, and the cutter marks just the round that she was shown. A fitting or a try-on changes no other gown that's cut. An order is placed with the look and the prices that its bride was shown, and its own screen and every list are sent that look. They're sent its total too, which is its price plus each approved round.
+- Restoring goes through just when it's by staff, the order is canceled, their screen is up to date, and she has no other uncut order for its style. It changes nothing on the order but its being canceled, its figures and its hold, and no earlier screen is then up to date. It's back in the queue just when she had confirmed it, it wasn't on hold, and her figures, size and price are still those that she confirmed.
 - The cutter's queue has every confirmed, uncut gown once, and no other, with its bride's name and address, its style and the figures that she confirmed. The soonest wedding is first, and gowns for the same day are in the order that they were placed. The lists of gowns on hold, being sewn, to alter, to measure, to confirm, to try on and with a try-on to answer have just their own orders too, in that same order. Each opens for the roles that work from it, and no others.
 - Whatever other brides' orders and histories hold, and however many there are, a bride gets the same reply or refusal from every query that's open to her, and from every mutation that can look inside an order. None of those mutations, whoever calls it, lets another bride's order affect a row that she can read.
 
@@ -53,9 +56,9 @@ Where the proofs stop:
 
 ## What's only tested
 
-Everything on the page, including the figures that it shows, the order of a queue's rows there, what it says has changed on a gown that's on hold, how much too tight or loose it says a point will stay, that the try-on's form shows the work that's then saved, and that the style editor, the fitter's forms, a bride's address there and in the fitters' lists, the cutter's list of rounds and an order's rounds can be read from 390 to 1920 pixels wide. Also: that a valid order, new date or style is accepted, that an order has its bride's own address, the limits on wedding dates, that a bride can't order a style twice at once, that there's an end to what she can save by herself, that a stray space doesn't rename a size, who is emailed and that no email has measurements, accounts, people acting at once, lost replies, restarts, and reading what earlier releases saved, including which limits their cut gowns get.
+Everything on the page, including the figures that it shows, the order of a queue's rows there, what it says has changed on a gown that's on hold, how much too tight or loose it says a point will stay, that the try-on's form shows the work that's then saved, and that the style editor, the fitter's forms, a bride's address there and in the fitters' lists, the cutter's list of rounds and an order's rounds can be read from 390 to 1920 pixels wide. Also: that a valid order, new date or style is accepted, that an order has its bride's own address, the limits on wedding dates, that there's an end to what she can save by herself, that a stray space doesn't rename a size, who is emailed and that no email has measurements, accounts, people acting at once, lost replies, restarts, and reading what earlier releases saved, including which limits their cut gowns get.
 
-src/privacy.tests compares every route's replies in two worlds that differ in one bride's secret, at several steps of her order. src/model.tests compares the server's lists, rounds, totals, histories and mail with a plain model, over drawn steps. test/busy_year.py takes 500 gowns through the built server. test/upgrade.py starts it on data from before looks and holds were saved, and test/upgrade_limits.py on a gown that was cut before limits were. The staff's lists read every order. With 33,000 saved, the server took 0.04 s for the queue and 0.2 s for the order book, measured by hand. With 18,000 saved, an edit that held 300 gowns took 0.04 s. On a gown with 1,000 rounds, recording, approving and finishing another took 0.01 s.
+src/privacy.tests compares every route's replies in two worlds that differ in one bride's secret, at several steps of her order. src/model.tests compares the server's lists, rounds, totals, histories and mail with a plain model, over drawn steps. test/busy_year.py takes 500 gowns through the built server. test/upgrade.py starts it on data from before looks and holds were saved, test/upgrade_limits.py on a gown that was cut before limits were, and test/upgrade_restoring.py on orders that were canceled before they could be restored. The staff's lists read every order. With 33,000 saved, the server took 0.04 s for the queue and 0.2 s for the order book, measured by hand. With 18,000 saved, an edit that held 300 gowns took 0.04 s. On a gown with 1,000 rounds, recording, approving and finishing another took 0.01 s. Restoring reads all of its bride's histories, and took 0.24 s when they had 100,000 entries.
 
 ## Finding your way
 

@@ -25,3 +25,34 @@ I saw each of these, and the worst is first. The first two and the last matter o
 
 - A bride whose name is 100 W's pushes every other column of the order book off a screen that's 1,280 pixels wide. The cutter's queue wraps it.
 - A zero-width space (U+200B) after a size's name counts as renaming it, and holds its confirmed gowns. An ordinary or no-break space doesn't.
+
+## 2027-01-09, at fb50143
+
+**No bug found.** This looks where the review above didn't, and its five questions still stand. Aria is the same.
+
+### What I tried
+
+- **A shared tablet,** in Chromium on the built server: Back and a second tab after signing out; a session that ends under a half-typed form or an open dialog, and a bride who then signs in; a fitter who is demoted as she reads.
+- **Work in progress:** jumping through the browser's history between two brides' forms, and two styles' editors; a question or a cut while a fitter types; two new styles in two tabs; charts of 0, 40 and 41 rows; ten tabs open; a queue left open while the server was down for 95 s.
+- **The order book's** sorting, search and style filter, and typing prices in German, French, Arabic and Thai browsers.
+- **Mail:** addresses with accents or an apostrophe, and a relay that refuses or hangs on one bride, which didn't delay another's mail.
+- **Restarts:** an ADMIN_EMAIL that's disabled, demoted or a bride's; two servers on one folder; a folder that's missing or behind a link; a log that's emptied, removed or has a bit flipped, each of which is refused. With its log cut in half after a kill, it starts with what's left, and logs that.
+- **Restoring at the limits** of 50 canceled orders and 100 entries.
+
+I couldn't try backups, since `stet deploy docker` needs a tool that this copy of Stet lacks.
+
+### For the owner to decide
+
+I saw each of these, and the worst is first. None breaks a rule in NOTES.md.
+
+1. **A cut gown can be altered, for a charge, to figures that she has since replaced.** Ann's Aria was cut to 89/67/96 and tried on at 84/63/92. Before she answered, she was measured for Wren at 89/67/96, and confirmed that. Aria still asked her to approve taking in 13 cm for $162.50, and neither her screen nor the cutter's list gave a warning. She approved, it was done, and letting it back out was offered at another $162.50. Even after the fitting for Wren, Aria's try-on form said "Last time it was 84.0 cm." NOTES.md says that nothing recorded for another gown changes a cut one. Should a waiting round say that there are newer figures?
+2. **A gown that can't be made to fit is listed like one that fits.** Eve's size 10 was cut to 94/74/102, which is its limit, and tried on at 100/86/108. That calls for no work, so she wasn't emailed or asked anything. The cutter's list said "waiting for the cutter to finish", and Mark as ready's question gave no warning. Her next email was "Your gown is ready". Her order does say that the waist stays 12 cm too tight, if she opens it. Should she be emailed, and the cutter's list show it?
+3. **An admin's invitations outlast their being disabled.** Mo, an admin, invited a second address as an admin, and was then disabled. The link still worked, and gave a working admin's account. So someone who is leaving can keep a way back in. Should disabling an admin end their open invitations, or point them out?
+4. **A bride isn't told when staff cancel her order or move her date.** A fitter moved Ann's confirmed gown to a year later, and then canceled it, and Ann got no email for either. So unless she looks, she can't know to ask for a mistake to be restored. If an order is restored and canceled again, her last email says that it's restored. Should she be emailed?
+5. **Staff aren't told when her email is refused.** A fitting put Ann's gown on hold, and the relay answered "550 mailbox full". The mail was given up after one try, and only the server's log said so. Her order said just that it waits for her. Should it be tried again, or shown to staff?
+
+### Too small to call bugs
+
+- A long link in a request for a check doesn't wrap on the measuring form, which then scrolls sideways at 390 and 820 pixels. The fields stay in view, and the order's own screen wraps it.
+- The order book's search finds "1,800" but not "$1,800.00", which is how it shows that price. It doesn't show or search addresses, which is how two brides with one name are told apart.
+- "Cut, and being sewn" shows a gown's figures and alterations from the cut, even after a finished round has changed them.

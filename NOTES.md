@@ -2,7 +2,7 @@
 
 ## Open questions about the spec
 
-1. **Should a restored order ever need confirming again?** The ticket says that she needn't confirm again what she has already confirmed. But she may have been measured for another gown while it was canceled, or its chart may have changed, and a gown is only cut to her latest measurements and the present chart. So if her figures, size, alterations or price are no longer what she confirmed, it comes back on hold. She still needn't come in.
+None.
 
 ## Rules that must always hold
 

@@ -1,8 +1,9 @@
 // Takes drawn steps on the whole server and on a plain model of NOTES.md, and compares the two.
 // This covers what the proofs leave out: the routes, restarts, the history's order and the mail.
 import calls { Edit }
+import test_tabs { css }
 import server/scenarios { checkpoint, kill, start, TestClient }
-import ../share/chart { Measurements, Point }
+import ../share/chart { Cm, Measurements, Point }
 import ../share/rounds { Hem }
 import ../share/style { Look }
 import ./cutting
@@ -37,10 +38,11 @@ table Wedding | date: Str {
 // Both figures are a size 8, but the fuller one needs a custom pattern while the limits are tight.
 type Figure = exact | fuller
 
-// What a try-on finds. The last two are beyond a limit at every point.
+// What a try-on finds. The last two are beyond a limit at every point, and `wide_hips` at one.
 table Shape | figures: Measurements | hem: Hem {
   exact     | body(90, 70, 98)      | 0
   hemmed    | body(91, 68, 98)      | 2.5
+  wide_hips | body(91, 68, 101.1)   | 0
   larger    | body(99, 79, 109)     | 0
   smaller   | body(80, 60, 90)      | 0
 }
@@ -74,14 +76,16 @@ type Steps = List<Step> where it.size <= 14
 data Agreement { fitting_number: Int, is_custom: Bool }
 
 // Lengths are in millimeters, at the bust, waist and hips. `work` is what the latest try-on lets
-// out.
+// out, and `her` is what it found. A custom pattern has no `size`.
 data Sewing {
+  size: List<Int>?,
   least: List<Int>,
   most: List<Int>,
   fits: List<Int>,
   cents: Int,
   work: List<Int> = [0, 0, 0],
   hem: Int = 0,
+  her: List<Int>? = none,
   place: Place = :to_try_on,
 }
 
@@ -92,6 +96,7 @@ fn Sewing.new(figure: Figure, is_tight: Bool) -> Sewing {
   is_custom = is_tight and figure is :fuller
   from = if is_custom { copy fits } else { millimeters(body(90, 70, 98)) }
   Sewing {
+    size: if is_custom { none } else { from },
     least: [from[0] - 40, from[1] - 50, from[2] - 60],
     most: [from[0] + if is_tight { 5 } else { 15 }, from[1] + 20, from[2] + 30],
     fits,
@@ -110,8 +115,32 @@ fn Sewing.try_on(edit self, shape: Shape) {
     @work[i] = reached - @fits[i]
   }
 
-  @hem = shape.hem.units
+  (@hem, @her) = (shape.hem.units, some(millimeters(shape.figures)))
   @place = if @charge() == 0 { :to_finish } else { :to_approve }
+}
+
+// How much too tight each point is once any round that's waiting has been done.
+fn Sewing.tightness(self) -> List<Int> {
+  her = @her else return [0, 0, 0]
+  is_waiting = @place is :to_approve | :to_alter
+  List.filled_by(3, i => her[i] - @fits[i] - if is_waiting { @work[i] } else { 0 })
+}
+
+// What "Cut, and being sewn" says of each point.
+fn Sewing.cells(self) -> List<Text> {
+  List.filled_by(3, i => {
+    var words: Text = "{Cm.units(@fits[i])} cm"
+    if @size is some(size) {
+      if @fits[i] == size[i] { words += " No change" }
+      if @fits[i] > size[i] { words += " Let out {Cm.units(@fits[i] - size[i])} cm" }
+      if @fits[i] < size[i] { words += " Take in {Cm.units(size[i] - @fits[i])} cm" }
+    }
+
+    tight = @tightness()[i]
+    if tight > 0 { words += " Stays {Cm.units(tight)} cm too tight" }
+    if tight < 0 { words += " Stays {Cm.units(-tight)} cm too loose" }
+    words
+  })
 }
 
 data ModelGown {
@@ -192,7 +221,9 @@ fn ModelGown.apply(edit self, act: Act, is_tight: Bool) {
     :try_on(shape) => if edit @sewing is some(sewing) {
       sewing.try_on(shape)
       @history.push("tried on")
-      if sewing.place is :to_approve { @mail.push("Your try-on") }
+      if sewing.place is :to_approve or sewing.tightness() != [0, 0, 0] {
+        @mail.push("Your try-on")
+      }
     }
     :approve => if edit @sewing is some(sewing) {
       (sewing.cents, sewing.place) = (sewing.cents + sewing.charge(), :to_alter)
@@ -424,4 +455,51 @@ test "it agrees on orders that are restored at each step, under each chart" with
     :act(:cy, :measure(:exact)), :cancel_and_restore(:cy), :act(:cy, :confirm),
     :act(:bo, :cut), :cancel_and_restore(:bo), :act(:bo, :ready), :act(:bo, :restore),
   ]))
+}
+
+type Reply = unanswered | declined | approved | sewn
+
+table Reply.acts(self) -> List<Act> {
+  :unanswered => []
+  :declined   => [:decline]
+  :approved   => [:approve]
+  :sewn       => [:approve, :done]
+}
+
+type TryOns = List<(Shape, Reply)> where it.size <= 4
+
+test "the cutter's screens agree with it on how a gown fits" (is_tight: Bool, try_ons: TryOns)
+    with scenarios, test_tabs {
+  set_time_limit(3m)
+  play(() => {
+    room = open_workroom()
+    if is_tight {
+      room.edit_style(design => { design.chart.allowances.bust.let_out = 0.5 })
+    }
+
+    placed = room.confirmed_bride("Zoe")
+    var gown = ModelGown {
+      bride: :zoe,
+      agreed: Agreement { fitting_number: 1, is_custom: is_tight },
+    }
+
+    tab = room.cutter.open_tab("/cutting")
+    for act in [Act.cut]
+        + try_ons.flat_map(((shape, reply)) => [Act.try_on(shape)] + reply.acts()) {
+      act_on_both(room, placed, edit gown, act, is_tight)
+      tab.reload()
+      expect tab.texts(css("#sewing .work")) == gown.sewing?.cells()
+    }
+
+    if not gown.allows(:ready, is_tight) { return }
+    tab.click("Zoe")
+    tab.click("Mark as ready")
+    sewing = gown.sewing else panic("it has been cut")
+    for i, point in Point.all {
+      (tight, asked) = (sewing.tightness()[i], tab.texts(css("dialog p")).join(" "))
+      expect asked.contains("{point.name} {Cm.units(sewing.fits[i])} cm")
+      expect asked.contains("{point.label}: stays {Cm.units(tight)} cm too tight") == (tight > 0)
+      expect asked.contains("{point.label}: stays {Cm.units(-tight)} cm too loose") == (tight < 0)
+    }
+  })
 }

@@ -59,13 +59,14 @@ Who may see and do what:
 - Once a bride has confirmed or questioned, no decision from an earlier screen is saved, even if the gown has come back to how that showed it.
 - The fitters' lists, the measuring form and the try-on's form show the bride's email address with her name, in full, from 390 pixels wide up.
 - The cutter's lists show each gown's silhouette, neckline and shade.
-- A bride is emailed a link when she's been measured, when a chart's change puts her gown on hold, when a try-on calls for work, when it's ready, and when her order is restored. That's one email, which says if she has to confirm. No email has her measurements.
+- A bride is emailed a link when she's been measured, when a chart's change puts her gown on hold, when a try-on calls for work or finds her beyond a limit, when it's ready, and when her order is restored. That's one email, which says if she has to confirm. No email has her measurements.
 - A fitter's note is shown to the bride. Measuring again for a gown always needs a new confirmation of it, even if the figures are the same.
 - A fitting or a try-on also replaces the figures on her other uncut gowns, if theirs differ. Each gets an entry in its history and an email, but not the fitter's note. One that hasn't been measured still waits for a fitter.
 - An order on hold shows its bride and staff what she confirmed before, and what she's offered now. If both name a size, it lists each point whose alteration differs, as it was and as it is. If nothing differs, because she was measured again or the chart was put back, it says so, and still asks her to confirm.
 - A try-on has her three figures, 0 to 30 cm to take off the hem, and an optional note that she sees. One can be recorded from the cut until the gown is ready, except while an approved round waits for the cutter.
 - A new try-on replaces one that she hasn't answered. One that calls for no work needs no answer. Work needs her answer even if her rate is $0.
 - If she's beyond a limit, she and the staff are told how many centimeters too tight or too loose that point will stay.
+- "Cut, and being sewn" and the question before marking a gown ready each give what it fits now, how that differs from its size, and how much too tight or too loose each point will stay for its latest try-on, once any waiting round is done. Declined work counts as not done. A gown that won't fit can still be marked ready.
 - A cut gown waits for a fitter until its first try-on, for its bride while one needs her answer, and otherwise for the cutter, to do an approved round or to finish it. Declining doesn't put it back on the fitters' list. Her order and the staff's lists say which.
 - Fitters have lists of the cut gowns with no try-on yet, and of the brides who have yet to answer one. The cutter has a list of approved rounds, with the work at each point and the hem. The soonest wedding is first in each.
 - An order shows its latest try-on. If she declined it, its work is shown only in the history.

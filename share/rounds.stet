@@ -35,6 +35,8 @@ pub fn Round.length(self) -> Cm {
 
 pub fn Round.has_work(self) -> Bool { @length() > 0 }
 
+pub fn Round.is_beyond_a_limit(self) -> Bool { @after != @body }
+
 // `fits` is what the gown fits now, and `rate` is for each centimeter.
 pub fn plan(cutting: Cutting, fits: Measurements, figures: Figures, rate: Amount) -> Round {
   claim cutting.allows(result.after)
@@ -82,6 +84,7 @@ pub proof fn planning_a_round(
     if cutting.allows(other) { is_as_near(round.after, other, figures.body) }
   }
 
+  claim round.is_beyond_a_limit() == not cutting.allows(figures.body)
   claim round.charge.units == rate.units * (distance(fits, round.after) + figures.hem.units) / 10
 
   // A round is never a discount, and she doesn't pay for a gown that fits her already.

@@ -23,7 +23,8 @@ import ./quotes { Quote }
 import ./state { State }
 import ./styles
 
-// `total` is the price in its terms, plus each round that its bride has approved.
+// `total` is the price in its terms, plus each round that its bride has approved. Once a gown is
+// cut, `fits` is what it fits now.
 pub data Summary {
   key id: Text,
   bride: Text,
@@ -33,6 +34,7 @@ pub data Summary {
   wedding: time.Date,
   terms: Terms,
   total: Money?,
+  fits: Measurements?,
 }
 
 fn summary(db: State, of: Gown) -> Summary {
@@ -47,6 +49,7 @@ fn summary(db: State, of: Gown) -> Summary {
     wedding: of.order.wedding,
     terms,
     total,
+    fits: of.order.fits(),
   }
 }
 
@@ -86,7 +89,7 @@ export query list(user: User, db: State) -> List<Summary> {
 }
 
 // `chart` is left out once a gown is cut, since it may no longer be the one that was used. From
-// then on it has `cutting`, and `fits` is what it fits now.
+// then on it has `cutting`.
 pub data Details {
   summary: Summary,
   style_id: Text,
@@ -96,7 +99,6 @@ pub data Details {
   question: Text?,
   confirmed: Quote?,
   cutting: Cutting?,
-  fits: Measurements?,
   rounds: List<Round>,
   is_mine: Bool,
   actions: List<Action>,
@@ -116,7 +118,6 @@ export query one(user: User, db: State, id: Text) -> Details {
     question: found.order.open_question(),
     confirmed: found.order.confirmed_quote(),
     cutting: found.cutting(),
-    fits: found.order.fits(),
     rounds: found.order.rounds,
     is_mine: found.bride_id == user.id,
     actions: found.actions_for(user),
@@ -290,6 +291,7 @@ spec fn is_as_saved(db: State, shown: Summary) -> Bool {
     and shown.terms.id == shown.id
     and gown.is_current(db, shown.terms)
     and is_total(shown.total, shown.terms.quote, found.order.rounds)
+    and shown.fits == found.order.fits()
 }
 
 spec fn is_total(shown: Money?, quote: Quote?, approved: [Round]) -> Bool {

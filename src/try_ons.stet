@@ -6,6 +6,7 @@ import ../share/rounds { Figures }
 import ./gown
 import ./gown { Terms }
 import ./notices
+import ./notices { Reason }
 import ./order { Note, TryOn }
 import ./state { State }
 import ./visits { Visit }
@@ -44,10 +45,20 @@ export mutation record(
   }
 
   changed = visit.save(user, edit db)
-  if round.has_work() { notices.add(edit tx, found.bride_id, found.id, :tried_on) }
+  if reason_to_mail(round.has_work(), round.is_beyond_a_limit()) is some(reason) {
+    notices.add(edit tx, found.bride_id, found.id, reason)
+  }
+
   for id in changed {
     if id != found.id { notices.add(edit tx, found.bride_id, id, :measured) }
   }
+}
+
+table reason_to_mail(has_work: Bool, is_beyond_a_limit: Bool) -> Reason? {
+  true  | false => :tried_on
+  true  | true  => :tried_on_beyond_limits
+  false | true  => :beyond_limits
+  false | false => none
 }
 
 export mutation approve(user: User, edit db: State, edit tx: Tx, seen: Seen<Terms>) {

@@ -190,7 +190,7 @@ test "each round starts from the last, and stops at the size's limits" with scen
     since = checkpoint()
     room.try_on(id, body(91.5, 62, 96.5))
     expect work(ann, id) == "0.0 0.0 0.0 hem 0.0 | 1.5 -1.0 0.0 | 0.00"
-    expect mail_to("Ann", since).is_empty()
+    expect mail_to("Ann", since) is [text] and text.contains("There's nothing to approve or pay.")
     expect ann.send(Server.try_ons.approve(seen(ann, id))) fails e
       and e.message.contains("No try-on")
     mark_ready(room, id)

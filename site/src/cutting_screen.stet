@@ -39,7 +39,10 @@ view CuttingScreen() at "/cutting" in Shell {
   }
   if not @bench.sewing.is_empty() {
     <section>
-      <h2>"Cut, and being sewn"</h2>
+      <hgroup>
+        <h2>"Cut, and being sewn"</h2>
+        <p>"What each gown fits now, and how that differs from its size."</p>
+      </hgroup>
       <CuttingList orders={@bench.sewing} label="Being sewn" shows_status id="sewing"/>
     </section>
   }

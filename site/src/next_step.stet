@@ -11,6 +11,7 @@ import ../../src/order { Status }
 import ../../src/orders { Details }
 import ../../src/quotes { Quote }
 import ../../src/try_ons
+import ./cut_fit
 import ./wording
 
 pub view NextStep(order: Details) {
@@ -47,7 +48,7 @@ pub view NextStep(order: Details) {
   action mark_ready() {
     skip if running
 
-    if await dialog.confirm("Is {order.summary.bride}'s gown finished?", accept: "It's ready") {
+    if await dialog.confirm("Is {order.summary.bride}'s gown finished?", detail: cut_fit.summary(order.summary), accept: "It's ready") {
       await Server.cutting.mark_ready(@decision.seen)
     }
   }
@@ -142,13 +143,9 @@ pub view NextStep(order: Details) {
 
 // The round that's waiting for her answer or for the cutter, and what it won't put right.
 view WaitingRound(round: Round) {
-  live misfits = Point.all.filter_map(
-    point => "{point.label}: {(try wording.misfit(round.tightness(point))).lower_ascii()}"
-  )
-
   <div class="terms">
     <p><strong>{wording.round(round)}</strong></p>
-    if not @misfits.is_empty() { <p>{@misfits.join(" · ")}</p> }
+    if wording.misfits(point => round.tightness(point)) is some(words) { <p>{words}</p> }
   </div>
 }
 

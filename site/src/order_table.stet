@@ -2,13 +2,13 @@
 import fields
 import time
 import extra/data_table { DataTable, FilterOption }
-import ../../share/chart { Point }
+import ../../share/chart { Cm, Point }
 import ../../share/pricing { Money }
 import ../../share/rounds { Round }
 import ../../share/sizing
 import ../../src/order { Status }
 import ../../src/orders { Summary }
-import ../../src/quotes { Quote }
+import ./cut_fit
 import ./order_parts { status_label, StatusBadge, Wedding }
 import ./tables { in_one_page }
 import ./wording
@@ -122,8 +122,8 @@ pub view CuttingList(
     <data_table.Table table={@table} label={label} empty={empty}>
       view cell(row, field) {
         if Point.from_name(field) is some(point) {
-          quote = orders.first_where(order => order.id == row.id)?.terms.quote else return
-          <Work quote={quote} point={point}/>
+          order = orders.first_where(it => it.id == row.id) else return
+          <Work order={order} point={point}/>
         } else if field == "style" {
           <StyleAndLook row={row}/>
         } else {
@@ -176,15 +176,18 @@ view StyleAndLook(row: Row) {
   </div>
 }
 
-view Work(quote: Quote, point: Point) {
+// What a gown is to be cut to, or once it's cut, what it fits now.
+view Work(order: Summary, point: Point) {
+  quote = order.terms.quote else return
+  fits = order.fits else quote.fitting.body
+
   <span class="work">
-    {wording.cm(quote.fitting.body.at(point))}
+    {wording.cm(fits.at(point))}
     if quote.fit is :standard(size) {
       " "
-      <small class="muted">
-        {wording.alteration(sizing.alteration(size, quote.fitting.body, point))}
-      </small>
+      <small class="muted">{wording.alteration(sizing.alteration(size, fits, point))}</small>
     }
+    <Misfit tightness={cut_fit.tightness(order.terms.try_on, point)}/>
   </span>
 }
 
@@ -193,11 +196,13 @@ view RoundWork(round: Round, point: Point?) {
   <span class="work">
     if point is some(at) {
       {wording.alteration(round.alteration(at))}
-      if wording.misfit(round.tightness(at)) is some(words) {
-        " " <small class="warning">{words}</small>
-      }
+      <Misfit tightness={round.tightness(at)}/>
     } else {
       {wording.hem(round.hem)}
     }
   </span>
+}
+
+view Misfit(tightness: Cm) {
+  if wording.misfit(tightness) is some(words) { " " <small class="warning">{words}</small> }
 }

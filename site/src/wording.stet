@@ -46,6 +46,13 @@ pub fn misfit(tightness: Cm) -> Text? {
   if tightness > 0 { "Stays {cm(tightness)} too tight" } else { "Stays {cm(-tightness)} too loose" }
 }
 
+// Each point that stays too tight or too loose, or none if they all fit.
+pub fn misfits(tightness: fn(Point) -> Cm) -> Text? {
+  parts =
+    Point.all.filter_map(point => "{point.label}: {(try misfit(tightness(point))).lower_ascii()}")
+  if parts.is_empty() { none } else { parts.join(" · ") }
+}
+
 // What's done at each point that changes, and to the hem.
 pub fn work(of: Round) -> Text {
   var parts = Point.all

@@ -1,5 +1,6 @@
 """Starts and calls the built server, for the scripts beside this file."""
-import http.cookiejar, json, os, subprocess, time, urllib.error, urllib.request
+import contextlib, http.cookiejar, json, os, pathlib, shutil, subprocess, tarfile, time
+import urllib.error, urllib.request
 
 URL = os.environ["URL"]
 SETTINGS = {"ADMIN_EMAIL": "admin@example.com", "ADMIN_PASSWORD": "a-long-password", "SMTP": "log"}
@@ -34,3 +35,22 @@ def new_person():
         return json.loads(browser.open(request).read() or "null")
 
     return call
+
+
+def unpack(name):
+    shutil.rmtree("data", ignore_errors=True)
+    with tarfile.open(pathlib.Path(__file__).with_name(name)) as archive:
+        archive.extractall("data")
+
+
+@contextlib.contextmanager
+def serving_an_admin():
+    server = start()
+    try:
+        wait_until_serving()
+        admin = new_person()
+        admin("account/sign_in", email=SETTINGS["ADMIN_EMAIL"], password=SETTINGS["ADMIN_PASSWORD"])
+        yield admin
+    finally:
+        server.kill()
+        server.wait()

@@ -4,27 +4,8 @@
 That release wrote canceled_data.tar.gz, with its refusal of a past date turned off. Ann and Bo each
 measured 89, 67 and 96, confirmed Aria in size 8 for 2026-12-05, and canceled. Bo then ordered Wren,
 and measured 92, 72 and 100. upgrade.py says what's in old_data.tar.gz."""
-import contextlib, copy, datetime, pathlib, shutil, tarfile
-from serving import SETTINGS, new_person, start, wait_for, wait_until_serving
-
-
-def unpack(name):
-    shutil.rmtree("data", ignore_errors=True)
-    with tarfile.open(pathlib.Path(__file__).with_name(name)) as archive:
-        archive.extractall("data")
-
-
-@contextlib.contextmanager
-def serving_an_admin():
-    server = start()
-    try:
-        wait_until_serving()
-        admin = new_person()
-        admin("account/sign_in", email=SETTINGS["ADMIN_EMAIL"], password=SETTINGS["ADMIN_PASSWORD"])
-        yield admin
-    finally:
-        server.kill()
-        server.wait()
+import copy, datetime
+from serving import new_person, serving_an_admin, unpack, wait_for
 
 
 def aria_of(admin, bride):

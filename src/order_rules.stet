@@ -183,6 +183,15 @@ pub fn is_cut_as_confirmed(db: State, was: Private<Order>?, now: Private<Order>?
   order.answer == answer_of(was) and not is_held(was) and is_up_to_date(db, order)
 }
 
+// An earlier release could leave an order with older figures than its bride's latest, so this asks
+// her histories. `before` is the State that `was` is from.
+pub fn is_cut_to_her_latest(before: State, was: Private<Order>?, now: Private<Order>?) -> Bool {
+  stored = now else return true
+  if stage_of(was) is not :uncut or stage_of(now) is :uncut | :canceled { return true }
+  latest = latest_figures(before, stored.owner)
+  latest is none or latest == fitting_of(now)?.body
+}
+
 pub fn stays_settled(was: Private<Order>?, now: Private<Order>?) -> Bool {
   (old_stage, stage) = (stage_of(was), stage_of(now))
   if old_stage is :uncut { return true }

@@ -231,6 +231,14 @@ pub State is saved_state.Stored {
       tx.keeps_rule("a gown is cut only to the latest measurements, as confirmed", as_confirmed)
     proved require kept_as_confirmed
 
+    to_her_latest = orders.all_changes(before.orders, (_, was, now) => {
+      order_rules.is_cut_to_her_latest(before, was, now)
+    })
+
+    kept_to_her_latest =
+      tx.keeps_rule("a gown isn't cut to figures that its bride has replaced", to_her_latest)
+    proved require kept_to_her_latest
+
     settled =
       orders.all_changes(before.orders, (_, was, now) => order_rules.stays_settled(was, now))
     kept_settled =

@@ -260,6 +260,28 @@ test "a gown is cut only to the latest measurements, as confirmed" {
   expect broken_rule(redrafted, "cy", :cutter, db => db.orders.put("1", cut)) == rule
 }
 
+// Ann was measured at a bust of 90 for order 1, which is `order`. `owner` was measured at 91 for
+// another gown, and order 1 didn't follow. That was later if `entry_id` sorts after "ab".
+fn with_two_fittings(order: Order, owner: Str = "ann", entry_id: Str = "c") -> State {
+  var db = with_order(order)
+  db.history.put(("1", "ab"), Private("ann", by("fay", measuring())))
+  db.orders.put("2", Private(owner, as_canceled(measured(1, bust: 91))))
+  db.history.put(("2", entry_id), Private(owner, by("fay", measuring(bust: 91))))
+  db
+}
+
+test "a gown isn't cut to figures that its bride has replaced" {
+  (owner, entry_id) = (each("ann", "bo"), each("a", "c"))
+  before = with_two_fittings(confirmed(), owner: owner, entry_id: entry_id)
+  expect broken_rule(before, "cy", :cutter, db => {
+    save(edit db, "1", "ann", as_cut(confirmed()), by("cy", :cut))
+  })
+    == unless(
+      owner == "bo" or entry_id == "a",
+      "a gown isn't cut to figures that its bride has replaced",
+    )
+}
+
 const settled_rule = "a gown that's cut, or canceled and not restored, stays as it was"
 
 test "a gown that's cut, or canceled and not restored, stays as it was" {

@@ -20,7 +20,7 @@ Who may see and do what:
 - A suggested size never needs more taking in or letting out, at the bust, waist or hips, than the style allows.
 - Of the sizes that can be altered to fit, the suggested one needs the least alteration in total. A custom pattern is required only when there's no such size.
 - If sizes tie, the one that's let out least is suggested, since taking in is safer work. After that, it's the one that's listed first.
-- A gown is marked cut only against its latest measurements, size and price, and only while its bride's confirmation of them stands.
+- A gown is marked cut only against its bride's latest measurements, with their size and price, and only while her confirmation of them stands. That's so whichever release saved it.
 - If a bride is measured again after she has confirmed, her gown is on hold until she confirms the newest set. That's so whichever of her gowns she came in for, and for a try-on too, whatever she answers to it.
 - Every uncut gown follows its style's present chart and limits. An edit puts a confirmed gown on hold if, and only if, it changes her size, alterations or price.
 - A gown on hold returns to the cutter's queue only by its bride's confirming it, whatever the chart does afterward, and even if it's canceled and restored.
@@ -42,7 +42,7 @@ Who may see and do what:
 - A restored order that had been measured has its bride's latest figures, whichever gown's fitting or try-on they're from. If she had confirmed it, it's back in the queue, unless it was on hold, or her figures, size, alterations or price are no longer what she confirmed. Then it's on hold.
 - A bride never has two orders for one style that are both uncut and not canceled.
 - An order is never deleted, and its history is never rewritten.
-- Each order, fitting, answer, hold by a chart's edit, new date, cut, try-on, finished round, finished gown, cancellation and restoring is written in the order's history, once, with who did it and when.
+- Each order, fitting, answer, hold by a chart's edit, catching up with her latest figures, new date, cut, try-on, finished round, finished gown, cancellation and restoring is written in the order's history, once, with who did it and when.
 
 ## Other rules that a user would notice
 
@@ -62,6 +62,7 @@ Who may see and do what:
 - A bride is emailed a link when she's been measured, when a chart's change puts her gown on hold, when a try-on calls for work or finds her beyond a limit, when it's ready, and when her order is restored. That's one email, which says if she has to confirm. No email has her measurements.
 - A fitter's note is shown to the bride. Measuring again for a gown always needs a new confirmation of it, even if the figures are the same.
 - A fitting or a try-on also replaces the figures on her other uncut gowns, if theirs differ. Each gets an entry in its history and an email, but not the fitter's note. One that hasn't been measured still waits for a fitter.
+- As the server starts, any uncut, measured gown that isn't canceled catches up with its bride's latest figures, if an earlier release left it with older ones. As after a fitting, it's on hold if she had confirmed it, and any request for a check is answered. She gets one email for it, and its history gets one entry, by "The Workroom".
 - An order on hold shows its bride and staff what she confirmed before, and what she's offered now. If both name a size, it lists each point whose alteration differs, as it was and as it is. If nothing differs, because she was measured again or the chart was put back, it says so, and still asks her to confirm.
 - A try-on has her three figures, 0 to 30 cm to take off the hem, and an optional note that she sees. One can be recorded from the cut until the gown is ready, except while an approved round waits for the cutter.
 - A new try-on replaces one that she hasn't answered. One that calls for no work needs no answer. Work needs her answer even if her rate is $0.

@@ -4,6 +4,7 @@ import server/backend { Tx, User }
 import ./access
 import ./gown
 import ./gown { Terms }
+import ./history
 import ./notices
 import ./orders
 import ./orders { is_queue_of, queue, Summary }
@@ -53,6 +54,12 @@ export query bench(user: User, db: State) -> Bench {
 export mutation mark_cut(user: User, edit db: State, edit tx: Tx, seen: Seen<Terms>) {
   var found = gown.find_to(db, user, seen.value.id, :mark_cut)
   seen.check_unchanged(found.terms())
+
+  // catch_up.stet leaves no such gown, but a cut can't be undone.
+  if found.order.has_older_figures(history.latest_figures(db, user, found.bride_id)) {
+    fail calls.invalid("The bride has been measured again since she confirmed this gown.")
+  }
+
   found.order.stage = :cut
   found.order.limits = found.design.chart.allowances
   found.save(edit db, edit tx, :cut)

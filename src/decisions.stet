@@ -80,8 +80,11 @@ pub fn marking_cut(user: User, edit db: State, edit tx: Tx, seen: Seen<Terms>) -
     fails nothing {
   claim result
 
-  spec is_allowed =
-    roles.can_cut(user.role) and is_current(db, seen.value) and seen.value.status is :confirmed
+  spec is_allowed = roles.can_cut(user.role)
+    and is_current(db, seen.value)
+    and seen.value.status is :confirmed
+    and gown.saved(db, seen.value.id) is some(found)
+    and has_no_older_figures(db, found)
   cutting.mark_cut(user, edit db, edit tx, seen) catch _ { return proof_only(not is_allowed) }
   prove is_allowed
   proof_only(is_allowed and is_cut_as_shown(db, seen.value))
@@ -219,11 +222,10 @@ spec fn carries_on(was: Gown, now: Gown) -> Bool {
         and now.terms().quote == agreed)
 }
 
-spec fn has_no_older_figures(db: State, restored: Gown) -> Bool {
-  fitting = restored.order.fitting else return true
+spec fn has_no_older_figures(db: State, of: Gown) -> Bool {
+  fitting = of.order.fitting else return true
   any latest: Measurements? {
-    history.are_her_latest(db, restored.bride_id, latest)
-      and (latest is none or latest == fitting.body)
+    history.are_her_latest(db, of.bride_id, latest) and (latest is none or latest == fitting.body)
   }
 }
 

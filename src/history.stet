@@ -33,7 +33,9 @@ pub type Happening =
   | ready
   | canceled
   | restored(Restoring)
+  | caught_up(Measurements)  // with her latest figures, as the server started
 
+// `by_id` is empty for what the server did by itself.
 pub data Event { at: Moment, by_id: Text, what: Happening }
 
 pub fn record(edit db: State, edit tx: Tx, order_id: Str, bride_id: Str, what: Happening) {
@@ -110,7 +112,8 @@ pub fn her_entry_keys(db: State, bride_id: Str) -> List<(Text, Text)> {
 fn entry(db: State, user: User, key: (Text, Text)) -> Entry {
   stored = db.history.get(key) else panic("its key was just found")
   event = access.unlock(user, stored) else panic("it has the same owner as its order")
-  Entry { id: key.1, at: event.at, by: account.name_of(db, event.by_id), what: event.what }
+  by: Text = if event.by_id == "" { "The Workroom" } else { account.name_of(db, event.by_id) }
+  Entry { id: key.1, at: event.at, by, what: event.what }
 }
 
 // ## What the claims mean

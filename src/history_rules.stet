@@ -4,7 +4,7 @@ import time
 import server/private_rows { Private }
 import server/saved_state { Tx }
 import ../share/rounds { Round }
-import ./history { Event, Happening }
+import ./history { Event, Happening, Measuring }
 import ./order { Answer, Order, Outcome, Question, Stage, TryOn }
 import ./order_rules { inside, is_up_to_date }
 import ./queue_rules { is_queued }
@@ -44,6 +44,7 @@ pub fn is_true(tx: Tx, entry: Private<Event>?, was: Private<Order>?, now: Privat
   Event { at, by_id, what } = inside(entry else return false)
   reached = progress_of(now) else return false
   if at != tx.now or by_id != tx.user_id { return false }
+  if what is :caught_up(_) and by_id != "" { return false }
   earlier = progress_of(was) else return what is :placed and reached.is_new()
   if reached == earlier { return false }
 
@@ -64,9 +65,9 @@ fn Progress.after(self, what: Happening) -> Progress {
   number = @fitting?.number else 0
   match what {
     :placed => self
-    :measured(taken) => Progress {
+    :measured(Measuring { body, .. }) | :caught_up(body) => Progress {
       ..self,
-      fitting: Fitting { number: number + 1, body: taken.body },
+      fitting: Fitting { number: number + 1, body },
       is_held: @is_held or @answer is :confirmed(_),
     }
     :confirmed(quote) => Progress { ..self, answer: :confirmed(quote), is_held: false }

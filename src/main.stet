@@ -14,6 +14,7 @@ import server/members
 import server/private_rows
 import server/saved_state
 import ./access
+import ./catch_up
 import ./cutting
 import ./decisions
 import ./fittings
@@ -27,7 +28,7 @@ import ./styles
 import ./try_ons
 
 // No query or mutation can look inside an order without asking access.unlock.
-claim never uses private_rows.read_as except [access.unlock, state.State.rules]
+claim never uses private_rows.read_as except [access.unlock, catch_up.all_gowns, state.State.rules]
 claim never uses private_rows.Private.read_for_index
 
 // Only these can look inside one at all. Before you list another, add it to privacy.stet.
@@ -58,6 +59,7 @@ fn main() {
     // After a deploy, a returning visitor then downloads only what has changed in the scripts.
     earlier_pages.remember(edit page, database.upload_folder().path)
     people.add_first_admin()
+    catch_up.all_gowns()
 
     // Up to four cores serve requests. They share what's provided above, and each has its own
     // copy of anything that's created inside this call (stet doc SERVICE.cores).

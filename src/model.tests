@@ -414,6 +414,7 @@ pub table kind_of(what: history.Happening) -> Text {
   :ready         => "ready"
   :canceled      => "canceled"
   :restored(_)   => "restored"
+  :caught_up(_)  => "caught up"
 }
 
 test "the server agrees with a plain model" (steps: Steps) with scenarios {

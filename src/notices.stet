@@ -10,29 +10,41 @@ import ./mail_settings
 import ./mail_settings { Mailer }
 import ./state { database }
 
-pub type Reason = measured | chart_changed | tried_on | beyond_limits | tried_on_beyond_limits | ready | restored | restored_to_confirm
+pub type Reason =
+  | measured
+  | chart_changed
+  | tried_on
+  | beyond_limits
+  | tried_on_beyond_limits
+  | ready
+  | restored
+  | restored_to_confirm
+  | caught_up
+
 Reason is Json { is_saved = true }
 
 table Reason.subject(self) -> Str {
-  :measured            => "Please confirm your measurements"
-  :chart_changed       => "Please confirm your gown again"
-  :tried_on            => "Please approve the work on your gown"
+  :measured               => "Please confirm your measurements"
+  :chart_changed          => "Please confirm your gown again"
+  :tried_on               => "Please approve the work on your gown"
+  :beyond_limits          => "Your gown can't be altered to fit"
   :tried_on_beyond_limits => "Your gown won't fit fully, and has work for you to approve"
-  :beyond_limits => "Your gown can't be altered to fit"
-  :ready               => "Your gown is ready"
-  :restored            => "Your order has been restored"
-  :restored_to_confirm => "Your order has been restored, and needs confirming"
+  :ready                  => "Your gown is ready"
+  :restored               => "Your order has been restored"
+  :restored_to_confirm    => "Your order has been restored, and needs confirming"
+  :caught_up              => "Please confirm your gown with your latest measurements"
 }
 
 table Reason.message(self) -> Str {
-  :measured            => "Your measurements and price are ready. We won't cut your gown until you confirm them."
-  :chart_changed       => "We've revised the sizes for your gown. We won't cut it until you confirm it again."
-  :tried_on            => "Your try-on calls for more work. We won't do it, or charge for it, unless you approve."
+  :measured               => "Your measurements and price are ready. We won't cut your gown until you confirm them."
+  :chart_changed          => "We've revised the sizes for your gown. We won't cut it until you confirm it again."
+  :tried_on               => "Your try-on calls for more work. We won't do it, or charge for it, unless you approve."
+  :beyond_limits          => "Your try-on shows that your gown can't be altered far enough to fit you. Your order says by how much. There's nothing to approve or pay."
   :tried_on_beyond_limits => "Your try-on calls for more work. We won't do it, or charge for it, unless you approve. Even with it, your gown can't be altered far enough to fit you. Your order says by how much."
-  :beyond_limits => "Your try-on shows that your gown can't be altered far enough to fit you. Your order says by how much. There's nothing to approve or pay."
-  :ready               => "Your gown is finished. Come in and try it on."
-  :restored            => "We've restored your order. It carries on from where it left off."
-  :restored_to_confirm => "We've restored your order. We won't cut your gown until you confirm its measurements and price."
+  :ready                  => "Your gown is finished. Come in and try it on."
+  :restored               => "We've restored your order. It carries on from where it left off."
+  :restored_to_confirm    => "We've restored your order. We won't cut your gown until you confirm its measurements and price."
+  :caught_up              => "This gown had older measurements than those that we took for another of yours, so it now has your latest. We won't cut it until you confirm them."
 }
 
 data Notice { bride_id: Text, order_id: Text, reason: Reason }

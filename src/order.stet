@@ -67,6 +67,11 @@ pub fn Order.with_fitting(self, fitting: Fitting) -> Order {
   Order { ..self, fitting, is_held: @is_held or @answer is :confirmed(_) }
 }
 
+// `latest` are its bride's, from any of her gowns.
+pub fn Order.has_older_figures(self, latest: Measurements?) -> Bool {
+  @fitting is some(own) and latest is some(body) and own.body != body
+}
+
 // Earlier releases didn't save a hold, so one of theirs rests on the old chart alone. It's saved
 // here, before the new chart can undo it.
 pub fn Order.after_edit(self, old_chart: Chart, new_chart: Chart) -> Order {
@@ -89,7 +94,7 @@ pub fn Order.save_hold(edit self, chart: Chart) {
 pub fn Order.restore(edit self, chart: Chart, latest: Measurements?) -> Measurements? {
   @stage = :uncut
   @restore_count += 1
-  newer = if @fitting is some(own) and own.body != latest { latest } else { none }
+  newer = if @has_older_figures(latest) { latest } else { none }
   if newer is some(body) {
     @fitting = Fitting { number: (@fitting?.number else 0) + 1, body }
     @is_held = @is_held or @answer is :confirmed(_)

@@ -86,8 +86,25 @@ pub fn has_her_latest_figures(before: State, was: Private<Order>?, now: Private<
   }
 }
 
-// The rules have no user to give to `history.latest_figures`.
-fn latest_figures(db: State, bride_id: Str) -> Measurements? {
+// Whether the server, with no user, has given an uncut gown its bride's latest figures in place of
+// older ones, held it if she had confirmed it, and changed nothing else.
+pub fn is_caught_up(before: State, tx: Tx, was: Private<Order>?, now: Private<Order>?) -> Bool {
+  if tx.user_id != "" { return false }
+  stored = was else return false
+  earlier = inside(stored)
+  own = earlier.fitting else return false
+  body = latest_figures(before, stored.owner) else return false
+  earlier.stage is :uncut
+    and own.body != body
+    and inside(now else return false) == Order {
+      ..earlier,
+      fitting: Fitting { number: own.number + 1, body },
+      is_held: earlier.is_held or earlier.answer is :confirmed(_),
+    }
+}
+
+// The rules and a start have no user to give to `history.latest_figures`.
+pub fn latest_figures(db: State, bride_id: Str) -> Measurements? {
   claim history.are_her_latest(db, bride_id, result)
 
   for key in reverse history.her_entry_keys(db, bride_id) {
@@ -229,7 +246,7 @@ fn answer_of(stored: Private<Order>?) -> Answer { inside(stored else return :una
 fn is_held(stored: Private<Order>?) -> Bool { inside(stored else return false).is_held }
 fn stage_of(stored: Private<Order>?) -> Stage { inside(stored else return :uncut).stage }
 
-// main.stet lets only the rules get here, since this reads any bride's rows.
+// main.stet lets only the rules and a start get here, since this reads any bride's rows.
 pub fn inside<T: Copy>(stored: Private<T>) -> T {
   stored.read(private_rows.read_as(stored.owner)) else panic("that's its owner's reader")
 }

@@ -147,7 +147,7 @@ pub State is saved_state.Stored {
     proved require kept_first_limits
 
     only_own = orders.all_changes(before.orders, (_, was, now) => {
-      order_rules.is_own_or_by_staff(tx, was, now)
+      order_rules.is_own_or_by_staff(tx, was, now) or order_rules.is_caught_up(before, tx, was, now)
     })
 
     kept_only_own =
@@ -178,6 +178,7 @@ pub State is saved_state.Stored {
 
     by_fitter = orders.all_changes(before.orders, (_, was, now) => {
       order_rules.is_measured_by_fitter(tx, was, now)
+        or order_rules.is_caught_up(before, tx, was, now)
     })
 
     kept_by_fitter = tx.keeps_rule(
@@ -187,7 +188,9 @@ pub State is saved_state.Stored {
     proved require kept_by_fitter
 
     one_body = orders.all_changes(before.orders, (_, was, now) => {
-      not order_rules.has_a_new_fitting(was, now) or order_rules.leaves_no_older_figures(after, now)
+      not order_rules.has_a_new_fitting(was, now)
+        or order_rules.is_caught_up(before, tx, was, now)
+        or order_rules.leaves_no_older_figures(after, now)
     })
 
     kept_one_body =

@@ -282,6 +282,29 @@ test "a gown isn't cut to figures that its bride has replaced" {
     )
 }
 
+test "with no user, an uncut gown can be given her latest figures, and nothing else" {
+  latest = body(91, 70, 98)
+  caught_up = Order { ..held(), fitting: Fitting { number: 2, body: latest } }
+  (user_id, was, now, is_allowed) = each(
+    ("", confirmed(), copy caught_up, true),
+    ("", measured(1), measured(2, bust: 91), true),
+    ("bo", confirmed(), copy caught_up, false),
+    ("", confirmed(), Order { ..caught_up, is_held: false }, false),
+    ("", confirmed(), Order { ..caught_up, wishes: "Pockets." }, false),
+    ("", measured(1), measured(2, bust: 92), false),
+    ("", measured(1, bust: 91), measured(2, bust: 91), false),
+    ("", new_order(), measured(1, bust: 91), false),
+    ("", as_canceled(confirmed()), as_canceled(caught_up), false),
+    ("", as_cut(confirmed()), as_cut(caught_up), false),
+  )
+  expect broken_rule(with_two_fittings(was), user_id, :bride, db => {
+    save(edit db, "1", "ann", now, by(user_id, :caught_up(latest)))
+  }) == unless(is_allowed, "a bride places her own order, and no other bride can change it")
+
+  // A fitter's figures can't pass for this, since they wouldn't then count as her latest.
+  expect broken_by("fay", :fitter, confirmed(), caught_up, what: :caught_up(latest)) == entry_rule
+}
+
 const settled_rule = "a gown that's cut, or canceled and not restored, stays as it was"
 
 test "a gown that's cut, or canceled and not restored, stays as it was" {

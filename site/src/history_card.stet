@@ -35,6 +35,7 @@ fn sentence(what: Happening) -> Text {
     :ready => "Finished"
     :canceled => "Canceled"
     :restored(restoring) => restored(restoring)
+    :caught_up(body) => "Updated to {wording.girths(body)}, since a fitting for another gown had replaced its measurements"
   }
 }
 

@@ -48,7 +48,11 @@ pub view NextStep(order: Details) {
   action mark_ready() {
     skip if running
 
-    if await dialog.confirm("Is {order.summary.bride}'s gown finished?", detail: cut_fit.summary(order.summary), accept: "It's ready") {
+    if await dialog.confirm(
+      "Is {order.summary.bride}'s gown finished?",
+      detail: cut_fit.summary(order.summary),
+      accept: "It's ready",
+    ) {
       await Server.cutting.mark_ready(@decision.seen)
     }
   }

@@ -16,7 +16,9 @@ view TryOnScreen(id: Text) at "/orders/{id}/try-on" in Shell {
   live order = await Server.orders.one(id)
 
   <BrideHeading title="Try-on for {@order.summary.bride}" order={@order.summary}/>
-  if @order.actions.has(:try_on) and @order.cutting is some(cutting) and @order.summary.fits is some(fits) {
+  if @order.actions.has(:try_on)
+      and @order.cutting is some(cutting)
+      and @order.summary.fits is some(fits) {
     if @order.summary.terms.status is :to_approve {
       <p class="alert warning">"She hasn't answered her last try-on. This one replaces it."</p>
     }

@@ -1,0 +1,104 @@
+// A bride who is measured for another gown while a round waits. The numbered cases are the owner's.
+import test_tabs { BrowserTab, css }
+import server/scenarios { TestClient }
+import ../share/style { Design }
+import ./main { play }
+import ./orders
+import ./samples { aria, body }
+import ./styles
+import ./workroom { ann_in_cut_aria, cells, terms, work, Workroom }
+
+// Ann's cut Aria has been tried on at 84, 63 and 92, and she has ordered Wren.
+data TwoGowns { room: Workroom, ann: TestClient, aria: Text, wren: Text }
+
+fn two_gowns() -> TwoGowns {
+  (room, ann, id) = ann_in_cut_aria()
+  style_id = room.cutter.send(Server.styles.add(Design { ..aria(), name: "Wren" }))
+  wren = Workroom { ..room, style_id }.order(ann)
+  room.try_on(id, body(84, 63, 92))
+  TwoGowns { room, ann, aria: id, wren }
+}
+
+fn warnings(tab: BrowserTab) -> List<Text> { tab.texts(css("#next-step .alert")) }
+
+const for_ann = "You've been measured again since this try-on. It was at bust 84.0, waist 63.0, hips 92.0 cm, but your latest measurements are bust 89.0, waist 67.0, hips 96.0 cm."
+const for_staff = "She has been measured again since this try-on. It was at bust 84.0, waist 63.0, hips 92.0 cm, but her latest measurements are bust 89.0, waist 67.0, hips 96.0 cm."
+
+test "case 4: she approves a round only once she's been warned, and the cutter is warned too"
+    with scenarios, test_tabs {
+  play(() => {
+    TwoGowns { room, ann, aria: id, wren } = two_gowns()
+    tab = ann.open_tab("/orders/{id}")
+
+    // Her screen either misses the fitting, or changes as she reads it.
+    if each(true, false) { tab.set_network(:offline) }
+    room.measure(wren, body(89, 67, 96))
+    test_tabs.wait(5s)
+    tab.set_network(:ok)
+    tab.click("Approve the work and charge")
+    expect terms(ann, id).status is :to_approve and tab.has_text(css("body"), "has changed since")
+    expect warnings(tab) == [for_ann]
+    expect warnings(room.fitter.open_tab("/orders/{id}")) == [for_staff]
+
+    tab.click("Approve the work and charge")
+    expect tab.texts(css("#price .total dd")) == ["$1,987.50"] and warnings(tab) == [for_ann]
+    expect work(ann, id) == "-5.0 -4.0 -4.0 hem 0.0 | 0.0 0.0 0.0 | 162.50"
+
+    bench = room.cutter.open_tab("/cutting")
+    expect cells(bench, "#to-alter") == [
+      "Ann Measured again since the try-on | Sep 4, 2027 in 26 weeks | Aria Sheath · Bateau · Ivory | Take in 5.0 cm Tried on at 84.0, now 89.0 cm | Take in 4.0 cm Tried on at 63.0, now 67.0 cm | Take in 4.0 cm Tried on at 92.0, now 96.0 cm | No change",
+    ]
+    bench.click(css("#to-alter a"))
+    bench.click("Mark the round done")
+    expect bench.has_text(css("dialog"), for_staff)
+    bench.click("It's done")
+    expect terms(ann, id).status is :tried_on and warnings(bench) == []
+  })
+}
+
+test "case 4: a fitting that finds the try-on's figures warns nobody" with scenarios, test_tabs {
+  play(() => {
+    TwoGowns { room, ann, aria: id, wren } = two_gowns()
+    tab = ann.open_tab("/orders/{id}")
+    room.measure(wren, body(84, 63, 92))
+    test_tabs.wait(5s)
+    tab.click("Approve the work and charge")
+    expect terms(ann, id).status is :to_alter and warnings(tab) == []
+
+    bench = room.cutter.open_tab("/cutting")
+    expect bench.count(css("#to-alter .warning")) == 0
+    bench.click(css("#to-alter a"))
+    bench.click("Mark the round done")
+    expect not bench.has_text(css("dialog"), "measured again")
+  })
+}
+
+test "she can decline from a screen that she opened before the warning" with scenarios, test_tabs {
+  play(() => {
+    TwoGowns { room, ann, aria: id, wren } = two_gowns()
+    tab = ann.open_tab("/orders/{id}")
+    room.measure(wren, body(89, 67, 96))
+    test_tabs.wait(5s)
+    tab.click("Decline")
+    expect terms(ann, id).try_on?.outcome == :declined and warnings(tab) == []
+  })
+}
+
+test "case 5: the try-on's form has her latest figures, and a new try-on ends the warning"
+    with scenarios, test_tabs {
+  play(() => {
+    TwoGowns { room, ann, aria: id, wren } = two_gowns()
+    room.measure(wren, body(89, 67, 96))
+    tab = room.fitter.open_tab("/orders/{id}/try-on")
+    expect tab.texts(css("form small"))[..3].map(hint => Text(hint.cut('.').1 else ""))
+      == [" Last time it was 89.0 cm.", " Last time it was 67.0 cm.", " Last time it was 96.0 cm."]
+    for (label, typed) in [("Bust", "89"), ("Waist", "67"), ("Hips", "96")] {
+      tab.type(label, typed)
+    }
+
+    tab.click("Save the try-on")
+    expect tab.is_visible("Tried on, and being finished") and warnings(tab) == []
+    expect warnings(ann.open_tab("/orders/{id}")) == []
+    expect ann.send(Server.orders.one(id)).summary.total == 1825
+  })
+}

@@ -125,7 +125,11 @@ pub fn approving(user: User, edit db: State, edit tx: Tx, seen: Seen<Terms>) -> 
   spec is_allowed = is_hers_and_current(db, user, seen.value) and seen.value.status is :to_approve
   try_ons.approve(user, edit db, edit tx, seen) catch _ { return proof_only(not is_allowed) }
   prove is_allowed
-  proof_only(is_allowed and has_outcome(db, seen.value, :approved))
+  proof_only(
+    is_allowed
+      and has_outcome(db, seen.value, :approved)
+      and has_seen_her_latest(old db, user.id, seen.value)
+  )
 }
 
 pub fn declining(user: User, edit db: State, edit tx: Tx, seen: Seen<Terms>) -> ProofOnly<Bool>
@@ -226,6 +230,14 @@ spec fn has_no_older_figures(db: State, of: Gown) -> Bool {
   fitting = of.order.fitting else return true
   any latest: Measurements? {
     history.are_her_latest(db, of.bride_id, latest) and (latest is none or latest == fitting.body)
+  }
+}
+
+// Whether the figures that she was last measured at, for whichever gown, were on her screen.
+spec fn has_seen_her_latest(db: State, bride_id: Str, shown: Terms) -> Bool {
+  any latest: Measurements? {
+    history.are_her_latest(db, bride_id, latest)
+      and (latest is none or latest == shown.try_on?.round.body)
   }
 }
 

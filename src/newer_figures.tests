@@ -1,12 +1,15 @@
 // A bride who is measured for another gown while a round waits. The numbered cases are the owner's.
 import test_tabs { BrowserTab, css }
 import server/scenarios { TestClient }
+import ../share/chart { Measurements }
 import ../share/style { Design }
+import ./cutting
+import ./fittings
 import ./main { play }
 import ./orders
 import ./samples { aria, body }
 import ./styles
-import ./workroom { ann_in_cut_aria, cells, terms, work, Workroom }
+import ./workroom { ann_in_cut_aria, cancel, cells, seen, terms, work, Workroom }
 
 // Ann's cut Aria has been tried on at 84, 63 and 92, and she has ordered Wren.
 data TwoGowns { room: Workroom, ann: TestClient, aria: Text, wren: Text }
@@ -100,5 +103,61 @@ test "case 5: the try-on's form has her latest figures, and a new try-on ends th
     expect tab.is_visible("Tried on, and being finished") and warnings(tab) == []
     expect warnings(ann.open_tab("/orders/{id}")) == []
     expect ann.send(Server.orders.one(id)).summary.total == 1825
+  })
+}
+
+// Each calls for work on her Aria, and the second differs from the first by a millimeter.
+table Figure | figures: Measurements | words: Str {
+  slimmer    | body(84, 63, 92)      | "bust 84.0, waist 63.0, hips 92.0 cm"
+  near       | body(84, 63, 92.1)    | "bust 84.0, waist 63.0, hips 92.1 cm"
+  fuller     | body(90, 70, 98)      | "bust 90.0, waist 70.0, hips 98.0 cm"
+}
+
+// Where her figures are taken. Bo's are nothing to do with her.
+type Occasion = this_gown | uncut_gown | canceled_gown | cut_gown | for_bo
+type Visits = List<(Occasion, Figure)> where it.size <= 4
+
+fn TwoGowns.visit(self, occasion: Occasion, figure: Figure, cut: Str, bos: Str) {
+  match occasion {
+    :this_gown => @room.try_on(@aria, figure.figures)
+    :uncut_gown => @room.measure(@wren, figure.figures)
+    :canceled_gown => {
+      id = @room.order(@ann)
+      @room.measure(id, figure.figures)
+      cancel(@ann, id)
+    }
+    :cut_gown => @room.try_on(cut, figure.figures)
+    :for_bo => @room.measure(bos, figure.figures)
+  }
+}
+
+test "a waiting round warns just when her latest figures differ, wherever they were taken" (
+  visits: Visits,
+) with scenarios, test_tabs {
+  set_time_limit(3m)
+  play(() => {
+    gowns = two_gowns()
+    TwoGowns { room, ann, aria: id, .. } = gowns
+    (cut, bos) = (room.another_gown(ann, "Bianca"), room.bride("Bo").1)
+    room.measure(cut, Figure.slimmer.figures)
+    ann.send(Server.fittings.confirm(seen(ann, cut)))
+    room.cutter.send(Server.cutting.mark_cut(seen(ann, cut)))
+
+    tab = ann.open_tab("/orders/{id}")
+    var tried_at = Figure.slimmer, latest = Figure.slimmer
+    for (occasion, figure) in visits {
+      gowns.visit(occasion, figure, cut, bos)
+      if occasion is :this_gown { tried_at = figure }
+      if occasion is not :for_bo { latest = figure }
+      tab.reload()
+      expect warnings(tab).size == if latest == tried_at { 0 } else { 1 }
+      expect warnings(tab)
+        .all(it => it.contains(tried_at.words) and it.ends_with("{latest.words}."))
+    }
+
+    tab.click("Approve the work and charge")
+    expect terms(ann, id).status is :to_alter
+    bench = room.cutter.open_tab("/cutting")
+    expect bench.has_text(css("#to-alter"), "Measured again") == (latest != tried_at)
   })
 }

@@ -36,6 +36,7 @@ Who may see and do what:
 - A round alters each point from what the gown fits now to her new figure, or as far as the limit. A gown fits the figures that it was cut to, as changed by each finished round.
 - A round costs her order's own rate for each centimeter altered, hem included, rounded down to the cent. Her total is the price that the gown was cut at, plus each approved round.
 - No round is charged or marked done unless its bride approved just that work and charge. She answers once, and only the try-on that she was shown. Declining costs nothing, and leaves the gown as it is.
+- No round is approved for figures that she has since replaced, unless she was shown the newer ones.
 - No gown is ready while a round waits for her answer or for the cutter. It needs no try-on to be ready.
 - The cutter's queue has every confirmed, uncut gown and no other, with the soonest wedding first.
 - Only staff restore an order, and only one that's canceled. It's the same order, with the look and prices that it was placed with, and its wishes, wedding date, history and her last answer.
@@ -66,6 +67,8 @@ Who may see and do what:
 - An order on hold shows its bride and staff what she confirmed before, and what she's offered now. If both name a size, it lists each point whose alteration differs, as it was and as it is. If nothing differs, because she was measured again or the chart was put back, it says so, and still asks her to confirm.
 - A try-on has her three figures, 0 to 30 cm to take off the hem, and an optional note that she sees. One can be recorded from the cut until the gown is ready, except while an approved round waits for the cutter.
 - A new try-on replaces one that she hasn't answered. One that calls for no work needs no answer. Work needs her answer even if her rate is $0.
+- While a round waits for her or the cutter, and her latest figures from any gown differ from its try-on's, its order warns her and the staff with both sets. So do the cutter's list of rounds and the question before marking it done. The round's work and charge don't change. A screen that doesn't show the present warning can't approve, but can still decline, record a try-on or mark the round done.
+- "Last time" on the try-on's form is her latest figures, from any gown.
 - If she's beyond a limit, she and the staff are told how many centimeters too tight or too loose that point will stay.
 - "Cut, and being sewn" and the question before marking a gown ready each give what it fits now, how that differs from its size, and how much too tight or too loose each point will stay for its latest try-on, once any waiting round is done. Declined work counts as not done. A gown that won't fit can still be marked ready.
 - A cut gown waits for a fitter until its first try-on, for its bride while one needs her answer, and otherwise for the cutter, to do an approved round or to finish it. Declining doesn't put it back on the fitters' list. Her order and the staff's lists say which.

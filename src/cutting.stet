@@ -1,6 +1,7 @@
 // The cutter's lists, and marking a gown cut, a round of work done, and a gown ready.
 import calls { Seen }
 import server/backend { Tx, User }
+import ../share/chart { Measurements }
 import ./access
 import ./gown
 import ./gown { Terms }
@@ -12,12 +13,14 @@ import ./roles
 import ./state { State }
 
 // `on_hold` has the gowns that have to be confirmed again, and `sewing` all those that are cut.
-// Of those, `to_alter` has the ones with an approved round to do.
+// Of those, `to_alter` has the ones with an approved round to do. `newer_figures` has the id of
+// each of these whose bride's figures are no longer its try-on's, and what they are now.
 pub data Bench {
   to_cut: List<Summary>,
   to_alter: List<Summary>,
   on_hold: List<Summary>,
   sewing: List<Summary>,
+  newer_figures: Map<Text, Measurements>,
 }
 
 export query bench(user: User, db: State) -> Bench {
@@ -43,12 +46,29 @@ export query bench(user: User, db: State) -> Bench {
 
   access.check_can_cut(user)
   listed = orders.summaries(db, user)
+  to_alter = queue(listed, [:to_alter])
   Bench {
     to_cut: queue(listed, [:confirmed]),
-    to_alter: queue(listed, [:to_alter]),
+    to_alter,
     on_hold: queue(listed, [:to_reconfirm]),
     sewing: queue(listed, [:cut, :to_approve, :to_alter, :tried_on]),
+    newer_figures: newer_figures(db, user, to_alter),
   }
+}
+
+// This reads each bride's histories once, however many gowns she has.
+fn newer_figures(db: State, user: User, waiting: [Summary]) -> Map<Text, Measurements> {
+  var newer = Map<Text, Measurements>(), latest = Map<Text, Measurements?>()
+  for order in waiting {
+    bride_id = db.orders.get(order.id)?.owner else panic("it was just listed")
+    if not latest.has(bride_id) {
+      latest[bride_id] = history.latest_figures(db, user, bride_id)
+    }
+
+    if order.terms.try_on?.newer_figures(latest[bride_id]) is some(body) { newer[order.id] = body }
+  }
+
+  newer
 }
 
 export mutation mark_cut(user: User, edit db: State, edit tx: Tx, seen: Seen<Terms>) {

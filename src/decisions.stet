@@ -118,17 +118,27 @@ pub fn trying_on(
   )
 }
 
-pub fn approving(user: User, edit db: State, edit tx: Tx, seen: Seen<Terms>) -> ProofOnly<Bool>
-    fails nothing {
+pub fn approving(
+  user: User,
+  edit db: State,
+  edit tx: Tx,
+  seen: Seen<Terms>,
+  warning: Seen<Measurements?>,
+) -> ProofOnly<Bool> fails nothing {
   claim result
 
-  spec is_allowed = is_hers_and_current(db, user, seen.value) and seen.value.status is :to_approve
-  try_ons.approve(user, edit db, edit tx, seen) catch _ { return proof_only(not is_allowed) }
+  spec is_allowed = is_hers_and_current(db, user, seen.value)
+    and seen.value.status is :to_approve
+    and orders.is_the_warning(db, seen.value, warning.value)
+  try_ons.approve(user, edit db, edit tx, seen, warning: warning) catch _ {
+    return proof_only(not is_allowed)
+  }
+
   prove is_allowed
   proof_only(
     is_allowed
       and has_outcome(db, seen.value, :approved)
-      and has_seen_her_latest(old db, user.id, seen.value)
+      and has_seen_her_latest(old db, user.id, seen.value, warning.value)
   )
 }
 
@@ -234,10 +244,15 @@ spec fn has_no_older_figures(db: State, of: Gown) -> Bool {
 }
 
 // Whether the figures that she was last measured at, for whichever gown, were on her screen.
-spec fn has_seen_her_latest(db: State, bride_id: Str, shown: Terms) -> Bool {
+spec fn has_seen_her_latest(
+  db: State,
+  bride_id: Str,
+  shown: Terms,
+  warning: Measurements?,
+) -> Bool {
   any latest: Measurements? {
     history.are_her_latest(db, bride_id, latest)
-      and (latest is none or latest == shown.try_on?.round.body)
+      and (latest is none or latest == shown.try_on?.round.body or latest == warning)
   }
 }
 

@@ -1,4 +1,5 @@
 // A bride who is measured for another gown while a round waits. The numbered cases are the owner's.
+import calls { Seen }
 import test_tabs { BrowserTab, css }
 import server/scenarios { TestClient }
 import ../share/chart { Measurements }
@@ -6,9 +7,11 @@ import ../share/style { Design }
 import ./cutting
 import ./fittings
 import ./main { play }
+import ./order { Status }
 import ./orders
 import ./samples { aria, body }
 import ./styles
+import ./try_ons
 import ./workroom { ann_in_cut_aria, cancel, cells, seen, terms, work, Workroom }
 
 // Ann's cut Aria has been tried on at 84, 63 and 92, and she has ordered Wren.
@@ -103,6 +106,35 @@ test "case 5: the try-on's form has her latest figures, and a new try-on ends th
     expect tab.is_visible("Tried on, and being finished") and warnings(tab) == []
     expect warnings(ann.open_tab("/orders/{id}")) == []
     expect ann.send(Server.orders.one(id)).summary.total == 1825
+  })
+}
+
+test "a screen that warned of other figures than her latest can't approve" with scenarios {
+  play(() => {
+    TwoGowns { room, ann, aria: id, wren } = two_gowns()
+    room.measure(wren, body(89, 67, 96))
+    room.measure(wren, body(89, 67, 96.1))
+    for shown in [none, some(body(89, 67, 96)), some(body(84, 63, 92))] {
+      expect ann.send(Server.try_ons.approve(seen(ann, id), warning: Seen.of(shown))) fails e
+        and e.message.contains("changed since you saw it")
+    }
+
+    ann.send(Server.try_ons.approve(seen(ann, id), warning: Seen.of(some(body(89, 67, 96.1)))))
+    expect ann.send(Server.orders.one(id)).summary.total == 1987.50
+  })
+}
+
+test "a new try-on that also ends the warning stops just one press" with scenarios, test_tabs {
+  play(() => {
+    TwoGowns { room, ann, aria: id, wren } = two_gowns()
+    room.measure(wren, body(89, 67, 96))
+    tab = ann.open_tab("/orders/{id}")
+    room.try_on(id, body(89, 66, 96))
+    test_tabs.wait(5s)
+    for status in [Status.to_approve, :to_alter] {
+      tab.click("Approve the work and charge")
+      expect terms(ann, id).status == status
+    }
   })
 }
 

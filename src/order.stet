@@ -25,6 +25,12 @@ pub type Outcome = no_work | unanswered | declined | approved | done
 // An order's try-ons are numbered from 1.
 pub data TryOn { number: Int, round: Round, note: Note, outcome: Outcome }
 
+// `latest` are its bride's, from any of her gowns. Returns them if a round is waiting, for her or
+// for the cutter, and they aren't the figures that it's for.
+pub fn TryOn.newer_figures(self, latest: Measurements?) -> Measurements? {
+  if @outcome is :unanswered | :approved and latest != @round.body { latest } else { none }
+}
+
 pub type Stage = uncut | cut | ready | canceled
 
 // `look` and `prices` are those that were listed when the bride ordered, and `fitting` is the

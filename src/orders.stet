@@ -89,7 +89,8 @@ export query list(user: User, db: State) -> List<Summary> {
 }
 
 // `chart` is left out once a gown is cut, since it may no longer be the one that was used. From
-// then on it has `cutting`.
+// then on it has `cutting`. Until it's ready, it also has its bride's `latest_figures`, which are
+// `newer_figures` too if a round is waiting that's for other ones.
 pub data Details {
   summary: Summary,
   style_id: Text,
@@ -99,6 +100,8 @@ pub data Details {
   question: Text?,
   confirmed: Quote?,
   cutting: Cutting?,
+  latest_figures: Measurements?,
+  newer_figures: Measurements?,
   rounds: List<Round>,
   is_mine: Bool,
   actions: List<Action>,
@@ -107,8 +110,17 @@ pub data Details {
 export query one(user: User, db: State, id: Text) -> Details {
   claim if succeeds { is_as_saved(db, result.summary) and result.summary.id == id }
   claim if succeeds { gown.saved(db, id)?.order.rounds == result.rounds }
+  claim if succeeds and result.summary.terms.status is :to_approve | :to_alter {
+    is_the_warning(db, result.summary.terms, result.newer_figures)
+  }
 
   found = gown.find(db, user, id)
+  latest_figures = if found.order.stage is :cut {
+    history.latest_figures(db, user, found.bride_id)
+  } else {
+    none
+  }
+
   Details {
     summary: summary(db, found),
     style_id: found.order.style_id,
@@ -118,6 +130,8 @@ export query one(user: User, db: State, id: Text) -> Details {
     question: found.order.open_question(),
     confirmed: found.order.confirmed_quote(),
     cutting: found.cutting(),
+    latest_figures,
+    newer_figures: found.order.try_on?.newer_figures(latest_figures),
     rounds: found.order.rounds,
     is_mine: found.bride_id == user.id,
     actions: found.actions_for(user),
@@ -245,6 +259,15 @@ fn check_wedding(day: time.Date, now: Moment) {
 }
 
 // ## What the claims mean
+
+// Whether `warning` is the bride's latest figures if they differ from those of the try-on that's
+// shown, and is otherwise none.
+pub spec fn is_the_warning(db: State, shown: Terms, warning: Measurements?) -> Bool {
+  db.orders.row(shown.id) is some(stored) and any latest: Measurements? {
+    history.are_her_latest(db, stored.owner, latest)
+      and if latest == shown.try_on?.round.body { warning is none } else { warning == latest }
+  }
+}
 
 // Whether `listed` has each saved order with one of these statuses once, and no other, in turn.
 pub spec fn is_queue_of(db: State, listed: [Summary], statuses: [Status]) -> Bool {

@@ -164,7 +164,7 @@ pub fn deciding_reveals_nothing(
   }
 }
 
-pub type RoundDecision = approve | decline | mark_done
+pub type RoundDecision = approve(warning: Seen<Measurements?>) | decline | mark_done
 
 pub fn deciding_on_a_round_reveals_nothing(
   bride: User,
@@ -180,9 +180,10 @@ pub fn deciding_on_a_round_reveals_nothing(
   claim result
 
   match decision {
-    :approve => {
-      here = outcome(() => try_ons.approve(caller, edit db, edit tx, seen))
-      there = outcome(() => try_ons.approve(caller, edit other, edit other_tx, seen))
+    :approve(warning) => {
+      here = outcome(() => try_ons.approve(caller, edit db, edit tx, seen, warning: warning))
+      there =
+        outcome(() => try_ons.approve(caller, edit other, edit other_tx, seen, warning: warning))
       prove if caller.id == bride.id { identical(here, there) }
       proof_only(end_alike(bride, caller, db, other, here, there))
     }

@@ -10,6 +10,7 @@ import ./order { Status }
 import ./samples { body }
 import ./workroom { offer, open_workroom, seen, terms }
 import ./orders
+import ./orders { Details }
 
 test "a gown isn't cut to figures that a fitting for her other gown has replaced" with scenarios {
   play(() => {
@@ -80,7 +81,9 @@ test "a try-on reaches her gowns as a fitting does, even if it calls for no work
     expect [tried, confirmed, unmeasured].map(
       id => "{terms(ann, id).status.name}: {offer(ann, id)}"
     ) == ["tried_on: 8 for 1837.50", "to_reconfirm: 8 for 1837.50", "to_measure: nothing"]
-    expect ann.send(Server.orders.one(cut)) == as_cut and terms(bo, bos).status is :confirmed
+    expect ann.send(Server.orders.one(cut))
+      == Details { ..as_cut, latest_figures: body(91, 68, 98) }
+    expect terms(bo, bos).status is :confirmed
     expect mail_to("Ann", since) is [text] and text.trim().ends_with(confirmed)
   })
 }

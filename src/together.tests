@@ -122,6 +122,27 @@ test "of an approval, a refusal and a new try-on at once, just one is saved" wit
   })
 }
 
+test "an approval that races a fitting for her other gown is saved only if it comes first"
+    with scenarios {
+  set_time_limit(3m)
+  play(() => {
+    (room, ann, id) = ann_in_cut_aria()
+    other = room.another_gown(ann, "Bianca")
+    room.try_on(id, body(84, 63, 92))
+    racing = [
+      ann.new_call(Server.try_ons.approve(seen(ann, id))),
+      room.fitter.new_call(Server.fittings.measure(seen(ann, other), body(89, 67, 96))),
+    ]
+
+    saved = simulate(only: [], () => tasks.map_index(2, i => racing[i].send().status() < 300))
+    (approval, fitting) =
+      (ann.send(Server.history.of_order(id))[0], ann.send(Server.history.of_order(other))[0])
+    expect saved[1] and saved[0] == (approval.what is :approved(_))
+    expect not saved[0] or approval.id < fitting.id
+    expect ann.send(Server.orders.one(id)).newer_figures == body(89, 67, 96)
+  })
+}
+
 test "a gown isn't both tried on and marked ready at once" with scenarios {
   set_time_limit(3m)
   play(() => {

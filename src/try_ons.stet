@@ -1,10 +1,12 @@
 // A fitter tries a cut gown on its bride, who then approves or declines the work that it calls for.
 import calls { Seen }
 import server/backend { Tx, User }
+import ../share/chart { Measurements }
 import ../share/rounds
 import ../share/rounds { Figures }
 import ./gown
 import ./gown { Terms }
+import ./history
 import ./notices
 import ./notices { Reason }
 import ./order { Note, TryOn }
@@ -61,9 +63,20 @@ table reason_to_mail(has_work: Bool, is_beyond_a_limit: Bool) -> Reason? {
   false | false => none
 }
 
-export mutation approve(user: User, edit db: State, edit tx: Tx, seen: Seen<Terms>) {
+// `warning` has any newer figures that her screen warned of. They aren't in the terms, since they
+// stop no other decision.
+export mutation approve(
+  user: User,
+  edit db: State,
+  edit tx: Tx,
+  seen: Seen<Terms>,
+  // allow(unchecked-edit): the default says that she saw no warning, so it's refused if there's one.
+  warning: Seen<Measurements?> = Seen.of(none),
+) {
   var found = gown.find_to(db, user, seen.value.id, :answer_try_on)
   seen.check_unchanged(found.terms())
+  latest = history.latest_figures(db, user, found.bride_id)
+  warning.check_unchanged(found.order.try_on?.newer_figures(latest))
   round = found.order.set_outcome(:approved)
   found.order.rounds.push(round)
   found.save(edit db, edit tx, :approved(round))

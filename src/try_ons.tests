@@ -9,6 +9,7 @@ import ./history
 import ./main { play }
 import ./notices { mail_to }
 import ./orders
+import ./orders { Details }
 import ./samples { aria, body, day }
 import ./styles
 import ./workroom {
@@ -252,6 +253,8 @@ test "her other gown stays on hold if she declines, and its fitting leaves this 
 
     before = (ann.send(Server.orders.one(id)), entries(ann, id))
     room.measure(wren, body(90, 66, 96))
-    expect (ann.send(Server.orders.one(id)), entries(ann, id)) == before
+    expect ann.send(Server.orders.one(id))
+      == Details { ..before.0, latest_figures: body(90, 66, 96) }
+    expect entries(ann, id) == before.1
   })
 }

@@ -25,7 +25,7 @@ view CuttingScreen() at "/cutting" in Shell {
         <h2>"To alter"</h2>
         <p>"Rounds of work that their brides have approved, soonest wedding first."</p>
       </hgroup>
-      <AlteringList orders={@bench.to_alter} id="to-alter"/>
+      <AlteringList orders={@bench.to_alter} newer_figures={@bench.newer_figures} id="to-alter"/>
     </section>
   }
   if not @bench.on_hold.is_empty() {

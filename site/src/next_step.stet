@@ -1,7 +1,7 @@
 // What an order is waiting for, with the buttons of whoever can move it on.
 import calls
 import widgets/dialog
-import ../../share/chart { Point }
+import ../../share/chart { Measurements, Point }
 import ../../share/rounds { Round }
 import ../../share/sizing
 import ../../src/cutting
@@ -17,6 +17,7 @@ import ./wording
 pub view NextStep(order: Details) {
   live terms = order.summary.terms
   live decision = calls.deciding_on(@terms)
+  live warning = calls.deciding_on(order.newer_figures)
   var is_asking = false
 
   action mark_cut(quote: Quote) {
@@ -35,7 +36,11 @@ pub view NextStep(order: Details) {
   action mark_done(round: Round) {
     skip if running
 
-    detail: Text = "{wording.work(round)}. This can't be undone."
+    var detail: Text = "{wording.work(round)}. This can't be undone."
+    if order.newer_figures is some(newer) {
+      detail = "{measured_again(round, newer, is_mine: false)} {detail}"
+    }
+
     if await dialog.confirm(
       "Is the work on {order.summary.bride}'s gown done?",
       detail: detail,
@@ -73,6 +78,9 @@ pub view NextStep(order: Details) {
       <Comparison terms={@terms} earlier={order.confirmed} is_mine={order.is_mine}/>
     }
     if @terms.status is :to_approve | :to_alter and @terms.try_on is some(try_on) {
+      if order.newer_figures is some(newer) {
+        <p class="alert warning">{measured_again(try_on.round, newer, is_mine: order.is_mine)}</p>
+      }
       <WaitingRound round={try_on.round}/>
     }
     if @is_asking and order.actions.has(:question) {
@@ -103,7 +111,10 @@ pub view NextStep(order: Details) {
           <button on.click={@is_asking = true}>"Something isn't right"</button>
         }
         if order.actions.has(:answer_try_on) {
-          <button class="primary" on.click={await Server.try_ons.approve(@decision.seen)}>
+          <button
+            class="primary"
+            on.click={await Server.try_ons.approve(@decision.seen, warning: @warning.seen)}
+          >
             "Approve the work and charge"
           </button>
           <button on.click={await Server.try_ons.decline(@decision.seen)}>"Decline"</button>
@@ -151,6 +162,11 @@ view WaitingRound(round: Round) {
     <p><strong>{wording.round(round)}</strong></p>
     if wording.misfits(point => round.tightness(point)) is some(words) { <p>{words}</p> }
   </div>
+}
+
+fn measured_again(round: Round, newer: Measurements, is_mine: Bool) -> Text {
+  (she_has, her) = if is_mine { ("You've", "your") } else { ("She has", "her") }
+  "{she_has} been measured again since this try-on. It was at {wording.girths(round.body)}, but {her} latest measurements are {wording.girths(newer)}."
 }
 
 // What the bride is asked to agree to, under what she agreed to before, if anything.

@@ -2,7 +2,7 @@
 import fields
 import time
 import extra/data_table { DataTable, FilterOption }
-import ../../share/chart { Cm, Point }
+import ../../share/chart { Cm, Measurements, Point }
 import ../../share/pricing { Money }
 import ../../share/rounds { Round }
 import ../../share/sizing
@@ -134,8 +134,8 @@ pub view CuttingList(
   </div>
 }
 
-// A queue with the work that each gown's bride has approved.
-pub view AlteringList(orders: List<Summary>, ...div) {
+// A queue with the work that each gown's bride has approved. `newer_figures` is by the order's id.
+pub view AlteringList(orders: List<Summary>, newer_figures: Map<Text, Measurements>, ...div) {
   live columns = queue_columns()
     + Point.all.map(point => data_table.column(point.name, point.label, has_data: false))
     + [data_table.column("hem", "Hem", has_data: false)]
@@ -145,13 +145,19 @@ pub view AlteringList(orders: List<Summary>, ...div) {
   <div class="queue" ...>
     <data_table.Table table={@table} label="To alter">
       view cell(row, field) {
-        if field is "bride" | "wedding" {
+        newer = newer_figures.get(row.id)
+        if field == "bride" and newer is not none {
+          <div class="gown">
+            <Cell row={row} field={field}/>" "
+            <small class="warning">"Measured again since the try-on"</small>
+          </div>
+        } else if field is "bride" | "wedding" {
           <Cell row={row} field={field}/>
         } else if field == "style" {
           <StyleAndLook row={row}/>
         } else {
           round = orders.first_where(order => order.id == row.id)?.terms.try_on?.round else return
-          <RoundWork round={round} point={Point.from_name(field)}/>
+          <RoundWork round={round} newer={newer} point={Point.from_name(field)}/>
         }
       }
     </data_table.Table>
@@ -192,11 +198,17 @@ view Work(order: Summary, point: Point) {
 }
 
 // With no `point`, it's the work on the hem.
-view RoundWork(round: Round, point: Point?) {
+view RoundWork(round: Round, newer: Measurements?, point: Point?) {
   <span class="work">
     if point is some(at) {
       {wording.alteration(round.alteration(at))}
       <Misfit tightness={round.tightness(at)}/>
+      if newer is some(body) {
+        " "
+        <small class="warning">
+          "Tried on at {round.body.at(at)}, now {wording.cm(body.at(at))}"
+        </small>
+      }
     } else {
       {wording.hem(round.hem)}
     }

@@ -31,7 +31,6 @@ view TryOnScreen(id: Text) at "/orders/{id}/try-on" in Shell {
 
 view TryOnForm(order: Details, cutting: Cutting, fits: Measurements) {
   live id = order.summary.id
-  live previous = order.summary.terms.try_on?.round.body else cutting.cut_to
   live decision = calls.deciding_on(order.summary.terms)
   var draft = Draft<Figures>.blank()
   live round =
@@ -48,7 +47,7 @@ view TryOnForm(order: Details, cutting: Cutting, fits: Measurements) {
         router.push("/orders/{@id}")
       }
     >
-      <BodyFields body={edit @draft.body} previous={@previous}/>
+      <BodyFields body={edit @draft.body} previous={order.latest_figures}/>
       <Tape label="Hem" hint={hem_hint(order.rounds)} value={edit @draft.hem}/>
       <NoteField/>
       <p class="muted">"These also replace any older measurements on her uncut gowns."</p>

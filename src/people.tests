@@ -15,7 +15,7 @@ pub fn invited(name: Str, role: Role = :bride) -> (TestClient, Text) {
   (signed_in(name), id_of(admin, name))
 }
 
-fn id_of(staff: TestClient, name: Str) -> Text {
+pub fn id_of(staff: TestClient, name: Str) -> Text {
   everyone = staff.send(Server.people.list())
   copy (everyone.first_where(it => it.email == email_of(name)) else panic("not listed")).id
 }
@@ -81,7 +81,7 @@ test "a cutter can't take away an invited fitter's role by inviting her again" w
 
 // ## Who lets someone back in
 
-fn can_sign_in(name: Str) -> Bool {
+pub fn can_sign_in(name: Str) -> Bool {
   anonymous().post_call(Server.account.sign_in(email_of(name), "a-password")).status() < 300
 }
 
@@ -121,7 +121,7 @@ test "a cutter withdraws a bride's invitation, but not a fitter's" with scenario
 type Attempt = enable | withdraw | invite
 
 // Follows each link that she's been mailed, and enters each code to join.
-fn try_every_way_in(name: Str, since: Checkpoint) {
+pub fn try_every_way_in(name: Str, since: Checkpoint) {
   anonymous().send(Server.reset.send_link(email_of(name)))
   _ = anonymous().post_call(Server.account.join(name, email_of(name), "a-password", none))
   for text in mail_to(name, since) {

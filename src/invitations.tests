@@ -3,7 +3,7 @@ import test_tabs { css }
 import server/scenarios { anonymous, checkpoint, TestClient }
 import ./account { email_of, mailed_code, signed_in }
 import ./main { play }
-import ./people { can_sign_in, id_of, invited }
+import ./people { can_sign_in, id_of, invited, try_every_way_in }
 import ./reset
 import ./roles { Role }
 
@@ -48,4 +48,60 @@ test "case 6: disabling or demoting an admin withdraws the staff's invitations"
     expect first.send(Server.people.list()).any(it => it.name == "Ivy" and it.is_disabled)
     expect gets_in("Gil", invite(first, "Gil", :fitter))
   })
+}
+
+type Fate = open | accepted | disabled
+data Invitee { role: Role, fate: Fate, is_from_mo: Bool }
+type Invitees = List<Invitee> where it.size <= 4
+type Leaving = disable | make(Role)
+
+// Returns whoever was withdrawn, by the list of people.
+fn leave(admin: TestClient, name: Str, leaving: Leaving) -> List<Text> {
+  (id, before) = (id_of(admin, name), admin.send(Server.people.list()))
+  match leaving {
+    :disable => admin.send(Server.people.set_disabled(id, true))
+    :make(role) => admin.send(Server.people.set_role(id, role))
+  }
+
+  after = admin.send(Server.people.list())
+  before.filter(was => not after.any(now => now.id == was.id)).map(was => was.name)
+}
+
+test "when an admin leaves, just those with open staff invitations lose their way in" (
+  invitees: Invitees,
+  leaving: Leaving,
+) with scenarios {
+  set_time_limit(3m)
+  play(() => {
+    (first, (mo, _), since) = (signed_in("admin"), invited("Mo", :admin), checkpoint())
+    for i, invitee in invitees {
+      code = invite(if invitee.is_from_mo { mo } else { first }, "P{i}", invitee.role)
+      if invitee.fate is :accepted { expect gets_in("P{i}", code) }
+      if invitee.fate is :disabled {
+        first.send(Server.people.set_disabled(id_of(first, "P{i}"), true))
+      }
+    }
+
+    withdrawn = leave(first, "Mo", leaving)
+    for i, invitee in invitees {
+      is_lost = leaving != :make(:admin) and invitee.fate is :open and invitee.role is not :bride
+      expect withdrawn.has("P{i}") == is_lost
+
+      // Anyone may join, so an address that's freed can still get a bride's account.
+      if invitee.fate is not :accepted { try_every_way_in("P{i}", since) }
+      expected: Role? = if invitee.fate is :disabled {
+        none
+      } else if is_lost {
+        :bride
+      } else {
+        invitee.role
+      }
+
+      expect role_of("P{i}") == expected
+    }
+  })
+}
+
+fn role_of(name: Str) -> Role? {
+  if can_sign_in(name) { signed_in(name).send(Server.account.me()).role } else { none }
 }

@@ -17,6 +17,7 @@ Who may see and do what:
 | An admin | Everything | All that a fitter and a cutter do, gives out roles, and enables accounts |
 
 - Only an admin lets a disabled account back in, whatever its role and whoever disabled it.
+- Disabling or demoting a working admin leaves no staff invitation that can be used.
 - A suggested size never needs more taking in or letting out, at the bust, waist or hips, than the style allows.
 - Of the sizes that can be altered to fit, the suggested one needs the least alteration in total. A custom pattern is required only when there's no such size.
 - If sizes tie, the one that's let out least is suggested, since taking in is safer work. After that, it's the one that's listed first.
@@ -90,6 +91,7 @@ Who may see and do what:
 - A chart has 1 to 40 sizes, each with a different name.
 - The charge for alterations before the cut is also rounded down to the cent.
 - Staff can invite brides, and disable the accounts of those below them, in the order bride, fitter, cutter, admin. Admins can also demote or disable each other.
+- Disabling or demoting an admin who has accepted their invitation, or never needed one, withdraws every open staff invitation, whoever sent it. Whoever did that is shown each name, address and role, until they leave the screen. Brides' invitations and disabled people stay as they are. Demoting an admin who is already disabled does this too, but disabling them a second time doesn't.
 - Any staff can withdraw a bride's invitation. Only an admin can withdraw that of a fitter, a cutter, an admin or someone who is disabled. Other staff aren't offered that, or Enable.
 - What's typed in the style editor stays on that device, for that account, until it's saved or canceled.
 - From 390 to 1920 pixels wide, the style editor shows every figure in full, with no scrolling sideways. From 820 up, it shows a size's name such as "Petite 10" in full too.

@@ -44,10 +44,18 @@ claim never uses access.unlock except [
 // Roles are given in these two places, and each claims that it takes an admin.
 claim never uses members.set_role except [people.set_role, people.Invitation.save]
 
+// Any other way to disable an admin would have to withdraw the staff's invitations too.
+claim never uses members.disable except [people.set_disabled]
+
 // An account is let back in, or removed, only by these, and each claims who may.
 claim never uses members.enable except [people.set_disabled]
-claim never uses members.withdraw_invitation except [people.withdraw]
-claim never uses members.remove_account except [people.withdraw]
+
+claim never uses members.withdraw_invitation except [
+  people.withdraw,
+  people.withdraw_staff_invitations,
+]
+
+claim never uses members.remove_account except [people.withdraw, people.withdraw_staff_invitations]
 
 fn main() {
   system.private_file_modes()  // so that this machine's other users can't read what it saves

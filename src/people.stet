@@ -7,6 +7,7 @@
 import calls
 import server/backend { After, Staff, Tx }
 import server/members
+import server/members { Member }
 import server/password_reset
 import ./access
 import ./account
@@ -100,30 +101,69 @@ export mutation withdraw(staff: Staff, edit db: State, edit tx: Tx, id: Text) {
   db.names.remove(id)
 }
 
-export mutation set_role(staff: Staff, edit _db: State, edit tx: Tx, id: Text, role: Role) {
+// Someone whose invitation was withdrawn because an admin was demoted or disabled.
+pub data Withdrawn { name: Text, email: Text, role: Role }
+
+export mutation set_role(
+  staff: Staff,
+  edit db: State,
+  edit tx: Tx,
+  id: Text,
+  role: Role,
+) -> List<Withdrawn> {
   claim if members.set_role called { staff.role >= Role.admin.rank() }
 
   roles.check_at_least(staff.role, :admin)
+  demotes_an_admin =
+    role is not :admin and tx.members.get(id) is some(member) and is_accepted_admin(member)
   members.set_role(edit tx, id, role.rank(), members.as_staff(staff), database)
+  if demotes_an_admin { withdraw_staff_invitations(staff, edit db, edit tx) } else { [] }
 }
 
 // For someone who has left. They're signed out and can't sign in, and their rows stay.
 export mutation set_disabled(
   staff: Staff,
-  edit _db: State,
+  edit db: State,
   edit tx: Tx,
   id: Text,
   is_disabled: Bool,
-) {
+) -> List<Withdrawn> {
   claim if members.enable called { staff.role >= Role.admin.rank() }
 
   if is_disabled {
+    disables_an_admin =
+      tx.members.get(id) is some(member) and is_accepted_admin(member) and not member.disabled
     members.disable(edit tx, id, members.as_staff(staff), database)
+    if disables_an_admin { withdraw_staff_invitations(staff, edit db, edit tx) } else { [] }
   } else {
     if not access.may_enable(staff.role) {
       fail calls.forbidden("Only an admin can enable an account.")
     }
 
     members.enable(edit tx, id, members.as_staff(staff), database)
+    []
   }
+}
+
+// One who hasn't accepted has never signed in, so can't have invited anyone.
+fn is_accepted_admin(member: Member) -> Bool {
+  member.role >= Role.admin.rank() and not member.invited
+}
+
+// An admin can give a staff role to any invitation, whoever sent it, so they all have to go.
+// Someone who is disabled stays, since withdrawing would free their address.
+fn withdraw_staff_invitations(staff: Staff, edit db: State, edit tx: Tx) -> List<Withdrawn> {
+  claim if members.withdraw_invitation called { staff.role >= Role.admin.rank() }
+
+  roles.check_at_least(staff.role, :admin)
+  var withdrawn = List<Withdrawn>()
+  for member in tx.members.list().items {
+    if not member.invited or member.disabled or not roles.is_staff(member.role) { continue }
+    name = account.name_of(db, member.id)
+    withdrawn.push(Withdrawn { name, email: member.name, role: roles.with_rank(member.role) })
+    members.withdraw_invitation(edit tx, member.id, members.as_staff(staff), database)
+    db.names.remove(member.id)
+  }
+
+  withdrawn
 }

@@ -56,7 +56,7 @@ test "staff can't give a role, or change their equals or an admin" with scenario
 test "an admin can disable another, even the first, but not themselves" with scenarios {
   play(() => {
     ((ann, ann_id), first) = (invited("ann", :admin), signed_in("admin"))
-    ann.send(Server.people.set_disabled(id_of(ann, "admin"), true))
+    _ = ann.send(Server.people.set_disabled(id_of(ann, "admin"), true))
     expect first.send(Server.people.list()) fails e and e.kind is :signed_out
     expect ann.send(Server.people.set_disabled(ann_id, true)) fails e and e.kind is :forbidden
   })
@@ -90,14 +90,14 @@ test "only an admin enables an account, whoever disabled it" with scenarios {
     (admin, (cora, _), (_, fay), _) =
       (signed_in("admin"), invited("Cora", :cutter), invited("Fay", :fitter), joined("Ann"))
     ann = id_of(admin, "Ann")
-    admin.send(Server.people.set_disabled(fay, true))
-    cora.send(Server.people.set_disabled(ann, true))
+    _ = admin.send(Server.people.set_disabled(fay, true))
+    _ = cora.send(Server.people.set_disabled(ann, true))
     for id in [copy fay, copy ann] {
       expect cora.send(Server.people.set_disabled(id, false)) fails e and e.kind is :forbidden
     }
 
     expect not can_sign_in("Fay") and not can_sign_in("Ann")
-    for id in [fay, ann] { admin.send(Server.people.set_disabled(id, false)) }
+    for id in [fay, ann] { _ = admin.send(Server.people.set_disabled(id, false)) }
 
     expect can_sign_in("Fay") and can_sign_in("Ann")
   })
@@ -145,7 +145,7 @@ test "whatever a cutter does, someone who is disabled stays out" with scenarios 
     }
 
     fay = id_of(admin, "Fay")
-    admin.send(Server.people.set_disabled(fay, true))
+    _ = admin.send(Server.people.set_disabled(fay, true))
     for attempt in attempts {
       _ = match attempt {
         :enable => cora.post_call(Server.people.set_disabled(fay, false))
@@ -173,11 +173,11 @@ test "other staff aren't offered what only an admin may do" with scenarios, test
   play(() => {
     (admin, (cora, _), (_, fay)) =
       (signed_in("admin"), invited("Cora", :cutter), invited("Fay", :fitter))
-    admin.send(Server.people.set_disabled(fay, true))
+    _ = admin.send(Server.people.set_disabled(fay, true))
     admin.send(Server.people.invite("Gil", email_of("Gil"), :fitter))
     admin.send(Server.people.invite("Hope", email_of("Hope"), :bride))
     admin.send(Server.people.invite("Ivy", email_of("Ivy"), :bride))
-    admin.send(Server.people.set_disabled(id_of(admin, "Ivy"), true))
+    _ = admin.send(Server.people.set_disabled(id_of(admin, "Ivy"), true))
     both: List<Text> = ["Disable", "Withdraw the invitation"]
 
     tab = cora.open_tab("/people")

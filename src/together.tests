@@ -281,7 +281,7 @@ test "a fitter who is made a bride can no longer see anyone's order" with scenar
     (_, id) = room.confirmed_bride("Ann")
     (leaver, leaver_id) = invited("Lee", :fitter)
     expect offer(leaver, id) == "8 for 1837.50"
-    signed_in("admin").send(Server.people.set_role(leaver_id, :bride))
+    _ = signed_in("admin").send(Server.people.set_role(leaver_id, :bride))
     expect offer(leaver, id) fails e and e.kind is :not_found
     expect leaver.send(Server.orders.list()).is_empty()
   })

@@ -1,10 +1,12 @@
-import server/scenarios { checkpoint, Checkpoint, wait }
-import ./account { email_of }
+import calls { Edit }
+import server/scenarios { checkpoint, Checkpoint, set_peer, TestClient, wait }
+import ./account { email_of, signed_in }
 import ./cutting
 import ./fittings
 import ./main { play }
-import ./samples { body }
-import ./workroom { open_workroom, seen }
+import ./orders
+import ./samples { body, day }
+import ./workroom { ann_in_aria, cancel, open_workroom, restore, seen }
 
 pub fn mail_to(name: Str, since: Checkpoint) -> List<Text> {
   wait(10s)
@@ -41,5 +43,63 @@ test "a new chart is told only to the brides whose gowns it puts on hold" with s
 
     room.cutter.send(Server.cutting.mark_ready(seen(cy, cut)))
     expect mail_to("Cy", since) is [text] and text.starts_with("Your gown is finished.")
+  })
+}
+
+fn move_date(person: TestClient, id: Str, from: Str, to: Str) {
+  _ = person.send(Server.orders.move_date(id, Edit.of(day(from), day(to))))
+}
+
+fn with_link(id: Str, message: Str) -> Text { "{message}||https://app.example/orders/{id}" }
+
+fn flat_mail_to(name: Str, since: Checkpoint) -> List<Text> {
+  mail_to(name, since).map(text => text.lines().join("|"))
+}
+
+const moved = "We've changed the wedding date on your order. If it's wrong, you can move it there."
+const canceled = "We've canceled your order, so your gown won't be made. If that's a mistake, ask us to restore it."
+const restored = "We've restored your order. It carries on from where it left off."
+
+test "case 7: a bride is told when staff move her date or cancel her order" with scenarios {
+  play(() => {
+    ((room, _, id), since) = (ann_in_aria(), checkpoint())
+    move_date(room.fitter, id, "2027-09-04", "2028-09-04")
+    expect flat_mail_to("Ann", since) == [with_link(id, moved)]
+
+    cancel(room.cutter, id)
+    restore(signed_in("admin"), id)
+    cancel(room.cutter, id)
+    expect flat_mail_to("Ann", since)
+      == [moved, canceled, restored, canceled].map(message => with_link(id, message))
+  })
+}
+
+test "case 7: her own changes, a refusal and the same date send nothing" with scenarios {
+  play(() => {
+    ((room, ann, id), since) = (ann_in_aria(), checkpoint())
+    move_date(ann, id, "2027-09-04", "2027-10-02")
+    move_date(room.fitter, id, "2027-10-02", "2027-10-02")
+    expect move_date(room.fitter, id, "2027-10-02", "2020-01-01") fails e and e.kind is :invalid
+    cancel(ann, id)
+    expect cancel(room.cutter, id) fails e and e.kind is :invalid
+    expect move_date(room.fitter, id, "2027-10-02", "2027-11-06") fails e and e.kind is :invalid
+    expect mail_to("Ann", since).is_empty()
+  })
+}
+
+test "the last mail is about the last change, even if the relay put off an earlier one"
+    with scenarios {
+  play(() => {
+    (room, ann, id) = ann_in_aria()
+    cancel(ann, id)
+    set_peer("smtp", :down)
+    restore(room.fitter, id)
+    wait(each(1s, 5m))
+
+    since = checkpoint()
+    set_peer("smtp", :ok)
+    cancel(room.cutter, id)
+    wait(20m)
+    expect flat_mail_to("Ann", since) == [with_link(id, restored), with_link(id, canceled)]
   })
 }

@@ -47,6 +47,9 @@ table Shape | figures: Measurements | hem: Hem {
   smaller   | body(80, 60, 90)      | 0
 }
 
+// Who cancels an order, or moves its date.
+type Who = herself | fitter | cutter
+
 type Act =
   | measure(Figure)
   | confirm
@@ -57,16 +60,16 @@ type Act =
   | decline
   | done
   | ready
-  | cancel
+  | cancel(Who)
   | restore
-  | move(Wedding)
+  | move(Wedding, Who)
 
 type Step =
   | act(Bride, Act)
   | measure_and_confirm(Bride, Figure)
   | cut_and_try_on(Bride, Shape)
   | approve_and_sew(Bride)
-  | cancel_and_restore(Bride)
+  | cancel_and_restore(Bride, Who)
   | change_limits
   | restyle(Look)
   | crash
@@ -184,7 +187,7 @@ fn ModelGown.place(self, is_tight: Bool) -> Place {
 
 fn ModelGown.allows(self, act: Act, is_tight: Bool) -> Bool {
   match act {
-    :measure(_) | :cancel => @end is none
+    :measure(_) | :cancel(_) => @end is none
     :confirm => @end is none and @place(is_tight) is not :to_cut
     :question => @end is none and not @is_questioned
     :cut => @place(is_tight) is :to_cut
@@ -192,8 +195,8 @@ fn ModelGown.allows(self, act: Act, is_tight: Bool) -> Bool {
     :approve | :decline => @place(is_tight) is :to_approve
     :done => @place(is_tight) is :to_alter
     :ready => @place(is_tight) is :to_try_on | :to_finish
-    :restore => @end == :cancel
-    :move(_) => @end is none or @end == :cut
+    :restore => @end is some(:cancel(_))
+    :move(_, _) => @end is none or @end == :cut
   }
 }
 
@@ -243,9 +246,10 @@ fn ModelGown.apply(edit self, act: Act, is_tight: Bool) {
       @history.push("ready")
       @mail.push("Your gown")
     }
-    :cancel => {
+    :cancel(who) => {
       @end = act
       @history.push("canceled")
+      if who is not :herself { @mail.push("We've canceled") }
     }
     :restore => {
       @end = none
@@ -253,10 +257,19 @@ fn ModelGown.apply(edit self, act: Act, is_tight: Bool) {
       @history.push("restored")
       @mail.push("We've restored")
     }
-    :move(wedding) => if wedding != @wedding {
+    :move(wedding, who) => if wedding != @wedding {
       @wedding = wedding
       @history.push("moved")
+      if who is not :herself { @mail.push("We've changed") }
     }
+  }
+}
+
+fn Who.client(self, room: Workroom, bride: TestClient) -> TestClient {
+  match self {
+    :herself => bride
+    :fitter => room.fitter
+    :cutter => room.cutter
   }
 }
 
@@ -272,10 +285,11 @@ fn send(room: Workroom, bride: TestClient, id: Str, act: Act, wedding: Wedding) 
     :decline => bride.send(Server.try_ons.decline(seen(bride, id)))
     :done => room.cutter.send(Server.cutting.mark_done(seen(bride, id)))
     :ready => room.cutter.send(Server.cutting.mark_ready(seen(bride, id)))
-    :cancel => bride.send(Server.orders.cancel(seen(bride, id)))
+    :cancel(who) => who.client(room, bride).send(Server.orders.cancel(seen(bride, id)))
     :restore => room.fitter.send(Server.orders.restore(seen(bride, id)))
-    :move(to) => {
-      _ = bride.send(Server.orders.move_date(id, Edit.of(day(wedding.date), day(to.date))))
+    :move(to, who) => {
+      _ = who.client(room, bride)
+        .send(Server.orders.move_date(id, Edit.of(day(wedding.date), day(to.date))))
     }
   }
 }
@@ -356,7 +370,7 @@ fn compare(steps: [Step]) {
       :approve_and_sew(bride) => for act in [Act.approve, :done] {
         act_on_both(room, placed[Int(bride)], edit model[Int(bride)], act, is_tight)
       }
-      :cancel_and_restore(bride) => for act in [Act.cancel, :restore] {
+      :cancel_and_restore(bride, who) => for act in [Act.cancel(who), :restore] {
         act_on_both(room, placed[Int(bride)], edit model[Int(bride)], act, is_tight)
       }
       :change_limits => {
@@ -389,7 +403,7 @@ fn compare(steps: [Step]) {
     expect bride.send(Server.history.of_order(id)).map(entry => kind_of(entry.what))
       == gown.history.reversed()
     mail = mail_to(gown.bride.first_name, since)
-    expect mail.map(text => text.words().list()[..2].join(" ")).sorted() == gown.mail.sorted()
+    expect mail.map(text => text.words().list()[..2].join(" ")) == gown.mail
 
     // Each has a link to her own order, and no other figure.
     expect mail.all(
@@ -424,14 +438,14 @@ test "the server agrees with a plain model" (steps: Steps) with scenarios {
 
 test "it agrees on a season that has every step, and a refusal of each" with scenarios {
   play(() => compare([
-    :act(:cy, :move(:may)), :act(:zoe, :confirm), :act(:zoe, :ready),
+    :act(:cy, :move(:may, :herself)), :act(:zoe, :confirm), :act(:zoe, :ready),
     :measure_and_confirm(:bo, :exact),
     :change_limits, :act(:zoe, :cut), :act(:cy, :confirm), :change_limits, :crash,
-    :act(:zoe, :cut), :act(:zoe, :confirm), :act(:zoe, :cut), :act(:zoe, :cancel),
-    :act(:zoe, :measure(:exact)), :act(:zoe, :move(:may)),
+    :act(:zoe, :cut), :act(:zoe, :confirm), :act(:zoe, :cut), :act(:zoe, :cancel(:herself)),
+    :act(:zoe, :measure(:exact)), :act(:zoe, :move(:may, :fitter)),
     :act(:zoe, :ready),
-    :act(:zoe, :move(:september)), :act(:bo, :question), :act(:bo, :question),
-    :act(:bo, :measure(:fuller)), :act(:cy, :cancel), :restyle(Bride.zoe.look()),
+    :act(:zoe, :move(:september, :cutter)), :act(:bo, :question), :act(:bo, :question),
+    :act(:bo, :measure(:fuller)), :act(:cy, :cancel(:cutter)), :restyle(Bride.zoe.look()),
   ]))
 }
 
@@ -439,9 +453,11 @@ test "it agrees on rounds that go to one limit and then the other" with scenario
   play(() => compare([
     :act(:zoe, :try_on(:exact)), :cut_and_try_on(:zoe, :larger), :change_limits,
     :act(:zoe, :done), :act(:zoe, :ready), :act(:zoe, :approve), :act(:zoe, :decline),
-    :act(:zoe, :try_on(:exact)), :act(:zoe, :ready), :act(:zoe, :cancel), :crash, :act(:zoe, :done),
+    :act(:zoe, :try_on(:exact)), :act(:zoe, :ready), :act(:zoe, :cancel(:cutter)), :crash,
+    :act(:zoe, :done),
     :act(:zoe, :try_on(:larger)), :act(:zoe, :try_on(:smaller)), :approve_and_sew(:zoe),
-    :act(:cy, :confirm), :cut_and_try_on(:cy, :hemmed), :act(:cy, :move(:may)), :change_limits,
+    :act(:cy, :confirm), :cut_and_try_on(:cy, :hemmed), :act(:cy, :move(:may, :herself)),
+    :change_limits,
     :act(:cy, :decline), :act(:cy, :try_on(:larger)), :act(:cy, :approve),
     :act(:zoe, :try_on(:hemmed)), :act(:zoe, :approve), :approve_and_sew(:zoe), :act(:zoe, :ready),
     :act(:zoe, :try_on(:exact)),
@@ -450,11 +466,12 @@ test "it agrees on rounds that go to one limit and then the other" with scenario
 
 test "it agrees on orders that are restored at each step, under each chart" with scenarios {
   play(() => compare([
-    :act(:zoe, :restore), :act(:zoe, :cancel), :act(:bo, :cancel), :change_limits, :crash,
-    :act(:zoe, :restore), :act(:cy, :cancel), :change_limits, :act(:bo, :restore),
-    :act(:cy, :restore), :act(:zoe, :cut), :act(:cy, :question), :cancel_and_restore(:cy),
-    :act(:cy, :measure(:exact)), :cancel_and_restore(:cy), :act(:cy, :confirm),
-    :act(:bo, :cut), :cancel_and_restore(:bo), :act(:bo, :ready), :act(:bo, :restore),
+    :act(:zoe, :restore), :act(:zoe, :cancel(:herself)), :act(:bo, :cancel(:fitter)),
+    :change_limits, :crash, :act(:zoe, :restore), :act(:cy, :cancel(:herself)), :change_limits,
+    :act(:bo, :restore), :act(:cy, :restore), :act(:zoe, :cut), :act(:cy, :question),
+    :cancel_and_restore(:cy, :herself), :act(:cy, :measure(:exact)),
+    :cancel_and_restore(:cy, :cutter), :act(:cy, :confirm), :act(:bo, :cut),
+    :cancel_and_restore(:bo, :herself), :act(:bo, :ready), :act(:bo, :restore),
   ]))
 }
 

@@ -61,7 +61,8 @@ Who may see and do what:
 - Once a bride has confirmed or questioned, no decision from an earlier screen is saved, even if the gown has come back to how that showed it.
 - The fitters' lists, the measuring form and the try-on's form show the bride's email address with her name, in full, from 390 pixels wide up.
 - The cutter's lists show each gown's silhouette, neckline and shade.
-- A bride is emailed a link when she's been measured, when a chart's change puts her gown on hold, when a try-on calls for work or finds her beyond a limit, when it's ready, and when her order is restored. That's one email, which says if she has to confirm. No email has her measurements.
+- A bride is emailed a link when she's been measured, when a chart's change puts her gown on hold, when a try-on calls for work or finds her beyond a limit, when it's ready, when her order is restored, and when anyone else cancels it or changes its date. That's one email, which says if she has to confirm. No email has her measurements.
+- An order's emails go out in turn, so one that the relay puts off delays the later ones for that order.
 - A fitter's note is shown to the bride. Measuring again for a gown always needs a new confirmation of it, even if the figures are the same.
 - A fitting or a try-on also replaces the figures on her other uncut gowns, if theirs differ. Each gets an entry in its history and an email, but not the fitter's note. One that hasn't been measured still waits for a fitter.
 - As the server starts, any uncut, measured gown that isn't canceled catches up with its bride's latest figures, if an earlier release left it with older ones. As after a fitting, it's on hold if she had confirmed it, and any request for a check is answered. She gets one email for it, and its history gets one entry, by "The Workroom".

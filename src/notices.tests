@@ -1,5 +1,5 @@
 import calls { Edit }
-import server/scenarios { checkpoint, Checkpoint, set_peer, TestClient, wait }
+import server/scenarios { checkpoint, Checkpoint, kill, set_peer, start, TestClient, wait }
 import ./account { email_of, signed_in }
 import ./cutting
 import ./fittings
@@ -90,16 +90,36 @@ test "case 7: her own changes, a refusal and the same date send nothing" with sc
 test "the last mail is about the last change, even if the relay put off an earlier one"
     with scenarios {
   play(() => {
-    (room, ann, id) = ann_in_aria()
-    cancel(ann, id)
+    (room, _, id) = ann_in_aria()
     set_peer("smtp", :down)
+    cancel(room.cutter, id)
+    wait(each(1s, 5m))
     restore(room.fitter, id)
     wait(each(1s, 5m))
+    if each(false, true) {
+      kill()
+      start([])
+    }
 
     since = checkpoint()
     set_peer("smtp", :ok)
     cancel(room.cutter, id)
     wait(20m)
-    expect flat_mail_to("Ann", since) == [with_link(id, restored), with_link(id, canceled)]
+    expect flat_mail_to("Ann", since)
+      == [canceled, restored, canceled].map(message => with_link(id, message))
+  })
+}
+
+test "a mail that's given up doesn't hold up the next" with scenarios {
+  play(() => {
+    (room, _, id) = ann_in_aria()
+    set_peer("smtp", :status(550))
+    move_date(room.fitter, id, "2027-09-04", "2028-09-04")
+    wait(10s)
+
+    since = checkpoint()
+    set_peer("smtp", :ok)
+    cancel(room.cutter, id)
+    expect flat_mail_to("Ann", since) == [with_link(id, canceled)]
   })
 }

@@ -199,6 +199,7 @@ export mutation move_date(
 
   found.order.wedding = day
   found.save(edit db, edit tx, :moved(day))
+  if user.id != found.bride_id { notices.add(edit tx, found.bride_id, found.id, :moved) }
   day
 }
 
@@ -208,6 +209,7 @@ export mutation cancel(user: User, edit db: State, edit tx: Tx, seen: Seen<Terms
   found.order.save_hold(found.design.chart)
   found.order.stage = :canceled
   found.save(edit db, edit tx, :canceled)
+  if user.id != found.bride_id { notices.add(edit tx, found.bride_id, found.id, :canceled) }
 }
 
 export mutation restore(user: User, edit db: State, edit tx: Tx, seen: Seen<Terms>) {

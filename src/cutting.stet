@@ -8,7 +8,7 @@ import ./gown { Terms }
 import ./history
 import ./notices
 import ./orders
-import ./orders { is_queue_of, queue, Summary }
+import ./orders { is_queue_of, is_the_warning, queue, Summary }
 import ./roles
 import ./state { State }
 
@@ -30,6 +30,11 @@ export query bench(user: User, db: State) -> Bench {
   claim if succeeds { is_queue_of(db, result.on_hold, [:to_reconfirm]) }
   claim if succeeds {
     is_queue_of(db, result.sewing, [:cut, :to_approve, :to_alter, :tried_on])
+  }
+
+  // She's warned of just the rounds whose figures have been replaced.
+  claim if succeeds {
+    every it in result.to_alter { is_the_warning(db, it.terms, result.newer_figures.get(it.id)) }
   }
 
   // She's never shown a gown to cut that's cut already, or figures that its bride hasn't agreed to.
@@ -58,8 +63,15 @@ export query bench(user: User, db: State) -> Bench {
 
 // This reads each bride's histories once, however many gowns she has.
 fn newer_figures(db: State, user: User, waiting: [Summary]) -> Map<Text, Measurements> {
+  proved require is_queue_of(db, waiting, [:to_alter])
+  claim succeeds and every it in waiting { is_the_warning(db, it.terms, result.get(it.id)) }
+
   var newer = Map<Text, Measurements>(), latest = Map<Text, Measurements?>()
-  for order in waiting {
+  for done, order in waiting {
+    invariant every id, figures in latest { history.are_her_latest(db, id, figures) }
+    invariant every i in done..waiting.size { not newer.has(waiting[i].id) }
+    invariant every i in 0..done { is_the_warning(db, waiting[i].terms, newer.get(waiting[i].id)) }
+
     bride_id = db.orders.get(order.id)?.owner else panic("it was just listed")
     if not latest.has(bride_id) {
       latest[bride_id] = history.latest_figures(db, user, bride_id)

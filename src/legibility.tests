@@ -137,7 +137,7 @@ test "the screens about try-ons can be read in full, at any width" with scenario
   set_time_limit(5m)
   play(() => {
     // One gown waits for a fitter, one for its bride and one for the cutter, with the widest of
-    // everything.
+    // everything. The last try-on replaces the figures of the cutter's round.
     var design = Design { ..aria(), name: "W".repeat(40) }
     design.look = Look { silhouette: :ball_gown, neckline: :off_shoulder, shade: :champagne }
     design.prices.per_cm_altered = 1_000_000
@@ -162,9 +162,10 @@ test "the screens about try-ons can be read in full, at any width" with scenario
     room.try_on(ids[1], body(40, 40, 40), hem: 30)
 
     (person, address, parts) = each(
-      (copy room.cutter, Text("/cutting"), "#to-alter > *, #to-alter td, .gown"),
+      (copy room.cutter, Text("/cutting"), "#to-alter > *, #to-alter td, #sewing td, .gown"),
       (copy room.fitter, Text("/fittings"), "#to-try-on > *, #to-approve > *, td, .email"),
       (copy room.fitter, "/orders/{ids[1]}/try-on", "input, .email, #work, .point"),
+      (copy bride, "/orders/{ids[2]}", ".card, .alert"),
       (copy bride, "/orders/{ids[1]}", ".card, .point, #price dt, #price dd"),
     )
     tab = open(person, address, each(false, true))

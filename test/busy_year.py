@@ -1,7 +1,7 @@
 #!/usr/bin/env python3
 """Takes 500 gowns with the largest chart through the built server, cancels and restores them,
 retypes the charts, restarts it, and reads the queue. Then it cuts them all, and has a round of work
-approved on each."""
+approved on each, which a later fitting puts out of date."""
 import datetime, re, time
 from serving import SETTINGS, new_person, start, wait_for, wait_until_serving
 
@@ -104,6 +104,12 @@ try:
     to_alter = admin("cutting/bench")["to_alter"]
     assert [gown["id"] for gown in to_alter] == [gown["id"] for gown in queue]
     assert {gown["total"] for gown in to_alter} == {2500000 + 37500000}
+
+    confirm_gown(admin, bride, GOWNS)
+    began = time.monotonic()
+    newer_figures = admin("cutting/bench")["newer_figures"]
+    print(f"The list of {len(newer_figures)} warnings took {time.monotonic() - began:.3f} s.")
+    assert newer_figures == {gown["id"]: {"bust": 188, "waist": 167, "hips": 194.5} for gown in queue}
 finally:
     server.kill()
     server.wait()

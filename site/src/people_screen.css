@@ -1,0 +1,1 @@
+#withdrawn { overflow-wrap: anywhere }

@@ -34,7 +34,9 @@ export query bench(user: User, db: State) -> Bench {
 
   // She's warned of just the rounds whose figures have been replaced.
   claim if succeeds {
-    every it in result.to_alter { is_the_warning(db, it.terms, result.newer_figures.get(it.id)) }
+    every it in result.to_alter {
+      is_the_warning(db, it.terms, result.newer_figures.get(it.id))
+    }
   }
 
   // She's never shown a gown to cut that's cut already, or figures that its bride hasn't agreed to.
@@ -70,7 +72,9 @@ fn newer_figures(db: State, user: User, waiting: [Summary]) -> Map<Text, Measure
   for done, order in waiting {
     invariant every id, figures in latest { history.are_her_latest(db, id, figures) }
     invariant every i in done..waiting.size { not newer.has(waiting[i].id) }
-    invariant every i in 0..done { is_the_warning(db, waiting[i].terms, newer.get(waiting[i].id)) }
+    invariant every i in 0..done {
+      is_the_warning(db, waiting[i].terms, newer.get(waiting[i].id))
+    }
 
     bride_id = db.orders.get(order.id)?.owner else panic("it was just listed")
     if not latest.has(bride_id) {

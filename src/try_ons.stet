@@ -70,7 +70,7 @@ export mutation approve(
   edit db: State,
   edit tx: Tx,
   seen: Seen<Terms>,
-  // allow(unchecked-edit): the default says that she saw no warning, so it's refused if there's one.
+  // allow(unchecked-edit): the default says that she saw none, so it's refused if there's one.
   warning: Seen<Measurements?> = Seen.of(none),
 ) {
   var found = gown.find_to(db, user, seen.value.id, :answer_try_on)

@@ -1,11 +1,13 @@
 import calls { Edit, Seen }
 import test_tabs { becomes_true, BrowserTab, css }
 import server/scenarios
+import ../share/chart { Allowance }
 import ./account { joined, signed_in }
+import ./cutting
 import ./gown { Terms }
 import ./main { play }
-import ./samples { body, day }
-import ./workroom { cells, offer, open_workroom, seen, terms }
+import ./samples { aria, body, day }
+import ./workroom { ann_in_aria, cells, offer, open_workroom, seen, terms }
 import ./orders
 import ./styles
 
@@ -234,6 +236,46 @@ test "the page says when a custom pattern is required" with scenarios, test_tabs
     tab = ann.open_tab("/orders/{id}")
     expect tab.is_visible("A custom pattern is required") and tab.count(css(".change")) == 0
     expect tab.texts(css("#price dd")) == ["$1,800.00", "$450.00", "$2,250.00"]
+  })
+}
+
+test "a point that can't be altered says so, and a millimeter there needs a custom pattern"
+    with scenarios, test_tabs {
+  play(() => {
+    room = open_workroom(design: aria())
+    room.edit_style(design => {
+      design.chart.allowances.hips = Allowance { take_in: 0, let_out: 0 }
+    })
+
+    (bo, id) = room.bride("Bo")
+    room.measure(id, body(88, 68, 96))
+    tab = bo.open_tab("/orders/{id}")
+    expect tab.texts(css("#fit hgroup > *")) == ["Start from size 8", "It fits with no alteration."]
+    expect tab.texts(css("#fit .point")).map(it => it.contains("Can't be altered here"))
+      == [false, false, true]
+    expect tab.texts(css("#price .total dd")) == ["$1,800.00"]
+
+    room.measure(id, body(88, 68, 96.1))
+    tab.reload()
+    expect tab.is_visible("A custom pattern is required")
+    expect tab.texts(css("#price .total dd")) == ["$2,250.00"]
+  })
+}
+
+test "the measuring form warns that it holds a confirmed gown, and a cut gown has none"
+    with scenarios, test_tabs {
+  play(() => {
+    (room, _, id) = ann_in_aria()
+    tab = room.fitter.open_tab("/orders/{id}/measure")
+    expect tab.count(css("main form")) == 1
+    expect tab.texts(css("main .alert")) == [
+      "She has confirmed her measurements. New ones put her gown on hold until she confirms them too.",
+    ]
+
+    room.cutter.send(Server.cutting.mark_cut(seen(room.cutter, id)))
+    tab.reload()
+    expect tab.count(css("main form")) == 0
+    expect tab.texts(css("main .alert")) == ["You can't enter measurements for this order."]
   })
 }
 

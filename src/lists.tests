@@ -102,6 +102,17 @@ test "a gown whose date has passed is flagged, and can still be cut" with scenar
   })
 }
 
+test "a wedding is urgent from 28 days before it" with scenarios, test_tabs {
+  play(() => {
+    room = open_workroom()
+    _ = room.bride("Ann", wedding: "2027-03-29")
+    _ = room.bride("Bo", wedding: "2027-03-30")
+    tab = room.fitter.open_tab("/fittings")
+    expect tab.texts(css("#to-measure .wedding small")) == ["in 28 days", "in 4 weeks"]
+    expect tab.texts(css("#to-measure .wedding .danger")) == ["in 28 days"]
+  })
+}
+
 test "a long queue is shown in full" with scenarios, test_tabs {
   set_time_limit(2m)
   play(() => {

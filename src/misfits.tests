@@ -2,6 +2,8 @@
 // owner's.
 import test_tabs { css }
 import server/scenarios { checkpoint, TestClient, wait }
+import ../share/chart { Girth }
+import ../share/rounds { Hem }
 import ./cutting
 import ./fittings
 import ./main { play }
@@ -100,6 +102,22 @@ test "case 2: work that she declined counts as not done" with scenarios, test_ta
     expect mark_ready(room, id).starts_with(
       "Bust: stays 5.0 cm too loose · Waist: stays 4.0 cm too loose · Hips: stays 4.0 cm too loose. "
     )
+  })
+}
+
+test "declining adds the work to what stays too tight, but a declined hem brings no warning"
+    with scenarios, test_tabs {
+  play(() => {
+    (room, ann, id) = ann_in_cut_aria()
+    (bust, hem, while_waiting, once_declined) = each(
+      (Girth(95), Hem(0), " Stays 5.0 cm too tight", " Stays 6.0 cm too tight"),
+      (Girth(89), Hem(4), "", ""),
+    )
+    room.try_on(id, body(bust, 67, 96), hem: hem)
+    others: List<Text> = ["67.0 cm Take in 1.0 cm", "96.0 cm No change"]
+    expect being_sewn(room) == ["89.0 cm Let out 1.0 cm{while_waiting}"] + others
+    ann.send(Server.try_ons.decline(seen(ann, id)))
+    expect being_sewn(room) == ["89.0 cm Let out 1.0 cm{once_declined}"] + others
   })
 }
 

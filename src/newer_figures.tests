@@ -3,14 +3,12 @@ import calls { Seen }
 import test_tabs { BrowserTab, css }
 import server/scenarios { TestClient }
 import ../share/chart { Measurements }
-import ../share/style { Design }
 import ./cutting
 import ./fittings
 import ./main { play }
 import ./order { Status }
 import ./orders
 import ./samples { aria, body }
-import ./styles
 import ./try_ons
 import ./workroom { ann_in_cut_aria, cancel, cells, seen, terms, work, Workroom }
 
@@ -19,8 +17,7 @@ data TwoGowns { room: Workroom, ann: TestClient, aria: Text, wren: Text }
 
 fn two_gowns() -> TwoGowns {
   (room, ann, id) = ann_in_cut_aria()
-  style_id = room.cutter.send(Server.styles.add(Design { ..aria(), name: "Wren" }))
-  wren = Workroom { ..room, style_id }.order(ann)
+  wren = room.order_wren(ann)
   room.try_on(id, body(84, 63, 92))
   TwoGowns { room, ann, aria: id, wren }
 }

@@ -5,7 +5,9 @@ import ./cutting
 import ./fittings
 import ./main { play }
 import ./orders
-import ./samples { body, day }
+import ./people
+import ./people { id_of }
+import ./samples { aria, body, day }
 import ./workroom { ann_in_aria, cancel, open_workroom, restore, seen }
 
 pub fn mail_to(name: Str, since: Checkpoint) -> List<Text> {
@@ -121,5 +123,32 @@ test "a mail that's given up doesn't hold up the next" with scenarios {
     set_peer("smtp", :ok)
     cancel(room.cutter, id)
     expect flat_mail_to("Ann", since) == [with_link(id, canceled)]
+  })
+}
+
+test "a disabled bride gets no mail, and isn't sent what she missed once she's enabled"
+    with scenarios {
+  play(() => {
+    (room, admin) = (open_workroom(design: aria()), signed_in("admin"))
+    (bo, id) = room.bride("Bo")
+    room.measure(id, body(89, 67, 96))
+    bo.send(Server.fittings.confirm(seen(bo, id)))
+    wait(10s)
+
+    (since, account_id) = (checkpoint(), id_of(admin, "Bo"))
+    _ = room.fitter.send(Server.people.set_disabled(account_id, true))
+    cancel(room.fitter, id)
+    restore(room.fitter, id)
+    room.cutter.send(Server.cutting.mark_cut(seen(room.cutter, id)))
+    wait(1m)
+    expect mail_to("Bo", since).is_empty()
+
+    _ = admin.send(Server.people.set_disabled(account_id, false))
+    wait(20m)
+    expect mail_to("Bo", since).is_empty()
+
+    room.cutter.send(Server.cutting.mark_ready(seen(room.cutter, id)))
+    expect flat_mail_to("Bo", since)
+      == [with_link(id, "Your gown is finished. Come in and try it on.")]
   })
 }

@@ -8,7 +8,7 @@ import ./main { play }
 import ./notices { mail_to }
 import ./order { Status }
 import ./samples { body }
-import ./workroom { offer, open_workroom, seen, terms }
+import ./workroom { ann_in_aria, offer, open_workroom, seen, terms }
 import ./orders
 import ./orders { Details }
 
@@ -58,6 +58,21 @@ test "a fitting changes just her uncut gowns that have other figures" with scena
       == [copy confirmed, copy unanswered, copy fitted]
     expect ann.send(Server.history.of_order(confirmed))[0].what is :measured(taken)
       and taken.note == "Taken at a fitting for another gown."
+  })
+}
+
+test "a fitting for another gown closes her request for a check, if it changes her figures"
+    with scenarios {
+  play(() => {
+    (room, ann, id) = ann_in_aria()
+    ann.send(Server.fittings.question(seen(ann, id), "Sleeves?"))
+    wren = room.order_wren(ann)
+    room.measure(wren, body(89, 67, 96))
+    expect room.fitter.send(Server.fittings.diary()).to_measure.map(it => it.id) == [copy id]
+
+    room.measure(wren, body(89, 67, 96.1))
+    expect room.fitter.send(Server.fittings.diary()).to_measure.is_empty()
+    expect terms(ann, id).status is :to_confirm and offer(ann, id) == "8 for 1826.25"
   })
 }
 

@@ -1,12 +1,15 @@
 // The owner's cases about try-ons, through the page.
+import calls { Edit }
 import test_tabs { becomes_true, BrowserTab, css }
-import server/scenarios { TestClient }
+import server/scenarios { checkpoint, TestClient, wait }
 import ../share/rounds { Figures }
 import ./account { signed_in }
 import ./cutting
 import ./fittings
 import ./main { play }
-import ./samples { body }
+import ./notices { mail_to }
+import ./orders
+import ./samples { body, day }
 import ./try_ons
 import ./workroom { ann_in_aria, ann_in_cut_aria, cells, seen, terms, work, Workroom }
 
@@ -160,6 +163,34 @@ test "her approval is stopped if the try-on is replaced as she reads, and declin
     expect tab.is_visible("Cut, waiting for the cutter to finish")
     expect tab.texts(css("#price .total dd")) == ["$1,825.00"]
     expect tab.texts(css("#history p"))[0] == "Declined the work"
+  })
+}
+
+test "a new wedding date doesn't stop her approving from a screen that's already open"
+    with scenarios, test_tabs {
+  play(() => {
+    (room, ann, id) = ann_in_cut_aria()
+    room.try_on(id, body(89, 67, 96), hem: 4)
+    wait(10s)
+    (tab, since) = (ann.open_tab("/orders/{id}"), checkpoint())
+    _ = room.fitter.send(Server.orders.move_date(id, Edit.of(day("2027-09-04"), day("2027-10-02"))))
+    expect mail_to("Ann", since) is [text] and text.starts_with("We've changed the wedding date")
+
+    tab.click("Approve the work and charge")
+    expect terms(ann, id).status is :to_alter
+    expect tab.texts(css("#price .total dd")) == ["$1,875.00"]
+  })
+}
+
+test "the form says when a try-on replaces one that she hasn't answered" with scenarios, test_tabs {
+  play(() => {
+    (room, _, id) = ann_in_cut_aria()
+    tab = room.fitter.open_tab("/orders/{id}/try-on")
+    expect tab.count(css("main .alert")) == 0
+    room.try_on(id, body(95, 67, 96))
+    tab.reload()
+    expect tab.texts(css("main .alert"))
+      == ["She hasn't answered her last try-on. This one replaces it."]
   })
 }
 

@@ -1,7 +1,6 @@
 // The owner's cases, on the server.
 import server/scenarios { checkpoint, kill, start, TestClient, wait }
 import ../share/pricing { Money }
-import ../share/style { Design }
 import ./account { joined, signed_in }
 import ./cutting
 import ./fittings
@@ -11,7 +10,6 @@ import ./notices { mail_to }
 import ./orders
 import ./orders { Details }
 import ./samples { aria, body, day }
-import ./styles
 import ./workroom {
   ann_in_aria, ann_in_cut_aria, offer, open_workroom, seen, terms, work, Workroom,
 }
@@ -198,6 +196,19 @@ test "each round starts from the last, and stops at the size's limits" with scen
   })
 }
 
+test "each round can take 30 cm off the hem, with no limit on the sum" with scenarios {
+  play(() => {
+    (room, ann, id) = ann_in_cut_aria()
+    for _ in 0..2 {
+      room.try_on(id, body(89, 67, 96), hem: 30)
+      ann.send(Server.try_ons.approve(seen(ann, id)))
+      mark_done(room, id)
+    }
+
+    expect total(ann, id) == 2575
+  })
+}
+
 test "only she answers, once, and only the try-on that she was shown" with scenarios {
   play(() => {
     ((room, ann, id), bo) = (ann_in_cut_aria(), joined("Bo"))
@@ -241,8 +252,7 @@ test "her other gown stays on hold if she declines, and its fitting leaves this 
     with scenarios {
   play(() => {
     (room, ann, id) = ann_in_cut_aria()
-    style_id = room.cutter.send(Server.styles.add(Design { ..aria(), name: "Wren" }))
-    wren = Workroom { ..room, style_id }.order(ann)
+    wren = room.order_wren(ann)
     room.measure(wren, body(89, 67, 96))
     ann.send(Server.fittings.confirm(seen(ann, wren)))
 

@@ -43,6 +43,12 @@ pub fn Workroom.another_gown(self, bride: TestClient, name: StyleName) -> Text {
   bride.send(Server.orders.place(style_id, Seen.of(aurelia().listing()), day("2027-09-04"), ""))
 }
 
+// The same, for a copy of Aria that's called Wren.
+pub fn Workroom.order_wren(self, bride: TestClient) -> Text {
+  style_id = @cutter.send(Server.styles.add(Design { ..aria(), name: "Wren" }))
+  Workroom { ..self, style_id }.order(bride)
+}
+
 pub fn Workroom.measure(self, id: Str, measured: Measurements) {
   @fitter.send(Server.fittings.measure(seen(@fitter, id), measured))
 }

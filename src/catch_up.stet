@@ -7,7 +7,6 @@ import ../share/chart { Measurements }
 import ./history
 import ./notices
 import ./order_rules { inside, latest_figures }
-import ./quotes { Fitting }
 import ./state { database, State }
 
 // This reads every bride's orders with no user, so it mustn't return anything. Each gown is a
@@ -35,8 +34,7 @@ fn save(edit db: State, edit tx: Tx, id: Str) {
   order = inside(stored)
   body = latest_figures(db, stored.owner) else return
   if order.stage is not :uncut or not order.has_older_figures(body) { return }
-  fitting = Fitting { number: (order.fitting?.number else 0) + 1, body }
-  db.orders.put(id, Private(stored.owner, order.with_fitting(fitting)))
+  db.orders.put(id, Private(stored.owner, order.with_figures(body)))
   history.record(edit db, edit tx, id, stored.owner, :caught_up(body))
   notices.add(edit tx, stored.owner, id, :caught_up)
 }

@@ -3,6 +3,7 @@ import server/saved_state
 import ./history { Event, Measuring }
 import ./order { Order, Stage }
 import ./quotes
+import ./quotes { Fitting }
 import ./samples { aria, body, day }
 import ./state { Style }
 

@@ -5,6 +5,7 @@ import ../share/chart { Measurements }
 import ./access
 import ./gown
 import ./gown { Terms }
+import ./history { Measuring }
 import ./notices
 import ./order { Message, Note, Question }
 import ./orders
@@ -54,18 +55,7 @@ export mutation measure(
 ) {
   found = gown.find_to(db, user, seen.value.id, :measure)
   seen.check_unchanged(found.terms())
-  entry_id = tx.new_id()
-  visit = Visit {
-    bride_id: found.bride_id,
-    order_id: found.id,
-    body,
-    note,
-    try_on: none,
-    at: tx.now,
-    by_id: tx.user_id,
-    entry_id,
-  }
-
+  visit = Visit(edit tx, found, :fitting(Measuring { body, note }))
   changed = visit.save(user, edit db)
   for id in changed { notices.add(edit tx, found.bride_id, id, :measured) }
 }

@@ -69,7 +69,9 @@ pub fn Order.set_outcome(edit self, outcome: Outcome) -> Round {
   latest.round
 }
 
-pub fn Order.with_fitting(self, fitting: Fitting) -> Order {
+// New figures are its next fitting, and put it on hold if she had confirmed it.
+pub fn Order.with_figures(self, body: Measurements) -> Order {
+  fitting = Fitting { number: (@fitting?.number else 0) + 1, body }
   Order { ..self, fitting, is_held: @is_held or @answer is :confirmed(_) }
 }
 
@@ -101,11 +103,7 @@ pub fn Order.restore(edit self, chart: Chart, latest: Measurements?) -> Measurem
   @stage = :uncut
   @restore_count += 1
   newer = if @has_older_figures(latest) { latest } else { none }
-  if newer is some(body) {
-    @fitting = Fitting { number: (@fitting?.number else 0) + 1, body }
-    @is_held = @is_held or @answer is :confirmed(_)
-  }
-
+  if newer is some(body) { self = @with_figures(body) }
   @save_hold(chart)
   newer
 }

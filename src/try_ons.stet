@@ -34,18 +34,7 @@ export mutation record(
     outcome: if round.has_work() { :unanswered } else { :no_work },
   }
 
-  entry_id = tx.new_id()
-  visit = Visit {
-    bride_id: found.bride_id,
-    order_id: found.id,
-    body: figures.body,
-    note,
-    try_on,
-    at: tx.now,
-    by_id: tx.user_id,
-    entry_id,
-  }
-
+  visit = Visit(edit tx, found, :try_on(try_on))
   changed = visit.save(user, edit db)
   if reason_to_mail(round.has_work(), round.is_beyond_a_limit()) is some(reason) {
     notices.add(edit tx, found.bride_id, found.id, reason)

@@ -1,27 +1,54 @@
 // Saving what a fitter has measured. A bride has one body, so the new figures also replace any
 // older ones on her other uncut gowns.
-import server/backend { User }
+import server/backend { Tx, User }
 import server/private_rows { Private }
 import ../share/chart { Measurements }
 import ./access
-import ./history { Event, Measuring, TryingOn }
-import ./order { Note, Order, TryOn }
+import ./gown { Gown }
+import ./history { Event, Happening, Measuring, TryingOn }
+import ./order { Order, TryOn }
 import ./order_rules { inside }
-import ./quotes { Fitting }
 import ./row_specs { gains_entry, is_row, is_untouched, only_orders_differ }
 import ./state { State }
 
-// `order_id` is the gown that she came in for, which gets `try_on` in place of a fitting if there's
-// one. Each history that the visit is written in has it under `entry_id`.
+// What a fitter takes: a fitting for a gown that's uncut, or a try-on of one that's cut.
+pub type Taken = fitting(Measuring) | try_on(TryOn)
+
+fn Taken.body(self) -> Measurements {
+  match self {
+    :fitting(measuring) => measuring.body
+    :try_on(try_on) => try_on.round.body
+  }
+}
+
+fn Taken.applied_to(self, order: Order) -> Order {
+  match self {
+    :fitting(measuring) => order.with_figures(measuring.body)
+    :try_on(try_on) => Order { ..order, try_on }
+  }
+}
+
+fn Taken.happening(self) -> Happening {
+  match self {
+    :fitting(measuring) => :measured(measuring)
+    :try_on(try_on) => :tried_on(TryingOn { round: try_on.round, note: try_on.note })
+  }
+}
+
+// `order_id` is the gown that she came in for. Each history that the visit is written in has it
+// under `entry_id`.
 pub data Visit {
   bride_id: Text,
   order_id: Text,
-  body: Measurements,
-  note: Note,
-  try_on: TryOn?,
+  taken: Taken,
   at: Moment,
   by_id: Text,
   entry_id: Text,
+}
+
+pub fn Visit.new(edit tx: Tx, gown: Gown, taken: Taken) -> Visit {
+  entry_id = tx.new_id()
+  Visit { bride_id: gown.bride_id, order_id: gown.id, taken, at: tx.now, by_id: tx.user_id, entry_id }
 }
 
 // Returns the ids of the orders that it has changed.
@@ -61,35 +88,25 @@ fn Visit.save_on(self, user: User, edit db: State, id: Text) -> Bool {
 
   stored = db.orders.get(id) else panic("its id was just found")
   order = access.unlock(user, stored) else panic("a fitter sees every order")
-  if not @changes(id, order) { return false }
-  if id == @order_id and @try_on is some(try_on) {
-    db.orders.put(id, Private(@bride_id, Order { ..order, try_on }))
-  } else {
-    fitting = Fitting { number: (order.fitting?.number else 0) + 1, body: @body }
-    db.orders.put(id, Private(@bride_id, order.with_fitting(fitting)))
-  }
-
+  if id != @order_id and not @replaces_figures_of(order) { return false }
+  db.orders.put(id, Private(@bride_id, @taken_for(id).applied_to(order)))
   db.history.insert((id, @entry_id), Private(@bride_id, @entry_for(id)))
   true
 }
 
-fn Visit.changes(self, id: Str, order: Order) -> Bool {
-  id == @order_id
-    or (order.stage is :uncut and order.fitting is some(latest) and latest.body != @body)
+fn Visit.replaces_figures_of(self, other: Order) -> Bool {
+  other.stage is :uncut and other.has_older_figures(@taken.body())
 }
 
-// The fitter's note may be about the gown that she was fitting, so it goes on no other.
-fn Visit.entry_for(self, id: Str) -> Event {
-  if id == @order_id and @try_on is some(try_on) {
-    return Event {
-      at: @at,
-      by_id: @by_id,
-      what: :tried_on(TryingOn { round: try_on.round, note: @note }),
-    }
-  }
+// Her other gowns get a fitting with the same figures. The fitter's note may be about the gown that
+// she was fitting, so it goes on no other.
+fn Visit.taken_for(self, id: Str) -> Taken {
+  if id == @order_id { return @taken }
+  :fitting(Measuring { body: @taken.body(), note: "Taken at a fitting for another gown." })
+}
 
-  note: Note = if id == @order_id { @note } else { "Taken at a fitting for another gown." }
-  Event { at: @at, by_id: @by_id, what: :measured(Measuring { body: @body, note }) }
+fn Visit.entry_for(self, id: Str) -> Event {
+  Event { at: @at, by_id: @by_id, what: @taken_for(id).happening() }
 }
 
 // ## What the claims mean
@@ -107,19 +124,24 @@ pub spec fn Visit.is_saved(self, before: State, after: State) -> Bool {
 }
 
 spec fn Visit.reaches(self, db: State, id: Text) -> Bool {
-  db.orders.row(id) is some(stored) and stored.owner == @bride_id and @changes(id, inside(stored))
+  stored = db.orders.row(id) else return false
+  Order { stage, fitting, .. } = inside(stored)
+  stored.owner == @bride_id
+    and (id == @order_id or (stage is :uncut and fitting is some(own) and own.body != @taken.body()))
 }
 
 spec fn Visit.is_saved_on(self, before: State, after: State, id: Text) -> Bool {
-  before.orders.row(id) is some(was)
-    and after.orders.row(id) is some(now)
-    and if id == @order_id and @try_on is some(try_on) {
-      is_row(now, @bride_id, Order { ..inside(was), try_on })
+  stored = before.orders.row(id) else return false
+  now = after.orders.row(id) else return false
+  was = inside(stored)
+  is_held = was.is_held or was.answer is :confirmed(_)
+  gains_entry(before, after, id, @entry_id, @bride_id, @entry_for(id))
+    and if id == @order_id and @taken is :try_on(try_on) {
+      is_row(now, @bride_id, Order { ..was, try_on })
     } else {
       inside(now).fitting is some(fitting)
-        and fitting.number == (inside(was).fitting?.number else 0) + 1
-        and identical(fitting.body, @body)
-        and is_row(now, @bride_id, inside(was).with_fitting(fitting))
+        and fitting.number == (was.fitting?.number else 0) + 1
+        and identical(fitting.body, @taken.body())
+        and is_row(now, @bride_id, Order { ..was, fitting, is_held })
     }
-    and gains_entry(before, after, id, @entry_id, @bride_id, @entry_for(id))
 }

@@ -6,7 +6,7 @@ import server/rules
 import ../share/chart { Measurements }
 import ./history
 import ./notices
-import ./order_rules { inside, latest_figures }
+import ./order_rules { inside }
 import ./state { database, State }
 
 // This reads every bride's orders with no user, so it mustn't return anything. Each gown is a
@@ -22,7 +22,7 @@ fn outdated_ids(db: State) -> List<Text> {
   for row in db.orders.all() {
     (bride_id, order) = (row.value().owner, inside(row.value()))
     if order.stage is not :uncut { continue }
-    if not latest.has(bride_id) { latest[bride_id] = latest_figures(db, bride_id) }
+    if not latest.has(bride_id) { latest[bride_id] = her_latest(db, bride_id) }
     if order.has_older_figures(latest[bride_id]) { ids.push(row.key()) }
   }
 
@@ -32,9 +32,16 @@ fn outdated_ids(db: State) -> List<Text> {
 fn save(edit db: State, edit tx: Tx, id: Str) {
   stored = db.orders.get(id) else panic("an order is never removed")
   order = inside(stored)
-  body = latest_figures(db, stored.owner) else return
+  body = her_latest(db, stored.owner) else return
   if order.stage is not :uncut or not order.has_older_figures(body) { return }
   db.orders.put(id, Private(stored.owner, order.with_figures(body)))
   history.record(edit db, edit tx, id, stored.owner, :caught_up(body))
   notices.add(edit tx, stored.owner, id, :caught_up)
+}
+
+// A start has no user to give to `history.latest_figures`.
+fn her_latest(db: State, bride_id: Str) -> Measurements? {
+  claim history.are_her_latest(db, bride_id, result)
+
+  history.search_for_figures(db, bride_id, stored => inside(stored))
 }

@@ -68,8 +68,18 @@ pub fn entry_keys(db: State, order_id: Str) -> List<(Text, Text)> {
 pub fn latest_figures(db: State, user: User, bride_id: Str) -> Measurements? {
   claim if succeeds { are_her_latest(db, bride_id, result) }
 
+  search_for_figures(db, bride_id, stored => unlocked(user, stored))
+}
+
+// The same, for a caller that has its own way to look inside an entry.
+pub inline fn search_for_figures(
+  db: State,
+  bride_id: Str,
+  unlock: fn(Private<Event>) -> Event,
+) -> Measurements? {
   for key in reverse her_entry_keys(db, bride_id) {
-    if figures_taken(entry(db, user, key).what) is some(body) { return body }
+    stored = db.history.get(key) else panic("its key was just found")
+    if figures_taken(unlock(stored).what) is some(body) { return body }
   }
 
   none
@@ -111,9 +121,13 @@ pub fn her_entry_keys(db: State, bride_id: Str) -> List<(Text, Text)> {
 
 fn entry(db: State, user: User, key: (Text, Text)) -> Entry {
   stored = db.history.get(key) else panic("its key was just found")
-  event = access.unlock(user, stored) else panic("it has the same owner as its order")
+  event = unlocked(user, stored)
   by: Text = if event.by_id == "" { "The Workroom" } else { account.name_of(db, event.by_id) }
   Entry { id: key.1, at: event.at, by, what: event.what }
+}
+
+fn unlocked(user: User, stored: Private<Event>) -> Event {
+  access.unlock(user, stored) else panic("it has the same owner as its order")
 }
 
 // ## What the claims mean

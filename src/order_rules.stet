@@ -78,7 +78,7 @@ pub fn is_restored(was: Private<Order>?, now: Private<Order>?) -> Bool {
 pub fn has_her_latest_figures(before: State, was: Private<Order>?, now: Private<Order>?) -> Bool {
   stored = now else return true
   own = fitting_of(was) else return fitting_of(now) is none
-  latest = latest_figures(before, stored.owner)
+  latest = last_measured_at(before, stored.owner)
   if latest is none or latest == own.body {
     fitting_of(now) == own
   } else {
@@ -93,7 +93,7 @@ pub fn is_caught_up(before: State, tx: Tx, was: Private<Order>?, now: Private<Or
   stored = was else return false
   earlier = inside(stored)
   own = earlier.fitting else return false
-  body = latest_figures(before, stored.owner) else return false
+  body = last_measured_at(before, stored.owner) else return false
   earlier.stage is :uncut
     and own.body != body
     and inside(now else return false) == Order {
@@ -103,8 +103,8 @@ pub fn is_caught_up(before: State, tx: Tx, was: Private<Order>?, now: Private<Or
     }
 }
 
-// The rules and a start have no user to give to `history.latest_figures`.
-pub fn latest_figures(db: State, bride_id: Str) -> Measurements? {
+// This doesn't ask `history.search_for_figures`, since the rules check what was saved from that.
+fn last_measured_at(db: State, bride_id: Str) -> Measurements? {
   claim history.are_her_latest(db, bride_id, result)
 
   for key in reverse history.her_entry_keys(db, bride_id) {
@@ -205,7 +205,7 @@ pub fn is_cut_as_confirmed(db: State, was: Private<Order>?, now: Private<Order>?
 pub fn is_cut_to_her_latest(before: State, was: Private<Order>?, now: Private<Order>?) -> Bool {
   stored = now else return true
   if stage_of(was) is not :uncut or stage_of(now) is :uncut | :canceled { return true }
-  latest = latest_figures(before, stored.owner)
+  latest = last_measured_at(before, stored.owner)
   latest is none or latest == fitting_of(now)?.body
 }
 

@@ -70,7 +70,7 @@ pub fn Order.set_outcome(edit self, outcome: Outcome) -> Round {
 }
 
 // New figures are its next fitting, and put it on hold if she had confirmed it.
-pub fn Order.with_figures(self, body: Measurements) -> Order {
+pub fn Order.with_figures(take self, body: Measurements) -> Order {
   fitting = Fitting { number: (@fitting?.number else 0) + 1, body }
   Order { ..self, fitting, is_held: @is_held or @answer is :confirmed(_) }
 }

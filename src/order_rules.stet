@@ -87,8 +87,14 @@ pub fn has_her_latest_figures(before: State, was: Private<Order>?, now: Private<
 }
 
 // Whether the server, with no user, has given an uncut gown its bride's latest figures in place of
-// older ones, held it if she had confirmed it, and changed nothing else.
-pub fn is_caught_up(before: State, tx: Tx, was: Private<Order>?, now: Private<Order>?) -> Bool {
+// older ones, held it if she had confirmed it, and changed nothing else. Any code can make a change
+// with no user, so the rules let through just this, which is what catch_up.stet does.
+pub fn is_caught_up_at_start(
+  before: State,
+  tx: Tx,
+  was: Private<Order>?,
+  now: Private<Order>?,
+) -> Bool {
   if tx.user_id != "" { return false }
   stored = was else return false
   earlier = inside(stored)
@@ -127,7 +133,7 @@ pub fn saves_its_hold(db: State, was: Private<Order>?, now: Private<Order>?) -> 
 }
 
 // Restoring may pass on a fitter's figures, which `has_her_latest_figures` checks.
-pub fn is_measured_by_fitter(tx: Tx, was: Private<Order>?, now: Private<Order>?) -> Bool {
+pub fn is_by_fitter_or_restoring(tx: Tx, was: Private<Order>?, now: Private<Order>?) -> Bool {
   (old_fitting, fitting) = (fitting_of(was), fitting_of(now))
   fitting == old_fitting
     or ((roles.can_measure(tx.role) or is_restored(was, now))

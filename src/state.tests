@@ -179,9 +179,11 @@ fn measuring(bust: Girth = 90) -> Happening {
   :measured(Measuring { body: body(bust, 70, 98), note: "" })
 }
 
-test "only a fitter changes measurements, and each set has the next number" {
-  (rule, role) =
-    ("only a fitter changes measurements, and each set has the next number", each(Role.all))
+test "measurements come from a fitter, a restoring or a start, and each set has the next number" {
+  (rule, role) = (
+    "measurements come from a fitter, a restoring or a start, and each set has the next number",
+    each(Role.all),
+  )
   expect broken_by("ann", role, measured(1), measured(2), what: measuring())
     == unless(role is :fitter | :admin, rule)
   expect broken_by("fay", :fitter, measured(1), measured(1, bust: 91)) == rule

@@ -48,7 +48,14 @@ pub data Visit {
 
 pub fn Visit.new(edit tx: Tx, gown: Gown, taken: Taken) -> Visit {
   entry_id = tx.new_id()
-  Visit { bride_id: gown.bride_id, order_id: gown.id, taken, at: tx.now, by_id: tx.user_id, entry_id }
+  Visit {
+    bride_id: gown.bride_id,
+    order_id: gown.id,
+    taken,
+    at: tx.now,
+    by_id: tx.user_id,
+    entry_id,
+  }
 }
 
 // Returns the ids of the orders that it has changed.
@@ -127,7 +134,8 @@ spec fn Visit.reaches(self, db: State, id: Text) -> Bool {
   stored = db.orders.row(id) else return false
   Order { stage, fitting, .. } = inside(stored)
   stored.owner == @bride_id
-    and (id == @order_id or (stage is :uncut and fitting is some(own) and own.body != @taken.body()))
+    and (id == @order_id
+      or (stage is :uncut and fitting is some(own) and own.body != @taken.body()))
 }
 
 spec fn Visit.is_saved_on(self, before: State, after: State, id: Text) -> Bool {

@@ -6,28 +6,25 @@ import ./main { play }
 import ./samples { body, day }
 import ./workroom { offer, open_workroom, seen, terms, Workroom }
 
-fn cut(room: Workroom, id: Str) {
-  room.cutter.send(Server.cutting.mark_cut(seen(room.cutter, id)))
-}
-
 test "a gown isn't cut until its bride has confirmed the latest measurements" with scenarios {
   play(() => {
     room = open_workroom()
     (ann, id) = room.bride("Ann")
-    expect cut(room, id) fails e and e.message == "No measurements have been taken yet."
+    expect room.mark_cut(id) fails e and e.message == "No measurements have been taken yet."
     room.measure(id, body(90, 70, 98))
-    expect cut(room, id) fails e and e.message.contains("hasn't confirmed her measurements")
+    expect room.mark_cut(id) fails e and e.message.contains("hasn't confirmed her measurements")
 
     ann.send(Server.fittings.confirm(seen(ann, id)))
     room.measure(id, body(90, 70, 98))
-    expect cut(room, id) fails e and e.message.contains("hasn't confirmed it again")
+    expect room.mark_cut(id) fails e and e.message.contains("hasn't confirmed it again")
 
     ann.send(Server.fittings.confirm(seen(ann, id)))
     ann.send(Server.fittings.question(seen(ann, id), "Wait!"))
-    expect cut(room, id) fails e and e.message.contains("asked for her measurements to be checked")
+    expect room.mark_cut(id) fails e
+      and e.message.contains("asked for her measurements to be checked")
 
     ann.send(Server.fittings.confirm(seen(ann, id)))
-    cut(room, id)
+    room.mark_cut(id)
     expect terms(ann, id).status is :cut
   })
 }
@@ -49,7 +46,7 @@ test "a confirmed size isn't cut once the style can't be altered that far" with 
     room = open_workroom()
     (_, id) = room.confirmed_bride("Ann")
     room.edit_style(design => { design.chart.allowances.bust.let_out = 0.9 })
-    expect cut(room, id) fails e and e.message.contains("hasn't confirmed it again")
+    expect room.mark_cut(id) fails e and e.message.contains("hasn't confirmed it again")
   })
 }
 
@@ -57,13 +54,13 @@ test "a cut gown keeps its measurements, size and price" with scenarios {
   play(() => {
     room = open_workroom()
     (ann, id) = room.confirmed_bride("Ann")
-    cut(room, id)
+    room.mark_cut(id)
     too_late = "This gown has already been cut."
     expect room.measure(id, body(90, 70, 98)) fails e and e.message == too_late
     expect ann.send(Server.fittings.question(seen(ann, id), "Wait!")) fails e
       and e.message == too_late
     expect ann.send(Server.orders.cancel(seen(ann, id))) fails e and e.message == too_late
-    expect cut(room, id) fails e and e.message == too_late
+    expect room.mark_cut(id) fails e and e.message == too_late
 
     room.edit_style(design => { _ = design.chart.sizes.remove(1) })
     expect offer(ann, id) == "8 for 1837.50"
@@ -91,11 +88,9 @@ test "the queue follows wedding dates as they move, and a tie goes to the earlie
     (zoe, id) = room.confirmed_bride("Zoe", wedding: "2028-01-08")
     _ = room.confirmed_bride("Bo", wedding: "2027-12-11")
     _ = room.confirmed_bride("Cy", wedding: "2027-05-29")
-    expect room.cutter.send(Server.cutting.bench()).to_cut.map(it => it.bride)
-      == ["Cy", "Bo", "Zoe"]
+    expect room.brides_to_cut() == ["Cy", "Bo", "Zoe"]
     _ = zoe.send(Server.orders.move_date(id, Edit.of(day("2028-01-08"), day("2027-12-11"))))
-    expect room.cutter.send(Server.cutting.bench()).to_cut.map(it => it.bride)
-      == ["Cy", "Zoe", "Bo"]
+    expect room.brides_to_cut() == ["Cy", "Zoe", "Bo"]
   })
 }
 

@@ -7,7 +7,7 @@ import ./cutting
 import ./gown { Terms }
 import ./main { play }
 import ./samples { aria, body, day }
-import ./workroom { ann_in_aria, cells, offer, open_workroom, seen, terms }
+import ./workroom { ann_in_aria, cells, offer, open_workroom, seen, terms, type_figures }
 import ./orders
 import ./styles
 
@@ -180,12 +180,6 @@ test "once a bride has answered, no answer from an earlier screen is saved" with
 
 // ## Through the page
 
-fn type_measurements(tab: BrowserTab, bust: Str, waist: Str, hips: Str) {
-  tab.type("Bust", bust)
-  tab.type("Waist", waist)
-  tab.type("Hips", hips)
-}
-
 fn expect_size_8_shown(tab: BrowserTab) {
   expect tab.is_visible("Start from size 8")
   expect tab.is_visible("It needs 3.0 cm of alteration in all.")
@@ -209,7 +203,7 @@ test "a fitter sees the size as she types, and the bride sees the same" with sce
     (ann, id) = room.bride("Ann")
     (bench, phone) = (room.fitter.open_tab("/orders/{id}"), ann.open_tab("/orders/{id}"))
     bench.click("Enter measurements")
-    type_measurements(bench, "36", "68", "98")
+    type_figures(bench, "36", "68", "98")
     bench.click("Save for her to confirm")
     expect bench.is_visible("Enter centimeters, from 40 to 250.")
     bench.type("Bust", "91")
@@ -284,7 +278,7 @@ test "a fitter is told if another has measured while she was typing" with scenar
     room = open_workroom()
     (ann, id) = room.bride("Ann")
     tab = room.fitter.open_tab("/orders/{id}/measure")
-    type_measurements(tab, "94", "74", "102")
+    type_figures(tab, "94", "74", "102")
     room.measure(id, body(90, 70, 98))
     expect becomes_true(10s, () => tab.has_text(css("form"), "Last time it was 70.0 cm."))
     expect tab.texts(css("form small"))[..3] == [
@@ -318,7 +312,7 @@ test "a bride asks for a check, is measured again, and confirms" with scenarios,
     expect bench.is_visible("ann@example.com")
     bench.click("Measure again")
     expect bench.is_visible("She asked for a check: “My waist.”")
-    type_measurements(bench, "91", "70", "98")
+    type_figures(bench, "91", "70", "98")
     bench.click("Save for her to confirm")
 
     tab.reload()

@@ -6,10 +6,9 @@ import ./cutting
 import ./fittings
 import ./history
 import ./main { play }
-import ./notices { mail_to }
 import ./quotes { Quote }
 import ./samples { body }
-import ./workroom { ann_in_aria, offer, open_workroom, seen, terms, Workroom }
+import ./workroom { ann_in_aria, mail_to, offer, open_workroom, seen, terms, Workroom }
 
 fn open_editor(room: Workroom) -> BrowserTab {
   room.cutter.open_tab("/styles/{room.style_id}/edit")
@@ -157,14 +156,6 @@ test "a custom pattern stays confirmed until a size will do" with scenarios {
 
 // ## A hold waits for its bride
 
-fn set_waist_of_size_8(room: Workroom, waist: Girth) {
-  room.edit_style(design => { design.chart.sizes[0].fits.waist = waist })
-}
-
-fn queue(room: Workroom) -> List<Text> {
-  room.cutter.send(Server.cutting.bench()).to_cut.map(it => it.bride)
-}
-
 // Who made each edit that the order's history says put it on hold.
 fn holds_in_history(ann: TestClient, id: Str) -> List<Text> {
   entries = ann.open_tab("/orders/{id}").texts(css("#history li"))
@@ -178,11 +169,11 @@ test "undoing an edit leaves a gown on hold until its bride confirms" with scena
   play(() => {
     (room, ann, id) = ann_in_aria()
     (since, old_screen) = (checkpoint(), seen(room.cutter, id))
-    set_waist_of_size_8(room, 69)
+    room.set_waist_of_size_8(69)
     expect terms(ann, id).status is :to_reconfirm and offer(ann, id) == "8 for 1837.50"
-    set_waist_of_size_8(room, 68)
+    room.set_waist_of_size_8(68)
     expect terms(ann, id).status is :to_reconfirm and offer(ann, id) == "8 for 1825.00"
-    expect queue(room).is_empty()
+    expect room.brides_to_cut().is_empty()
     for screen in [copy old_screen, seen(room.cutter, id)] {
       expect room.cutter.send(Server.cutting.mark_cut(screen)) fails e
         and e.message.contains("hasn't confirmed it again")
@@ -199,7 +190,7 @@ test "undoing an edit leaves a gown on hold until its bride confirms" with scena
 
     expect mail_to("Ann", since).size == 1 and holds_in_history(ann, id) == ["Cora"]
     ann.open_tab("/orders/{id}").click("Confirm measurements and price")
-    expect queue(room) == ["Ann"]
+    expect room.brides_to_cut() == ["Ann"]
     expect room.cutter.send(Server.cutting.mark_cut(old_screen)) fails e
       and e.message.contains("changed since you saw it")
     room.cutter.send(Server.cutting.mark_cut(seen(room.cutter, id)))
@@ -211,7 +202,7 @@ test "each hold has one email and one entry, and any other edit has none"
   play(() => {
     (room, ann, id) = ann_in_aria()
     since = checkpoint()
-    set_waist_of_size_8(room, 69)
+    room.set_waist_of_size_8(69)
     expect offer(ann, id) == "8 for 1837.50"
     ann.send(Server.fittings.confirm(seen(ann, id)))
 
@@ -220,7 +211,7 @@ test "each hold has one email and one entry, and any other edit has none"
     expect terms(ann, id) == old_terms and ann.send(Server.history.of_order(id)) == old_history
     expect mail_to("Ann", since).size == 1
 
-    set_waist_of_size_8(room, 70)
+    room.set_waist_of_size_8(70)
     expect terms(ann, id).status is :to_reconfirm and offer(ann, id) == "8 for 1850.00"
     expect mail_to("Ann", since).size == 2 and holds_in_history(ann, id) == ["Cora", "Cora"]
   })

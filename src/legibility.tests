@@ -12,9 +12,8 @@ import ./main { play }
 import ./people
 import ./reset
 import ./samples { aria, body }
-import ./try_on_screens { two_approved_rounds }
 import ./try_ons
-import ./workroom { open_workroom, seen }
+import ./workroom { open_workroom, seen, two_approved_rounds }
 
 // Fields and buttons are larger on a touch screen.
 fn open(person: TestClient, address: Str, is_touched: Bool) -> BrowserTab {

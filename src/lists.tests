@@ -13,7 +13,7 @@ import ./styles
 import ./workroom { cells, open_workroom, seen, Workroom }
 
 // The weddings are in neither the order of the names nor the order that they were placed.
-pub fn busy_workroom() -> Workroom {
+fn busy_workroom() -> Workroom {
   room = open_workroom()
   _ = room.confirmed_bride("Ann", wedding: "2027-09-04")
   _ = room.bride("Bo", wedding: "2027-08-14")

@@ -5,10 +5,9 @@ import server/scenarios { checkpoint, TestClient }
 import ./account { joined }
 import ./cutting
 import ./main { play }
-import ./notices { mail_to }
 import ./orders
 import ./samples { aria, day }
-import ./workroom { ann_in_aria, seen, Workroom }
+import ./workroom { ann_in_aria, mail_to, seen, Workroom }
 
 fn open_order_form(room: Workroom, bride: TestClient) -> BrowserTab {
   tab = bride.open_tab("/styles/{room.style_id}")
@@ -34,7 +33,7 @@ test "a new look is for new orders only" with scenarios, test_tabs {
       expect_look(person.open_tab("/orders/{id}"), "Sheath · Bateau · Ivory")
     }
 
-    expect room.cutter.send(Server.cutting.bench()).to_cut.map(it => it.bride) == ["Ann"]
+    expect room.brides_to_cut() == ["Ann"]
     expect mail_to("Ann", since).is_empty()
 
     bos_tab = open_order_form(room, joined("Bo"))

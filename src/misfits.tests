@@ -7,11 +7,10 @@ import ../share/rounds { Hem }
 import ./cutting
 import ./fittings
 import ./main { play }
-import ./notices { mail_to }
 import ./orders
 import ./samples { aria, body }
 import ./try_ons
-import ./workroom { ann_in_cut_aria, offer, open_workroom, seen, terms, work, Workroom }
+import ./workroom { ann_in_cut_aria, mail_to, offer, open_workroom, seen, terms, work, Workroom }
 
 // It's a size 10 that's let out as far as it goes.
 fn eve_in_cut_aria() -> (Workroom, TestClient, Text) {
@@ -31,7 +30,7 @@ fn being_sewn(room: Workroom) -> List<Text> {
 }
 
 // Returns what the cutter was told before she said that it's ready.
-fn mark_ready(room: Workroom, id: Str) -> Text {
+fn mark_ready_on_screen(room: Workroom, id: Str) -> Text {
   tab = room.cutter.open_tab("/orders/{id}")
   tab.click("Mark as ready")
   detail = tab.texts(css("dialog p")).join(" ")
@@ -50,7 +49,7 @@ test "case 1: the cutter is told that a gown stays too tight, and can still mark
       "74.0 cm Let out 2.0 cm Stays 12.0 cm too tight",
       "102.0 cm Let out 2.0 cm Stays 6.0 cm too tight",
     ]
-    expect mark_ready(room, id)
+    expect mark_ready_on_screen(room, id)
       == "Bust: stays 6.0 cm too tight · Waist: stays 12.0 cm too tight · Hips: stays 6.0 cm too tight. Size 10, which now fits bust 94.0 cm (let out 2.0 cm), waist 74.0 cm (let out 2.0 cm), hips 102.0 cm (let out 2.0 cm)."
   })
 }
@@ -84,7 +83,7 @@ test "case 2: a gown is listed with what its finished round left it fitting"
     room.cutter.send(Server.cutting.mark_done(seen(ann, id)))
     expect being_sewn(room)
       == ["84.0 cm Take in 4.0 cm", "63.0 cm Take in 5.0 cm", "92.0 cm Take in 4.0 cm"]
-    expect mark_ready(room, id)
+    expect mark_ready_on_screen(room, id)
       == "Size 8, which now fits bust 84.0 cm (take in 4.0 cm), waist 63.0 cm (take in 5.0 cm), hips 92.0 cm (take in 4.0 cm)."
   })
 }
@@ -99,7 +98,7 @@ test "case 2: work that she declined counts as not done" with scenarios, test_ta
       "67.0 cm Take in 1.0 cm Stays 4.0 cm too loose",
       "96.0 cm No change Stays 4.0 cm too loose",
     ]
-    expect mark_ready(room, id).starts_with(
+    expect mark_ready_on_screen(room, id).starts_with(
       "Bust: stays 5.0 cm too loose · Waist: stays 4.0 cm too loose · Hips: stays 4.0 cm too loose. "
     )
   })
@@ -128,7 +127,7 @@ test "case 2: a gown that fits brings no email and no warning" with scenarios, t
     expect mail_to("Ann", since).is_empty()
     expect being_sewn(room)
       == ["89.0 cm Let out 1.0 cm", "67.0 cm Take in 1.0 cm", "96.0 cm No change"]
-    expect not mark_ready(room, id).contains("stays")
+    expect not mark_ready_on_screen(room, id).contains("stays")
   })
 }
 
@@ -146,7 +145,7 @@ test "a custom pattern is listed with what it fits, and no size to alter from"
     bo.send(Server.try_ons.approve(seen(bo, id)))
     room.cutter.send(Server.cutting.mark_done(seen(bo, id)))
     expect being_sewn(room) == ["102.0 cm Stays 1.0 cm too tight", "66.0 cm", "110.0 cm"]
-    expect mark_ready(room, id)
+    expect mark_ready_on_screen(room, id)
       == "Bust: stays 1.0 cm too tight. Custom pattern, which now fits bust 102.0 cm, waist 66.0 cm, hips 110.0 cm."
   })
 }

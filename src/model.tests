@@ -10,11 +10,10 @@ import ./cutting
 import ./fittings
 import ./history
 import ./main { play }
-import ./notices { mail_to }
 import ./orders
 import ./samples { body, day }
 import ./try_ons
-import ./workroom { open_workroom, seen, Workroom }
+import ./workroom { kind_of, mail_to, open_workroom, seen, Workroom }
 
 // They order in this order, which isn't that of their names.
 table Bride | first_name: Str {
@@ -411,24 +410,6 @@ fn compare(steps: [Step]) {
         and not rest.bytes.any(c => c.is_digit())
     )
   }
-}
-
-pub table kind_of(what: history.Happening) -> Text {
-  :placed        => "placed"
-  :measured(_)   => "measured"
-  :confirmed(_)  => "confirmed"
-  :questioned(_) => "questioned"
-  :held          => "held"
-  :moved(_)      => "moved"
-  :cut           => "cut"
-  :tried_on(_)   => "tried on"
-  :approved(_)   => "approved"
-  :declined      => "declined"
-  :altered(_)    => "altered"
-  :ready         => "ready"
-  :canceled      => "canceled"
-  :restored(_)   => "restored"
-  :caught_up(_)  => "caught up"
 }
 
 test "the server agrees with a plain model" (steps: Steps) with scenarios {

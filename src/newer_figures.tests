@@ -10,7 +10,7 @@ import ./order { Status }
 import ./orders
 import ./samples { aria, body }
 import ./try_ons
-import ./workroom { ann_in_cut_aria, cancel, cells, seen, terms, work, Workroom }
+import ./workroom { ann_in_cut_aria, cancel, cells, seen, terms, type_figures, work, Workroom }
 
 // Ann's cut Aria has been tried on at 84, 63 and 92, and she has ordered Wren.
 data TwoGowns { room: Workroom, ann: TestClient, aria: Text, wren: Text }
@@ -95,10 +95,7 @@ test "case 5: the try-on's form has her latest figures, and a new try-on ends th
     tab = room.fitter.open_tab("/orders/{id}/try-on")
     expect tab.texts(css("form small"))[..3].map(hint => Text(hint.cut('.').1 else ""))
       == [" Last time it was 89.0 cm.", " Last time it was 67.0 cm.", " Last time it was 96.0 cm."]
-    for (label, typed) in [("Bust", "89"), ("Waist", "67"), ("Hips", "96")] {
-      tab.type(label, typed)
-    }
-
+    type_figures(tab, "89", "67", "96")
     tab.click("Save the try-on")
     expect tab.is_visible("Tried on, and being finished") and warnings(tab) == []
     expect warnings(ann.open_tab("/orders/{id}")) == []

@@ -4,15 +4,11 @@ import ./account { email_of, signed_in }
 import ./cutting
 import ./fittings
 import ./main { play }
-import ./orders
 import ./people
 import ./people { id_of }
 import ./samples { aria, body, day }
-import ./workroom { ann_in_aria, cancel, open_workroom, restore, seen }
-
-pub fn mail_to(name: Str, since: Checkpoint) -> List<Text> {
-  wait(10s)
-  since.outgoing_calls("MAIL {email_of(name)}").map(sent => copy sent.body)
+import ./workroom {
+  ann_in_aria, cancel, flat_mail_to, mail_to, move_date, open_workroom, restore, seen,
 }
 
 test "a bride is mailed a link, and no figures, when she's measured" with scenarios {
@@ -20,7 +16,7 @@ test "a bride is mailed a link, and no figures, when she's measured" with scenar
     room = open_workroom()
     ((_, id), since) = (room.bride("Ann"), checkpoint())
     room.measure(id, body(91, 68, 98))
-    expect mail_to("Ann", since).map(text => text.lines().join("|")) == [
+    expect flat_mail_to("Ann", since) == [
       "Your measurements and price are ready. We won't cut your gown until you confirm them.||https://app.example/orders/{id}",
     ]
   })
@@ -48,15 +44,7 @@ test "a new chart is told only to the brides whose gowns it puts on hold" with s
   })
 }
 
-fn move_date(person: TestClient, id: Str, from: Str, to: Str) {
-  _ = person.send(Server.orders.move_date(id, Edit.of(day(from), day(to))))
-}
-
 fn with_link(id: Str, message: Str) -> Text { "{message}||https://app.example/orders/{id}" }
-
-fn flat_mail_to(name: Str, since: Checkpoint) -> List<Text> {
-  mail_to(name, since).map(text => text.lines().join("|"))
-}
 
 const moved = "We've changed the wedding date on your order. If it's wrong, you can move it there."
 const canceled = "We've canceled your order, so your gown won't be made. If that's a mistake, ask us to restore it."

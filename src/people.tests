@@ -2,10 +2,10 @@ import test_tabs { BrowserTab, open_tab, role }
 import server/scenarios { Checkpoint, TestClient, anonymous, checkpoint }
 import ./account { email_of, joined, mailed_code, signed_in }
 import ./main { play }
-import ./notices { mail_to }
 import ./people
 import ./reset
 import ./roles { Role }
+import ./workroom { mail_to }
 
 // Returns someone whom the admin has invited, and their account's id.
 pub fn invited(name: Str, role: Role = :bride) -> (TestClient, Text) {

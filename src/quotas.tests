@@ -10,13 +10,7 @@ import ./samples { aurelia, body, day }
 import ./try_ons
 import ./workroom { open_workroom, seen, terms, Workroom }
 
-fn place(room: Workroom, bride: TestClient) -> Text {
-  bride.send(
-    Server.orders.place(room.style_id, Seen.of(aurelia().listing()), day("2027-09-04"), "")
-  )
-}
-
-fn move_date(person: TestClient, id: Str) {
+fn put_off_by_a_day(person: TestClient, id: Str) {
   was = person.send(Server.orders.one(id)).summary.wedding
   _ = person.send(
     Server.orders.move_date(id, Edit.of(was, was.plus_days(1) else panic("it's near")))
@@ -29,9 +23,9 @@ test "a bride who has 50 canceled orders can't place another" with scenarios {
     (ann, first) = room.bride("Ann")
     kept = room.another_gown(ann, "Bianca")
     ann.send(Server.orders.cancel(seen(ann, first)))
-    for _ in 1..50 { ann.send(Server.orders.cancel(seen(ann, place(room, ann)))) }
+    for _ in 1..50 { ann.send(Server.orders.cancel(seen(ann, room.order(ann)))) }
 
-    expect place(room, ann) fails e and e.message.contains("50 canceled orders")
+    expect room.order(ann) fails e and e.message.contains("50 canceled orders")
 
     room.measure(kept, body(90, 70, 98))
     ann.send(Server.fittings.confirm(seen(ann, kept)))
@@ -43,10 +37,10 @@ test "once a history has 100 entries, its bride needs staff to add many more" wi
   play(() => {
     room = open_workroom()
     (ann, id) = room.confirmed_bride("Ann")
-    for _ in 3..100 { move_date(ann, id) }
+    for _ in 3..100 { put_off_by_a_day(ann, id) }
 
-    expect move_date(ann, id) fails e and e.message.contains("ask the workroom")
-    move_date(room.fitter, id)
+    expect put_off_by_a_day(ann, id) fails e and e.message.contains("ask the workroom")
+    put_off_by_a_day(room.fitter, id)
 
     // She can always stop a cut, and her gown can still be made.
     ann.send(Server.fittings.question(seen(ann, id), "Wait!"))
@@ -64,9 +58,9 @@ type Act = place | cancel | move_date | question | confirm | approve | decline
 // She goes on with her newest order.
 fn attempt(room: Workroom, bride: TestClient, edit id: Text, act: Act) {
   match act {
-    :place => id = place(room, bride)
+    :place => id = room.order(bride)
     :cancel => bride.send(Server.orders.cancel(seen(bride, id)))
-    :move_date => move_date(bride, id)
+    :move_date => put_off_by_a_day(bride, id)
     :question => bride.send(Server.fittings.question(seen(bride, id), "Wait!"))
     :confirm => bride.send(Server.fittings.confirm(seen(bride, id)))
     :approve => bride.send(Server.try_ons.approve(seen(bride, id)))

@@ -10,18 +10,12 @@ import ./gown { Terms }
 import ./history
 import ./history { Restoring }
 import ./main { play }
-import ./model { kind_of }
-import ./notices { mail_to }
 import ./orders
 import ./samples { aria, body, day }
 import ./styles
 import ./workroom {
-  ann_in_aria, ann_in_canceled_aria, cancel, cells, offer, open_workroom, restore, seen, terms,
-  Workroom,
-}
-
-fn to_cut(room: Workroom) -> List<Text> {
-  room.cutter.send(Server.cutting.bench()).to_cut.map(it => it.bride)
+  ann_in_aria, ann_in_canceled_aria, cancel, cells, flat_mail_to, kind_of, mail_to, offer,
+  open_workroom, restore, seen, terms, Workroom,
 }
 
 // Oldest first.
@@ -34,9 +28,9 @@ test "case 1: a restored order is back in the queue, just as it was" with scenar
     (room, ann, id) = ann_in_canceled_aria()
     since = checkpoint()
     restore(room.fitter, id)
-    expect to_cut(room) == ["Ann"] and offer(ann, id) == "8 for 1825.00"
+    expect room.brides_to_cut() == ["Ann"] and offer(ann, id) == "8 for 1825.00"
     expect terms(ann, id).quote?.fitting.body == body(89, 67, 96)
-    expect mail_to("Ann", since).map(text => text.lines().join("|")) == [
+    expect flat_mail_to("Ann", since) == [
       "We've restored your order. It carries on from where it left off.||https://app.example/orders/{id}",
     ]
     expect history_of(ann, id) == [
@@ -54,9 +48,9 @@ test "case 2: it keeps its place, however often it's canceled and restored" with
     _ = room.confirmed_bride("Bo")
     for restorer in [copy room.cutter, signed_in("admin")] {
       if terms(ann, id).status is not :canceled { cancel(ann, id) }
-      expect to_cut(room) == ["Bo"]
+      expect room.brides_to_cut() == ["Bo"]
       restore(restorer, id)
-      expect to_cut(room) == ["Ann", "Bo"]
+      expect room.brides_to_cut() == ["Ann", "Bo"]
     }
 
     expect history_of(ann, id)[3..]
@@ -173,16 +167,12 @@ test "a screen from before a restoring can't cancel the order, or restore it aga
 
 // ## What has changed while it was canceled
 
-fn set_waist_of_size_8(room: Workroom, waist: Girth) {
-  room.edit_style(design => { design.chart.sizes[0].fits.waist = waist })
-}
-
 fn expect_held_until_she_confirms(room: Workroom, ann: TestClient, id: Str) {
-  expect terms(ann, id).status is :to_reconfirm and to_cut(room).is_empty()
+  expect terms(ann, id).status is :to_reconfirm and room.brides_to_cut().is_empty()
   expect room.cutter.send(Server.cutting.mark_cut(seen(ann, id))) fails e
     and e.message.contains("on hold")
   ann.send(Server.fittings.confirm(seen(ann, id)))
-  expect to_cut(room) == ["Ann"]
+  expect room.brides_to_cut() == ["Ann"]
 }
 
 type Since = fitting | fitting_for_a_canceled_order | try_on
@@ -236,10 +226,10 @@ test "it's still confirmed if her figures and her size are what they were" with 
     (room, ann, id) = ann_in_canceled_aria()
     other = room.another_gown(ann, "Bianca")
     for measured in [body(92, 72, 100), body(89, 67, 96)] { room.measure(other, measured) }
-    for waist in [Girth(69), 68] { set_waist_of_size_8(room, waist) }
+    for waist in [Girth(69), 68] { room.set_waist_of_size_8(waist) }
     room.edit_style(design => { design.chart.sizes[1].fits.waist = 73 })
     restore(room.fitter, id)
-    expect to_cut(room) == ["Ann"] and offer(ann, id) == "8 for 1825.00"
+    expect room.brides_to_cut() == ["Ann"] and offer(ann, id) == "8 for 1825.00"
   })
 }
 
@@ -247,10 +237,10 @@ test "it comes back on hold if its size has changed, even if that's then undone"
   play(() => {
     (room, ann, id) = ann_in_canceled_aria()
     since = checkpoint()
-    set_waist_of_size_8(room, 69)
+    room.set_waist_of_size_8(69)
     restore(room.fitter, id)
     expect offer(ann, id) == "8 for 1837.50"
-    set_waist_of_size_8(room, 68)
+    room.set_waist_of_size_8(68)
     expect mail_to("Ann", since) is [text] and text.contains("until you confirm")
     expect history_of(ann, id)[3..] == ["canceled by Ann", "restored by Fay"]
     expect_held_until_she_confirms(room, ann, id)
@@ -260,9 +250,9 @@ test "it comes back on hold if its size has changed, even if that's then undone"
 test "canceling and restoring doesn't take a gown off hold" with scenarios {
   play(() => {
     (room, ann, id) = ann_in_aria()
-    set_waist_of_size_8(room, 69)
+    room.set_waist_of_size_8(69)
     cancel(room.cutter, id)
-    set_waist_of_size_8(room, 68)
+    room.set_waist_of_size_8(68)
     restore(room.cutter, id)
     expect_held_until_she_confirms(room, ann, id)
   })

@@ -5,10 +5,9 @@ import ./cutting
 import ./fittings
 import ./history
 import ./main { play }
-import ./notices { mail_to }
 import ./order { Status }
 import ./samples { body }
-import ./workroom { ann_in_aria, offer, open_workroom, seen, terms }
+import ./workroom { ann_in_aria, mail_to, offer, open_workroom, seen, terms }
 import ./orders
 import ./orders { Details }
 

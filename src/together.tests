@@ -9,7 +9,6 @@ import ./cutting
 import ./fittings
 import ./history
 import ./main { play }
-import ./notices { mail_to }
 import ./order { Status }
 import ./orders
 import ./people { invited }
@@ -17,11 +16,8 @@ import ./samples { aria, aurelia, body, day }
 import ./styles
 import ./try_ons
 import ./workroom {
-  ann_in_canceled_aria, ann_in_cut_aria, cancel, offer, open_workroom, seen, terms,
-}
-
-fn history_size(person: TestClient, id: Str) -> Int {
-  person.send(Server.history.of_order(id)).size
+  ann_in_canceled_aria, ann_in_cut_aria, cancel, entries, mail_to, offer, open_workroom, seen,
+  terms,
 }
 
 test "of a cut, a fitting, a question and a cancellation at once, just one is saved"
@@ -45,7 +41,7 @@ test "of a cut, a fitting, a question and a cancellation at once, just one is sa
     ]
 
     saved = simulate(only: [], () => tasks.map_index(4, i => racing[i].send().status() < 300))
-    expect saved.count(is_saved => is_saved) == 1 and history_size(ann, id) == 4
+    expect saved.count(is_saved => is_saved) == 1 and entries(ann, id).size == 4
     winner = saved.find(true) else panic("one was saved")
     expect (terms(ann, id).status, offer(ann, id)) == outcomes[winner]
   })
@@ -93,7 +89,7 @@ test "a cut that races an edit and its undoing is saved only if it comes before 
       () => tasks.map_index(2, i => racing[i].all(call => call.send().status() < 300)),
     )
     expect saved[1] and terms(ann, id).status == if saved[0] { Status.cut } else { :to_reconfirm }
-    expect offer(ann, id) == "8 for 1837.50" and history_size(ann, id) == 4
+    expect offer(ann, id) == "8 for 1837.50" and entries(ann, id).size == 4
   })
 }
 
@@ -115,7 +111,7 @@ test "of an approval, a refusal and a new try-on at once, just one is saved" wit
     ]
 
     saved = simulate(only: [], () => tasks.map_index(3, i => racing[i].send().status() < 300))
-    expect saved.count(is_saved => is_saved) == 1 and history_size(ann, id) == 6
+    expect saved.count(is_saved => is_saved) == 1 and entries(ann, id).size == 6
     (status, cents) = outcomes[saved.find(true) else panic("one was saved")]
     order = ann.send(Server.orders.one(id)).summary
     expect order.terms.status == status and order.total?.units == cents
@@ -154,7 +150,7 @@ test "a gown isn't both tried on and marked ready at once" with scenarios {
     ]
 
     saved = simulate(only: [], () => tasks.map_index(2, i => racing[i].send().status() < 300))
-    expect saved[0] != saved[1] and history_size(ann, id) == 5
+    expect saved[0] != saved[1] and entries(ann, id).size == 5
     expect terms(ann, id).status == if saved[0] { Status.ready } else { :to_approve }
   })
 }
@@ -168,7 +164,7 @@ test "a fitter and a cutter who restore at once add one entry, and send one emai
 
     saved = simulate(only: [], () => tasks.map_index(2, i => racing[i].send().status() < 300))
     expect saved[0] != saved[1] and terms(ann, id).status is :confirmed
-    expect history_size(ann, id) == 5 and mail_to("Ann", since).size == 1
+    expect entries(ann, id).size == 5 and mail_to("Ann", since).size == 1
   })
 }
 
@@ -218,7 +214,7 @@ test "a bride whose reply is lost is charged for a round once" with scenarios, t
     expect becomes_true(1m, () => tab.is_visible("Thank you, the work is with the cutter"))
     power_loss()
     start([])
-    expect ann.send(Server.orders.one(id)).summary.total == 1837.50 and history_size(ann, id) == 6
+    expect ann.send(Server.orders.one(id)).summary.total == 1837.50 and entries(ann, id).size == 6
   })
 }
 
@@ -260,7 +256,7 @@ test "a bride whose reply is lost confirms once, and is thanked" with scenarios,
     tab.click("Confirm measurements and price")
     expect becomes_true(1m, () => tab.is_visible("Thank you, it's with the cutter"))
     test_tabs.wait(1m)
-    expect history_size(ann, id) == 3 and not tab.has_text(css("body"), "already confirmed")
+    expect entries(ann, id).size == 3 and not tab.has_text(css("body"), "already confirmed")
   })
 }
 

@@ -5,18 +5,13 @@ import server/scenarios { checkpoint, TestClient, wait }
 import ../share/rounds { Figures }
 import ./account { signed_in }
 import ./cutting
-import ./fittings
 import ./main { play }
-import ./notices { mail_to }
 import ./orders
 import ./samples { body, day }
 import ./try_ons
-import ./workroom { ann_in_aria, ann_in_cut_aria, cells, seen, terms, work, Workroom }
-
-fn type_figures(tab: BrowserTab, bust: Str, waist: Str, hips: Str) {
-  tab.type("Bust", bust)
-  tab.type("Waist", waist)
-  tab.type("Hips", hips)
+import ./workroom {
+  ann_in_aria, ann_in_cut_aria, cells, mail_to, seen, terms, two_approved_rounds, type_figures,
+  work, Workroom,
 }
 
 test "a fitter finds a gown to try on, and sees the work before she saves it"
@@ -192,23 +187,6 @@ test "the form says when a try-on replaces one that she hasn't answered" with sc
     expect tab.texts(css("main .alert"))
       == ["She hasn't answered her last try-on. This one replaces it."]
   })
-}
-
-// Bo has approved a round on a blush custom pattern, after Ann has approved a hem.
-pub fn two_approved_rounds() -> (Workroom, TestClient, Text) {
-  (room, ann, anns) = ann_in_cut_aria()
-  room.edit_style(design => { design.look.shade = :blush })
-  (bo, id) = room.bride("Bo", wedding: "2027-05-29")
-  room.measure(id, body(100, 70, 110))
-  bo.send(Server.fittings.confirm(seen(bo, id)))
-  room.cutter.send(Server.cutting.mark_cut(seen(bo, id)))
-  room.try_on(id, body(103, 66, 110))
-  room.try_on(anns, body(89, 67, 96), hem: 3)
-  expect work(bo, id) == "2.0 -4.0 0.0 hem 0.0 | 1.0 0.0 0.0 | 75.00"
-  expect work(ann, anns).ends_with("| 37.50")
-  ann.send(Server.try_ons.approve(seen(ann, anns)))
-  bo.send(Server.try_ons.approve(seen(bo, id)))
-  (room, bo, id)
 }
 
 test "the cutter works from a list of approved rounds, soonest wedding first"

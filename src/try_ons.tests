@@ -1,31 +1,15 @@
 // The owner's cases, on the server.
 import server/scenarios { checkpoint, kill, start, TestClient, wait }
-import ../share/pricing { Money }
 import ./account { joined, signed_in }
 import ./cutting
 import ./fittings
-import ./history
 import ./main { play }
-import ./notices { mail_to }
 import ./orders
 import ./orders { Details }
 import ./samples { aria, body, day }
 import ./workroom {
-  ann_in_aria, ann_in_cut_aria, offer, open_workroom, seen, terms, work, Workroom,
-}
-
-fn mark_ready(room: Workroom, id: Str) {
-  room.cutter.send(Server.cutting.mark_ready(seen(room.cutter, id)))
-}
-
-fn mark_done(room: Workroom, id: Str) {
-  room.cutter.send(Server.cutting.mark_done(seen(room.cutter, id)))
-}
-
-fn total(person: TestClient, id: Str) -> Money? { person.send(Server.orders.one(id)).summary.total }
-
-fn entries(person: TestClient, id: Str) -> List<history.Entry> {
-  person.send(Server.history.of_order(id))
+  ann_in_aria, ann_in_cut_aria, entries, flat_mail_to, mail_to, offer, open_workroom, seen, terms,
+  total, work, Workroom,
 }
 
 test "a try-on moves a gown between the fitters' lists, and mails its bride a link" with scenarios {
@@ -36,10 +20,10 @@ test "a try-on moves a gown between the fitters' lists, and mails its bride a li
     expect work(ann, id) == "-1.0 -2.0 0.5 hem 4.0 | 0.0 0.0 0.0 | 93.75"
     diary = room.fitter.send(Server.fittings.diary())
     expect diary.to_try_on.is_empty() and diary.to_approve.map(it => it.bride) == ["Ann"]
-    expect mail_to("Ann", since).map(text => text.lines().join("|")) == [
+    expect flat_mail_to("Ann", since) == [
       "Your try-on calls for more work. We won't do it, or charge for it, unless you approve.||https://app.example/orders/{id}",
     ]
-    expect mark_ready(room, id) fails e and e.message.contains("hasn't answered her try-on")
+    expect room.mark_ready(id) fails e and e.message.contains("hasn't answered her try-on")
   })
 }
 
@@ -51,7 +35,7 @@ test "a try-on that calls for no work replaces an unanswered one, with no email"
     since = checkpoint()
     room.try_on(id, body(89, 67, 96))
     expect terms(ann, id).status is :tried_on and mail_to("Ann", since).is_empty()
-    mark_ready(room, id)
+    room.mark_ready(id)
   })
 }
 
@@ -101,7 +85,7 @@ test "a try-on is refused for a gown that's uncut, ready or canceled" with scena
     if reason == "has been canceled" { ann.send(Server.orders.cancel(seen(ann, id))) }
     if reason == "is finished" {
       room.cutter.send(Server.cutting.mark_cut(seen(ann, id)))
-      mark_ready(room, id)
+      room.mark_ready(id)
     }
 
     before = (terms(ann, id), entries(ann, id))
@@ -148,22 +132,22 @@ test "a round is approved and then done, and only then is the gown ready" with s
   play(() => {
     (room, ann, id) = ann_in_cut_aria()
     room.try_on(id, body(88, 65, 96.5), hem: 4)
-    expect mark_done(room, id) fails e and e.message.contains("No approved round")
+    expect room.mark_done(id) fails e and e.message.contains("No approved round")
     expect total(ann, id) == 1825 and room.cutter.send(Server.cutting.bench()).to_alter.is_empty()
 
     ann.send(Server.try_ons.approve(seen(ann, id)))
     expect total(ann, id) == 1918.75
     expect room.cutter.send(Server.cutting.bench()).to_alter.map(it => it.bride) == ["Ann"]
     unfinished = "The cutter hasn't finished the last round of work yet."
-    expect mark_ready(room, id) fails e and e.message == unfinished
+    expect room.mark_ready(id) fails e and e.message == unfinished
     expect room.try_on(id, body(88, 65, 96)) fails e and e.message == unfinished
     for person in [copy ann, copy room.fitter] {
       expect person.send(Server.cutting.mark_done(seen(ann, id))) fails e and e.kind is :forbidden
     }
 
-    mark_done(room, id)
-    expect mark_done(room, id) fails e and e.message.contains("No approved round")
-    mark_ready(room, id)
+    room.mark_done(id)
+    expect room.mark_done(id) fails e and e.message.contains("No approved round")
+    room.mark_ready(id)
     expect offer(ann, id) == "8 for 1825.00" and total(ann, id) == 1918.75
     expect terms(ann, id).quote?.fitting.body == body(89, 67, 96)
     expect entries(ann, id).map(it => it.by)[..5] == ["Cora", "Cora", "Ann", "Fay", "Cora"]
@@ -177,13 +161,13 @@ test "each round starts from the last, and stops at the size's limits" with scen
     (room, ann, id) = ann_in_cut_aria()
     room.try_on(id, body(88, 65, 96.5), hem: 4)
     ann.send(Server.try_ons.approve(seen(ann, id)))
-    mark_done(room, id)
+    room.mark_done(id)
 
     room.try_on(id, body(91.5, 62, 96.5))
     expect work(ann, id) == "2.0 -2.0 0.0 hem 0.0 | 1.5 -1.0 0.0 | 50.00"
     ann.send(Server.try_ons.approve(seen(ann, id)))
     expect total(ann, id) == 1968.75
-    mark_done(room, id)
+    room.mark_done(id)
     wait(10s)
 
     since = checkpoint()
@@ -192,7 +176,7 @@ test "each round starts from the last, and stops at the size's limits" with scen
     expect mail_to("Ann", since) is [text] and text.contains("There's nothing to approve or pay.")
     expect ann.send(Server.try_ons.approve(seen(ann, id))) fails e
       and e.message.contains("No try-on")
-    mark_ready(room, id)
+    room.mark_ready(id)
   })
 }
 
@@ -202,7 +186,7 @@ test "each round can take 30 cm off the hem, with no limit on the sum" with scen
     for _ in 0..2 {
       room.try_on(id, body(89, 67, 96), hem: 30)
       ann.send(Server.try_ons.approve(seen(ann, id)))
-      mark_done(room, id)
+      room.mark_done(id)
     }
 
     expect total(ann, id) == 2575

@@ -4,7 +4,7 @@ import server/scenarios
 import ./fittings
 import ./main { play }
 import ./samples { body, day }
-import ./workroom { offer, open_workroom, seen, terms, Workroom }
+import ./workroom { cancel, confirm, move_date, offer, open_workroom, seen, terms, Workroom }
 
 test "a gown isn't cut until its bride has confirmed the latest measurements" with scenarios {
   play(() => {
@@ -14,16 +14,16 @@ test "a gown isn't cut until its bride has confirmed the latest measurements" wi
     room.measure(id, body(90, 70, 98))
     expect room.mark_cut(id) fails e and e.message.contains("hasn't confirmed her measurements")
 
-    ann.send(Server.fittings.confirm(seen(ann, id)))
+    confirm(ann, id)
     room.measure(id, body(90, 70, 98))
     expect room.mark_cut(id) fails e and e.message.contains("hasn't confirmed it again")
 
-    ann.send(Server.fittings.confirm(seen(ann, id)))
+    confirm(ann, id)
     ann.send(Server.fittings.question(seen(ann, id), "Wait!"))
     expect room.mark_cut(id) fails e
       and e.message.contains("asked for her measurements to be checked")
 
-    ann.send(Server.fittings.confirm(seen(ann, id)))
+    confirm(ann, id)
     room.mark_cut(id)
     expect terms(ann, id).status is :cut
   })
@@ -35,7 +35,7 @@ test "a cutter who is looking at older confirmed measurements is stopped" with s
     (ann, id) = room.confirmed_bride("Ann")
     old_screen = seen(room.cutter, id)
     room.measure(id, body(94, 74, 102))
-    ann.send(Server.fittings.confirm(seen(ann, id)))
+    confirm(ann, id)
     expect room.cutter.send(Server.cutting.mark_cut(old_screen)) fails e
       and e.message.contains("changed since you saw it")
   })
@@ -59,12 +59,12 @@ test "a cut gown keeps its measurements, size and price" with scenarios {
     expect room.measure(id, body(90, 70, 98)) fails e and e.message == too_late
     expect ann.send(Server.fittings.question(seen(ann, id), "Wait!")) fails e
       and e.message == too_late
-    expect ann.send(Server.orders.cancel(seen(ann, id))) fails e and e.message == too_late
+    expect cancel(ann, id) fails e and e.message == too_late
     expect room.mark_cut(id) fails e and e.message == too_late
 
     room.edit_style(design => { _ = design.chart.sizes.remove(1) })
     expect offer(ann, id) == "8 for 1837.50"
-    room.cutter.send(Server.cutting.mark_ready(seen(ann, id)))
+    room.mark_ready(id)
     expect offer(ann, id) == "8 for 1837.50" and terms(ann, id).status is :ready
   })
 }
@@ -89,7 +89,7 @@ test "the queue follows wedding dates as they move, and a tie goes to the earlie
     _ = room.confirmed_bride("Bo", wedding: "2027-12-11")
     _ = room.confirmed_bride("Cy", wedding: "2027-05-29")
     expect room.brides_to_cut() == ["Cy", "Bo", "Zoe"]
-    _ = zoe.send(Server.orders.move_date(id, Edit.of(day("2028-01-08"), day("2027-12-11"))))
+    move_date(zoe, id, "2028-01-08", "2027-12-11")
     expect room.brides_to_cut() == ["Cy", "Zoe", "Bo"]
   })
 }
@@ -124,7 +124,7 @@ test "a cut isn't saved if the gown changes while the cutter is being asked"
     tab = room.cutter.open_tab("/orders/{id}")
     tab.click("Mark as cut")
     room.measure(id, body(94, 74, 102))
-    ann.send(Server.fittings.confirm(seen(ann, id)))
+    confirm(ann, id)
     expect becomes_true(10s, () => tab.has_text(css("#fit"), "Start from size 10"))
     tab.click("It's cut")
     expect tab.has_text(css("body"), "has changed since") and terms(ann, id).status is :confirmed

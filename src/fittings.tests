@@ -3,12 +3,10 @@ import test_tabs { becomes_true, BrowserTab, css }
 import server/scenarios
 import ../share/chart { Allowance }
 import ./account { joined, signed_in }
-import ./cutting
 import ./gown { Terms }
 import ./main { play }
 import ./samples { aria, body, day }
-import ./workroom { ann_in_aria, cells, offer, open_workroom, seen, terms, type_figures }
-import ./orders
+import ./workroom { ann_in_aria, cells, move_date, offer, open_workroom, seen, terms, type_figures }
 import ./styles
 
 test "measuring gives the bride a size and a price, or a custom pattern" with scenarios {
@@ -101,7 +99,7 @@ test "a confirmation outlasts any change that leaves the gown as it was" with sc
   play(() => {
     room = open_workroom()
     (ann, id) = room.confirmed_bride("Ann")
-    _ = ann.send(Server.orders.move_date(id, Edit.of(day("2027-09-04"), day("2027-10-02"))))
+    move_date(ann, id, "2027-09-04", "2027-10-02")
     room.cutter.send(Server.styles.set_retired(room.style_id, true))
     room.edit_style(design => {
       design.prices.gown = 2500
@@ -266,7 +264,7 @@ test "the measuring form warns that it holds a confirmed gown, and a cut gown ha
       "She has confirmed her measurements. New ones put her gown on hold until she confirms them too.",
     ]
 
-    room.cutter.send(Server.cutting.mark_cut(seen(room.cutter, id)))
+    room.mark_cut(id)
     tab.reload()
     expect tab.count(css("main form")) == 0
     expect tab.texts(css("main .alert")) == ["You can't enter measurements for this order."]

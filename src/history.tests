@@ -1,12 +1,10 @@
 import calls { Edit }
 import test_tabs { css }
 import server/scenarios
-import ./cutting
 import ./fittings
 import ./main { play }
-import ./orders
 import ./samples { body, day }
-import ./workroom { open_workroom, seen }
+import ./workroom { confirm, move_date, open_workroom, seen }
 
 test "a bride reads what has happened to her order, and to no other" with scenarios, test_tabs {
   play(() => {
@@ -14,9 +12,9 @@ test "a bride reads what has happened to her order, and to no other" with scenar
     ((ann, id), (bo, _)) = (room.confirmed_bride("Ann"), room.confirmed_bride("Bo"))
     ann.send(Server.fittings.question(seen(ann, id), "My waist."))
     room.fitter.send(Server.fittings.measure(seen(ann, id), body(90, 70, 98), note: "In a corset."))
-    ann.send(Server.fittings.confirm(seen(ann, id)))
-    room.cutter.send(Server.cutting.mark_cut(seen(ann, id)))
-    _ = room.fitter.send(Server.orders.move_date(id, Edit.of(day("2027-09-04"), day("2027-10-02"))))
+    confirm(ann, id)
+    room.mark_cut(id)
+    move_date(room.fitter, id, "2027-09-04", "2027-10-02")
 
     tab = ann.open_tab("/orders/{id}")
     expect tab.texts(css("#history p")) == [

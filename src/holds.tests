@@ -4,11 +4,12 @@ import server/scenarios { checkpoint, TestClient, wait }
 import ../share/chart { Cm, Girth, Measurements, SizeName }
 import ./cutting
 import ./fittings
-import ./history
 import ./main { play }
 import ./quotes { Quote }
 import ./samples { body }
-import ./workroom { ann_in_aria, mail_to, offer, open_workroom, seen, terms, Workroom }
+import ./workroom {
+  ann_in_aria, confirm, entries, mail_to, offer, open_workroom, seen, terms, Workroom,
+}
 
 fn open_editor(room: Workroom) -> BrowserTab {
   room.cutter.open_tab("/styles/{room.style_id}/edit")
@@ -42,7 +43,7 @@ test "a new first row holds only the gown whose size it changes" with scenarios,
     _ = room.confirmed_bride("Ann")
     (bo, id) = room.bride("Bo")
     room.measure(id, body(83, 63, 91))
-    bo.send(Server.fittings.confirm(seen(bo, id)))
+    confirm(bo, id)
     expect offer(bo, id) == "6 for 1912.50"
     wait(10s)
 
@@ -146,7 +147,7 @@ test "a custom pattern stays confirmed until a size will do" with scenarios {
     room = open_workroom()
     (ann, id) = room.bride("Ann")
     room.measure(id, body(86, 66, 104))
-    ann.send(Server.fittings.confirm(seen(ann, id)))
+    confirm(ann, id)
     room.edit_style(design => { _ = design.chart.sizes.remove(1) })
     expect terms(ann, id).status is :confirmed and offer(ann, id) == "custom for 2250.00"
     room.edit_style(design => { design.chart.sizes[0].fits.hips = 104 })
@@ -193,7 +194,7 @@ test "undoing an edit leaves a gown on hold until its bride confirms" with scena
     expect room.brides_to_cut() == ["Ann"]
     expect room.cutter.send(Server.cutting.mark_cut(old_screen)) fails e
       and e.message.contains("changed since you saw it")
-    room.cutter.send(Server.cutting.mark_cut(seen(room.cutter, id)))
+    room.mark_cut(id)
   })
 }
 
@@ -204,11 +205,11 @@ test "each hold has one email and one entry, and any other edit has none"
     since = checkpoint()
     room.set_waist_of_size_8(69)
     expect offer(ann, id) == "8 for 1837.50"
-    ann.send(Server.fittings.confirm(seen(ann, id)))
+    confirm(ann, id)
 
-    (old_terms, old_history) = (terms(ann, id), ann.send(Server.history.of_order(id)))
+    (old_terms, old_history) = (terms(ann, id), entries(ann, id))
     room.edit_style(design => { design.chart.sizes[1].fits.hips = 101 })
-    expect terms(ann, id) == old_terms and ann.send(Server.history.of_order(id)) == old_history
+    expect terms(ann, id) == old_terms and entries(ann, id) == old_history
     expect mail_to("Ann", since).size == 1
 
     room.set_waist_of_size_8(70)
@@ -224,8 +225,7 @@ test "an order on hold shows the alteration that has changed" with scenarios, te
     room = open_workroom()
     (ann, id) = room.confirmed_bride("Ann")
     room.edit_style(design => { design.chart.sizes[1].fits.waist = 66 })
-    expect room.cutter.send(Server.cutting.mark_cut(seen(ann, id))) fails e
-      and e.message.contains("hasn't confirmed it again")
+    expect room.mark_cut(id) fails e and e.message.contains("hasn't confirmed it again")
     for person in [copy ann, copy room.cutter, copy room.fitter] {
       expect person.open_tab("/orders/{id}").texts(css(".terms p, .terms li")) == [
         "Confirmed before: Size 8 for bust 91.0, waist 68.0, hips 98.0 cm, at $1,837.50",
@@ -274,9 +274,7 @@ fn take_step(room: Workroom, ann: TestClient, id: Str, step: Step) {
     :rename => room.edit_style(design => {
       design.chart.sizes[1].name = if design.chart.sizes[1].name == "8" { "US 8" } else { "8" }
     })
-    :confirm => if terms(ann, id).status is :to_reconfirm {
-      ann.send(Server.fittings.confirm(seen(ann, id)))
-    }
+    :confirm => if terms(ann, id).status is :to_reconfirm { confirm(ann, id) }
   }
 }
 

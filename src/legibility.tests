@@ -6,14 +6,11 @@ import ../share/chart { Allowance, Allowances, ChartSize, Point }
 import ../share/pricing { Prices }
 import ../share/style { Design, Look }
 import ./account { email_of, joined_as, mailed_code, signed_in }
-import ./cutting
-import ./fittings
 import ./main { play }
 import ./people
 import ./reset
 import ./samples { aria, body }
-import ./try_ons
-import ./workroom { open_workroom, seen, two_approved_rounds }
+import ./workroom { approve, confirm, open_workroom, seen, two_approved_rounds }
 
 // Fields and buttons are larger on a touch screen.
 fn open(person: TestClient, address: Str, is_touched: Bool) -> BrowserTab {
@@ -147,17 +144,17 @@ test "the screens about try-ons can be read in full, at any width" with scenario
     ids = List.filled_by(3, _ => {
       id = room.order(bride)
       room.measure(id, body(102, 82, 110))
-      bride.send(Server.fittings.confirm(seen(bride, id)))
-      room.cutter.send(Server.cutting.mark_cut(seen(bride, id)))
+      confirm(bride, id)
+      room.mark_cut(id)
       id
     })
 
     for id in ids[1..] {
       room.try_on(id, body(250, 250, 250), hem: 30)
-      bride.send(Server.try_ons.approve(seen(bride, id)))
+      approve(bride, id)
     }
 
-    room.cutter.send(Server.cutting.mark_done(seen(bride, ids[1])))
+    room.mark_done(ids[1])
     room.try_on(ids[1], body(40, 40, 40), hem: 30)
 
     (person, address, parts) = each(
@@ -180,7 +177,7 @@ test "whom a cut gown is waiting for can be read, at any width" with scenarios, 
   set_time_limit(3m)
   play(() => {
     (room, bo, id) = two_approved_rounds()
-    room.cutter.send(Server.cutting.mark_done(seen(bo, id)))
+    room.mark_done(id)
     (person, address, parts) = each(
       (copy room.cutter, Text("/cutting"), "#to-alter > *, #sewing > *, td"),
       (copy room.cutter, Text("/orders"), "td"),

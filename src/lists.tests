@@ -4,13 +4,12 @@ import test_tabs { css }
 import server/scenarios
 import ../share/style { Design }
 import ./account { joined }
-import ./cutting
 import ./fittings
 import ./main { play }
 import ./orders
 import ./samples { aurelia, body, day }
 import ./styles
-import ./workroom { cells, open_workroom, seen, Workroom }
+import ./workroom { cancel, cells, confirm, open_workroom, seen, Workroom }
 
 // The weddings are in neither the order of the names nor the order that they were placed.
 fn busy_workroom() -> Workroom {
@@ -20,7 +19,7 @@ fn busy_workroom() -> Workroom {
 
   (cy, custom) = room.bride("Cy", wedding: "2027-03-27")
   room.measure(custom, body(86, 66, 104))
-  cy.send(Server.fittings.confirm(seen(cy, custom)))
+  confirm(cy, custom)
 
   room.measure(room.confirmed_bride("Di", wedding: "2027-06-05").1, body(94, 74, 102))
   room.measure(room.bride("Eve", wedding: "2027-05-01").1, body(90, 70, 98))
@@ -29,10 +28,10 @@ fn busy_workroom() -> Workroom {
   flo.send(Server.fittings.question(seen(flo, questioned), "My waist is smaller now."))
 
   (gia, cut) = room.confirmed_bride("Gia", wedding: "2027-03-13")
-  room.cutter.send(Server.cutting.mark_cut(seen(gia, cut)))
+  room.mark_cut(cut)
 
   (hal, canceled) = room.confirmed_bride("Hal", wedding: "2027-03-06")
-  hal.send(Server.orders.cancel(seen(hal, canceled)))
+  cancel(hal, canceled)
   room
 }
 
@@ -123,7 +122,7 @@ test "a long queue is shown in full" with scenarios, test_tabs {
         Server.orders.place(style_id, Seen.of(aurelia().listing()), day("2027-09-04"), "")
       )
       room.measure(id, body(90, 70, 98))
-      ann.send(Server.fittings.confirm(seen(ann, id)))
+      confirm(ann, id)
     }
 
     expect room.cutter.open_tab("/").texts(css("#to-cut .style"))

@@ -3,7 +3,6 @@ import calls { Seen }
 import test_tabs { becomes_true, BrowserTab, css }
 import server/scenarios { checkpoint, TestClient }
 import ./account { joined }
-import ./cutting
 import ./main { play }
 import ./orders
 import ./samples { aria, day }
@@ -40,7 +39,7 @@ test "a new look is for new orders only" with scenarios, test_tabs {
     bos_tab.click("Order Aria")
     expect_look(bos_tab, "Mermaid · Bateau · Blush")
 
-    room.cutter.send(Server.cutting.mark_cut(seen(room.cutter, id)))
+    room.mark_cut(id)
     room.edit_style(design => { design.look.shade = :champagne })
     expect_look(ann.open_tab("/orders/{id}"), "Sheath · Bateau · Ivory")
     expect ann.open_tab("/orders").attribute(css(".sketch svg"), "aria-label")
@@ -59,7 +58,7 @@ test "the cutter's lists show each gown's own look" with scenarios, test_tabs {
     expect tab.texts(css("#to-cut .gown small"))
       == ["Sheath · Bateau · Ivory", "Sheath · Bateau · Blush"]
 
-    room.cutter.send(Server.cutting.mark_cut(seen(room.cutter, id)))
+    room.mark_cut(id)
     room.edit_style(design => {
       design.look.shade = :white
       design.chart.sizes[1].fits.bust = 93

@@ -4,21 +4,21 @@ import test_tabs { css }
 import server/scenarios { checkpoint, TestClient, wait }
 import ../share/chart { Girth }
 import ../share/rounds { Hem }
-import ./cutting
-import ./fittings
 import ./main { play }
 import ./orders
 import ./samples { aria, body }
-import ./try_ons
-import ./workroom { ann_in_cut_aria, mail_to, offer, open_workroom, seen, terms, work, Workroom }
+import ./workroom {
+  ann_in_cut_aria, approve, confirm, decline, mail_to, offer, open_workroom, seen, terms, work,
+  Workroom,
+}
 
 // It's a size 10 that's let out as far as it goes.
 fn eve_in_cut_aria() -> (Workroom, TestClient, Text) {
   room = open_workroom(design: aria())
   (eve, id) = room.bride("Eve")
   room.measure(id, body(94, 74, 102))
-  eve.send(Server.fittings.confirm(seen(eve, id)))
-  room.cutter.send(Server.cutting.mark_cut(seen(eve, id)))
+  confirm(eve, id)
+  room.mark_cut(id)
   expect offer(eve, id) == "10 for 1875.00"
   wait(10s)
   (room, eve, id)
@@ -76,11 +76,11 @@ test "case 2: a gown is listed with what its finished round left it fitting"
   play(() => {
     (room, ann, id) = ann_in_cut_aria()
     room.try_on(id, body(84, 63, 92))
-    ann.send(Server.try_ons.approve(seen(ann, id)))
+    approve(ann, id)
     expect being_sewn(room)
       == ["89.0 cm Let out 1.0 cm", "67.0 cm Take in 1.0 cm", "96.0 cm No change"]
 
-    room.cutter.send(Server.cutting.mark_done(seen(ann, id)))
+    room.mark_done(id)
     expect being_sewn(room)
       == ["84.0 cm Take in 4.0 cm", "63.0 cm Take in 5.0 cm", "92.0 cm Take in 4.0 cm"]
     expect mark_ready_on_screen(room, id)
@@ -92,7 +92,7 @@ test "case 2: work that she declined counts as not done" with scenarios, test_ta
   play(() => {
     (room, ann, id) = ann_in_cut_aria()
     room.try_on(id, body(84, 63, 92))
-    ann.send(Server.try_ons.decline(seen(ann, id)))
+    decline(ann, id)
     expect being_sewn(room) == [
       "89.0 cm Let out 1.0 cm Stays 5.0 cm too loose",
       "67.0 cm Take in 1.0 cm Stays 4.0 cm too loose",
@@ -115,7 +115,7 @@ test "declining adds the work to what stays too tight, but a declined hem brings
     room.try_on(id, body(bust, 67, 96), hem: hem)
     others: List<Text> = ["67.0 cm Take in 1.0 cm", "96.0 cm No change"]
     expect being_sewn(room) == ["89.0 cm Let out 1.0 cm{while_waiting}"] + others
-    ann.send(Server.try_ons.decline(seen(ann, id)))
+    decline(ann, id)
     expect being_sewn(room) == ["89.0 cm Let out 1.0 cm{once_declined}"] + others
   })
 }
@@ -137,13 +137,13 @@ test "a custom pattern is listed with what it fits, and no size to alter from"
     room = open_workroom(design: aria())
     (bo, id) = room.bride("Bo")
     room.measure(id, body(100, 70, 110))
-    bo.send(Server.fittings.confirm(seen(bo, id)))
-    room.cutter.send(Server.cutting.mark_cut(seen(bo, id)))
+    confirm(bo, id)
+    room.mark_cut(id)
     room.try_on(id, body(103, 66, 110))
     expect being_sewn(room) == ["100.0 cm Stays 1.0 cm too tight", "70.0 cm", "110.0 cm"]
 
-    bo.send(Server.try_ons.approve(seen(bo, id)))
-    room.cutter.send(Server.cutting.mark_done(seen(bo, id)))
+    approve(bo, id)
+    room.mark_done(id)
     expect being_sewn(room) == ["102.0 cm Stays 1.0 cm too tight", "66.0 cm", "110.0 cm"]
     expect mark_ready_on_screen(room, id)
       == "Bust: stays 1.0 cm too tight. Custom pattern, which now fits bust 102.0 cm, waist 66.0 cm, hips 110.0 cm."

@@ -8,12 +8,12 @@ import ../share/rounds { Hem }
 import ../share/style { Look }
 import ./cutting
 import ./fittings
-import ./history
 import ./main { play }
 import ./orders
 import ./samples { body, day }
-import ./try_ons
-import ./workroom { kind_of, mail_to, open_workroom, seen, Workroom }
+import ./workroom {
+  approve, confirm, decline, entries, kind_of, mail_to, open_workroom, seen, Workroom,
+}
 
 // They order in this order, which isn't that of their names.
 table Bride | first_name: Str {
@@ -276,14 +276,14 @@ fn send(room: Workroom, bride: TestClient, id: Str, act: Act, wedding: Wedding) 
   match act {
     :measure(:exact) => room.measure(id, body(90, 70, 98))
     :measure(:fuller) => room.measure(id, body(91, 68, 98))
-    :confirm => bride.send(Server.fittings.confirm(seen(bride, id)))
+    :confirm => confirm(bride, id)
     :question => bride.send(Server.fittings.question(seen(bride, id), "My waist."))
-    :cut => room.cutter.send(Server.cutting.mark_cut(seen(bride, id)))
+    :cut => room.mark_cut(id)
     :try_on(shape) => room.try_on(id, shape.figures, hem: shape.hem)
-    :approve => bride.send(Server.try_ons.approve(seen(bride, id)))
-    :decline => bride.send(Server.try_ons.decline(seen(bride, id)))
-    :done => room.cutter.send(Server.cutting.mark_done(seen(bride, id)))
-    :ready => room.cutter.send(Server.cutting.mark_ready(seen(bride, id)))
+    :approve => approve(bride, id)
+    :decline => decline(bride, id)
+    :done => room.mark_done(id)
+    :ready => room.mark_ready(id)
     :cancel(who) => who.client(room, bride).send(Server.orders.cancel(seen(bride, id)))
     :restore => room.fitter.send(Server.orders.restore(seen(bride, id)))
     :move(to, who) => {
@@ -399,8 +399,7 @@ fn compare(steps: [Step]) {
 
   for i, gown in model {
     (bride, id) = placed[i]
-    expect bride.send(Server.history.of_order(id)).map(entry => kind_of(entry.what))
-      == gown.history.reversed()
+    expect entries(bride, id).map(entry => kind_of(entry.what)) == gown.history.reversed()
     mail = mail_to(gown.bride.first_name, since)
     expect mail.map(text => text.words().list()[..2].join(" ")) == gown.mail
 

@@ -3,14 +3,13 @@ import calls { Seen }
 import test_tabs { BrowserTab, css }
 import server/scenarios { TestClient }
 import ../share/chart { Measurements }
-import ./cutting
-import ./fittings
 import ./main { play }
 import ./order { Status }
-import ./orders
 import ./samples { aria, body }
 import ./try_ons
-import ./workroom { ann_in_cut_aria, cancel, cells, seen, terms, type_figures, work, Workroom }
+import ./workroom {
+  ann_in_cut_aria, cancel, cells, confirm, seen, terms, total, type_figures, work, Workroom,
+}
 
 // Ann's cut Aria has been tried on at 84, 63 and 92, and she has ordered Wren.
 data TwoGowns { room: Workroom, ann: TestClient, aria: Text, wren: Text }
@@ -99,7 +98,7 @@ test "case 5: the try-on's form has her latest figures, and a new try-on ends th
     tab.click("Save the try-on")
     expect tab.is_visible("Tried on, and being finished") and warnings(tab) == []
     expect warnings(ann.open_tab("/orders/{id}")) == []
-    expect ann.send(Server.orders.one(id)).summary.total == 1825
+    expect total(ann, id) == 1825
   })
 }
 
@@ -114,7 +113,7 @@ test "a screen that warned of other figures than her latest can't approve" with 
     }
 
     ann.send(Server.try_ons.approve(seen(ann, id), warning: Seen.of(some(body(89, 67, 96.1)))))
-    expect ann.send(Server.orders.one(id)).summary.total == 1987.50
+    expect total(ann, id) == 1987.50
   })
 }
 
@@ -166,8 +165,8 @@ test "a waiting round warns just when her latest figures differ, wherever they w
     TwoGowns { room, ann, aria: id, .. } = gowns
     (cut, bos) = (room.another_gown(ann, "Bianca"), room.bride("Bo").1)
     room.measure(cut, Figure.slimmer.figures)
-    ann.send(Server.fittings.confirm(seen(ann, cut)))
-    room.cutter.send(Server.cutting.mark_cut(seen(ann, cut)))
+    confirm(ann, cut)
+    room.mark_cut(cut)
 
     tab = ann.open_tab("/orders/{id}")
     var tried_at = Figure.slimmer, latest = Figure.slimmer

@@ -1,14 +1,12 @@
 import calls { Edit }
 import server/scenarios { checkpoint, Checkpoint, kill, set_peer, start, TestClient, wait }
 import ./account { email_of, signed_in }
-import ./cutting
-import ./fittings
 import ./main { play }
 import ./people
 import ./people { id_of }
 import ./samples { aria, body, day }
 import ./workroom {
-  ann_in_aria, cancel, flat_mail_to, mail_to, move_date, open_workroom, restore, seen,
+  ann_in_aria, cancel, confirm, flat_mail_to, mail_to, move_date, open_workroom, restore, seen,
 }
 
 test "a bride is mailed a link, and no figures, when she's measured" with scenarios {
@@ -28,9 +26,9 @@ test "a new chart is told only to the brides whose gowns it puts on hold" with s
     _ = room.confirmed_bride("Ann")
     (bo, unchanged) = room.bride("Bo")
     room.measure(unchanged, body(90, 70, 98))
-    bo.send(Server.fittings.confirm(seen(bo, unchanged)))
+    confirm(bo, unchanged)
     (cy, cut) = room.confirmed_bride("Cy")
-    room.cutter.send(Server.cutting.mark_cut(seen(cy, cut)))
+    room.mark_cut(cut)
     wait(10s)
 
     since = checkpoint()
@@ -39,7 +37,7 @@ test "a new chart is told only to the brides whose gowns it puts on hold" with s
     expect mail_to("Ann", since) is [text] and text.starts_with("We've revised the sizes")
     expect mail_to("Bo", since).is_empty() and mail_to("Cy", since).is_empty()
 
-    room.cutter.send(Server.cutting.mark_ready(seen(cy, cut)))
+    room.mark_ready(cut)
     expect mail_to("Cy", since) is [text] and text.starts_with("Your gown is finished.")
   })
 }
@@ -120,14 +118,14 @@ test "a disabled bride gets no mail, and isn't sent what she missed once she's e
     (room, admin) = (open_workroom(design: aria()), signed_in("admin"))
     (bo, id) = room.bride("Bo")
     room.measure(id, body(89, 67, 96))
-    bo.send(Server.fittings.confirm(seen(bo, id)))
+    confirm(bo, id)
     wait(10s)
 
     (since, account_id) = (checkpoint(), id_of(admin, "Bo"))
     _ = room.fitter.send(Server.people.set_disabled(account_id, true))
     cancel(room.fitter, id)
     restore(room.fitter, id)
-    room.cutter.send(Server.cutting.mark_cut(seen(room.cutter, id)))
+    room.mark_cut(id)
     wait(1m)
     expect mail_to("Bo", since).is_empty()
 
@@ -135,7 +133,7 @@ test "a disabled bride gets no mail, and isn't sent what she missed once she's e
     wait(20m)
     expect mail_to("Bo", since).is_empty()
 
-    room.cutter.send(Server.cutting.mark_ready(seen(room.cutter, id)))
+    room.mark_ready(id)
     expect flat_mail_to("Bo", since)
       == [with_link(id, "Your gown is finished. Come in and try it on.")]
   })

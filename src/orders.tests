@@ -2,10 +2,9 @@
 import test_tabs { css }
 import server/scenarios { anonymous }
 import ./account { joined }
-import ./fittings
 import ./main { play }
 import ./samples { aurelia, body, day }
-import ./workroom { offer, open_workroom, seen, terms }
+import ./workroom { confirm, offer, open_workroom, seen, terms }
 
 test "another bride can't see, move or cancel an order, or tell that it exists" with scenarios {
   play(() => {
@@ -85,7 +84,7 @@ test "staff can cancel an order, but not from before the bride confirmed it" wit
     (ann, id) = room.bride("Ann")
     room.measure(id, body(90, 70, 98))
     old_screen = seen(room.fitter, id)
-    ann.send(Server.fittings.confirm(seen(ann, id)))
+    confirm(ann, id)
     expect room.fitter.send(Server.orders.cancel(old_screen)) fails e
       and e.message.contains("changed since you saw it")
 

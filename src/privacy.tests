@@ -8,7 +8,7 @@ import ./gown { Terms }
 import ./main { play }
 import ./samples { aurelia, body, day }
 import ./try_ons
-import ./workroom { open_workroom, seen, Workroom }
+import ./workroom { cancel, open_workroom, seen, Workroom }
 
 // The test can't make up these calls by itself. Bo guesses that order `id` is just like her own.
 fn try_other_calls(room: Workroom, bo: TestClient, id: Str) {
@@ -69,10 +69,10 @@ test "nor can she from a later fitting, or from what becomes of the gown" with s
       :on_hold | :confirmed => {}
       // This puts her gown on hold only if it's a size 10.
       :chart_edited => room.edit_style(design => { design.chart.sizes[2].fits.bust = 95 })
-      :cut => room.cutter.send(Server.cutting.mark_cut(seen(ann, id)))
-      :canceled => ann.send(Server.orders.cancel(seen(ann, id)))
+      :cut => room.mark_cut(id)
+      :canceled => cancel(ann, id)
       :restored => {
-        ann.send(Server.orders.cancel(seen(ann, id)))
+        cancel(ann, id)
         room.fitter.send(Server.orders.restore(seen(ann, id)))
       }
     }
@@ -90,9 +90,7 @@ test "nor can she see or answer another's try-on" with scenarios {
   two_worlds.run(play, worlds => {
     room = open_workroom()
     ((ann, id), (bo, bos_id)) = (room.confirmed_bride("Ann"), room.confirmed_bride("Bo"))
-    for cut in [copy id, copy bos_id] {
-      room.cutter.send(Server.cutting.mark_cut(seen(room.cutter, cut)))
-    }
+    for cut in [copy id, copy bos_id] { room.mark_cut(cut) }
 
     room.try_on(bos_id, body(91, 67, 98))
     shown = seen(room.fitter, id)

@@ -1,14 +1,13 @@
 // Anyone can join as a bride, so what one account can save has to have an end.
 import calls { Edit, Seen }
 import server/scenarios { TestClient }
-import ./cutting
 import ./fittings
-import ./history
 import ./main { play }
 import ./orders
 import ./samples { aurelia, body, day }
-import ./try_ons
-import ./workroom { open_workroom, seen, terms, Workroom }
+import ./workroom {
+  approve, cancel, confirm, decline, entries, open_workroom, seen, terms, Workroom,
+}
 
 fn put_off_by_a_day(person: TestClient, id: Str) {
   was = person.send(Server.orders.one(id)).summary.wedding
@@ -22,13 +21,13 @@ test "a bride who has 50 canceled orders can't place another" with scenarios {
     room = open_workroom()
     (ann, first) = room.bride("Ann")
     kept = room.another_gown(ann, "Bianca")
-    ann.send(Server.orders.cancel(seen(ann, first)))
+    cancel(ann, first)
     for _ in 1..50 { ann.send(Server.orders.cancel(seen(ann, room.order(ann)))) }
 
     expect room.order(ann) fails e and e.message.contains("50 canceled orders")
 
     room.measure(kept, body(90, 70, 98))
-    ann.send(Server.fittings.confirm(seen(ann, kept)))
+    confirm(ann, kept)
     _ = room.bride("Bo")
   })
 }
@@ -44,10 +43,9 @@ test "once a history has 100 entries, its bride needs staff to add many more" wi
 
     // She can always stop a cut, and her gown can still be made.
     ann.send(Server.fittings.question(seen(ann, id), "Wait!"))
-    expect ann.send(Server.fittings.confirm(seen(ann, id))) fails e
-      and e.message.contains("wait for a fitter")
+    expect confirm(ann, id) fails e and e.message.contains("wait for a fitter")
     room.measure(id, body(90, 70, 98))
-    ann.send(Server.fittings.confirm(seen(ann, id)))
+    confirm(ann, id)
     expect terms(ann, id).status is :confirmed
   })
 }
@@ -59,18 +57,17 @@ type Act = place | cancel | move_date | question | confirm | approve | decline
 fn attempt(room: Workroom, bride: TestClient, edit id: Text, act: Act) {
   match act {
     :place => id = room.order(bride)
-    :cancel => bride.send(Server.orders.cancel(seen(bride, id)))
+    :cancel => cancel(bride, id)
     :move_date => put_off_by_a_day(bride, id)
     :question => bride.send(Server.fittings.question(seen(bride, id), "Wait!"))
-    :confirm => bride.send(Server.fittings.confirm(seen(bride, id)))
-    :approve => bride.send(Server.try_ons.approve(seen(bride, id)))
-    :decline => bride.send(Server.try_ons.decline(seen(bride, id)))
+    :confirm => confirm(bride, id)
+    :approve => approve(bride, id)
+    :decline => decline(bride, id)
   }
 }
 
 fn entry_count(bride: TestClient) -> Int {
-  bride.send(Server.orders.list())
-    .sum(order => Int(bride.send(Server.history.of_order(order.id)).size))
+  bride.send(Server.orders.list()).sum(order => Int(entries(bride, order.id).size))
 }
 
 test "whichever two steps a bride repeats, what she has saved stops growing" with scenarios {
@@ -81,7 +78,7 @@ test "whichever two steps a bride repeats, what she has saved stops growing" wit
     room = open_workroom()
     (ann, confirmed) = room.confirmed_bride("Ann")
     if second is :approve | :decline {
-      room.cutter.send(Server.cutting.mark_cut(seen(ann, confirmed)))
+      room.mark_cut(confirmed)
       room.try_on(confirmed, body(91, 68, 98), hem: 1)
     }
 

@@ -14,13 +14,13 @@ import ./orders
 import ./samples { aria, body, day }
 import ./styles
 import ./workroom {
-  ann_in_aria, ann_in_canceled_aria, cancel, cells, flat_mail_to, kind_of, mail_to, offer,
-  open_workroom, restore, seen, terms, Workroom,
+  ann_in_aria, ann_in_canceled_aria, cancel, cells, confirm, entries, flat_mail_to, kind_of,
+  mail_to, move_date, offer, open_workroom, restore, seen, terms, Workroom,
 }
 
 // Oldest first.
 fn history_of(person: TestClient, id: Str) -> List<Text> {
-  person.send(Server.history.of_order(id)).reversed().map(it => "{kind_of(it.what)} by {it.by}")
+  entries(person, id).reversed().map(it => "{kind_of(it.what)} by {it.by}")
 }
 
 test "case 1: a restored order is back in the queue, just as it was" with scenarios {
@@ -37,7 +37,7 @@ test "case 1: a restored order is back in the queue, just as it was" with scenar
       "placed by Ann", "measured by Fay", "confirmed by Ann", "canceled by Ann", "restored by Fay",
     ]
 
-    room.cutter.send(Server.cutting.mark_cut(seen(room.cutter, id)))
+    room.mark_cut(id)
     expect terms(ann, id).status is :cut
   })
 }
@@ -78,7 +78,7 @@ test "case 3: each order carries on from the step that it had reached" with scen
     expect diary.to_confirm.map(it => it.bride) == ["Di"] and offer(di, dis) == "10 for 1800.00"
     expect mail_to("Di", since) is [text] and text.contains("until you confirm")
     expect eve.send(Server.orders.one(eves)).question == "My waist."
-    di.send(Server.fittings.confirm(seen(di, dis)))
+    confirm(di, dis)
   })
 }
 
@@ -118,8 +118,8 @@ test "a gown of that style that's cut, or one of another style, doesn't prevent 
     (room, ann, first) = ann_in_canceled_aria()
     second = room.order(ann)
     room.measure(second, body(89, 67, 96))
-    ann.send(Server.fittings.confirm(seen(ann, second)))
-    room.cutter.send(Server.cutting.mark_cut(seen(ann, second)))
+    confirm(ann, second)
+    room.mark_cut(second)
     _ = room.another_gown(ann, "Bianca")
     restore(room.fitter, first)
     expect terms(ann, first).status is :confirmed
@@ -143,9 +143,9 @@ test "case 6: an order that's uncut, cut or ready can't be restored" with scenar
     (room, ann, id) = ann_in_aria()
     reason = "This order isn't canceled, so there's nothing to restore."
     expect restore(room.cutter, id) fails e and e.message == reason
-    room.cutter.send(Server.cutting.mark_cut(seen(ann, id)))
+    room.mark_cut(id)
     expect restore(room.cutter, id) fails e and e.message == reason
-    room.cutter.send(Server.cutting.mark_ready(seen(ann, id)))
+    room.mark_ready(id)
     expect restore(room.cutter, id) fails e and e.message == reason
   })
 }
@@ -169,9 +169,8 @@ test "a screen from before a restoring can't cancel the order, or restore it aga
 
 fn expect_held_until_she_confirms(room: Workroom, ann: TestClient, id: Str) {
   expect terms(ann, id).status is :to_reconfirm and room.brides_to_cut().is_empty()
-  expect room.cutter.send(Server.cutting.mark_cut(seen(ann, id))) fails e
-    and e.message.contains("on hold")
-  ann.send(Server.fittings.confirm(seen(ann, id)))
+  expect room.mark_cut(id) fails e and e.message.contains("on hold")
+  confirm(ann, id)
   expect room.brides_to_cut() == ["Ann"]
 }
 
@@ -188,8 +187,8 @@ test "it comes back on hold with her latest figures, if she has been measured si
     room.measure(older, if how is :try_on { body(90, 70, 98) } else { body(92, 72, 100) })
     if how is :fitting_for_a_canceled_order { cancel(ann, older) }
     if how is :try_on {
-      ann.send(Server.fittings.confirm(seen(ann, older)))
-      room.cutter.send(Server.cutting.mark_cut(seen(ann, older)))
+      confirm(ann, older)
+      room.mark_cut(older)
       room.try_on(older, body(92, 72, 100))
     }
 
@@ -201,7 +200,7 @@ test "it comes back on hold with her latest figures, if she has been measured si
     expect offer(ann, id) == "10 for 1800.00"
     expect mail_to("Ann", since) is [text] and text.contains("until you confirm")
     expect history_of(ann, id)[3..] == ["canceled by Ann", "restored by Cora"]
-    expect ann.send(Server.history.of_order(id))[0].what
+    expect entries(ann, id)[0].what
       == :restored(Restoring { newer_figures: body(92, 72, 100), is_held: true })
     expect_held_until_she_confirms(room, ann, id)
   })
@@ -315,14 +314,14 @@ test "case 7: a wedding date that has passed is flagged, and can be moved"
     room = open_workroom(design: aria())
     (ann, id) = room.bride("Ann", wedding: "2027-03-01")
     room.measure(id, body(89, 67, 96))
-    ann.send(Server.fittings.confirm(seen(ann, id)))
+    confirm(ann, id)
     cancel(ann, id)
     wait(48h)
 
     restore(room.fitter, id)
     tab = room.cutter.open_tab("/cutting")
     expect tab.texts(css("#to-cut .wedding")) == ["Mar 1, 2027 date has passed"]
-    _ = ann.send(Server.orders.move_date(id, Edit.of(day("2027-03-01"), day("2027-04-10"))))
+    move_date(ann, id, "2027-03-01", "2027-04-10")
     kill()
     start([])
     tab.reload()

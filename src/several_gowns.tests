@@ -3,11 +3,10 @@ import tasks
 import server/scenarios { checkpoint, wait }
 import ./cutting
 import ./fittings
-import ./history
 import ./main { play }
 import ./order { Status }
 import ./samples { body }
-import ./workroom { ann_in_aria, mail_to, offer, open_workroom, seen, terms }
+import ./workroom { ann_in_aria, confirm, entries, mail_to, offer, open_workroom, seen, terms }
 import ./orders
 import ./orders { Details }
 
@@ -17,12 +16,11 @@ test "a gown isn't cut to figures that a fitting for her other gown has replaced
     (ann, first) = room.confirmed_bride("Ann")
     second = room.another_gown(ann, "Bianca")
     room.measure(second, body(94, 74, 102))
-    ann.send(Server.fittings.confirm(seen(ann, second)))
-    expect room.cutter.send(Server.cutting.mark_cut(seen(ann, first))) fails e
-      and e.message.contains("hasn't confirmed it again")
+    confirm(ann, second)
+    expect room.mark_cut(first) fails e and e.message.contains("hasn't confirmed it again")
 
-    ann.send(Server.fittings.confirm(seen(ann, first)))
-    room.cutter.send(Server.cutting.mark_cut(seen(ann, first)))
+    confirm(ann, first)
+    room.mark_cut(first)
     expect offer(ann, first) == "10 for 1800.00"
   })
 }
@@ -31,11 +29,11 @@ test "a fitting changes just her uncut gowns that have other figures" with scena
   play(() => {
     room = open_workroom()
     ((ann, cut), (bo, bos)) = (room.confirmed_bride("Ann"), room.confirmed_bride("Bo"))
-    room.cutter.send(Server.cutting.mark_cut(seen(ann, cut)))
+    room.mark_cut(cut)
     (confirmed, unanswered) = (room.another_gown(ann, "B"), room.another_gown(ann, "C"))
     (unmeasured, fitted) = (room.another_gown(ann, "D"), room.another_gown(ann, "E"))
     room.measure(confirmed, body(91, 68, 98))
-    ann.send(Server.fittings.confirm(seen(ann, confirmed)))
+    confirm(ann, confirmed)
     room.measure(unanswered, body(91, 68, 98))
     expect terms(ann, confirmed).status is :confirmed
     wait(10s)
@@ -55,7 +53,7 @@ test "a fitting changes just her uncut gowns that have other figures" with scena
     expect terms(bo, bos).status is :confirmed
     expect mail_to("Ann", since).map(text => Text(text.trim().cut_last('/').1 else "")).sorted()
       == [copy confirmed, copy unanswered, copy fitted]
-    expect ann.send(Server.history.of_order(confirmed))[0].what is :measured(taken)
+    expect entries(ann, confirmed)[0].what is :measured(taken)
       and taken.note == "Taken at a fitting for another gown."
   })
 }
@@ -81,13 +79,13 @@ test "a try-on reaches her gowns as a fitting does, even if it calls for no work
     ((ann, tried), (bo, bos)) = (room.confirmed_bride("Ann"), room.confirmed_bride("Bo"))
     (cut, confirmed) = (room.another_gown(ann, "B"), room.another_gown(ann, "C"))
     unmeasured = room.another_gown(ann, "D")
-    room.cutter.send(Server.cutting.mark_cut(seen(ann, tried)))
+    room.mark_cut(tried)
     for id in [copy cut, copy confirmed] {
       room.measure(id, body(90, 70, 98))
-      ann.send(Server.fittings.confirm(seen(ann, id)))
+      confirm(ann, id)
     }
 
-    room.cutter.send(Server.cutting.mark_cut(seen(ann, cut)))
+    room.mark_cut(cut)
     wait(10s)
 
     (since, as_cut) = (checkpoint(), ann.send(Server.orders.one(cut)))

@@ -7,7 +7,6 @@ import ../share/rounds { Figures }
 import ./account { joined, signed_in }
 import ./cutting
 import ./fittings
-import ./history
 import ./main { play }
 import ./order { Status }
 import ./orders
@@ -17,7 +16,7 @@ import ./styles
 import ./try_ons
 import ./workroom {
   ann_in_canceled_aria, ann_in_cut_aria, cancel, entries, mail_to, offer, open_workroom, seen,
-  terms,
+  terms, total,
 }
 
 test "of a cut, a fitting, a question and a cancellation at once, just one is saved"
@@ -131,8 +130,7 @@ test "an approval that races a fitting for her other gown is saved only if it co
     ]
 
     saved = simulate(only: [], () => tasks.map_index(2, i => racing[i].send().status() < 300))
-    (approval, fitting) =
-      (ann.send(Server.history.of_order(id))[0], ann.send(Server.history.of_order(other))[0])
+    (approval, fitting) = (entries(ann, id)[0], entries(ann, other)[0])
     expect saved[1] and saved[0] == (approval.what is :approved(_))
     expect not saved[0] or approval.id < fitting.id
     expect ann.send(Server.orders.one(id)).newer_figures == body(89, 67, 96)
@@ -214,7 +212,7 @@ test "a bride whose reply is lost is charged for a round once" with scenarios, t
     expect becomes_true(1m, () => tab.is_visible("Thank you, the work is with the cutter"))
     power_loss()
     start([])
-    expect ann.send(Server.orders.one(id)).summary.total == 1837.50 and entries(ann, id).size == 6
+    expect total(ann, id) == 1837.50 and entries(ann, id).size == 6
   })
 }
 
@@ -236,7 +234,7 @@ test "a confirmation and a cut both outlast a power cut" with scenarios {
   play(() => {
     room = open_workroom()
     ((ann, cut), (bo, waiting)) = (room.confirmed_bride("Ann"), room.confirmed_bride("Bo"))
-    room.cutter.send(Server.cutting.mark_cut(seen(ann, cut)))
+    room.mark_cut(cut)
     before = room.cutter.send(Server.cutting.bench())
     power_loss()
     start([])

@@ -6,12 +6,11 @@ import ../share/rounds { Figures }
 import ./account { signed_in }
 import ./cutting
 import ./main { play }
-import ./orders
 import ./samples { body, day }
 import ./try_ons
 import ./workroom {
-  ann_in_aria, ann_in_cut_aria, cells, mail_to, seen, terms, two_approved_rounds, type_figures,
-  work, Workroom,
+  ann_in_aria, ann_in_cut_aria, approve, cells, mail_to, move_date, seen, terms,
+  two_approved_rounds, type_figures, work, Workroom,
 }
 
 test "a fitter finds a gown to try on, and sees the work before she saves it"
@@ -19,7 +18,7 @@ test "a fitter finds a gown to try on, and sees the work before she saves it"
   play(() => {
     (room, ann, id) = ann_in_cut_aria()
     (bo, sooner) = room.confirmed_bride("Bo", wedding: "2027-05-29")
-    room.cutter.send(Server.cutting.mark_cut(seen(bo, sooner)))
+    room.mark_cut(sooner)
     tab = room.fitter.open_tab("/")
     expect cells(tab, "#to-try-on") == [
       "Bo bo@example.com | May 29, 2027 in 12 weeks | Aria | Cut, waiting for a fitter",
@@ -54,7 +53,7 @@ test "the form starts from the last finished round, and from the limits at the c
   play(() => {
     (room, ann, id) = ann_in_cut_aria()
     room.try_on(id, body(88, 65, 96.5), hem: 4)
-    ann.send(Server.try_ons.approve(seen(ann, id)))
+    approve(ann, id)
     tab = room.fitter.open_tab("/orders/{id}/try-on")
     expect tab.is_visible("You can't record a try-on for this order now.")
 
@@ -62,7 +61,7 @@ test "the form starts from the last finished round, and from the limits at the c
       (design.chart.allowances.bust.let_out, design.prices.per_cm_altered) = (6, 20)
     })
 
-    room.cutter.send(Server.cutting.mark_done(seen(ann, id)))
+    room.mark_done(id)
     tab.reload()
     expect tab.has_text(css("form"), "How much more to take off, after the 4.0 cm so far.")
     type_figures(tab, "91.5", "62", "96.5")
@@ -108,16 +107,16 @@ test "a bride reads her try-on and approves it, and her order adds the round"
     tab.click("Approve the work and charge")
     expect tab.is_visible("Cut, waiting for the cutter to alter")
       and tab.count(css("#next-step .row > *")) == 0
-    room.cutter.send(Server.cutting.mark_done(seen(ann, id)))
+    room.mark_done(id)
     room.try_on(id, body(91.5, 62, 96.5))
     tab.reload()
     second = "Bust: let out 2.0 cm · Waist: take in 2.0 cm"
     expect tab.texts(css("#next-step .terms p"))
       == ["{second}, for $50.00", "Bust: stays 1.5 cm too tight · Waist: stays 1.0 cm too loose"]
     tab.click("Approve the work and charge")
-    room.cutter.send(Server.cutting.mark_done(seen(ann, id)))
+    room.mark_done(id)
     room.try_on(id, body(91.5, 62, 96.5))
-    room.cutter.send(Server.cutting.mark_ready(seen(ann, id)))
+    room.mark_ready(id)
 
     tab.reload()
     expect tab.texts(css("#try-on .misfit")) == ["Stays 1.5 cm too tight", "Stays 1.0 cm too loose"]
@@ -168,7 +167,7 @@ test "a new wedding date doesn't stop her approving from a screen that's already
     room.try_on(id, body(89, 67, 96), hem: 4)
     wait(10s)
     (tab, since) = (ann.open_tab("/orders/{id}"), checkpoint())
-    _ = room.fitter.send(Server.orders.move_date(id, Edit.of(day("2027-09-04"), day("2027-10-02"))))
+    move_date(room.fitter, id, "2027-09-04", "2027-10-02")
     expect mail_to("Ann", since) is [text] and text.starts_with("We've changed the wedding date")
 
     tab.click("Approve the work and charge")
@@ -223,7 +222,7 @@ test "a cutter who is being asked about one round doesn't mark the next one done
     tab.set_network(:offline)  // Otherwise the question goes away with its button.
     signed_in("admin").send(Server.cutting.mark_done(shown))
     room.try_on(id, body(103, 66, 110), hem: 2)
-    bo.send(Server.try_ons.approve(seen(bo, id)))
+    approve(bo, id)
     tab.set_network(:ok)
     test_tabs.wait(each(0s, 1m))
     tab.click("It's done")

@@ -8,8 +8,8 @@ import ./orders
 import ./orders { Details }
 import ./samples { aria, body, day }
 import ./workroom {
-  ann_in_aria, ann_in_cut_aria, entries, flat_mail_to, mail_to, offer, open_workroom, seen, terms,
-  total, work, Workroom,
+  ann_in_aria, ann_in_cut_aria, confirm, entries, flat_mail_to, mail_to, offer, open_workroom, seen,
+  terms, total, work, Workroom,
 }
 
 test "a try-on moves a gown between the fitters' lists, and mails its bride a link" with scenarios {
@@ -58,7 +58,7 @@ test "its limits are those at the cut, and not those from when she ordered" with
   play(() => {
     (room, ann, id) = ann_in_aria()
     room.edit_style(design => { design.chart.allowances.bust.let_out = 3 })
-    room.cutter.send(Server.cutting.mark_cut(seen(ann, id)))
+    room.mark_cut(id)
     kill()
     start([])
     room.try_on(id, body(92, 67, 96))
@@ -72,7 +72,7 @@ test "a round is charged at her own rate, rounded down" with scenarios {
     design.prices.per_cm_altered = 13.33
     room = open_workroom(design: design)
     (ann, id) = room.confirmed_bride("Ann")
-    room.cutter.send(Server.cutting.mark_cut(seen(ann, id)))
+    room.mark_cut(id)
     room.try_on(id, body(91, 68, 98), hem: 0.5)
     expect work(ann, id) == "0.0 0.0 0.0 hem 0.5 | 0.0 0.0 0.0 | 6.66"
   })
@@ -84,7 +84,7 @@ test "a try-on is refused for a gown that's uncut, ready or canceled" with scena
     reason = each("hasn't been cut yet", "is finished", "has been canceled")
     if reason == "has been canceled" { ann.send(Server.orders.cancel(seen(ann, id))) }
     if reason == "is finished" {
-      room.cutter.send(Server.cutting.mark_cut(seen(ann, id)))
+      room.mark_cut(id)
       room.mark_ready(id)
     }
 
@@ -238,7 +238,7 @@ test "her other gown stays on hold if she declines, and its fitting leaves this 
     (room, ann, id) = ann_in_cut_aria()
     wren = room.order_wren(ann)
     room.measure(wren, body(89, 67, 96))
-    ann.send(Server.fittings.confirm(seen(ann, wren)))
+    confirm(ann, wren)
 
     room.try_on(id, body(89, 66, 96))
     expect terms(ann, wren).status is :to_reconfirm and offer(ann, wren) == "8 for 1837.50"

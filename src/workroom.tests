@@ -44,7 +44,7 @@ pub fn Workroom.confirmed_bride(
 ) -> (TestClient, Text) {
   (bride, id) = @bride(name, wedding: wedding)
   @measure(id, body(91, 68, 98))
-  bride.send(Server.fittings.confirm(seen(bride, id)))
+  confirm(bride, id)
   (bride, id)
 }
 
@@ -54,7 +54,7 @@ pub fn ann_in_aria() -> (Workroom, TestClient, Text) {
   room = open_workroom(design: aria())
   (ann, id) = room.bride("Ann")
   room.measure(id, body(89, 67, 96))
-  ann.send(Server.fittings.confirm(seen(ann, id)))
+  confirm(ann, id)
   expect offer(ann, id) == "8 for 1825.00"
   wait(10s)
   (room, ann, id)
@@ -63,7 +63,7 @@ pub fn ann_in_aria() -> (Workroom, TestClient, Text) {
 // The same, once her gown is cut.
 pub fn ann_in_cut_aria() -> (Workroom, TestClient, Text) {
   (room, ann, id) = ann_in_aria()
-  room.cutter.send(Server.cutting.mark_cut(seen(ann, id)))
+  room.mark_cut(id)
   (room, ann, id)
 }
 
@@ -80,14 +80,14 @@ pub fn two_approved_rounds() -> (Workroom, TestClient, Text) {
   room.edit_style(design => { design.look.shade = :blush })
   (bo, id) = room.bride("Bo", wedding: "2027-05-29")
   room.measure(id, body(100, 70, 110))
-  bo.send(Server.fittings.confirm(seen(bo, id)))
-  room.cutter.send(Server.cutting.mark_cut(seen(bo, id)))
+  confirm(bo, id)
+  room.mark_cut(id)
   room.try_on(id, body(103, 66, 110))
   room.try_on(anns, body(89, 67, 96), hem: 3)
   expect work(bo, id) == "2.0 -4.0 0.0 hem 0.0 | 1.0 0.0 0.0 | 75.00"
   expect work(ann, anns).ends_with("| 37.50")
-  ann.send(Server.try_ons.approve(seen(ann, anns)))
-  bo.send(Server.try_ons.approve(seen(bo, id)))
+  approve(ann, anns)
+  approve(bo, id)
   (room, bo, id)
 }
 
@@ -116,11 +116,16 @@ pub fn Workroom.measure(self, id: Str, measured: Measurements) {
   @fitter.send(Server.fittings.measure(seen(@fitter, id), measured))
 }
 
+pub fn confirm(bride: TestClient, id: Str) { bride.send(Server.fittings.confirm(seen(bride, id))) }
+
 pub fn Workroom.mark_cut(self, id: Str) { @cutter.send(Server.cutting.mark_cut(seen(@cutter, id))) }
 
 pub fn Workroom.try_on(self, id: Str, measured: Measurements, hem: Hem = 0) {
   @fitter.send(Server.try_ons.record(seen(@fitter, id), Figures { body: measured, hem }))
 }
+
+pub fn approve(bride: TestClient, id: Str) { bride.send(Server.try_ons.approve(seen(bride, id))) }
+pub fn decline(bride: TestClient, id: Str) { bride.send(Server.try_ons.decline(seen(bride, id))) }
 
 pub fn Workroom.mark_done(self, id: Str) {
   @cutter.send(Server.cutting.mark_done(seen(@cutter, id)))

@@ -95,7 +95,7 @@ pub proof fn planning_a_round(
 }
 
 // ## What the claims mean
-// These are worded from the ticket, in millimeters, and share no code with the functions above.
+// These are worded from NOTES.md, in millimeters, and share no code with the functions above.
 
 // The store's rules run this too.
 pub fn Cutting.allows(self, fits: Measurements) -> Bool {

@@ -109,7 +109,7 @@ pub proof fn reordering_a_chart(chart: Chart, reordered: Chart, body: Measuremen
 }
 
 // ## What the claims mean
-// These are worded from the brief, in millimeters, and share no code with the functions above.
+// These are worded from SPEC.md, in millimeters, and share no code with the functions above.
 
 pub spec fn is_within_limits(chart: Chart, size: GownSize, body: Measurements) -> Bool {
   reaches(size.fits.bust, chart.allowances.bust, body.bust)

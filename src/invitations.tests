@@ -1,4 +1,4 @@
-// What becomes of open invitations when an admin leaves. Case 6 is the owner's.
+// What becomes of open invitations when an admin leaves.
 import tasks
 import test_tabs { css }
 import server/scenarios { anonymous, checkpoint, TestClient }
@@ -20,8 +20,7 @@ fn gets_in(name: Str, code: Str) -> Bool {
   can_sign_in(name)
 }
 
-test "case 6: disabling or demoting an admin withdraws the staff's invitations"
-    with scenarios, test_tabs {
+test "disabling or demoting an admin withdraws the staff's invitations" with scenarios, test_tabs {
   play(() => {
     (first, (mo, _), _) = (signed_in("admin"), invited("Mo", :admin), invited("Fay", :fitter))
     (al, cy) = (invite(mo, "Al", :admin), invite(mo, "Cy", :bride))

@@ -1,5 +1,4 @@
-// What the cutter and the bride are told of a gown that won't fit. The numbered cases are the
-// owner's.
+// What the cutter and the bride are told of a gown that won't fit.
 import test_tabs { css }
 import server/scenarios { checkpoint, TestClient, wait }
 import ../share/chart { Girth }
@@ -39,7 +38,7 @@ fn mark_ready_on_screen(room: Workroom, id: Str) -> Text {
   detail
 }
 
-test "case 1: the cutter is told that a gown stays too tight, and can still mark it ready"
+test "the cutter is told that a gown stays too tight, and can still mark it ready"
     with scenarios, test_tabs {
   play(() => {
     (room, _, id) = eve_in_cut_aria()
@@ -54,7 +53,7 @@ test "case 1: the cutter is told that a gown stays too tight, and can still mark
   })
 }
 
-test "case 1: a bride who is beyond a limit gets one email, with or without work" with scenarios {
+test "a bride who is beyond a limit gets one email, with or without work" with scenarios {
   play(() => {
     ((room, eve, id), since) = (eve_in_cut_aria(), checkpoint())
     has_hem = each(false, true)
@@ -71,8 +70,7 @@ test "case 1: a bride who is beyond a limit gets one email, with or without work
   })
 }
 
-test "case 2: a gown is listed with what its finished round left it fitting"
-    with scenarios, test_tabs {
+test "a gown is listed with what its finished round left it fitting" with scenarios, test_tabs {
   play(() => {
     (room, ann, id) = ann_in_cut_aria()
     room.try_on(id, body(84, 63, 92))
@@ -88,7 +86,7 @@ test "case 2: a gown is listed with what its finished round left it fitting"
   })
 }
 
-test "case 2: work that she declined counts as not done" with scenarios, test_tabs {
+test "work that she declined counts as not done" with scenarios, test_tabs {
   play(() => {
     (room, ann, id) = ann_in_cut_aria()
     room.try_on(id, body(84, 63, 92))
@@ -120,7 +118,7 @@ test "declining adds the work to what stays too tight, but a declined hem brings
   })
 }
 
-test "case 2: a gown that fits brings no email and no warning" with scenarios, test_tabs {
+test "a gown that fits brings no email and no warning" with scenarios, test_tabs {
   play(() => {
     ((room, _, id), since) = (ann_in_cut_aria(), checkpoint())
     room.try_on(id, body(89, 67, 96))

@@ -1,4 +1,4 @@
-// A bride who is measured for another gown while a round waits. The numbered cases are the owner's.
+// A bride who is measured for another gown while a round waits.
 import calls { Seen }
 import test_tabs { BrowserTab, css }
 import server/scenarios { TestClient }
@@ -26,7 +26,7 @@ fn warnings(tab: BrowserTab) -> List<Text> { tab.texts(css("#next-step .alert"))
 const for_ann = "You've been measured again since this try-on. It was at bust 84.0, waist 63.0, hips 92.0 cm, but your latest measurements are bust 89.0, waist 67.0, hips 96.0 cm."
 const for_staff = "She has been measured again since this try-on. It was at bust 84.0, waist 63.0, hips 92.0 cm, but her latest measurements are bust 89.0, waist 67.0, hips 96.0 cm."
 
-test "case 4: she approves a round only once she's been warned, and the cutter is warned too"
+test "she approves a round only once she's been warned, and the cutter is warned too"
     with scenarios, test_tabs {
   play(() => {
     TwoGowns { room, ann, aria: id, wren } = two_gowns()
@@ -58,7 +58,7 @@ test "case 4: she approves a round only once she's been warned, and the cutter i
   })
 }
 
-test "case 4: a fitting that finds the try-on's figures warns nobody" with scenarios, test_tabs {
+test "a fitting that finds the try-on's figures warns nobody" with scenarios, test_tabs {
   play(() => {
     TwoGowns { room, ann, aria: id, wren } = two_gowns()
     tab = ann.open_tab("/orders/{id}")
@@ -86,7 +86,7 @@ test "she can decline from a screen that she opened before the warning" with sce
   })
 }
 
-test "case 5: the try-on's form has her latest figures, and a new try-on ends the warning"
+test "the try-on's form has her latest figures, and a new try-on ends the warning"
     with scenarios, test_tabs {
   play(() => {
     TwoGowns { room, ann, aria: id, wren } = two_gowns()

@@ -48,7 +48,7 @@ const moved = "We've changed the wedding date on your order. If it's wrong, you 
 const canceled = "We've canceled your order, so your gown won't be made. If that's a mistake, ask us to restore it."
 const restored = "We've restored your order. It carries on from where it left off."
 
-test "case 7: a bride is told when staff move her date or cancel her order" with scenarios {
+test "a bride is told when staff move her date or cancel her order" with scenarios {
   play(() => {
     ((room, _, id), since) = (ann_in_aria(), checkpoint())
     move_date(room.fitter, id, "2027-09-04", "2028-09-04")
@@ -62,7 +62,7 @@ test "case 7: a bride is told when staff move her date or cancel her order" with
   })
 }
 
-test "case 7: her own changes, a refusal and the same date send nothing" with scenarios {
+test "a bride's own changes, a refusal and the same date send nothing" with scenarios {
   play(() => {
     ((room, ann, id), since) = (ann_in_aria(), checkpoint())
     move_date(ann, id, "2027-09-04", "2027-10-02")

@@ -1,4 +1,4 @@
-// Restoring a canceled order. The numbered cases are the owner's.
+// Restoring a canceled order.
 import calls { Edit, Seen }
 import test_tabs { css }
 import server/scenarios { checkpoint, kill, start, TestClient, wait }
@@ -23,7 +23,7 @@ fn history_of(person: TestClient, id: Str) -> List<Text> {
   entries(person, id).reversed().map(it => "{kind_of(it.what)} by {it.by}")
 }
 
-test "case 1: a restored order is back in the queue, just as it was" with scenarios {
+test "a restored order is back in the queue, just as it was" with scenarios {
   play(() => {
     (room, ann, id) = ann_in_canceled_aria()
     since = checkpoint()
@@ -42,7 +42,7 @@ test "case 1: a restored order is back in the queue, just as it was" with scenar
   })
 }
 
-test "case 2: it keeps its place, however often it's canceled and restored" with scenarios {
+test "a restored order keeps its place, however often it's canceled and restored" with scenarios {
   play(() => {
     (room, ann, id) = ann_in_canceled_aria()
     _ = room.confirmed_bride("Bo")
@@ -58,7 +58,7 @@ test "case 2: it keeps its place, however often it's canceled and restored" with
   })
 }
 
-test "case 3: each order carries on from the step that it had reached" with scenarios {
+test "each restored order carries on from the step that it had reached" with scenarios {
   play(() => {
     (room, _, _) = ann_in_canceled_aria()
     ((bo, bos), (di, dis), (eve, eves)) = (room.bride("Bo"), room.bride("Di"), room.bride("Eve"))
@@ -82,7 +82,7 @@ test "case 3: each order carries on from the step that it had reached" with scen
   })
 }
 
-test "case 4: it keeps its look and prices, even if its style is retired" with scenarios {
+test "a restored order keeps its look and prices, even if its style is retired" with scenarios {
   play(() => {
     (room, ann, id) = ann_in_canceled_aria()
     room.edit_style(design => { (design.look.shade, design.prices.gown) = (:blush, 2000) })
@@ -97,7 +97,7 @@ test "case 4: it keeps its look and prices, even if its style is retired" with s
 
 const has_another = "She has another uncut order for this style, so this one can't be restored."
 
-test "case 5: it's refused while she has another uncut order for the style" with scenarios {
+test "restoring is refused while she has another uncut order for the style" with scenarios {
   play(() => {
     (room, ann, first) = ann_in_canceled_aria()
     second = room.order(ann)
@@ -126,7 +126,7 @@ test "a gown of that style that's cut, or one of another style, doesn't prevent 
   })
 }
 
-test "case 6: a bride can't restore her own order, or tell that another's exists" with scenarios {
+test "a bride can't restore her own order, or tell that another's exists" with scenarios {
   play(() => {
     (_, ann, id) = ann_in_canceled_aria()
     expect restore(ann, id) fails e and e.kind is :forbidden
@@ -138,7 +138,7 @@ test "case 6: a bride can't restore her own order, or tell that another's exists
   })
 }
 
-test "case 6: an order that's uncut, cut or ready can't be restored" with scenarios {
+test "an order that's uncut, cut or ready can't be restored" with scenarios {
   play(() => {
     (room, ann, id) = ann_in_aria()
     reason = "This order isn't canceled, so there's nothing to restore."
@@ -307,8 +307,8 @@ test "a bride sees why her restored order is on hold" with scenarios, test_tabs 
   })
 }
 
-// test/upgrade_restoring.py does this with an order that the last release canceled.
-test "case 7: a wedding date that has passed is flagged, and can be moved"
+// test/upgrade_restoring.py does this with an order that an earlier release canceled.
+test "a restored order's date that has passed is flagged, and can be moved"
     with scenarios, test_tabs {
   play(() => {
     room = open_workroom(design: aria())

@@ -32,7 +32,7 @@ pub fn aurelia() -> Design {
   }
 }
 
-// The style in the owner's own cases.
+// Its figures are easy to work by hand, since every point has the same limits.
 pub fn aria() -> Design {
   allowed = Allowance { take_in: 5, let_out: 2 }
   Design {

@@ -1,4 +1,4 @@
-// The owner's cases about try-ons, through the page.
+// Try-ons and their rounds of work, through the page.
 import calls { Edit }
 import test_tabs { becomes_true, BrowserTab, css }
 import server/scenarios { checkpoint, TestClient, wait }

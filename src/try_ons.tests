@@ -1,4 +1,4 @@
-// The owner's cases, on the server.
+// Try-ons and their rounds of work, on the server.
 import server/scenarios { checkpoint, kill, start, TestClient, wait }
 import ./account { joined, signed_in }
 import ./cutting

@@ -3,6 +3,7 @@ import test_tabs { becomes_true, css }
 import server/scenarios
 import ./fittings
 import ./main { play }
+import ./order { Status }
 import ./samples { body, day }
 import ./workroom { cancel, confirm, move_date, offer, open_workroom, seen, terms, Workroom }
 
@@ -128,5 +129,45 @@ test "a cut isn't saved if the gown changes while the cutter is being asked"
     expect becomes_true(10s, () => tab.has_text(css("#fit"), "Start from size 10"))
     tab.click("It's cut")
     expect tab.has_text(css("body"), "has changed since") and terms(ann, id).status is :confirmed
+  })
+}
+
+test "a button that someone else's step brings works at the first press" with scenarios, test_tabs {
+  play(() => {
+    room = open_workroom()
+    (ann, id) = room.bride("Ann")
+    (tab, phone) = (room.cutter.open_tab("/orders/{id}"), ann.open_tab("/orders/{id}"))
+    room.measure(id, body(91, 68, 98))
+    test_tabs.wait(10s)
+    phone.click("Confirm measurements and price")
+    test_tabs.wait(10s)
+    tab.click("Mark as cut")
+    tab.click("It's cut")
+    expect terms(ann, id).status is :cut
+
+    room.try_on(id, body(91, 67, 98))
+    test_tabs.wait(10s)
+    phone.click("Approve the work and charge")
+    test_tabs.wait(10s)
+    tab.click("Mark the round done")
+    tab.click("It's done")
+    expect terms(ann, id).status is :tried_on
+  })
+}
+
+test "a button that was there before a change is stopped once" with scenarios, test_tabs {
+  play(() => {
+    room = open_workroom()
+    (ann, id) = room.confirmed_bride("Ann")
+    tab = room.cutter.open_tab("/orders/{id}")
+    room.measure(id, body(94, 74, 102))
+    expect becomes_true(10s, () => not tab.is_visible("Mark as cut"))
+    confirm(ann, id)
+    test_tabs.wait(10s)
+    for status in [Status.confirmed, :cut] {
+      tab.click("Mark as cut")
+      tab.click("It's cut")
+      expect terms(ann, id).status == status
+    }
   })
 }

@@ -5,6 +5,7 @@ import ../share/chart { Allowance }
 import ./account { joined, signed_in }
 import ./gown { Terms }
 import ./main { play }
+import ./order { Status }
 import ./samples { aria, body, day }
 import ./workroom { ann_in_aria, cells, move_date, offer, open_workroom, seen, terms, type_figures }
 import ./styles
@@ -320,6 +321,30 @@ test "a bride asks for a check, is measured again, and confirms" with scenarios,
     tab.click("Confirm measurements and price")
     expect tab.texts(css(".steps .done")) == ["Ordered", "Measured", "Confirmed"]
     expect tab.texts(css("#next-step .row > *")) == ["Something isn't right"]
+  })
+}
+
+test "her request for a check is stopped once by a change, and its form closes once it's sent"
+    with scenarios, test_tabs {
+  play(() => {
+    room = open_workroom()
+    (ann, id) = room.confirmed_bride("Ann")
+    tab = ann.open_tab("/orders/{id}")
+    tab.click("Something isn't right")
+    tab.click("Never mind")
+    tab.click("Something isn't right")
+    tab.type("What should we check?", "My waist.")
+    room.measure(id, body(91, 69, 98))
+    test_tabs.wait(10s)
+    for status in [Status.to_reconfirm, :questioned] {
+      tab.click("Send to the fitter")
+      expect terms(ann, id).status == status
+    }
+
+    room.measure(id, body(91, 70, 98))
+    test_tabs.wait(10s)
+    expect tab.texts(css("#next-step .row > *"))
+      == ["Confirm measurements and price", "Something isn't right"]
   })
 }
 

@@ -25,7 +25,7 @@ pub data Round {
 // How far it lets out one point. It's negative for taking in.
 pub fn Round.alteration(self, point: Point) -> Cm { @after.at(point) - @before.at(point) }
 
-// How much too tight one point will stay. It's negative if that will be too loose.
+// How much too tight one point will stay if this round is done. It's negative for too loose.
 pub fn Round.tightness(self, point: Point) -> Cm { @body.at(point) - @after.at(point) }
 
 // How much it alters in all.

@@ -7,8 +7,9 @@ import ../../src/orders { Summary }
 import ./wording
 
 // How much too tight a point will stay for the latest try-on, once any round that's waiting is
-// done. It's negative if that will be too loose.
-pub fn tightness(latest: TryOn?, point: Point) -> Cm {
+// done. It's negative if that will be too loose. Work that she declined counts as not done, which
+// is how this differs from `Round.tightness`.
+pub fn lasting_tightness(latest: TryOn?, point: Point) -> Cm {
   TryOn { round, outcome, .. } = latest else return 0
   if outcome is :declined {
     round.body.at(point) - round.before.at(point)
@@ -23,7 +24,7 @@ pub fn summary(order: Summary) -> Text {
   fits = order.fits else panic("it has been cut")
   points = Point.all.map(point => point_fit(quote.fit, fits, point))
   fit: Text = "{wording.fit(quote.fit)}, which now fits {points.join(", ")}."
-  misfits = wording.misfits(point => tightness(order.terms.try_on, point)) else return fit
+  misfits = wording.misfits(point => lasting_tightness(order.terms.try_on, point)) else return fit
   "{misfits}. {fit}"
 }
 

@@ -1,7 +1,7 @@
 // The cutter's queue, and her other lists.
 import ../../src/cutting
+import ./cutting_lists { AlteringList, OnHoldList, SewingList, ToCutList }
 import ./layout { Shell }
-import ./order_table { AlteringList, CuttingList, WaitingList }
 
 view CuttingScreen() at "/cutting" in Shell {
   live bench = await Server.cutting.bench()
@@ -13,12 +13,7 @@ view CuttingScreen() at "/cutting" in Shell {
       "{@bench.to_cut.size.with_noun("confirmed gown", "confirmed gowns")}, soonest wedding first."
     </p>
   </hgroup>
-  <CuttingList
-    orders={@bench.to_cut}
-    label="Ready to cut"
-    empty="Gowns appear here once their brides confirm."
-    id="to-cut"
-  />
+  <ToCutList orders={@bench.to_cut} id="to-cut"/>
   if not @bench.to_alter.is_empty() {
     <section>
       <hgroup>
@@ -34,7 +29,7 @@ view CuttingScreen() at "/cutting" in Shell {
         <h2>"On hold"</h2>
         <p>"Don't cut these. Each waits for its bride to confirm it again."</p>
       </hgroup>
-      <WaitingList orders={@bench.on_hold} label="On hold" shows_look id="on-hold"/>
+      <OnHoldList orders={@bench.on_hold} id="on-hold"/>
     </section>
   }
   if not @bench.sewing.is_empty() {
@@ -43,7 +38,7 @@ view CuttingScreen() at "/cutting" in Shell {
         <h2>"Cut, and being sewn"</h2>
         <p>"What each gown fits now, and how that differs from its size."</p>
       </hgroup>
-      <CuttingList orders={@bench.sewing} label="Being sewn" shows_status id="sewing"/>
+      <SewingList orders={@bench.sewing} id="sewing"/>
     </section>
   }
 }

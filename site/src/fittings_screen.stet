@@ -16,18 +16,12 @@ view FittingsScreen() at "/fittings" in Shell {
     orders={@diary.to_measure}
     label="To measure"
     empty="Everyone has been measured."
-    shows_email
     id="to-measure"
   />
   if not @diary.to_confirm.is_empty() {
     <section>
       <h2>"Waiting for the bride to confirm"</h2>
-      <WaitingList
-        orders={@diary.to_confirm}
-        label="Waiting for the bride"
-        shows_email
-        id="to-confirm"
-      />
+      <WaitingList orders={@diary.to_confirm} label="Waiting for the bride" id="to-confirm"/>
     </section>
   }
   if not @diary.to_try_on.is_empty() {
@@ -35,18 +29,13 @@ view FittingsScreen() at "/fittings" in Shell {
       <hgroup>
         <h2>"To try on"</h2><p>"Cut gowns with no try-on yet, soonest wedding first."</p>
       </hgroup>
-      <WaitingList orders={@diary.to_try_on} label="To try on" shows_email id="to-try-on"/>
+      <WaitingList orders={@diary.to_try_on} label="To try on" id="to-try-on"/>
     </section>
   }
   if not @diary.to_approve.is_empty() {
     <section>
       <h2>"Waiting for the bride to answer a try-on"</h2>
-      <WaitingList
-        orders={@diary.to_approve}
-        label="Try-ons to be answered"
-        shows_email
-        id="to-approve"
-      />
+      <WaitingList orders={@diary.to_approve} label="Try-ons to be answered" id="to-approve"/>
     </section>
   }
 }

@@ -1,0 +1,2 @@
+.work { display: inline-grid; font-variant-numeric: tabular-nums }
+.gown { display: grid }

@@ -1,5 +1,5 @@
 // What an order is waiting for, with the buttons of whoever can move it on.
-import calls
+import calls { deciding_on }
 import widgets/dialog
 import ../../share/chart { Measurements, Point }
 import ../../share/rounds { Round }
@@ -14,53 +14,12 @@ import ../../src/try_ons
 import ./cut_fit
 import ./wording
 
+// Its buttons share its decisions, so that each knows of a change from before it was drawn.
 pub view NextStep(order: Details) {
   live terms = order.summary.terms
-  live decision = calls.deciding_on(@terms)
-  live warning = calls.deciding_on(order.newer_figures)
+  live decision = deciding_on(@terms)
+  live warning = deciding_on(order.newer_figures)
   var is_asking = false
-
-  action mark_cut(quote: Quote) {
-    skip if running
-
-    detail: Text = "{wording.quote(quote)}. This can't be undone."
-    if await dialog.confirm(
-      "Mark {order.summary.bride}'s gown as cut?",
-      detail: detail,
-      accept: "It's cut",
-    ) {
-      await Server.cutting.mark_cut(@decision.seen)
-    }
-  }
-
-  action mark_done(round: Round) {
-    skip if running
-
-    var detail: Text = "{wording.work(round)}. This can't be undone."
-    if order.newer_figures is some(newer) {
-      detail = "{measured_again(round, newer, is_mine: false)} {detail}"
-    }
-
-    if await dialog.confirm(
-      "Is the work on {order.summary.bride}'s gown done?",
-      detail: detail,
-      accept: "It's done",
-    ) {
-      await Server.cutting.mark_done(@decision.seen)
-    }
-  }
-
-  action mark_ready() {
-    skip if running
-
-    if await dialog.confirm(
-      "Is {order.summary.bride}'s gown finished?",
-      detail: cut_fit.summary(order.summary),
-      accept: "It's ready",
-    ) {
-      await Server.cutting.mark_ready(@decision.seen)
-    }
-  }
 
   <div class="card stack" id="next-step">
     <h2>
@@ -84,76 +43,147 @@ pub view NextStep(order: Details) {
       <WaitingRound round={try_on.round}/>
     }
     if @is_asking and order.actions.has(:question) {
-      <form
-        on.submit={
-          await Server.fittings.question(@decision.seen, form)
-          @is_asking = false
-        }
-      >
-        <div>
-          <label>
-            "What should we check?" <textarea name="message" required autofocus></textarea>
-          </label>
-        </div>
-        <div class="row">
-          <button class="primary">"Send to the fitter"</button>
-          <button type="button" on.click={@is_asking = false}>"Never mind"</button>
-        </div>
-      </form>
+      <QuestionForm decision={@decision} on.close={@is_asking = false}/>
     } else {
       <div class="row">
-        if order.actions.has(:confirm) {
-          <button class="primary" on.click={await Server.fittings.confirm(@decision.seen)}>
-            "Confirm measurements and price"
-          </button>
-        }
-        if order.actions.has(:question) {
-          <button on.click={@is_asking = true}>"Something isn't right"</button>
-        }
-        if order.actions.has(:answer_try_on) {
-          <button
-            class="primary"
-            on.click={await Server.try_ons.approve(@decision.seen, warning: @warning.seen)}
-          >
-            "Approve the work and charge"
-          </button>
-          <button on.click={await Server.try_ons.decline(@decision.seen)}>"Decline"</button>
-        }
-        if order.actions.has(:mark_cut) and @terms.quote is some(quote) {
-          <button class="primary" on.click={mark_cut(quote)}>"Mark as cut"</button>
-        }
-        if order.actions.has(:mark_done) and @terms.try_on is some(try_on) {
-          <button class="primary" on.click={mark_done(try_on.round)}>"Mark the round done"</button>
-        }
-        if order.actions.has(:mark_ready) {
-          <button class="primary" on.click={mark_ready()}>"Mark as ready"</button>
-        }
+        <BrideButtons
+          order={order}
+          decision={@decision}
+          warning={@warning}
+          on.ask={@is_asking = true}
+        />
+        <CutterButtons order={order} decision={@decision}/>
         if order.actions.has(:restore) {
           <button class="primary" on.click={await Server.orders.restore(@decision.seen)}>
             "Restore order"
           </button>
         }
-        if order.actions.has(:try_on) {
-          <a
-            class="button"
-            class.primary={not order.actions.has(:mark_ready) and @terms.status is :cut}
-            href="/orders/{@terms.id}/try-on"
-          >
-            "Record a try-on"
-          </a>
-        }
-        if order.actions.has(:measure) {
-          <a
-            class="button"
-            class.primary={@terms.status is :to_measure | :questioned}
-            href="/orders/{@terms.id}/measure"
-          >
-            if @terms.quote is none { "Enter measurements" } else { "Measure again" }
-          </a>
-        }
+        <FitterLinks order={order}/>
       </div>
     }
   </div>
+}
+
+view BrideButtons(
+  order: Details,
+  decision: deciding_on<Terms>,
+  warning: deciding_on<Measurements?>,
+  on.ask,
+) {
+  if order.actions.has(:confirm) {
+    <button class="primary" on.click={await Server.fittings.confirm(decision.seen)}>
+      "Confirm measurements and price"
+    </button>
+  }
+  if order.actions.has(:question) {
+    <button on.click={on.ask()}>"Something isn't right"</button>
+  }
+  if order.actions.has(:answer_try_on) {
+    <button
+      class="primary"
+      on.click={await Server.try_ons.approve(decision.seen, warning: warning.seen)}
+    >
+      "Approve the work and charge"
+    </button>
+    <button on.click={await Server.try_ons.decline(decision.seen)}>"Decline"</button>
+  }
+}
+
+view QuestionForm(decision: deciding_on<Terms>, on.close) {
+  <form
+    on.submit={
+      await Server.fittings.question(decision.seen, form)
+      await on.close()  // A plain call would do nothing once the reply has removed this view.
+    }
+  >
+    <div>
+      <label>"What should we check?" <textarea name="message" required autofocus></textarea></label>
+    </div>
+    <div class="row">
+      <button class="primary">"Send to the fitter"</button>
+      <button type="button" on.click={on.close()}>"Never mind"</button>
+    </div>
+  </form>
+}
+
+// None of these steps can be undone, so each asks first.
+view CutterButtons(order: Details, decision: deciding_on<Terms>) {
+  live terms = order.summary.terms
+
+  action mark_cut(quote: Quote) {
+    skip if running
+
+    detail: Text = "{wording.quote(quote)}. This can't be undone."
+    if await dialog.confirm(
+      "Mark {order.summary.bride}'s gown as cut?",
+      detail: detail,
+      accept: "It's cut",
+    ) {
+      await Server.cutting.mark_cut(decision.seen)
+    }
+  }
+
+  action mark_done(round: Round) {
+    skip if running
+
+    var detail: Text = "{wording.work(round)}. This can't be undone."
+    if order.newer_figures is some(newer) {
+      detail = "{measured_again(round, newer, is_mine: false)} {detail}"
+    }
+
+    if await dialog.confirm(
+      "Is the work on {order.summary.bride}'s gown done?",
+      detail: detail,
+      accept: "It's done",
+    ) {
+      await Server.cutting.mark_done(decision.seen)
+    }
+  }
+
+  action mark_ready() {
+    skip if running
+
+    if await dialog.confirm(
+      "Is {order.summary.bride}'s gown finished?",
+      detail: cut_fit.summary(order.summary),
+      accept: "It's ready",
+    ) {
+      await Server.cutting.mark_ready(decision.seen)
+    }
+  }
+
+  if order.actions.has(:mark_cut) and @terms.quote is some(quote) {
+    <button class="primary" on.click={mark_cut(quote)}>"Mark as cut"</button>
+  }
+  if order.actions.has(:mark_done) and @terms.try_on is some(try_on) {
+    <button class="primary" on.click={mark_done(try_on.round)}>"Mark the round done"</button>
+  }
+  if order.actions.has(:mark_ready) {
+    <button class="primary" on.click={mark_ready()}>"Mark as ready"</button>
+  }
+}
+
+view FitterLinks(order: Details) {
+  live terms = order.summary.terms
+
+  if order.actions.has(:try_on) {
+    <a
+      class="button"
+      class.primary={not order.actions.has(:mark_ready) and @terms.status is :cut}
+      href="/orders/{@terms.id}/try-on"
+    >
+      "Record a try-on"
+    </a>
+  }
+  if order.actions.has(:measure) {
+    <a
+      class="button"
+      class.primary={@terms.status is :to_measure | :questioned}
+      href="/orders/{@terms.id}/measure"
+    >
+      if @terms.quote is none { "Enter measurements" } else { "Measure again" }
+    </a>
+  }
 }
 
 // The round that's waiting for her answer or for the cutter, and what it won't put right.

@@ -4,13 +4,13 @@ import server/backend { Tx, User }
 import ../share/chart { Measurements }
 import ./access
 import ./gown
-import ./gown { Terms }
+import ./gown { is_newer_figures_warning, Terms }
 import ./history
 import ./notices
-import ./orders
-import ./orders { is_queue_of, is_the_warning, queue, Summary }
 import ./roles
 import ./state { State }
+import ./summaries
+import ./summaries { is_queue_of, queue, Summary }
 
 // `on_hold` has the gowns that have to be confirmed again, and `sewing` all those that are cut.
 // Of those, `to_alter` has the ones with an approved round to do. `newer_figures` has the id of
@@ -35,7 +35,7 @@ export query bench(user: User, db: State) -> Bench {
   // She's warned of just the rounds whose figures have been replaced.
   claim if succeeds {
     every it in result.to_alter {
-      is_the_warning(db, it.terms, result.newer_figures.get(it.id))
+      is_newer_figures_warning(db, it.terms, result.newer_figures.get(it.id))
     }
   }
 
@@ -52,7 +52,7 @@ export query bench(user: User, db: State) -> Bench {
   }
 
   access.check_can_cut(user)
-  listed = orders.summaries(db, user)
+  listed = summaries.all(db, user)
   to_alter = queue(listed, [:to_alter])
   Bench {
     to_cut: queue(listed, [:confirmed]),
@@ -66,14 +66,15 @@ export query bench(user: User, db: State) -> Bench {
 // This reads each bride's histories once, however many gowns she has.
 fn newer_figures(db: State, user: User, waiting: [Summary]) -> Map<Text, Measurements> {
   proved require is_queue_of(db, waiting, [:to_alter])
-  claim succeeds and every it in waiting { is_the_warning(db, it.terms, result.get(it.id)) }
+  claim succeeds
+    and every it in waiting { is_newer_figures_warning(db, it.terms, result.get(it.id)) }
 
   var newer = Map<Text, Measurements>(), latest = Map<Text, Measurements?>()
   for done, order in waiting {
     invariant every id, figures in latest { history.are_her_latest(db, id, figures) }
     invariant every i in done..waiting.size { not newer.has(waiting[i].id) }
     invariant every i in 0..done {
-      is_the_warning(db, waiting[i].terms, newer.get(waiting[i].id))
+      is_newer_figures_warning(db, waiting[i].terms, newer.get(waiting[i].id))
     }
 
     bride_id = db.orders.get(order.id)?.owner else panic("it was just listed")

@@ -129,7 +129,7 @@ pub fn approving(
 
   spec is_allowed = is_hers_and_current(db, user, seen.value)
     and seen.value.status is :to_approve
-    and orders.is_the_warning(db, seen.value, warning.value)
+    and gown.is_newer_figures_warning(db, seen.value, warning.value)
   try_ons.approve(user, edit db, edit tx, seen, warning: warning) catch _ {
     return proof_only(not is_allowed)
   }

@@ -8,11 +8,11 @@ import ./gown { Terms }
 import ./history { Measuring }
 import ./notices
 import ./order { Message, Note, Question }
-import ./orders
-import ./orders { is_queue_of, queue, Summary }
 import ./quotas
 import ./roles
 import ./state { State }
+import ./summaries
+import ./summaries { is_queue_of, queue, Summary }
 import ./visits { Visit }
 
 pub data Diary {
@@ -36,7 +36,7 @@ export query diary(user: User, db: State) -> Diary {
   claim if succeeds { is_queue_of(db, result.to_approve, [:to_approve]) }
 
   access.check_can_measure(user)
-  listed = orders.summaries(db, user)
+  listed = summaries.all(db, user)
   Diary {
     to_measure: queue(listed, [:to_measure, :questioned]),
     to_confirm: queue(listed, [:to_confirm, :to_reconfirm]),

@@ -2,7 +2,7 @@
 import calls
 import server/backend { Tx, User }
 import server/private_rows { Private }
-import ../share/chart { Allowances, Chart }
+import ../share/chart { Allowances, Chart, Measurements }
 import ../share/rounds { Cutting }
 import ../share/sizing
 import ../share/sizing { Fit }
@@ -111,6 +111,15 @@ pub spec fn is_current(db: State, shown: Terms) -> Bool {
     and shown.answer_count == found.order.answer_count
     and shown.try_on == found.order.try_on
     and shown.restore_count == found.order.restore_count
+}
+
+// Whether `warning` is the bride's latest figures if they differ from those of the try-on that's
+// shown, and is otherwise none.
+pub spec fn is_newer_figures_warning(db: State, shown: Terms, warning: Measurements?) -> Bool {
+  db.orders.row(shown.id) is some(stored) and any latest: Measurements? {
+    history.are_her_latest(db, stored.owner, latest)
+      and if latest == shown.try_on?.round.body { warning is none } else { warning == latest }
+  }
 }
 
 // ## What editing a chart does to a gown

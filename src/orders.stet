@@ -1,90 +1,31 @@
-// Placing an order, looking at it, moving its date, canceling it and restoring it.
+// Listing orders, and placing one, looking at it, moving its date, canceling it and restoring it.
 import calls { Edit, Seen }
 import time
 import server/backend { Tx, User }
 import server/private_rows { Private }
 import server/saved_state
 import ../share/chart { Chart, Measurements }
-import ../share/pricing { Money, Prices }
-import ../share/rounds
+import ../share/pricing { Prices }
 import ../share/rounds { Cutting, Round }
-import ../share/style { Listing, Look }
+import ../share/style { Listing }
 import ./access
-import ./account
 import ./gown
-import ./gown { Gown, Terms }
+import ./gown { is_newer_figures_warning, Terms }
 import ./history
 import ./history { Restoring }
 import ./notices
-import ./order { Action, Note, Order, Status }
+import ./order { Action, Note, Order }
 import ./order_rules { is_uncut_order_for, no_other_is_uncut }
 import ./quotas
 import ./quotes { Quote }
 import ./state { State }
 import ./styles
-
-// `total` is the price in its terms, plus each round that its bride has approved. Once a gown is
-// cut, `fits` is what it fits now.
-pub data Summary {
-  key id: Text,
-  bride: Text,
-  email: Text,
-  style: Text,
-  look: Look,
-  wedding: time.Date,
-  terms: Terms,
-  total: Money?,
-  fits: Measurements?,
-}
-
-fn summary(db: State, of: Gown) -> Summary {
-  terms = of.terms()
-  total = terms.quote.map(quote => rounds.total(quote.price.total, of.order.rounds))
-  Summary {
-    id: of.id,
-    bride: account.name_of(db, of.bride_id),
-    email: of.order.email,
-    style: of.design.name,
-    look: of.look,
-    wedding: of.order.wedding,
-    terms,
-    total,
-    fits: of.order.fits(),
-  }
-}
-
-// Every order that `user` may see, in the order that they were placed.
-pub fn summaries(db: State, user: User) -> List<Summary> {
-  claim succeeds and every it in result { is_as_saved(db, it) }
-  claim succeeds and result.map(it => it.id) == access.order_ids(db, user)
-  claim succeeds and are_as_placed(result)
-  claim succeeds
-    and if user.role > 0 {
-      every id: Text {
-        if gown.saved(db, id) is not none { lists(result, id) }
-      }
-    }
-
-  access.order_ids(db, user).map(id => summary(db, gown.find(db, user, id)))
-}
-
-// The sort is stable, so gowns for the same day stay in the order that they were placed.
-pub fn queue(listed: [Summary], statuses: [Status]) -> List<Summary> {
-  // A queue has each order with one of those statuses, and no other, soonest wedding first.
-  claim is_permutation(result, listed.filter(it => statuses.has(it.terms.status)))
-  claim every i in 1..result.size {
-    result[i - 1].wedding.day_number() <= result[i].wedding.day_number()
-  }
-
-  // Gowns for the same day keep their order.
-  claim if are_as_placed(listed) { is_in_turn(result) }
-
-  listed.filter(it => statuses.has(it.terms.status)).sorted_by(it => it.wedding.day_number())
-}
+import ./summaries
+import ./summaries { is_as_saved, Summary }
 
 // The orders that are finished or canceled go last.
 export query list(user: User, db: State) -> List<Summary> {
-  summaries(db, user)
+  summaries.all(db, user)
     .sorted_by(it => (it.terms.status is :ready | :canceled, it.wedding.day_number()))
 }
 
@@ -111,7 +52,7 @@ export query one(user: User, db: State, id: Text) -> Details {
   claim if succeeds { is_as_saved(db, result.summary) and result.summary.id == id }
   claim if succeeds { gown.saved(db, id)?.order.rounds == result.rounds }
   claim if succeeds and result.summary.terms.status is :to_approve | :to_alter {
-    is_the_warning(db, result.summary.terms, result.newer_figures)
+    is_newer_figures_warning(db, result.summary.terms, result.newer_figures)
   }
 
   found = gown.find(db, user, id)
@@ -122,7 +63,7 @@ export query one(user: User, db: State, id: Text) -> Details {
   }
 
   Details {
-    summary: summary(db, found),
+    summary: Summary(db, found),
     style_id: found.order.style_id,
     chart: if found.order.stage is :uncut { found.design.chart } else { none },
     prices: found.order.prices,
@@ -257,79 +198,5 @@ fn check_wedding(day: time.Date, now: Moment) {
 
   if today.plus_months(60) is some(latest) and day > latest {
     fail calls.invalid("Choose a date in the next five years.", field: "wedding")
-  }
-}
-
-// ## What the claims mean
-
-// Whether `warning` is the bride's latest figures if they differ from those of the try-on that's
-// shown, and is otherwise none.
-pub spec fn is_the_warning(db: State, shown: Terms, warning: Measurements?) -> Bool {
-  db.orders.row(shown.id) is some(stored) and any latest: Measurements? {
-    history.are_her_latest(db, stored.owner, latest)
-      and if latest == shown.try_on?.round.body { warning is none } else { warning == latest }
-  }
-}
-
-// Whether `listed` has each saved order with one of these statuses once, and no other, in turn.
-pub spec fn is_queue_of(db: State, listed: [Summary], statuses: [Status]) -> Bool {
-  is_in_turn(listed)
-    and every it in listed { is_as_saved(db, it) and statuses.has(it.terms.status) }
-    and every id: Text {
-      if gown.saved(db, id) is some(found) and statuses.has(found.status()) { lists(listed, id) }
-    }
-}
-
-// The prover uses this wherever a query makes a queue from every order.
-proof fn makes_a_queue(db: State, listed: [Summary], statuses: [Status], queued: [Summary]) {
-  about is_queue_of(db, queued, statuses), are_as_placed(listed)
-
-  require every it in listed { is_as_saved(db, it) }
-  require every id: Text {
-    if gown.saved(db, id) is not none { lists(listed, id) }
-  }
-
-  require is_permutation(queued, listed.filter(it => statuses.has(it.terms.status)))
-  require is_in_turn(queued)
-
-  claim is_queue_of(db, queued, statuses)
-}
-
-spec fn lists(listed: [Summary], id: Str) -> Bool {
-  any it in listed { it.id == id }
-}
-
-// An order's id sorts after those of earlier orders.
-spec fn are_as_placed(listed: [Summary]) -> Bool {
-  every j in 0..listed.size {
-    every i in 0..j { listed[i].id < listed[j].id }
-  }
-}
-
-spec fn is_as_saved(db: State, shown: Summary) -> Bool {
-  gown.saved(db, shown.id) is some(found)
-    and shown.bride == (db.names.row(found.bride_id) else "")
-    and shown.email == found.order.email
-    and shown.style == found.design.name
-    and shown.look == found.look
-    and shown.wedding == found.order.wedding
-    and shown.terms.id == shown.id
-    and gown.is_current(db, shown.terms)
-    and is_total(shown.total, shown.terms.quote, found.order.rounds)
-    and shown.fits == found.order.fits()
-}
-
-spec fn is_total(shown: Money?, quote: Quote?, approved: [Round]) -> Bool {
-  price = quote?.price else return shown is none
-  shown?.units == price.total.units + approved.sum(round => round.charge.units)
-}
-
-// The soonest wedding is first, and of two on the same day, the order that was placed first.
-spec fn is_in_turn(listed: [Summary]) -> Bool {
-  every j in 0..listed.size {
-    every i in 0..j {
-      listed[i].wedding < listed[j].wedding
-        or (listed[i].wedding == listed[j].wedding and listed[i].id < listed[j].id)
-    }
   }
 }

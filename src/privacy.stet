@@ -17,6 +17,7 @@ import ./order { Message, Note }
 import ./orders
 import ./state { State }
 import ./styles
+import ./summaries
 import ./try_ons
 import ./visits { Visit }
 
@@ -430,8 +431,8 @@ proof fn same_orders(user: User, db: State, other: State) {
 
 proof fn same_summaries(user: User, db: State, other: State) {
   require differ_only_in_others(user, db, other)
-  claim if orders.summaries(db, user) returns here {
-    if orders.summaries(other, user) returns there { identical(here, there) }
+  claim if summaries.all(db, user) returns here {
+    if summaries.all(other, user) returns there { identical(here, there) }
   }
 
   same_orders(user, db, other)

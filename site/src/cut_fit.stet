@@ -3,7 +3,7 @@ import ../../share/chart { Cm, Measurements, Point }
 import ../../share/sizing
 import ../../share/sizing { Fit }
 import ../../src/order { TryOn }
-import ../../src/orders { Summary }
+import ../../src/summaries { Summary }
 import ./wording
 
 // How much too tight a point will stay for the latest try-on, once any round that's waiting is

@@ -4,7 +4,7 @@ import ../../share/chart { Cm, Measurements, Point }
 import ../../share/rounds { Round }
 import ../../share/sizing
 import ../../share/sizing { Fit }
-import ../../src/orders { Summary }
+import ../../src/summaries { Summary }
 import ./cut_fit
 import ./order_table { Cell, Queue, Row, status_column }
 import ./wording

@@ -1,7 +1,7 @@
 // What the fitter's two forms share.
 import editing { Draft }
 import ../../share/chart { Girth, Measurements }
-import ../../src/orders { Summary }
+import ../../src/summaries { Summary }
 
 // Anyone can choose any name, so this has her address too.
 pub view BrideHeading(title: Str, order: Summary) {

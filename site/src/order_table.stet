@@ -4,7 +4,7 @@ import time
 import extra/data_table { Column, DataTable, FilterOption }
 import ../../share/pricing { Money }
 import ../../src/order { Status }
-import ../../src/orders { Summary }
+import ../../src/summaries { Summary }
 import ./order_parts { status_label, StatusBadge, Wedding }
 import ./tables { in_one_page }
 import ./wording

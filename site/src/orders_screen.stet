@@ -1,6 +1,7 @@
 // A bride's own gowns, or for staff, every order.
 import ../../src/account
-import ../../src/orders { Summary }
+import ../../src/orders
+import ../../src/summaries { Summary }
 import ./layout { Shell }
 import ./next_step { headline_for_bride }
 import ./order_parts { StatusBadge, Wedding }

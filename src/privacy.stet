@@ -122,7 +122,29 @@ spec fn end_alike<T, E>(
   differ_only_in_others(bride, db, other) and if caller.id == bride.id { identical(here, there) }
 }
 
-pub type Decision = question(Message) | mark_cut | mark_ready | cancel
+// These share one proof, since the same steps do for each. Try a new decision here first. Every
+// other mutation has a proof of its own, for one of two reasons: it needs a lemma about the rows
+// that it walks, or it writes to several orders.
+pub type Decision =
+  | question(Message)
+  | mark_cut
+  | approve(warning: Seen<Measurements?>)
+  | decline
+  | mark_done
+  | mark_ready
+  | cancel
+
+fn Decision.make(self, user: User, edit db: State, edit tx: Tx, seen: Seen<Terms>) {
+  match self {
+    :question(message) => fittings.question(user, edit db, edit tx, seen, message)
+    :mark_cut => cutting.mark_cut(user, edit db, edit tx, seen)
+    :approve(warning) => try_ons.approve(user, edit db, edit tx, seen, warning: warning)
+    :decline => try_ons.decline(user, edit db, edit tx, seen)
+    :mark_done => cutting.mark_done(user, edit db, edit tx, seen)
+    :mark_ready => cutting.mark_ready(user, edit db, edit tx, seen)
+    :cancel => orders.cancel(user, edit db, edit tx, seen)
+  }
+}
 
 pub fn deciding_reveals_nothing(
   bride: User,
@@ -137,70 +159,12 @@ pub fn deciding_reveals_nothing(
   proved require start_alike(bride, caller, db, other) and identical(tx, other_tx)
   claim result
 
-  match decision {
-    :question(message) => {
-      here = outcome(() => fittings.question(caller, edit db, edit tx, seen, message))
-      there = outcome(() => fittings.question(caller, edit other, edit other_tx, seen, message))
-      prove if caller.id == bride.id { identical(here, there) }
-      proof_only(end_alike(bride, caller, db, other, here, there))
-    }
-    :mark_cut => {
-      here = outcome(() => cutting.mark_cut(caller, edit db, edit tx, seen))
-      there = outcome(() => cutting.mark_cut(caller, edit other, edit other_tx, seen))
-      prove if caller.id == bride.id { identical(here, there) }
-      proof_only(end_alike(bride, caller, db, other, here, there))
-    }
-    :mark_ready => {
-      here = outcome(() => cutting.mark_ready(caller, edit db, edit tx, seen))
-      there = outcome(() => cutting.mark_ready(caller, edit other, edit other_tx, seen))
-      prove if caller.id == bride.id { identical(here, there) }
-      proof_only(end_alike(bride, caller, db, other, here, there))
-    }
-    :cancel => {
-      here = outcome(() => orders.cancel(caller, edit db, edit tx, seen))
-      there = outcome(() => orders.cancel(caller, edit other, edit other_tx, seen))
-      prove if caller.id == bride.id { identical(here, there) }
-      proof_only(end_alike(bride, caller, db, other, here, there))
-    }
-  }
-}
-
-pub type RoundDecision = approve(warning: Seen<Measurements?>) | decline | mark_done
-
-pub fn deciding_on_a_round_reveals_nothing(
-  bride: User,
-  caller: User,
-  edit db: State,
-  edit other: State,
-  edit tx: Tx,
-  edit other_tx: Tx,
-  seen: Seen<Terms>,
-  decision: RoundDecision,
-) -> ProofOnly<Bool> fails nothing {
-  proved require start_alike(bride, caller, db, other) and identical(tx, other_tx)
-  claim result
-
-  match decision {
-    :approve(warning) => {
-      here = outcome(() => try_ons.approve(caller, edit db, edit tx, seen, warning: warning))
-      there =
-        outcome(() => try_ons.approve(caller, edit other, edit other_tx, seen, warning: warning))
-      prove if caller.id == bride.id { identical(here, there) }
-      proof_only(end_alike(bride, caller, db, other, here, there))
-    }
-    :decline => {
-      here = outcome(() => try_ons.decline(caller, edit db, edit tx, seen))
-      there = outcome(() => try_ons.decline(caller, edit other, edit other_tx, seen))
-      prove if caller.id == bride.id { identical(here, there) }
-      proof_only(end_alike(bride, caller, db, other, here, there))
-    }
-    :mark_done => {
-      here = outcome(() => cutting.mark_done(caller, edit db, edit tx, seen))
-      there = outcome(() => cutting.mark_done(caller, edit other, edit other_tx, seen))
-      prove if caller.id == bride.id { identical(here, there) }
-      proof_only(end_alike(bride, caller, db, other, here, there))
-    }
-  }
+  spec is_her_gown = is_hers(bride, db, seen.value.id)
+  here = outcome(() => decision.make(caller, edit db, edit tx, seen))
+  there = outcome(() => decision.make(caller, edit other, edit other_tx, seen))
+  prove if caller.id == bride.id { identical(here, there) }
+  prove differ_only_in_others(bride, db, other) by { cases is_her_gown }
+  proof_only(end_alike(bride, caller, db, other, here, there))
 }
 
 pub fn confirming_reveals_nothing(

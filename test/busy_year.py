@@ -3,7 +3,7 @@
 retypes the charts, restarts it, and reads the queue. Then it cuts them all, and has a round of work
 approved on each, which a later fitting puts out of date."""
 import datetime, re, time
-from serving import SETTINGS, new_person, start, wait_for, wait_until_serving
+from serving import editing, new_person, serving, signed_in_admin, wait_for
 
 GOWNS = 500
 
@@ -57,10 +57,9 @@ def cancel_and_restore(admin, bride):
 def retype_charts(admin):
     """Types every size in again as a new row, in the opposite order."""
     for style in admin("styles/list"):
-        was = style["design"]
-        sizes = [size | {"id": size["id"] + 100} for size in reversed(was["chart"]["sizes"])]
-        now = was | {"chart": was["chart"] | {"sizes": sizes}}
-        admin("styles/update", id=style["id"], design={"was": was, "now": now})
+        with editing(admin, style) as retyped:
+            chart = retyped["chart"]
+            chart["sizes"] = [size | {"id": size["id"] + 100} for size in reversed(chart["sizes"])]
 
 
 def approve_round(admin, bride, gown):
@@ -70,22 +69,15 @@ def approve_round(admin, bride, gown):
     bride("try_ons/approve", seen=terms())
 
 
-server = start()
-try:
-    wait_until_serving()
-    admin, bride = new_person(), new_person()
-    admin("account/sign_in", email=SETTINGS["ADMIN_EMAIL"], password=SETTINGS["ADMIN_PASSWORD"])
+with serving():
+    admin, bride = signed_in_admin(), new_person()
     join(bride)
     for number in range(GOWNS):
         confirm_gown(admin, bride, number)
     cancel_and_restore(admin, bride)
     retype_charts(admin)
 
-    server.kill()
-    server.wait()
-    server = start()
-    wait_until_serving()
-
+with serving():
     began = time.monotonic()
     queue = admin("cutting/bench")["to_cut"]
     print(f"The queue of {len(queue)} took {time.monotonic() - began:.3f} s.")
@@ -110,6 +102,3 @@ try:
     newer_figures = admin("cutting/bench")["newer_figures"]
     print(f"The list of {len(newer_figures)} warnings took {time.monotonic() - began:.3f} s.")
     assert newer_figures == {gown["id"]: {"bust": 188, "waist": 167, "hips": 194.5} for gown in queue}
-finally:
-    server.kill()
-    server.wait()

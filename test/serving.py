@@ -1,5 +1,5 @@
 """Starts and calls the built server, for the scripts beside this file."""
-import contextlib, http.cookiejar, json, os, pathlib, shutil, subprocess, tarfile, time
+import contextlib, copy, http.cookiejar, json, os, pathlib, shutil, subprocess, tarfile, time
 import urllib.error, urllib.request
 
 URL = os.environ["URL"]
@@ -17,13 +17,24 @@ def wait_for(find):
     raise TimeoutError(open("log").read()[-2000:])
 
 
-def start():
+def unpack(name):
+    """Replaces the server's data with what an earlier release saved."""
+    shutil.rmtree("data", ignore_errors=True)
+    with tarfile.open(pathlib.Path(__file__).with_name(name)) as archive:
+        archive.extractall("data")
+
+
+@contextlib.contextmanager
+def serving():
+    """Runs the server until the block ends, and then kills it. People stay signed in for the next."""
     log = open("log", "a")
-    return subprocess.Popen([os.environ["PROGRAM"]], env=os.environ | SETTINGS, stdout=log, stderr=log)
-
-
-def wait_until_serving():
-    wait_for(lambda: urllib.request.urlopen(f"{URL}/healthz"))
+    server = subprocess.Popen([os.environ["PROGRAM"]], env=os.environ | SETTINGS, stdout=log, stderr=log)
+    try:
+        wait_for(lambda: urllib.request.urlopen(f"{URL}/healthz"))
+        yield
+    finally:
+        server.kill()
+        server.wait()
 
 
 def new_person():
@@ -37,20 +48,28 @@ def new_person():
     return call
 
 
-def unpack(name):
-    shutil.rmtree("data", ignore_errors=True)
-    with tarfile.open(pathlib.Path(__file__).with_name(name)) as archive:
-        archive.extractall("data")
+def signed_in(email, password):
+    person = new_person()
+    person("account/sign_in", email=email, password=password)
+    return person
+
+
+def signed_in_admin():
+    return signed_in(SETTINGS["ADMIN_EMAIL"], SETTINGS["ADMIN_PASSWORD"])
+
+
+def signed_in_ann():
+    """She has an account in each earlier release's data."""
+    return signed_in("ann@example.com", "another-password")
 
 
 @contextlib.contextmanager
-def serving_an_admin():
-    server = start()
-    try:
-        wait_until_serving()
-        admin = new_person()
-        admin("account/sign_in", email=SETTINGS["ADMIN_EMAIL"], password=SETTINGS["ADMIN_PASSWORD"])
-        yield admin
-    finally:
-        server.kill()
-        server.wait()
+def editing(admin, style):
+    """Gives a copy of a listed style's design to change, and saves it when the block ends."""
+    design = copy.deepcopy(style["design"])
+    yield design
+    admin("styles/update", id=style["id"], design={"was": style["design"], "now": design})
+
+
+def editing_aria(admin):
+    return editing(admin, next(it for it in admin("styles/list") if it["design"]["name"] == "Aria"))

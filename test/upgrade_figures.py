@@ -8,7 +8,7 @@ That release wrote two_gowns_data.tar.gz, and two_gowns_reopened_data.tar.gz is 
 - Cy didn't answer for Aria, and canceled Wren.
 - Di canceled Aria, and before her fitting for Wren, ordered another that hasn't been measured."""
 import re, time, urllib.error
-from serving import new_person, serving_an_admin, unpack, wait_for
+from serving import serving, signed_in_admin, signed_in_ann, unpack, wait_for
 
 OLDER, LATEST = {"bust": 89, "waist": 67, "hips": 96}, {"bust": 92, "waist": 72, "hips": 100}
 
@@ -49,7 +49,8 @@ def expect_caught_up(admin):
 for name in ["two_gowns_data.tar.gz", "two_gowns_reopened_data.tar.gz"]:
     unpack(name)
     open("log", "w").close()
-    with serving_an_admin() as admin:
+    with serving():
+        admin = signed_in_admin()
         expect_caught_up(admin)
         aria = arias(admin)[0]
         assert aria["terms"]["quote"]["fit"]["standard"]["name"] == "10"
@@ -60,10 +61,10 @@ for name in ["two_gowns_data.tar.gz", "two_gowns_reopened_data.tar.gz"]:
         except urllib.error.HTTPError as refusal:
             assert b"on hold" in refusal.read()
 
-    with serving_an_admin() as admin:
+    with serving():
+        admin = signed_in_admin()
         expect_caught_up(admin)
-        ann = new_person()
-        ann("account/sign_in", email="ann@example.com", password="another-password")
+        ann = signed_in_ann()
         ann("fittings/confirm", seen=aria["terms"])
         assert to_cut(admin)[0] == ("Ann", "Aria")
         admin("cutting/mark_cut", seen=arias(admin)[0]["terms"])

@@ -6,69 +6,83 @@ import ../../share/sizing
 import ../../share/sizing { Fit }
 import ../../src/summaries { Summary }
 import ./cut_fit
-import ./order_table { Cell, Queue, Row, status_column }
+import ./order_table { Cell, Queue, queue_of, Row, status_column }
 import ./wording
 
 // The figures that each gown is to be cut to.
 pub view ToCutList(orders: List<Summary>, ...div) {
-  <Queue
-    orders={orders}
-    label="Ready to cut"
-    empty="Gowns appear here once their brides confirm."
-    more_columns={[size_column()] + point_columns()}
-    ...
-  >
-    view cell(row, field) {
-      if Point.from_name(field) is some(point) {
-        quote = order_in(row, orders)?.terms.quote else return
-        <span class="work"><Figure fit={quote.fit} body={quote.fitting.body} point={point}/></span>
-      } else {
-        <GownCell row={row} field={field}/>
+  live queue = queue_of(orders, [size_column()] + point_columns())
+
+  <Queue ...>
+    <data_table.Table
+      table={@queue.table}
+      label="Ready to cut"
+      empty="Gowns appear here once their brides confirm."
+    >
+      view cell(row, field) {
+        if Point.from_name(field) is some(point) {
+          quote = order_in(row, orders)?.terms.quote else return
+          <span class="work">
+            <Figure fit={quote.fit} body={quote.fitting.body} point={point}/>
+          </span>
+        } else {
+          <GownCell row={row} field={field}/>
+        }
       }
-    }
+    </data_table.Table>
   </Queue>
 }
 
 // The work that each gown's bride has approved. `newer_figures` is by the order's id.
 pub view AlteringList(orders: List<Summary>, newer_figures: Map<Text, Measurements>, ...div) {
-  <Queue orders={orders} label="To alter" more_columns={point_columns() + [hem_column()]} ...>
-    view cell(row, field) {
-      newer = newer_figures.get(row.id)
-      if Point.from_name(field) is some(point) {
-        round = order_in(row, orders)?.terms.try_on?.round else return
-        <RoundWork round={round} newer={newer} point={point}/>
-      } else if field == "hem" {
-        round = order_in(row, orders)?.terms.try_on?.round else return
-        <span class="work">{wording.hem(round.hem)}</span>
-      } else if field == "bride" and newer is not none {
-        <div class="gown">
-          <Cell row={row} field={field}/>" "
-          <small class="warning">"Measured again since the try-on"</small>
-        </div>
-      } else {
-        <GownCell row={row} field={field}/>
+  live queue = queue_of(orders, point_columns() + [hem_column()])
+
+  <Queue ...>
+    <data_table.Table table={@queue.table} label="To alter">
+      view cell(row, field) {
+        newer = newer_figures.get(row.id)
+        if Point.from_name(field) is some(point) {
+          round = order_in(row, orders)?.terms.try_on?.round else return
+          <RoundWork round={round} newer={newer} point={point}/>
+        } else if field == "hem" {
+          round = order_in(row, orders)?.terms.try_on?.round else return
+          <span class="work">{wording.hem(round.hem)}</span>
+        } else if field == "bride" and newer is not none {
+          <div class="gown">
+            <Cell row={row} field={field}/>" "
+            <small class="warning">"Measured again since the try-on"</small>
+          </div>
+        } else {
+          <GownCell row={row} field={field}/>
+        }
       }
-    }
+    </data_table.Table>
   </Queue>
 }
 
 pub view OnHoldList(orders: List<Summary>, ...div) {
-  <Queue orders={orders} label="On hold" more_columns={[status_column()]} cell={GownCell} .../>
+  live queue = queue_of(orders, [status_column()])
+
+  <Queue ...>
+    <data_table.Table table={@queue.table} label="On hold" cell={GownCell}/>
+  </Queue>
 }
 
 // What each cut gown fits now, and where it will stay too tight or too loose.
 pub view SewingList(orders: List<Summary>, ...div) {
-  live columns = [status_column(), size_column()] + point_columns()
+  live queue = queue_of(orders, [status_column(), size_column()] + point_columns())
 
-  <Queue orders={orders} label="Being sewn" more_columns={@columns} ...>
-    view cell(row, field) {
-      if Point.from_name(field) is some(point) {
-        order = order_in(row, orders) else return
-        <PresentFit order={order} point={point}/>
-      } else {
-        <GownCell row={row} field={field}/>
+  <Queue ...>
+    <data_table.Table table={@queue.table} label="Being sewn">
+      view cell(row, field) {
+        if Point.from_name(field) is some(point) {
+          order = order_in(row, orders) else return
+          <PresentFit order={order} point={point}/>
+        } else {
+          <GownCell row={row} field={field}/>
+        }
       }
-    }
+    </data_table.Table>
   </Queue>
 }
 

@@ -62,42 +62,38 @@ pub view OrderBook(orders: List<Summary>) {
 }
 
 // A list that's always in the order that the server gave, so its columns can't be sorted by. Each
-// row has its bride, wedding and style, and then `more_columns`.
-pub view Queue(
-  orders: List<Summary>,
-  label: Str,
-  empty: Str = "",
-  more_columns: List<Column>,
-  cell: view(Row, Text),
-  ...div,
-) {
+// row has its bride, wedding and style, and then `more_columns`. Draw its table in a `Queue`.
+pub helper queue_of(orders: List<Summary>, more_columns: List<Column>) {
   live columns = [
     data_table.column("bride", "Bride", sortable: false),
     data_table.column("wedding", "Wedding", sortable: false),
     data_table.column("style", "Style", sortable: false),
   ] + more_columns
-  live rows = orders.map(order => Row(order))
-  live table = data_table.table(@rows, row => row.id, @columns, in_one_page(@rows.size))
 
-  <div class="queue" ...>
-    <data_table.Table table={@table} label={label} empty={empty} cell={cell}/>
-  </div>
+  live rows = orders.map(order => Row(order))
+  pub live table = data_table.table(@rows, row => row.id, @columns, in_one_page(@rows.size))
 }
+
+pub view Queue(children: view(), ...div) {<div class="queue" ...>children()</div>}
 
 pub fn status_column() -> Column { data_table.column("status", "Status", sortable: false) }
 
 // One of the fitters' lists, which has each bride's address.
 pub view WaitingList(orders: List<Summary>, label: Str, empty: Str = "", ...div) {
-  <Queue orders={orders} label={label} empty={empty} more_columns={[status_column()]} ...>
-    view cell(row, field) {
-      if field == "bride" {
-        <div class="who">
-          <Cell row={row} field={field}/>" "<span class="email muted">{row.email}</span>
-        </div>
-      } else {
-        <Cell row={row} field={field}/>
+  live queue = queue_of(orders, [status_column()])
+
+  <Queue ...>
+    <data_table.Table table={@queue.table} label={label} empty={empty}>
+      view cell(row, field) {
+        if field == "bride" {
+          <div class="who">
+            <Cell row={row} field={field}/>" "<span class="email muted">{row.email}</span>
+          </div>
+        } else {
+          <Cell row={row} field={field}/>
+        }
       }
-    }
+    </data_table.Table>
   </Queue>
 }
 

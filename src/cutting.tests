@@ -1,11 +1,10 @@
-import calls { Edit }
 import test_tabs { becomes_true, css }
 import server/scenarios
 import ./fittings
 import ./main { play }
 import ./order { Status }
-import ./samples { body, day }
-import ./workroom { cancel, confirm, move_date, offer, open_workroom, seen, terms, Workroom }
+import ./samples { body }
+import ./workroom { cancel, confirm, move_date, offer, open_workroom, seen, terms }
 
 test "a gown isn't cut until its bride has confirmed the latest measurements" with scenarios {
   play(() => {

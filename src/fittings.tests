@@ -1,4 +1,4 @@
-import calls { Edit, Seen }
+import calls { Seen }
 import test_tabs { becomes_true, BrowserTab, css }
 import server/scenarios
 import ../share/chart { Allowance }
@@ -6,7 +6,7 @@ import ./account { joined, signed_in }
 import ./gown { Terms }
 import ./main { play }
 import ./order { Status }
-import ./samples { aria, body, day }
+import ./samples { aria, body }
 import ./workroom { ann_in_aria, cells, move_date, offer, open_workroom, seen, terms, type_figures }
 import ./styles
 

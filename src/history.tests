@@ -1,9 +1,8 @@
-import calls { Edit }
 import test_tabs { css }
 import server/scenarios
 import ./fittings
 import ./main { play }
-import ./samples { body, day }
+import ./samples { body }
 import ./workroom { confirm, move_date, open_workroom, seen }
 
 test "a bride reads what has happened to her order, and to no other" with scenarios, test_tabs {

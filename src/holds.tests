@@ -1,7 +1,7 @@
 // Which edits of a chart put a gown on hold, with the cutter working in the real editor.
 import test_tabs { BrowserTab, css }
 import server/scenarios { checkpoint, TestClient, wait }
-import ../share/chart { Cm, Girth, Measurements, SizeName }
+import ../share/chart { Cm, Measurements, SizeName }
 import ./cutting
 import ./fittings
 import ./main { play }

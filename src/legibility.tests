@@ -10,7 +10,7 @@ import ./main { play }
 import ./people
 import ./reset
 import ./samples { aria, body }
-import ./workroom { approve, confirm, open_workroom, seen, two_approved_rounds }
+import ./workroom { approve, confirm, open_workroom, two_approved_rounds }
 
 // Fields and buttons are larger on a touch screen.
 fn open(person: TestClient, address: Str, is_touched: Bool) -> BrowserTab {

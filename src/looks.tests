@@ -6,7 +6,7 @@ import ./account { joined }
 import ./main { play }
 import ./orders
 import ./samples { aria, day }
-import ./workroom { ann_in_aria, mail_to, seen, Workroom }
+import ./workroom { ann_in_aria, mail_to, Workroom }
 
 fn open_order_form(room: Workroom, bride: TestClient) -> BrowserTab {
   tab = bride.open_tab("/styles/{room.style_id}")

@@ -7,8 +7,7 @@ import ./main { play }
 import ./orders
 import ./samples { aria, body }
 import ./workroom {
-  ann_in_cut_aria, approve, confirm, decline, mail_to, offer, open_workroom, seen, terms, work,
-  Workroom,
+  ann_in_cut_aria, approve, confirm, decline, mail_to, offer, open_workroom, terms, work, Workroom,
 }
 
 // It's a size 10 that's let out as far as it goes.

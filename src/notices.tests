@@ -1,12 +1,11 @@
-import calls { Edit }
-import server/scenarios { checkpoint, Checkpoint, kill, set_peer, start, TestClient, wait }
-import ./account { email_of, signed_in }
+import server/scenarios { checkpoint, kill, set_peer, start, wait }
+import ./account { signed_in }
 import ./main { play }
 import ./people
 import ./people { id_of }
-import ./samples { aria, body, day }
+import ./samples { aria, body }
 import ./workroom {
-  ann_in_aria, cancel, confirm, flat_mail_to, mail_to, move_date, open_workroom, restore, seen,
+  ann_in_aria, cancel, confirm, flat_mail_to, mail_to, move_date, open_workroom, restore,
 }
 
 test "a bride is mailed a link, and no figures, when she's measured" with scenarios {

@@ -1,10 +1,10 @@
 // Anyone can join as a bride, so what one account can save has to have an end.
-import calls { Edit, Seen }
+import calls { Edit }
 import server/scenarios { TestClient }
 import ./fittings
 import ./main { play }
 import ./orders
-import ./samples { aurelia, body, day }
+import ./samples { body }
 import ./workroom {
   approve, cancel, confirm, decline, entries, open_workroom, seen, terms, Workroom,
 }

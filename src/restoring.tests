@@ -1,5 +1,5 @@
 // Restoring a canceled order.
-import calls { Edit, Seen }
+import calls { Seen }
 import test_tabs { css }
 import server/scenarios { checkpoint, kill, start, TestClient, wait }
 import ../share/chart { Girth }
@@ -11,7 +11,7 @@ import ./history
 import ./history { Restoring }
 import ./main { play }
 import ./orders
-import ./samples { aria, body, day }
+import ./samples { aria, body }
 import ./styles
 import ./workroom {
   ann_in_aria, ann_in_canceled_aria, cancel, cells, confirm, entries, flat_mail_to, kind_of,

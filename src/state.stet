@@ -8,7 +8,6 @@ import ../share/chart { Allowances }
 import ../share/style { Design, Look }
 import ./history { Event }
 import ./order { Order }
-import ./roles
 import ./roles { Role }
 import ./rule_book
 

@@ -2,7 +2,7 @@
 import calls { Edit, Seen }
 import tasks
 import test_tabs { becomes_true, css }
-import server/scenarios { Call, checkpoint, kill, power_loss, start, TestClient }
+import server/scenarios { Call, checkpoint, kill, power_loss, start }
 import ../share/rounds { Figures }
 import ./account { joined, signed_in }
 import ./cutting

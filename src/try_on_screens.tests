@@ -1,16 +1,15 @@
 // Try-ons and their rounds of work, through the page.
-import calls { Edit }
-import test_tabs { becomes_true, BrowserTab, css }
-import server/scenarios { checkpoint, TestClient, wait }
+import test_tabs { becomes_true, css }
+import server/scenarios { checkpoint, wait }
 import ../share/rounds { Figures }
 import ./account { signed_in }
 import ./cutting
 import ./main { play }
-import ./samples { body, day }
+import ./samples { body }
 import ./try_ons
 import ./workroom {
-  ann_in_aria, ann_in_cut_aria, approve, cells, mail_to, move_date, seen, terms,
-  two_approved_rounds, type_figures, work, Workroom,
+  ann_in_cut_aria, approve, cells, mail_to, move_date, seen, terms, two_approved_rounds,
+  type_figures, work,
 }
 
 test "a fitter finds a gown to try on, and sees the work before she saves it"

@@ -6,10 +6,10 @@ import ./fittings
 import ./main { play }
 import ./orders
 import ./orders { Details }
-import ./samples { aria, body, day }
+import ./samples { aria, body }
 import ./workroom {
   ann_in_aria, ann_in_cut_aria, confirm, entries, flat_mail_to, mail_to, offer, open_workroom, seen,
-  terms, total, work, Workroom,
+  terms, total, work,
 }
 
 test "a try-on moves a gown between the fitters' lists, and mails its bride a link" with scenarios {
